@@ -1,0 +1,124 @@
+// Closed shapes: outlines of any form, and the convex ones that stand for pillars and aisles.
+import ./plane { Point, Rect, Segment }
+
+pub const quarter_turn = 90.0.to_radians()
+
+// A circle is stood in for by a polygon with twice this many sides, which encloses it.
+const half_circle_sides = 8
+
+pub data Outline { edges: List<Segment>, bounds: Rect }
+
+pub fn Outline.new(corners: [Point]) -> Outline {
+  Outline {
+    edges: List.filled_by(corners.size, i => Segment(corners[i], corners[(i + 1) % corners.size])),
+    bounds: Rect.around(corners),
+  }
+}
+
+// A point is inside if a line from it to the right crosses an odd number of edges.
+pub fn Outline.encloses(self, point: Point) -> Bool {
+  if not @bounds.covers(point) { return false }
+  crossings = @edges.count(edge => {
+    (edge.from.y <= point.y < edge.to.y and edge.side(point) > 0)
+      or (edge.to.y <= point.y < edge.from.y and edge.side(point) < 0)
+  })
+
+  crossings % 2 == 1
+}
+
+// The area in square millimetres, which is negative if the corners go anticlockwise.
+pub fn Outline.signed_area(self) -> Int { @edges.sum(edge => edge.side(Point(0, 0))) / 2 }
+
+// Whether it encloses something, and never crosses, touches or doubles back on itself.
+pub fn Outline.is_simple(self) -> Bool {
+  count = @edges.size
+  for i, edge in @edges {
+    next = @edges[(i + 1) % count]
+    if edge.covers(next.to) or next.covers(edge.from) { return false }
+    for later in i + 2..count {
+      if (later + 1) % count != i and edge.meets(@edges[later]) { return false }
+    }
+  }
+
+  count >= 3
+}
+
+// Whether any edge comes nearer than `gap` to the line.
+pub fn Outline.comes_near(self, line: Segment, gap: plane.Coordinate) -> Bool {
+  around = line.bounds()
+  around.is_within(gap, @bounds)
+    and @edges.any(edge => around.is_within(gap, edge.bounds()) and edge.gap_to(line) < F64(gap))
+}
+
+// A shape with no dents, whose corners go clockwise.
+pub data Convex { outline: Outline }
+
+// A line with no thickness, such as a wall.
+pub fn Convex.line(line: Segment) -> Convex { Convex { outline: Outline([line.from, line.to]) } }
+
+// A rectangle with this line down its middle.
+pub fn Convex.strip(line: Segment, width: Int) -> Convex {
+  (left, half) = (line.angle() - quarter_turn, F64(width) / 2.0)
+  corners = [
+    line.from.toward(left, half),
+    line.to.toward(left, half),
+    line.to.toward(left, -half),
+    line.from.toward(left, -half),
+  ]
+
+  Convex { outline: Outline(corners) }
+}
+
+// A strip with round ends, which is a circle if the line has no length.
+pub fn Convex.rounded(line: Segment, width: Int) -> Convex {
+  step = 2.0 * quarter_turn / F64(half_circle_sides)
+  first = line.angle() - quarter_turn + step / 2.0
+  to_corner = F64(width) / 2.0 / (step / 2.0).cos()
+  corners = List.filled_by(2 * half_circle_sides, i => {
+    end = if i < half_circle_sides { line.to } else { line.from }
+    end.toward(first + F64(i) * step, to_corner)
+  })
+
+  Convex { outline: Outline(corners) }
+}
+
+// Whether the point is inside or on the edge.
+pub fn Convex.covers(self, point: Point) -> Bool {
+  @outline.bounds.covers(point) and @outline.edges.all(edge => edge.side(point) >= 0)
+}
+
+// Whether the shape stays out of the rectangle. It may touch it.
+pub fn Convex.avoids(self, rect: Rect) -> Bool {
+  claim if result {
+    every point: Point { not (rect.holds(point) and @covers(point)) }
+  }
+
+  not rect.overlaps(@outline.bounds) or @outline.edges.any(edge => is_left_of(rect, edge))
+}
+
+// Whether the line stays out of the rectangle. It may touch it.
+pub fn line_avoids(line: Segment, rect: Rect) -> Bool {
+  claim if result {
+    every point: Point { not (rect.holds(point) and line.covers(point)) }
+  }
+
+  not rect.overlaps(line.bounds())
+    or is_left_of(rect, line)
+    or is_left_of(rect, Segment(line.to, line.from))
+}
+
+fn is_left_of(rect: Rect, line: Segment) -> Bool {
+  claim if result {
+    every point: Point {
+      if rect.holds(point) { line.side(point) < 0 }
+    }
+  }
+
+  // If any corner is to the right of the line, then this one is.
+  rightmost = Point(
+    if line.to.y > line.from.y { rect.left } else { rect.right },
+    if line.to.x > line.from.x { rect.bottom } else { rect.top },
+  )
+
+  line.from != line.to and line.side(rightmost) <= 0
+}
