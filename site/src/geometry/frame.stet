@@ -24,6 +24,10 @@ pub fn Frame.from_plan(self, point: Point) -> Point {
   Point(rounded(y * @ahead_x - x * @ahead_y), rounded(-x * @ahead_x - y * @ahead_y))
 }
 
+pub fn Frame.turn(self, line: Segment) -> Segment {
+  Segment(@from_plan(line.from), @from_plan(line.to))
+}
+
 pub fn Frame.to_plan(self, point: Point) -> Point {
   // How far ahead the result is depends on y alone, apart from a millimetre of rounding.
   claim (lead(self, result) * unit + point.y * step_squared(self)).abs() <= unit * unit

@@ -1,0 +1,165 @@
+// What the organizer draws and enters. This is all that's saved: the rows are worked out from it.
+import json { Json }
+import ../geometry/frame { Frame }
+import ../geometry/plane { Point, Rect, Segment }
+import ../geometry/shapes { Convex, Outline }
+
+// Nothing can be drawn further than this from the middle of the sheet.
+pub const extent = 200_000
+
+const max_items = 400
+const max_corners = 60
+
+// A compass bearing, in tenths of a degree.
+pub type Bearing = Int where 0 <= it < 3600
+
+// Lengths are in millimetres.
+pub type PlaceWidth = Int where 450 <= it <= 1200
+pub type RowDepth = Int where 900 <= it <= 2000
+pub type PassageWidth = Int where 800 <= it <= 10_000
+pub type Thickness = Int where 100 <= it <= 20_000
+pub type FewestPlaces = Int where 1 <= it <= 10
+
+// Where areas overlap, the floor goes to the group that's first in this table.
+pub table Group | label: Str | area_label: Str {
+  chairs        | "Chairs"   | "Area for chairs"
+  women         | "Women"    | "Women's area"
+  men           | "Men"      | "Men's area"
+}
+
+// A door is in whichever wall is nearest to `at`. One that isn't an exit is still kept clear.
+pub data Door { at: Point, width: PassageWidth = 1600, is_exit: Bool = true }
+pub data Pillar { at: Point, width: Thickness = 500, is_round: Bool = true }
+pub data Barrier { line: Segment, width: Thickness = 200 }
+pub data Aisle { line: Segment, width: PassageWidth = 1200 }
+pub data Area { group: Group, corners: List<Point> }
+
+pub type Item = door(Door) | pillar(Pillar) | barrier(Barrier) | aisle(Aisle) | area(Area)
+
+pub data Sizes {
+  place_width: PlaceWidth = 600,
+  chair_width: PlaceWidth = 750,
+  row_depth: RowDepth = 1200,
+  fewest_places: FewestPlaces = 2,
+}
+
+pub fn Sizes.width_for(self, group: Group) -> PlaceWidth {
+  if group == :chairs { @chair_width } else { @place_width }
+}
+
+pub data Courtyard is Json {
+  name: Text = "",
+  corners: List<Point>,
+  items: List<Item> = [],
+  imam: Point,
+  // The prayer direction, clockwise from north.
+  qibla: Bearing = 0,
+  // The bearing that the top of the plan faces.
+  plan_top: Bearing = 0,
+  sizes: Sizes = Sizes {},
+  // How far the rows are slid back from the imam's line, if that's been chosen by hand.
+  slide: Int? = none,
+}
+
+// The prayer direction in degrees, clockwise from the top of the plan.
+pub fn Courtyard.facing(self) -> F64 { F64((@qibla - @plan_top).floor_mod(3600)) / 10.0 }
+
+pub fn Courtyard.frame(self) -> Frame { Frame(@imam, @facing()) }
+
+pub fn Courtyard.walls(self) -> List<Segment> { Outline(@corners).edges }
+
+pub fn Courtyard.bounds(self) -> Rect { Rect.around(@corners + [@imam]) }
+
+pub fn Courtyard.wall_nearest(self, point: Point) -> Size {
+  walls = @walls()
+  var nearest = 0
+  for i, wall in walls {
+    if wall.distance_to(point) < walls[nearest].distance_to(point) { nearest = i }
+  }
+
+  nearest
+}
+
+// A door's gap in a wall. `start` is its distance from that wall's first corner.
+pub data Doorway { wall: Size, start: Int, width: Int, line: Segment }
+
+// A door is moved along to fit its wall, and narrowed if the wall is too short for it.
+pub fn Courtyard.doorway(self, door: Door) -> Doorway {
+  index = @wall_nearest(door.at)
+  wall = @walls()[index]
+  length = millimetres(wall.length())
+  width = min(door.width, length)
+  middle = millimetres(wall.share_nearest(door.at) * wall.length())
+  start = (middle - width / 2).clamp(0, length - width)
+  Doorway { wall: index, start, width, line: part_of(wall, start, start + width) }
+}
+
+pub fn part_of(wall: Segment, from: Int, to: Int) -> Segment {
+  Segment(wall.at(F64(from) / wall.length()), wall.at(F64(to) / wall.length()))
+}
+
+pub fn millimetres(length: F64) -> Int { length.round().to_int() else panic("a length is finite") }
+
+// The points that place an item on the plan.
+pub fn Item.points(self) -> List<Point> {
+  match self {
+    :door(door) => [door.at]
+    :pillar(pillar) => [pillar.at]
+    :barrier(barrier) => [barrier.line.from, barrier.line.to]
+    :aisle(aisle) => [aisle.line.from, aisle.line.to]
+    :area(area) => area.corners
+  }
+}
+
+// A square pillar lines up with the plan's edges.
+pub fn Pillar.shape(self, frame: Frame) -> Convex {
+  if @is_round { return Convex.rounded(frame.turn(Segment(@at, @at)), @width) }
+  half = @width / 2
+  Convex.strip(frame.turn(Segment(Point(@at.x - half, @at.y), Point(@at.x + half, @at.y))), @width)
+}
+
+pub table Problem | message: Str {
+  too_large       | "Keep the drawing within 200 m of where it started."
+  too_many        | "A plan can hold 400 things, and a shape can have 60 corners."
+  walls_cross     | "The walls have to go round the courtyard without crossing or touching."
+  area_crosses    | "An area's edges can't cross or touch each other."
+  too_short       | "That's too short. Make it at least 10 cm long."
+}
+
+// Says why rows can't be planned for this drawing, if they can't.
+pub fn Courtyard.problem(self) -> Problem? {
+  points = @corners + [@imam] + @items.flat_map(item => item.points())
+  if points.any(point => max(point.x.abs(), point.y.abs()) > extent) { return :too_large }
+  if @items.size > max_items or @corners.size > max_corners { return :too_many }
+  if not Outline(@corners).is_simple() { return :walls_cross }
+  if @walls().any(is_too_short) { return :too_short }
+  @items.filter_map(item => item.problem()).first()
+}
+
+fn Item.problem(self) -> Problem? {
+  match self {
+    :area(area) if area.corners.size > max_corners => :too_many
+    :area(area) if not Outline(area.corners).is_simple() => :area_crosses
+    :barrier(barrier) if is_too_short(barrier.line) => :too_short
+    :aisle(aisle) if is_too_short(aisle.line) => :too_short
+    else => none
+  }
+}
+
+fn is_too_short(line: Segment) -> Bool { line.length() < 100.0 }
+
+// Reads a saved plan. It's none for anything that the page wouldn't have let someone draw.
+pub fn read(text: Str) -> Courtyard? {
+  claim if result is some(courtyard) { courtyard.problem() is none }
+
+  courtyard = try json.try_decode<Courtyard>(text)
+  if courtyard.problem() is none { courtyard } else { none }
+}
+
+// Four walls, with the imam at the middle of the top one.
+pub fn rectangle(width: Int, length: Int) -> Courtyard {
+  Courtyard {
+    corners: Rect { left: 0, top: 0, right: width, bottom: length }.corners(),
+    imam: Point(width / 2, 0),
+  }
+}

@@ -1,0 +1,39 @@
+test "the prayer direction is measured from north, whichever way the plan faces" {
+  expect Courtyard { ..rectangle(6000, 4000), qibla: 1190, plan_top: 900 }.facing() == 29.0
+  expect Courtyard { ..rectangle(6000, 4000), qibla: 105, plan_top: 900 }.facing() == 280.5
+}
+
+test "a door goes in the nearest wall, and stays within it" {
+  yard = rectangle(6000, 4000)
+  expect yard.doorway(Door { at: Point(2000, 3800) }).line
+    == Segment(Point(2800, 4000), Point(1200, 4000))
+  expect yard.doorway(Door { at: Point(6100, 300) }).line
+    == Segment(Point(6000, 0), Point(6000, 1600))
+  expect yard.doorway(Door { at: Point(0, 2000), width: 9000 }).width == 4000
+}
+
+test "a drawing that makes no sense has a problem" {
+  yard = rectangle(6000, 4000)
+  bow_tie: List<Point> = [Point(0, 0), Point(900, 900), Point(900, 0), Point(0, 900)]
+  dot = Aisle { line: Segment(Point(5, 5), Point(5, 5)) }
+  expect yard.problem() is none
+  expect Courtyard { ..yard, corners: bow_tie }.problem() == :walls_cross
+  expect Courtyard { ..yard, corners: [] }.problem() == :walls_cross
+  expect Courtyard { ..yard, imam: Point(0, -200_001) }.problem() == :too_large
+  expect Courtyard { ..yard, items: [:aisle(dot)] }.problem() == :too_short
+  expect Courtyard { ..yard, items: [:area(Area { group: :men, corners: bow_tie })] }.problem()
+    == :area_crosses
+  expect Courtyard {
+    ..yard,
+    items: List.filled(401, :pillar(Pillar { at: Point(0, 0) })),
+  }.problem() == :too_many
+}
+
+test "a saved plan reads back, and a damaged one doesn't" {
+  yard = Courtyard { ..rectangle(6000, 4000), items: [:door(Door { at: Point(0, 900) })] }
+  text = json.encode(yard)
+  expect read(text) == yard
+  expect read(text.replace(`"row_depth":1200`, `"row_depth":0`)) is none
+  expect read(json.encode(Courtyard { ..yard, corners: [] })) is none
+  expect read("a shopping list") is none
+}
