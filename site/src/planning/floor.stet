@@ -1,0 +1,106 @@
+// The courtyard as the imam sees it, with each thing reduced to the floor that it takes.
+import ../geometry/frame { Frame }
+import ../geometry/plane { Point, Segment }
+import ../geometry/shapes { Convex, Outline, quarter_turn }
+import ../geometry/spans { Span }
+import ./courtyard { Courtyard, Door, Group, Sizes }
+
+// Each door has a short aisle of its own, which is this long before its round end.
+const landing_length = 700.0
+
+// Floor that's kept clear for walking: an aisle, or the landing inside a door.
+pub data Lane { item: Size, line: Segment, width: Int, shape: Convex }
+
+// An exit is the start of its landing. `item` is the door's place in the courtyard's items.
+pub data Exit { item: Size, lane: Size, at: Point }
+
+pub data Zone { group: Group, outline: Outline }
+
+pub data Floor {
+  frame: Frame,
+  sizes: Sizes,
+  outline: Outline,
+  // The parts of the outline that nobody can walk through.
+  walls: List<Convex>,
+  obstacles: List<Convex>,
+  lanes: List<Lane>,
+  exits: List<Exit>,
+  // Where two of these overlap, the earlier one has the floor.
+  zones: List<Zone>,
+}
+
+pub fn Floor.of(yard: Courtyard) -> Floor {
+  frame = yard.frame()
+  var floor = Floor {
+    frame,
+    sizes: yard.sizes,
+    outline: turned(frame, yard.corners),
+    walls: solid_walls(yard).map(wall => Convex.line(frame.turn(wall))),
+    obstacles: [],
+    lanes: [],
+    exits: [],
+    zones: [],
+  }
+
+  for index, item in yard.items {
+    match item {
+      :door(door) => floor.add_door(index, door, landing(yard, door), yard.doorway(door).width)
+      :pillar(pillar) => floor.obstacles.push(pillar.shape(frame))
+      :barrier(barrier) =>
+        floor.obstacles.push(Convex.strip(frame.turn(barrier.line), barrier.width))
+      :aisle(aisle) => floor.add_lane(index, aisle.line, aisle.width)
+      :area(area) =>
+        floor.zones.push(Zone { group: area.group, outline: turned(frame, area.corners) })
+    }
+  }
+
+  floor.zones.sort_by(zone => Int(zone.group))
+  floor
+}
+
+fn turned(frame: Frame, corners: [Point]) -> Outline {
+  Outline(corners.map(corner => frame.from_plan(corner)))
+}
+
+fn Floor.add_lane(edit self, item: Size, on_plan: Segment, width: Int) {
+  line = @frame.turn(on_plan)
+  @lanes.push(Lane { item, line, width, shape: Convex.rounded(line, width) })
+}
+
+fn Floor.add_door(edit self, item: Size, door: Door, landing_line: Segment, width: Int) {
+  at = @frame.from_plan(landing_line.from)
+  if door.is_exit { @exits.push(Exit { item, lane: @lanes.size, at }) }
+  @add_lane(item, landing_line, width)
+}
+
+// The line on the plan from the middle of a door into the courtyard.
+pub fn landing(yard: Courtyard, door: Door) -> Segment {
+  doorway = yard.doorway(door)
+  middle = doorway.line.at(0.5)
+  Segment(middle, middle.toward(inward(yard, yard.walls()[doorway.wall]), landing_length))
+}
+
+// The angle that points from one of the walls into the courtyard.
+pub fn inward(yard: Courtyard, wall: Segment) -> F64 {
+  is_clockwise = Outline(yard.corners).signed_area() > 0
+  wall.angle() + if is_clockwise { quarter_turn } else { -quarter_turn }
+}
+
+// The walls on the plan, with a gap at each exit.
+pub fn solid_walls(yard: Courtyard) -> List<Segment> {
+  doorways = yard.items.filter_map(item => {
+    if item is :door(door) and door.is_exit { some(yard.doorway(door)) } else { none }
+  })
+
+  var solid = List<Segment>()
+  for index, wall in yard.walls() {
+    gaps = doorways
+      .filter(doorway => doorway.wall == index)
+      .map(doorway => Span { from: doorway.start, to: doorway.start + doorway.width })
+    for piece in spans.between(Span { from: 0, to: courtyard.millimetres(wall.length()) }, gaps) {
+      solid.push(courtyard.part_of(wall, piece.from, piece.to))
+    }
+  }
+
+  solid
+}
