@@ -1,0 +1,154 @@
+// The rules that every plan keeps. Other files propose stretches, but the page only draws, counts
+// and prints those that a Seating has admitted, so a slip elsewhere can lose places but can't break
+// a rule.
+import ../geometry/plane { Point, Rect, Segment }
+import ../geometry/shapes { Convex, Outline, line_avoids }
+import ./courtyard { Group }
+import ./floor { Floor }
+
+// An unbroken run of places, which takes one piece of carpet. Being a Rect in the imam's view, it's
+// square to the prayer direction. `zone` and `exit` are positions in the Floor's lists.
+pub data Stretch {
+  group: Group,
+  zone: Size,
+  rect: Rect,
+  places: Size,
+  way_out: List<Segment>,
+  exit: Size,
+}
+
+pub fn Stretch.length(self) -> Int { @rect.right - @rect.left }
+
+pub type Seating { pub readonly floor: Floor, pub readonly stretches: List<Stretch> }
+  // Nobody is ahead of the imam's line.
+  claim every stretch in @stretches { stretch.rect.top >= 0 }
+
+  // Each stretch is a whole number of full-sized places.
+  claim every stretch in @stretches {
+    stretch.length() == stretch.places * @floor.sizes.width_for(stretch.group)
+      and stretch.rect.bottom - stretch.rect.top == @floor.sizes.row_depth
+      and stretch.places >= @floor.sizes.fewest_places
+  }
+
+  // No point of a place is in an aisle, a door's landing, an obstacle or a wall.
+  claim every stretch in @stretches {
+    every lane in @floor.lanes { stays_off(lane.shape, stretch.rect) }
+  }
+  claim every stretch in @stretches {
+    every obstacle in @floor.obstacles { stays_off(obstacle, stretch.rect) }
+  }
+  claim every stretch in @stretches {
+    every wall in @floor.outline.edges { line_stays_off(wall, stretch.rect) }
+  }
+
+  // Each stretch is in the courtyard, and on floor that belongs to its own group.
+  claim every stretch in @stretches {
+    is_inside(stretch.rect, @floor.outline) and is_in_its_zone(stretch, @floor)
+  }
+
+  // No floor is given to two people.
+  claim every later in 0..@stretches.size {
+    every earlier in 0..later {
+      not @stretches[earlier].rect.overlaps(@stretches[later].rect)
+    }
+  }
+
+  // Each stretch has a way to an exit, and nobody prays on it.
+  claim every stretch in @stretches { leads_out(stretch, @floor) }
+  claim every stretch in @stretches {
+    every other in @stretches {
+      every leg in stretch.way_out { line_stays_off(leg, other.rect) }
+    }
+  }
+
+spec fn stays_off(shape: Convex, rect: Rect) -> Bool {
+  every point: Point { not (rect.holds(point) and shape.covers(point)) }
+}
+
+spec fn line_stays_off(line: Segment, rect: Rect) -> Bool {
+  every point: Point { not (rect.holds(point) and line.covers(point)) }
+}
+
+pub fn Seating.new(take floor: Floor) -> Seating { Seating { floor, stretches: [] } }
+
+// Adds the stretch if it keeps every rule, and says whether it did.
+pub fn Seating.admit(edit self, take stretch: Stretch) -> Bool {
+  claim @stretches == if result { old @stretches + [stretch] } else { old @stretches }
+  claim identical(@floor, old @floor)
+
+  is_allowed = has_whole_places(stretch, @floor)
+    and stretch.rect.top >= 0
+    and is_on_free_floor(stretch.rect, @floor)
+    and is_in_its_zone(stretch, @floor)
+    and leads_out(stretch, @floor)
+    and way_avoids(stretch, stretch)
+    and @stretches.all(other => can_share_floor(other, stretch))
+  if is_allowed { @stretches.push(stretch) }
+  is_allowed
+}
+
+pub fn Seating.places(self) -> Int { @stretches.sum(stretch => stretch.places) }
+
+pub fn Seating.places_for(self, group: Group) -> Int {
+  @stretches.sum(stretch => if stretch.group == group { stretch.places } else { 0 })
+}
+
+fn has_whole_places(stretch: Stretch, floor: Floor) -> Bool {
+  width = floor.sizes.width_for(stretch.group)
+  stretch.length() % width == 0
+    and stretch.length() / width == stretch.places
+    and stretch.places >= floor.sizes.fewest_places
+    and stretch.rect.bottom - stretch.rect.top == floor.sizes.row_depth
+}
+
+fn is_on_free_floor(rect: Rect, floor: Floor) -> Bool {
+  is_inside(rect, floor.outline)
+    and floor.lanes.all(lane => lane.shape.avoids(rect))
+    and floor.obstacles.all(obstacle => obstacle.avoids(rect))
+}
+
+// A rectangle that no edge enters is wholly on the same side of the outline as its middle.
+fn is_inside(rect: Rect, outline: Outline) -> Bool {
+  outline.edges.all(edge => line_avoids(edge, rect)) and outline.encloses(rect.middle())
+}
+
+fn is_outside(rect: Rect, outline: Outline) -> Bool {
+  outline.edges.all(edge => line_avoids(edge, rect)) and not outline.encloses(rect.middle())
+}
+
+fn is_in_its_zone(stretch: Stretch, floor: Floor) -> Bool {
+  zone = floor.zones.get(stretch.zone) else return false
+  zone.group == stretch.group
+    and is_inside(stretch.rect, zone.outline)
+    and floor.zones[..stretch.zone].all(earlier => is_outside(stretch.rect, earlier.outline))
+}
+
+// The way out is one unbroken line from an end of the stretch to an exit, and meets nothing solid.
+fn leads_out(stretch: Stretch, floor: Floor) -> Bool {
+  legs = stretch.way_out
+  start = (legs.first() else return false).from
+  exit = floor.exits.get(stretch.exit) else return false
+  for i in 1..legs.size {
+    if legs[i - 1].to != legs[i].from { return false }
+  }
+
+  (start.x == stretch.rect.left or start.x == stretch.rect.right)
+    and stretch.rect.top < start.y < stretch.rect.bottom
+    and legs[legs.size - 1].to == exit.at
+    and legs.all(leg => meets_none(leg, floor.walls) and meets_none(leg, floor.obstacles))
+}
+
+fn meets_none(leg: Segment, solids: [Convex]) -> Bool {
+  not solids.any(solid => {
+    solid.outline.bounds.is_within(0, leg.bounds())
+      and solid.outline.edges.any(edge => edge.meets(leg))
+  })
+}
+
+fn way_avoids(walker: Stretch, other: Stretch) -> Bool {
+  walker.way_out.all(leg => line_avoids(leg, other.rect))
+}
+
+fn can_share_floor(first: Stretch, second: Stretch) -> Bool {
+  not first.rect.overlaps(second.rect) and way_avoids(first, second) and way_avoids(second, first)
+}
