@@ -1,0 +1,83 @@
+import ./courtyard { Sizes }
+import ./sketches { aisle, area, at, bare_hall, barrier, exit, hall, pillar }
+
+// Each stretch as its left end, its front edge and its places, in centimetres from the imam.
+fn laid(plan: Plan) -> List<(Int, Int, Int)> {
+  expect plan.refused == 0
+  plan.seating.stretches.map(it => (it.rect.left / 10, it.rect.top / 10, Int(it.places)))
+}
+
+test "each side of the aisle is counted by itself, in whole places" {
+  plan = Plan.of(hall())
+  expect laid(plan)[..2] == [(-480, 0, 7), (60, 0, 7)]
+  expect (plan.seating.places(), plan.slide) == (70, 0)
+
+  // With 58 cm places, 8.8 m would hold 15, and two lots of 4.4 m hold 14.
+  expect Plan.of(Courtyard { ..hall(), sizes: Sizes { place_width: 580 } }).seating.places() == 70
+}
+
+test "no row is laid ahead of the imam" {
+  plan = Plan.of(Courtyard { ..hall(), imam: at(500, 250) })
+  expect laid(plan).map(it => it.1) == [0, 0, 120, 120]
+}
+
+test "an imam who stands outside the courtyard still leads it" {
+  plan = Plan.of(Courtyard { ..hall(), imam: at(500, -1030) })
+  expect (plan.slide, plan.seating.places(), laid(plan)[0].1) == (700, 70, 1030)
+}
+
+test "the places behind a pillar are cut off, until an aisle reaches them" {
+  plan = Plan.at(hall([pillar(775, 60)]), 0)
+  expect laid(plan)[..3] == [(-480, 0, 7), (60, 0, 3), (-480, 120, 7)]
+  expect (plan.seating.places(), plan.cut_off_places()) == (66, 3)
+
+  // The side aisle leaves 1.2 m behind the pillar, and 3.6 m in each other row.
+  reached = Plan.at(hall([pillar(775, 60), exit(960, 600, 80), aisle(960, 600, 960, 0, 80)]), 0)
+  expect laid(reached)[1..3] == [(60, 0, 3), (300, 0, 2)]
+  expect (reached.seating.places(), reached.cut_off_places()) == (64, 0)
+}
+
+test "with no exit, nobody is placed" {
+  plan = Plan.of(bare_hall([aisle(500, 600, 500, 0), area(:men, 0, 0, 1000, 600)]))
+  expect (plan.seating.places(), plan.cut_off_places()) == (0, 70)
+}
+
+test "with no area, there's nothing to lay" {
+  plan = Plan.of(bare_hall([exit(500, 600), aisle(500, 600, 500, 0)]))
+  expect (plan.seating.places(), plan.cut_off_places()) == (0, 0)
+}
+
+test "chairs take wider places, and the groups are counted apart" {
+  seating =
+    Plan.of(hall([area(:women, 0, 360, 1000, 600), area(:chairs, 500, 0, 1000, 120)])).seating
+  expect [seating.places_for(:chairs), seating.places_for(:women), seating.places_for(:men)]
+    == [5, 28, 35]
+}
+
+test "nobody has to leave through another group's stretch" {
+  plan = Plan.at(hall([area(:women, 800, 0, 1000, 600)]), 0)
+  expect (plan.seating.places_for(:women), plan.cut_off_places()) == (0, 15)
+}
+
+test "a piece that's shorter than the shortest stretch is left empty" {
+  yard = hall([barrier(660, 0, 660, 120, 60)])
+  expect laid(Plan.at(yard, 0))[1] == (-480, 120, 7)
+  expect laid(Plan.at(Courtyard { ..yard, sizes: Sizes { fewest_places: 1 } }, 0))[1] == (60, 0, 1)
+}
+
+test "the rows slide back to clear a step along the front wall" {
+  step = barrier(0, 15, 1000, 15, 30)
+  counts = places_by_slide(Courtyard {
+    ..courtyard.rectangle(10_000, 6400),
+    items: [exit(500, 640), aisle(500, 640, 500, 0), area(:men, 0, 0, 1000, 640), step],
+  })
+
+  expect [counts[0], counts[29], counts[30], counts[40], counts[41]] == [56, 56, 70, 70, 56]
+  expect best_step(counts) == 30
+}
+
+test "a slide that's chosen by hand is kept, within one row" {
+  expect Plan.of(Courtyard { ..hall(), slide: 200 }).seating.places() == 56
+  expect Plan.of(Courtyard { ..hall(), slide: 99_999 }).slide == 1190
+  expect Plan.of(Courtyard { ..hall(), slide: -5 }).slide == 0
+}

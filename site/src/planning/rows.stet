@@ -1,0 +1,130 @@
+// Lays the rows at one slide: breaks each at whatever stands in it, fits whole places into the
+// pieces, and looks for a way out of each.
+import ../geometry/plane { Coordinate, Point, Rect, Segment, reach }
+import ../geometry/spans { Band, Span }
+import ./courtyard { Group }
+import ./floor { Floor }
+import ./seating { Stretch }
+import ./walkways { Joining, Walkways }
+
+// A piece of a row that has room for a stretch. It's cut off if it has no `way`.
+pub data Run { group: Group, zone: Size, rect: Rect, places: Size, way: Joining? }
+
+// The free floor in one row of one zone.
+data Gap { zone: Size, span: Span }
+
+// Where the middle of a row passes through a lane.
+data Crossing { lane: Size, span: Span }
+
+// The first row that could be laid begins `slide` behind the imam's line.
+pub fn lay(floor: Floor, ways: Walkways, slide: Int) -> List<Run> {
+  (depth, bounds) = (floor.sizes.row_depth, floor.outline.bounds)
+  var runs = List<Run>()
+  var front = slide + max(0, (bounds.top - slide).ceil_div(depth)) * depth
+  while front + depth <= bounds.bottom {
+    runs.append(lay_row(floor, ways, Band { front, back: front + depth }))
+    front += depth
+  }
+
+  runs
+}
+
+fn lay_row(floor: Floor, ways: Walkways, band: Band) -> List<Run> {
+  gaps = gaps_in(floor, band)
+  crossings = crossings_in(floor, band)
+  List.filled_by(gaps.size, i => {
+    // People leave along their row, and can't get past the next stretch in it.
+    span = gaps[i].span
+    to_left = Span { from: if i > 0 { gaps[i - 1].span.to } else { -reach }, to: span.from }
+    to_right = Span { from: span.to, to: gaps.get(i + 1)?.span.from else reach }
+    left = way_across(floor, ways, crossings, to_left, Point(span.from, band.middle()))
+    right = way_across(floor, ways, crossings, to_right, Point(span.to, band.middle()))
+    fill(floor, gaps[i], band, left, right)
+  })
+}
+
+// These are in order from left to right, and each is long enough for a stretch.
+fn gaps_in(floor: Floor, band: Band) -> List<Gap> {
+  free = free_spans(floor, band)
+  var gaps = List<Gap>(), borders = List<Span>()
+  for index, zone in floor.zones {
+    borders.append(band.edge_shadows(zone.outline))
+    shortest = floor.sizes.fewest_places * floor.sizes.width_for(zone.group)
+    for span in free.flat_map(whole => spans.between(whole, borders)) {
+      if span.length() >= shortest and zone_at(floor, Point(span.middle(), band.middle())) == index {
+        gaps.push(Gap { zone: index, span })
+      }
+    }
+  }
+
+  gaps.sorted_by(gap => gap.span.from)
+}
+
+fn free_spans(floor: Floor, band: Band) -> List<Span> {
+  var cuts = band.edge_shadows(floor.outline)
+  cuts.append(floor.lanes.filter_map(lane => band.shape_shadow(lane.shape)))
+  cuts.append(floor.obstacles.filter_map(obstacle => band.shape_shadow(obstacle)))
+  spans.between(spans.everywhere, cuts)
+    .filter(span => floor.outline.encloses(Point(span.middle(), band.middle())))
+}
+
+fn zone_at(floor: Floor, point: Point) -> Size? {
+  floor.zones.find_where(zone => zone.outline.encloses(point))
+}
+
+fn crossings_in(floor: Floor, band: Band) -> List<Crossing> {
+  middle = Band { front: band.middle(), back: band.middle() + 1 }
+  var crossings = List<Crossing>()
+  for index, lane in floor.lanes {
+    if middle.shape_shadow(lane.shape) is some(span) { crossings.push(Crossing { lane: index, span }) }
+  }
+
+  crossings
+}
+
+// The shortest way out from `start`, through any lane that crosses the empty part of the row.
+fn way_across(floor: Floor, ways: Walkways, crossings: [Crossing], empty: Span, start: Point) -> Joining? {
+  var best: Joining? = none
+  for crossing in crossings {
+    span = crossing.span
+    if not empty.from <= span.middle() <= empty.to { continue }
+    step_in = min(span.length(), floor.lanes[crossing.lane].width) / 2
+    entry = Point(if start.x <= span.from { span.from + step_in } else { span.to - step_in }, start.y)
+    joining = ways.join(floor, crossing.lane, entry) else continue
+    length = joining.length + start.distance_to(entry)
+    is_best = length < (best?.length else F64.infinity())
+    if is_best and walkways.is_walkable(floor, Segment(start, entry)) {
+      best = Joining { ..joining, length }
+    }
+  }
+
+  best
+}
+
+// What's left over goes at the closed end, so that the carpets line up along the aisle.
+fn fill(floor: Floor, gap: Gap, band: Band, left: Joining?, right: Joining?) -> Run {
+  group = floor.zones[gap.zone].group
+  width = floor.sizes.width_for(group)
+  (places, spare) = (gap.span.length() / width, gap.span.length() % width)
+  (margin, way) = match (left, right) {
+    (some(a), some(b)) => (spare / 2, if a.length <= b.length { left } else { right })
+    (some(_), none) => (0, left)
+    (none, _) => (spare, right)
+  }
+
+  from: Coordinate = gap.span.from + margin
+  rect = Rect { left: from, top: band.front, right: from + places * width, bottom: band.back }
+  Run { group, zone: gap.zone, rect, places, way }
+}
+
+pub fn Run.stretch(self, ways: Walkways) -> Stretch? {
+  way = try @way
+  start = Point(if way.from.x <= @rect.left { @rect.left } else { @rect.right }, way.from.y)
+  turns = [start] + ways.turns(way)
+  way_out = List.filled_by(turns.size - 1, i => Segment(turns[i], turns[i + 1]))
+  Stretch { group: @group, zone: @zone, rect: @rect, places: @places, way_out, exit: way.exit }
+}
+
+pub fn usable_places(runs: [Run]) -> Int {
+  runs.sum(run => if run.way is none { 0 } else { run.places })
+}
