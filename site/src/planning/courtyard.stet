@@ -111,11 +111,14 @@ pub fn Item.points(self) -> List<Point> {
   }
 }
 
-// A square pillar lines up with the plan's edges.
+// A square pillar lines up with the plan's edges, and this is the line across its middle.
+pub fn Pillar.line(self) -> Segment {
+  Segment(Point(@at.x - @width / 2, @at.y), Point(@at.x + @width / 2, @at.y))
+}
+
 pub fn Pillar.shape(self, frame: Frame) -> Convex {
   if @is_round { return Convex.rounded(frame.turn(Segment(@at, @at)), @width) }
-  half = @width / 2
-  Convex.strip(frame.turn(Segment(Point(@at.x - half, @at.y), Point(@at.x + half, @at.y))), @width)
+  Convex.strip(frame.turn(@line()), @width)
 }
 
 pub table Problem | message: Str {

@@ -51,7 +51,8 @@ fn gaps_in(floor: Floor, band: Band) -> List<Gap> {
     borders.append(band.edge_shadows(zone.outline))
     shortest = floor.sizes.fewest_places * floor.sizes.width_for(zone.group)
     for span in free.flat_map(whole => spans.between(whole, borders)) {
-      if span.length() >= shortest and zone_at(floor, Point(span.middle(), band.middle())) == index {
+      if span.length() >= shortest
+          and zone_at(floor, Point(span.middle(), band.middle())) == index {
         gaps.push(Gap { zone: index, span })
       }
     }
@@ -76,20 +77,29 @@ fn crossings_in(floor: Floor, band: Band) -> List<Crossing> {
   middle = Band { front: band.middle(), back: band.middle() + 1 }
   var crossings = List<Crossing>()
   for index, lane in floor.lanes {
-    if middle.shape_shadow(lane.shape) is some(span) { crossings.push(Crossing { lane: index, span }) }
+    if middle.shape_shadow(lane.shape) is some(span) {
+      crossings.push(Crossing { lane: index, span })
+    }
   }
 
   crossings
 }
 
 // The shortest way out from `start`, through any lane that crosses the empty part of the row.
-fn way_across(floor: Floor, ways: Walkways, crossings: [Crossing], empty: Span, start: Point) -> Joining? {
+fn way_across(
+  floor: Floor,
+  ways: Walkways,
+  crossings: [Crossing],
+  empty: Span,
+  start: Point,
+) -> Joining? {
   var best: Joining? = none
   for crossing in crossings {
     span = crossing.span
     if not empty.from <= span.middle() <= empty.to { continue }
     step_in = min(span.length(), floor.lanes[crossing.lane].width) / 2
-    entry = Point(if start.x <= span.from { span.from + step_in } else { span.to - step_in }, start.y)
+    entry =
+      Point(if start.x <= span.from { span.from + step_in } else { span.to - step_in }, start.y)
     joining = ways.join(floor, crossing.lane, entry) else continue
     length = joining.length + start.distance_to(entry)
     is_best = length < (best?.length else F64.infinity())

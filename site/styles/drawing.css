@@ -1,0 +1,28 @@
+/* A drawing's units are millimetres, so its thin lines are told to keep their width on screen. */
+.drawing :is(.zone, .cut-off, .obstacle, .lane-middle, .imam-line, .wall, .doorway, .carpet polygon) {
+  vector-effect: non-scaling-stroke;
+}
+
+svg text { font-size: 12px; text-anchor: middle; dominant-baseline: central; pointer-events: none }
+
+.paving { fill: var(--paving) }
+.zone { fill: color-mix(in srgb, var(--group) 14%, var(--paving)); stroke: var(--group); stroke-opacity: 0.55; stroke-dasharray: 2 4 }
+.lane { stroke: var(--lane); stroke-linecap: round }
+.lane-middle { stroke: var(--stone); stroke-opacity: 0.55; stroke-dasharray: 1 7; stroke-width: 2; stroke-linecap: round }
+.dead-end { stroke: var(--trouble); stroke-opacity: 0.3; stroke-linecap: round }
+.carpet polygon { fill: var(--group); stroke: var(--paving); stroke-width: 1.5 }
+.carpet path { fill: #fff3d0; fill-opacity: 0.26 }
+.carpet.chairs path { fill-opacity: 0.65 }
+.cut-off { fill: var(--trouble); fill-opacity: 0.14; stroke: var(--trouble); stroke-dasharray: 4 3 }
+.obstacle { fill: var(--stone); stroke: var(--ink); stroke-width: 1.5; stroke-linejoin: round }
+.wall { fill: none; stroke: var(--ink); stroke-width: 4; stroke-linejoin: round }
+.doorway { stroke: var(--stone); stroke-width: 7 }
+.doorway.exit { stroke: var(--exit) }
+.door-name { fill: var(--faint-ink); font-size: 11px; font-weight: 600 }
+.door-name.exit { fill: var(--exit) }
+.corner-name { fill: var(--ink); font-size: 14px; font-weight: 700 }
+.wall-length { fill: var(--faint-ink); font-size: 11px }
+.imam-line { stroke: var(--gold); stroke-width: 1.5; stroke-dasharray: 8 5 }
+.imam .mat { fill: #d9a92f; stroke: var(--gold); stroke-width: 40 }
+.imam .pointer { fill: none; stroke: var(--gold); stroke-width: 2; stroke-linecap: round; stroke-linejoin: round }
+.imam-name { fill: var(--gold); font-weight: 600 }
