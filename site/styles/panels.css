@@ -8,3 +8,26 @@
 .tally dl div { padding-left: 0.6rem; border-left: 5px solid var(--group) }
 .tally dt { color: var(--muted-foreground); font-size: 0.85rem; font-weight: 400 }
 .tally dd { margin: 0; font-size: 1.2rem; font-weight: 600 }
+
+.side label { font-size: 0.85rem; gap: 0.2rem; align-content: start; min-width: 0 }
+.side .input input { min-width: 0; width: 100% }
+.side .muted, .side summary { font-size: 0.87rem }
+.side details { margin: 0; padding: 0; border: 0 }
+.side summary { padding: 0; font-weight: 400; color: var(--primary-text) }
+.side details[open] summary { margin-bottom: 0.6rem }
+.pairs { display: grid; grid-template-columns: 1fr 1fr; gap: 0.6rem 0.75rem; margin: 0 }
+.pairs > :is(small, button, p, .both) { grid-column: 1 / -1 }
+
+.direction { display: grid; grid-template-columns: 8rem 1fr; gap: 0.5rem 1rem; align-items: center }
+.direction .compass { grid-row: span 2; width: 100% }
+.compass circle { fill: var(--table); stroke: var(--stone) }
+.compass .rose path { stroke: var(--stone) }
+.compass text { fill: var(--ink); font-weight: 700 }
+.compass .needle { fill: #d9a92f }
+.compass .kaaba { fill: #15130f; stroke: var(--gold) }
+
+.slide svg { display: block; width: calc(100% - 1rem); height: 3rem; margin: 0 0.5rem; shape-rendering: crispEdges }
+.slide rect { fill: light-dark(#cfc6b2, #3b4c59) }
+.slide rect.best { fill: light-dark(#58ad99, #2b9c84) }
+.slide rect.current { fill: var(--ink) }
+.slide input { display: block; width: 100%; margin: 0 }

@@ -13,6 +13,10 @@ const max_corners = 60
 // A compass bearing, in tenths of a degree.
 pub type Bearing = Int where 0 <= it < 3600
 
+pub fn bearing(degrees: F64) -> Bearing {
+  (degrees * 10.0).round().to_int_clamped().floor_mod(3600)
+}
+
 // Lengths are in millimetres.
 pub type PlaceWidth = Int where 450 <= it <= 1200
 pub type RowDepth = Int where 900 <= it <= 2000

@@ -1,6 +1,84 @@
-// The courtyard that's being planned, and the plan that follows from it.
-import ../planning/plan { Plan }
+// The courtyard that's being planned, its history, and the plan that follows from it.
+import storage
+import extra/undo
+import widgets/toasts
+import ../planning/courtyard { Courtyard }
+import ../planning/plan { Plan, places_by_slide, slide_for }
 import ../planning/sample
 
-pub var yard = sample.ministry()
-pub live plan = Plan.of(@yard)
+// Changes that come in a stream, and that one Undo takes back together.
+pub type Burst = slide | nudge(Size)
+
+var history = undo.History<Courtyard>.new(200)
+var last_burst: Burst? = none
+
+// What the courtyard would be if the drag that's under way ended now.
+var draft: Courtyard? = none
+
+live slot = storage.slot(
+  "courtyard",
+  sample.ministry(),
+  from_text: courtyard.read,
+  on.outside_change: forget_history(),
+)
+
+pub live saved = @slot.value
+pub live is_unreadable = @slot.is_unreadable
+pub live yard = @draft else @saved
+
+// Trying every slide is the slow part, so it isn't redone for a new name, a slide or a drag.
+live ground = Courtyard { ..@saved, name: "", slide: none }
+pub live counts = places_by_slide(@ground)
+pub live plan = Plan.at(@yard, slide_for(@yard, @counts))
+
+pub live can_undo = @history.can_undo()
+pub live can_redo = @history.can_redo()
+
+// Saves a changed courtyard. If it has a problem, this says what and returns false instead.
+pub fn commit(next: Courtyard, burst: Burst? = none) -> ignorable Bool {
+  @draft = none
+  if next.problem() is some(problem) {
+    toasts.show(problem.message, kind: :warning)
+    return false
+  }
+
+  if next == @saved { return true }
+  if burst is none or burst != @last_burst { @history.record(@saved) }
+  @last_burst = burst
+  @slot.set(next)
+  true
+}
+
+pub fn change(make_change: fn(edit Courtyard)) {
+  var next = copy @saved
+  make_change(edit next)
+  commit(next)
+}
+
+// Shows a courtyard without saving it. One that has a problem leaves the last good one showing.
+pub fn preview(next: Courtyard) {
+  if next.problem() is none { @draft = next }
+}
+
+pub fn drop_preview() { @draft = none }
+
+pub fn step_back() {
+  var restored = copy @saved
+  if @history.undo(edit restored) { restore(restored) }
+}
+
+pub fn step_forward() {
+  var restored = copy @saved
+  if @history.redo(edit restored) { restore(restored) }
+}
+
+fn restore(restored: Courtyard) {
+  (@draft, @last_burst) = (none, none)
+  @slot.set(restored)
+}
+
+// Another tab has saved, and an Undo here would erase its work.
+fn forget_history() {
+  @history.clear()
+  (@draft, @last_burst) = (none, none)
+}

@@ -1,0 +1,59 @@
+// Fields for numbers. Each passes on a value only once it's been entered, and only if it's allowed.
+import ../planning/courtyard { Bearing }
+import ../planning/wording
+
+type Metres = Decimal(2)
+
+// The length is in millimetres, and is shown in metres.
+pub view LengthField(label: Str, length: Int, least: Int, most: Int, on.change: Int) {
+  var complaint = ""
+
+  fn enter(typed: Metres) {
+    is_allowed = least / 10 <= typed.units <= most / 10
+    @complaint = if is_allowed {
+      ""
+    } else {
+      "Enter {wording.metres(least)} to {wording.metres(most)} m."
+    }
+
+    if is_allowed { on.change(typed.units * 10) }
+  }
+
+  <Field label={label} unit="m" complaint={@complaint}>
+    <input
+      aria-label={label}
+      inputmode={if least < 0 { "text" } else { "decimal" }}
+      value={Metres.units((length + 5).floor_div(10))}
+      on.focus={@complaint = ""}
+      on.change={enter(value)}
+    />
+  </Field>
+}
+
+pub view BearingField(label: Str, bearing: Bearing, on.change: Bearing) {
+  var complaint = ""
+
+  fn enter(degrees: F64) {
+    is_allowed = 0.0 <= degrees <= 360.0
+    @complaint = if is_allowed { "" } else { "Enter 0 to 360 degrees." }
+    if is_allowed { on.change(courtyard.bearing(degrees)) }
+  }
+
+  <Field label={label} unit="°" complaint={@complaint}>
+    <input
+      aria-label={label}
+      inputmode="decimal"
+      value={F64(bearing) / 10.0}
+      on.focus={@complaint = ""}
+      on.change={enter(value)}
+    />
+  </Field>
+}
+
+view Field(label: Str, unit: Str, complaint: Str, children: view()) {
+  <label>
+    {label}
+    <span class="input">children()<span aria-hidden="true">{unit}</span></span>
+    if not complaint.is_empty() { <small class="danger" role="alert">{complaint}</small> }
+  </label>
+}

@@ -1,0 +1,113 @@
+// The panels for the prayer direction and the size of a place.
+import ../planning/courtyard { Courtyard, FewestPlaces, Sizes }
+import ../planning/qibla
+import ../planning/wording
+import ./document
+import ./fields { BearingField, LengthField }
+
+pub view Direction(yard: Courtyard) {
+  <section aria-label="Prayer direction">
+    <h2>"Prayer direction"</h2>
+    <div class="direction">
+      <Compass yard={yard}/>
+      <BearingField
+        label="Qibla, from north"
+        bearing={yard.qibla}
+        on.change={document.change(it => it.qibla = value)}
+      />
+      <BearingField
+        label="Top of the plan faces"
+        bearing={yard.plan_top}
+        on.change={document.change(it => it.plan_top = value)}
+      />
+    </div>
+    <details>
+      <summary>"Find the qibla from a map position"</summary>
+      <PlaceForm/>
+    </details>
+  </section>
+}
+
+pub view Compass(yard: Courtyard) {
+  <svg
+    class="compass"
+    viewBox="-60 -60 120 120"
+    role="img"
+    aria-label="Compass, with Mecca at {wording.degrees(yard.qibla)}"
+  >
+    <circle r="44"/>
+    <g class="rose" transform="rotate({-F64(yard.plan_top) / 10.0})">
+      for hour in 0..24 {
+        <path d="M0 -44v{if hour % 6 == 0 { 9 } else { 4 }}" transform="rotate({hour * 15})"/>
+      }
+      <text transform="translate(0 -53) rotate({F64(yard.plan_top) / 10.0})">"N"</text>
+    </g>
+    <g class="needle" transform="rotate({yard.facing()})">
+      <path d="M0 -30l7 30l-7 9l-7 -9z"/>
+      <rect class="kaaba" x="-7" y="-51" width="14" height="14" rx="1.5"/>
+      <rect x="-7" y="-48" width="14" height="2.5"/>
+    </g>
+  </svg>
+}
+
+view PlaceForm() {
+  var latitude: F64? = none
+  var longitude: F64? = none
+  var is_refused = false
+
+  fn use_place() {
+    found = qibla.from_place(@latitude else F64.nan(), @longitude else F64.nan())
+    @is_refused = found is none
+    if found is some(bearing) { document.change(it => it.qibla = bearing) }
+  }
+
+  <form class="pairs" on.submit={use_place()}>
+    <label>"Latitude" <input placeholder="-6.1754" value={edit @latitude}/></label>
+    <label>"Longitude" <input placeholder="106.8272" value={edit @longitude}/></label>
+    if @is_refused {
+      <small class="danger" role="alert">
+        "Enter a latitude between -90 and 90 and a longitude from -180 to 180, away from the Kaaba itself."
+      </small>
+    }
+    <small>"This is from true north, so measure the plan's top from true north too."</small>
+    <button>"Set the qibla"</button>
+  </form>
+}
+
+pub view PlaceSizes(sizes: Sizes) {
+  <section aria-label="Size of a place">
+    <h2>"Size of a place"</h2>
+    <div class="pairs">
+      <LengthField
+        label="Place width"
+        length={sizes.place_width}
+        least={450}
+        most={1200}
+        on.change={document.change(it => it.sizes.place_width = value)}
+      />
+      <LengthField
+        label="Row depth"
+        length={sizes.row_depth}
+        least={900}
+        most={2000}
+        on.change={document.change(it => it.sizes.row_depth = value)}
+      />
+      <LengthField
+        label="Chair width"
+        length={sizes.chair_width}
+        least={450}
+        most={1200}
+        on.change={document.change(it => it.sizes.chair_width = value)}
+      />
+      <label>
+        "Shortest stretch"
+        <select
+          value={sizes.fewest_places}
+          on.change={document.change(it => it.sizes.fewest_places = value)}
+        >
+          for count in 1..=10 { <option value={count}>{wording.places(count)}</option> }
+        </select>
+      </label>
+    </div>
+  </section>
+}

@@ -1,0 +1,96 @@
+import test_tabs { css, open_tab }
+import ../planning/sketches { area, hall }
+import ../visits { enter, open_with, saved, total }
+
+with test_tabs
+
+test "the tally counts each group" {
+  tab = open_with(hall([area(:women, 0, 360, 1000, 600), area(:chairs, 500, 0, 1000, 120)]))
+  expect total(tab) == "68 places"
+  expect tab.texts(css(".tally dl div")) == ["Men 35", "Women 28", "Chairs 5"]
+}
+
+test "each carpet is drawn where it lies, with an arch for each place" {
+  tab = open_with(hall())
+  first = ".carpet:nth-child(1 of .carpet)"
+  expect tab.count(css(".carpet")) == 10
+  expect tab.attribute(css("{first} polygon"), "points") == "200,0 4400,0 4400,1200 200,1200"
+  expect (tab.attribute(css("{first} path"), "d") else "").split('z').list().size - 1 == 7
+}
+
+test "the rows turn with the prayer direction, and back with the top of the plan" {
+  tab = open_with(hall())
+  enter(tab, "Qibla, from north", "180")
+  expect total(tab) == "0 places"
+  expect tab.attribute(css(".needle"), "transform") == "rotate(180)"
+  enter(tab, "Top of the plan faces", "180")
+  expect total(tab) == "70 places"
+  expect tab.attribute(css(".rose"), "transform") == "rotate(-180)"
+}
+
+test "a bearing is kept to a tenth of a degree, and one that's off the compass is refused" {
+  tab = open_with(hall())
+  enter(tab, "Qibla, from north", "18.96")
+  expect saved(tab).qibla == 190
+  enter(tab, "Qibla, from north", "400")
+  expect tab.is_visible("Enter 0 to 360 degrees.")
+  expect tab.value("Qibla, from north") == "19"
+  enter(tab, "Qibla, from north", "360")
+  expect saved(tab).qibla == 0 and not tab.is_visible("Enter 0 to 360 degrees.")
+}
+
+test "the qibla can be found from a map position, once both numbers are given" {
+  tab = open_with(hall())
+  tab.click("Find the qibla from a map position")
+  tab.type("Latitude", "51.5074")
+  tab.click("Set the qibla")
+  expect tab.count(css("form .danger")) == 1 and saved(tab).qibla == 0
+  tab.type("Longitude", "-0.1278")
+  tab.click("Set the qibla")
+  expect tab.value("Qibla, from north") == "119" and tab.count(css("form .danger")) == 0
+}
+
+test "the sizes change the count" {
+  tab = open_with(hall([area(:chairs, 500, 0, 1000, 600)]))
+  enter(tab, "Place width", "0.55")
+  expect tab.texts(css(".tally dd")) == ["40", "0", "25"]
+  enter(tab, "Chair width", "1.1")
+  enter(tab, "Row depth", "1.5")
+  expect tab.texts(css(".tally dd")) == ["32", "0", "16"]
+  tab.type("Shortest stretch", "5 places")
+  expect tab.texts(css(".tally dd")) == ["32", "0", "0"]
+}
+
+test "a width that's typed in centimetres is refused" {
+  tab = open_with(hall())
+  enter(tab, "Place width", "60")
+  expect tab.is_visible("Enter 0.45 to 1.20 m.")
+  expect tab.value("Place width") == "0.60" and total(tab) == "70 places"
+}
+
+test "the rows can be slid by hand, and one Undo takes back the whole slide" {
+  tab = open_with(hall())
+  expect tab.texts(css(".slide p")) == ["Slid back 0 cm. That holds 14 more than the worst slide."]
+  expect tab.count(css(".slide rect.best")) == 1
+  tab.type("Slide in centimetres", "10")
+  tab.type("Slide in centimetres", "20")
+  expect total(tab) == "56 places"
+  expect tab.texts(css(".slide p")) == ["Slid back 20 cm. That holds 14 fewer than the best slide."]
+  expect tab.attribute(css(".slide rect.current"), "x") == "20"
+  tab.click("Undo")
+  expect total(tab) == "70 places" and tab.is_disabled("Undo")
+  tab.click("Redo")
+  tab.click("Use the best")
+  expect total(tab) == "70 places" and tab.is_visible("Best of 120")
+}
+
+test "a change outlasts a reload, and another tab's change can't be undone from this one" {
+  tab = open_with(hall())
+  enter(tab, "Row depth", "1.5")
+  tab.reload()
+  expect total(tab) == "56 places"
+  enter(tab, "Row depth", "2")
+  other = open_tab("/")
+  enter(other, "Row depth", "1")
+  expect total(tab) == "84 places" and tab.is_disabled("Undo")
+}
