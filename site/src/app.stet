@@ -1,9 +1,9 @@
 import icons { Icon }
 import widgets/toasts
 import ./ui/document
-import ./ui/drawing { Drawing }
 import ./ui/settings { Direction, PlaceSizes }
 import ./ui/slide { Slide }
+import ./ui/stage { Stage }
 import ./ui/tally { Tally }
 
 view Page() {
@@ -30,16 +30,7 @@ view Page() {
       </div>
     </header>
     <main class="workspace">
-      <div class="stage">
-        <svg
-          class="plan"
-          viewBox="-3000 -3000 35000 27000"
-          role="img"
-          aria-label="Plan of the courtyard"
-        >
-          <Drawing id="inside" yard={document.yard} plan={document.plan} pixel={37.0}/>
-        </svg>
-      </div>
+      <Stage/>
       <aside class="side">
         <Tally seating={document.plan.seating}/>
         <Direction yard={document.yard}/>

@@ -22,3 +22,21 @@ pub fn saved(tab: BrowserTab) -> Courtyard {
   text = tab.stored(:local, "courtyard") else panic("a courtyard has been saved")
   courtyard.read(text) else panic("what's saved can be read")
 }
+
+// These take centimetres on the plan.
+pub fn point_at(tab: BrowserTab, x: Int, y: Int) {
+  tab.point_at(css(".plan"), F64(x * 10), F64(y * 10))
+}
+
+pub fn tap(tab: BrowserTab, x: Int, y: Int) {
+  point_at(tab, x, y)
+  tab.pointer_down()
+  tab.pointer_up()
+}
+
+pub fn drag(tab: BrowserTab, from: (Int, Int), to: (Int, Int)) {
+  point_at(tab, from.0, from.1)
+  tab.pointer_down()
+  point_at(tab, to.0, to.1)
+  tab.pointer_up()
+}

@@ -26,3 +26,13 @@ svg text { font-size: 12px; text-anchor: middle; dominant-baseline: central; poi
 .imam .mat { fill: #d9a92f; stroke: var(--gold); stroke-width: 40 }
 .imam .pointer { fill: none; stroke: var(--gold); stroke-width: 2; stroke-linecap: round; stroke-linejoin: round }
 .imam-name { fill: var(--gold); font-weight: 600 }
+
+#grid path { fill: none; stroke: var(--stone); stroke-opacity: 0.13 }
+.way-out * { fill: none; stroke: var(--chosen); stroke-width: 3; stroke-linejoin: round; stroke-linecap: round; vector-effect: non-scaling-stroke }
+.way-out polyline { stroke-dasharray: 7 7 }
+
+@media (prefers-reduced-motion: no-preference) {
+  .way-out polyline { animation: walk 0.7s linear infinite }
+}
+
+@keyframes walk { to { stroke-dashoffset: -14 } }

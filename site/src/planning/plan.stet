@@ -1,8 +1,9 @@
 // Turns a drawing into a plan, by sliding the rows to where they hold the most.
+import ../geometry/plane { Point }
 import ./courtyard { Courtyard }
 import ./floor { Floor }
 import ./rows { Run }
-import ./seating { Seating }
+import ./seating { Seating, Stretch }
 import ./walkways { Walkways }
 
 // The rows are tried at every centimetre, which is as finely as anyone marks them out.
@@ -34,6 +35,12 @@ pub fn Plan.at(yard: Courtyard, slide: Int) -> Plan {
 }
 
 pub fn Plan.cut_off_places(self) -> Int { @cut_off.sum(run => run.places) }
+
+// The stretch that's at a point of the drawing.
+pub fn Plan.stretch_at(self, point: Point) -> Stretch? {
+  in_view = @seating.floor.frame.from_plan(point)
+  @seating.stretches.first_where(stretch => stretch.rect.covers(in_view))
+}
 
 // The number of places at each slide. Sliding by a whole row would only lose the front one.
 pub fn places_by_slide(yard: Courtyard) -> List<Int> {

@@ -19,6 +19,11 @@ pub data Stretch {
 
 pub fn Stretch.length(self) -> Int { @rect.right - @rect.left }
 
+// The length of the way out, rounded up.
+pub fn Stretch.walk_in_metres(self) -> Int {
+  (@way_out.sum(leg => leg.length()) / 1000.0).ceil().to_int_clamped()
+}
+
 pub type Seating { pub readonly floor: Floor, pub readonly stretches: List<Stretch> }
   // Nobody is ahead of the imam's line.
   claim every stretch in @stretches { stretch.rect.top >= 0 }
