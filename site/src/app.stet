@@ -1,32 +1,37 @@
 import icons { Icon }
+import widgets/shortcuts
 import widgets/toasts
+import widgets/tooltips
+import ./ui/commands
 import ./ui/document
+import ./ui/fields { IconButton }
 import ./ui/settings { Direction, PlaceSizes }
 import ./ui/slide { Slide }
 import ./ui/stage { Stage }
 import ./ui/tally { Tally }
 
 view Page() {
-  <div class="app">
+  var listener = shortcuts.Listener()
+
+  <div
+    class="app"
+    on.keydown={if @listener.press(event, commands.commands) is some(id) { commands.run(id) }}
+  >
     <header class="top dark">
       <h1><Icon name={icons.moon_star}/><span>"Ramadan Prayer Row Planner"</span></h1>
       <div class="row end">
-        <button
-          class="ghost icon"
-          aria-label="Undo"
+        <IconButton
+          label="Undo"
+          icon={icons.undo_2}
           disabled={not document.can_undo}
           on.click={document.step_back()}
-        >
-          <Icon name={icons.undo_2}/>
-        </button>
-        <button
-          class="ghost icon"
-          aria-label="Redo"
+        />
+        <IconButton
+          label="Redo"
+          icon={icons.redo_2}
           disabled={not document.can_redo}
           on.click={document.step_forward()}
-        >
-          <Icon name={icons.redo_2}/>
-        </button>
+        />
       </div>
     </header>
     <main class="workspace">
@@ -43,5 +48,6 @@ view Page() {
       </aside>
     </main>
     <toasts.ToastList/>
+    <tooltips.Tooltips/>
   </div>
 }

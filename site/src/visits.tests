@@ -28,13 +28,13 @@ pub fn point_at(tab: BrowserTab, x: Int, y: Int) {
   tab.point_at(css(".plan"), F64(x * 10), F64(y * 10))
 }
 
-pub fn tap(tab: BrowserTab, x: Int, y: Int) {
+pub fn click_at(tab: BrowserTab, x: Int, y: Int) {
   point_at(tab, x, y)
   tab.pointer_down()
   tab.pointer_up()
 }
 
-pub fn drag(tab: BrowserTab, from: (Int, Int), to: (Int, Int)) {
+pub fn drag_across(tab: BrowserTab, from: (Int, Int), to: (Int, Int)) {
   point_at(tab, from.0, from.1)
   tab.pointer_down()
   point_at(tab, to.0, to.1)

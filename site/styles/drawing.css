@@ -36,3 +36,9 @@ svg text { font-size: 12px; text-anchor: middle; dominant-baseline: central; poi
 }
 
 @keyframes walk { to { stroke-dashoffset: -14 } }
+
+.selection * { fill: var(--chosen); fill-opacity: 0.12; stroke: var(--chosen); stroke-width: 2; vector-effect: non-scaling-stroke }
+.selection line { stroke-width: 5 }
+.selection .handle { fill: white; fill-opacity: 1; cursor: move }
+.selection .handle.new { fill: var(--chosen); stroke: white; stroke-width: 1.5; cursor: copy }
+.plan :is(.obstacle, .lane, .doorway, .wall, .imam) { cursor: move }

@@ -2,12 +2,14 @@
 import storage
 import extra/undo
 import widgets/toasts
+import ../editing/parts { Part }
 import ../planning/courtyard { Courtyard }
 import ../planning/plan { Plan, places_by_slide, slide_for }
 import ../planning/sample
+import ./editor
 
 // Changes that come in a stream, and that one Undo takes back together.
-pub type Burst = slide | nudge(Size)
+pub type Burst = slide | nudge(Part)
 
 var history = undo.History<Courtyard>.new(200)
 var last_burst: Burst? = none
@@ -73,12 +75,14 @@ pub fn step_forward() {
 }
 
 fn restore(restored: Courtyard) {
-  (@draft, @last_burst) = (none, none)
+  @last_burst = none
+  editor.start_afresh()
   @slot.set(restored)
 }
 
 // Another tab has saved, and an Undo here would erase its work.
 fn forget_history() {
   @history.clear()
-  (@draft, @last_burst) = (none, none)
+  @last_burst = none
+  editor.start_afresh()
 }

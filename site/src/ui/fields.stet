@@ -1,4 +1,5 @@
-// Fields for numbers. Each passes on a value only once it's been entered, and only if it's allowed.
+// Small controls. A field passes on its value only once it has been entered, and if it is allowed.
+import icons { Icon }
 import ../planning/courtyard { Bearing }
 import ../planning/wording
 
@@ -56,4 +57,10 @@ view Field(label: Str, unit: Str, complaint: Str, children: view()) {
     <span class="input">children()<span aria-hidden="true">{unit}</span></span>
     if not complaint.is_empty() { <small class="danger" role="alert">{complaint}</small> }
   </label>
+}
+
+pub view IconButton(label: Str, icon: icons.Drawing, ...button) {
+  <button type="button" class="ghost icon" aria-label={label} data-tip={label} ...>
+    <Icon name={icon}/>
+  </button>
 }

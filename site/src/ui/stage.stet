@@ -1,13 +1,15 @@
 // The plan on the screen, and the pointer's work on it.
 import browser
-import icons { Icon }
+import icons
 import extra/gestures
 import ../geometry/plane { Point }
-import ../planning/plan { Plan }
 import ../planning/seating { Stretch }
 import ../planning/wording
 import ./document
-import ./drawing { Drawing, corners_of }
+import ./drawing { Drawing }
+import ./editor
+import ./fields { IconButton }
+import ./overlays { Grid, Selection, WayOut }
 import ./viewport
 
 pub view Stage() {
@@ -16,74 +18,89 @@ pub view Stage() {
 
   live stretch = if @pointed_at is some(point) { document.plan.stretch_at(point) } else { none }
 
+  fn press(event: PointerEvent) {
+    if event.button == 2 { return }
+    @pointers.press(event)
+
+    // A second finger makes it a pinch, and the middle button only moves the view.
+    if @pointers.count() == 1 and event.button == 0 {
+      editor.press(viewport.point_under(event), slack(event))
+    } else {
+      editor.let_go()
+    }
+  }
+
   fn move(event: PointerEvent) {
-    if @pointers.move(event) is some(motion) { viewport.follow(motion) }
-    @pointed_at = viewport.point_under(event)
+    point = viewport.point_under(event)
+    @pointed_at = if @pointers.count() == 0 { point } else { none }
+    motion = @pointers.move(event) else return
+    if not editor.drag(point, slack(event)) { viewport.follow(motion) }
+  }
+
+  fn lift(event: PointerEvent) {
+    point = viewport.point_under(event)
+    if @pointers.lift(event) and event.button == 0 {
+      @pointed_at = point
+      editor.tap(point, slack(event))
+    } else {
+      editor.drop(point, slack(event))
+    }
   }
 
   <div class="stage" on.mount={viewport.watch_size(element)}>
     <svg
       class="plan"
       viewBox={viewport.view_box}
-      role="img"
+      role="application"
       aria-label="Plan of the courtyard"
-      on.pointerdown={
-        @pointers.press(event)
-        @pointed_at = viewport.point_under(event)
-      }
+      tabindex="0"
+      on.pointerdown={press(event)}
       on.pointermove={move(event)}
-      on.pointerup={@pointers.lift(event)}
-      on.pointercancel={@pointers.cancel(event)}
+      on.pointerup={lift(event)}
+      on.pointercancel={
+        @pointers.cancel(event)
+        editor.let_go()
+      }
       on.pointerleave={if not event.touch { @pointed_at = none }}
       on.wheel.prevent={viewport.follow(gestures.wheel(event, always_zooms: true))}
+      on.keydown.left.prevent={editor.nudge(-1, 0)}
+      on.keydown.right.prevent={editor.nudge(1, 0)}
+      on.keydown.up.prevent={editor.nudge(0, -1)}
+      on.keydown.down.prevent={editor.nudge(0, 1)}
     >
-      <Grid/>
+      <Grid pixel={viewport.pixel}/>
       <Drawing id="inside" yard={document.yard} plan={document.plan} pixel={viewport.pixel}/>
       if @stretch is some(found) { <WayOut plan={document.plan} stretch={found}/> }
+      if editor.selected is some(part) {
+        <Selection yard={document.yard} part={part} pixel={viewport.pixel}/>
+      }
     </svg>
     <p class="hint">
       if @stretch is some(found) {
-        exit = wording.item_name(document.yard, document.plan.seating.floor.exits[found.exit].item)
-        "{found.group.label}: {wording.places(found.places)} on {wording.metres(found.length())} m of carpet. "
-        "The way out is {found.walk_in_metres()} m, to {exit}."
+        {describe(found)}
       } else {
-        "Point at a carpet to see its way out."
+        "Drag anything to move it. Point at a carpet to see its way out."
       }
     </p>
     <ZoomButtons/>
   </div>
 }
 
-// The squares are a metre each, or ten when those would be too small to see.
-view Grid() {
-  live square = if viewport.pixel < 120.0 { 1000 } else { 10_000 }
-
-  <pattern id="grid" width={@square} height={@square} patternUnits="userSpaceOnUse">
-    <path d="M0 {@square}V0H{@square}" stroke-width={2.0 * viewport.pixel}/>
-  </pattern>
-  <rect x="-200000" y="-200000" width="400000" height="400000" fill="url(#grid)"/>
+// A finger needs a larger target than a mouse does.
+fn slack(event: PointerEvent) -> F64 {
+  viewport.pixel * if event.touch { 18.0 } else { 9.0 }
 }
 
-view WayOut(plan: Plan, stretch: Stretch) {
-  frame = plan.seating.floor.frame
-  turns = stretch.way_out.map(leg => leg.from) + [plan.seating.floor.exits[stretch.exit].at]
-
-  <g class="way-out">
-    <polygon points={corners_of(frame, stretch.rect)}/>
-    <polyline points={drawing.point_list(turns.map(turn => frame.to_plan(turn)))}/>
-  </g>
+fn describe(stretch: Stretch) -> Text {
+  exit = wording.item_name(document.yard, document.plan.seating.floor.exits[stretch.exit].item)
+  "{stretch.group.label}: {wording.places(stretch.places)} on {wording.metres(stretch.length())} m of carpet. "
+    + "The way out is {stretch.walk_in_metres()} m, to {exit}."
 }
 
 view ZoomButtons() {
   <div class="zoom" role="group" aria-label="Zoom">
-    <button class="ghost icon" aria-label="Zoom in" on.click={viewport.zoom(1.5)}>
-      <Icon name={icons.plus}/>
-    </button>
-    <button class="ghost icon" aria-label="Zoom out" on.click={viewport.zoom(1.0 / 1.5)}>
-      <Icon name={icons.minus}/>
-    </button>
-    <button class="ghost icon" aria-label="Show it all" on.click={viewport.fit()}>
-      <Icon name={icons.maximize}/>
-    </button>
+    <IconButton label="Zoom in" icon={icons.plus} on.click={viewport.zoom(1.5)}/>
+    <IconButton label="Zoom out" icon={icons.minus} on.click={viewport.zoom(1.0 / 1.5)}/>
+    <IconButton label="Show it all" icon={icons.maximize} on.click={viewport.fit()}/>
   </div>
 }

@@ -1,6 +1,6 @@
 import test_tabs { css }
 import ../planning/sketches { hall }
-import ../visits { drag, open_with, point_at }
+import ../visits { drag_across, open_with, point_at }
 
 with test_tabs
 
@@ -21,7 +21,7 @@ test "the plan can be zoomed and moved, and then fitted again" {
   tab.click("Zoom out")
   smaller = tab.bounding_box(css(".paving"))
   expect smaller.width.is_near(fitted.width / 1.5, 1.0)
-  drag(tab, (200, 300), (300, 300))
+  drag_across(tab, (200, 300), (300, 300))
   expect tab.bounding_box(css(".paving")).x.is_near(smaller.x + smaller.width / 10.0, 1.5)
   tab.click("Show it all")
   expect tab.bounding_box(css(".paving")) == fitted

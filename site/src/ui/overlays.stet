@@ -1,0 +1,48 @@
+// What the screen draws under and over a plan, and paper doesn't.
+import ../editing/grips
+import ../editing/parts { Part }
+import ../planning/courtyard { Courtyard, extent }
+import ../planning/plan { Plan }
+import ../planning/seating { Stretch }
+import ./drawing { ItemShape, Line, corners_of, point_list }
+
+// The squares are a metre each, or ten when those would be too small to see.
+pub view Grid(pixel: F64) {
+  live square = if pixel < 120.0 { 1000 } else { 10_000 }
+
+  <pattern id="grid" width={@square} height={@square} patternUnits="userSpaceOnUse">
+    <path d="M0 {@square}V0H{@square}" stroke-width={2.0 * pixel}/>
+  </pattern>
+  <rect x={-extent} y={-extent} width={2 * extent} height={2 * extent} fill="url(#grid)"/>
+}
+
+pub view WayOut(plan: Plan, stretch: Stretch) {
+  frame = plan.seating.floor.frame
+  turns = stretch.way_out.map(leg => leg.from) + [plan.seating.floor.exits[stretch.exit].at]
+
+  <g class="way-out">
+    <polygon points={corners_of(frame, stretch.rect)}/>
+    <polyline points={point_list(turns.map(turn => frame.to_plan(turn)))}/>
+  </g>
+}
+
+pub view Selection(yard: Courtyard, part: Part, pixel: F64) {
+  <g class="selection">
+    match part {
+      :item(index) => <ItemShape yard={yard} item={yard.items[index]}/>
+      :wall(index) => <Line line={yard.walls()[index]}/>
+      :imam => <circle cx={yard.imam.x} cy={yard.imam.y} r={5.0 * pixel}/>
+      :corner(_) => {}
+    }
+    for i, handle in grips.handles(yard, part) key i {
+      is_new = handle.hold is :new_corner(_)
+      <circle
+        class="handle"
+        class.new={is_new}
+        cx={handle.at.x}
+        cy={handle.at.y}
+        r={pixel * if is_new { 4.5 } else { 6.5 }}
+      />
+    }
+  </g>
+}
