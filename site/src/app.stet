@@ -5,6 +5,7 @@ import widgets/tooltips
 import ./ui/commands
 import ./ui/document
 import ./ui/fields { IconButton }
+import ./ui/inspector { Inspector }
 import ./ui/settings { Direction, PlaceSizes }
 import ./ui/slide { Slide }
 import ./ui/stage { Stage }
@@ -38,6 +39,7 @@ view Page() {
       <Stage/>
       <aside class="side">
         <Tally seating={document.plan.seating}/>
+        <Inspector yard={document.yard}/>
         <Direction yard={document.yard}/>
         <Slide
           counts={document.counts}

@@ -42,3 +42,5 @@ svg text { font-size: 12px; text-anchor: middle; dominant-baseline: central; poi
 .selection .handle { fill: white; fill-opacity: 1; cursor: move }
 .selection .handle.new { fill: var(--chosen); stroke: white; stroke-width: 1.5; cursor: copy }
 .plan :is(.obstacle, .lane, .doorway, .wall, .imam) { cursor: move }
+.origin { fill: var(--chosen) }
+.origin path { stroke: var(--chosen); stroke-width: 2 }

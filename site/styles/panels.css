@@ -31,3 +31,9 @@
 .slide rect.best { fill: light-dark(#58ad99, #2b9c84) }
 .slide rect.current { fill: var(--ink) }
 .slide input { display: block; width: 100%; margin: 0 }
+
+.inspector.active { background: color-mix(in srgb, var(--chosen) 7%, var(--background)) }
+.inspector > .row { flex-wrap: nowrap }
+.inspector > .row select { flex: 1; min-width: 0 }
+.side label.tick { align-self: end; align-items: center; gap: 0.5rem; min-height: 2.2rem }
+.inspector .corner { display: grid; grid-template-columns: 1fr 1fr auto; gap: 0.5rem; align-items: end }

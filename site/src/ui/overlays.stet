@@ -16,6 +16,11 @@ pub view Grid(pixel: F64) {
   <rect x={-extent} y={-extent} width={2 * extent} height={2 * extent} fill="url(#grid)"/>
 }
 
+// Positions are measured from here.
+pub view Origin(pixel: F64) {
+  <g class="origin" transform="scale({pixel})"><path d="M-9 0h18M0 -9v18"/><text x="20" y="14">"0, 0"</text></g>
+}
+
 pub view WayOut(plan: Plan, stretch: Stretch) {
   frame = plan.seating.floor.frame
   turns = stretch.way_out.map(leg => leg.from) + [plan.seating.floor.exits[stretch.exit].at]

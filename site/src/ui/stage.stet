@@ -9,7 +9,7 @@ import ./document
 import ./drawing { Drawing }
 import ./editor
 import ./fields { IconButton }
-import ./overlays { Grid, Selection, WayOut }
+import ./overlays { Grid, Origin, Selection, WayOut }
 import ./viewport
 
 pub view Stage() {
@@ -72,6 +72,7 @@ pub view Stage() {
       <Drawing id="inside" yard={document.yard} plan={document.plan} pixel={viewport.pixel}/>
       if @stretch is some(found) { <WayOut plan={document.plan} stretch={found}/> }
       if editor.selected is some(part) {
+        <Origin pixel={viewport.pixel}/>
         <Selection yard={document.yard} part={part} pixel={viewport.pixel}/>
       }
     </svg>

@@ -1,0 +1,205 @@
+// The exact measurements of whatever is selected.
+import icons
+import ../editing/parts { Part }
+import ../geometry/plane { Point }
+import ../planning/courtyard {
+  Aisle, Area, Barrier, Courtyard, Door, Group, Item, Pillar, extent, millimetres,
+}
+import ../planning/wording
+import ./document
+import ./editor
+import ./fields { IconButton, LengthField }
+
+pub view Inspector(yard: Courtyard) {
+  fn choose(name: Str) {
+    editor.select(parts.all(yard).first_where(part => part.name_in(yard) == name))
+  }
+
+  <section class="inspector" class.active={editor.selected is not none} aria-label="Measurements">
+    <div class="row">
+      <select
+        aria-label="Selected"
+        value={editor.selected?.name_in(yard) else ""}
+        on.change={choose(value)}
+      >
+        <option value="">"Choose something to measure…"</option>
+        for i, part in parts.all(yard) key i {
+          <option value={part.name_in(yard)}>{part.name_in(yard)}</option>
+        }
+      </select>
+      if editor.selected is some(part) and parts.without(yard, part) is not none {
+        <IconButton
+          label="Remove {part.name_in(yard)}"
+          icon={icons.trash_2}
+          on.click={editor.remove_selected()}
+        />
+      }
+    </div>
+    if editor.selected is some(part) {
+      <Measurements key={part.name_in(yard)} yard={yard} part={part}/>
+    }
+  </section>
+}
+
+view Measurements(yard: Courtyard, part: Part) {
+  <div class="pairs">
+    match part {
+      :imam => {
+        <Position yard={yard} part={part} index={0}/>
+        <small>"Rows start behind the dashed line. The imam may stand outside the walls."</small>
+      }
+      :corner(_) => <Position yard={yard} part={part} index={0}/>
+      :wall(index) => <WallFields yard={yard} index={index}/>
+      :item(index) => <ItemFields yard={yard} index={index}/>
+    }
+  </div>
+}
+
+view WallFields(yard: Courtyard, index: Size) {
+  <LengthField
+    label="Length"
+    length={millimetres(yard.walls()[index].length())}
+    least={100}
+    most={extent}
+    on.change={document.commit(parts.with_wall_length(document.saved, index, value))}
+  />
+  <small>
+    "A new length moves the wall's second corner. Drag the dot in its middle to add a corner."
+  </small>
+}
+
+view ItemFields(yard: Courtyard, index: Size) {
+  fn set(item: Item) { document.change(it => it.items[index] = item) }
+
+  match yard.items[index] {
+    :door(door) => <DoorFields yard={yard} door={door} on.change={set(:door(value))}/>
+    :pillar(pillar) => {
+      <Position yard={yard} part={:item(index)} index={0}/>
+      <LengthField
+        label="Width"
+        length={pillar.width}
+        least={100}
+        most={20_000}
+        on.change={set(:pillar(Pillar { ..pillar, width: value }))}
+      />
+      <label class="tick">
+        <input
+          type="checkbox"
+          checked={pillar.is_round}
+          on.change={set(:pillar(Pillar { ..pillar, is_round: checked }))}
+        />
+        "Round"
+      </label>
+    }
+    :barrier(barrier) => {
+      <Ends yard={yard} part={:item(index)}/>
+      <LengthField
+        label="Width"
+        length={barrier.width}
+        least={100}
+        most={20_000}
+        on.change={set(:barrier(Barrier { ..barrier, width: value }))}
+      />
+    }
+    :aisle(aisle) => {
+      <Ends yard={yard} part={:item(index)}/>
+      <LengthField
+        label="Width"
+        length={aisle.width}
+        least={800}
+        most={10_000}
+        on.change={set(:aisle(Aisle { ..aisle, width: value }))}
+      />
+    }
+    :area(area) => <AreaFields yard={yard} index={index} area={area} on.change={set(:area(value))}/>
+  }
+}
+
+view DoorFields(yard: Courtyard, door: Door, on.change: Door) {
+  live doorway = yard.doorway(door)
+  live wall = yard.walls()[@doorway.wall]
+
+  fn place(start: Int, width: Int) {
+    on.change(Door { ..door, width, at: parts.door_point(@wall, F64(start + width / 2), width) })
+  }
+
+  <LengthField
+    label="From corner {wording.letters(@doorway.wall)}"
+    length={@doorway.start}
+    least={0}
+    most={millimetres(@wall.length()) - @doorway.width}
+    on.change={place(value, door.width)}
+  />
+  <LengthField
+    label="Width"
+    length={door.width}
+    least={800}
+    most={10_000}
+    on.change={place(@doorway.start, value)}
+  />
+  <label class="tick both">
+    <input
+      type="checkbox"
+      checked={door.is_exit}
+      on.change={on.change(Door { ..door, is_exit: checked })}
+    />
+    "People can leave by this door"
+  </label>
+}
+
+view AreaFields(yard: Courtyard, index: Size, area: Area, on.change: Area) {
+  <label class="both">
+    "For"
+    <select value={area.group} on.change={on.change(Area { ..area, group: value })}>
+      for group in Group.all.reversed() { <option value={group.name}>{group.label}</option> }
+    </select>
+  </label>
+  for corner in 0..area.corners.size {
+    <div class="corner both">
+      <Position yard={yard} part={:item(index)} index={corner} name="Corner {corner + 1}"/>
+      <IconButton
+        label="Remove corner {corner + 1}"
+        icon={icons.x}
+        disabled={area.corners.size <= 3}
+        on.click={on.change(Area {
+          ..area,
+          corners: area.corners[..corner] + area.corners[corner + 1..],
+        })}
+      />
+    </div>
+  }
+}
+
+view Ends(yard: Courtyard, part: Part) {
+  <Position yard={yard} part={part} index={0} name="Start"/>
+  <Position yard={yard} part={part} index={1} name="End"/>
+}
+
+// One of the part's points, measured from the small cross on the plan.
+view Position(yard: Courtyard, part: Part, index: Size, name: Str = "") {
+  fn move_to(point: Point) {
+    document.commit(parts.with_point(document.saved, part, index, point))
+  }
+
+  point = part.points_in(yard).get(index) else return
+  (across, down) = if name.is_empty() {
+    ("Across", "Down")
+  } else {
+    ("{name} across", "{name} down")
+  }
+
+  <LengthField
+    label={across}
+    length={point.x}
+    least={-extent}
+    most={extent}
+    on.change={move_to(Point(value, point.y))}
+  />
+  <LengthField
+    label={down}
+    length={point.y}
+    least={-extent}
+    most={extent}
+    on.change={move_to(Point(point.x, value))}
+  />
+}

@@ -1,0 +1,71 @@
+import test_tabs { css }
+import ../planning/sketches { at, hall, pillar }
+import ../visits { click_at, enter, open_with, saved, total }
+
+with test_tabs
+
+test "a wall's length is typed, and shown on the plan" {
+  tab = open_with(hall())
+  click_at(tab, 200, 0)
+  expect tab.value("Selected") == "Wall A–B" and tab.value("Length") == "10.00"
+  enter(tab, "Length", "18")
+  expect tab.texts(css(".wall-length")) == ["18.00 m", "10.00 m", "10.00 m", "6.00 m"]
+}
+
+test "a door is measured from its wall's first corner, and can be closed" {
+  tab = open_with(hall())
+  tab.type("Selected", "Door 1")
+  expect tab.value("From corner C") == "4.40"
+  enter(tab, "Width", "2")
+  enter(tab, "From corner C", "4")
+  expect saved(tab).items[0] == :door(Door { at: at(500, 600), width: 2000 })
+  enter(tab, "From corner C", "9")
+  expect tab.is_visible("Enter 0.00 to 8.00 m.")
+  tab.click("People can leave by this door")
+  expect total(tab) == "0 places" and tab.count(css(".doorway.exit")) == 0
+}
+
+test "an aisle is widened, and the imam is moved" {
+  tab = open_with(hall())
+  tab.type("Selected", "Aisle 1")
+  enter(tab, "Width", "2")
+  expect total(tab) == "60 places"
+  tab.type("Selected", "Imam")
+  enter(tab, "Down", "1.2")
+  expect total(tab) == "48 places"
+}
+
+test "a position that would cross the walls is refused, and the field goes back" {
+  tab = open_with(hall())
+  tab.type("Selected", "Corner A")
+  enter(tab, "Down", "9")
+  expect tab.is_visible("The walls have to go round the courtyard without crossing or touching.")
+  expect tab.value("Down") == "0.00" and saved(tab) == hall()
+}
+
+test "an area is given to another group, and keeps at least three corners" {
+  tab = open_with(hall())
+  click_at(tab, 800, 300)
+  tab.type("For", "Women")
+  expect tab.texts(css(".tally dd")) == ["0", "70", "0"]
+  tab.click("Remove corner 2")
+  expect saved(tab).items[2].points() == [at(0, 0), at(1000, 600), at(0, 600)]
+  expect tab.is_disabled("Remove corner 1")
+}
+
+test "a half-entered width goes to the pillar that it was typed for, and not to the next one" {
+  tab = open_with(hall([pillar(200, 300), pillar(800, 300)]))
+  click_at(tab, 200, 300)
+  tab.type("Width", "0.9")
+  click_at(tab, 800, 300)
+  expect saved(tab) == hall([pillar(200, 300, 90), pillar(800, 300)])
+  tab.click("Remove Pillar 2")
+  expect saved(tab) == hall([pillar(200, 300, 90)]) and tab.value("Selected") == ""
+}
+
+test "Delete in a field doesn't remove what's selected" {
+  tab = open_with(hall([pillar(200, 300)]))
+  click_at(tab, 200, 300)
+  tab.press_in("Width", "delete")
+  expect saved(tab).items.size == 4
+}
