@@ -6,17 +6,19 @@ import ./ui/commands
 import ./ui/document
 import ./ui/fields { IconButton }
 import ./ui/inspector { Inspector }
+import ./ui/pen
 import ./ui/settings { Direction, PlaceSizes }
 import ./ui/slide { Slide }
 import ./ui/stage { Stage }
 import ./ui/tally { Tally }
+import ./ui/toolbar { Toolbar }
 
 view Page() {
   var listener = shortcuts.Listener()
 
   <div
     class="app"
-    on.keydown={if @listener.press(event, commands.commands) is some(id) { commands.run(id) }}
+    on.keydown={if @listener.press(event, commands.all()) is some(id) { commands.run(id) }}
   >
     <header class="top dark">
       <h1><Icon name={icons.moon_star}/><span>"Ramadan Prayer Row Planner"</span></h1>
@@ -24,8 +26,8 @@ view Page() {
         <IconButton
           label="Undo"
           icon={icons.undo_2}
-          disabled={not document.can_undo}
-          on.click={document.step_back()}
+          disabled={not document.can_undo and pen.placed.is_empty()}
+          on.click={commands.run(:undo)}
         />
         <IconButton
           label="Redo"
@@ -36,6 +38,7 @@ view Page() {
       </div>
     </header>
     <main class="workspace">
+      <Toolbar/>
       <Stage/>
       <aside class="side">
         <Tally seating={document.plan.seating}/>

@@ -44,3 +44,9 @@ svg text { font-size: 12px; text-anchor: middle; dominant-baseline: central; poi
 .plan :is(.obstacle, .lane, .doorway, .wall, .imam) { cursor: move }
 .origin { fill: var(--chosen) }
 .origin path { stroke: var(--chosen); stroke-width: 2 }
+.plan.drawing-on, .plan.drawing-on * { cursor: crosshair }
+.plan:focus-visible { outline-offset: -2px }
+
+.sketch * { fill: var(--chosen); fill-opacity: 0.25; stroke: var(--chosen); stroke-width: 2; vector-effect: non-scaling-stroke }
+.sketch circle { fill: white; fill-opacity: 1 }
+.sketch-length { fill: var(--ink); font-weight: 700; stroke: var(--background); stroke-width: 5; stroke-linejoin: round; paint-order: stroke }

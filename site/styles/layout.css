@@ -11,11 +11,33 @@
 
 .top h1 { display: flex; align-items: center; gap: 0.6rem; margin: 0; font-size: 1.25rem; font-weight: 500; color: inherit }
 
-.workspace { display: grid; grid-template: minmax(0, 1fr) / minmax(0, 1fr) 22rem; min-height: 0 }
+.workspace { display: grid; grid-template: minmax(0, 1fr) / auto minmax(0, 1fr) 22rem; min-height: 0 }
 .stage { position: relative; min-height: 0; overflow: hidden; background: var(--table) }
 .plan { position: absolute; inset: 0; width: 100%; height: 100%; touch-action: none; user-select: none }
 .side { overflow-y: auto; border-left: 1px solid var(--border); background: var(--background) }
 
-.hint, .zoom { position: absolute; bottom: 0.6rem; border: 1px solid var(--border); border-radius: var(--radius); background: var(--background) }
-.hint { left: 0.6rem; max-width: calc(100% - 9.5rem); margin: 0; padding: 0.35rem 0.7rem; font-size: 0.87rem; pointer-events: none }
+.hint, .instructions, .zoom { position: absolute; bottom: 0.6rem; border: 1px solid var(--border); border-radius: var(--radius); background: var(--background) }
+.hint, .instructions { left: 0.6rem; max-width: calc(100% - 9.5rem); margin: 0; padding: 0.35rem 0.7rem; font-size: 0.87rem; pointer-events: none }
 .zoom { right: 0.6rem; display: flex }
+
+.tools { display: flex; flex-direction: column; gap: 2px; padding: 0.4rem; overflow: auto; border-right: 1px solid var(--border) }
+
+.tools button {
+  display: grid;
+  flex: none;
+  justify-items: center;
+  gap: 0.15rem;
+  min-width: 3.9rem;
+  padding: 0.5rem 0.25rem;
+  border-radius: var(--radius);
+  font-size: 0.78rem;
+}
+
+.tools svg { width: 1.35rem; height: 1.35rem; color: var(--group, inherit) }
+.tools button:hover { background: var(--table) }
+.tools button[aria-pressed="true"] { background: var(--group, var(--primary)); color: var(--primary-foreground) }
+.tools button[aria-pressed="true"] svg { color: inherit }
+
+.instructions { display: flex; flex-wrap: wrap; align-items: center; gap: 0.3rem 0.6rem }
+.instructions p { margin: 0 }
+.instructions button { pointer-events: auto }

@@ -1,95 +1,65 @@
-// The plan on the screen, and the pointer's work on it.
+// The plan on the screen, and what's drawn over it.
 import browser
 import icons
 import extra/gestures
-import ../geometry/plane { Point }
 import ../planning/seating { Stretch }
 import ../planning/wording
 import ./document
 import ./drawing { Drawing }
 import ./editor
 import ./fields { IconButton }
-import ./overlays { Grid, Origin, Selection, WayOut }
+import ./overlays { Grid, Origin, Selection, Sketch, WayOut }
+import ./pen
+import ./pointer
+import ./toolbar { Instructions }
 import ./viewport
 
 pub view Stage() {
-  var pointers = gestures.Pointers.new()
-  var pointed_at: Point? = none
-
-  live stretch = if @pointed_at is some(point) { document.plan.stretch_at(point) } else { none }
-
-  fn press(event: PointerEvent) {
-    if event.button == 2 { return }
-    @pointers.press(event)
-
-    // A second finger makes it a pinch, and the middle button only moves the view.
-    if @pointers.count() == 1 and event.button == 0 {
-      editor.press(viewport.point_under(event), slack(event))
-    } else {
-      editor.let_go()
-    }
-  }
-
-  fn move(event: PointerEvent) {
-    point = viewport.point_under(event)
-    @pointed_at = if @pointers.count() == 0 { point } else { none }
-    motion = @pointers.move(event) else return
-    if not editor.drag(point, slack(event)) { viewport.follow(motion) }
-  }
-
-  fn lift(event: PointerEvent) {
-    point = viewport.point_under(event)
-    if @pointers.lift(event) and event.button == 0 {
-      @pointed_at = point
-      editor.tap(point, slack(event))
-    } else {
-      editor.drop(point, slack(event))
-    }
-  }
-
   <div class="stage" on.mount={viewport.watch_size(element)}>
     <svg
+      id="plan"
       class="plan"
+      class.drawing-on={pen.tool is not none}
       viewBox={viewport.view_box}
       role="application"
       aria-label="Plan of the courtyard"
       tabindex="0"
-      on.pointerdown={press(event)}
-      on.pointermove={move(event)}
-      on.pointerup={lift(event)}
-      on.pointercancel={
-        @pointers.cancel(event)
-        editor.let_go()
-      }
-      on.pointerleave={if not event.touch { @pointed_at = none }}
+      on.pointerdown={pointer.press(event)}
+      on.pointermove={pointer.move(event)}
+      on.pointerup={pointer.lift(event)}
+      on.pointercancel={pointer.cancel(event)}
+      on.pointerleave={pointer.leave(event)}
       on.wheel.prevent={viewport.follow(gestures.wheel(event, always_zooms: true))}
       on.keydown.left.prevent={editor.nudge(-1, 0)}
       on.keydown.right.prevent={editor.nudge(1, 0)}
       on.keydown.up.prevent={editor.nudge(0, -1)}
       on.keydown.down.prevent={editor.nudge(0, 1)}
+      on.keydown.enter={pen.finish()}
     >
-      <Grid pixel={viewport.pixel}/>
-      <Drawing id="inside" yard={document.yard} plan={document.plan} pixel={viewport.pixel}/>
-      if @stretch is some(found) { <WayOut plan={document.plan} stretch={found}/> }
-      if editor.selected is some(part) {
-        <Origin pixel={viewport.pixel}/>
-        <Selection yard={document.yard} part={part} pixel={viewport.pixel}/>
-      }
+      <Layers pixel={viewport.pixel}/>
     </svg>
-    <p class="hint">
-      if @stretch is some(found) {
-        {describe(found)}
-      } else {
-        "Drag anything to move it. Point at a carpet to see its way out."
-      }
-    </p>
+    if pen.tool is some(tool) {
+      <Instructions tool={tool}/>
+    } else if pointer.stretch is some(stretch) {
+      <p class="hint">{describe(stretch)}</p>
+    } else {
+      <p class="hint">"Drag anything to move it. Point at a carpet to see its way out."</p>
+    }
     <ZoomButtons/>
   </div>
 }
 
-// A finger needs a larger target than a mouse does.
-fn slack(event: PointerEvent) -> F64 {
-  viewport.pixel * if event.touch { 18.0 } else { 9.0 }
+view Layers(pixel: F64) {
+  <Grid pixel={pixel}/>
+  <Drawing id="inside" yard={document.yard} plan={document.plan} pixel={pixel}/>
+  if pointer.stretch is some(stretch) { <WayOut plan={document.plan} stretch={stretch}/> }
+  if editor.selected is some(part) {
+    <Origin pixel={pixel}/>
+    <Selection yard={document.yard} part={part} pixel={pixel}/>
+  }
+  if pen.tool is some(tool) {
+    <Sketch yard={document.yard} tool={tool} points={pen.sketch} pixel={pixel}/>
+  }
 }
 
 fn describe(stretch: Stretch) -> Text {
