@@ -10,6 +10,7 @@
   --font-heading: "Iowan Old Style", "Palatino Linotype", Palatino, Georgia, serif;
   --font-size: 15px;
   --night: #10293a;
+  --background: light-dark(#fcfaf6, #101d28);
   --gold: light-dark(#9a6a08, #e9c46a);
   --table: light-dark(#f3eee3, #0c1822);
   --paving: light-dark(#e6dac1, #22323e);

@@ -10,7 +10,7 @@ import ./ui/pen
 import ./ui/settings { Direction, PlaceSizes }
 import ./ui/slide { Slide }
 import ./ui/stage { Stage }
-import ./ui/tally { Tally }
+import ./ui/tally { Exits, Tally }
 import ./ui/toolbar { Toolbar }
 
 view Page() {
@@ -41,7 +41,7 @@ view Page() {
       <Toolbar/>
       <Stage/>
       <aside class="side">
-        <Tally seating={document.plan.seating}/>
+        <Tally yard={document.yard} plan={document.plan}/>
         <Inspector yard={document.yard}/>
         <Direction yard={document.yard}/>
         <Slide
@@ -49,6 +49,7 @@ view Page() {
           slide={document.plan.slide}
           is_by_hand={document.yard.slide is not none}
         />
+        <Exits yard={document.yard} seating={document.plan.seating}/>
         <PlaceSizes sizes={document.yard.sizes}/>
       </aside>
     </main>

@@ -37,3 +37,18 @@
 .inspector > .row select { flex: 1; min-width: 0 }
 .side label.tick { align-self: end; align-items: center; gap: 0.5rem; min-height: 2.2rem }
 .inspector .corner { display: grid; grid-template-columns: 1fr 1fr auto; gap: 0.5rem; align-items: end }
+
+.note {
+  display: grid;
+  justify-items: start;
+  gap: 0.4rem;
+  padding: 0.55rem 0.75rem;
+  border-radius: var(--radius);
+  background: color-mix(in srgb, var(--trouble) 11%, var(--background));
+  font-size: 0.87rem;
+}
+
+.exits ul { display: grid; grid-template-columns: auto 1fr auto; gap: 0.25rem 0.75rem; margin: 0; padding: 0; font-size: 0.87rem }
+.exits li { display: grid; grid-column: 1 / -1; grid-template-columns: subgrid; align-items: center; margin: 0 }
+.exits .bar { height: 0.55rem; border-radius: 1rem; background: var(--exit); print-color-adjust: exact }
+.exits .number { text-align: right }

@@ -14,7 +14,7 @@ pub data Lane { item: Size, line: Segment, width: Int, shape: Convex }
 // An exit is the start of its landing. `item` is the door's place in the courtyard's items.
 pub data Exit { item: Size, lane: Size, at: Point }
 
-pub data Zone { group: Group, outline: Outline }
+pub data Zone { item: Size, group: Group, outline: Outline }
 
 pub data Floor {
   frame: Frame,
@@ -50,7 +50,7 @@ pub fn Floor.of(yard: Courtyard) -> Floor {
         floor.obstacles.push(Convex.strip(frame.turn(barrier.line), barrier.width))
       :aisle(aisle) => floor.add_lane(index, aisle.line, aisle.width)
       :area(area) =>
-        floor.zones.push(Zone { group: area.group, outline: turned(frame, area.corners) })
+        floor.zones.push(Zone { item: index, group: area.group, outline: turned(frame, area.corners) })
     }
   }
 

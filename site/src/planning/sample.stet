@@ -6,12 +6,12 @@ pub fn ministry() -> Courtyard {
   Courtyard {
     name: "Ministry courtyard",
     corners: points([(0, 0), (2500, 0), (2900, 1200), (2900, 2100), (500, 2100), (0, 1500)]),
-    imam: at(2080, 130),
+    imam: at(2095, 100),
     qibla: 2951,
     plan_top: 2700,
     items: [
-      area(:men, [(0, 0), (2500, 0), (2900, 1200), (2900, 2100), (2300, 2100), (0, 1020)]),
-      area(:women, [(0, 1020), (2300, 2100), (500, 2100), (0, 1500)]),
+      area(:men, [(0, 0), (2500, 0), (2900, 1200), (2900, 2100), (2800, 2100), (0, 790)]),
+      area(:women, [(0, 790), (2800, 2100), (500, 2100), (0, 1500)]),
       area(:chairs, [(2590, 750), (2780, 840), (2900, 1200), (2900, 1670), (2295, 1385)]),
       :door(Door { at: at(1130, 2100), width: 2000 }),
       :door(Door { at: at(900, 0) }),
@@ -24,10 +24,10 @@ pub fn ministry() -> Courtyard {
       aisle(at(2610, 710), at(2000, 2010), 1200),
       aisle(at(2610, 710), at(2535, 340), 1200),
       :pillar(Pillar { at: at(1180, 960), width: 2600 }),
-      column(700, 1850),
-      column(1650, 1850),
+      column(700, 1600),
+      column(1700, 1750),
       column(1300, 300),
-      :barrier(Barrier { line: Segment(at(50, 150), at(50, 750)), width: 1000 }),
+      :barrier(Barrier { line: Segment(at(50, 150), at(50, 650)), width: 1000 }),
     ],
   }
 }

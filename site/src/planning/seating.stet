@@ -98,6 +98,11 @@ pub fn Seating.places_for(self, group: Group) -> Int {
   @stretches.sum(stretch => if stretch.group == group { stretch.places } else { 0 })
 }
 
+// How many people have this exit as their nearest.
+pub fn Seating.places_leaving_by(self, exit: Size) -> Int {
+  @stretches.sum(stretch => if stretch.exit == exit { stretch.places } else { 0 })
+}
+
 fn has_whole_places(stretch: Stretch, floor: Floor) -> Bool {
   width = floor.sizes.width_for(stretch.group)
   stretch.length() % width == 0

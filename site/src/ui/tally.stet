@@ -1,20 +1,70 @@
-// How many people the plan holds.
-import ../planning/courtyard { Group }
+// How many people the plan holds, what's holding it back, and which way they leave.
+import ../planning/advice { Advice }
+import ../planning/courtyard { Courtyard, Group }
+import ../planning/plan { Plan }
 import ../planning/seating { Seating }
+import ../planning/wording
+import ./editor
+import ./pen
 
-pub view Tally(seating: Seating) {
+pub view Tally(yard: Courtyard, plan: Plan) {
+  live places = plan.seating.places()
+
   <section class="tally" aria-label="Places">
     <p class="total" role="status">
-      <strong>{seating.places().with_commas()}</strong>
-      if seating.places() == 1 { " place" } else { " places" }
+      <strong>{@places.with_commas()}</strong>
+      if @places == 1 { " place" } else { " places" }
     </p>
     <dl>
       for group in Group.all.reversed() {
         <div class={group.name}>
           <dt>{group.label}</dt>
-          <dd>{seating.places_for(group).with_commas()}</dd>
+          <dd>{plan.seating.places_for(group).with_commas()}</dd>
         </div>
       }
     </dl>
+    for i, note in advice.for_plan(yard, plan) key i { <Note yard={yard} note={note}/> }
+  </section>
+}
+
+view Note(yard: Courtyard, note: Advice) {
+  <div class="note">
+    <p>{note.words(yard)}</p>
+    if note.item() is some(item) {
+      <button
+        class="small"
+        on.click={
+          pen.pick_up(none)
+          editor.select(:item(item))
+        }
+      >
+        "Select it"
+      </button>
+    } else if note is :no_exit {
+      <button class="small" on.click={pen.pick_up(:door)}>"Add a door"</button>
+    } else if note is :no_area {
+      <button class="small" on.click={pen.pick_up(:men)}>"Draw an area"</button>
+    }
+  </div>
+}
+
+pub view Exits(yard: Courtyard, seating: Seating) {
+  longest = seating.stretches.map(stretch => stretch.walk_in_metres()).max() else return
+
+  <section class="exits" aria-label="Ways out">
+    <h2>"Ways out"</h2>
+    <ul>
+      for index, exit in seating.floor.exits key exit.item {
+        people = seating.places_leaving_by(index)
+        <li>
+          <span>{wording.item_name(yard, exit.item)}</span>
+          <span class="bar" style.width="{100 * people / seating.places()}%"></span>
+          <span class="number">{people.with_noun("person", "people")}</span>
+        </li>
+      }
+    </ul>
+    <p class="muted">
+      "Each stretch takes its nearest exit, which is at most {longest} m from its end."
+    </p>
   </section>
 }

@@ -1,0 +1,65 @@
+// Says what stands between a drawing and a good plan.
+import ./courtyard { Courtyard }
+import ./plan { Plan }
+import ./wording
+
+// A Size here is a position in the courtyard's items.
+pub type Advice =
+  | no_exit
+  | no_area
+  | no_room
+  | blocked_exit(Size)
+  | dead_aisle(Size)
+  | empty_area(Size)
+  | cut_off(places: Int)
+  | refused
+
+pub fn for_plan(yard: Courtyard, plan: Plan) -> List<Advice> {
+  floor = plan.seating.floor
+  has_no_room = plan.seating.stretches.is_empty() and plan.cut_off.is_empty()
+  var advice = List<Advice>()
+  if floor.exits.is_empty() { advice.push(:no_exit) }
+  if has_no_room {
+    advice.push(if floor.zones.is_empty() { :no_area } else { :no_room })
+  }
+
+  if plan.refused > 0 { advice.push(:refused) }
+  if floor.exits.is_empty() or has_no_room { return advice }
+
+  for exit in floor.exits {
+    if not plan.ways.is_open(exit) { advice.push(:blocked_exit(exit.item)) }
+  }
+
+  for index, lane in floor.lanes {
+    if yard.items[lane.item] is :aisle(_) and not plan.ways.dead_ends(floor, index).is_empty() {
+      advice.push(:dead_aisle(lane.item))
+    }
+  }
+
+  for index, zone in floor.zones {
+    is_used =
+      plan.seating.stretches.any(it => it.zone == index) or plan.cut_off.any(it => it.zone == index)
+    if not is_used { advice.push(:empty_area(zone.item)) }
+  }
+
+  if not plan.cut_off.is_empty() { advice.push(:cut_off(plan.cut_off_places())) }
+  advice
+}
+
+pub fn Advice.words(self, yard: Courtyard) -> Text {
+  match self {
+    :no_exit => "There's no way out yet. Add a door that people can leave by."
+    :no_area => "Draw an area for men, women or chairs, and rows will fill it."
+    :no_room => "No row fits in an area behind the imam's line. Check the prayer direction, and where the imam stands."
+    :blocked_exit(item) => "Something is too close in front of {wording.item_name(yard, item)}."
+    :dead_aisle(item) => "{wording.item_name(yard, item)} doesn't lead to an exit where it's red. It has to join a door or another aisle, with 75 cm clear down its middle."
+    :empty_area(item) => "{wording.item_name(yard, item)} has no room for a stretch."
+    :cut_off(places) => "{wording.places(places)} left out, with no aisle at either end."
+    :refused => "Some places were left out because they failed the planner's own check. That's a fault in this page."
+  }
+}
+
+// The item that the advice is about.
+pub fn Advice.item(self) -> Size? {
+  if self is :blocked_exit(item) | :dead_aisle(item) | :empty_area(item) { item } else { none }
+}

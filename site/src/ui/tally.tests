@@ -1,0 +1,38 @@
+import test_tabs { css, role }
+import ../planning/sketches { aisle, bare_hall, exit, hall, pillar }
+import ../visits { open_with }
+
+with test_tabs
+
+test "a bare courtyard says what to draw next, and hands over the tool" {
+  tab = open_with(bare_hall([]))
+  expect tab.count(css(".note")) == 2 and tab.count(css(".exits")) == 0
+  tab.click("Add a door")
+  expect tab.attribute(role(:button, "Door"), "aria-pressed") == "true"
+}
+
+test "places with no way out are drawn and reported, but not counted" {
+  tab = open_with(Courtyard { ..hall([pillar(775, 60)]), slide: 0 })
+  expect tab.texts(css(".total, .note p"))
+    == ["66 places", "3 places left out, with no aisle at either end."]
+  expect tab.attribute(css(".cut-off"), "points") == "8200,0 10000,0 10000,1200 8200,1200"
+}
+
+test "an aisle that leads nowhere is marked, and can be selected from its note" {
+  tab = open_with(hall([aisle(800, 60, 1000, 60)]))
+  expect tab.attribute(css(".dead-end"), "x1") == "8000"
+  tab.click("Select it")
+  expect tab.value("Selected") == "Aisle 2"
+}
+
+test "each door is given the people who are nearest to it" {
+  tab = open_with(hall([exit(500, 0)]))
+  expect tab.texts(css(".exits li > :first-child")) == ["Door 1", "Door 2"]
+
+  // The middle row is as near to one door as to the other.
+  expect tab.texts(css(".exits .number")).sorted() == ["28 people", "42 people"]
+  expect tab.has_text(css(".exits"), "at most 4 m")
+
+  uneven = open_with(Courtyard { ..hall([exit(500, 0)]), slide: 100 })
+  expect uneven.texts(css(".exits .number")) == ["14 people", "42 people"]
+}
