@@ -1,9 +1,13 @@
 // How many people the plan holds, what's holding it back, and which way they leave.
+import worker
+import widgets/toasts
 import ../planning/advice { Advice }
 import ../planning/courtyard { Courtyard, Group }
 import ../planning/plan { Plan }
 import ../planning/seating { Seating }
+import ../planning/suggestion
 import ../planning/wording
+import ./document
 import ./editor
 import ./pen
 
@@ -44,8 +48,33 @@ view Note(yard: Courtyard, note: Advice) {
       <button class="small" on.click={pen.pick_up(:door)}>"Add a door"</button>
     } else if note is :no_area {
       <button class="small" on.click={pen.pick_up(:men)}>"Draw an area"</button>
+    } else if note is :cut_off(_) {
+      <button class="small" aria-busy={suggest_aisle.running} on.click={suggest_aisle()}>
+        "Suggest an aisle"
+      </button>
     }
   </div>
+}
+
+action suggest_aisle() {
+  skip if running
+
+  (yard, slide, before) = (document.saved, document.plan.slide, document.plan.seating.places())
+  found = await worker.run(() => suggestion.best_aisle(yard, slide)) else return toasts.show(
+    "The search couldn't start. Reload the page and try again.",
+    kind: :error,
+  )
+
+  if document.saved != yard {
+    return toasts.show("The plan changed meanwhile, so no aisle was added.")
+  }
+
+  aisle = found else return toasts.show("None of the aisles that were tried would gain a place.")
+  pen.pick_up(none)
+  document.commit(suggestion.with_aisle(yard, aisle))
+  editor.select(:item(yard.items.size))
+  gain = document.plan.seating.places() - before
+  toasts.show("The new aisle gains {wording.places(gain)}.", kind: :success)
 }
 
 pub view Exits(yard: Courtyard, seating: Seating) {

@@ -1,6 +1,6 @@
-import test_tabs { css, role }
-import ../planning/sketches { aisle, bare_hall, exit, hall, pillar }
-import ../visits { open_with }
+import test_tabs { css, role, wait }
+import ../planning/sketches { aisle, area, bare_hall, exit, hall, pillar }
+import ../visits { open_with, saved, total }
 
 with test_tabs
 
@@ -35,4 +35,27 @@ test "each door is given the people who are nearest to it" {
 
   uneven = open_with(Courtyard { ..hall([exit(500, 0)]), slide: 100 })
   expect uneven.texts(css(".exits .number")) == ["14 people", "42 people"]
+}
+
+test "a suggested aisle is added once, says what it gained, and can be undone" {
+  tab = open_with(Courtyard {
+    ..bare_hall([exit(500, 600), area(:men, 0, 0, 1000, 600)]),
+    slide: 0,
+  })
+
+  expect total(tab) == "14 places"
+  tab.double_click("Suggest an aisle")
+  wait(1s)
+  expect total(tab) == "70 places" and saved(tab).items.size == 3
+  expect tab.is_visible("The new aisle gains 56 places.")
+  tab.click("Undo")
+  expect total(tab) == "14 places"
+}
+
+test "if no aisle would help, the page says so and adds none" {
+  tab = open_with(Courtyard { ..hall([pillar(775, 60)]), slide: 0 })
+  tab.click("Suggest an aisle")
+  wait(1s)
+  expect tab.is_visible("None of the aisles that were tried would gain a place.")
+  expect saved(tab).items.size == 4
 }
