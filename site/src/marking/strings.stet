@@ -1,0 +1,80 @@
+// Setting out with a string. Each row's front edge is carried on to the wall at both ends, a mark
+// is measured along each of those walls, and the carpets are measured along a string between them.
+import ../geometry/plane { Coordinate, Point, Segment }
+import ../geometry/spans { Band }
+import ../planning/courtyard { millimetres }
+import ../planning/floor { Floor }
+import ../planning/seating { Seating, Stretch }
+import ../planning/wording
+
+// `along` is the distance from the wall's first corner, and `x` is the mark's place in its row.
+pub data WallMark { wall: Size, along: Int, x: Coordinate }
+
+// `start` is the distance along the string from its left mark.
+pub data Carpet { name: Text, stretch: Stretch, start: Int }
+
+pub fn Carpet.end(self) -> Int { @start + @stretch.length() }
+
+// A row has more than one of these where a bend in the walls comes between its carpets.
+pub data RowString {
+  row: Int,
+  behind: Coordinate,
+  left: WallMark,
+  right: WallMark,
+  carpets: List<Carpet>,
+}
+
+// Rows are numbered from the imam back, and carpets are lettered from the left, facing Mecca.
+pub fn strings_for(seating: Seating) -> List<RowString> {
+  var strings = List<RowString>(), row = 0, in_row = 0
+  for stretch in seating.stretches.sorted_by(it => (it.rect.top, it.rect.left)) {
+    behind = stretch.rect.top
+    if strings.last()?.behind != behind { (row, in_row) = (row + 1, 0) }
+    (left, right) = marks_beside(seating.floor, stretch)
+    if in_row == 0 or strings.last()?.left != left {
+      strings.push(RowString { row, behind, left, right, carpets: [] })
+    }
+
+    name = "{row}{wording.letters(in_row).lower_ascii()}"
+    strings[strings.size - 1].carpets.push(Carpet {
+      name,
+      stretch,
+      start: stretch.rect.left - left.x,
+    })
+
+    in_row += 1
+  }
+
+  strings
+}
+
+// Looking just behind the front edge passes over a wall that the edge lies along.
+fn marks_beside(floor: Floor, stretch: Stretch) -> (WallMark, WallMark) {
+  y = stretch.rect.top
+  var marks = List<WallMark>()
+  for index, wall in floor.outline.edges {
+    if Band { front: y, back: y + 1 }.shadow(wall) is none { continue }
+    share = F64(y - wall.from.y) / F64(wall.to.y - wall.from.y)
+    marks.push(WallMark {
+      wall: index,
+      along: millimetres(share * wall.length()),
+      x: wall.at(share).x,
+    })
+  }
+
+  middle = stretch.rect.middle().x
+  left = marks.filter(mark => mark.x < middle).max_by(mark => mark.x)
+  right = marks.filter(mark => mark.x > middle).min_by(mark => mark.x)
+  (
+    left else panic("a stretch is inside the walls"),
+    right else panic("a stretch is inside the walls"),
+  )
+}
+
+pub fn RowString.length(self) -> Int { @right.x - @left.x }
+
+// Whether something stands in the string's way, so that it couldn't be pulled straight.
+pub fn RowString.is_obstructed(self, floor: Floor) -> Bool {
+  line = Segment(Point(@left.x, @behind), Point(@right.x, @behind))
+  floor.obstacles.any(obstacle => obstacle.outline.edges.any(edge => edge.meets(line)))
+}
