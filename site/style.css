@@ -2,6 +2,7 @@
 @import "./styles/layout.css";
 @import "./styles/drawing.css";
 @import "./styles/panels.css";
+@import "./styles/sheet.css";
 
 @palette { color: #14665a; gray: warm }
 

@@ -1,5 +1,6 @@
 import icons { Icon }
 import widgets/shortcuts
+import widgets/tabs
 import widgets/toasts
 import widgets/tooltips
 import ./ui/commands
@@ -8,52 +9,96 @@ import ./ui/fields { IconButton }
 import ./ui/inspector { Inspector }
 import ./ui/pen
 import ./ui/settings { Direction, PlaceSizes }
+import ./ui/sheet { Sheet }
 import ./ui/slide { Slide }
 import ./ui/stage { Stage }
 import ./ui/tally { Exits, Tally }
 import ./ui/toolbar { Toolbar }
 
+table Mode | label: Str {
+  plan     | "Plan"
+  sheet    | "Marking sheet"
+}
+
+var mode = Mode.plan
+
+fn show(next: Mode) {
+  pen.pick_up(none)
+  @mode = next
+}
+
+// Whichever tab is open, the browser's own Print command should give the sheet.
+task print_the_sheet {
+  loop {
+    await Window.wait_for(["beforeprint"])
+    show(:sheet)
+  }
+}
+
 view Page() {
   var listener = shortcuts.Listener()
 
-  <div
-    class="app"
-    on.keydown={if @listener.press(event, commands.all()) is some(id) { commands.run(id) }}
-  >
-    <header class="top dark">
-      <h1><Icon name={icons.moon_star}/><span>"Ramadan Prayer Row Planner"</span></h1>
-      <div class="row end">
-        <IconButton
-          label="Undo"
-          icon={icons.undo_2}
-          disabled={not document.can_undo and pen.placed.is_empty()}
-          on.click={commands.run(:undo)}
-        />
-        <IconButton
-          label="Redo"
-          icon={icons.redo_2}
-          disabled={not document.can_redo}
-          on.click={document.step_forward()}
-        />
-      </div>
-    </header>
-    <main class="workspace">
-      <Toolbar/>
-      <Stage/>
-      <aside class="side">
-        <Tally yard={document.yard} plan={document.plan}/>
-        <Inspector yard={document.yard}/>
-        <Direction yard={document.yard}/>
-        <Slide
-          counts={document.counts}
-          slide={document.plan.slide}
-          is_by_hand={document.yard.slide is not none}
-        />
-        <Exits yard={document.yard} seating={document.plan.seating}/>
-        <PlaceSizes sizes={document.yard.sizes}/>
-      </aside>
+  fn press_key(event: KeyEvent) {
+    if @mode == :plan and @listener.press(event, commands.all()) is some(id) { commands.run(id) }
+  }
+
+  <div class="app" on.keydown={press_key(event)}>
+    <TopBar/>
+    <main>
+      <tabs.Panel id="modes" class="mode-{@mode.name}">
+        match @mode {
+          :plan => <Workspace/>
+          :sheet => <Sheet yard={document.yard} plan={document.plan}/>
+        }
+      </tabs.Panel>
     </main>
     <toasts.ToastList/>
     <tooltips.Tooltips/>
   </div>
+}
+
+view TopBar() {
+  <header class="top dark">
+    <h1><Icon name={icons.moon_star}/><span>"Ramadan Prayer Row Planner"</span></h1>
+    <tabs.Tabs
+      id="modes"
+      aria-label="Views"
+      items={Mode.all}
+      selected={@mode}
+      on.select={show(value)}
+    >
+      view label(tab) { {tab.label} }
+    </tabs.Tabs>
+    <div class="row end">
+      <IconButton
+        label="Undo"
+        icon={icons.undo_2}
+        disabled={not document.can_undo and pen.placed.is_empty()}
+        on.click={commands.run(:undo)}
+      />
+      <IconButton
+        label="Redo"
+        icon={icons.redo_2}
+        disabled={not document.can_redo}
+        on.click={commands.run(:redo)}
+      />
+    </div>
+  </header>
+}
+
+view Workspace() {
+  <Toolbar/>
+  <Stage/>
+  <aside class="side">
+    <Tally yard={document.yard} plan={document.plan}/>
+    <Inspector yard={document.yard}/>
+    <Direction yard={document.yard}/>
+    <Slide
+      counts={document.counts}
+      slide={document.plan.slide}
+      is_by_hand={document.yard.slide is not none}
+    />
+    <Exits yard={document.yard} seating={document.plan.seating}/>
+    <PlaceSizes sizes={document.yard.sizes}/>
+  </aside>
 }

@@ -11,7 +11,14 @@
 
 .top h1 { display: flex; align-items: center; gap: 0.6rem; margin: 0; font-size: 1.25rem; font-weight: 500; color: inherit }
 
-.workspace { display: grid; grid-template: minmax(0, 1fr) / auto minmax(0, 1fr) 22rem; min-height: 0 }
+.top [role="tablist"] { flex: none; margin: 0; border: 0; box-shadow: none }
+.top [role="tab"][aria-selected="true"] { border-color: var(--gold) }
+.top .row { flex-wrap: nowrap; gap: 0.25rem }
+
+.app > main { min-height: 0; margin: 0; padding: 0 }
+.app [role="tabpanel"] { height: 100%; margin: 0; padding: 0 }
+.mode-plan { display: grid; grid-template: minmax(0, 1fr) / auto minmax(0, 1fr) 22rem }
+.mode-sheet { overflow-y: auto; background: var(--table) }
 .stage { position: relative; min-height: 0; overflow: hidden; background: var(--table) }
 .plan { position: absolute; inset: 0; width: 100%; height: 100%; touch-action: none; user-select: none }
 .side { overflow-y: auto; border-left: 1px solid var(--border); background: var(--background) }

@@ -49,8 +49,11 @@ pub fn Floor.of(yard: Courtyard) -> Floor {
       :barrier(barrier) =>
         floor.obstacles.push(Convex.strip(frame.turn(barrier.line), barrier.width))
       :aisle(aisle) => floor.add_lane(index, aisle.line, aisle.width)
-      :area(area) =>
-        floor.zones.push(Zone { item: index, group: area.group, outline: turned(frame, area.corners) })
+      :area(area) => floor.zones.push(Zone {
+        item: index,
+        group: area.group,
+        outline: turned(frame, area.corners),
+      })
     }
   }
 

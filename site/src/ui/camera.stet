@@ -12,6 +12,12 @@ const furthest = 1500.0
 // The size of the element that shows the plan, in pixels.
 pub data Screen { width: F64, height: F64 }
 
+// A screen of this width that suits the rectangle, and is no taller than it's wide.
+pub fn Screen.shaped_like(rect: Rect, width: F64) -> Screen {
+  shape = F64(rect.bottom - rect.top) / F64(max(rect.right - rect.left, 1))
+  Screen { width, height: min(shape, 1.0) * (width - 2.0 * margin) + 2.0 * margin }
+}
+
 // (x, y) is the middle of the view, and `pixel` is how many millimetres a pixel covers.
 pub data Camera { x: F64, y: F64, pixel: F64 }
 

@@ -1,0 +1,57 @@
+// The lines of the marking sheet's tables, as they're printed.
+import fields
+import ../geometry/plane { Point }
+import ../planning/floor { Floor }
+import ../planning/wording { letters, metres }
+import ./strings { RowString, WallMark }
+import ./tapes
+
+// `id` is the name of the string's first carpet.
+pub data RowLine { id: Text, row: Text, left: Text, right: Text, length: Text, carpets: Text }
+pub RowLine is fields.Fields
+
+pub data CarpetLine {
+  name: Text,
+  group: Text,
+  places: Int,
+  length: Text,
+  along: Text,
+  left: Text,
+  right: Text,
+}
+
+pub CarpetLine is fields.Fields
+
+pub fn row_line(floor: Floor, string: RowString) -> RowLine {
+  names = string.carpets.map(carpet => carpet.name).join(", ")
+  RowLine {
+    id: string.carpets[0].name,
+    row: "{string.row}",
+    left: wall_mark(floor, string.left),
+    right: wall_mark(floor, string.right),
+    length: metres(string.length()),
+    carpets: if string.is_obstructed(floor) { "{names} (use two tapes)" } else { names },
+  }
+}
+
+fn wall_mark(floor: Floor, mark: WallMark) -> Text {
+  next = (mark.wall + 1) % floor.outline.edges.size
+  "{letters(mark.wall)}→{letters(next)} {metres(mark.along)}"
+}
+
+pub fn carpet_lines(floor: Floor, string: RowString) -> List<CarpetLine> {
+  string.carpets.map(carpet => CarpetLine {
+    name: carpet.name,
+    group: carpet.stretch.group.label,
+    places: carpet.stretch.places,
+    length: metres(carpet.stretch.length()),
+    along: "{metres(carpet.start)} to {metres(carpet.end())}",
+    left: two_tapes(floor, Point(carpet.stretch.rect.left, string.behind)),
+    right: two_tapes(floor, Point(carpet.stretch.rect.right, string.behind)),
+  })
+}
+
+fn two_tapes(floor: Floor, point: Point) -> Text {
+  (first, second) = tapes.tapes_to(floor, point) else return "Out of sight"
+  [first, second].map(tape => "{letters(tape.corner)} {metres(tape.length)}").join(" · ")
+}

@@ -1,0 +1,78 @@
+import test_tabs { BrowserTab, css }
+import ../planning/sample
+import ../planning/sketches { aisle, area, at, bare_hall, exit, hall, pillar }
+import ../visits { open_with }
+
+with test_tabs
+
+fn open_sheet(yard: Courtyard) -> BrowserTab {
+  tab = open_with(yard)
+  tab.click("Marking sheet")
+  tab
+}
+
+test "the sheet gives the totals, and the carpet to cut for each group" {
+  yard = hall([pillar(775, 60), area(:women, 0, 360, 1000, 600), area(:chairs, 0, 0, 500, 120)])
+  tab = open_sheet(Courtyard { ..yard, slide: 0 })
+  expect tab.texts(css(".summary")) == ["64 places: 31 for men, 28 for women and 5 for chairs."]
+  expect tab.texts(css(".sheet .note")) == ["3 places left out, with no aisle at either end."]
+  expect tab.texts(css(".cuts h3, .cuts li")) == [
+    "Men: 18.60 m in 5 pieces", "4 × 4.20", "1 × 1.80",
+    "Women: 16.80 m in 4 pieces", "4 × 4.20",
+    "Chairs: 3.75 m in 1 piece", "1 × 3.75",
+  ]
+}
+
+test "the sheet gives both ends of each row and each carpet" {
+  tab = open_sheet(hall())
+  rows = tab.texts(css(".rows tbody tr"))
+  expect rows.size == 5 and rows[1] == "2 D→A 4.80 B→C 1.20 10.00 2a, 2b"
+
+  // 2a's left end is at (0.2, 1.2) and its right end at (4.4, 1.2). 4b's are at y = 3.6.
+  carpets = tab.texts(css(".carpets tbody tr"))
+  expect carpets.size == 10
+  expect carpets[2] == "2a Men 7 4.20 0.20 to 4.40 A 1.22 · B 9.87 A 4.56 · D 6.51"
+  expect carpets[7] == "4b Men 7 4.20 5.60 to 9.80 B 5.69 · C 5.01 C 2.41 · D 10.09"
+  expect tab.texts(css(".carpet-name"))[..3] == ["1a", "1b", "2a"]
+}
+
+// The imam is in corner B and faces 45 degrees, so a line d behind his meets both walls at d × √2
+// from B, and is 2d long.
+test "the marks of a slanting row are where they work out by hand" {
+  yard = Courtyard {
+    ..bare_hall([exit(400, 600), aisle(430, 570, 900, 100), area(:men, 0, 0, 1000, 600)]),
+    imam: at(1000, 0),
+    qibla: 450,
+    slide: 600,
+  }
+
+  tab = open_sheet(yard)
+  expect tab.texts(css(".rows tbody tr"))[0] == "1 A→B 7.45 B→C 2.55 3.60 1a, 1b"
+  expect tab.texts(css(".basis")) == [
+    "Qibla 45.0° from north. Rows are 1.20 m deep, places 0.60 m wide and chairs 0.75 m. "
+      + "Row 1 starts 1.80 m behind the imam's line.",
+  ]
+}
+
+test "a row whose string would meet a pillar says to use two tapes" {
+  tab = open_sheet(Courtyard { ..hall([pillar(900, 240)]), slide: 0 })
+  expect tab.texts(css(".rows tbody td:last-child"))[1..3] == ["2a, 2b", "3a, 3b (use two tapes)"]
+}
+
+test "a sheet with no rows says why, and has no tables" {
+  tab = open_sheet(bare_hall([]))
+  expect tab.count(css(".sheet .note")) == 2 and tab.count(css("table")) == 0
+}
+
+test "printing from the plan gives the sheet, with every carpet and no buttons" {
+  tab = open_with(sample.ministry())
+  carpets = tab.count(css(".carpet"))
+  expect tab.is_visible("Undo")
+
+  // This is the width of A4, inside its margins.
+  tab.resize(688, 1000)
+  tab.set_printing(true)
+  expect not tab.overflows_horizontally(css("html, td, th"))
+  expect tab.texts(css(".carpets tbody tr")).size == carpets
+  expect not tab.is_visible("Print") and not tab.is_visible("Undo")
+}
