@@ -6,6 +6,8 @@ import widgets/tooltips
 import ./ui/commands
 import ./ui/document
 import ./ui/fields { IconButton }
+import ./ui/files { FileMenu }
+import ./ui/help { HelpButton }
 import ./ui/inspector { Inspector }
 import ./ui/pen
 import ./ui/settings { Direction, PlaceSizes }
@@ -58,7 +60,7 @@ view Page() {
 }
 
 view TopBar() {
-  <header class="top dark">
+  <header class="top">
     <h1><Icon name={icons.moon_star}/><span>"Ramadan Prayer Row Planner"</span></h1>
     <tabs.Tabs
       id="modes"
@@ -70,6 +72,7 @@ view TopBar() {
       view label(tab) { {tab.label} }
     </tabs.Tabs>
     <div class="row end">
+      <FileMenu/>
       <IconButton
         label="Undo"
         icon={icons.undo_2}
@@ -82,6 +85,7 @@ view TopBar() {
         disabled={not document.can_redo}
         on.click={commands.run(:redo)}
       />
+      <HelpButton/>
     </div>
   </header>
 }

@@ -12,8 +12,13 @@
 .top h1 { display: flex; align-items: center; gap: 0.6rem; margin: 0; font-size: 1.25rem; font-weight: 500; color: inherit }
 
 .top [role="tablist"] { flex: none; margin: 0; border: 0; box-shadow: none }
-.top [role="tab"][aria-selected="true"] { border-color: var(--gold) }
-.top .row { flex-wrap: nowrap; gap: 0.25rem }
+.top [role="tab"], .top > .row > button { color: #f6efdd; background: none }
+.top [role="tab"][aria-selected="true"] { color: #e9c46a }
+.top > .row > button:hover:enabled { background: rgb(255 255 255 / 0.12) }
+.top h1 svg { flex: none; color: #e9c46a }
+.top > :is(.row, [role="tablist"]) > :focus-visible { outline-color: #e9c46a }
+.top dialog { color: var(--foreground) }
+.top > .row { flex-wrap: nowrap; gap: 0.25rem }
 
 .app > main { min-height: 0; margin: 0; padding: 0 }
 .app [role="tabpanel"] { height: 100%; margin: 0; padding: 0 }

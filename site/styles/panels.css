@@ -52,3 +52,7 @@
 .exits li { display: grid; grid-column: 1 / -1; grid-template-columns: subgrid; align-items: center; margin: 0 }
 .exits .bar { height: 0.55rem; border-radius: 1rem; background: var(--exit); print-color-adjust: exact }
 .exits .number { text-align: right }
+
+.tally .name { margin: -0.4rem -0.4rem -0.3rem; padding-inline: 0.4rem; background: none; font-weight: 600; box-shadow: none }
+.tally .name:not(:hover, :focus) { border-color: transparent }
+.help { width: 36rem }

@@ -1,6 +1,6 @@
 // The parts of a drawing that can be chosen, and the changes that can be made to them. Each change
 // gives a new courtyard, which may have a problem, so the caller has to check it.
-import ../geometry/plane { Point, Segment }
+import ../geometry/plane { Point, Rect, Segment }
 import ../geometry/shapes { Convex, Outline }
 import ../planning/courtyard { Aisle, Area, Barrier, Courtyard, Door, Item, Pillar }
 import ../planning/wording
@@ -174,4 +174,12 @@ pub fn without(yard: Courtyard, part: Part) -> Courtyard? {
   }
 
   next
+}
+
+// Puts the imam at the corner or the wall that's nearest to Mecca, with room in front for his mat.
+pub fn with_imam_in_front(yard: Courtyard) -> Courtyard {
+  corners = yard.corners.map(corner => yard.frame().from_plan(corner))
+  front = Rect.around(corners).top
+  foremost = Rect.around(corners.filter(corner => corner.y < front + 1000))
+  Courtyard { ..yard, imam: yard.frame().to_plan(Point(foremost.middle().x, front + 1500)) }
 }

@@ -38,3 +38,9 @@ test "a corner can be added to the last wall, and removed while more than three 
   three = without(hall(), :corner(0)) else panic("a corner can go")
   expect without(three, :corner(0)) is none and without(three, :imam) is none
 }
+
+test "the imam's place is at the middle of a wall that faces Mecca, or else in a corner" {
+  expect with_imam_in_front(Courtyard { ..hall(), qibla: 900 }).imam == cm(850, 300)
+  in_corner = with_imam_in_front(Courtyard { ..hall(), qibla: 2250 }).imam
+  expect in_corner.distance_to(Point(1061, 4939)) < 2.0
+}

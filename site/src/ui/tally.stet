@@ -15,6 +15,17 @@ pub view Tally(yard: Courtyard, plan: Plan) {
   live places = plan.seating.places()
 
   <section class="tally" aria-label="Places">
+    <input
+      class="name"
+      aria-label="Name"
+      placeholder="Name this courtyard"
+      maxlength="80"
+      value={yard.name}
+      on.change={document.change(it => it.name = value.trim())}
+    />
+    if document.is_unreadable {
+      <p class="note">"The plan that was saved in this browser couldn't be read, so this is the sample."</p>
+    }
     <p class="total" role="status">
       <strong>{@places.with_commas()}</strong>
       if @places == 1 { " place" } else { " places" }

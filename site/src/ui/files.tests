@@ -1,0 +1,70 @@
+import test_tabs { BrowserTab, css, open_blank_tab, wait }
+import ../planning/sketches { at, hall }
+import ../visits { enter, open_with, saved, total }
+
+with test_tabs
+
+fn choose(tab: BrowserTab, item: Str) {
+  tab.click("Courtyard")
+  tab.click(item)
+}
+
+fn open_file(tab: BrowserTab, text: Str) {
+  tab.add_file("plan.json", "application/json", text.bytes)
+  tab.drop_files(css(".drop-zone"), ["plan.json"])
+  wait(1s)
+}
+
+test "a new courtyard needs its size and its qibla, and Undo brings back the old one" {
+  tab = open_with(hall())
+  choose(tab, "Start a new one…")
+  tab.click("Start drawing")
+  tab.type("Qibla in degrees", "90")
+  tab.type("Metres across", "3000")
+  tab.click("Start drawing")
+  expect saved(tab) == hall()
+
+  tab.type("Metres across", "30.5")
+  tab.click("Start drawing")
+  expect saved(tab)
+    == Courtyard { ..courtyard.rectangle(30_500, 15_000), qibla: 900, imam: at(2900, 750) }
+  expect total(tab) == "0 places" and tab.count(css("dialog")) == 0
+  tab.click("Undo")
+  expect total(tab) == "70 places"
+}
+
+test "a courtyard that's saved to a file opens again" {
+  tab = open_with(hall())
+  enter(tab, "Name", " East court ")
+  choose(tab, "Save to a file")
+  [file] = tab.downloads() else panic("there's one download")
+  expect file.name == "East-court.json"
+
+  choose(tab, "Show the sample")
+  expect tab.value("Name") == "Ministry courtyard"
+  choose(tab, "Open a file…")
+  open_file(tab, file.text())
+  expect saved(tab) == Courtyard { ..hall(), name: "East court" } and tab.count(css("dialog")) == 0
+}
+
+test "a file that isn't a sound courtyard changes nothing" {
+  tab = open_with(hall())
+  choose(tab, "Open a file…")
+  open_file(tab, each("milk, dates", json.encode(Courtyard { ..hall(), corners: [] })))
+  expect tab.is_visible("That isn't a courtyard that this page can open.") and saved(tab) == hall()
+}
+
+test "if what's saved is damaged, the page says so and shows the sample" {
+  tab = open_blank_tab()
+  tab.store(:local, "courtyard", "[1, 2")
+  tab.visit("/")
+  expect tab.has_text(css(".note"), "couldn't be read")
+    and tab.value("Name") == "Ministry courtyard"
+}
+
+test "planning goes on when the browser's storage is full" {
+  tab = open_with(hall())
+  tab.set_storage_full(true)
+  enter(tab, "Row depth", "1.5")
+  expect total(tab) == "56 places"
+}
