@@ -4,7 +4,7 @@
 @import "./styles/panels.css";
 @import "./styles/sheet.css";
 
-@palette { color: #14665a; gray: warm }
+@palette { color: #14665a; gray: cool }
 
 /* By day the plan is sandstone on paper, and in dark mode it's the courtyard at night. */
 :root {

@@ -13,7 +13,7 @@ svg text { font-size: 12px; text-anchor: middle; dominant-baseline: central; poi
 .carpet polygon { fill: var(--group); stroke: var(--paving); stroke-width: 1.5 }
 .carpet path { fill: #fff3d0; fill-opacity: 0.26 }
 .carpet.chairs path { fill-opacity: 0.65 }
-.cut-off { fill: var(--trouble); fill-opacity: 0.14; stroke: var(--trouble); stroke-dasharray: 4 3 }
+.cut-off { fill: color-mix(in srgb, var(--trouble) 16%, var(--background)); stroke: var(--trouble); stroke-dasharray: 4 3 }
 .obstacle { fill: var(--stone); stroke: var(--ink); stroke-width: 1.5; stroke-linejoin: round }
 .wall { fill: none; stroke: var(--ink); stroke-width: 4; stroke-linejoin: round }
 .doorway { stroke: var(--stone); stroke-width: 7 }
@@ -25,7 +25,7 @@ svg text { font-size: 12px; text-anchor: middle; dominant-baseline: central; poi
 .imam-line { stroke: var(--gold); stroke-width: 1.5; stroke-dasharray: 8 5 }
 .imam .mat { fill: #d9a92f; stroke: var(--gold); stroke-width: 40 }
 .imam .pointer { fill: none; stroke: var(--gold); stroke-width: 2; stroke-linecap: round; stroke-linejoin: round }
-.imam-name { fill: var(--gold); font-weight: 600 }
+.imam-name { fill: var(--gold); font-weight: 700; stroke: var(--table); stroke-width: 4; stroke-linejoin: round; paint-order: stroke }
 
 #grid path { fill: none; stroke: var(--stone); stroke-opacity: 0.13 }
 .way-out * { fill: none; stroke: var(--chosen); stroke-width: 3; stroke-linejoin: round; stroke-linecap: round; vector-effect: non-scaling-stroke }
@@ -45,7 +45,7 @@ svg text { font-size: 12px; text-anchor: middle; dominant-baseline: central; poi
 .origin { fill: var(--chosen) }
 .origin path { stroke: var(--chosen); stroke-width: 2 }
 .plan.drawing-on, .plan.drawing-on * { cursor: crosshair }
-.plan:focus-visible { outline-offset: -2px }
+.plan:focus-visible { outline: 1px solid var(--chosen); outline-offset: -1px }
 
 .sketch * { fill: var(--chosen); fill-opacity: 0.25; stroke: var(--chosen); stroke-width: 2; vector-effect: non-scaling-stroke }
 .sketch circle { fill: white; fill-opacity: 1 }

@@ -36,13 +36,21 @@
 .sheet td:first-child { font-weight: 700 }
 
 /* On paper the carpets are pale, to save ink and so that their names can be read. */
-.marked { width: 100%; --paving: white; --lane: #ece8df }
+.marked { width: 100%; --table: white; --paving: white; --lane: #ece8df }
 .marked .zone { fill: white }
 .marked .carpet polygon { fill: color-mix(in srgb, var(--group) 24%, white); stroke: var(--group); stroke-width: 0.8 }
 .marked .carpet path { fill: white; fill-opacity: 0.45 }
 .marked .wall { stroke-width: 2.5 }
 .carpet-name { fill: black; font-size: 11px; font-weight: 700 }
 .wall-mark { fill: white; stroke: black; vector-effect: non-scaling-stroke }
+
+@media screen and (max-width: 48rem) {
+  .sheet { margin: 0; padding: 1rem }
+  .sheet > header { flex-wrap: wrap; gap: 0.6rem }
+  .sheet > header .compass { display: none }
+  .sheet hgroup { flex-basis: 100% }
+  .sheet .beside { grid-template-columns: 1fr; gap: 1.25rem }
+}
 
 @media print {
   @page { margin: 14mm }

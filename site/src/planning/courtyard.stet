@@ -72,7 +72,10 @@ pub fn Courtyard.frame(self) -> Frame { Frame(@imam, @facing()) }
 
 pub fn Courtyard.walls(self) -> List<Segment> { Outline(@corners).edges }
 
-pub fn Courtyard.bounds(self) -> Rect { Rect.around(@corners + [@imam]) }
+// This takes in the walls, and the imam with his mat.
+pub fn Courtyard.bounds(self) -> Rect {
+  Rect.around(@corners + [@imam, @frame().to_plan(Point(0, -1250))])
+}
 
 pub fn Courtyard.wall_nearest(self, point: Point) -> Size {
   walls = @walls()

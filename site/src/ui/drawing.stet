@@ -2,12 +2,14 @@
 // covers, so that lettering stays the same size at any zoom.
 import ../geometry/frame { Frame }
 import ../geometry/plane { Point, Rect, Segment }
-import ../geometry/shapes { Convex }
+import ../geometry/shapes { Convex, quarter_turn }
 import ../planning/courtyard { Courtyard, Door, Item }
 import ../planning/floor
 import ../planning/plan { Plan }
 import ../planning/seating { Stretch }
 import ../planning/wording
+
+const beside_imam = 3000
 
 pub view Drawing(id: Literal, yard: Courtyard, plan: Plan, pixel: F64) {
   <g class="drawing">
@@ -25,8 +27,8 @@ pub view Drawing(id: Literal, yard: Courtyard, plan: Plan, pixel: F64) {
     for index, item in yard.items key index {
       if item is :pillar(_) | :barrier(_) { <ItemShape class="obstacle" yard={yard} item={item}/> }
     }
-    <Imam yard={yard} pixel={pixel}/>
     <Walls yard={yard} pixel={pixel}/>
+    <Imam yard={yard} pixel={pixel}/>
   </g>
 }
 
@@ -35,6 +37,17 @@ view Ground(yard: Courtyard, plan: Plan) {
     corners = zone.outline.edges.map(edge => yard.frame().to_plan(edge.from))
     <polygon class="zone {zone.group.name}" points={point_list(corners)}/>
   }
+
+  across = plan.seating.floor.outline.bounds
+
+  <Line
+    class="imam-line"
+    line={yard.frame().row_line(min(across.left, -beside_imam), -beside_imam, 0)}
+  />
+  <Line
+    class="imam-line"
+    line={yard.frame().row_line(beside_imam, max(across.right, beside_imam), 0)}
+  />
   for lane in plan.seating.floor.lanes key lane.item {
     <Line class="lane" line={on_plan(yard.frame(), lane.line)} stroke-width={lane.width}/>
   }
@@ -74,24 +87,19 @@ fn chair(width: Int, depth: Int) -> Text {
   "m120 {depth - 600}h{seat}v340h{-seat}zm0 400h{seat}v70h{-seat}zm{width - 120} {200 - depth}"
 }
 
+// The imam may stand outside the walls, so the part of his line that's beside him always shows.
 view Imam(yard: Courtyard, pixel: F64) {
-  across = Rect.around(yard.corners.map(corner => yard.frame().from_plan(corner)))
-  line = yard.frame().row_line(max(across.left, -9000), min(across.right, 9000), 0)
+  line = yard.frame().row_line(-beside_imam, beside_imam, 0)
 
   <Line class="imam-line" line={line}/>
   <g class="imam" transform="translate({yard.imam.x} {yard.imam.y}) rotate({yard.facing()})">
     <path class="mat" d="M-380 0v-800q0 -280 380 -450q380 170 380 450v800z"/>
-    <g transform="translate(0 -1250) scale({pixel})">
-      <path class="pointer" d="M0 -6v-26m-6 8l6 -8l6 8"/>
-    </g>
+    <path class="pointer" transform="translate(380 0) scale({pixel})" d="M11 -5v-17m-4 5l4 -5l4 5"/>
   </g>
-  <Label
-    class="imam-name"
-    at={yard.imam.toward((yard.facing() - 90.0).to_radians(), 1250.0 + 46.0 * pixel)}
-    pixel={pixel}
-  >
-    "Imam · to Mecca"
-  </Label>
+  for (words, side) in [("Imam", -380.0 - 21.0 * pixel), ("Mecca", 380.0 + 38.0 * pixel)] key words {
+    spot = yard.imam.toward(line.angle(), side).toward(line.angle() - quarter_turn, 11.0 * pixel)
+    <Label class="imam-name" at={spot} pixel={pixel} angle={line.angle()}>{words}</Label>
+  }
 }
 
 view Walls(yard: Courtyard, pixel: F64) {

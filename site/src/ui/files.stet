@@ -19,13 +19,19 @@ type Degrees = F64 where 0.0 <= it <= 360.0, "Enter 0 to 360 degrees."
 // No plan that can be drawn comes near this many bytes.
 const largest_file = 2_000_000
 
+var is_starting = false
+
+pub fn start_new() { @is_starting = true }
+
 pub view FileMenu() {
-  var is_starting = false
   var is_opening = false
 
-  <menus.Menu class="ghost">
-    view label() { "Courtyard" <Icon name={icons.chevron_down}/> }
-    <menus.MenuItem on.click={@is_starting = true}>"Start a new one…"</menus.MenuItem>
+  <menus.Menu class="ghost" aria-label="Courtyard">
+    view label() {
+      <Icon name={icons.folder_open}/>
+      <span class="wide-only">"Courtyard"</span>
+    }
+    <menus.MenuItem on.click={start_new()}>"Start a new one…"</menus.MenuItem>
     <menus.MenuItem on.click={@is_opening = true}>"Open a file…"</menus.MenuItem>
     <menus.MenuItem on.click={download()}>"Save to a file"</menus.MenuItem>
     <menus.MenuItem on.click={replace_with(sample.ministry())}>"Show the sample"</menus.MenuItem>

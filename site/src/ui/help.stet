@@ -13,13 +13,21 @@ pub view HelpButton() {
     <dialog.Dialog class="help" aria-label="How to plan a courtyard" on.close={@is_open = false}>
       <h2>"How to plan a courtyard"</h2>
       <ol>
-        <li>"Start a new courtyard, and enter the qibla and the way that the top of your drawing faces."</li>
+        <li>
+          "Start a new courtyard, and enter the qibla and the way that the top of your drawing faces."
+        </li>
         <li>"Draw the walls, doors and pillars, and put the imam at the front."</li>
-        <li>"Draw the areas. They may overlap: chairs take the floor first, then women, then men."</li>
-        <li>"Draw aisles from the doors. People leave along their row, so a stretch is only counted if one of its ends opens onto an aisle that leads out."</li>
+        <li>
+          "Draw the areas. They may overlap: chairs take the floor first, then women, then men."
+        </li>
+        <li>
+          "Draw aisles from the doors. People leave along their row, so a stretch is only counted if one of its ends opens onto an aisle that leads out."
+        </li>
         <li>"Print the marking sheet, and take a tape and some string."</li>
       </ol>
-      <p class="muted">"The plan is kept in this browser. The page doesn't know your fire regulations, so have the number of people and the widths of the ways out checked."</p>
+      <p class="muted">
+        "The plan is kept in this browser. The page doesn't know your fire regulations, so have the number of people and the widths of the ways out checked."
+      </p>
       <details>
         <summary>"Keys"</summary>
         <shortcuts.Sheet commands={commands.all()}/>

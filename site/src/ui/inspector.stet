@@ -47,7 +47,9 @@ view Measurements(yard: Courtyard, part: Part) {
       :imam => {
         <Position yard={yard} part={part} index={0}/>
         <small>"Rows start behind the dashed line. The imam may stand outside the walls."</small>
-        <button on.click={document.commit(parts.with_imam_in_front(document.saved))}>"Move to the front"</button>
+        <button on.click={document.commit(parts.with_imam_in_front(document.saved))}>
+          "Move to the front"
+        </button>
       }
       :corner(_) => <Position yard={yard} part={part} index={0}/>
       :wall(index) => <WallFields yard={yard} index={index}/>

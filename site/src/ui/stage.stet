@@ -43,7 +43,7 @@ pub view Stage() {
     } else if pointer.stretch is some(stretch) {
       <p class="hint">{describe(stretch)}</p>
     } else {
-      <p class="hint">"Drag anything to move it. Point at a carpet to see its way out."</p>
+      <p class="hint idle">"Drag anything to move it. Point at a carpet to see its way out."</p>
     }
     <ZoomButtons/>
   </div>

@@ -4,11 +4,13 @@ import widgets/toasts
 import ../planning/advice { Advice }
 import ../planning/courtyard { Courtyard, Group }
 import ../planning/plan { Plan }
+import ../planning/sample
 import ../planning/seating { Seating }
 import ../planning/suggestion
 import ../planning/wording
 import ./document
 import ./editor
+import ./files
 import ./pen
 
 pub view Tally(yard: Courtyard, plan: Plan) {
@@ -24,7 +26,15 @@ pub view Tally(yard: Courtyard, plan: Plan) {
       on.change={document.change(it => it.name = value.trim())}
     />
     if document.is_unreadable {
-      <p class="note">"The plan that was saved in this browser couldn't be read, so this is the sample."</p>
+      <p class="note">
+        "The plan that was saved in this browser couldn't be read, so this is the sample."
+      </p>
+    }
+    if yard == sample.ministry() {
+      <p class="muted">
+        "This is a sample to try things on. "
+        <button class="link" on.click={files.start_new()}>"Start your own"</button>
+      </p>
     }
     <p class="total" role="status">
       <strong>{@places.with_commas()}</strong>
