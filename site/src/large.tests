@@ -1,0 +1,31 @@
+// Tries the page on a courtyard that's far larger than the sample.
+import test_tabs { css }
+import ./planning/courtyard { Courtyard, Item }
+import ./planning/plan { Plan }
+import ./planning/sketches { aisle, area, at, exit, pillar }
+import ./visits { drag_across, enter, open_with, total }
+
+// It's 100 m by 80 m, with 10 aisles and 80 pillars.
+fn grand_court() -> Courtyard {
+  var items: List<Item> = [area(:men, 0, 0, 10_000, 8000), area(:women, 0, 5000, 10_000, 8000)]
+  for x in 500..10_000 by 1000 {
+    items.extend([exit(x, 8000), aisle(x, 8000, x, 50)])
+    for y in 500..8000 by 1000 { items.push(pillar(x + 400, y)) }
+  }
+
+  Courtyard { ..courtyard.rectangle(100_000, 80_000), items, imam: at(9500, 0), qibla: 200 }
+}
+
+test "a court for thousands is planned, changed and listed" with test_tabs {
+  set_time_limit(180s)
+  plan = Plan.of(grand_court())
+  expect plan.refused == 0 and plan.seating.places() > 8000
+  tab = open_with(grand_court())
+  expect total(tab) == "{plan.seating.places().with_commas()} places"
+  drag_across(tab, (4900, 4500), (5100, 4200))
+  enter(tab, "Qibla, from north", "25")
+  carpets = tab.count(css(".carpet"))
+  tab.click("Marking sheet")
+  tab.set_printing(true)
+  expect tab.count(css(".carpets tbody tr"), showing: " to ") == carpets
+}
