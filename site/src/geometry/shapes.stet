@@ -43,13 +43,6 @@ pub fn Outline.is_simple(self) -> Bool {
   count >= 3
 }
 
-// Whether any edge comes nearer than `gap` to the line.
-pub fn Outline.comes_near(self, line: Segment, gap: plane.Coordinate) -> Bool {
-  around = line.bounds()
-  around.is_within(gap, @bounds)
-    and @edges.any(edge => around.is_within(gap, edge.bounds()) and edge.gap_to(line) < F64(gap))
-}
-
 // A shape with no dents, whose corners go clockwise.
 pub data Convex { outline: Outline }
 
@@ -85,6 +78,20 @@ pub fn Convex.rounded(line: Segment, width: Int) -> Convex {
 // Whether the point is inside or on the edge.
 pub fn Convex.covers(self, point: Point) -> Bool {
   @outline.bounds.covers(point) and @outline.edges.all(edge => edge.side(point) >= 0)
+}
+
+// Whether an edge of any of the shapes comes nearer than `gap` to the line. Sliding the rows spends
+// most of its time here, so the shapes' bounds rule out what they can first.
+pub fn any_comes_near(all: [Convex], line: Segment, gap: plane.Coordinate) -> Bool {
+  around = line.bounds()
+  for shape in all {
+    if not around.is_within(gap, shape.outline.bounds) { continue }
+    for edge in shape.outline.edges {
+      if around.is_within(gap, edge.bounds()) and edge.gap_to(line) < F64(gap) { return true }
+    }
+  }
+
+  false
 }
 
 // Whether the shape stays out of the rectangle. It may touch it.

@@ -1,6 +1,7 @@
 // Setting out with two tapes. A point is where two tapes from two of the courtyard's corners meet,
 // which works even where a string can't be pulled across.
 import ../geometry/plane { Point, Segment }
+import ../geometry/shapes { Outline }
 import ../planning/courtyard { millimetres }
 import ../planning/floor { Floor }
 
@@ -40,11 +41,12 @@ fn can_pull(floor: Floor, line: Segment) -> Bool {
   walls = floor.outline.edges
   (floor.outline.encloses(middle) or walls.any(wall => wall.distance_to(middle) <= graze))
     and not walls.any(wall => wall.meets(line) and straddles(wall, line) and straddles(line, wall))
-    and not floor.obstacles.any(obstacle => passes_through(line, obstacle.outline.edges))
+    and not floor.obstacles.any(obstacle => passes_through(line, obstacle.outline))
 }
 
-fn passes_through(line: Segment, edges: [Segment]) -> Bool {
-  edges.any(edge => edge.meets(line) and straddles(line, edge))
+fn passes_through(line: Segment, outline: Outline) -> Bool {
+  outline.bounds.is_within(0, line.bounds())
+    and outline.edges.any(edge => edge.meets(line) and straddles(line, edge))
 }
 
 // Whether the ends of `line` are plainly on opposite sides of `other`.

@@ -1,6 +1,7 @@
 // Finds the shortest walk from each part of each aisle to an exit. A walk follows the middle of the
 // aisles, through stops that are set out along them.
 import ../geometry/plane { Point, Segment }
+import ../geometry/shapes { any_comes_near }
 import ./floor { Floor }
 
 // A walk keeps half of this from every wall and obstacle.
@@ -34,8 +35,8 @@ pub fn Walkways.of(floor: Floor) -> Walkways {
 }
 
 pub fn is_walkable(floor: Floor, leg: Segment) -> Bool {
-  not floor.walls.any(wall => wall.outline.comes_near(leg, clear_width / 2))
-    and not floor.obstacles.any(obstacle => obstacle.outline.comes_near(leg, clear_width / 2))
+  not any_comes_near(floor.walls, leg, clear_width / 2)
+    and not any_comes_near(floor.obstacles, leg, clear_width / 2)
 }
 
 fn Walkways.nearest_stop(self, floor: Floor, lane: Size, point: Point) -> Size {

@@ -96,7 +96,8 @@ view Imam(yard: Courtyard, pixel: F64) {
     <path class="mat" d="M-380 0v-800q0 -280 380 -450q380 170 380 450v800z"/>
     <path class="pointer" transform="translate(380 0) scale({pixel})" d="M11 -5v-17m-4 5l4 -5l4 5"/>
   </g>
-  for (words, side) in [("Imam", -380.0 - 21.0 * pixel), ("Mecca", 380.0 + 38.0 * pixel)] key words {
+  for (words, side) in [("Imam", -380.0 - 21.0 * pixel), ("Mecca", 380.0 + 38.0 * pixel)]
+      key words {
     spot = yard.imam.toward(line.angle(), side).toward(line.angle() - quarter_turn, 11.0 * pixel)
     <Label class="imam-name" at={spot} pixel={pixel} angle={line.angle()}>{words}</Label>
   }
