@@ -35,16 +35,22 @@ pub fn Camera.view_box(self, screen: Screen) -> Text {
 
 // The point of the plan that's this far from the screen's top left corner.
 pub fn Camera.point_under(self, screen: Screen, x: F64, y: F64) -> Point {
-  Point.nearest(@x + (x - screen.width / 2.0) * @pixel, @y + (y - screen.height / 2.0) * @pixel)
+  Point.nearest(
+    on_sheet(@x + (x - screen.width / 2.0) * @pixel),
+    on_sheet(@y + (y - screen.height / 2.0) * @pixel),
+  )
 }
+
+// Zoomed right out, the screen shows far more than can be drawn on.
+fn on_sheet(position: F64) -> F64 { position.clamp(-F64(extent), F64(extent)) }
 
 // What was under the gesture stays under it.
 pub fn Camera.following(self, motion: Motion, screen: Screen) -> Camera {
   pixel = (@pixel / max(motion.scale, 0.01)).clamp(closest, furthest)
   (x, y) = (motion.x - screen.width / 2.0, motion.y - screen.height / 2.0)
   Camera {
-    x: (@x + (x - motion.dx) * @pixel - x * pixel).clamp(-F64(extent), F64(extent)),
-    y: (@y + (y - motion.dy) * @pixel - y * pixel).clamp(-F64(extent), F64(extent)),
+    x: on_sheet(@x + (x - motion.dx) * @pixel - x * pixel),
+    y: on_sheet(@y + (y - motion.dy) * @pixel - y * pixel),
     pixel,
   }
 }

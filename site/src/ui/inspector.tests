@@ -69,3 +69,12 @@ test "Delete in a field doesn't remove what's selected" {
   tab.press_in("Width", "delete")
   expect saved(tab).items.size == 4
 }
+
+test "a half-entered width isn't lost when a finger taps something else" {
+  tab = open_with(hall([pillar(200, 300), pillar(800, 300)]))
+  click_at(tab, 200, 300)
+  tab.type("Width", "0.9")
+  tab.finger_down(css(".plan"), 8000.0, 3000.0)
+  tab.finger_up()
+  expect saved(tab) == hall([pillar(200, 300, 90), pillar(800, 300)])
+}

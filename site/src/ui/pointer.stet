@@ -19,8 +19,14 @@ pub live stretch = if pen.tool is none and @pointed_at is some(point) {
   none
 }
 
+// A finger that was down when the plan was put away is never heard to lift.
+pub fn forget_all() { (@pointers, @pointed_at) = (gestures.Pointers.new(), none) }
+
 pub fn press(event: PointerEvent) {
   if event.button == menu_button { return }
+
+  // A finger doesn't take the focus until it lifts, which is too late for a half-entered field.
+  Window.focus("plan")
   @pointers.press(event)
 
   // A second finger makes it a pinch, and the middle button only moves the view.

@@ -15,7 +15,13 @@ import ./toolbar { Instructions }
 import ./viewport
 
 pub view Stage() {
-  <div class="stage" on.mount={viewport.watch_size(element)}>
+  <div
+    class="stage"
+    on.mount={
+      viewport.watch_size(element)
+      pointer.forget_all()
+    }
+  >
     <svg
       id="plan"
       class="plan"

@@ -1,4 +1,5 @@
 import test_tabs { css }
+import ../planning/courtyard { Courtyard }
 import ../planning/sketches { hall }
 import ../visits { drag_across, open_with, point_at }
 
@@ -25,4 +26,24 @@ test "the plan can be zoomed and moved, and then fitted again" {
   expect tab.bounding_box(css(".paving")).x.is_near(smaller.x + smaller.width / 10.0, 1.5)
   tab.click("Show it all")
   expect tab.bounding_box(css(".paving")) == fitted
+}
+
+test "pointing far off the plan, when it's zoomed right out, is harmless" {
+  tab = open_with(Courtyard { ..hall(), qibla: 450 })
+  tab.resize(3000, 2000)
+  for _ in 0..16 { tab.click("Zoom out") }
+  point_at(tab, 180_000, -130_000)
+  expect tab.texts(css(".hint"))
+    == ["Drag anything to move it. Point at a carpet to see its way out."]
+}
+
+test "a finger that's still down when the plan is put away doesn't count afterward" {
+  tab = open_with(hall())
+  tab.finger_down(css(".plan"), 2000.0, 3000.0, finger: 2)
+  tab.click("Marking sheet")
+  tab.finger_up(2)
+  tab.click("Plan")
+  tab.finger_down(css(".plan"), 5000.0, 3000.0)
+  tab.finger_up()
+  expect tab.value("Selected") == "Aisle 1"
 }
