@@ -67,6 +67,10 @@ pub fn best_step(counts: [Int]) -> Size {
 
 // The slide that the organizer chose, or else the best.
 pub fn slide_for(yard: Courtyard, counts: [Int]) -> Int {
+  claim if yard.slide is none {
+    every count in counts { count <= counts[result / slide_step] }
+  }
+
   chosen = yard.slide else return best_step(counts) * slide_step
   (chosen / slide_step).clamp(0, counts.size - 1) * slide_step
 }

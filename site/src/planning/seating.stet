@@ -59,7 +59,7 @@ pub type Seating { pub readonly floor: Floor, pub readonly stretches: List<Stret
   }
 
   // Each stretch has a way to an exit, and nobody prays on it.
-  claim every stretch in @stretches { leads_out(stretch, @floor) }
+  claim every stretch in @stretches { reaches_exit(stretch, @floor) and leads_out(stretch, @floor) }
   claim every stretch in @stretches {
     every other in @stretches {
       every leg in stretch.way_out { line_stays_off(leg, other.rect) }
@@ -72,6 +72,16 @@ spec fn stays_off(shape: Convex, rect: Rect) -> Bool {
 
 spec fn line_stays_off(line: Segment, rect: Rect) -> Bool {
   every point: Point { not (rect.holds(point) and line.covers(point)) }
+}
+
+// The legs join up, from the left or right end of the stretch to one of the exits.
+spec fn reaches_exit(stretch: Stretch, floor: Floor) -> Bool {
+  (legs, rect) = (stretch.way_out, stretch.rect)
+  legs.size > 0
+    and rect.covers(legs[0].from)
+    and (legs[0].from.x == rect.left or legs[0].from.x == rect.right)
+    and (every i in 1..legs.size { legs[i].from == legs[i - 1].to })
+    and (any exit in floor.exits { exit.at == legs[legs.size - 1].to })
 }
 
 pub fn Seating.new(take floor: Floor) -> Seating { Seating { floor, stretches: [] } }
