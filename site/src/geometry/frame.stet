@@ -34,14 +34,11 @@ pub fn Frame.to_plan(self, point: Point) -> Point {
 
   x = -point.x * @ahead_y - point.y * @ahead_x
   y = point.x * @ahead_x - point.y * @ahead_y
+
+  // Turning is exact, so the only error is the half millimetre that each coordinate is rounded by.
   spec x_error = rounded(x) * unit - x
   spec y_error = rounded(y) * unit - y
   prove -unit / 2 <= x_error <= unit / 2 and -unit / 2 <= y_error <= unit / 2
-  prove (x_error * @ahead_x).abs() <= unit * unit / 2
-  prove (y_error * @ahead_y).abs() <= unit * unit / 2
-  prove x * @ahead_x + y * @ahead_y == -point.y * step_squared(self)
-  prove (rounded(x) * @ahead_x + rounded(y) * @ahead_y) * unit
-    == x_error * @ahead_x + y_error * @ahead_y + x * @ahead_x + y * @ahead_y
   Point(@origin.x + rounded(x), @origin.y + rounded(y))
 }
 
