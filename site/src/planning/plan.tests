@@ -81,3 +81,12 @@ test "a slide that's chosen by hand is kept, within one row" {
   expect Plan.of(Courtyard { ..hall(), slide: 99_999 }).slide == 1190
   expect Plan.of(Courtyard { ..hall(), slide: -5 }).slide == 0
 }
+
+test "a stretch that's open at both ends is centred, and is left by the nearer exit" {
+  // The aisles leave 3.4 m between them. Only the one on the right has a door at its front.
+  yard = hall([exit(960, 0, 80), aisle(940, 0, 940, 600, 80)])
+  plan = Plan.at(yard, 0)
+  expect laid(plan)[3] == (80, 120, 5)
+  exits = plan.seating.stretches.filter(it => it.rect.left > 0).map(it => it.exit)
+  expect exits.first() == 1 and exits.last() == 0
+}

@@ -1,7 +1,7 @@
 // Checks plans for made-up courtyards as a surveyor would, on the drawing itself. It has its own
 // slow arithmetic, so that it doesn't share the planner's mistakes.
-import ../geometry/plane { Point, Rect }
-import ./courtyard { Courtyard, Group, Item, Sizes }
+import ../geometry/plane { Point, Rect, Segment }
+import ./courtyard { Courtyard, Group, Item, Pillar, Sizes }
 import ./plan { Plan }
 import ./sketches { aisle, area, at, barrier, exit, pillar }
 
@@ -13,6 +13,7 @@ pub type Addition =
   | aisle(Across, Across, Across, Across, Width)
   | barrier(Across, Across, Across, Across)
   | pillar(Across, Across, Width)
+  | square_pillar(Across, Across, Width)
   | exit(Across, Across, Width)
   | area(Group, Across, Across)
 
@@ -54,6 +55,8 @@ fn item_for(addition: Addition) -> Item {
     :aisle(x1, y1, x2, y2, width) => aisle(x1, y1, x2, y2, width)
     :barrier(x1, y1, x2, y2) => barrier(x1, y1, x2, y2)
     :pillar(x, y, width) => pillar(x, y, width)
+    :square_pillar(x, y, width) =>
+      :pillar(Pillar { at: at(x, y), width: width * 10, is_round: false })
     :exit(x, y, width) => exit(x, y, width)
     :area(group, x, y) => area(group, x - 300, y - 200, x + 300, y + 200)
   }
@@ -121,12 +124,32 @@ fn group_at(yard: Courtyard, from: Spot) -> Group? {
   }))
 }
 
-// How far the spot is from the edge of an aisle or a pillar, which is negative inside it.
+// How far the spot is from the edge of an aisle or an obstacle, which is negative inside it.
 fn room_beside(item: Item, from: Spot) -> F64 {
   match item {
     :aisle(it) => distance(from, it.line.from, it.line.to) - F64(it.width) / 2.0
-    :pillar(it) => distance(from, it.at, it.at) - F64(it.width) / 2.0
+    :pillar(it) if it.is_round => distance(from, it.at, it.at) - F64(it.width) / 2.0
+    :pillar(it) =>
+      room_beside_box(from.x - F64(it.at.x), from.y - F64(it.at.y), F64(it.width), F64(it.width))
+    :barrier(it) => room_beside_strip(it.line, it.width, from)
     else => F64.infinity()
+  }
+}
+
+fn room_beside_strip(line: Segment, width: Int, from: Spot) -> F64 {
+  (a, b) = (spot(line.from), spot(line.to))
+  (dx, dy, x, y) = (b.x - a.x, b.y - a.y, from.x - (a.x + b.x) / 2.0, from.y - (a.y + b.y) / 2.0)
+  length = dx.hypot(dy)
+  room_beside_box((x * dx + y * dy) / length, (y * dx - x * dy) / length, length, F64(width))
+}
+
+// `x` and `y` are measured from the box's middle, along its length and its width.
+fn room_beside_box(x: F64, y: F64, length: F64, width: F64) -> F64 {
+  (past_end, past_side) = (x.abs() - length / 2.0, y.abs() - width / 2.0)
+  if past_end > 0.0 and past_side > 0.0 {
+    past_end.hypot(past_side)
+  } else {
+    max(past_end, past_side)
   }
 }
 
@@ -157,7 +180,7 @@ test "every way out has room to walk, and ends in the middle of an exit" (sketch
       for tenth in 0..=10 {
         step = leg.at(F64(tenth) / 10.0)
         walker = on_drawing(yard, step.x, step.y)
-        expect yard.items.all(item => item is not :pillar(_) or room_beside(item, walker) > 372.0)
+        expect yard.items.all(item => item is :aisle(_) or room_beside(item, walker) > 372.0)
       }
     }
 

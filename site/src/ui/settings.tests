@@ -1,5 +1,6 @@
 import test_tabs { css, open_tab }
-import ../planning/sketches { area, hall }
+import ../planning/courtyard { Item }
+import ../planning/sketches { aisle, area, at, bare_hall, exit, hall }
 import ../visits { enter, open_with, saved, total }
 
 with test_tabs
@@ -93,4 +94,17 @@ test "a change outlasts a reload, and another tab's change can't be undone from 
   other = open_tab("/")
   enter(other, "Row depth", "1")
   expect total(tab) == "84 places" and tab.is_disabled("Undo")
+}
+
+// Facing right from the middle of the right wall, the imam has the bottom of the plan on his right.
+test "the imam's line and the arches face the prayer direction" {
+  items: List<Item> = [exit(0, 300), aisle(0, 300, 1000, 300), area(:men, 0, 0, 1000, 600)]
+  tab = open_with(Courtyard { ..bare_hall(items), imam: at(1000, 300), qibla: 900 })
+  ends =
+    ["x1", "y1", "x2", "y2"].map(name => tab.attribute(css(".drawing > .imam-line"), name) else "")
+  expect ends.join(" ") == "10000 0 10000 6000"
+  expect tab.attribute(css(".drawing .imam"), "transform") == "translate(10000 3000) rotate(90)"
+  first = ".carpet:nth-child(1 of .carpet)"
+  expect tab.attribute(css("{first} polygon"), "points") == "10000,0 10000,2400 8800,2400 8800,0"
+  expect tab.attribute(css("{first} path"), "transform") == "translate(10000 0) rotate(90)"
 }

@@ -48,6 +48,8 @@ test "the marks of a slanting row are where they work out by hand" {
 
   tab = open_sheet(yard)
   expect tab.texts(css(".rows tbody tr"))[0] == "1 A→B 7.45 B→C 2.55 3.60 1a, 1b"
+  mark = css(".wall-mark:nth-child(2 of .wall-mark)")
+  expect tab.attribute(mark, "cx") == "10000" and tab.attribute(mark, "cy") == "2546"
   expect tab.texts(css(".basis")) == [
     "Qibla 45.0° from north. Rows are 1.20 m deep, places 0.60 m wide and chairs 0.75 m. "
       + "Row 1 starts 1.80 m behind the imam's line.",
