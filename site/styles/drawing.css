@@ -32,7 +32,7 @@ svg text { font-size: 12px; text-anchor: middle; dominant-baseline: central; poi
 .way-out polyline { stroke-dasharray: 7 7 }
 
 @media (prefers-reduced-motion: no-preference) {
-  .way-out polyline { animation: walk 0.7s linear infinite }
+  .way-out polyline { animation: walk 0.7s linear 7 }
 }
 
 @keyframes walk { to { stroke-dashoffset: -14 } }

@@ -60,4 +60,5 @@
   .sheet { display: block; max-width: none; margin: 0; padding: 0; box-shadow: none }
   .sheet > * + * { margin-top: 1rem }
   .sheet tr { break-inside: avoid }
+  .sheet :is(th, td) { padding-block: 0.1rem }
 }
