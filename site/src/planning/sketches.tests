@@ -35,3 +35,36 @@ pub fn bare_hall(items: [Item]) -> Courtyard {
 pub fn hall(more: [Item] = []) -> Courtyard {
   bare_hall([exit(500, 600), aisle(500, 600, 500, 0), area(:men, 0, 0, 1000, 600)] + more)
 }
+
+pub fn square_pillar(x: Int, y: Int, width: Int) -> Item {
+  :pillar(Pillar { at: at(x, y), width: width * 10, is_round: false })
+}
+
+// Like the hall, but 12 m by 8 m, and slid by hand.
+pub fn small_court(slide: Int, more: [Item]) -> Courtyard {
+  items: List<Item> = [exit(600, 800), aisle(600, 800, 600, 0), area(:men, 0, 0, 1200, 800)]
+  Courtyard { ..courtyard.rectangle(12_000, 8000), items: items + more, slide: slide * 10 }
+}
+
+// A pillar stands in front of each corner.
+pub fn four_pillars() -> Courtyard {
+  spots = [(200, 120), (1000, 120), (200, 600), (1000, 600)]
+  small_court(0, spots.map(((x, y)) => square_pillar(x, y, 60)))
+}
+
+// It's 36 m by 24 m, with a pillar every 3 m all round, and an aisle between those and the walls.
+pub fn colonnade() -> Courtyard {
+  var items: List<Item> = [
+    area(:men, 0, 0, 3600, 2400), exit(1800, 2400, 240), aisle(130, 130, 3470, 130),
+    aisle(3470, 130, 3470, 2270), aisle(3470, 2270, 130, 2270), aisle(130, 2270, 130, 130),
+    aisle(1650, 2270, 1650, 130),
+  ]
+
+  for x in 300..=3300 by 300 {
+    for y in 300..=2100 by 300 {
+      if x is 300 | 3300 or y is 300 | 2100 { items.push(square_pillar(x, y, 50)) }
+    }
+  }
+
+  Courtyard { ..courtyard.rectangle(36_000, 24_000), items, imam: at(2200, -1200), qibla: 251 }
+}

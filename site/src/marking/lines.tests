@@ -1,0 +1,36 @@
+import ../planning/courtyard { Courtyard }
+import ../planning/plan { Plan }
+import ../planning/sample
+import ../planning/sketches { colonnade, four_pillars }
+
+const sample_tapes: [u8] = embed "golden/sample_tapes.txt"
+
+fn printed(yard: Courtyard) -> List<CarpetLine> {
+  seating = Plan.of(yard).seating
+  strings.strings_for(seating).flat_map(string => carpet_lines(seating.floor, string))
+}
+
+fn ends(carpets: [CarpetLine]) -> List<Text> { carpets.flat_map(it => [it.left, it.right].list()) }
+
+test "an end that pillars hide from the corners is measured from points on the walls" {
+  carpets = printed(four_pillars())
+  expect carpets.sum(it => it.places) == 76 and ends(carpets).size == 24
+  expect ends(carpets).count(it => it == "Out of sight") == 0
+  expect carpets.filter(it => it.name == "2a").map(it => (it.left, it.right))
+    == [("B 9.68 · C 11.76", "A+4 1.84 · A+6 1.34")]
+}
+
+test "every end inside a colonnade has two tapes" {
+  set_time_limit(120s)
+  carpets = printed(colonnade())
+  expect carpets.sum(it => it.places) == 649 and carpets.size == 39
+  expect ends(carpets).count(it => it == "Out of sight") == 0
+}
+
+test "the sample's ends keep their figures from the corners, and 15b is reached from a wall" {
+  set_time_limit(120s)
+  carpets = printed(sample.ministry())
+  expect carpets.sum(it => it.places) == 492
+  expect ends(carpets).count(it => it == "Out of sight") == 0
+  expect carpets.map(it => "{it.name}: {it.left} | {it.right}\n").join("").bytes == sample_tapes
+}
