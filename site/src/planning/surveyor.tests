@@ -1,9 +1,9 @@
 // Checks plans for made-up courtyards as a surveyor would, on the drawing itself. It has its own
 // slow arithmetic, so that it doesn't share the planner's mistakes.
 import ../geometry/plane { Point, Rect, Segment }
-import ./courtyard { Courtyard, Group, Item, Pillar, Sizes }
+import ./courtyard { Courtyard, Group, Item, Sizes }
 import ./plan { Plan }
-import ./sketches { aisle, area, at, barrier, exit, pillar }
+import ./sketches { aisle, area, at, barrier, exit, pillar, square_pillar }
 
 type Across = Int where 0 <= it <= 1600
 type Shift = Int where -300 <= it <= 300
@@ -55,19 +55,18 @@ fn item_for(addition: Addition) -> Item {
     :aisle(x1, y1, x2, y2, width) => aisle(x1, y1, x2, y2, width)
     :barrier(x1, y1, x2, y2) => barrier(x1, y1, x2, y2)
     :pillar(x, y, width) => pillar(x, y, width)
-    :square_pillar(x, y, width) =>
-      :pillar(Pillar { at: at(x, y), width: width * 10, is_round: false })
+    :square_pillar(x, y, width) => square_pillar(x, y, width)
     :exit(x, y, width) => exit(x, y, width)
     :area(group, x, y) => area(group, x - 300, y - 200, x + 300, y + 200)
   }
 }
 
-data Spot { x: F64, y: F64 }
+pub data Spot { x: F64, y: F64 }
 
-fn spot(point: Point) -> Spot { Spot { x: F64(point.x), y: F64(point.y) } }
+pub fn spot(point: Point) -> Spot { Spot { x: F64(point.x), y: F64(point.y) } }
 
 // Where a point that's to the imam's right and behind him is on the drawing.
-fn on_drawing(yard: Courtyard, right: Int, behind: Int) -> Spot {
+pub fn on_drawing(yard: Courtyard, right: Int, behind: Int) -> Spot {
   bearing = (F64(yard.qibla) / 10.0).to_radians()
   Spot {
     x: F64(yard.imam.x) + F64(right) * bearing.cos() - F64(behind) * bearing.sin(),
@@ -91,7 +90,7 @@ fn spots_in(yard: Courtyard, rect: Rect, inset: Int) -> List<Spot> {
   spots
 }
 
-fn distance(from: Spot, start: Point, end: Point) -> F64 {
+pub fn distance(from: Spot, start: Point, end: Point) -> F64 {
   (a, b) = (spot(start), spot(end))
   (length, to_a, to_b) = (
     (b.x - a.x).hypot(b.y - a.y),
@@ -107,7 +106,7 @@ fn distance(from: Spot, start: Point, end: Point) -> F64 {
 }
 
 // From inside an outline, its corners go a whole turn round you.
-fn is_within(from: Spot, corners: [Point]) -> Bool {
+pub fn is_within(from: Spot, corners: [Point]) -> Bool {
   var turn = 0.0
   for i, corner in corners {
     (a, b) = (spot(corner), spot(corners[(i + 1) % corners.size]))
@@ -125,7 +124,7 @@ fn group_at(yard: Courtyard, from: Spot) -> Group? {
 }
 
 // How far the spot is from the edge of an aisle or an obstacle, which is negative inside it.
-fn room_beside(item: Item, from: Spot) -> F64 {
+pub fn room_beside(item: Item, from: Spot) -> F64 {
   match item {
     :aisle(it) => distance(from, it.line.from, it.line.to) - F64(it.width) / 2.0
     :pillar(it) if it.is_round => distance(from, it.at, it.at) - F64(it.width) / 2.0

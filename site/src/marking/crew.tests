@@ -1,0 +1,179 @@
+// Follows the printed sheets of made-up courtyards as a crew would, on the drawing itself. It uses
+// the surveyor's arithmetic, so that it doesn't share the sheet's mistakes.
+import ../geometry/plane { Point }
+import ../planning/courtyard { Courtyard, Item, Pillar, Sizes }
+import ../planning/plan { Plan }
+import ../planning/sketches { aisle, area, at, barrier, exit, pillar, square_pillar }
+import ../planning/surveyor { Sketch, Spot, distance, is_within, on_drawing, room_beside, spot }
+import ../planning/wording { letters }
+import ./lines
+import ./strings
+
+// These count half metres.
+type Across = Int where 0 <= it <= 16
+type Down = Int where 0 <= it <= 12
+type Span = Int where 1 <= it <= 4
+
+type Solid =
+  | round(Across, Down, Span)
+  | square(Across, Down, Span)
+  | square_by_corner(corner: u8, shift: (Span, Span), width: Span)
+  | screen_across(Down, from: Across, to: Across)
+  | screen_down(Across, from: Down, to: Down)
+
+data Grid {
+  notch: (Span, Span)?,
+  is_anticlockwise: Bool,
+  quarter_turns: Span,
+  is_slid: Bool,
+  solids: [Solid; 4],
+}
+
+// A courtyard of 8 m by 6 m, drawn on squared paper so that things touch and line up exactly.
+fn Grid.drawn(self) -> Courtyard {
+  var corners: List<Point> = [at(0, 0), at(800, 0), at(800, 600), at(0, 600)]
+  if @notch is some((width, depth)) {
+    (right, back) = (100 + 50 * width, 50 * depth)
+    corners = [corners[0], at(100, 0), at(100, back), at(right, back), at(right, 0)] + corners[1..]
+  }
+
+  if @is_anticlockwise { corners.reverse() }
+  items: List<Item> = [
+    exit(450, 600, 100),
+    aisle(450, 600, 450, 0, 100),
+    aisle(0, 350, 800, 350, 100),
+    area(:men, 0, 0, 800, 600),
+  ]
+
+  Courtyard {
+    corners,
+    items: items + @solids.map(solid => item_for(solid, corners)),
+    imam: [at(800, 0), at(800, 600), at(0, 600), at(0, 0)][@quarter_turns - 1],
+    qibla: @quarter_turns % 4 * 900,
+    sizes: Sizes { place_width: 500, row_depth: 1000, fewest_places: 1 },
+    slide: if @is_slid { 500 } else { 0 },
+  }
+}
+
+fn item_for(solid: Solid, corners: [Point]) -> Item {
+  match solid {
+    :round(x, y, width) => pillar(50 * x, 50 * y, 50 * width)
+    :square(x, y, width) => square_pillar(50 * x, 50 * y, 100 * width.ceil_div(2))
+    :square_by_corner(corner, (x, y), width) => {
+      near = corners[Int(corner) % corners.size]
+      square_pillar(
+        near.x / 10 + 50 * (x % 3 - 1),
+        near.y / 10 + 50 * (y % 3 - 1),
+        100 * width.ceil_div(2),
+      )
+    }
+    :screen_across(y, from, to) => barrier(50 * from, 50 * y, 50 * to, 50 * y)
+    :screen_down(x, from, to) => barrier(50 * x, 50 * from, 50 * x, 50 * to)
+  }
+}
+
+// Where a carpet's front corner is, and what the sheet says of it.
+data End { at: Spot, printed: Text }
+
+fn ends_in(yard: Courtyard) -> List<End> {
+  seating = Plan.at(yard, yard.slide else 0).seating
+  var ends = List<End>()
+  for string in strings.strings_for(seating) {
+    for i, line in lines.carpet_lines(seating.floor, string) {
+      rect = string.carpets[i].stretch.rect
+      ends.push(End { at: on_drawing(yard, rect.left, rect.top), printed: line.left })
+      ends.push(End { at: on_drawing(yard, rect.right, rect.top), printed: line.right })
+    }
+  }
+
+  ends
+}
+
+fn apart(a: Spot, b: Spot) -> F64 { (a.x - b.x).hypot(a.y - b.y) }
+
+fn toward(from: Spot, to: Spot, length: F64) -> Spot {
+  share = length / apart(from, to)
+  Spot { x: from.x + share * (to.x - from.x), y: from.y + share * (to.y - from.y) }
+}
+
+fn degrees_between(a: Spot, end: Spot, b: Spot) -> F64 {
+  (ax, ay, bx, by) = (a.x - end.x, a.y - end.y, b.x - end.x, b.y - end.y)
+  (ax * by - ay * bx).atan2(ax * bx + ay * by).abs().to_degrees()
+}
+
+// Every corner and every whole metre of wall, by its name on the sheet.
+fn wall_points(yard: Courtyard) -> Map<Text, Spot> {
+  var points = Map<Text, Spot>()
+  for i, corner in yard.corners {
+    (from, to) = (spot(corner), spot(yard.corners[(i + 1) % yard.corners.size]))
+    points[letters(i)] = from
+    var metres = 1
+    while F64(metres * 1000) < apart(from, to) {
+      points["{letters(i)}+{metres}"] = toward(from, to, F64(metres * 1000))
+      metres += 1
+    }
+  }
+
+  points
+}
+
+// How far the spot is from the nearest wall or obstacle, which is negative off the open floor.
+fn room(yard: Courtyard, from: Spot) -> F64 {
+  var least = F64.infinity()
+  for i, corner in yard.corners {
+    least = min(least, distance(from, corner, yard.corners[(i + 1) % yard.corners.size]))
+  }
+
+  if not is_within(from, yard.corners) { least = -least }
+  for item in yard.items {
+    if item is not :aisle(_) { least = min(least, room_beside(item, from)) }
+  }
+
+  least
+}
+
+// Whether a tape would have 2 cm to spare all the way, apart from where it leaves its two ends.
+fn is_plainly_clear(yard: Courtyard, from: Spot, to: Spot) -> Bool {
+  length = apart(from, to)
+  var along = 10.0
+  while along < length - 10.0 {
+    spare = room(yard, toward(from, to, along))
+    if spare < min(20.0, min(along, length - along) / 4.0) { return false }
+    along += spare
+  }
+
+  length > 100.0
+}
+
+// The sheet takes a round pillar for a polygon around it, whose corners stand out by 2%.
+fn with_wider_pillars(yard: Courtyard) -> Courtyard {
+  items = yard.items.map(item => match item {
+    :pillar(it) if it.is_round => Item.pillar(Pillar { ..it, width: it.width * 103 / 100 })
+    else => item
+  })
+
+  Courtyard { ..yard, items }
+}
+
+fn has_plain_pair(yard: Courtyard, end: Spot) -> Bool {
+  wider = with_wider_pillars(yard)
+  clear = wall_points(yard).values().filter(from => is_plainly_clear(wider, from, end))
+  clear.any(a => clear.any(b => 31.0 < degrees_between(a, end, b) < 149.0))
+}
+
+fn follow_the_sheet(yard: Courtyard) {
+  if yard.problem() is not none { return }
+  for end in ends_in(yard) {
+    if end.printed == "Out of sight" { expect not has_plain_pair(yard, end.at) }
+  }
+}
+
+test "a crew can follow the sheet of a crooked courtyard" (sketch: Sketch) {
+  set_time_limit(120s)
+  follow_the_sheet(sketch.drawn())
+}
+
+test "a crew can follow the sheet of a courtyard where things line up" (grid: Grid) {
+  set_time_limit(120s)
+  follow_the_sheet(grid.drawn())
+}
