@@ -61,4 +61,8 @@
   .sheet > * + * { margin-top: 1rem }
   .sheet tr { break-inside: avoid }
   .sheet :is(th, td) { padding-block: 0.1rem }
+
+  /* Paper can't scroll, so the ends' tapes get all the room there is, and wrap if they need more. */
+  .sheet .carpets :is(th, td) { padding-inline: 0.45rem }
+  .sheet .carpets td:nth-last-child(-n + 2) { white-space: normal }
 }

@@ -26,6 +26,8 @@ data Grid {
   is_anticlockwise: Bool,
   quarter_turns: Span,
   is_slid: Bool,
+  // How far an enclosure's opening reaches on each side of the aisle's middle.
+  booth: (Span, Span)?,
   solids: [Solid; 4],
 }
 
@@ -38,12 +40,19 @@ fn Grid.drawn(self) -> Courtyard {
   }
 
   if @is_anticlockwise { corners.reverse() }
-  items: List<Item> = [
+  var items: List<Item> = [
     exit(450, 600, 100),
     aisle(450, 600, 450, 0, 100),
     aisle(0, 350, 800, 350, 100),
     area(:men, 0, 0, 800, 600),
   ]
+
+  if @booth is some((left, right)) {
+    items.extend([
+      barrier(200, 40, 700, 40), barrier(200, 40, 200, 260), barrier(700, 40, 700, 260),
+      barrier(200, 260, 450 - 50 * left, 260), barrier(450 + 50 * right, 260, 700, 260),
+    ])
+  }
 
   Courtyard {
     corners,

@@ -4,7 +4,7 @@ import ../geometry/plane { Point }
 import ../planning/floor { Floor }
 import ../planning/wording { letters, metres }
 import ./strings { RowString, WallMark }
-import ./tapes
+import ./tapes { Tape }
 
 // `id` is the name of the string's first carpet.
 pub data RowLine { id: Text, row: Text, left: Text, right: Text, length: Text, carpets: Text }
@@ -53,5 +53,10 @@ pub fn carpet_lines(floor: Floor, string: RowString) -> List<CarpetLine> {
 
 fn two_tapes(floor: Floor, point: Point) -> Text {
   (first, second) = tapes.tapes_to(floor, point) else return "Out of sight"
-  [first, second].map(tape => "{letters(tape.corner)} {metres(tape.length)}").join(" · ")
+  [first, second].map(tape => "{held_at(tape)} {metres(tape.length())}").join(" · ")
+}
+
+fn held_at(tape: Tape) -> Text {
+  corner = letters(tape.corner)
+  if tape.metres_along == 0 { corner } else { "{corner}+{tape.metres_along}" }
 }

@@ -1,5 +1,5 @@
-// Setting out with two tapes. A point is where two tapes from two of the courtyard's corners meet,
-// which works even where a string can't be pulled across.
+// Setting out with two tapes. A point is where two tapes from the courtyard's walls meet, which
+// works even where a string can't be pulled across.
 import ../geometry/plane { Point, Segment }
 import ../geometry/shapes { Outline }
 import ../planning/courtyard { millimetres }
@@ -11,30 +11,60 @@ const least_sine = 0.5
 // A tape may graze a wall or an obstacle by this much, since carpets often end right at one.
 const graze = 5.0
 
-pub data Tape { corner: Size, length: Int }
+// A tape is held at a corner, or a whole number of metres from it along the wall that it begins.
+pub data Tape { corner: Size, metres_along: Int, line: Segment }
 
-// The pair that fixes a point of the floor most surely. It's none if no good pair can reach it.
+pub fn Tape.length(self) -> Int { millimetres(@line.length()) }
+
+// A good pair for a point of the floor, or none if none can reach it. Corners come first, since
+// they can be found without measuring.
 pub fn tapes_to(floor: Floor, point: Point) -> (Tape, Tape)? {
-  lines = floor.outline.edges.map(wall => Segment(wall.from, point))
-  in_sight =
-    List.filled_by(lines.size, corner => corner).filter(corner => can_pull(floor, lines[corner]))
-  var best: (Tape, Tape)? = none
-  var least_doubt = F64.infinity()
-  for i, first in in_sight {
-    for second in in_sight[i + 1..] {
-      sine = (lines[first].angle() - lines[second].angle()).sin().abs()
-      doubt = (lines[first].length() + lines[second].length()) / sine
-      if sine >= least_sine and doubt < least_doubt {
-        best = (tape(first, lines[first]), tape(second, lines[second]))
-        least_doubt = doubt
-      }
+  walls = floor.outline.edges
+  if surest_pair(floor, from_corners(walls, point)) is some(pair) { return pair }
+  surest_pair(floor, from_walls(walls, point))
+}
+
+fn from_corners(walls: [Segment], point: Point) -> List<Tape> {
+  List.filled_by(walls.size, corner => {
+    Tape { corner, metres_along: 0, line: Segment(walls[corner].from, point) }
+  })
+}
+
+fn from_walls(walls: [Segment], point: Point) -> List<Tape> {
+  var tapes = List<Tape>()
+  for corner, wall in walls {
+    for metres_along in 0..millimetres(wall.length() - graze).ceil_div(1000) {
+      line = Segment(wall.at(F64(metres_along * 1000) / wall.length()), point)
+
+      // A tape with no length would meet the other at no angle.
+      if line.length() > graze { tapes.push(Tape { corner, metres_along, line }) }
     }
   }
 
-  best
+  tapes
 }
 
-fn tape(corner: Size, line: Segment) -> Tape { Tape { corner, length: millimetres(line.length()) } }
+// The pair that's shortest for how squarely it meets, and of equal ones the first. A pair's doubt
+// is at least its length, so trying short tapes first leaves most of a large court's walls untried.
+fn surest_pair(floor: Floor, tapes: [Tape]) -> (Tape, Tape)? {
+  lengths = tapes.map(tape => tape.line.length())
+  var usable = List<Size>(), best: (F64, Size, Size)? = none
+  for next in List.filled_by(tapes.size, i => i).sorted_by(i => lengths[i]) {
+    if best is some((doubt, _, _)) and lengths[usable[0]] + lengths[next] > doubt { break }
+    if not can_pull(floor, tapes[next].line) { continue }
+    for other in usable {
+      (first, second) = (min(other, next), max(other, next))
+      sine = (tapes[first].line.angle() - tapes[second].line.angle()).sin().abs()
+      pair = ((lengths[first] + lengths[second]) / sine, first, second)
+      if sine >= least_sine and (best is not some(rival) or pair < rival) { best = pair }
+    }
+
+    usable.push(next)
+  }
+
+  (_, first, second) = try best
+  (tapes[first], tapes[second])
+}
 
 fn can_pull(floor: Floor, line: Segment) -> Bool {
   middle = line.at(0.5)

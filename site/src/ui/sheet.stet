@@ -147,7 +147,8 @@ view Carpets(carpet_lines: List<CarpetLine>) {
     <p>
       "Measure along the string from its left mark. Where something is in the string's way, find "
       "the carpet's front corners with two tapes: “A 5.00 · D 7.20” is 5.00 m from corner A and "
-      "7.20 m from corner D. If the tapes can meet in two places, the plan shows which is meant."
+      "7.20 m from corner D. “A+4 1.84” is 1.84 m from the point that's 4 m from A, along the wall "
+      "toward the next corner, B. If the tapes can meet in two places, the plan shows which is meant."
     </p>
     <data_table.Table table={@table} label="Carpets"/>
   </section>

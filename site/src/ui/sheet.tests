@@ -1,6 +1,8 @@
 import test_tabs { BrowserTab, css }
 import ../planning/sample
-import ../planning/sketches { aisle, area, at, bare_hall, exit, hall, pillar }
+import ../planning/sketches {
+  aisle, area, at, bare_hall, colonnade, exit, four_pillars, hall, pillar,
+}
 import ../visits { open_with }
 
 with test_tabs
@@ -59,6 +61,22 @@ test "the marks of a slanting row are where they work out by hand" {
 test "a row whose string would meet a pillar says to use two tapes" {
   tab = open_sheet(Courtyard { ..hall([pillar(900, 240)]), slide: 0 })
   expect tab.texts(css(".rows tbody td:last-child"))[1..3] == ["2a, 2b", "3a, 3b (use two tapes)"]
+}
+
+test "a tape from a point on a wall is listed, and the sheet says how to read it" {
+  tab = open_sheet(four_pillars())
+  expect tab.texts(css(".carpets tbody tr")).first_where(it => it.starts_with("2a "))
+    == "2a Men 5 3.00 2.40 to 5.40 B 9.68 · C 11.76 A+4 1.84 · A+6 1.34"
+  expect tab.has_text(css(".carpets > p"), "“A+4 1.84” is 1.84 m from the point that's 4 m from A")
+}
+
+test "tapes from points on the walls fit across the paper" {
+  set_time_limit(120s)
+  tab = open_sheet(colonnade())
+  tab.resize(688, 1000)
+  tab.set_printing(true)
+  expect tab.count(css(".carpets tbody tr")) == 39
+  expect not tab.overflows_horizontally(css("html, .carpets, .data-table, td, th"))
 }
 
 test "a sheet with no rows says why, and has no tables" {

@@ -49,7 +49,7 @@
 14b: E 8.57 · F 5.05 | A 20.53 · E 8.88
 14c: A 22.05 · E 9.89 | C 12.14 · D 9.63
 15a: E 9.68 · F 2.97 | E 8.39 · F 3.31
-15b: E 7.65 · F 4.00 | Out of sight
+15b: E 7.65 · F 4.00 | D+19 6.74 · E+4 5.38
 15c: E 6.27 · F 7.83 | A 21.26 · E 8.00
 15d: A 22.49 · E 8.94 | B 21.28 · D 11.82
 16a: E 8.47 · F 1.78 | E 7.54 · F 2.30
