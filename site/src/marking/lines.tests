@@ -1,7 +1,7 @@
 import ../planning/courtyard { Courtyard }
 import ../planning/plan { Plan }
 import ../planning/sample
-import ../planning/sketches { colonnade, four_pillars }
+import ../planning/sketches { colonnade, four_pillars, small_court, square_pillar }
 
 const sample_tapes: [u8] = embed "golden/sample_tapes.txt"
 
@@ -18,6 +18,13 @@ test "an end that pillars hide from the corners is measured from points on the w
   expect ends(carpets).count(it => it == "Out of sight") == 0
   expect carpets.filter(it => it.name == "2a").map(it => (it.left, it.right))
     == [("B 9.68 · C 11.76", "A+4 1.84 · A+6 1.34")]
+}
+
+test "no tape starts at a corner that's inside a pillar" {
+  carpets = printed(small_court(40, [square_pillar(0, 0, 120)]))
+  expect carpets.sum(it => it.places) == 107
+  expect (carpets[0].name[..], carpets[0].left[..]) == ("1a", "A+1 0.57 · A+3 2.43")
+  expect not ends(carpets).any(it => it.contains("A ") or it == "Out of sight")
 }
 
 test "every end inside a colonnade has two tapes" {
