@@ -170,10 +170,56 @@ fn has_plain_pair(yard: Courtyard, end: Spot) -> Bool {
   clear.any(a => clear.any(b => 31.0 < degrees_between(a, end, b) < 149.0))
 }
 
+// Whether there's open floor within a centimetre of every part of a tape. So it may graze a wall or
+// an obstacle, but can't be inside one, or squeezed between two that touch.
+fn stays_by_open_floor(yard: Courtyard, from: Spot, to: Spot) -> Bool {
+  heading = (to.y - from.y).atan2(to.x - from.x)
+  var along = 0.0
+  while along < apart(from, to) {
+    here = toward(from, to, along)
+    spare = room(yard, here)
+    if spare < 1.0 and not is_by_open_floor(yard, here, heading) { return false }
+    along += max(spare, 20.0)
+  }
+
+  true
+}
+
+fn is_by_open_floor(yard: Courtyard, here: Spot, heading: F64) -> Bool {
+  for degrees in 0..360 by 15 {
+    angle = heading + F64(degrees).to_radians()
+    near = Spot { x: here.x + 10.0 * angle.cos(), y: here.y + 10.0 * angle.sin() }
+    if room(yard, near) > 0.1 { return true }
+  }
+
+  false
+}
+
+// Pulls a tape such as "A+4 1.84", and returns where it's held.
+fn pull(yard: Courtyard, tape: Str, end: Spot) -> Spot {
+  (name, some(figure)) = tape.cut(' ') else panic("a tape has a point and a length")
+  from = wall_points(yard).get(name) else panic("the point is on a wall")
+  length = figure.to_float() else panic("the length is a number")
+
+  // Half a centimetre is the printing, and the rest is from turning the plan in whole millimetres.
+  expect apart(from, end).is_near(length * 1000.0, 8.0)
+  expect stays_by_open_floor(yard, from, end)
+  from
+}
+
 fn follow_the_sheet(yard: Courtyard) {
   if yard.problem() is not none { return }
   for end in ends_in(yard) {
-    if end.printed == "Out of sight" { expect not has_plain_pair(yard, end.at) }
+    (first, some(second)) = end.printed.cut_text(" · ") else {
+      expect end.printed == "Out of sight" and not has_plain_pair(yard, end.at)
+      continue
+    }
+
+    (a, b) = (pull(yard, first, end.at), pull(yard, second, end.at))
+
+    // Rounding to millimetres can turn a very short tape a long way.
+    slack = (3.0 / apart(a, end.at) + 3.0 / apart(b, end.at)).to_degrees()
+    expect 30.0 - slack <= degrees_between(a, end.at, b) <= 150.0 + slack
   }
 }
 
