@@ -186,7 +186,7 @@ fn stays_by_open_floor(yard: Courtyard, from: Spot, to: Spot) -> Bool {
 }
 
 fn is_by_open_floor(yard: Courtyard, here: Spot, heading: F64) -> Bool {
-  for degrees in 0..360 by 15 {
+  for degrees in 0..360 by 3 {
     angle = heading + F64(degrees).to_radians()
     near = Spot { x: here.x + 10.0 * angle.cos(), y: here.y + 10.0 * angle.sin() }
     if room(yard, near) > 0.1 { return true }

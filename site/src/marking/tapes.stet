@@ -1,7 +1,7 @@
 // Setting out with two tapes. A point is where two tapes from the courtyard's walls meet, which
 // works even where a string can't be pulled across.
 import ../geometry/plane { Point, Segment }
-import ../geometry/shapes { Outline }
+import ../geometry/shapes { Outline, quarter_turn }
 import ../planning/courtyard { millimetres }
 import ../planning/floor { Floor }
 
@@ -11,17 +11,25 @@ const least_sine = 0.5
 // A tape may graze a wall or an obstacle by this much, since carpets often end right at one.
 const graze = 5.0
 
+// A piece of tape that's no longer than this is too short to be judged by itself.
+const scrap = 4.0 * graze
+
 // A tape is held at a corner, or a whole number of metres from it along the wall that it begins.
 pub data Tape { corner: Size, metres_along: Int, line: Segment }
 
 pub fn Tape.length(self) -> Int { millimetres(@line.length()) }
 
-// A good pair for a point of the floor, or none if none can reach it. Corners come first, since
-// they can be found without measuring.
+// A good pair for a point of the floor, or none if none can reach it. The best two corners in sight
+// come first, since they can be found without measuring. If one of those is no use, the others may
+// be far off, so they compete with every point on the walls.
 pub fn tapes_to(floor: Floor, point: Point) -> (Tape, Tape)? {
   walls = floor.outline.edges
-  if surest_pair(floor, from_corners(walls, point)) is some(pair) { return pair }
-  surest_pair(floor, from_walls(walls, point))
+  by_corners = surest_pair(from_corners(walls, point), line => is_in_sight(floor, line))
+  if by_corners is some((a, b)) and can_pull(floor, a.line) and can_pull(floor, b.line) {
+    return by_corners
+  }
+
+  surest_pair(from_walls(walls, point), line => can_pull(floor, line))
 }
 
 fn from_corners(walls: [Segment], point: Point) -> List<Tape> {
@@ -46,12 +54,12 @@ fn from_walls(walls: [Segment], point: Point) -> List<Tape> {
 
 // The pair that's shortest for how squarely it meets, and of equal ones the first. A pair's doubt
 // is at least its length, so trying short tapes first leaves most of a large court's walls untried.
-fn surest_pair(floor: Floor, tapes: [Tape]) -> (Tape, Tape)? {
+fn surest_pair(tapes: [Tape], is_usable: fn(Segment) -> Bool) -> (Tape, Tape)? {
   lengths = tapes.map(tape => tape.line.length())
   var usable = List<Size>(), best: (F64, Size, Size)? = none
   for next in List.filled_by(tapes.size, i => i).sorted_by(i => lengths[i]) {
     if best is some((doubt, _, _)) and lengths[usable[0]] + lengths[next] > doubt { break }
-    if not can_pull(floor, tapes[next].line) { continue }
+    if not is_usable(tapes[next].line) { continue }
     for other in usable {
       (first, second) = (min(other, next), max(other, next))
       sine = (tapes[first].line.angle() - tapes[second].line.angle()).sin().abs()
@@ -66,7 +74,51 @@ fn surest_pair(floor: Floor, tapes: [Tape]) -> (Tape, Tape)? {
   (tapes[first], tapes[second])
 }
 
+// A line can cross nothing and still be off the floor: it may start in an obstacle, be squeezed
+// behind one, or slip outside at a corner.
 fn can_pull(floor: Floor, line: Segment) -> Bool {
+  is_in_sight(floor, line)
+    and starts_clear(floor, line)
+    and pieces(floor, line).all(piece => has_floor_beside(floor, piece))
+}
+
+// If an obstacle touches the start, the tape has to be by open floor straight away.
+fn starts_clear(floor: Floor, line: Segment) -> Bool {
+  line.length() <= graze
+    or not floor.obstacles.any(obstacle => obstacle.covers(line.from))
+    or has_floor_beside(floor, Segment(line.from, line.from.toward(line.angle(), scrap)))
+}
+
+// Cuts a line wherever it grazes a corner, which is the only way that it can leave the floor
+// without crossing an edge.
+fn pieces(floor: Floor, line: Segment) -> List<Segment> {
+  var shares: List<F64> = [0.0, 1.0]
+  shares.append(grazed_corners(floor.outline, line))
+  for obstacle in floor.obstacles { shares.append(grazed_corners(obstacle.outline, line)) }
+  cuts = shares.sorted().map(share => line.at(share))
+  List
+    .filled_by(cuts.size - 1, i => Segment(cuts[i], cuts[i + 1]))
+    .filter(piece => piece.length() > scrap)
+}
+
+// Each is given as a share of the way along the line.
+fn grazed_corners(outline: Outline, line: Segment) -> List<F64> {
+  if not outline.bounds.is_within(millimetres(graze), line.bounds()) { return [] }
+  outline.edges
+    .filter(edge => line.distance_to(edge.from) <= graze)
+    .map(edge => line.share_nearest(edge.from))
+}
+
+// This doesn't look any closer than 3 mm, where rounding can open a crack between things that
+// touch.
+fn has_floor_beside(floor: Floor, piece: Segment) -> Bool {
+  [3.0, -3.0, graze, -graze].any(gap => {
+    beside = piece.at(0.5).toward(piece.angle() + quarter_turn, gap)
+    floor.outline.encloses(beside) and not floor.obstacles.any(obstacle => obstacle.covers(beside))
+  })
+}
+
+fn is_in_sight(floor: Floor, line: Segment) -> Bool {
   middle = line.at(0.5)
   walls = floor.outline.edges
   (floor.outline.encloses(middle) or walls.any(wall => wall.distance_to(middle) <= graze))
