@@ -68,3 +68,14 @@ pub fn colonnade() -> Courtyard {
 
   Courtyard { ..courtyard.rectangle(36_000, 24_000), items, imam: at(2200, -1200), qibla: 251 }
 }
+
+// The men's area is in the middle of a court of 20 m, behind barriers that have one narrow opening.
+pub fn enclosure() -> Courtyard {
+  items: List<Item> = [
+    exit(1000, 2000), aisle(1000, 2000, 1000, 700), area(:men, 700, 700, 1300, 940),
+    barrier(600, 600, 1400, 600), barrier(1400, 600, 1400, 1400), barrier(1400, 1400, 1100, 1400),
+    barrier(900, 1400, 600, 1400), barrier(600, 1400, 600, 600),
+  ]
+
+  Courtyard { ..courtyard.rectangle(20_000, 20_000), items, imam: at(1000, 700), slide: 0 }
+}

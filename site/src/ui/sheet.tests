@@ -1,7 +1,7 @@
 import test_tabs { BrowserTab, css }
 import ../planning/sample
 import ../planning/sketches {
-  aisle, area, at, bare_hall, colonnade, exit, four_pillars, hall, pillar,
+  aisle, area, at, bare_hall, colonnade, enclosure, exit, four_pillars, hall, pillar,
 }
 import ../visits { open_with }
 
@@ -67,6 +67,7 @@ test "a tape from a point on a wall is listed, and the sheet says how to read it
   tab = open_sheet(four_pillars())
   expect tab.texts(css(".carpets tbody tr")).first_where(it => it.starts_with("2a "))
     == "2a Men 5 3.00 2.40 to 5.40 B 9.68 · C 11.76 A+4 1.84 · A+6 1.34"
+  expect not tab.has_text(css(".sheet"), "can't fix")
   expect tab.has_text(css(".carpets > p"), "“A+4 1.84” is 1.84 m from the point that's 4 m from A")
 }
 
@@ -77,6 +78,19 @@ test "tapes from points on the walls fit across the paper" {
   tab.set_printing(true)
   expect tab.count(css(".carpets tbody tr")) == 39
   expect not tab.overflows_horizontally(css("html, .carpets, .data-table, td, th"))
+}
+
+test "carpets that neither a string nor tapes can reach are named above the plan" {
+  tab = open_sheet(enclosure())
+  note = "This sheet can't fix the position of carpets 1a, 1b, 2a and 2b. "
+    + "Something is in the string's way, and an end is out of sight of two tapes."
+  expect tab.texts(css(".summary strong")) == ["16 places"]
+  expect tab.count(css(".carpets td", text: "Out of sight")) == 8
+  for is_printing in [false, true] {
+    tab.set_printing(is_printing)
+    expect tab.texts(css(".sheet .note")) == [note] and tab.is_visible(note)
+    expect tab.bounding_box(css(".sheet .note")).y < tab.bounding_box(css(".marked")).y
+  }
 }
 
 test "a sheet with no rows says why, and has no tables" {
