@@ -6,7 +6,7 @@ import ../planning/plan { Plan }
 import ../planning/sketches { aisle, area, at, barrier, exit, pillar, square_pillar }
 import ../planning/surveyor { Sketch, Spot, distance, is_within, on_drawing, room_beside, spot }
 import ../planning/wording { letters }
-import ./lines
+import ./lines { CarpetLine }
 import ./strings
 
 // These count half metres.
@@ -81,21 +81,28 @@ fn item_for(solid: Solid, corners: [Point]) -> Item {
   }
 }
 
-// Where a carpet's front corner is, and what the sheet says of it.
-data End { at: Spot, printed: Text }
+// Where a carpet's front corners and its string's marks are, and what the sheet says of it.
+data Carpet { left: Spot, right: Spot, marks: (Spot, Spot), printed: CarpetLine }
 
-fn ends_in(yard: Courtyard) -> List<End> {
+fn carpets_in(yard: Courtyard) -> List<Carpet> {
   seating = Plan.at(yard, yard.slide else 0).seating
-  var ends = List<End>()
+  var carpets = List<Carpet>()
   for string in strings.strings_for(seating) {
-    for i, line in lines.carpet_lines(seating.floor, string) {
+    for i, printed in lines.carpet_lines(seating.floor, string) {
       rect = string.carpets[i].stretch.rect
-      ends.push(End { at: on_drawing(yard, rect.left, rect.top), printed: line.left })
-      ends.push(End { at: on_drawing(yard, rect.right, rect.top), printed: line.right })
+      carpets.push(Carpet {
+        left: on_drawing(yard, rect.left, rect.top),
+        right: on_drawing(yard, rect.right, rect.top),
+        marks: (
+          on_drawing(yard, string.left.x, rect.top),
+          on_drawing(yard, string.right.x, rect.top),
+        ),
+        printed,
+      })
     }
   }
 
-  ends
+  carpets
 }
 
 fn apart(a: Spot, b: Spot) -> F64 { (a.x - b.x).hypot(a.y - b.y) }
@@ -207,19 +214,35 @@ fn pull(yard: Courtyard, tape: Str, end: Spot) -> Spot {
   from
 }
 
+// Finds an end by what's printed for it. It's false if that's no pair of tapes.
+fn find_end(yard: Courtyard, printed: Str, end: Spot) -> Bool {
+  (first, some(second)) = printed.cut_text(" · ") else {
+    expect printed == "Out of sight" and not has_plain_pair(yard, end)
+    return false
+  }
+
+  (a, b) = (pull(yard, first, end), pull(yard, second, end))
+
+  // Rounding to millimetres can turn a very short tape a long way.
+  slack = (3.0 / apart(a, end) + 3.0 / apart(b, end)).to_degrees()
+  expect 30.0 - slack <= degrees_between(a, end, b) <= 150.0 + slack
+  true
+}
+
 fn follow_the_sheet(yard: Courtyard) {
   if yard.problem() is not none { return }
-  for end in ends_in(yard) {
-    (first, some(second)) = end.printed.cut_text(" · ") else {
-      expect end.printed == "Out of sight" and not has_plain_pair(yard, end.at)
-      continue
+  carpets = carpets_in(yard)
+  warning = (lines.warning(carpets.map(it => it.printed)) else "").replace(",", "").replace(".", "")
+  for carpet in carpets {
+    has_left = find_end(yard, carpet.printed.left, carpet.left)
+    has_right = find_end(yard, carpet.printed.right, carpet.right)
+    (from, to) = carpet.marks
+    if warning.split(' ').list().has(carpet.printed.name) {
+      expect not (has_left and has_right)
+      expect not is_plainly_clear(with_wider_pillars(yard), from, to)
+    } else {
+      expect (has_left and has_right) or stays_by_open_floor(yard, from, to)
     }
-
-    (a, b) = (pull(yard, first, end.at), pull(yard, second, end.at))
-
-    // Rounding to millimetres can turn a very short tape a long way.
-    slack = (3.0 / apart(a, end.at) + 3.0 / apart(b, end.at)).to_degrees()
-    expect 30.0 - slack <= degrees_between(a, end.at, b) <= 150.0 + slack
   }
 }
 

@@ -60,3 +60,6 @@ fn held_at(tape: Tape) -> Text {
   corner = letters(tape.corner)
   if tape.metres_along == 0 { corner } else { "{corner}+{tape.metres_along}" }
 }
+
+// Names the carpets that can't be marked out from the sheet, if there are any.
+pub fn warning(_carpets: [CarpetLine]) -> Text? { none }
