@@ -18,6 +18,7 @@ pub data CarpetLine {
   along: Text,
   left: Text,
   right: Text,
+  can_be_marked: Bool,
 }
 
 pub CarpetLine is fields.Fields
@@ -40,19 +41,25 @@ fn wall_mark(floor: Floor, mark: WallMark) -> Text {
 }
 
 pub fn carpet_lines(floor: Floor, string: RowString) -> List<CarpetLine> {
-  string.carpets.map(carpet => CarpetLine {
-    name: carpet.name,
-    group: carpet.stretch.group.label,
-    places: carpet.stretch.places,
-    length: metres(carpet.stretch.length()),
-    along: "{metres(carpet.start)} to {metres(carpet.end())}",
-    left: two_tapes(floor, Point(carpet.stretch.rect.left, string.behind)),
-    right: two_tapes(floor, Point(carpet.stretch.rect.right, string.behind)),
+  has_clear_string = not string.is_obstructed(floor)
+  string.carpets.map(carpet => {
+    left = tapes.tapes_to(floor, Point(carpet.stretch.rect.left, string.behind))
+    right = tapes.tapes_to(floor, Point(carpet.stretch.rect.right, string.behind))
+    CarpetLine {
+      name: carpet.name,
+      group: carpet.stretch.group.label,
+      places: carpet.stretch.places,
+      length: metres(carpet.stretch.length()),
+      along: "{metres(carpet.start)} to {metres(carpet.end())}",
+      left: two_tapes(left),
+      right: two_tapes(right),
+      can_be_marked: has_clear_string or (left is not none and right is not none),
+    }
   })
 }
 
-fn two_tapes(floor: Floor, point: Point) -> Text {
-  (first, second) = tapes.tapes_to(floor, point) else return "Out of sight"
+fn two_tapes(pair: (Tape, Tape)?) -> Text {
+  (first, second) = pair else return "Out of sight"
   [first, second].map(tape => "{held_at(tape)} {metres(tape.length())}").join(" · ")
 }
 
@@ -62,4 +69,10 @@ fn held_at(tape: Tape) -> Text {
 }
 
 // Names the carpets that can't be marked out from the sheet, if there are any.
-pub fn warning(_carpets: [CarpetLine]) -> Text? { none }
+pub fn warning(carpets: [CarpetLine]) -> Text? {
+  var names = carpets.filter(it => not it.can_be_marked).map(it => it.name)
+  last = try names.pop()
+  which = if names.is_empty() { "carpet {last}" } else { "carpets {names.join(", ")} and {last}" }
+  "This sheet can't fix the position of {which}. "
+    + "Something is in the string's way, and an end is out of sight of two tapes."
+}

@@ -1,7 +1,7 @@
 import ../planning/courtyard { Courtyard }
 import ../planning/plan { Plan }
 import ../planning/sample
-import ../planning/sketches { colonnade, four_pillars, small_court, square_pillar }
+import ../planning/sketches { colonnade, enclosure, four_pillars, small_court, square_pillar }
 
 const sample_tapes: [u8] = embed "golden/sample_tapes.txt"
 
@@ -15,6 +15,7 @@ fn ends(carpets: [CarpetLine]) -> List<Text> { carpets.flat_map(it => [it.left, 
 test "an end that pillars hide from the corners is measured from points on the walls" {
   carpets = printed(four_pillars())
   expect carpets.sum(it => it.places) == 76 and ends(carpets).size == 24
+  expect warning(carpets) is none
   expect ends(carpets).count(it => it == "Out of sight") == 0
   expect carpets.filter(it => it.name == "2a").map(it => (it.left, it.right))
     == [("B 9.68 · C 11.76", "A+4 1.84 · A+6 1.34")]
@@ -40,4 +41,9 @@ test "the sample's ends keep their figures from the corners, and 15b is reached 
   expect carpets.sum(it => it.places) == 492
   expect ends(carpets).count(it => it == "Out of sight") == 0
   expect carpets.map(it => "{it.name}: {it.left} | {it.right}\n").join("").bytes == sample_tapes
+}
+
+test "the warning names a carpet by itself, and leaves out those that can be marked" {
+  carpets = printed(enclosure()).map(it => CarpetLine { ..it, can_be_marked: it.name != "2a" })
+  expect (warning(carpets) else "").starts_with("This sheet can't fix the position of carpet 2a. ")
 }

@@ -17,10 +17,12 @@ import ./tally { Exits }
 pub view Sheet(yard: Courtyard, plan: Plan) {
   live floor = plan.seating.floor
   live row_strings = strings.strings_for(plan.seating)
+  live carpet_lines = @row_strings.flat_map(string => lines.carpet_lines(@floor, string))
 
   <article class="sheet light">
     <Heading yard={yard} plan={plan}/>
     for i, note in advice.for_plan(yard, plan) key i { <p class="note">{note.words(yard)}</p> }
+    if lines.warning(@carpet_lines) is some(warning) { <p class="note">{warning}</p> }
     <MarkedPlan yard={yard} plan={plan} row_strings={@row_strings}/>
     if not @row_strings.is_empty() {
       <div class="beside">
@@ -28,7 +30,7 @@ pub view Sheet(yard: Courtyard, plan: Plan) {
         <Exits yard={yard} seating={plan.seating}/>
       </div>
       <Rows row_lines={@row_strings.map(string => lines.row_line(@floor, string))}/>
-      <Carpets carpet_lines={@row_strings.flat_map(string => lines.carpet_lines(@floor, string))}/>
+      <Carpets carpet_lines={@carpet_lines}/>
     }
   </article>
 }
