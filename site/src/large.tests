@@ -28,4 +28,6 @@ test "a court for thousands is planned, changed and listed" with test_tabs {
   tab.click("Marking sheet")
   tab.set_printing(true)
   expect tab.count(css(".carpets tbody tr"), showing: " to ") == carpets
+  expect tab.count(css(".carpets tbody tr"), showing: "Out of sight") == 0
+  expect tab.count(css(".carpets tbody tr"), showing: "+") > 0
 }

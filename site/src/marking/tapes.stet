@@ -1,6 +1,6 @@
 // Setting out with two tapes. A point is where two tapes from the courtyard's walls meet, which
 // works even where a string can't be pulled across.
-import ../geometry/plane { Point, Segment }
+import ../geometry/plane { Point, Rect, Segment }
 import ../geometry/shapes { Outline, quarter_turn }
 import ../planning/courtyard { millimetres }
 import ../planning/floor { Floor }
@@ -103,7 +103,7 @@ fn pieces(floor: Floor, line: Segment) -> List<Segment> {
 
 // Each is given as a share of the way along the line.
 fn grazed_corners(outline: Outline, line: Segment) -> List<F64> {
-  if not outline.bounds.is_within(millimetres(graze), line.bounds()) { return [] }
+  if not may_graze(line, outline.bounds) { return [] }
   outline.edges
     .filter(edge => line.distance_to(edge.from) <= graze)
     .map(edge => line.share_nearest(edge.from))
@@ -127,8 +127,15 @@ fn is_in_sight(floor: Floor, line: Segment) -> Bool {
 }
 
 fn passes_through(line: Segment, outline: Outline) -> Bool {
-  outline.bounds.is_within(0, line.bounds())
+  may_graze(line, outline.bounds)
     and outline.edges.any(edge => edge.meets(line) and straddles(line, edge))
+}
+
+// This quickly rules out most obstacles, since no part of one is further from its middle than its
+// width or its height.
+fn may_graze(line: Segment, bounds: Rect) -> Bool {
+  (width, height) = (bounds.right - bounds.left, bounds.bottom - bounds.top)
+  line.distance_to(bounds.middle()) <= F64(max(width, height)) + graze
 }
 
 // Whether the ends of `line` are plainly on opposite sides of `other`.
