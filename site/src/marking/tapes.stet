@@ -77,16 +77,16 @@ fn surest_pair(tapes: [Tape], is_usable: fn(Segment) -> Bool) -> (Tape, Tape)? {
 // A line can cross nothing and still be off the floor: it may start in an obstacle, be squeezed
 // behind one, or slip outside at a corner.
 fn can_pull(floor: Floor, line: Segment) -> Bool {
-  is_in_sight(floor, line)
-    and starts_clear(floor, line)
-    and pieces(floor, line).all(piece => has_floor_beside(floor, piece))
+  is_in_sight(floor, line) and starts_clear(floor, line) and pieces(floor, line).all(piece => {
+    has_floor_beside(floor, piece, 0.25) and has_floor_beside(floor, piece, 0.75)
+  })
 }
 
 // If an obstacle touches the start, the tape has to be by open floor straight away.
 fn starts_clear(floor: Floor, line: Segment) -> Bool {
   line.length() <= graze
     or not floor.obstacles.any(obstacle => obstacle.covers(line.from))
-    or has_floor_beside(floor, Segment(line.from, line.from.toward(line.angle(), scrap)))
+    or has_floor_beside(floor, line, 2.0 * graze / line.length())
 }
 
 // Cuts a line wherever it grazes a corner, which is the only way that it can leave the floor
@@ -109,11 +109,11 @@ fn grazed_corners(outline: Outline, line: Segment) -> List<F64> {
     .map(edge => line.share_nearest(edge.from))
 }
 
-// This doesn't look any closer than 3 mm, where rounding can open a crack between things that
-// touch.
-fn has_floor_beside(floor: Floor, piece: Segment) -> Bool {
+// Looks to both sides at a share of the way along the line. It looks no closer than 3 mm, where
+// rounding can open a crack between things that touch.
+fn has_floor_beside(floor: Floor, line: Segment, share: F64) -> Bool {
   [3.0, -3.0, graze, -graze].any(gap => {
-    beside = piece.at(0.5).toward(piece.angle() + quarter_turn, gap)
+    beside = line.at(share).toward(line.angle() + quarter_turn, gap)
     floor.outline.encloses(beside) and not floor.obstacles.any(obstacle => obstacle.covers(beside))
   })
 }

@@ -56,6 +56,15 @@ test "no tape slips outside between two corners that it's in line with" {
   expect can_pull(floor, floor.frame.turn(Segment(at(0, 100), at(600, 100))))
 }
 
+test "no tape runs along a wall and then cuts a centimetre off its corner" {
+  corners: List<Point> = [
+    at(0, 0), at(500, 0), at(500, -200), at(1000, -200), at(1000, 600), at(0, 600),
+  ]
+  floor = Floor.of(Courtyard { ..hall(), corners })
+  expect not can_pull(floor, floor.frame.turn(Segment(at(0, 0), at(500, -1))))
+  expect can_pull(floor, floor.frame.turn(Segment(at(0, 0), Point(5000, -4))))
+}
+
 test "no tape starts in, or is squeezed behind, a pillar that fits into a corner" {
   yard = Courtyard { ..hall([square_pillar(30, 30, 60)]), qibla: each(0, 251, 450) }
   for (x, y) in [(60, 0), (60, 40), (200, 0)] {
