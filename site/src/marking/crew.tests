@@ -255,3 +255,21 @@ test "a crew can follow the sheet of a courtyard where things line up" (grid: Gr
   set_time_limit(120s)
   follow_the_sheet(grid.drawn())
 }
+
+test "a crew can follow the sheet where a corner is just behind the end of a barrier" {
+  follow_the_sheet(
+    Sketch {
+      shifts: [0, 11, 0, 0, 0, 0, 0, 0],
+      has_notch: false,
+      is_anticlockwise: false,
+      imam: (-147, -40),
+      qibla: 3053,
+      sizes: (450, 900),
+      additions: [
+        :barrier(0, 3, 165, 2), :aisle(0, 0, 0, 10, 80), :exit(0, 0, 80),
+        :square_pillar(0, 1170, 80),
+        :square_pillar(42, 0, 80), :aisle(0, 0, 0, 10, 80),
+      ],
+    }.drawn()
+  )
+}

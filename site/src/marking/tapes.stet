@@ -1,7 +1,7 @@
 // Setting out with two tapes. A point is where two tapes from the courtyard's walls meet, which
 // works even where a string can't be pulled across.
 import ../geometry/plane { Point, Rect, Segment }
-import ../geometry/shapes { Outline, quarter_turn }
+import ../geometry/shapes { Outline, any_comes_near, quarter_turn }
 import ../planning/courtyard { millimetres }
 import ../planning/floor { Floor }
 
@@ -84,8 +84,10 @@ fn can_pull(floor: Floor, line: Segment) -> Bool {
 
 // If an obstacle touches the start, the tape has to be by open floor straight away.
 fn starts_clear(floor: Floor, line: Segment) -> Bool {
-  line.length() <= graze
-    or not floor.obstacles.any(obstacle => obstacle.covers(line.from))
+  is_touched = floor.obstacles.any(obstacle => obstacle.covers(line.from))
+    or any_comes_near(floor.obstacles, Segment(line.from, line.from), millimetres(graze))
+  not is_touched
+    or line.length() <= graze
     or has_floor_beside(floor, line, 2.0 * graze / line.length())
 }
 
