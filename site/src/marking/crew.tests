@@ -177,6 +177,15 @@ fn has_plain_pair(yard: Courtyard, end: Spot) -> Bool {
   clear.any(a => clear.any(b => 31.0 < degrees_between(a, end, b) < 149.0))
 }
 
+// Unlike a tape, a string counts as blocked even if only its end touches an obstacle.
+fn is_string_plainly_clear(yard: Courtyard, from: Spot, to: Spot) -> Bool {
+  wider = with_wider_pillars(yard)
+  is_plainly_clear(wider, from, to)
+    and wider.items.all(
+      it => it is :aisle(_) or min(room_beside(it, from), room_beside(it, to)) > 2.0
+    )
+}
+
 // Whether there's open floor within a centimetre of every part of a tape. So it may graze a wall or
 // an obstacle, but can't be inside one, or squeezed between two that touch.
 fn stays_by_open_floor(yard: Courtyard, from: Spot, to: Spot) -> Bool {
@@ -239,7 +248,7 @@ fn follow_the_sheet(yard: Courtyard) {
     (from, to) = carpet.marks
     if warning.split(' ').list().has(carpet.printed.name) {
       expect not (has_left and has_right)
-      expect not is_plainly_clear(with_wider_pillars(yard), from, to)
+      expect not is_string_plainly_clear(yard, from, to)
     } else {
       expect (has_left and has_right) or stays_by_open_floor(yard, from, to)
     }
