@@ -25,6 +25,7 @@ data Grid {
   notch: (Span, Span)?,
   is_anticlockwise: Bool,
   quarter_turns: Span,
+  plan_top: courtyard.Bearing,
   is_slid: Bool,
   // How far an enclosure's opening reaches on each side of the aisle's middle.
   booth: (Span, Span)?,
@@ -58,7 +59,8 @@ fn Grid.drawn(self) -> Courtyard {
     corners,
     items: items + @solids.map(solid => item_for(solid, corners)),
     imam: [at(800, 0), at(800, 600), at(0, 600), at(0, 0)][@quarter_turns - 1],
-    qibla: @quarter_turns % 4 * 900,
+    qibla: (@plan_top + @quarter_turns * 900) % 3600,
+    plan_top: @plan_top,
     sizes: Sizes { place_width: 500, row_depth: 1000, fewest_places: 1 },
     slide: if @is_slid { 500 } else { 0 },
   }
@@ -273,6 +275,7 @@ test "a crew can follow the sheet where a corner is just behind the end of a bar
       is_anticlockwise: false,
       imam: (-147, -40),
       qibla: 3053,
+      plan_top: 0,
       sizes: (450, 900),
       additions: [
         :barrier(0, 3, 165, 2), :aisle(0, 0, 0, 10, 80), :exit(0, 0, 80),

@@ -23,6 +23,7 @@ pub data Sketch {
   is_anticlockwise: Bool,
   imam: (Shift, Shift),
   qibla: courtyard.Bearing,
+  plan_top: courtyard.Bearing,
   sizes: (courtyard.PlaceWidth, courtyard.RowDepth),
   additions: [Addition; 6],
 }
@@ -46,6 +47,7 @@ pub fn Sketch.drawn(self) -> Courtyard {
     items: items + @additions.map(addition => item_for(addition)),
     imam: at(800 + 3 * @imam.0, 800 + 3 * @imam.1),
     qibla: @qibla,
+    plan_top: @plan_top,
     sizes: Sizes { place_width: @sizes.0, row_depth: @sizes.1 },
   }
 }
@@ -65,13 +67,29 @@ pub data Spot { x: F64, y: F64 }
 
 pub fn spot(point: Point) -> Spot { Spot { x: F64(point.x), y: F64(point.y) } }
 
-// Where a point that's to the imam's right and behind him is on the drawing.
+// How far east and north a step toward this bearing goes.
+fn east_and_north(bearing: courtyard.Bearing) -> (F64, F64) {
+  angle = (F64(bearing) / 10.0).to_radians()
+  (angle.sin(), angle.cos())
+}
+
+// Where a point that's to the imam's right and behind him is on the drawing. It goes by way of the
+// compass, and never takes one bearing from the other as the planner does.
 pub fn on_drawing(yard: Courtyard, right: Int, behind: Int) -> Spot {
-  bearing = (F64(yard.qibla) / 10.0).to_radians()
+  (qibla_east, qibla_north) = east_and_north(yard.qibla)
+  east = F64(right) * qibla_north - F64(behind) * qibla_east
+  north = -F64(right) * qibla_east - F64(behind) * qibla_north
+  (top_east, top_north) = east_and_north(yard.plan_top)
   Spot {
-    x: F64(yard.imam.x) + F64(right) * bearing.cos() - F64(behind) * bearing.sin(),
-    y: F64(yard.imam.y) + F64(right) * bearing.sin() + F64(behind) * bearing.cos(),
+    x: F64(yard.imam.x) + east * top_north - north * top_east,
+    y: F64(yard.imam.y) - east * top_east - north * top_north,
   }
+}
+
+test "on a drawing whose top faces east, north is to the left" {
+  yard = Courtyard { ..courtyard.rectangle(6000, 4000), qibla: 0, plan_top: 900 }
+  found = on_drawing(yard, 200, 1000)
+  expect found.x.is_near(4000.0, 0.001) and found.y.is_near(-200.0, 0.001)
 }
 
 // These go round the rectangle's edge and across its middle, 15 cm apart at most.
@@ -166,6 +184,22 @@ test "every place is on free floor of its own group, and no proposal is refused"
       expect is_within(place, yard.corners) and group_at(yard, place) == stretch.group
       expect yard.items.all(item => room_beside(item, place) >= 0.0)
     }
+  }
+}
+
+test "every carpet is drawn square to the qibla, behind the imam's line" (
+  sketch: Sketch,
+  slide: Across,
+) {
+  set_time_limit(120s)
+  yard = sketch.drawn()
+  if yard.problem() is not none { return }
+  for stretch in Plan.at(yard, slide).seating.stretches {
+    rect = stretch.rect
+    front = yard.frame().row_line(rect.left, rect.right, rect.top)
+    expect rect.top >= 0
+    expect distance(on_drawing(yard, rect.left, rect.top), front.from, front.from) < 1.0
+    expect distance(on_drawing(yard, rect.right, rect.top), front.to, front.to) < 1.0
   }
 }
 
