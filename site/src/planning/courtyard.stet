@@ -66,9 +66,14 @@ pub data Courtyard is Json {
 }
 
 // The prayer direction in degrees, clockwise from the top of the plan.
-pub fn Courtyard.facing(self) -> F64 { F64((@qibla - @plan_top).floor_mod(3600)) / 10.0 }
+pub fn Courtyard.facing(self) -> F64 { F64(@frame().facing) / 10.0 }
 
-pub fn Courtyard.frame(self) -> Frame { Frame(@imam, @facing()) }
+pub fn Courtyard.frame(self) -> Frame {
+  // Turning clockwise from the top of the plan by the frame's angle comes to the entered qibla.
+  claim result.origin == @imam and (@plan_top + result.facing) % 3600 == @qibla
+
+  Frame(@imam, (@qibla - @plan_top).floor_mod(3600))
+}
 
 pub fn Courtyard.walls(self) -> List<Segment> { Outline(@corners).edges }
 
