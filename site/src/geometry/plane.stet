@@ -1,5 +1,6 @@
 // Points, lines and rectangles, in whole millimetres. As on a screen, x runs right and y runs down.
 import json { Json }
+import ./fine { FinePoint }
 
 // This is far more than a courtyard needs, and keeps every product exact in a JavaScript number.
 pub const reach = 2_000_000
@@ -41,10 +42,7 @@ pub fn Rect.around(points: [Point]) -> Rect {
   rect
 }
 
-// Whether the point is inside, and not just on the edge.
-pub fn Rect.holds(self, point: Point) -> Bool {
-  @left < point.x < @right and @top < point.y < @bottom
-}
+pub spec fn Rect.has_area(self) -> Bool { @left < @right and @top < @bottom }
 
 // Whether the point is inside or on the edge.
 pub fn Rect.covers(self, point: Point) -> Bool {
@@ -54,7 +52,7 @@ pub fn Rect.covers(self, point: Point) -> Bool {
 // Two rectangles that only touch don't overlap.
 pub fn Rect.overlaps(self, other: Rect) -> Bool {
   claim if not result {
-    every point: Point { not (@holds(point) and other.covers(point)) }
+    every point: FinePoint { not (point.is_in(self) and point.is_in_or_on(other)) }
   }
 
   @left < other.right and other.left < @right and @top < other.bottom and other.top < @bottom
@@ -77,6 +75,8 @@ pub fn Rect.corners(self) -> List<Point> {
 pub data Segment { from: Point, to: Point }
 
 pub fn Segment.new(from: Point, to: Point) -> Segment { Segment { from, to } }
+
+pub fn Segment.reversed(self) -> Segment { Segment(@to, @from) }
 
 pub fn Segment.length(self) -> F64 { @from.distance_to(@to) }
 

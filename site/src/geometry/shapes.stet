@@ -1,5 +1,8 @@
 // Closed shapes: outlines of any form, and the convex ones that stand for pillars and aisles.
+import ./fine { FinePoint, enters, stays_less }
 import ./plane { Point, Rect, Segment }
+
+part proofs/avoiding
 
 pub const quarter_turn = 90.0.to_radians()
 
@@ -80,6 +83,10 @@ pub fn Convex.covers(self, point: Point) -> Bool {
   @outline.bounds.covers(point) and @outline.edges.all(edge => edge.side(point) >= 0)
 }
 
+pub spec fn Convex.has(self, point: FinePoint) -> Bool {
+  point.is_in_or_on(@outline.bounds) and every edge in @outline.edges { point.side_of(edge) >= 0 }
+}
+
 // Whether an edge of any of the shapes comes nearer than `gap` to the line. Sliding the rows spends
 // most of its time here, so the shapes' bounds rule out what they can first.
 pub fn any_comes_near(all: [Convex], line: Segment, gap: plane.Coordinate) -> Bool {
@@ -97,7 +104,7 @@ pub fn any_comes_near(all: [Convex], line: Segment, gap: plane.Coordinate) -> Bo
 // Whether the shape stays out of the rectangle. It may touch it.
 pub fn Convex.avoids(self, rect: Rect) -> Bool {
   claim if result {
-    every point: Point { not (rect.holds(point) and @covers(point)) }
+    every point: FinePoint { not (point.is_in(rect) and @has(point)) }
   }
 
   not rect.overlaps(@outline.bounds) or @outline.edges.any(edge => is_left_of(rect, edge))
@@ -105,27 +112,36 @@ pub fn Convex.avoids(self, rect: Rect) -> Bool {
 
 // Whether the line stays out of the rectangle. It may touch it.
 pub fn line_avoids(line: Segment, rect: Rect) -> Bool {
-  claim if result {
-    every point: Point { not (rect.holds(point) and line.covers(point)) }
+  claim if result { not enters(line, rect) }
+  claim if rect.has_area() and not result { enters(line, rect) } by {
+    straddling_enters(line, rect)
   }
 
-  not rect.overlaps(line.bounds())
-    or is_left_of(rect, line)
-    or is_left_of(rect, Segment(line.to, line.from))
+  not rect.overlaps(line.bounds()) or is_left_of(rect, line) or is_left_of(rect, line.reversed())
 }
 
 fn is_left_of(rect: Rect, line: Segment) -> Bool {
   claim if result {
-    every point: Point {
-      if rect.holds(point) { line.side(point) < 0 }
+    every point: FinePoint {
+      if point.is_in(rect) { point.side_of(line) < 0 }
     }
   }
 
-  // If any corner is to the right of the line, then this one is.
-  rightmost = Point(
+  prove every point: FinePoint {
+    if line.from != line.to and point.is_in(rect) {
+      point.side_of(line) < line.side(rightmost(rect, line)) * point.scale
+    }
+  } by {
+    inside_is_further_left(rect, line, point)
+  }
+
+  line.from != line.to and line.side(rightmost(rect, line)) <= 0
+}
+
+// If any corner is to the right of the line, then this one is.
+fn rightmost(rect: Rect, line: Segment) -> Point {
+  Point(
     if line.to.y > line.from.y { rect.left } else { rect.right },
     if line.to.x > line.from.x { rect.bottom } else { rect.top },
   )
-
-  line.from != line.to and line.side(rightmost) <= 0
 }

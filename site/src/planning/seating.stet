@@ -1,6 +1,7 @@
 // The rules that every plan keeps. Other files propose stretches, but the page only draws, counts
 // and prints those that a Seating has admitted, so a slip elsewhere can lose places but can't break
 // a rule.
+import ../geometry/fine { FinePoint, enters }
 import ../geometry/plane { Point, Rect, Segment }
 import ../geometry/shapes { Convex, Outline, line_avoids }
 import ./courtyard { Group }
@@ -43,7 +44,7 @@ pub type Seating { pub readonly floor: Floor, pub readonly stretches: List<Stret
     every obstacle in @floor.obstacles { stays_off(obstacle, stretch.rect) }
   }
   claim every stretch in @stretches {
-    every wall in @floor.outline.edges { line_stays_off(wall, stretch.rect) }
+    every wall in @floor.outline.edges { not enters(wall, stretch.rect) }
   }
 
   // Each stretch is in the courtyard, and on floor that belongs to its own group.
@@ -62,16 +63,12 @@ pub type Seating { pub readonly floor: Floor, pub readonly stretches: List<Stret
   claim every stretch in @stretches { reaches_exit(stretch, @floor) and leads_out(stretch, @floor) }
   claim every stretch in @stretches {
     every other in @stretches {
-      every leg in stretch.way_out { line_stays_off(leg, other.rect) }
+      every leg in stretch.way_out { not enters(leg, other.rect) }
     }
   }
 
 spec fn stays_off(shape: Convex, rect: Rect) -> Bool {
-  every point: Point { not (rect.holds(point) and shape.covers(point)) }
-}
-
-spec fn line_stays_off(line: Segment, rect: Rect) -> Bool {
-  every point: Point { not (rect.holds(point) and line.covers(point)) }
+  every point: FinePoint { not (point.is_in(rect) and shape.has(point)) }
 }
 
 // The legs join up, from the left or right end of the stretch to one of the exits.
