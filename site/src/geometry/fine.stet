@@ -68,3 +68,8 @@ pub proof fn stays_less(smaller: Int, larger: Int, factor: Int) {
   require smaller < larger and factor > 0
   claim smaller * factor < larger * factor
 }
+
+pub proof fn is_in_bounds(line: Segment, point: FinePoint) {
+  require point.is_on(line)
+  claim point.is_in_or_on(line.bounds())
+}

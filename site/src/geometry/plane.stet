@@ -1,6 +1,8 @@
 // Points, lines and rectangles, in whole millimetres. As on a screen, x runs right and y runs down.
 import json { Json }
-import ./fine { FinePoint }
+import ./fine { FinePoint, is_between, touch }
+
+part proofs/meeting
 
 // This is far more than a courtyard needs, and keeps every product exact in a JavaScript number.
 pub const reach = 2_000_000
@@ -101,6 +103,13 @@ pub fn Segment.covers(self, point: Point) -> Bool { @side(point) == 0 and @bound
 
 // Whether the two cross or touch.
 pub fn Segment.meets(self, other: Segment) -> Bool {
+  claim if result { touch(self, other) } by { meeting_means_shared_point(self, other) }
+  claim every point: FinePoint {
+    if point.is_on(self) and point.is_on(other) { result }
+  } by {
+    shared_point_means_meeting(self, other, point)
+  }
+
   @bounds().is_within(0, other.bounds()) and not @passes_by(other) and not other.passes_by(self)
 }
 

@@ -1,5 +1,5 @@
 // Closed shapes: outlines of any form, and the convex ones that stand for pillars and aisles.
-import ./fine { FinePoint, enters, stays_less }
+import ./fine { FinePoint, enters, stays_less, touch }
 import ./plane { Point, Rect, Segment }
 
 part proofs/avoiding
@@ -9,9 +9,18 @@ pub const quarter_turn = 90.0.to_radians()
 // A circle is stood in for by a polygon with twice this many sides, which encloses it.
 const half_circle_sides = 8
 
-pub data Outline { edges: List<Segment>, bounds: Rect }
+pub type Outline { pub readonly edges: List<Segment>, pub readonly bounds: Rect }
+  claim are_joined(@edges) and (@edges.is_empty() or @edges[@edges.size - 1].to == @edges[0].from)
+  claim every edge in @edges { @bounds.covers(edge.from) and @bounds.covers(edge.to) }
+
+// Each starts where the one before it ends.
+pub spec fn are_joined(lines: [Segment]) -> Bool {
+  every i in 1..lines.size { lines[i].from == lines[i - 1].to }
+}
 
 pub fn Outline.new(corners: [Point]) -> Outline {
+  claim result.edges.map(edge => edge.from) == corners
+
   Outline {
     edges: List.filled_by(corners.size, i => Segment(corners[i], corners[(i + 1) % corners.size])),
     bounds: Rect.around(corners),
@@ -27,6 +36,17 @@ pub fn Outline.encloses(self, point: Point) -> Bool {
   })
 
   crossings % 2 == 1
+}
+
+// Whether the line crosses or touches an edge.
+pub fn Outline.meets(self, line: Segment) -> Bool {
+  claim result == any edge in @edges { touch(edge, line) }
+
+  prove every edge in @edges {
+    if edge.meets(line) { @bounds.is_within(0, line.bounds()) }
+  }
+
+  @bounds.is_within(0, line.bounds()) and @edges.any(edge => edge.meets(line))
 }
 
 // The area in square millimetres, which is negative if the corners go anticlockwise.

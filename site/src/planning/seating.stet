@@ -1,7 +1,7 @@
 // The rules that every plan keeps. Other files propose stretches, but the page only draws, counts
 // and prints those that a Seating has admitted, so a slip elsewhere can lose places but can't break
 // a rule.
-import ../geometry/fine { FinePoint, enters }
+import ../geometry/fine { FinePoint, enters, touch }
 import ../geometry/plane { Point, Rect, Segment }
 import ../geometry/shapes { Convex, Outline, line_avoids }
 import ./courtyard { Group }
@@ -66,6 +66,19 @@ pub type Seating { pub readonly floor: Floor, pub readonly stretches: List<Stret
       every leg in stretch.way_out { not enters(leg, other.rect) }
     }
   }
+
+  // No way out crosses or touches a wall, or the edge of an obstacle.
+  claim every stretch in @stretches {
+    every leg in stretch.way_out {
+      touches_none(leg, @floor.walls) and touches_none(leg, @floor.obstacles)
+    }
+  }
+
+spec fn touches_none(leg: Segment, solids: [Convex]) -> Bool {
+  every solid in solids {
+    every edge in solid.outline.edges { not touch(edge, leg) }
+  }
+}
 
 spec fn stays_off(shape: Convex, rect: Rect) -> Bool {
   every point: FinePoint { not (point.is_in(rect) and shape.has(point)) }
@@ -156,10 +169,9 @@ fn leads_out(stretch: Stretch, floor: Floor) -> Bool {
 }
 
 fn meets_none(leg: Segment, solids: [Convex]) -> Bool {
-  not solids.any(solid => {
-    solid.outline.bounds.is_within(0, leg.bounds())
-      and solid.outline.edges.any(edge => edge.meets(leg))
-  })
+  claim result == touches_none(leg, solids)
+
+  not solids.any(solid => solid.outline.meets(leg))
 }
 
 fn way_avoids(walker: Stretch, other: Stretch) -> Bool {
