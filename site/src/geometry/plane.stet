@@ -67,6 +67,9 @@ pub fn Rect.is_within(self, gap: Coordinate, other: Rect) -> Bool {
     and other.top <= @bottom + gap
 }
 
+// Whether its middle is inside it, even once that's been rounded to a whole millimetre.
+pub fn Rect.has_middle(self) -> Bool { @right - @left >= 2 and @bottom - @top >= 2 }
+
 pub fn Rect.middle(self) -> Point { Point((@left + @right) / 2, (@top + @bottom) / 2) }
 
 // These go clockwise from the top left.

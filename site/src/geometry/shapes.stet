@@ -2,7 +2,7 @@
 import ./fine { FinePoint, enters, stays_less, touch }
 import ./plane { Point, Rect, Segment }
 
-part proofs/avoiding
+part proofs/avoiding, proofs/enclosing
 
 pub const quarter_turn = 90.0.to_radians()
 
@@ -28,14 +28,64 @@ pub fn Outline.new(corners: [Point]) -> Outline {
 }
 
 // A point is inside if a line from it to the right crosses an odd number of edges.
+pub spec fn Outline.surrounds(self, point: FinePoint) -> Bool { crossings(@edges, point) % 2 == 1 }
+
+spec fn crossings(edges: [Segment], point: FinePoint) -> Int {
+  edges.count(edge => is_crossed(edge, point))
+}
+
+spec fn is_crossed(edge: Segment, point: FinePoint) -> Bool {
+  (from, to) = (edge.from.y * point.scale, edge.to.y * point.scale)
+  (from <= point.y < to and point.side_of(edge) > 0)
+    or (to <= point.y < from and point.side_of(edge) < 0)
+}
+
 pub fn Outline.encloses(self, point: Point) -> Bool {
-  if not @bounds.covers(point) { return false }
-  crossings = @edges.count(edge => {
+  claim result == @surrounds(FinePoint.of(point))
+
+  if not @bounds.covers(point) {
+    proof nothing_is_inside_past_bounds(self, point)
+    return false
+  }
+
+  crossed = @edges.count(edge => {
     (edge.from.y <= point.y < edge.to.y and edge.side(point) > 0)
       or (edge.to.y <= point.y < edge.from.y and edge.side(point) < 0)
   })
 
-  crossings % 2 == 1
+  crossed % 2 == 1
+}
+
+pub type Placement = inside | outside | across_an_edge
+
+pub fn Outline.placement(self, rect: Rect) -> Placement {
+  proved require rect.has_middle()
+  claim (result == :across_an_edge) == any edge in @edges { enters(edge, rect) }
+  claim (result == :inside) == @is_all_round(rect)
+  claim (result == :outside) == @is_apart_from(rect)
+
+  if not @edges.all(edge => line_avoids(edge, rect)) { return :across_an_edge }
+  prove FinePoint.of(rect.middle()).is_in(rect)
+  prove every point: FinePoint {
+    if point.is_in(rect) { @surrounds(point) == @surrounds(FinePoint.of(rect.middle())) }
+  } by {
+    all_is_like_the_middle(self, rect, point)
+  }
+
+  if @encloses(rect.middle()) { :inside } else { :outside }
+}
+
+// Whether each point in the rectangle is inside, and none is on an edge.
+pub spec fn Outline.is_all_round(self, rect: Rect) -> Bool {
+  (every edge in @edges { not enters(edge, rect) }) and every point: FinePoint {
+    if point.is_in(rect) { @surrounds(point) }
+  }
+}
+
+pub spec fn Outline.is_apart_from(self, rect: Rect) -> Bool {
+  (every edge in @edges { not enters(edge, rect) }) and every point: FinePoint {
+    if point.is_in(rect) { not @surrounds(point) }
+  }
 }
 
 // Whether the line crosses or touches an edge.

@@ -46,3 +46,11 @@ test "a slanting shape avoids a rectangle that it only touches" {
   expect not line_avoids(cutting, rect) and not Convex.line(cutting).avoids(rect)
   expect not Convex.rounded(touching, 2000).avoids(rect)
 }
+
+test "a rectangle is inside an outline, outside it, or across one of its edges" {
+  shape = outline([(0, 0), (10, 0), (10, 4), (4, 4), (4, 10), (0, 10)])
+  expect shape.placement(Rect { left: 0, top: 0, right: 10, bottom: 4 }) == :inside
+  expect shape.placement(Rect { left: 4, top: 4, right: 10, bottom: 10 }) == :outside
+  expect shape.placement(Rect { left: 0, top: 0, right: 5, bottom: 5 }) == :across_an_edge
+  expect shape.placement(Rect { left: -1, top: -1, right: 30, bottom: 30 }) == :across_an_edge
+}

@@ -3,7 +3,7 @@
 // a rule.
 import ../geometry/fine { FinePoint, enters, touch }
 import ../geometry/plane { Point, Rect, Segment }
-import ../geometry/shapes { Convex, Outline, line_avoids }
+import ../geometry/shapes { Convex, line_avoids }
 import ./courtyard { Group }
 import ./floor { Floor }
 
@@ -49,7 +49,7 @@ pub type Seating { pub readonly floor: Floor, pub readonly stretches: List<Stret
 
   // Each stretch is in the courtyard, and on floor that belongs to its own group.
   claim every stretch in @stretches {
-    is_inside(stretch.rect, @floor.outline) and is_in_its_zone(stretch, @floor)
+    @floor.outline.is_all_round(stretch.rect) and owns_its_floor(stretch, @floor)
   }
 
   // No floor is given to two people.
@@ -82,6 +82,16 @@ spec fn touches_none(leg: Segment, solids: [Convex]) -> Bool {
 
 spec fn stays_off(shape: Convex, rect: Rect) -> Bool {
   every point: FinePoint { not (point.is_in(rect) and shape.has(point)) }
+}
+
+// Its zone is all round it, and no zone that comes first has any of it.
+spec fn owns_its_floor(stretch: Stretch, floor: Floor) -> Bool {
+  stretch.zone < floor.zones.size
+    and floor.zones[stretch.zone].group == stretch.group
+    and floor.zones[stretch.zone].outline.is_all_round(stretch.rect)
+    and every earlier in 0..stretch.zone {
+      floor.zones[earlier].outline.is_apart_from(stretch.rect)
+    }
 }
 
 // The legs join up, from the left or right end of the stretch to one of the exits.
@@ -132,25 +142,21 @@ fn has_whole_places(stretch: Stretch, floor: Floor) -> Bool {
 }
 
 fn is_on_free_floor(rect: Rect, floor: Floor) -> Bool {
-  is_inside(rect, floor.outline)
+  proved require rect.has_middle()
+
+  floor.outline.placement(rect) == :inside
     and floor.lanes.all(lane => lane.shape.avoids(rect))
     and floor.obstacles.all(obstacle => obstacle.avoids(rect))
 }
 
-// A rectangle that no edge enters is wholly on the same side of the outline as its middle.
-fn is_inside(rect: Rect, outline: Outline) -> Bool {
-  outline.edges.all(edge => line_avoids(edge, rect)) and outline.encloses(rect.middle())
-}
-
-fn is_outside(rect: Rect, outline: Outline) -> Bool {
-  outline.edges.all(edge => line_avoids(edge, rect)) and not outline.encloses(rect.middle())
-}
-
 fn is_in_its_zone(stretch: Stretch, floor: Floor) -> Bool {
+  proved require stretch.rect.has_middle()
+  claim result == owns_its_floor(stretch, floor)
+
   zone = floor.zones.get(stretch.zone) else return false
   zone.group == stretch.group
-    and is_inside(stretch.rect, zone.outline)
-    and floor.zones[..stretch.zone].all(earlier => is_outside(stretch.rect, earlier.outline))
+    and zone.outline.placement(stretch.rect) == :inside
+    and floor.zones[..stretch.zone].all(it => it.outline.placement(stretch.rect) == :outside)
 }
 
 // The way out is one unbroken line from an end of the stretch to an exit, and meets nothing solid.
