@@ -177,7 +177,23 @@ pub fn Convex.avoids(self, rect: Rect) -> Bool {
     every point: FinePoint { not (point.is_in(rect) and @has(point)) }
   }
 
+  claim if rect.has_area() { result == @is_beside(rect) }
+
   not rect.overlaps(@outline.bounds) or @outline.edges.any(edge => is_left_of(rect, edge))
+}
+
+// Whether the rectangle is past the shape's bounds, or has all its corners outside one of its
+// edges.
+pub spec fn Convex.is_beside(self, rect: Rect) -> Bool {
+  not rect.overlaps(@outline.bounds) or any edge in @outline.edges { has_on_its_left(edge, rect) }
+}
+
+spec fn has_on_its_left(line: Segment, rect: Rect) -> Bool {
+  line.from != line.to
+    and line.side(Point(rect.left, rect.top)) <= 0
+    and line.side(Point(rect.right, rect.top)) <= 0
+    and line.side(Point(rect.left, rect.bottom)) <= 0
+    and line.side(Point(rect.right, rect.bottom)) <= 0
 }
 
 // Whether the line stays out of the rectangle. It may touch it.
@@ -196,6 +212,8 @@ fn is_left_of(rect: Rect, line: Segment) -> Bool {
       if point.is_in(rect) { point.side_of(line) < 0 }
     }
   }
+
+  claim if rect.has_area() { result == has_on_its_left(line, rect) }
 
   prove every point: FinePoint {
     if line.from != line.to and point.is_in(rect) {

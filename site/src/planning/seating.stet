@@ -3,7 +3,7 @@
 // a rule.
 import ../geometry/fine { FinePoint, enters, touch }
 import ../geometry/plane { Point, Rect, Segment }
-import ../geometry/shapes { Convex, line_avoids }
+import ../geometry/shapes { Convex, are_joined, line_avoids }
 import ./courtyard { Group }
 import ./floor { Floor }
 
@@ -30,11 +30,7 @@ pub type Seating { pub readonly floor: Floor, pub readonly stretches: List<Stret
   claim every stretch in @stretches { stretch.rect.top >= 0 }
 
   // Each stretch is a whole number of full-sized places.
-  claim every stretch in @stretches {
-    stretch.length() == stretch.places * @floor.sizes.width_for(stretch.group)
-      and stretch.rect.bottom - stretch.rect.top == @floor.sizes.row_depth
-      and stretch.places >= @floor.sizes.fewest_places
-  }
+  claim every stretch in @stretches { is_full_sized(stretch, @floor) }
 
   // No point of a place is in an aisle, a door's landing, an obstacle or a wall.
   claim every stretch in @stretches {
@@ -54,25 +50,23 @@ pub type Seating { pub readonly floor: Floor, pub readonly stretches: List<Stret
 
   // No floor is given to two people.
   claim every later in 0..@stretches.size {
-    every earlier in 0..later {
-      not @stretches[earlier].rect.overlaps(@stretches[later].rect)
-    }
+    every earlier in 0..later { are_apart(@stretches[earlier].rect, @stretches[later].rect) }
   }
 
   // Each stretch has a way to an exit, and nobody prays on it.
-  claim every stretch in @stretches { reaches_exit(stretch, @floor) and leads_out(stretch, @floor) }
+  claim every stretch in @stretches { reaches_exit(stretch, @floor) }
   claim every stretch in @stretches {
-    every other in @stretches {
-      every leg in stretch.way_out { not enters(leg, other.rect) }
-    }
+    every other in @stretches { keeps_off(stretch, other) }
   }
 
   // No way out crosses or touches a wall, or the edge of an obstacle.
-  claim every stretch in @stretches {
-    every leg in stretch.way_out {
-      touches_none(leg, @floor.walls) and touches_none(leg, @floor.obstacles)
-    }
+  claim every stretch in @stretches { is_unblocked(stretch, @floor) }
+
+spec fn is_unblocked(stretch: Stretch, floor: Floor) -> Bool {
+  every leg in stretch.way_out {
+    touches_none(leg, floor.walls) and touches_none(leg, floor.obstacles)
   }
+}
 
 spec fn touches_none(leg: Segment, solids: [Convex]) -> Bool {
   every solid in solids {
@@ -94,20 +88,57 @@ spec fn owns_its_floor(stretch: Stretch, floor: Floor) -> Bool {
     }
 }
 
-// The legs join up, from the left or right end of the stretch to one of the exits.
+// The legs join up, from the left or right end of the stretch to the exit that it's counted at.
 spec fn reaches_exit(stretch: Stretch, floor: Floor) -> Bool {
   (legs, rect) = (stretch.way_out, stretch.rect)
   legs.size > 0
-    and rect.covers(legs[0].from)
+    and rect.top < legs[0].from.y < rect.bottom
     and (legs[0].from.x == rect.left or legs[0].from.x == rect.right)
-    and (every i in 1..legs.size { legs[i].from == legs[i - 1].to })
-    and (any exit in floor.exits { exit.at == legs[legs.size - 1].to })
+    and are_joined(legs)
+    and stretch.exit < floor.exits.size
+    and floor.exits[stretch.exit].at == legs[legs.size - 1].to
+}
+
+spec fn is_full_sized(stretch: Stretch, floor: Floor) -> Bool {
+  stretch.length() == stretch.places * floor.sizes.width_for(stretch.group)
+    and stretch.rect.bottom - stretch.rect.top == floor.sizes.row_depth
+    and stretch.places >= floor.sizes.fewest_places
+}
+
+spec fn keeps_off(walker: Stretch, other: Stretch) -> Bool {
+  every leg in walker.way_out { not enters(leg, other.rect) }
+}
+
+spec fn are_apart(one: Rect, other: Rect) -> Bool {
+  one.right <= other.left
+    or other.right <= one.left
+    or one.bottom <= other.top
+    or other.bottom <= one.top
+}
+
+// Whether a stretch would keep all of the rules above, beside the ones that are there.
+pub spec fn Seating.has_room_for(self, stretch: Stretch) -> Bool {
+  stretch.rect.top >= 0
+    and is_full_sized(stretch, @floor)
+    and (every lane in @floor.lanes { lane.shape.is_beside(stretch.rect) })
+    and (every obstacle in @floor.obstacles { obstacle.is_beside(stretch.rect) })
+    and @floor.outline.is_all_round(stretch.rect)
+    and owns_its_floor(stretch, @floor)
+    and reaches_exit(stretch, @floor)
+    and is_unblocked(stretch, @floor)
+    and keeps_off(stretch, stretch)
+    and every other in @stretches {
+      are_apart(other.rect, stretch.rect)
+        and keeps_off(other, stretch)
+        and keeps_off(stretch, other)
+    }
 }
 
 pub fn Seating.new(take floor: Floor) -> Seating { Seating { floor, stretches: [] } }
 
 // Adds the stretch if it keeps every rule, and says whether it did.
 pub fn Seating.admit(edit self, take stretch: Stretch) -> Bool {
+  claim result == (old self).has_room_for(stretch)
   claim @stretches == if result { old @stretches + [stretch] } else { old @stretches }
   claim identical(@floor, old @floor)
 
@@ -134,6 +165,8 @@ pub fn Seating.places_leaving_by(self, exit: Size) -> Int {
 }
 
 fn has_whole_places(stretch: Stretch, floor: Floor) -> Bool {
+  claim result == is_full_sized(stretch, floor)
+
   width = floor.sizes.width_for(stretch.group)
   stretch.length() % width == 0
     and stretch.length() / width == stretch.places
@@ -161,6 +194,8 @@ fn is_in_its_zone(stretch: Stretch, floor: Floor) -> Bool {
 
 // The way out is one unbroken line from an end of the stretch to an exit, and meets nothing solid.
 fn leads_out(stretch: Stretch, floor: Floor) -> Bool {
+  claim result == (reaches_exit(stretch, floor) and is_unblocked(stretch, floor))
+
   legs = stretch.way_out
   start = (legs.first() else return false).from
   exit = floor.exits.get(stretch.exit) else return false
