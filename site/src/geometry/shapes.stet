@@ -120,7 +120,11 @@ pub fn Outline.is_simple(self) -> Bool {
 pub data Convex { outline: Outline }
 
 // A line with no thickness, such as a wall.
-pub fn Convex.line(line: Segment) -> Convex { Convex { outline: Outline([line.from, line.to]) } }
+pub fn Convex.line(line: Segment) -> Convex {
+  claim result.outline.edges.has(line)
+
+  Convex { outline: Outline([line.from, line.to]) }
+}
 
 // A rectangle with this line down its middle.
 pub fn Convex.strip(line: Segment, width: Int) -> Convex {

@@ -10,10 +10,24 @@ pub fn Span.length(self) -> Int { @to - @from }
 
 pub fn Span.middle(self) -> Coordinate { (@from + @to) / 2 }
 
+pub spec fn Span.has(self, x: Int) -> Bool { @from <= x < @to }
+
+pub spec fn is_in_any(x: Int, spans: [Span]) -> Bool {
+  any span in spans { span.has(x) }
+}
+
 // What's left of `whole` between the cuts, in order. A cut of no length still splits it.
 pub fn between(whole: Span, cuts: [Span]) -> List<Span> {
+  // Each millimetre that no cut takes is in a piece.
+  claim every x in whole.from..whole.to { is_in_any(x, cuts) or is_in_any(x, result) }
+
   var pieces = List<Span>(), from = whole.from
-  for cut in cuts.sorted_by(cut => cut.from) {
+  in_order = cuts.sorted_by(cut => cut.from)
+  for cut in in_order {
+    invariant every x in whole.from..min(from, whole.to) {
+      is_in_any(x, pieces) or is_in_any(x, in_order)
+    }
+
     to = min(cut.from, whole.to)
     if from < to { pieces.push(Span { from, to }) }
     from = max(from, cut.to)

@@ -3,7 +3,9 @@ import ../geometry/frame { Frame }
 import ../geometry/plane { Point, Segment }
 import ../geometry/shapes { Convex, Outline, quarter_turn }
 import ../geometry/spans { Span }
-import ./courtyard { Courtyard, Door, Group, Sizes }
+import ./courtyard { Courtyard, Door, Group, Item, Sizes }
+
+part floor_rules
 
 // Each door has a short aisle of its own, which is this long before its round end.
 const landing_length = 700.0
@@ -30,6 +32,23 @@ pub data Floor {
 }
 
 pub fn Floor.of(yard: Courtyard) -> Floor {
+  claim result.frame == yard.frame() and result.sizes == yard.sizes
+  claim is_turned(result.outline, yard.corners, result.frame)
+
+  // Each thing that's drawn is on the floor, at its own place and size.
+  claim every item in yard.items { result.has(item, yard) }
+  claim every wall in solid_walls(yard) { result.has_wall(result.frame.turn(wall)) }
+
+  // Every lane, obstacle, exit and zone is one that's drawn.
+  claim result.has_only_what_is_drawn(yard)
+
+  // A zone never comes before one whose group has the first call on the floor.
+  claim every later in 0..result.zones.size {
+    every earlier in 0..later {
+      Int(result.zones[earlier].group) <= Int(result.zones[later].group)
+    }
+  }
+
   frame = yard.frame()
   var floor = Floor {
     frame,
@@ -42,18 +61,15 @@ pub fn Floor.of(yard: Courtyard) -> Floor {
     zones: [],
   }
 
-  for index, item in yard.items {
-    match item {
-      :door(door) => floor.add_door(index, door, landing(yard, door), yard.doorway(door).width)
-      :pillar(pillar) => floor.obstacles.push(pillar.shape(frame))
-      :barrier(barrier) =>
-        floor.obstacles.push(Convex.strip(frame.turn(barrier.line), barrier.width))
-      :aisle(aisle) => floor.add_lane(index, aisle.line, aisle.width)
-      :area(area) => floor.zones.push(Zone {
-        item: index,
-        group: area.group,
-        outline: turned(frame, area.corners),
-      })
+  spec bare = floor
+  for index in 0..yard.items.size {
+    invariant floor.adds_to(bare) and floor.has_only_what_is_drawn(yard)
+    invariant every done in yard.items[..index] { floor.has(done, yard) }
+
+    spec before = floor
+    floor.add_item(yard, index)
+    prove every done in yard.items[..index] { floor.has(done, yard) } by {
+      adding_loses_nothing(before, floor, done, yard)
     }
   }
 
@@ -61,7 +77,24 @@ pub fn Floor.of(yard: Courtyard) -> Floor {
   floor
 }
 
+fn Floor.add_item(edit self, yard: Courtyard, index: Size) {
+  proved require index < yard.items.size and @frame == yard.frame()
+  claim @has(yard.items[index], yard) and @adds_to(old self)
+  claim if (old self).has_only_what_is_drawn(yard) { @has_only_what_is_drawn(yard) }
+
+  match yard.items[index] {
+    :door(door) => @add_door(index, door, landing(yard, door), yard.doorway(door).width)
+    :pillar(pillar) => @obstacles.push(pillar.shape(@frame))
+    :barrier(barrier) => @obstacles.push(Convex.strip(@frame.turn(barrier.line), barrier.width))
+    :aisle(aisle) => @add_lane(index, aisle.line, aisle.width)
+    :area(area) =>
+      @zones.push(Zone { item: index, group: area.group, outline: turned(@frame, area.corners) })
+  }
+}
+
 fn turned(frame: Frame, corners: [Point]) -> Outline {
+  claim is_turned(result, corners, frame)
+
   Outline(corners.map(corner => frame.from_plan(corner)))
 }
 
@@ -91,12 +124,18 @@ pub fn inward(yard: Courtyard, wall: Segment) -> F64 {
 
 // The walls on the plan, with a gap at each exit.
 pub fn solid_walls(yard: Courtyard) -> List<Segment> {
+  // Each millimetre of each wall is solid, unless it's in the doorway of an exit.
+  claim every index, wall in yard.walls() { is_closed(index, wall, result, yard) }
+
   doorways = yard.items.filter_map(item => {
     if item is :door(door) and door.is_exit { some(yard.doorway(door)) } else { none }
   })
 
   var solid = List<Segment>()
-  for index, wall in yard.walls() {
+  walls = yard.walls()
+  for index, wall in walls {
+    invariant every done in 0..index { is_closed(done, walls[done], solid, yard) }
+
     gaps = doorways
       .filter(doorway => doorway.wall == index)
       .map(doorway => Span { from: doorway.start, to: doorway.start + doorway.width })
