@@ -65,6 +65,9 @@ pub data Courtyard is Json {
   slide: Int? = none,
 }
 
+// All that the number of places at each slide depends on.
+pub fn Courtyard.ground(self) -> Courtyard { Courtyard { ..self, name: "", slide: none } }
+
 // The prayer direction in degrees, clockwise from the top of the plan.
 pub fn Courtyard.facing(self) -> F64 { F64(@frame().facing) / 10.0 }
 

@@ -128,6 +128,12 @@ fn fill(floor: Floor, gap: Gap, band: Band, left: Joining?, right: Joining?) -> 
 }
 
 pub fn Run.stretch(self, ways: Walkways) -> Stretch? {
+  claim if result is some(stretch) {
+    @way is not none and stretch.places == @places
+  } else {
+    @way is none
+  }
+
   way = try @way
   start = Point(if way.from.x <= @rect.left { @rect.left } else { @rect.right }, way.from.y)
   turns = [start] + ways.turns(way)
@@ -135,6 +141,12 @@ pub fn Run.stretch(self, ways: Walkways) -> Stretch? {
   Stretch { group: @group, zone: @zone, rect: @rect, places: @places, way_out, exit: way.exit }
 }
 
+pub spec fn places_with_a_way(runs: [Run]) -> Int {
+  runs.sum(run => if run.way is none { 0 } else { run.places })
+}
+
 pub fn usable_places(runs: [Run]) -> Int {
+  claim result == places_with_a_way(runs)
+
   runs.sum(run => if run.way is none { 0 } else { run.places })
 }

@@ -153,7 +153,13 @@ pub fn Seating.admit(edit self, take stretch: Stretch) -> Bool {
   is_allowed
 }
 
-pub fn Seating.places(self) -> Int { @stretches.sum(stretch => stretch.places) }
+pub spec fn places_in(stretches: [Stretch]) -> Int { stretches.sum(stretch => stretch.places) }
+
+pub fn Seating.places(self) -> Int {
+  claim result == places_in(@stretches)
+
+  @stretches.sum(stretch => stretch.places)
+}
 
 pub fn Seating.places_for(self, group: Group) -> Int {
   @stretches.sum(stretch => if stretch.group == group { stretch.places } else { 0 })

@@ -2,7 +2,7 @@
 // slow arithmetic, so that it doesn't share the planner's mistakes.
 import ../geometry/plane { Point, Rect, Segment }
 import ./courtyard { Courtyard, Group, Item, Sizes }
-import ./plan { Plan }
+import ./plan { Plan, places_by_slide }
 import ./sketches { aisle, area, at, barrier, exit, pillar, square_pillar }
 
 type Across = Int where 0 <= it <= 1600
@@ -185,6 +185,22 @@ test "every place is on free floor of its own group, and no proposal is refused"
       expect yard.items.all(item => room_beside(item, place) >= 0.0)
     }
   }
+}
+
+// The proofs leave out a plan that had a stretch refused, so this looks for one at the chosen
+// slide.
+test "the best slide seats as many as were counted, and no fewer than another" (
+  sketch: Sketch,
+  other: Across,
+) {
+  set_time_limit(120s)
+  yard = sketch.drawn()
+  if yard.problem() is not none { return }
+  counts = places_by_slide(yard)
+  best = Plan.with_counts(yard, counts)
+  step = other % counts.size
+  expect best.refused == 0 and best.seating.places() == counts.max()
+  expect Plan.at(yard, step * 10).seating.places() == counts[step]
 }
 
 test "every carpet is drawn square to the qibla, behind the imam's line" (

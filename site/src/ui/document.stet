@@ -4,7 +4,7 @@ import extra/undo
 import widgets/toasts
 import ../editing/parts { Part }
 import ../planning/courtyard { Courtyard }
-import ../planning/plan { Plan, places_by_slide, slide_for }
+import ../planning/plan { Plan, places_by_slide }
 import ../planning/sample
 import ./editor
 
@@ -29,9 +29,9 @@ pub live is_unreadable = @slot.is_unreadable
 pub live yard = @draft else @saved
 
 // Trying every slide is the slow part, so it isn't redone for a new name, a slide or a drag.
-live ground = Courtyard { ..@saved, name: "", slide: none }
+live ground = @saved.ground()
 pub live counts = places_by_slide(@ground)
-pub live plan = Plan.at(@yard, slide_for(@yard, @counts))
+pub live plan = Plan.with_counts(@yard, @counts)
 
 pub live can_undo = @history.can_undo()
 pub live can_redo = @history.can_redo()
