@@ -33,7 +33,7 @@ pub data Floor {
 
 pub fn Floor.of(yard: Courtyard) -> Floor {
   claim result.frame == yard.frame() and result.sizes == yard.sizes
-  claim is_turned(result.outline, yard.corners, result.frame)
+  claim result.outline == turned(result.frame, yard.corners)
 
   // Each thing that's drawn is on the floor, at its own place and size.
   claim every item in yard.items { result.has(item, yard) }
@@ -92,8 +92,9 @@ fn Floor.add_item(edit self, yard: Courtyard, index: Size) {
   }
 }
 
-fn turned(frame: Frame, corners: [Point]) -> Outline {
-  claim is_turned(result, corners, frame)
+pub fn turned(frame: Frame, corners: [Point]) -> Outline {
+  claim result.edges.size == corners.size
+  claim every i, corner in corners { result.edges[i].from == frame.from_plan(corner) }
 
   Outline(corners.map(corner => frame.from_plan(corner)))
 }

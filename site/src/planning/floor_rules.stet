@@ -13,11 +13,6 @@ pub spec fn shape_of(item: Item, yard: Courtyard) -> Convex? {
   }
 }
 
-pub spec fn is_turned(outline: Outline, corners: [Point], frame: Frame) -> Bool {
-  outline.edges.size == corners.size
-    and every i, corner in corners { outline.edges[i].from == frame.from_plan(corner) }
-}
-
 pub spec fn door_middle(door: Door, yard: Courtyard) -> Point {
   yard.frame().from_plan(yard.doorway(door).line.at(0.5))
 }
@@ -25,7 +20,7 @@ pub spec fn door_middle(door: Door, yard: Courtyard) -> Point {
 pub spec fn Floor.has(self, item: Item, yard: Courtyard) -> Bool {
   match item {
     :area(area) => any zone in @zones {
-      zone.group == area.group and is_turned(zone.outline, area.corners, yard.frame())
+      zone.group == area.group and zone.outline == turned(yard.frame(), area.corners)
     }
     :door(door) => (any lane in @lanes { shape_of(item, yard) == lane.shape })
       and (not door.is_exit or any exit in @exits { exit.at == door_middle(door, yard) })
@@ -49,7 +44,7 @@ spec fn is_drawn(shape: Convex, yard: Courtyard) -> Bool {
   any item in yard.items { shape_of(item, yard) == shape }
 }
 
-pub spec fn is_drawn_exit(exit: Exit, yard: Courtyard) -> Bool {
+spec fn is_drawn_exit(exit: Exit, yard: Courtyard) -> Bool {
   yard.items.get(exit.item) is some(:door(door))
     and door.is_exit
     and exit.at == door_middle(door, yard)
@@ -58,7 +53,7 @@ pub spec fn is_drawn_exit(exit: Exit, yard: Courtyard) -> Bool {
 spec fn is_drawn_zone(zone: Zone, yard: Courtyard) -> Bool {
   yard.items.get(zone.item) is some(:area(area))
     and zone.group == area.group
-    and is_turned(zone.outline, area.corners, yard.frame())
+    and zone.outline == turned(yard.frame(), area.corners)
 }
 
 spec fn Floor.adds_to(self, before: Floor) -> Bool {

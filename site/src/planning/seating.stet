@@ -74,7 +74,7 @@ spec fn touches_none(leg: Segment, solids: [Convex]) -> Bool {
   }
 }
 
-spec fn stays_off(shape: Convex, rect: Rect) -> Bool {
+pub spec fn stays_off(shape: Convex, rect: Rect) -> Bool {
   every point: FinePoint { not (point.is_in(rect) and shape.has(point)) }
 }
 

@@ -1,0 +1,91 @@
+// The rules as the organizer would put them: about what was drawn, and the plan that's shown for
+// it. Each follows from what a Seating keeps, and from its Floor being true to the drawing.
+import ../geometry/fine { touch }
+import ../geometry/plane { Segment }
+import ./courtyard { Area, Courtyard }
+import ./floor { Floor, door_middle, shape_of, solid_walls, turned }
+import ./seating { Seating, Stretch, stays_off }
+
+pub proof fn rows_face_the_qibla(seating: Seating, yard: Courtyard) {
+  require is_for(seating, yard)
+  claim seating.floor.frame.origin == yard.imam
+  claim (yard.plan_top + seating.floor.frame.facing) % 3600 == yard.qibla
+}
+
+pub proof fn places_are_on_open_floor(seating: Seating, yard: Courtyard) {
+  require is_for(seating, yard)
+  claim every stretch in seating.stretches { is_on_open_floor(stretch, yard) }
+}
+
+pub proof fn groups_keep_to_their_areas(seating: Seating, yard: Courtyard) {
+  require is_for(seating, yard)
+  claim every stretch in seating.stretches { is_in_its_groups_area(stretch, yard) }
+
+  prove every item in yard.items { seating.floor.has(item, yard) }
+}
+
+pub proof fn everyone_can_leave(seating: Seating, yard: Courtyard) {
+  require is_for(seating, yard)
+  claim every stretch in seating.stretches { can_be_left(stretch, yard) }
+}
+
+pub proof fn ways_out_miss_the_walls(seating: Seating, yard: Courtyard) {
+  require is_for(seating, yard)
+  claim every wall in solid_walls(yard) { is_missed(yard.frame().turn(wall), seating) }
+}
+
+pub proof fn ways_out_miss_the_obstacles(seating: Seating, yard: Courtyard) {
+  require is_for(seating, yard)
+  claim every item in yard.items {
+    if item is :pillar(_) | :barrier(_) and shape_of(item, yard) is some(shape) {
+      every edge in shape.outline.edges { is_missed(edge, seating) }
+    }
+  }
+}
+
+// Plan.at claims this of the seating that it makes.
+spec fn is_for(seating: Seating, yard: Courtyard) -> Bool {
+  Floor.of(yard) returns _ and seating.floor == Floor.of(yard)
+}
+
+// It's inside the walls, and clear of each aisle, door's landing, pillar and barrier.
+spec fn is_on_open_floor(stretch: Stretch, yard: Courtyard) -> Bool {
+  turned(yard.frame(), yard.corners).is_all_round(stretch.rect) and every item in yard.items {
+    if shape_of(item, yard) is some(shape) { stays_off(shape, stretch.rect) }
+  }
+}
+
+// It's all in one area of its own group. No man's place is in an area for women or chairs, and no
+// woman's is in one for chairs.
+spec fn is_in_its_groups_area(stretch: Stretch, yard: Courtyard) -> Bool {
+  (any item in yard.items {
+    item is :area(area)
+      and area.group == stretch.group
+      and turned(yard.frame(), area.corners).is_all_round(stretch.rect)
+  })
+    and every item in yard.items {
+      if item is :area(area) and comes_first(area, stretch) {
+        if turned(yard.frame(), area.corners) returns outline {
+          outline.is_apart_from(stretch.rect)
+        }
+      }
+    }
+}
+
+spec fn comes_first(area: Area, stretch: Stretch) -> Bool {
+  (area.group, stretch.group) is (:chairs, :women) | (:chairs, :men) | (:women, :men)
+}
+
+// Its way out ends in the middle of a door that people may leave by.
+spec fn can_be_left(stretch: Stretch, yard: Courtyard) -> Bool {
+  legs = stretch.way_out
+  legs.size > 0 and any item in yard.items {
+    item is :door(door) and door.is_exit and legs[legs.size - 1].to == door_middle(door, yard)
+  }
+}
+
+spec fn is_missed(line: Segment, seating: Seating) -> Bool {
+  every stretch in seating.stretches {
+    every leg in stretch.way_out { not touch(line, leg) }
+  }
+}
