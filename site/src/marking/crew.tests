@@ -3,10 +3,12 @@
 import ../geometry/plane { Point }
 import ../planning/courtyard { Courtyard, Item, Pillar, Sizes }
 import ../planning/plan { Plan }
+import ../planning/sample
+import ../planning/seating { Stretch }
 import ../planning/sketches { aisle, area, at, barrier, exit, pillar, square_pillar }
 import ../planning/surveyor { Sketch, Spot, distance, is_within, on_drawing, room_beside, spot }
 import ../planning/wording { letters }
-import ./lines { CarpetLine }
+import ./lines { CarpetLine, RowLine }
 import ./strings
 
 // These count half metres.
@@ -213,14 +215,18 @@ fn is_by_open_floor(yard: Courtyard, here: Spot, heading: F64) -> Bool {
   false
 }
 
+// Reads metres such as "4.20", in millimetres.
+fn read_length(figure: Str) -> F64 {
+  1000.0 * (figure.to_float() else panic("a length is a number"))
+}
+
 // Pulls a tape such as "A+4 1.84", and returns where it's held.
 fn pull(yard: Courtyard, tape: Str, end: Spot) -> Spot {
   (name, some(figure)) = tape.cut(' ') else panic("a tape has a point and a length")
   from = wall_points(yard).get(name) else panic("the point is on a wall")
-  length = figure.to_float() else panic("the length is a number")
 
   // Half a centimetre is the printing, and the rest is from turning the plan in whole millimetres.
-  expect apart(from, end).is_near(length * 1000.0, 8.0)
+  expect apart(from, end).is_near(read_length(figure), 8.0)
   expect stays_by_open_floor(yard, from, end)
   from
 }
@@ -240,9 +246,73 @@ fn find_end(yard: Courtyard, printed: Str, end: Spot) -> Bool {
   true
 }
 
+// Chalks a mark such as "D→A 4.80".
+fn chalk(yard: Courtyard, mark: Str) -> Spot {
+  (wall, some(figure)) = mark.cut(' ') else panic("a mark has a wall and a length")
+  (first, some(second)) = wall.cut_text("→") else panic("a wall has two corners")
+  names = List.filled_by(yard.corners.size, i => letters(i))
+  index = names.find_where(name => name == first) else panic("the corner is on the plan")
+  next = (index + 1) % names.size
+  (from, to) = (spot(yard.corners[index]), spot(yard.corners[next]))
+  expect second == names[next] and 0.0 <= read_length(figure) <= apart(from, to) + mark_slip
+  toward(from, to, read_length(figure))
+}
+
+// A figure is printed to within half a centimetre, and turning the plan can add 2 mm to a mark.
+const figure_slip = 5.0
+const mark_slip = figure_slip + 2.0
+
+// Lays a row's carpets by the printed words alone, and returns the stretches that they cover.
+fn lay_row(
+  yard: Courtyard,
+  row: RowLine,
+  carpets: [CarpetLine],
+  planned: [Stretch],
+) -> List<Stretch> {
+  (left, right) = (chalk(yard, row.left), chalk(yard, row.right))
+  expect apart(left, right).is_near(read_length(row.length), 2.0 * mark_slip + figure_slip)
+  names = row.carpets.strip_suffix(" (use two tapes)") else row.carpets
+  if names == row.carpets { expect stays_by_open_floor(yard, left, right) }
+
+  var covered = List<Stretch>()
+  for name in names.split_text(", ") {
+    [carpet] = carpets.filter(it => it.name == name) else panic("each name is on one line")
+    (start, some(end)) = carpet.along.cut_text(" to ") else panic("a carpet has two ends")
+    (from, to) = (toward(left, right, read_length(start)), toward(left, right, read_length(end)))
+    [stretch] = planned.filter(it => {
+      apart(from, on_drawing(yard, it.rect.left, it.rect.top)) <= mark_slip + figure_slip
+        and apart(to, on_drawing(yard, it.rect.right, it.rect.top)) <= mark_slip + figure_slip
+    }) else panic("carpet {name} lies where the plan has a stretch")
+
+    width = if carpet.group == "Chairs" { yard.sizes.chair_width } else { yard.sizes.place_width }
+    expect carpet.group == stretch.group.label and carpet.places == stretch.places
+    expect read_length(carpet.length).is_near(F64(carpet.places * width), figure_slip + 0.001)
+    expect row.row == "{rows_as_far_as(stretch, planned)}" and name.starts_with(row.row)
+    covered.push(stretch)
+  }
+
+  covered
+}
+
+fn rows_as_far_as(stretch: Stretch, planned: [Stretch]) -> Int {
+  Set.of(planned.map(it => it.rect.top).filter(top => top <= stretch.rect.top)).size
+}
+
+fn lay_by_the_strings(yard: Courtyard, carpets: [CarpetLine]) {
+  seating = Plan.at(yard, yard.slide else 0).seating
+  var covered = List<Stretch>()
+  for string in strings.strings_for(seating) {
+    covered.append(lay_row(yard, lines.row_line(seating.floor, string), carpets, seating.stretches))
+  }
+
+  expect carpets.size == covered.size
+  expect seating.stretches.all(stretch => covered.count(it => it == stretch) == 1)
+}
+
 fn follow_the_sheet(yard: Courtyard) {
   if yard.problem() is not none { return }
   carpets = carpets_in(yard)
+  lay_by_the_strings(yard, carpets.map(it => it.printed))
   warning = (lines.warning(carpets.map(it => it.printed)) else "").replace(",", "").replace(".", "")
   for carpet in carpets {
     has_left = find_end(yard, carpet.printed.left, carpet.left)
@@ -255,6 +325,11 @@ fn follow_the_sheet(yard: Courtyard) {
       expect (has_left and has_right) or stays_by_open_floor(yard, from, to)
     }
   }
+}
+
+test "a crew can follow the sheet of the sample" {
+  set_time_limit(120s)
+  follow_the_sheet(sample.ministry())
 }
 
 test "a crew can follow the sheet of a crooked courtyard" (sketch: Sketch) {
