@@ -1,5 +1,6 @@
 type Near = Int where -3000 <= it <= 3000
 type Width = Int where 100 <= it <= 3000
+type Hundredths = Int where -120 <= it <= 120
 
 fn outline(corners: [(Int, Int)]) -> Outline { Outline(corners.map(((x, y)) => Point(x, y))) }
 
@@ -53,4 +54,20 @@ test "a rectangle is inside an outline, outside it, or across one of its edges" 
   expect shape.placement(Rect { left: 4, top: 4, right: 10, bottom: 10 }) == :outside
   expect shape.placement(Rect { left: 0, top: 0, right: 5, bottom: 5 }) == :across_an_edge
   expect shape.placement(Rect { left: -1, top: -1, right: 30, bottom: 30 }) == :across_an_edge
+}
+
+test "a strip covers all that's within half its width and between its ends, and little more" (
+  ends: [Near; 4],
+  width: Width,
+  along: Hundredths,
+  across: Hundredths,
+) {
+  line = Segment(Point(ends[0], ends[1]), Point(ends[2], ends[3]))
+  if line.length() < 100.0 { return }
+  (ahead, aside) = (F64(along) / 200.0 * line.length(), F64(across) / 200.0 * F64(width))
+  point = line.at(0.5).toward(line.angle(), ahead).toward(line.angle() + quarter_turn, aside)
+  spare = min(line.length() / 2.0 - ahead.abs(), F64(width) / 2.0 - aside.abs())
+  if spare.abs() > 3.0 {
+    expect Convex.strip(line, width).covers(point) == (spare > 0.0)
+  }
 }

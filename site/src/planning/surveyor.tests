@@ -1,13 +1,14 @@
 // Checks plans for made-up courtyards as a surveyor would, on the drawing itself. It has its own
 // slow arithmetic, so that it doesn't share the planner's mistakes.
 import ../geometry/plane { Point, Rect, Segment }
-import ./courtyard { Courtyard, Group, Item, Sizes }
+import ./courtyard { Area, Courtyard, Door, Group, Item, Sizes }
 import ./plan { Plan, places_by_slide }
 import ./sketches { aisle, area, at, barrier, exit, pillar, square_pillar }
 
 type Across = Int where 0 <= it <= 1600
 type Shift = Int where -300 <= it <= 300
 type Width = Int where 80 <= it <= 200
+type Few = Int where 1 <= it <= 3
 
 pub type Addition =
   | aisle(Across, Across, Across, Across, Width)
@@ -15,7 +16,9 @@ pub type Addition =
   | pillar(Across, Across, Width)
   | square_pillar(Across, Across, Width)
   | exit(Across, Across, Width)
+  | locked_door(Across, Across, Width)
   | area(Group, Across, Across)
+  | three_cornered_area(Group, Across, Across, Shift)
 
 pub data Sketch {
   shifts: [Shift; 8],
@@ -25,6 +28,8 @@ pub data Sketch {
   qibla: courtyard.Bearing,
   plan_top: courtyard.Bearing,
   sizes: (courtyard.PlaceWidth, courtyard.RowDepth),
+  chair_width: courtyard.PlaceWidth = 750,
+  fewest_places: Few = 2,
   additions: [Addition; 6],
 }
 
@@ -42,13 +47,23 @@ pub fn Sketch.drawn(self) -> Courtyard {
     area(:men, -300, -300, 1900, 1900),
   ]
 
+  // An aisle or a barrier that's too short to draw would spoil the whole sketch.
+  additions = @additions
+    .map(addition => item_for(addition))
+    .filter(item => { sketches.bare_hall([item]).problem() is none })
+
   Courtyard {
     corners,
-    items: items + @additions.map(addition => item_for(addition)),
+    items: items + additions,
     imam: at(800 + 3 * @imam.0, 800 + 3 * @imam.1),
     qibla: @qibla,
     plan_top: @plan_top,
-    sizes: Sizes { place_width: @sizes.0, row_depth: @sizes.1 },
+    sizes: Sizes {
+      place_width: @sizes.0,
+      chair_width: @chair_width,
+      row_depth: @sizes.1,
+      fewest_places: @fewest_places,
+    },
   }
 }
 
@@ -59,7 +74,12 @@ fn item_for(addition: Addition) -> Item {
     :pillar(x, y, width) => pillar(x, y, width)
     :square_pillar(x, y, width) => square_pillar(x, y, width)
     :exit(x, y, width) => exit(x, y, width)
+    :locked_door(x, y, width) => :door(Door { at: at(x, y), width: width * 10, is_exit: false })
     :area(group, x, y) => area(group, x - 300, y - 200, x + 300, y + 200)
+    :three_cornered_area(group, x, y, lean) => :area(Area {
+      group,
+      corners: [at(x - 600, y + lean), at(x + 600, y - lean), at(x + lean, y + 900)],
+    })
   }
 }
 
@@ -170,6 +190,80 @@ fn room_beside_box(x: F64, y: F64, length: F64, width: F64) -> F64 {
   }
 }
 
+// The middle of a door's gap, and a step of a millimetre into the courtyard from there.
+data Gap { wall: Size, middle: Spot, width: F64, inward: Spot }
+
+fn wall_of(yard: Courtyard, index: Size) -> (Point, Point) {
+  (yard.corners[index], yard.corners[(index + 1) % yard.corners.size])
+}
+
+fn moved(from: Spot, step: Spot, length: F64) -> Spot {
+  Spot { x: from.x + length * step.x, y: from.y + length * step.y }
+}
+
+fn step_along(from: Point, to: Point) -> Spot {
+  length = distance(spot(from), to, to)
+  Spot { x: F64(to.x - from.x) / length, y: F64(to.y - from.y) / length }
+}
+
+// Two walls are often equally near to a door, so the planner's choice is checked and then used.
+fn gap_for(yard: Courtyard, door: Door) -> Gap {
+  wall = yard.doorway(door).wall
+  (from, to) = wall_of(yard, wall)
+  for other in 0..yard.corners.size {
+    (start, end) = wall_of(yard, other)
+    expect distance(spot(door.at), from, to) < distance(spot(door.at), start, end) + 0.001
+  }
+
+  (length, step) = (distance(spot(from), to, to), step_along(from, to))
+  width = min(F64(door.width), length)
+  along = F64(door.at.x - from.x) * step.x + F64(door.at.y - from.y) * step.y
+  middle = moved(spot(from), step, along.clamp(width / 2.0, length - width / 2.0))
+  (right, left) = (Spot { x: -step.y, y: step.x }, Spot { x: step.y, y: -step.x })
+  Gap {
+    wall,
+    middle,
+    width,
+    inward: if is_within(moved(middle, right, 1.0), yard.corners) { right } else { left },
+  }
+}
+
+fn gaps_in(yard: Courtyard, is_wanted: fn(Door) -> Bool) -> List<Gap> {
+  yard.items.filter_map(item => if item is :door(door) and is_wanted(door) {
+    some(gap_for(yard, door))
+  } else {
+    none
+  })
+}
+
+fn nearest(place: Spot) -> Point { Point.nearest(place.x, place.y) }
+
+// A landing is as wide as its door, and runs for 70 cm before its round end.
+fn room_beside_landing(gap: Gap, from: Spot) -> F64 {
+  distance(from, nearest(gap.middle), nearest(moved(gap.middle, gap.inward, 700.0)))
+    - gap.width / 2.0
+}
+
+// These are 10 cm apart along the walls, with none in an exit.
+fn solid_spots(yard: Courtyard) -> List<Spot> {
+  exits = gaps_in(yard, door => door.is_exit)
+  var spots = List<Spot>()
+  for wall in 0..yard.corners.size {
+    (from, to) = wall_of(yard, wall)
+    for along in 0..distance(spot(from), to, to).to_int_clamped() by 100 {
+      here = moved(spot(from), step_along(from, to), F64(along))
+      is_open = exits.any(gap => {
+        gap.wall == wall
+          and (here.x - gap.middle.x).hypot(here.y - gap.middle.y) < gap.width / 2.0 + 2.0
+      })
+
+      if not is_open { spots.push(here) }
+    }
+  }
+
+  spots
+}
+
 test "every place is on free floor of its own group, and no proposal is refused" (
   sketch: Sketch,
   slide: Across,
@@ -179,10 +273,12 @@ test "every place is on free floor of its own group, and no proposal is refused"
   if yard.problem() is not none { return }
   plan = Plan.at(yard, slide)
   expect plan.refused == 0
+  doors = gaps_in(yard, _ => true)
   for stretch in plan.seating.stretches {
     for place in spots_in(yard, stretch.rect, 3) {
       expect is_within(place, yard.corners) and group_at(yard, place) == stretch.group
       expect yard.items.all(item => room_beside(item, place) >= 0.0)
+      expect doors.all(gap => room_beside_landing(gap, place) >= 0.0)
     }
   }
 }
@@ -224,8 +320,12 @@ test "every way out has room to walk, and ends in the middle of an exit" (sketch
   yard = sketch.drawn()
   if yard.problem() is not none { return }
   seating = Plan.at(yard, 0).seating
+  solid = solid_spots(yard)
   for stretch in seating.stretches {
     for leg in stretch.way_out {
+      from = nearest(on_drawing(yard, leg.from.x, leg.from.y))
+      to = nearest(on_drawing(yard, leg.to.x, leg.to.y))
+      expect solid.all(wall => distance(wall, from, to) > 372.0)
       for tenth in 0..=10 {
         step = leg.at(F64(tenth) / 10.0)
         walker = on_drawing(yard, step.x, step.y)
@@ -237,6 +337,7 @@ test "every way out has room to walk, and ends in the middle of an exit" (sketch
     :door(door) = yard.items[seating.floor.exits[stretch.exit].item] else panic("it's a door")
     middle = yard.doorway(door).line.at(0.5)
     expect door.is_exit and distance(on_drawing(yard, end.x, end.y), middle, middle) < 3.0
+    expect distance(gap_for(yard, door).middle, middle, middle) < 3.0
   }
 }
 
@@ -247,12 +348,14 @@ test "no free floor is wasted" (sketch: Sketch, slide: Across) {
   if yard.problem() is not none { return }
   plan = Plan.at(yard, slide)
   taken = plan.seating.stretches.map(it => it.rect) + plan.cut_off.map(it => it.rect)
-  (width, depth) = (2 * yard.sizes.place_width, yard.sizes.row_depth)
+  (width, depth) = (yard.sizes.fewest_places * yard.sizes.place_width, yard.sizes.row_depth)
   for row in 0..20 {
     for left in -20_000..20_000 by 900 {
       top = slide + row * depth
-      pair = Rect { left, top, right: left + width, bottom: top + depth }
-      if not taken.any(rect => rect.overlaps(pair)) { expect not is_plainly_free(yard, pair) }
+      shortest = Rect { left, top, right: left + width, bottom: top + depth }
+      if not taken.any(rect => rect.overlaps(shortest)) {
+        expect not is_plainly_free(yard, shortest)
+      }
     }
   }
 }
