@@ -26,8 +26,18 @@ pub data RowString {
 
 // Rows are numbered from the imam back, and carpets are lettered from the left, facing Mecca.
 pub fn strings_for(seating: Seating) -> List<RowString> {
+  // Each stretch is on the sheet once, and nothing else is.
+  claim is_permutation(listed(result), seating.stretches)
+
+  // A carpet's string runs along its front edge, and its start is measured from the left mark.
+  claim every string in result { is_measured_from_its_mark(string) }
+
   var strings = List<RowString>(), row = 0, in_row = 0
-  for stretch in seating.stretches.sorted_by(it => (it.rect.top, it.rect.left)) {
+  in_order = seating.stretches.sorted_by(it => (it.rect.top, it.rect.left))
+  for at, stretch in in_order {
+    invariant listed(strings) == in_order[..at]
+    invariant every string in strings { is_measured_from_its_mark(string) }
+
     behind = stretch.rect.top
     if strings.last()?.behind != behind { (row, in_row) = (row + 1, 0) }
     (left, right) = marks_beside(seating.floor, stretch)
@@ -35,17 +45,34 @@ pub fn strings_for(seating: Seating) -> List<RowString> {
       strings.push(RowString { row, behind, left, right, carpets: [] })
     }
 
+    prove listed(strings) == in_order[..at]
     name = "{row}{wording.letters(in_row).lower_ascii()}"
-    strings[strings.size - 1].carpets.push(Carpet {
-      name,
-      stretch,
-      start: stretch.rect.left - left.x,
-    })
-
+    add_to_last(edit strings, Carpet { name, stretch, start: stretch.rect.left - left.x })
     in_row += 1
   }
 
   strings
+}
+
+fn add_to_last(edit strings: List<RowString>, take carpet: Carpet) {
+  claim listed(strings) == listed(old strings) + [carpet.stretch]
+
+  spec last = strings.size - 1
+  spec before = strings
+  strings[strings.size - 1].carpets.push(carpet)
+  prove before == before[..last] + [before[last]]
+  prove strings == before[..last] + [strings[last]]
+}
+
+spec fn listed(strings: [RowString]) -> [Stretch] {
+  strings.flat_map(string => string.carpets.map(carpet => carpet.stretch))
+}
+
+spec fn is_measured_from_its_mark(string: RowString) -> Bool {
+  every carpet in string.carpets {
+    string.behind == carpet.stretch.rect.top
+      and string.left.x + carpet.start == carpet.stretch.rect.left
+  }
 }
 
 // Looking just behind the front edge passes over a wall that the edge lies along.
