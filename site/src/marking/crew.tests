@@ -299,7 +299,9 @@ fn rows_as_far_as(stretch: Stretch, planned: [Stretch]) -> Int {
 }
 
 fn lay_by_the_strings(yard: Courtyard, carpets: [CarpetLine]) {
-  seating = Plan.at(yard, yard.slide else 0).seating
+  plan = Plan.at(yard, yard.slide else 0)
+  expect plan.refused == 0
+  seating = plan.seating
   var covered = List<Stretch>()
   for string in strings.strings_for(seating) {
     covered.append(lay_row(yard, lines.row_line(seating.floor, string), carpets, seating.stretches))

@@ -169,6 +169,9 @@ fn is_too_short(line: Segment) -> Bool { line.length() < 100.0 }
 // Reads a saved plan. It's none for anything that the page wouldn't have let someone draw.
 pub fn read(text: Str) -> Courtyard? {
   claim if result is some(courtyard) { courtyard.problem() is none }
+  claim if json.try_decode<Courtyard>(text) is some(saved) and saved.problem() is none {
+    result == saved
+  }
 
   courtyard = try json.try_decode<Courtyard>(text)
   if courtyard.problem() is none { courtyard } else { none }

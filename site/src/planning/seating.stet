@@ -165,6 +165,11 @@ pub fn Seating.places_for(self, group: Group) -> Int {
   @stretches.sum(stretch => if stretch.group == group { stretch.places } else { 0 })
 }
 
+pub proof fn groups_add_up_to_the_total(seating: Seating) {
+  claim seating.places_for(:men) + seating.places_for(:women) + seating.places_for(:chairs)
+    == seating.places()
+}
+
 // How many people have this exit as their nearest.
 pub fn Seating.places_leaving_by(self, exit: Size) -> Int {
   @stretches.sum(stretch => if stretch.exit == exit { stretch.places } else { 0 })
