@@ -63,13 +63,3 @@ proof fn share_is_between(from: Int, to: Int, part: Int, whole: Int) {
   require 0 <= part <= whole
   claim is_between(from * whole + part * (to - from), from * whole, to * whole)
 }
-
-pub proof fn stays_less(smaller: Int, larger: Int, factor: Int) {
-  require smaller < larger and factor > 0
-  claim smaller * factor < larger * factor
-}
-
-pub proof fn is_in_bounds(line: Segment, point: FinePoint) {
-  require point.is_on(line)
-  claim point.is_in_or_on(line.bounds())
-}

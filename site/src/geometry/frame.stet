@@ -125,8 +125,6 @@ proof fn step_is_true(frame: Frame, point: Point) {
 proof fn rounding_is_slight(length: Int, step: Int, exact: Int) {
   require length.abs() <= 400_000 and is_nearest(step, exact)
   claim (length * step * unit - length * exact).abs() <= fine_unit / 4
-
-  product_grows(length.abs(), (step * unit - exact).abs(), 400_000, 501_000)
 }
 
 proof fn stays_near(x_error: Int, y_error: Int, step_x: Step, step_y: Step) {

@@ -1,5 +1,5 @@
 // Closed shapes: outlines of any form, and the convex ones that stand for pillars and aisles.
-import ./fine { FinePoint, enters, stays_less, touch }
+import ./fine { FinePoint, enters, touch }
 import ./plane { Point, Rect, Segment }
 
 part proofs/avoiding, proofs/enclosing
@@ -65,7 +65,6 @@ pub fn Outline.placement(self, rect: Rect) -> Placement {
   claim (result == :outside) == @is_apart_from(rect)
 
   if not @edges.all(edge => line_avoids(edge, rect)) { return :across_an_edge }
-  prove FinePoint.of(rect.middle()).is_in(rect)
   prove every point: FinePoint {
     if point.is_in(rect) { @surrounds(point) == @surrounds(FinePoint.of(rect.middle())) }
   } by {
@@ -219,12 +218,11 @@ fn is_left_of(rect: Rect, line: Segment) -> Bool {
 
   claim if rect.has_area() { result == has_on_its_left(line, rect) }
 
+  // No point inside the rectangle is as far to the right as its rightmost corner.
   prove every point: FinePoint {
     if line.from != line.to and point.is_in(rect) {
       point.side_of(line) < line.side(rightmost(rect, line)) * point.scale
     }
-  } by {
-    inside_is_further_left(rect, line, point)
   }
 
   line.from != line.to and line.side(rightmost(rect, line)) <= 0

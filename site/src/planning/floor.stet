@@ -66,11 +66,7 @@ pub fn Floor.of(yard: Courtyard) -> Floor {
     invariant floor.adds_to(bare) and floor.has_only_what_is_drawn(yard)
     invariant every done in yard.items[..index] { floor.has(done, yard) }
 
-    spec before = floor
     floor.add_item(yard, index)
-    prove every done in yard.items[..index] { floor.has(done, yard) } by {
-      adding_loses_nothing(before, floor, done, yard)
-    }
   }
 
   floor.zones.sort_by(zone => Int(zone.group))

@@ -67,11 +67,6 @@ spec fn Floor.adds_to(self, before: Floor) -> Bool {
     and before.zones.is_prefix_of(@zones)
 }
 
-proof fn adding_loses_nothing(before: Floor, after: Floor, item: Item, yard: Courtyard) {
-  require after.adds_to(before) and before.has(item, yard)
-  claim after.has(item, yard)
-}
-
 // Whether each millimetre of the wall is in an exit or in one of the solid pieces.
 spec fn is_closed(index: Size, wall: Segment, solid: [Segment], yard: Courtyard) -> Bool {
   every along in 0..courtyard.millimetres(wall.length()) {

@@ -33,7 +33,6 @@ pub fn Plan.at(yard: Courtyard, slide: Int) -> Plan {
   var seating = Seating(floor), cut_off = List<Run>(), refused = 0
   runs = rows.lay(floor, ways, slide)
   for at, run in runs {
-    invariant seating.floor == floor and refused >= 0
     invariant places_in(seating.stretches) <= places_with_a_way(runs[..at])
     invariant refused > 0 or places_in(seating.stretches) == places_with_a_way(runs[..at])
 
@@ -127,8 +126,6 @@ pub proof fn count_is_the_total(yard: Courtyard) {
       and Plan.with_counts(yard, counts) returns plan {
     plan.refused > 0 or places_in(plan.seating.stretches) == counts[plan.slide / slide_step]
   }
-
-  ground_has_the_same_floor(yard)
 }
 
 proof fn ground_has_the_same_floor(yard: Courtyard) {

@@ -1,19 +1,6 @@
 // Why looking at one corner of a rectangle tells whether a line enters it.
 part of shapes
 
-// No point inside a rectangle is as far to the right of a line as its rightmost corner.
-proof fn inside_is_further_left(rect: Rect, line: Segment, point: FinePoint) {
-  require line.from != line.to and point.is_in(rect)
-  claim point.side_of(line) < line.side(rightmost(rect, line)) * point.scale
-
-  corner = rightmost(rect, line)
-  (dx, dy) = (line.to.x - line.from.x, line.to.y - line.from.y)
-  (x, y) = (point.x - corner.x * point.scale, point.y - corner.y * point.scale)
-  prove point.side_of(line) == line.side(corner) * point.scale + dx * y - dy * x
-  prove if dx == 0 { dx * y == 0 } else { dx * y < 0 }
-  prove if dy == 0 { dy * x == 0 } else { dy * x > 0 }
-}
-
 // Along one axis, a line runs from 0 to `run`, and the rectangle lies between `low` and `high`.
 spec data Gate { low: Int, high: Int, run: Int }
 
@@ -49,14 +36,6 @@ proof fn both_are_open(x: Gate, y: Gate) {
   spec whole = 2 * x.run * y.run
   claim 0 < halfway(x, y) < whole
   claim x.is_open_at(halfway(x, y), whole) and y.is_open_at(halfway(x, y), whole)
-
-  prove x.low * y.run < x.high * y.run and x.low * y.run < x.run * y.run and x.high * y.run > 0
-  prove y.low * x.run < y.high * x.run and y.low * x.run < x.run * y.run and y.high * x.run > 0
-  prove x.run * y.run > 0
-  stays_less(2 * x.low * y.run, halfway(x, y), x.run)
-  stays_less(halfway(x, y), 2 * x.high * y.run, x.run)
-  stays_less(2 * y.low * x.run, halfway(x, y), y.run)
-  stays_less(halfway(x, y), 2 * y.high * x.run, y.run)
 }
 
 proof fn open_gate_is_inside(from: Int, to: Int, low: Int, high: Int, part: Int, whole: Int) {

@@ -52,8 +52,6 @@ proof fn edge_differs_at_lane(edge: Segment, rect: Rect, middle: Point, point: F
     beside_differs_at_lane(edge, rect, middle, point)
   } else {
     beside_differs_at_lane(edge.reversed(), rect, middle, point)
-    prove point.side_of(edge.reversed()) == -point.side_of(edge)
-    prove FinePoint.of(middle).side_of(edge.reversed()) == -FinePoint.of(middle).side_of(edge)
   }
 }
 
@@ -61,14 +59,8 @@ proof fn beside_differs_at_lane(edge: Segment, rect: Rect, middle: Point, point:
   require point.is_in(rect) and FinePoint.of(middle).is_in(rect) and is_left_of(rect, edge)
   claim differs_at_lane(edge, middle, point)
 
-  prove point.side_of(edge) < 0 and FinePoint.of(middle).side_of(edge) < 0
-
-  corner_is_compared(edge.from, rect, point)
-  corner_is_compared(edge.to, rect, point)
   end_is_beside(edge, edge.from, rect, middle)
   end_is_beside(edge, edge.to, rect, middle)
-  if edge.from.y < edge.to.y { stays_less(edge.from.y, edge.to.y, point.scale) }
-  if edge.to.y < edge.from.y { stays_less(edge.to.y, edge.from.y, point.scale) }
 }
 
 // If an end is level with the rectangle, then which side it's on tells which way the edge runs.
@@ -82,7 +74,6 @@ proof fn end_is_beside(edge: Segment, end: Point, rect: Rect, middle: Point) {
   if rect.top < end.y < rect.bottom {
     level = FinePoint { x: middle.x, y: end.y, scale: 1 }
     prove level.is_in(rect) and level.side_of(edge) < 0
-    prove level.side_of(edge) == (edge.to.y - edge.from.y) * (end.x - middle.x)
   }
 }
 
@@ -106,14 +97,7 @@ proof fn crossed_by_bounds(edge: Segment, point: FinePoint) {
   }
 
   (before, after) = (point.y - edge.from.y * point.scale, edge.to.y * point.scale - point.y)
-  prove point.side_of(edge) * point.scale == after * (from - point.x) + before * (to - point.x)
   mix_keeps_sign(after, from - point.x, before, to - point.x)
-  sign_survives_scaling(point.side_of(edge), point.scale)
-}
-
-proof fn sign_survives_scaling(value: Int, scale: Int) {
-  require scale > 0
-  claim (value * scale > 0) == (value > 0) and (value * scale < 0) == (value < 0)
 }
 
 proof fn mix_keeps_sign(share: Int, one: Int, other_share: Int, other: Int) {

@@ -6,13 +6,14 @@ proof fn shared_point_means_meeting(first: Segment, second: Segment, point: Fine
   claim first.bounds().is_within(0, second.bounds())
   claim not first.passes_by(second) and not second.passes_by(first)
 
-  fine.is_in_bounds(first, point)
-  fine.is_in_bounds(second, point)
   keeps_to_its_side(first, second, point)
+
+  // The same goes the other way round.
   keeps_to_its_side(second, first, point)
 }
 
-// If both ends of `other` are on one side of a line, then all of it is.
+// If both ends of `other` are on one side of a line, then all of it is, since a point's side is a
+// mix of theirs, in proportion to how near it is to each.
 proof fn keeps_to_its_side(line: Segment, other: Segment, point: FinePoint) {
   require point.is_on(other)
   claim if line.passes_by(other) { point.side_of(line) != 0 }
@@ -20,19 +21,9 @@ proof fn keeps_to_its_side(line: Segment, other: Segment, point: FinePoint) {
   (from, to, scale) = (other.from, other.to, point.scale)
   if from.x != to.x {
     (before, after) = (point.x - from.x * scale, to.x * scale - point.x)
-    prove point.side_of(line) * (to.x - from.x)
-      == after * line.side(from)
-        + before * line.side(to)
-        + (line.to.x - line.from.x) * point.side_of(other)
-    prove before + after != 0
     mix_is_not_zero(after, line.side(from), before, line.side(to))
   } else if from.y != to.y {
     (before, after) = (point.y - from.y * scale, to.y * scale - point.y)
-    prove point.side_of(line) * (to.y - from.y)
-      == after * line.side(from)
-        + before * line.side(to)
-        + (line.to.y - line.from.y) * point.side_of(other)
-    prove before + after != 0
     mix_is_not_zero(after, line.side(from), before, line.side(to))
   } else {
     prove point.side_of(line) == line.side(from) * scale
@@ -52,11 +43,10 @@ proof fn meeting_means_shared_point(first: Segment, second: Segment) {
   claim touch(first, second)
 
   (a, b) = (first.side(second.from), first.side(second.to))
-  (c, d) = (second.side(first.from), second.side(first.to))
-  prove a - b == d - c
   if a > b {
     crossing_is_shared(first, second)
   } else if a < b {
+    // They cross from the other side.
     crossing_is_shared(second, first)
   } else {
     an_end_is_shared(first, second)
@@ -84,6 +74,8 @@ proof fn an_end_is_shared(first: Segment, second: Segment) {
   end_is_shared(first, second, second.from)
   end_is_shared(first, second, second.to)
   end_is_shared(second, first, first.from)
+
+  // Three ends are enough for the prover, but any of the four may be the one.
   end_is_shared(second, first, first.to)
 }
 
@@ -95,10 +87,4 @@ proof fn end_is_shared(line: Segment, other: Segment, end: Point) {
   }
 
   prove FinePoint.of(end).is_on(other)
-
-  if is_between(end.x, line.from.x, line.to.x)
-      and (line.from.x != line.to.x or is_between(end.y, line.from.y, line.to.y)) {
-    prove is_between(end.y, line.from.y, line.to.y)
-    prove FinePoint.of(end).is_on(line)
-  }
 }
