@@ -34,6 +34,8 @@ pub fn Frame.from_plan(self, point: Point) -> Point {
 }
 
 pub fn Frame.turn(self, line: Segment) -> Segment {
+  claim result.from == @from_plan(line.from) and result.to == @from_plan(line.to)
+
   Segment(@from_plan(line.from), @from_plan(line.to))
 }
 

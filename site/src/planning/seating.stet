@@ -100,7 +100,8 @@ spec fn reaches_exit(stretch: Stretch, floor: Floor) -> Bool {
 }
 
 spec fn is_full_sized(stretch: Stretch, floor: Floor) -> Bool {
-  stretch.length() == stretch.places * floor.sizes.width_for(stretch.group)
+  width = if stretch.group == :chairs { floor.sizes.chair_width } else { floor.sizes.place_width }
+  stretch.rect.right - stretch.rect.left == stretch.places * width
     and stretch.rect.bottom - stretch.rect.top == floor.sizes.row_depth
     and stretch.places >= floor.sizes.fewest_places
 }
