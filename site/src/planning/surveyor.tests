@@ -341,6 +341,28 @@ test "every way out has room to walk, and ends in the middle of an exit" (sketch
   }
 }
 
+// Round ends are taken for polygons, whose corners stand out by 2% of a half width of up to 1 m.
+const polygon_slack = 25.0
+
+test "every way out goes along its own row, and then keeps to the aisles" (sketch: Sketch) {
+  set_time_limit(120s)
+  yard = sketch.drawn()
+  if yard.problem() is not none { return }
+  doors = gaps_in(yard, _ => true)
+  aisles = yard.items.filter(item => item is :aisle(_))
+  for stretch in Plan.at(yard, 0).seating.stretches {
+    expect stretch.way_out[0].from.y == stretch.way_out[0].to.y
+    for leg in stretch.way_out[1..] {
+      for tenth in 0..=10 {
+        step = leg.at(F64(tenth) / 10.0)
+        walker = on_drawing(yard, step.x, step.y)
+        expect aisles.any(item => room_beside(item, walker) < polygon_slack)
+          or doors.any(gap => room_beside_landing(gap, walker) < polygon_slack)
+      }
+    }
+  }
+}
+
 test "no free floor is wasted" (sketch: Sketch, slide: Across) {
   set_time_limit(120s)
   drawn = sketch.drawn()
