@@ -26,6 +26,21 @@ test "an imam who stands outside the courtyard still leads it" {
   expect (plan.slide, plan.seating.places(), laid(plan)[0].1) == (700, 70, 1030)
 }
 
+test "rows are laid all down the longest courtyard that can be drawn" {
+  set_time_limit(120s)
+  yard = Courtyard {
+    corners: [at(0, -20_000), at(1000, -20_000), at(1000, 20_000), at(0, 20_000)],
+    items: [
+      exit(500, 20_000), aisle(500, 20_000, 500, -20_000), area(:men, 0, -20_000, 1000, 20_000),
+    ],
+    imam: at(500, -20_000),
+  }
+
+  plan = Plan.at(yard, 0)
+  expect yard.problem() is none and plan.seating.places() == 333 * 14
+  expect laid(plan).last() == (60, 39_840, 7)
+}
+
 test "the places behind a pillar are cut off, until an aisle reaches them" {
   plan = Plan.at(hall([pillar(775, 60)]), 0)
   expect laid(plan)[..3] == [(-480, 0, 7), (60, 0, 3), (-480, 120, 7)]

@@ -32,6 +32,15 @@ test "a walk turns where two aisles cross, and takes the nearer exit" {
   expect side_turns.last() == at(500, 200) and side_length == 1000.0
 }
 
+// The aisle's end is 20 cm from the wall, and its next stop is 68 cm from it.
+test "a walk joins the next stop if the nearest is too close to a wall" {
+  for short in [aisle(500, 600, 500, 20), aisle(500, 20, 500, 600)] {
+    (turns, _) =
+      walk_from(bare_hall([exit(500, 600), short]), 1, at(0, 40)) else panic("there's a way out")
+    expect turns[..2] == [at(0, 40), Point(0, 683)] and turns.last() == at(0, 600)
+  }
+}
+
 test "an aisle that doesn't reach another leads nowhere" {
   yard = hall([aisle(700, 200, 900, 200)])
   expect walk_from(yard, 2, at(300, 200)) is none
