@@ -96,7 +96,8 @@ pub fn slide_for(yard: Courtyard, counts: [Int]) -> Int {
   }
 
   claim if yard.slide is none {
-    every count in counts { count <= counts[result / slide_step] }
+    (every count in counts { count <= counts[result / slide_step] })
+      and every nearer in 0..result / slide_step { counts[nearer] < counts[result / slide_step] }
   }
 
   chosen = yard.slide else return best_step(counts) * slide_step
