@@ -1,6 +1,7 @@
 // Checks plans for made-up courtyards as a surveyor would, on the drawing itself. It has its own
 // slow arithmetic, so that it doesn't share the planner's mistakes.
 import ../geometry/plane { Point, Rect, Segment }
+import ./advice
 import ./courtyard { Area, Courtyard, Door, Group, Item, Sizes }
 import ./plan { Plan, places_by_slide }
 import ./sketches { aisle, area, at, barrier, exit, pillar, square_pillar }
@@ -396,4 +397,36 @@ fn is_near_door(yard: Courtyard, item: Item, from: Spot) -> Bool {
   :door(door) = item else return false
   doorway = yard.doorway(door).line
   distance(from, doorway.from, doorway.to) < 1750.0
+}
+
+// The claims would all hold if the search called every stretch cut off.
+test "no stretch is left out that has a clear walk along its row into an open aisle" (
+  sketch: Sketch,
+  slide: Across,
+) {
+  set_time_limit(120s)
+  yard = sketch.drawn()
+  if yard.problem() is not none { return }
+  plan = Plan.at(yard, slide)
+
+  // A row joins an aisle where it first meets it, so a red part may hide an open one further on.
+  if advice.for_plan(yard, plan).any(note => note is :dead_aisle(_)) { return }
+  taken = plan.seating.stretches.map(it => it.rect) + plan.cut_off.map(it => it.rect)
+  solid = solid_spots(yard)
+  for run in plan.cut_off {
+    y = run.rect.middle().y
+    for open in plan.ways.open_points().filter(point => (point.y - y).abs() <= 250) {
+      end = if open.x < run.rect.left { run.rect.left } else { run.rect.right }
+      walk = Rect { left: min(end, open.x), top: y - 1, right: max(end, open.x), bottom: y + 1 }
+      expect taken.any(rect => rect.overlaps(walk)) or not has_room_to_spare(yard, solid, walk)
+    }
+  }
+}
+
+// Whether all of it is 70 cm from every wall and obstacle.
+fn has_room_to_spare(yard: Courtyard, solid: [Spot], walk: Rect) -> Bool {
+  spots_in(yard, walk, 0).all(walker => {
+    solid.all(wall => (wall.x - walker.x).hypot(wall.y - walker.y) > 700.0)
+      and yard.items.all(item => item is :aisle(_) or room_beside(item, walker) > 700.0)
+  })
 }
