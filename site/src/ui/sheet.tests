@@ -3,7 +3,7 @@ import ../planning/sample
 import ../planning/sketches {
   aisle, area, at, bare_hall, colonnade, enclosure, exit, four_pillars, hall, pillar,
 }
-import ../visits { open_with }
+import ../visits { open_with, saved }
 
 with test_tabs
 
@@ -109,4 +109,11 @@ test "printing from the plan gives the sheet, with every carpet and no buttons" 
   expect not tab.overflows_horizontally(css("html, td, th"))
   expect tab.texts(css(".carpets tbody tr")).size == carpets
   expect not tab.is_visible("Print") and not tab.is_visible("Undo")
+}
+
+test "a qibla that's typed just before printing is the one that's printed" {
+  tab = open_with(hall())
+  tab.type("Qibla, from north", "12.5")
+  tab.set_printing(true)
+  expect tab.has_text(css(".basis"), "Qibla 12.5°") and saved(tab).qibla == 125
 }
