@@ -117,3 +117,30 @@ test "a qibla that's typed just before printing is the one that's printed" {
   tab.set_printing(true)
   expect tab.has_text(css(".basis"), "Qibla 12.5°") and saved(tab).qibla == 125
 }
+
+test "whatever is being typed counts as entered, however the sheet is reached" {
+  set_time_limit(120s)
+  way = each(0..3)
+  tab = open_with(hall())
+  entries = [
+    ("Name", "East court"),
+    ("Top of the plan faces", "5"),
+    ("Row depth", "1.50"),
+    ("Width", "2.00"),
+  ]
+
+  for (field, text) in entries {
+    tab.type("Selected", "Aisle 1")
+    tab.type(field, text)
+    match way {
+      0 => tab.click("Marking sheet")
+      1 => tab.tap("Marking sheet")
+      else => for is_printing in [true, false] { tab.set_printing(is_printing) }
+    }
+
+    expect tab.is_visible("Print")
+    tab.click("Plan")
+    tab.type("Selected", "Aisle 1")
+    expect tab.value(field) == text
+  }
+}
