@@ -1,3 +1,4 @@
+import browser
 import icons { Icon }
 import widgets/shortcuts
 import widgets/tabs
@@ -33,6 +34,10 @@ fn show(next: Mode) {
 task print_the_sheet {
   loop {
     await Window.wait_for(["beforeprint"])
+
+    // A field is entered when it loses the focus, but not if it's taken away in the same step.
+    if browser.document.active_element is some(focused) { focused.blur() }
+    await next_draw()
     show(:sheet)
   }
 }
