@@ -1,6 +1,7 @@
 import json
 import test_tabs { css }
-import ../planning/sketches { at, hall, pillar }
+import ../planning/courtyard { Courtyard }
+import ../planning/sketches { at, exit, hall, pillar }
 import ../visits { drag_across, open_with, point_at, saved, click_at, total }
 
 with test_tabs
@@ -96,4 +97,23 @@ test "the arrow keys nudge what's selected as one step, and Delete removes it" {
   tab.click("Undo")
   tab.click("Undo")
   expect saved(tab) == hall([pillar(800, 300)])
+}
+
+test "a door stays in its wall when a corner is added to it" {
+  long_hall = Courtyard { ..courtyard.rectangle(20_000, 4000), items: [exit(1200, 400)] }
+  tab = open_with(long_hall)
+  click_at(tab, 300, 400)
+  drag_across(tab, (1000, 400), (1000, 1000))
+  tab.type("Selected", "Door 1")
+  expect saved(tab).corners[3] == at(1000, 1000) and tab.is_visible("From corner C")
+}
+
+test "the arrow keys move a door along its wall, and no further than its end" {
+  tab = open_with(hall())
+  click_at(tab, 540, 600)
+  for _ in 0..35 { tab.press("up") }
+  expect saved(tab) == hall() and tab.is_disabled("Undo")
+  for _ in 0..50 { tab.press("right") }
+  tab.press("left")
+  expect tab.value("From corner C") == "0.10"
 }
