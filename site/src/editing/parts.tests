@@ -1,4 +1,7 @@
+import ../planning/courtyard { Doorway }
 import ../planning/sketches { area, hall, pillar }
+import ../planning/surveyor { Sketch }
+import ./tools { Tool }
 
 fn cm(x: Int, y: Int) -> Point { sketches.at(x, y) }
 
@@ -43,4 +46,78 @@ test "the imam's place is at the middle of a wall that faces Mecca, or else in a
   expect with_imam_in_front(Courtyard { ..hall(), qibla: 900 }).imam == cm(850, 300)
   in_corner = with_imam_in_front(Courtyard { ..hall(), qibla: 2250 }).imam
   expect in_corner.distance_to(Point(1061, 4939)) < 2.0
+}
+
+// These count decimetres.
+type Shift = Int where -120 <= it <= 120
+
+type Change =
+  | nudge_door(u8, Shift, Shift)
+  | move_wall(u8, Shift, Shift)
+  | move_corner(u8, Shift, Shift)
+  | add_corner(u8, Shift, Shift)
+  | remove_corner(u8)
+  | redraw(Shift, Shift)
+
+fn doorways(yard: Courtyard) -> List<(Size, Doorway)> {
+  var found = List<(Size, Doorway)>()
+  for index, item in yard.items {
+    if item is :door(door) { found.push((index, yard.doorway(door))) }
+  }
+
+  found
+}
+
+fn door_for(yard: Courtyard, choice: u8) -> Size {
+  doors = doorways(yard)
+  doors[Int(choice) % doors.size].0
+}
+
+fn corner_for(yard: Courtyard, choice: u8) -> Size { Int(choice) % yard.corners.size }
+
+fn Change.made_to(self, yard: Courtyard) -> Courtyard {
+  match self {
+    :nudge_door(i, x, y) => shifted(yard, :item(door_for(yard, i)), 100 * x, 100 * y)
+    :move_wall(i, x, y) => shifted(yard, :wall(corner_for(yard, i)), 100 * x, 100 * y)
+    :move_corner(i, x, y) => shifted(yard, :corner(corner_for(yard, i)), 100 * x, 100 * y)
+    :add_corner(i, x, y) =>
+      with_new_corner(yard, :wall(corner_for(yard, i)), 0, cm(800 + 20 * x, 800 + 20 * y))
+    :remove_corner(i) => without(yard, :corner(corner_for(yard, i))) else yard
+    :redraw(x, y) => Tool.walls.drawn(yard, Tool.walls.dragged(cm(10 * x, 10 * y), cm(2000, 2000)))
+  }
+}
+
+// Whether wall `now` is what the change made of wall `was`, or is a part of that.
+fn Change.turns(self, yard: Courtyard, was: Size, now: Size) -> Bool {
+  match self {
+    :add_corner(i, _, _) =>
+      (now == was and was <= corner_for(yard, i)) or (now == was + 1 and was >= corner_for(yard, i))
+    :remove_corner(i) if yard.corners.size > 3 => now
+      == (if was < corner_for(yard, i) { was } else { was - 1 }).floor_mod(yard.corners.size - 1)
+    :redraw(_, _) => true
+    else => now == was
+  }
+}
+
+test "no change sends a door to another wall, or moves one whose wall is as it was" (
+  sketch: Sketch,
+  changes: [Change; 5],
+) {
+  var yard = sketch.drawn()
+  if yard.problem() is not none { return }
+  for change in changes {
+    next = change.made_to(yard)
+    if next.problem() is not none { continue }
+    carried = doorways(next)
+    for i, (item, was) in doorways(yard) {
+      now = carried[i].1
+      expect change.turns(yard, was.wall, now.wall)
+      is_nudged = change is :nudge_door(choice, _, _) and door_for(yard, choice) == item
+      if next.walls().has(yard.walls()[was.wall]) and not is_nudged {
+        expect now.line.from.distance_to(was.line.from) < 3.0 and now.width == was.width
+      }
+    }
+
+    yard = next
+  }
 }
