@@ -54,7 +54,7 @@ pub fn Grip.dragged(self, yard: Courtyard, to: Point, slack: F64) -> Courtyard {
 pub fn door_near(yard: Courtyard, point: Point, width: Int) -> Point {
   wall = yard.walls()[yard.wall_nearest(point)]
   along = on_grid(courtyard.millimetres(wall.share_nearest(point) * wall.length()))
-  parts.door_point(wall, F64(along), width)
+  parts.door_point(yard, wall, F64(along), width)
 }
 
 // When one end of a line is dragged, this is the other.

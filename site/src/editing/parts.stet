@@ -1,7 +1,7 @@
 // The parts of a drawing that can be chosen, and the changes that can be made to them. Each change
 // gives a new courtyard, which may have a problem, so the caller has to check it.
 import ../geometry/plane { Point, Rect, Segment }
-import ../geometry/shapes { Convex, Outline }
+import ../geometry/shapes { Convex, Outline, quarter_turn }
 import ../planning/courtyard { Aisle, Area, Barrier, Courtyard, Door, Item, Pillar }
 import ../planning/wording
 
@@ -96,8 +96,7 @@ pub fn placed(yard: Courtyard, part: Part, points: [Point]) -> Courtyard {
     :item(index) => next.items[index] = item_at(yard.items[index], points)
   }
 
-  if next.corners != yard.corners { carry_doors(yard, edit next) }
-  next
+  if next.corners == yard.corners { next } else { with_walls_moved(yard, next.corners) }
 }
 
 fn item_at(item: Item, points: [Point]) -> Item {
@@ -111,28 +110,61 @@ fn item_at(item: Item, points: [Point]) -> Item {
 }
 
 // Each door stays in its wall, as far as it was from the end that hasn't moved.
-fn carry_doors(before: Courtyard, edit next: Courtyard) {
-  (old_walls, new_walls) = (before.walls(), next.walls())
-  for edit item in next.items {
-    if edit item is :door(door) {
-      doorway = before.doorway(door)
-      (was, now, middle) = (old_walls[doorway.wall], new_walls[doorway.wall], doorway.line.at(0.5))
-      if was == now { continue }
-      along = if was.to == now.to {
-        now.length() - middle.distance_to(was.to)
-      } else {
-        middle.distance_to(was.from)
-      }
+fn with_walls_moved(yard: Courtyard, corners: [Point]) -> Courtyard {
+  (old_walls, new_walls) = (yard.walls(), Outline(corners).edges)
+  with_corners(yard, corners, (wall, middle) => {
+    (was, now) = (old_walls[wall], new_walls[wall])
+    if was.to == now.to { return (now, now.length() - middle.distance_to(was.to)) }
+    (now, middle.distance_to(was.from))
+  })
+}
 
-      door.at = door_point(now, along, door.width)
+// A door whose wall has gone goes to the nearest of the new ones.
+pub fn with_walls_replaced(yard: Courtyard, corners: [Point]) -> Courtyard {
+  old_walls = yard.walls()
+  new_walls = Outline(corners).edges.filter(wall => not old_walls.has(wall))
+  with_corners(yard, corners, (_, middle) => {
+    nearest = new_walls.min_by(wall => courtyard.millimetres(wall.distance_to(middle)))
+      else panic("a wall that has gone was replaced")
+    (nearest, nearest.share_nearest(middle) * nearest.length())
+  })
+}
+
+// A door is in whichever wall is nearest, so one that was left behind could turn up in any of them.
+// If a door's wall has changed, `carry` is given that wall and the door's middle, and says which
+// wall it goes in and how far along.
+fn with_corners(
+  yard: Courtyard,
+  corners: [Point],
+  carry: fn(Size, Point) -> (Segment, F64),
+) -> Courtyard {
+  bare = Courtyard { ..yard, corners, items: [] }
+  (old_walls, new_walls) = (yard.walls(), bare.walls())
+  items = yard.items.map(item => {
+    :door(door) = item else return item
+    doorway = yard.doorway(door)
+    was = old_walls[doorway.wall]
+    if new_walls[bare.wall_nearest(door.at)] == was { return item }
+    (wall, along) = if new_walls.has(was) {
+      (was, doorway.middle())
+    } else {
+      carry(doorway.wall, doorway.line.at(0.5))
     }
-  }
+
+    Item.door(Door { ..door, at: door_point(bare, wall, along, door.width) })
+  })
+
+  Courtyard { ..bare, items }
 }
 
 // The middle of a door that's about this far along a wall, and wholly in it.
-pub fn door_point(wall: Segment, along: F64, width: Int) -> Point {
+pub fn door_point(yard: Courtyard, wall: Segment, along: F64, width: Int) -> Point {
   half = min(F64(width), wall.length()) / 2.0
-  wall.from.toward(wall.angle(), along.clamp(half, wall.length() - half))
+  middle = wall.from.toward(wall.angle(), along.clamp(half, wall.length() - half))
+
+  // Rounding can leave it nearer to another wall that's only a hair away.
+  choices = [0.0, 2.0, -2.0].map(aside => middle.toward(wall.angle() + quarter_turn, aside))
+  choices.first_where(point => yard.walls()[yard.wall_nearest(point)] == wall) else middle
 }
 
 pub fn with_point(yard: Courtyard, part: Part, index: Size, point: Point) -> Courtyard {
@@ -142,15 +174,25 @@ pub fn with_point(yard: Courtyard, part: Part, index: Size, point: Point) -> Cou
 }
 
 pub fn shifted(yard: Courtyard, part: Part, dx: Int, dy: Int) -> Courtyard {
+  if part is :item(index) and yard.items[index] is :door(door) {
+    return placed(yard, part, [slid(yard, door, dx, dy)])
+  }
+
   placed(yard, part, part.points_in(yard).map(point => Point(point.x + dx, point.y + dy)))
+}
+
+// A door moves by as much of a shift as runs along its wall.
+fn slid(yard: Courtyard, door: Door, dx: Int, dy: Int) -> Point {
+  doorway = yard.doorway(door)
+  wall = yard.walls()[doorway.wall]
+  step = F64(dx) * wall.angle().cos() + F64(dy) * wall.angle().sin()
+  door_point(yard, wall, doorway.middle() + step, door.width)
 }
 
 // Adds a corner to a wall or an area, after the one at `index` of the part's points.
 pub fn with_new_corner(yard: Courtyard, part: Part, index: Size, point: Point) -> Courtyard {
   if part is :wall(wall) {
-    var next = yard
-    next.corners.insert(wall + 1, point)
-    return next
+    return with_walls_replaced(yard, yard.corners[..wall + 1] + [point] + yard.corners[wall + 1..])
   }
 
   var points = part.points_in(yard)
@@ -166,14 +208,12 @@ pub fn with_wall_length(yard: Courtyard, index: Size, length: Int) -> Courtyard 
 
 // It's none for a part that a courtyard can't do without.
 pub fn without(yard: Courtyard, part: Part) -> Courtyard? {
-  var next = yard
   match part {
-    :item(index) => _ = next.items.remove(index)
-    :corner(index) if yard.corners.size > 3 => _ = next.corners.remove(index)
-    else => return none
+    :item(index) => Courtyard { ..yard, items: yard.items[..index] + yard.items[index + 1..] }
+    :corner(index) if yard.corners.size > 3 =>
+      with_walls_replaced(yard, yard.corners[..index] + yard.corners[index + 1..])
+    else => none
   }
-
-  next
 }
 
 // Puts the imam at the corner or the wall that's nearest to Mecca, with room in front for his mat.

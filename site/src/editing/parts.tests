@@ -34,6 +34,17 @@ test "a door is pushed along by a wall that gets too short for where it was" {
   expect with_wall_length(hall(), 2, 3000).items[0].points() == [cm(760, 600)]
 }
 
+test "a door stays in its wall when a new one runs within a millimetre of it" {
+  yard = Courtyard {
+    corners: [cm(0, 0), cm(800, 840), cm(1602, 1), cm(1600, 1600), cm(0, 1600)],
+    imam: cm(0, 0),
+    items: [:door(Door { at: Point(15_600, 500), width: 800 })],
+  }
+
+  next = with_new_corner(yard, :wall(2), 0, cm(820, 820))
+  expect next.problem() is none and doorways(next)[0].1.wall == 1
+}
+
 test "a corner can be added to the last wall, and removed while more than three are left" {
   five = with_new_corner(hall(), :wall(3), 0, cm(-100, 300))
   expect five.corners[4] == cm(-100, 300)

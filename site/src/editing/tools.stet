@@ -2,6 +2,7 @@
 import ../geometry/plane { Point, Rect, Segment }
 import ../planning/courtyard { Aisle, Area, Barrier, Courtyard, Door, Group, Item, Pillar }
 import ./grips
+import ./parts
 import ./snapping { Purpose }
 
 // A tool takes one point, the two ends of a line, or the corners of an outline.
@@ -20,7 +21,7 @@ pub table Tool | label: Str | stroke: Stroke | purpose: Purpose | subject: Str {
 }
 
 pub fn Tool.drawn(self, yard: Courtyard, points: [Point]) -> Courtyard {
-  if self == :walls { return Courtyard { ..yard, corners: points } }
+  if self == :walls { return parts.with_walls_replaced(yard, points) }
   if self == :imam { return Courtyard { ..yard, imam: points[0] } }
   item = @item(yard, points) else panic("every other tool draws an item")
 

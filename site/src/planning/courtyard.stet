@@ -98,6 +98,9 @@ pub fn Courtyard.wall_nearest(self, point: Point) -> Size {
 // A door's gap in a wall. `start` is its distance from that wall's first corner.
 pub data Doorway { wall: Size, start: Int, width: Int, line: Segment }
 
+// How far its middle is along the wall.
+pub fn Doorway.middle(self) -> F64 { F64(@start + @width / 2) }
+
 // A door is moved along to fit its wall, and narrowed if the wall is too short for it.
 pub fn Courtyard.doorway(self, door: Door) -> Doorway {
   index = @wall_nearest(door.at)

@@ -123,9 +123,23 @@ view DoorFields(yard: Courtyard, door: Door, on.change: Door) {
   live wall = yard.walls()[@doorway.wall]
 
   fn place(start: Int, width: Int) {
-    on.change(Door { ..door, width, at: parts.door_point(@wall, F64(start + width / 2), width) })
+    at = parts.door_point(yard, @wall, F64(start + width / 2), width)
+    on.change(Door { ..door, width, at })
   }
 
+  fn move_to(index: Size) {
+    other = yard.walls()[index]
+    on.change(Door { ..door, at: parts.door_point(yard, other, other.length() / 2.0, door.width) })
+  }
+
+  <label class="both">
+    "In"
+    <select value={@doorway.wall} on.change={move_to(value)}>
+      for index in 0..yard.corners.size {
+        <option value={index}>{Part.wall(index).name_in(yard)}</option>
+      }
+    </select>
+  </label>
   <LengthField
     label="From corner {wording.letters(@doorway.wall)}"
     length={@doorway.start}

@@ -25,6 +25,13 @@ test "a door is measured from its wall's first corner, and can be closed" {
   expect total(tab) == "0 places" and tab.count(css(".doorway.exit")) == 0
 }
 
+test "a door is put in another wall without the pointer" {
+  tab = open_with(hall())
+  tab.type("Selected", "Door 1")
+  tab.type("In", "Wall B–C")
+  expect saved(tab).items[0].points() == [at(1000, 300)] and tab.value("From corner B") == "2.40"
+}
+
 test "an aisle is widened, and the imam is moved" {
   tab = open_with(hall())
   tab.type("Selected", "Aisle 1")
