@@ -1,5 +1,5 @@
 import ./sample
-import ./sketches { aisle, area, at, bare_hall, exit, hall, pillar }
+import ./sketches { aisle, area, at, bare_hall, barrier, exit, hall, pillar }
 
 fn advice_on(yard: Courtyard) -> List<Advice> { for_plan(yard, Plan.at(yard, 0)) }
 
@@ -26,4 +26,8 @@ test "advice names the thing that's at fault" {
   expect advice_on(hall([exit(0, 300), pillar(80, 300)])) == [:blocked_exit(3)]
   expect advice_on(hall([aisle(800, 60, 1000, 60)])) == [:dead_aisle(3)]
   expect advice_on(hall([area(:chairs, 0, 0, 50, 50)])) == [:empty_area(3)]
+}
+
+test "an exit that's wholly under a platform is blocked" {
+  expect advice_on(hall([exit(0, 300), barrier(0, 100, 0, 500, 240)])) == [:blocked_exit(3)]
 }
