@@ -330,7 +330,7 @@ test "every way out has room to walk, and ends in the middle of an exit" (sketch
       for tenth in 0..=10 {
         step = leg.at(F64(tenth) / 10.0)
         walker = on_drawing(yard, step.x, step.y)
-        expect yard.items.all(item => item is :aisle(_) or room_beside(item, walker) > 372.0)
+        expect room_among_obstacles(yard, walker) > 372.0
       }
     }
 
@@ -340,6 +340,37 @@ test "every way out has room to walk, and ends in the middle of an exit" (sketch
     expect door.is_exit and distance(on_drawing(yard, end.x, end.y), middle, middle) < 3.0
     expect distance(gap_for(yard, door).middle, middle, middle) < 3.0
   }
+}
+
+test "no walk starts or stops in an obstacle of any size, and an exit that's in one isn't open" (
+  sketch: Sketch,
+  shift: (Shift, Shift),
+  width: Across,
+) {
+  drawn = sketch.drawn()
+  (x, y) = (800 + shift.0, 1600 + shift.1)
+  by_the_exit = each(pillar(x, y, 10 + width), barrier(x - 200, y, x + 200, y, 10 + width))
+  yard = Courtyard { ..drawn, items: drawn.items + [by_the_exit] }
+  if yard.problem() is not none { return }
+  plan = Plan.at(yard, 0)
+  for point in plan.ways.open_points() {
+    expect room_among_obstacles(yard, on_drawing(yard, point.x, point.y)) > 372.0
+  }
+
+  for way_out in plan.seating.floor.exits {
+    if plan.ways.is_open(way_out) {
+      expect room_among_obstacles(yard, on_drawing(yard, way_out.at.x, way_out.at.y)) > 372.0
+    }
+  }
+}
+
+fn room_among_obstacles(yard: Courtyard, from: Spot) -> F64 {
+  var least = F64.infinity()
+  for item in yard.items {
+    if item is not :aisle(_) { least = min(least, room_beside(item, from)) }
+  }
+
+  least
 }
 
 // Round ends are taken for polygons, whose corners stand out by 2% of a half width of up to 1 m.
