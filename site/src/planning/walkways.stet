@@ -34,9 +34,15 @@ pub fn Walkways.of(floor: Floor) -> Walkways {
   ways
 }
 
+// This looks only at edges, so it's for a leg that has an end on open floor.
 pub fn is_walkable(floor: Floor, leg: Segment) -> Bool {
   not any_comes_near(floor.walls, leg, clear_width / 2)
     and not any_comes_near(floor.obstacles, leg, clear_width / 2)
+}
+
+fn has_room_to_stand(floor: Floor, point: Point) -> Bool {
+  is_walkable(floor, Segment(point, point))
+    and not floor.obstacles.any(obstacle => obstacle.covers(point))
 }
 
 fn Walkways.nearest_stop(self, floor: Floor, lane: Size, point: Point) -> Size {
@@ -71,7 +77,7 @@ fn Walkways.walk_in_from_exits(edit self, floor: Floor) {
   links = @links(floor)
   var waiting = Heap<Visit>()
   for index, exit in floor.exits {
-    if not is_walkable(floor, Segment(exit.at, exit.at)) { continue }
+    if not has_room_to_stand(floor, exit.at) { continue }
     walk = Walk { length: 0.0, next: none, exit: index }
     waiting.push(Visit { stop: @starts[exit.lane], walk }, is_shorter)
   }
