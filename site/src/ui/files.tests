@@ -68,3 +68,11 @@ test "planning goes on when the browser's storage is full" {
   enter(tab, "Row depth", "1.5")
   expect total(tab) == "56 places"
 }
+
+test "a courtyard that the sample replaced can be brought back after a reload" {
+  tab = open_with(Courtyard { ..hall(), name: "East court" })
+  choose(tab, "Show the sample")
+  tab.reload()
+  choose(tab, "Bring back East court")
+  expect saved(tab) == Courtyard { ..hall(), name: "East court" } and total(tab) == "70 places"
+}
