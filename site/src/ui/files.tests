@@ -76,3 +76,37 @@ test "a courtyard that the sample replaced can be brought back after a reload" {
   choose(tab, "Bring back East court")
   expect saved(tab) == Courtyard { ..hall(), name: "East court" } and total(tab) == "70 places"
 }
+
+type Replacement = sample | new | file
+
+fn replace(tab: BrowserTab, replacement: Replacement) {
+  match replacement {
+    :sample => choose(tab, "Show the sample")
+    :new => {
+      choose(tab, "Start a new one…")
+      tab.type("Qibla in degrees", "90")
+      tab.click("Start drawing")
+    }
+    :file => {
+      choose(tab, "Open a file…")
+      open_file(tab, json.encode(Courtyard { ..hall(), name: "West court" }))
+    }
+  }
+}
+
+test "however a courtyard is replaced, and replaced again, it can be brought back" {
+  set_time_limit(120s)
+  (first, second) = each(
+    (Replacement.sample, Replacement.new),
+    (Replacement.new, Replacement.file),
+    (Replacement.file, Replacement.sample),
+  )
+
+  tab = open_with(hall())
+  replace(tab, first)
+  replace(tab, second)
+  expect saved(tab) != hall()
+  tab.reload()
+  choose(tab, "Bring back the one of 10.00 by 6.00 m")
+  expect saved(tab) == hall()
+}
