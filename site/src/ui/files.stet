@@ -1,14 +1,17 @@
-// Starting a courtyard, and keeping one in a file. Undo brings back whichever was there before.
+// Starting a courtyard, keeping one in a file, and bringing back one that was replaced.
 import browser
 import icons { Icon }
 import json
+import storage
 import uploads
 import widgets/dialog
 import widgets/menus
 import widgets/toasts
 import ../editing/parts
+import ../geometry/plane { Rect }
 import ../planning/courtyard { Courtyard }
 import ../planning/sample
+import ../planning/wording { metres }
 import ./document
 import ./pen
 import ./viewport
@@ -18,6 +21,11 @@ type Degrees = F64 where 0.0 <= it <= 360.0, "Enter 0 to 360 degrees."
 
 // No plan that can be drawn comes near this many bytes.
 const largest_file = 2_000_000
+
+const most_set_aside = 5
+
+// Undo doesn't outlast a reload, so the courtyards that were replaced are kept too, latest first.
+live set_aside = storage.slot("set aside", List<Courtyard>())
 
 var is_starting = false
 
@@ -35,6 +43,10 @@ pub view FileMenu() {
     <menus.MenuItem on.click={@is_opening = true}>"Open a file…"</menus.MenuItem>
     <menus.MenuItem on.click={download()}>"Save to a file"</menus.MenuItem>
     <menus.MenuItem on.click={replace_with(sample.ministry())}>"Show the sample"</menus.MenuItem>
+    for i, yard in @set_aside.value key i {
+      if yard == document.saved { continue }
+      <menus.MenuItem on.click={replace_with(yard)}>"Bring back {title(yard)}"</menus.MenuItem>
+    }
   </menus.Menu>
   if @is_starting { <NewDialog on.close={@is_starting = false}/> }
   if @is_opening { <OpenDialog on.close={@is_opening = false}/> }
@@ -43,9 +55,26 @@ pub view FileMenu() {
 fn replace_with(yard: Courtyard) {
   pen.pick_up(none)
   viewport.fit()
-  if yard != document.saved and document.commit(yard) {
+  if yard == document.saved { return }
+  keep_aside(document.saved)
+  if document.commit(yard) {
     toasts.show("Undo brings back the courtyard that was here before.")
   }
+}
+
+fn keep_aside(leaving: Courtyard) {
+  if leaving == sample.ministry() { return }
+  @set_aside.change(kept => {
+    kept.retain(other => other != leaving)
+    kept.insert(0, leaving)
+    kept.truncate(most_set_aside)
+  })
+}
+
+fn title(yard: Courtyard) -> Text {
+  if not yard.name.is_blank() { return yard.name }
+  walls = Rect.around(yard.corners)
+  "the one of {metres(walls.right - walls.left)} by {metres(walls.bottom - walls.top)} m"
 }
 
 fn download() {

@@ -1,4 +1,4 @@
-import test_tabs { BrowserTab, css, open_blank_tab, wait }
+import test_tabs { BrowserTab, css, open_blank_tab, role, wait }
 import ../planning/sketches { at, hall }
 import ../visits { enter, open_with, saved, total }
 
@@ -109,4 +109,23 @@ test "however a courtyard is replaced, and replaced again, it can be brought bac
   tab.reload()
   choose(tab, "Bring back the one of 10.00 by 6.00 m")
   expect saved(tab) == hall()
+}
+
+test "the last five that were replaced are offered, apart from the sample and the one on show" {
+  set_time_limit(120s)
+  tab = open_with(hall())
+  for name in ["A", "B", "C", "D", "E", "F"] {
+    enter(tab, "Name", name)
+    choose(tab, "Show the sample")
+  }
+
+  choose(tab, "Bring back D")
+  tab.click("Courtyard")
+  expect tab.texts(role(:menuitem))[4..]
+    == ["Bring back F", "Bring back E", "Bring back C", "Bring back B"]
+  tab.click("Bring back B")
+  tab.click("Undo")
+  tab.click("Courtyard")
+  expect tab.texts(role(:menuitem))[4..]
+    == ["Bring back F", "Bring back E", "Bring back C", "Bring back B"]
 }
