@@ -85,3 +85,27 @@ test "a half-entered width isn't lost when a finger taps something else" {
   tab.finger_up()
   expect saved(tab) == hall([pillar(200, 300, 90), pillar(800, 300)])
 }
+
+test "an L-shaped courtyard can be made without the pointer" {
+  tab = open_with(hall())
+  for (wall, across, down) in [("Wall A–B", "7", "0"), ("Wall B–C", "7", "2")] {
+    tab.type("Selected", wall)
+    tab.press_in("Add a corner", "enter")
+    expect tab.is_focused("Selected")
+    enter(tab, "Across", across)
+    enter(tab, "Down", down)
+  }
+
+  tab.type("Selected", "Corner D")
+  enter(tab, "Down", "2")
+  expect saved(tab).corners
+    == [at(0, 0), at(700, 0), at(700, 200), at(1000, 200), at(1000, 600), at(0, 600)]
+}
+
+test "the focus stays on an area's group while it's changed" {
+  tab = open_with(hall())
+  tab.type("Selected", "Men's area 1")
+  tab.focus("For")
+  tab.type("For", "Women")
+  expect tab.value("Selected") == "Women's area 1" and tab.is_focused("For")
+}

@@ -47,3 +47,27 @@ test "a finger that's still down when the plan is put away doesn't count afterwa
   tab.finger_up()
   expect tab.value("Selected") == "Aisle 1"
 }
+
+test "with nothing selected, the arrow keys move the view" {
+  tab = open_with(hall())
+  before = tab.bounding_box(css(".paving"))
+  for key in ["right", "right", "up"] { tab.press_in(css(".plan"), key) }
+  after = tab.bounding_box(css(".paving"))
+  expect after.x.is_near(before.x - 100.0, 1.0) and after.y.is_near(before.y + 50.0, 1.0)
+  expect tab.is_disabled("Undo")
+}
+
+test "each carpet's way out can be seen without the pointer" {
+  tab = open_with(hall())
+  var starts = List<Text>()
+  for key in ["n", "n", "n", "shift+n", "shift+n", "shift+n"] {
+    tab.press(key)
+    way = tab.attribute(css(".way-out polyline"), "points") else ""
+    starts.push(way.cut(' ').0)
+  }
+
+  expect starts == ["4400,600", "5600,600", "4400,1800", "5600,600", "4400,600", "5600,5400"]
+  expect tab.has_text(css(".hint"), "to Door 1.")
+  tab.press("escape")
+  expect tab.count(css(".way-out")) == 0
+}
