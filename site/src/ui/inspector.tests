@@ -1,4 +1,6 @@
 import test_tabs { css }
+import ../editing/grips
+import ../editing/parts
 import ../planning/sketches { at, hall, pillar }
 import ../visits { click_at, enter, open_with, saved, total }
 
@@ -108,4 +110,19 @@ test "the focus stays on an area's group while it's changed" {
   tab.focus("For")
   tab.type("For", "Women")
   expect tab.value("Selected") == "Women's area 1" and tab.is_focused("For")
+}
+
+test "each handle that adds a corner has a button that does the same" {
+  set_time_limit(120s)
+  tab = open_with(hall())
+  for part in parts.all(hall()) {
+    for handle in grips.handles(hall(), part) {
+      :new_corner(index) = handle.hold else continue
+      tab.type("Selected", part.name_in(hall()))
+      button = if part is :wall(_) { "Add a corner" } else { "Add a corner after {index + 1}" }
+      tab.press_in(button, "enter")
+      expect saved(tab) == handle.dragged(hall(), handle.at, 0.0) and saved(tab) != hall()
+      tab.click("Undo")
+    }
+  }
 }
