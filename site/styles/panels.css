@@ -36,7 +36,7 @@
 .inspector > .row { flex-wrap: nowrap }
 .inspector > .row select { flex: 1; min-width: 0 }
 .side label.tick { align-self: end; align-items: center; gap: 0.5rem; min-height: 2.2rem }
-.inspector .corner { display: grid; grid-template-columns: 1fr 1fr auto; gap: 0.5rem; align-items: end }
+.inspector .corner { display: grid; grid-template-columns: 1fr 1fr auto auto; gap: 0.25rem; align-items: end }
 
 .note {
   display: grid;

@@ -2,6 +2,7 @@
 import icons
 import ../editing/parts { Part }
 import ../geometry/plane { Point }
+import ../geometry/shapes { Outline }
 import ../planning/courtyard {
   Aisle, Area, Barrier, Courtyard, Door, Group, Item, Pillar, extent, millimetres,
 }
@@ -18,6 +19,7 @@ pub view Inspector(yard: Courtyard) {
   <section class="inspector" class.active={editor.selected is not none} aria-label="Measurements">
     <div class="row">
       <select
+        id="selected"
         aria-label="Selected"
         value={editor.selected?.name_in(yard) else ""}
         on.change={choose(value)}
@@ -36,7 +38,7 @@ pub view Inspector(yard: Courtyard) {
       }
     </div>
     if editor.selected is some(part) {
-      <Measurements key={part.name_in(yard)} yard={yard} part={part}/>
+      <Measurements key={part} yard={yard} part={part}/>
     }
   </section>
 }
@@ -59,6 +61,14 @@ view Measurements(yard: Courtyard, part: Part) {
 }
 
 view WallFields(yard: Courtyard, index: Size) {
+  fn add_corner() {
+    middle = yard.walls()[index].at(0.5)
+    if document.commit(parts.with_new_corner(document.saved, :wall(index), 0, middle)) {
+      editor.select(:corner(index + 1))
+      Window.focus("selected")
+    }
+  }
+
   <LengthField
     label="Length"
     length={millimetres(yard.walls()[index].length())}
@@ -69,6 +79,7 @@ view WallFields(yard: Courtyard, index: Size) {
   <small>
     "A new length moves the wall's second corner. Drag the dot in its middle to add a corner."
   </small>
+  <button on.click={add_corner()}>"Add a corner"</button>
 }
 
 view ItemFields(yard: Courtyard, index: Size) {
@@ -165,6 +176,11 @@ view DoorFields(yard: Courtyard, door: Door, on.change: Door) {
 }
 
 view AreaFields(yard: Courtyard, index: Size, area: Area, on.change: Area) {
+  fn add_corner_after(corner: Size) {
+    middle = Outline(area.corners).edges[corner].at(0.5)
+    document.commit(parts.with_new_corner(document.saved, :item(index), corner, middle))
+  }
+
   <label class="both">
     "For"
     <select value={area.group} on.change={on.change(Area { ..area, group: value })}>
@@ -174,6 +190,11 @@ view AreaFields(yard: Courtyard, index: Size, area: Area, on.change: Area) {
   for corner in 0..area.corners.size {
     <div class="corner both">
       <Position yard={yard} part={:item(index)} index={corner} name="Corner {corner + 1}"/>
+      <IconButton
+        label="Add a corner after {corner + 1}"
+        icon={icons.plus}
+        on.click={add_corner_after(corner)}
+      />
       <IconButton
         label="Remove corner {corner + 1}"
         icon={icons.x}

@@ -94,8 +94,8 @@ test "an L-shaped courtyard can be made without the pointer" {
     tab.type("Selected", wall)
     tab.press_in("Add a corner", "enter")
     expect tab.is_focused("Selected")
-    enter(tab, "Across", across)
     enter(tab, "Down", down)
+    enter(tab, "Across", across)
   }
 
   tab.type("Selected", "Corner D")
