@@ -4,8 +4,9 @@ import ../editing/tools { Tool }
 import ./document
 import ./editor
 import ./pen
+import ./pointer
 
-pub type Action = undo | redo | escape | remove | pick_up(Tool?)
+pub type Action = undo | redo | escape | remove | next_carpet | previous_carpet | pick_up(Tool?)
 
 pub table key_for(tool: Tool?) -> Str {
   none           => "v"
@@ -31,6 +32,8 @@ pub fn all() -> List<Command<Action>> {
     Command { id: :remove, label: "The same", keys: "backspace" },
     Command { id: :undo, label: "Undo", keys: "mod+z" },
     Command { id: :redo, label: "Redo", keys: "mod+shift+z" },
+    Command { id: :next_carpet, label: "Show the next carpet's way out", keys: "n" },
+    Command { id: :previous_carpet, label: "Show the previous one's", keys: "shift+n" },
   ]
 
   general + toolbox.map(tool => Command {
@@ -46,6 +49,8 @@ pub fn run(chosen: Action) {
     :redo => document.step_forward()
     :escape => escape()
     :remove => if not pen.take_back() { editor.remove_selected() }
+    :next_carpet => pointer.step_through_carpets(1)
+    :previous_carpet => pointer.step_through_carpets(-1)
     :pick_up(tool) => pen.pick_up(tool)
   }
 }
@@ -54,6 +59,7 @@ pub fn run(chosen: Action) {
 fn escape() {
   if pen.tool is none {
     editor.escape()
+    pointer.point_at_nothing()
   } else if pen.sketch.size > 1 or not pen.placed.is_empty() {
     pen.clear()
   } else {

@@ -31,7 +31,9 @@ pub view HelpButton() {
       <details>
         <summary>"Keys"</summary>
         <shortcuts.Sheet commands={commands.all()}/>
-        <p>"On the plan, the arrows nudge what's selected, and Enter finishes a shape."</p>
+        <p>
+          "On the plan, the arrows nudge what's selected, or else move the view. Enter finishes a shape."
+        </p>
       </details>
       <footer><button class="primary" on.click={@is_open = false}>"Close"</button></footer>
     </dialog.Dialog>

@@ -19,6 +19,17 @@ pub live stretch = if pen.tool is none and @pointed_at is some(point) {
   none
 }
 
+// Points at the carpet that's this many on from the one on show, for someone who has no pointer.
+pub fn step_through_carpets(step: Int) {
+  seating = document.plan.seating
+  if seating.stretches.is_empty() { return }
+  current = seating.stretches.find_where(it => it == @stretch) else if step > 0 { -1 } else { 0 }
+  next = seating.stretches[(current + step).floor_mod(seating.stretches.size)]
+  @pointed_at = seating.floor.frame.to_plan(next.rect.middle())
+}
+
+pub fn point_at_nothing() { @pointed_at = none }
+
 // A finger that was down when the plan was put away is never heard to lift.
 pub fn forget_all() { (@pointers, @pointed_at) = (gestures.Pointers.new(), none) }
 

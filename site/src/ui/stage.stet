@@ -14,6 +14,14 @@ import ./pointer
 import ./toolbar { Instructions }
 import ./viewport
 
+// An arrow key moves the view by this many pixels.
+const pan_step = 50.0
+
+fn press_arrow(right: Int, down: Int) {
+  if editor.selected is not none { return editor.nudge(right, down) }
+  viewport.pan(F64(right) * pan_step, F64(down) * pan_step)
+}
+
 pub view Stage() {
   <div
     class="stage"
@@ -36,10 +44,10 @@ pub view Stage() {
       on.pointercancel={pointer.cancel(event)}
       on.pointerleave={pointer.leave(event)}
       on.wheel.prevent={viewport.follow(gestures.wheel(event, always_zooms: true))}
-      on.keydown.left.prevent={editor.nudge(-1, 0)}
-      on.keydown.right.prevent={editor.nudge(1, 0)}
-      on.keydown.up.prevent={editor.nudge(0, -1)}
-      on.keydown.down.prevent={editor.nudge(0, 1)}
+      on.keydown.left.prevent={press_arrow(-1, 0)}
+      on.keydown.right.prevent={press_arrow(1, 0)}
+      on.keydown.up.prevent={press_arrow(0, -1)}
+      on.keydown.down.prevent={press_arrow(0, 1)}
       on.keydown.enter={pen.finish()}
     >
       <Layers pixel={viewport.pixel}/>

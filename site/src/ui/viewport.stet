@@ -31,4 +31,6 @@ pub fn zoom(scale: F64) {
   follow(Motion { x: @screen.width / 2.0, y: @screen.height / 2.0, scale })
 }
 
+pub fn pan(right: F64, down: F64) { follow(Motion { x: 0.0, y: 0.0, dx: -right, dy: -down }) }
+
 pub fn fit() { @chosen = none }
