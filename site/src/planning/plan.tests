@@ -1,4 +1,5 @@
-import ./courtyard { Sizes }
+import ./advice
+import ./courtyard { Item, Sizes }
 import ./sketches { aisle, area, at, bare_hall, barrier, exit, hall, pillar }
 
 // Each stretch as its left end, its front edge and its places, in centimetres from the imam.
@@ -104,4 +105,41 @@ test "a stretch that's open at both ends is centred, and is left by the nearer e
   expect laid(plan)[3] == (80, 120, 5)
   exits = plan.seating.stretches.filter(it => it.rect.left > 0).map(it => it.exit)
   expect exits.first() == 1 and exits.last() == 0
+}
+
+// The hall, with these areas in place of its own.
+fn hall_with(areas: [Item]) -> Courtyard {
+  bare_hall([exit(500, 600), aisle(500, 600, 500, 0)] + areas)
+}
+
+test "two areas for one group hold as many as one, whichever was drawn first" {
+  (first, second) = each(
+    (area(:men, 300, 0, 700, 600), area(:men, 0, 0, 1000, 600)),
+    (area(:men, 0, 0, 1000, 300), area(:men, 0, 300, 1000, 600)),
+  )
+
+  yard = each(hall_with([first, second]), hall_with([second, first]))
+  plan = Plan.of(yard)
+  expect laid(plan) == laid(Plan.of(hall())) and plan.seating.places() == 70
+  expect advice.for_plan(yard, plan).is_empty()
+}
+
+test "a strip that no area covers isn't the group's floor, even if it's only a centimetre wide" {
+  yard = hall_with([area(:men, 0, 0, 1000, 300), area(:men, 0, each(301, 310), 1000, 600)])
+  expect Plan.of(yard).seating.places() == 56
+}
+
+test "three areas that meet at a slant to the rows hold as many as one" {
+  thirds: List<Item> = [
+    area(:men, 0, 0, 1000, 300), area(:men, 0, 300, 200, 600), area(:men, 200, 300, 1000, 600),
+  ]
+  plan = Plan.at(Courtyard { ..hall_with(thirds), qibla: 200 }, 0)
+  expect (plan.seating.places(), plan.seating.stretches.size) == (49, 8)
+  expect laid(plan) == laid(Plan.at(Courtyard { ..hall(), qibla: 200 }, 0))
+}
+
+test "two areas for women are one floor, over the men's" {
+  seating =
+    Plan.of(hall([area(:women, 0, 360, 200, 600), area(:women, 200, 360, 1000, 600)])).seating
+  expect (seating.places_for(:men), seating.places_for(:women)) == (42, 28)
 }
