@@ -461,3 +461,91 @@ fn has_room_to_spare(yard: Courtyard, solid: [Spot], walk: Rect) -> Bool {
       and yard.items.all(item => item is :aisle(_) or room_beside(item, walker) > 700.0)
   })
 }
+
+// Cuts a four-cornered piece from a point on one side to a point on the side across from it. The
+// first half reaches `overlap` tenths past the cut.
+data Cut { piece: u8, is_turned: Bool, from: Tenths, to: Tenths, overlap: Overlap }
+
+type Tenths = Int where 1 <= it <= 8
+type Overlap = Int where 0 <= it <= 1
+
+// These cover the same floor as `whole`, and go round either way.
+fn pieces_of(whole: Rect, cuts: [Cut]) -> List<Item> {
+  var pieces: List<List<Point>> = [whole.corners()]
+  for cut in cuts {
+    piece = pieces.remove(Int(cut.piece) % pieces.size)
+    first = if cut.is_turned { 1 } else { 0 }
+    [a, b, c, d] = (piece[first..] + piece[..first]) else panic("a piece has four corners")
+    (near, far) = (Segment(a, b), Segment(d, c))
+    (from, to, more) = (F64(cut.from) / 10.0, F64(cut.to) / 10.0, F64(cut.overlap) / 10.0)
+    pieces.push([a, near.at(from + more), far.at(to + more), d])
+    pieces.insert(0, [near.at(from), far.at(to), c, b])
+  }
+
+  pieces.map(corners => Item.area(Area { group: :men, corners }))
+}
+
+// The sketch with these areas in place of its men's.
+fn with_mens_areas(sketch: Sketch, areas: [Item]) -> Courtyard {
+  drawn = sketch.drawn()
+  others = drawn.items.filter(item => not (item is :area(it) and it.group == :men))
+  Courtyard { ..drawn, items: areas + others }
+}
+
+const past_the_walls = Rect { left: -4000, top: -4000, right: 20_000, bottom: 20_000 }
+
+test "however a group's floor is cut into areas, it holds the same stretches" (
+  sketch: Sketch,
+  cuts: [Cut; 4],
+  slide: Across,
+) {
+  set_time_limit(120s)
+  whole = with_mens_areas(sketch, pieces_of(past_the_walls, []))
+  yard = with_mens_areas(sketch, pieces_of(past_the_walls, cuts))
+  if yard.problem() is not none { return }
+  (plan, expected) = (Plan.at(yard, slide), Plan.at(whole, slide))
+  expect plan.refused == 0
+  expect plan.seating.stretches.map(it => it.rect) == expected.seating.stretches.map(it => it.rect)
+  expect plan.cut_off.map(it => it.rect) == expected.cut_off.map(it => it.rect)
+}
+
+test "no area is said to have no room while a stretch of its group lies on it" (
+  sketch: Sketch,
+  slide: Across,
+) {
+  set_time_limit(120s)
+  yard = sketch.drawn()
+  if yard.problem() is not none { return }
+  plan = Plan.at(yard, slide)
+  notes = advice.for_plan(yard, plan)
+  for index, item in yard.items {
+    :area(drawn) = item else continue
+    is_used = plan.seating.stretches.any(stretch => {
+      stretch.group == drawn.group
+        and spots_in(yard, stretch.rect, 3).any(place => is_within(place, drawn.corners))
+    })
+
+    expect not (is_used and notes.has(:empty_area(index)))
+  }
+}
+
+test "no stretch lies across a bare strip of a centimetre, at any angle" (
+  sketch: Sketch,
+  ends: (Across, Across),
+  slide: Across,
+) {
+  set_time_limit(120s)
+  (left, right) = (at(-400, ends.0), at(2000, ends.1))
+  drop = (10.0 / Segment(left, right).angle().cos()).ceil().to_int_clamped()
+  (low_left, low_right) = (Point(left.x, left.y + drop), Point(right.x, right.y + drop))
+  front: List<Point> = [at(-400, -400), at(2000, -400), right, left]
+  back: List<Point> = [low_left, low_right, at(2000, 2000), at(-400, 2000)]
+  yard = with_mens_areas(sketch, [front, back].map(corners => :area(Area { group: :men, corners })))
+  if yard.problem() is not none { return }
+  plan = Plan.at(yard, slide)
+  expect plan.refused == 0
+  for stretch in plan.seating.stretches.filter(it => it.group == :men) {
+    places = spots_in(yard, stretch.rect, 1)
+    expect [front, back].any(corners => places.all(place => is_within(place, corners)))
+  }
+}
