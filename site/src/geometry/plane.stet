@@ -67,6 +67,10 @@ pub fn Rect.is_within(self, gap: Coordinate, other: Rect) -> Bool {
     and other.top <= @bottom + gap
 }
 
+pub fn Rect.grown(self, by: Int) -> Rect {
+  Rect { left: @left - by, top: @top - by, right: @right + by, bottom: @bottom + by }
+}
+
 // Whether its middle is inside it, even once that's been rounded to a whole millimetre.
 pub fn Rect.has_middle(self) -> Bool { @right - @left >= 2 and @bottom - @top >= 2 }
 

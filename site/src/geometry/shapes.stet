@@ -206,7 +206,17 @@ pub fn line_avoids(line: Segment, rect: Rect) -> Bool {
     straddling_enters(line, rect)
   }
 
-  not rect.overlaps(line.bounds()) or is_left_of(rect, line) or is_left_of(rect, line.reversed())
+  is_past(line, rect) or is_left_of(rect, line) or is_left_of(rect, line.reversed())
+}
+
+// This is asked so often that making the line's bounds would take most of the time.
+fn is_past(line: Segment, rect: Rect) -> Bool {
+  claim result == not rect.overlaps(line.bounds())
+
+  (line.from.x <= rect.left and line.to.x <= rect.left)
+    or (line.from.x >= rect.right and line.to.x >= rect.right)
+    or (line.from.y <= rect.top and line.to.y <= rect.top)
+    or (line.from.y >= rect.bottom and line.to.y >= rect.bottom)
 }
 
 fn is_left_of(rect: Rect, line: Segment) -> Bool {

@@ -1,5 +1,7 @@
 // Says what stands between a drawing and a good plan.
-import ./courtyard { Courtyard }
+import ../geometry/plane { Rect }
+import ./courtyard { Courtyard, Group }
+import ./floor { Zone }
 import ./plan { Plan }
 import ./wording
 
@@ -36,14 +38,18 @@ pub fn for_plan(yard: Courtyard, plan: Plan) -> List<Advice> {
     }
   }
 
-  for index, zone in floor.zones {
-    is_used =
-      plan.seating.stretches.any(it => it.zone == index) or plan.cut_off.any(it => it.zone == index)
+  for zone in floor.zones {
+    is_used = plan.seating.stretches.any(it => lies_on(zone, it.group, it.rect))
+      or plan.cut_off.any(it => lies_on(zone, it.group, it.rect))
     if not is_used { advice.push(:empty_area(zone.item)) }
   }
 
   if not plan.cut_off.is_empty() { advice.push(:cut_off(plan.cut_off_places())) }
   advice
+}
+
+fn lies_on(zone: Zone, group: Group, rect: Rect) -> Bool {
+  group == zone.group and rect.has_middle() and zone.outline.placement(rect) != :outside
 }
 
 pub fn Advice.words(self, yard: Courtyard) -> Text {

@@ -1,4 +1,5 @@
 // The courtyard as the imam sees it, with each thing reduced to the floor that it takes.
+import ../geometry/borders { Border }
 import ../geometry/frame { Frame }
 import ../geometry/plane { Point, Segment }
 import ../geometry/shapes { Convex, Outline, quarter_turn }
@@ -27,8 +28,10 @@ pub data Floor {
   obstacles: List<Convex>,
   lanes: List<Lane>,
   exits: List<Exit>,
-  // Where two of these overlap, the earlier one has the floor.
+  // Where two groups' zones overlap, the earlier one has the floor.
   zones: List<Zone>,
+  // Where each group's zones stop, taken together. These are in the order of `Group.all`.
+  borders: List<List<Border>>,
 }
 
 pub fn Floor.of(yard: Courtyard) -> Floor {
@@ -59,6 +62,7 @@ pub fn Floor.of(yard: Courtyard) -> Floor {
     lanes: [],
     exits: [],
     zones: [],
+    borders: [],
   }
 
   spec bare = floor
@@ -70,7 +74,24 @@ pub fn Floor.of(yard: Courtyard) -> Floor {
   }
 
   floor.zones.sort_by(zone => Int(zone.group))
+  floor.borders = Group.all.map(group => borders.of_areas(floor.areas_for(group)))
   floor
+}
+
+pub fn Floor.areas_for(self, group: Group) -> List<Outline> {
+  claim every area in result {
+    any zone in @zones { zone.group == group and zone.outline == area }
+  }
+
+  claim every zone in @zones { zone.group != group or result.has(zone.outline) }
+
+  @zones.filter(zone => zone.group == group).map(zone => zone.outline)
+}
+
+pub fn Floor.has_several_areas_for(self, group: Group) -> Bool {
+  @zones.any(one => {
+    one.group == group and @zones.any(other => other.group == group and other.item != one.item)
+  })
 }
 
 fn Floor.add_item(edit self, yard: Courtyard, index: Size) {

@@ -1,8 +1,9 @@
 // The rules as the organizer would put them: about what was drawn, and the plan that's shown for
 // it. Each follows from what a Seating keeps, and from its Floor being true to the drawing.
 import ../geometry/fine { touch }
-import ../geometry/plane { Segment }
-import ./courtyard { Area, Courtyard }
+import ../geometry/patches { is_patch }
+import ../geometry/plane { Rect, Segment }
+import ./courtyard { Area, Courtyard, Group }
 import ./floor { Floor, door_middle, shape_of, solid_walls, turned }
 import ./seating { Seating, Stretch, stays_off }
 
@@ -19,9 +20,14 @@ pub proof fn places_are_on_open_floor(seating: Seating, yard: Courtyard) {
 
 pub proof fn groups_keep_to_their_areas(seating: Seating, yard: Courtyard) {
   require is_for(seating, yard)
-  claim every stretch in seating.stretches { is_in_its_groups_area(stretch, yard) }
+  claim every stretch in seating.stretches { is_on_its_groups_floor(stretch, yard) }
 
   prove every item in yard.items { seating.floor.has(item, yard) }
+  prove every stretch in seating.stretches {
+    is_in_one_area(stretch, yard) or is_across_a_join(stretch, yard)
+  } by {
+    areas_are_drawn(seating.floor, stretch, yard)
+  }
 }
 
 pub proof fn everyone_can_leave(seating: Seating, yard: Courtyard) {
@@ -55,21 +61,67 @@ spec fn is_on_open_floor(stretch: Stretch, yard: Courtyard) -> Bool {
   }
 }
 
-// It's all in one area of its own group. No man's place is in an area for women or chairs, and no
+// It's all in one area of its own group, or else that group has several, and each 4 mm square that
+// overlaps it has some of one of them. No man's place is in an area for women or chairs, and no
 // woman's is in one for chairs.
-spec fn is_in_its_groups_area(stretch: Stretch, yard: Courtyard) -> Bool {
-  (any item in yard.items {
+spec fn is_on_its_groups_floor(stretch: Stretch, yard: Courtyard) -> Bool {
+  (is_in_one_area(stretch, yard) or is_across_a_join(stretch, yard)) and every item in yard.items {
+    if item is :area(area) and comes_first(area, stretch) {
+      if turned(yard.frame(), area.corners) returns outline { outline.is_apart_from(stretch.rect) }
+    }
+  }
+}
+
+spec fn is_in_one_area(stretch: Stretch, yard: Courtyard) -> Bool {
+  any item in yard.items {
     item is :area(area)
       and area.group == stretch.group
       and turned(yard.frame(), area.corners).is_all_round(stretch.rect)
-  })
-    and every item in yard.items {
-      if item is :area(area) and comes_first(area, stretch) {
-        if turned(yard.frame(), area.corners) returns outline {
-          outline.is_apart_from(stretch.rect)
-        }
-      }
+  }
+}
+
+spec fn is_across_a_join(stretch: Stretch, yard: Courtyard) -> Bool {
+  has_several_areas(stretch.group, yard) and every patch: Rect {
+    if is_patch(patch) and patch.overlaps(stretch.rect) { has_floor_in(patch, stretch.group, yard) }
+  }
+}
+
+spec fn has_several_areas(group: Group, yard: Courtyard) -> Bool {
+  any one: Size {
+    any other: Size {
+      one != other and is_area_for(group, one, yard) and is_area_for(group, other, yard)
     }
+  }
+}
+
+spec fn is_area_for(group: Group, index: Size, yard: Courtyard) -> Bool {
+  yard.items.get(index) is some(:area(area)) and area.group == group
+}
+
+spec fn has_floor_in(patch: Rect, group: Group, yard: Courtyard) -> Bool {
+  any item in yard.items {
+    item is :area(area)
+      and area.group == group
+      and not turned(yard.frame(), area.corners).is_apart_from(patch)
+  }
+}
+
+proof fn areas_are_drawn(floor: Floor, stretch: Stretch, yard: Courtyard) {
+  require floor.has_only_what_is_drawn(yard)
+
+  spec areas = floor.areas_for(stretch.group)
+  claim if floor.has_several_areas_for(stretch.group) { has_several_areas(stretch.group, yard) }
+  claim every area in areas {
+    if area.is_all_round(stretch.rect) { is_in_one_area(stretch, yard) }
+  }
+
+  claim every patch: Rect {
+    every area in areas {
+      area.is_apart_from(patch) or has_floor_in(patch, stretch.group, yard)
+    }
+  }
+
+  prove every zone in floor.zones { is_area_for(zone.group, zone.item, yard) }
 }
 
 spec fn comes_first(area: Area, stretch: Stretch) -> Bool {

@@ -1,5 +1,6 @@
 // Lays the rows at one slide: breaks each at whatever stands in it, fits whole places into the
 // pieces, and looks for a way out of each.
+import ../geometry/borders { patch_at }
 import ../geometry/plane { Coordinate, Point, Rect, Segment, reach }
 import ../geometry/spans { Band, Span }
 import ./courtyard { Group }
@@ -8,10 +9,10 @@ import ./seating { Stretch }
 import ./walkways { Joining, Walkways }
 
 // A piece of a row that has room for a stretch. It's cut off if it has no `way`.
-pub data Run { group: Group, zone: Size, rect: Rect, places: Size, way: Joining? }
+pub data Run { group: Group, rect: Rect, places: Size, way: Joining? }
 
-// The free floor in one row of one zone.
-data Gap { zone: Size, span: Span }
+// The free floor in one row of one group.
+data Gap { group: Group, span: Span }
 
 // Where the middle of a row passes through a lane.
 data Crossing { lane: Size, span: Span }
@@ -46,14 +47,18 @@ fn lay_row(floor: Floor, ways: Walkways, band: Band) -> List<Run> {
 // These are in order from left to right, and each is long enough for a stretch.
 fn gaps_in(floor: Floor, band: Band) -> List<Gap> {
   free = free_spans(floor, band)
-  var gaps = List<Gap>(), borders = List<Span>()
-  for index, zone in floor.zones {
-    borders.append(band.edge_shadows(zone.outline))
-    shortest = floor.sizes.fewest_places * floor.sizes.width_for(zone.group)
-    for span in free.flat_map(whole => spans.between(whole, borders)) {
+  var gaps = List<Gap>()
+  for group in Group.all {
+    var cuts = floor.borders[Int(group)].filter_map(border => border.shadow(band))
+    for zone in floor.zones {
+      if Int(zone.group) < Int(group) { cuts.append(band.edge_shadows(zone.outline)) }
+    }
+
+    shortest = floor.sizes.fewest_places * floor.sizes.width_for(group)
+    for span in free.flat_map(whole => spans.between(whole, cuts)) {
       if span.length() >= shortest
-          and zone_at(floor, Point(span.middle(), band.middle())) == index {
-        gaps.push(Gap { zone: index, span })
+          and group_at(floor, Point(span.middle(), band.middle())) == group {
+        gaps.push(Gap { group, span })
       }
     }
   }
@@ -69,8 +74,16 @@ fn free_spans(floor: Floor, band: Band) -> List<Span> {
     .filter(span => floor.outline.encloses(Point(span.middle(), band.middle())))
 }
 
-fn zone_at(floor: Floor, point: Point) -> Size? {
-  floor.zones.find_where(zone => zone.outline.encloses(point))
+// The point may be in a crack between two areas, so this looks a little way round it.
+fn group_at(floor: Floor, point: Point) -> Group? {
+  patch = patch_at(point)
+  for zone in floor.zones {
+    if patch.overlaps(zone.outline.bounds) and zone.outline.placement(patch) != :outside {
+      return zone.group
+    }
+  }
+
+  none
 }
 
 fn crossings_in(floor: Floor, band: Band) -> List<Crossing> {
@@ -113,8 +126,7 @@ fn way_across(
 
 // What's left over goes at the closed end, so that the carpets line up along the aisle.
 fn fill(floor: Floor, gap: Gap, band: Band, left: Joining?, right: Joining?) -> Run {
-  group = floor.zones[gap.zone].group
-  width = floor.sizes.width_for(group)
+  width = floor.sizes.width_for(gap.group)
   (places, spare) = (gap.span.length() / width, gap.span.length() % width)
   (margin, way) = match (left, right) {
     (some(a), some(b)) => (spare / 2, if a.length <= b.length { left } else { right })
@@ -124,7 +136,7 @@ fn fill(floor: Floor, gap: Gap, band: Band, left: Joining?, right: Joining?) -> 
 
   from: Coordinate = gap.span.from + margin
   rect = Rect { left: from, top: band.front, right: from + places * width, bottom: band.back }
-  Run { group, zone: gap.zone, rect, places, way }
+  Run { group: gap.group, rect, places, way }
 }
 
 pub fn Run.stretch(self, ways: Walkways) -> Stretch? {
@@ -138,7 +150,7 @@ pub fn Run.stretch(self, ways: Walkways) -> Stretch? {
   start = Point(if way.from.x <= @rect.left { @rect.left } else { @rect.right }, way.from.y)
   turns = [start] + ways.turns(way)
   way_out = List.filled_by(turns.size - 1, i => Segment(turns[i], turns[i + 1]))
-  Stretch { group: @group, zone: @zone, rect: @rect, places: @places, way_out, exit: way.exit }
+  Stretch { group: @group, rect: @rect, places: @places, way_out, exit: way.exit }
 }
 
 pub spec fn places_with_a_way(runs: [Run]) -> Int {

@@ -2,21 +2,15 @@
 // and prints those that a Seating has admitted, so a slip elsewhere can lose places but can't break
 // a rule.
 import ../geometry/fine { FinePoint, enters, touch }
+import ../geometry/patches { leave_nothing_bare }
 import ../geometry/plane { Point, Rect, Segment }
 import ../geometry/shapes { Convex, are_joined, line_avoids }
 import ./courtyard { Group }
 import ./floor { Floor }
 
 // An unbroken run of places, which takes one piece of carpet. Being a Rect in the imam's view, it's
-// square to the prayer direction. `zone` and `exit` are positions in the Floor's lists.
-pub data Stretch {
-  group: Group,
-  zone: Size,
-  rect: Rect,
-  places: Size,
-  way_out: List<Segment>,
-  exit: Size,
-}
+// square to the prayer direction. `exit` is a position in the Floor's list.
+pub data Stretch { group: Group, rect: Rect, places: Size, way_out: List<Segment>, exit: Size }
 
 pub fn Stretch.length(self) -> Int { @rect.right - @rect.left }
 
@@ -78,14 +72,15 @@ pub spec fn stays_off(shape: Convex, rect: Rect) -> Bool {
   every point: FinePoint { not (point.is_in(rect) and shape.has(point)) }
 }
 
-// Its zone is all round it, and no zone that comes first has any of it.
+// One of its group's areas is all round it, or else the group has several that cover it between
+// them. No zone of a group that comes first has any of it.
 spec fn owns_its_floor(stretch: Stretch, floor: Floor) -> Bool {
-  stretch.zone < floor.zones.size
-    and floor.zones[stretch.zone].group == stretch.group
-    and floor.zones[stretch.zone].outline.is_all_round(stretch.rect)
-    and every earlier in 0..stretch.zone {
-      floor.zones[earlier].outline.is_apart_from(stretch.rect)
-    }
+  areas = floor.areas_for(stretch.group)
+  is_covered = (any area in areas { area.is_all_round(stretch.rect) })
+    or (floor.has_several_areas_for(stretch.group) and leave_nothing_bare(areas, stretch.rect))
+  is_covered and every zone in floor.zones {
+    if Int(zone.group) < Int(stretch.group) { zone.outline.is_apart_from(stretch.rect) }
+  }
 }
 
 // The legs join up, from the left or right end of the stretch to the exit that it's counted at.
@@ -146,7 +141,7 @@ pub fn Seating.admit(edit self, take stretch: Stretch) -> Bool {
   is_allowed = has_whole_places(stretch, @floor)
     and stretch.rect.top >= 0
     and is_on_free_floor(stretch.rect, @floor)
-    and is_in_its_zone(stretch, @floor)
+    and is_on_its_own_floor(stretch, @floor)
     and leads_out(stretch, @floor)
     and way_avoids(stretch, stretch)
     and @stretches.all(other => can_share_floor(other, stretch))
@@ -194,14 +189,16 @@ fn is_on_free_floor(rect: Rect, floor: Floor) -> Bool {
     and floor.obstacles.all(obstacle => obstacle.avoids(rect))
 }
 
-fn is_in_its_zone(stretch: Stretch, floor: Floor) -> Bool {
+fn is_on_its_own_floor(stretch: Stretch, floor: Floor) -> Bool {
   proved require stretch.rect.has_middle()
   claim result == owns_its_floor(stretch, floor)
 
-  zone = floor.zones.get(stretch.zone) else return false
-  zone.group == stretch.group
-    and zone.outline.placement(stretch.rect) == :inside
-    and floor.zones[..stretch.zone].all(it => it.outline.placement(stretch.rect) == :outside)
+  areas = floor.areas_for(stretch.group)
+  is_covered = areas.any(area => area.placement(stretch.rect) == :inside)
+    or (floor.has_several_areas_for(stretch.group) and patches.cover(areas, stretch.rect))
+  is_covered and floor.zones.all(zone => {
+    Int(zone.group) >= Int(stretch.group) or zone.outline.placement(stretch.rect) == :outside
+  })
 }
 
 // The way out is one unbroken line from an end of the stretch to an exit, and meets nothing solid.

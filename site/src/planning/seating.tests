@@ -9,7 +9,6 @@ fn walk(points: [Point]) -> List<Segment> {
 fn stretch_at(top: Int = 0) -> Stretch {
   Stretch {
     group: :men,
-    zone: 0,
     rect: Rect { left: 600, top: top * 10, right: 4800, bottom: top * 10 + 1200 },
     places: 7,
     way_out: walk([at(60, top + 60), at(0, top + 60), at(0, 600)]),
@@ -63,9 +62,18 @@ test "a stretch that's in an aisle by a millimetre, or on a pillar or a wall, is
 
 test "a stretch on another group's floor is refused" {
   expect not is_admitted(Stretch { ..stretch_at(), group: :women })
-  expect not is_admitted(Stretch { ..stretch_at(), zone: 1 }, [area(:women, 900, 0, 1000, 600)])
-  expect not is_admitted(Stretch { ..stretch_at(), zone: 1 }, [area(:women, 0, 0, 1000, 600)])
-  expect is_admitted(Stretch { ..stretch_at(), zone: 1 }, [area(:women, 0, 0, 400, 600)])
+  expect not is_admitted(stretch_at(), [area(:women, 900, 0, 1000, 600)])
+  expect not is_admitted(stretch_at(), [area(:women, 0, 0, 1000, 600)])
+  expect is_admitted(stretch_at(), [area(:women, 0, 0, 400, 600)])
+}
+
+test "a stretch may cross a join, but not a bare centimetre or the outer edge of its areas" {
+  women = Stretch { ..stretch_at(), group: :women }
+  left = area(:women, 500, 0, 700, 120)
+  expect is_admitted(women, [left, area(:women, 700, 0, 980, 120)])
+  expect not is_admitted(women, [left, area(:women, 701, 0, 980, 120)])
+  expect not is_admitted(women, [left, area(:women, 700, 0, 979, 120)])
+  expect not is_admitted(women, [left, area(:women, 700, 0, 980, 119)])
 }
 
 test "a way out has to start at the stretch, be unbroken and unblocked, and end at an exit" {
