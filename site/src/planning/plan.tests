@@ -1,6 +1,8 @@
 import ./advice
 import ./courtyard { Item, Sizes }
-import ./sketches { aisle, area, at, bare_hall, barrier, exit, hall, pillar }
+import ./sketches {
+  aisle, area, at, bare_hall, barrier, exit, hall, pillar, square_pillar, wide_hall,
+}
 
 // Each stretch as its left end, its front edge and its places, in centimetres from the imam.
 fn laid(plan: Plan) -> List<(Int, Int, Int)> {
@@ -142,4 +144,36 @@ test "two areas for women are one floor, over the men's" {
   seating =
     Plan.of(hall([area(:women, 0, 360, 200, 600), area(:women, 200, 360, 1000, 600)])).seating
   expect (seating.places_for(:men), seating.places_for(:women)) == (42, 28)
+}
+
+test "people walk round a pillar or a barrier in a wide aisle" {
+  yard = wide_hall(400, [each(pillar(500, 420, 30), barrier(300, 360, 600, 360))])
+  plan = Plan.of(yard)
+  expect (plan.seating.places(), plan.slide, plan.refused) == (50, 0, 0)
+  expect advice.for_plan(yard, plan).is_empty()
+}
+
+test "85 cm of aisle beside an obstacle is a way out, and 70 cm isn't" {
+  expect Plan.of(wide_hall(200, [square_pillar(500, 360, 30)])).seating.places() == 60
+  expect Plan.of(wide_hall(170, [square_pillar(500, 360, 30)])).seating.places() == 24
+  expect Plan.of(wide_hall(400, [barrier(300, 360, 630, 360)])).seating.places() == 20
+}
+
+test "the same goes for a row that enters the aisle level with a pillar" {
+  level = each(square_pillar(500, 420, 30), pillar(500, 420, 30))
+  expect Plan.at(wide_hall(200, [level]), 0).seating.places() == 60
+  expect Plan.at(wide_hall(170, [level]), 0).seating.places() == 12
+}
+
+test "a row is left behind a pillar at the aisle's edge, if 85 cm of its depth is clear" {
+  expect Plan.at(wide_hall(400, [square_pillar(315, 260, 30)]), 0).seating.places() == 50
+  expect Plan.at(wide_hall(400, [square_pillar(315, 275, 30)]), 0).seating.places() == 45
+}
+
+test "undrawn floor beside an aisle doesn't widen the passage" {
+  areas: List<Item> = [area(:men, 0, 0, 1000, 240), square_pillar(500, 360, 30)]
+  for (width, places) in [(200, 24), (170, 0)] {
+    yard = bare_hall([exit(500, 600), aisle(500, 600, 500, 0, width)] + areas)
+    expect Plan.at(yard, 0).seating.places() == places
+  }
 }

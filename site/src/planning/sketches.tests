@@ -79,3 +79,8 @@ pub fn enclosure() -> Courtyard {
 
   Courtyard { ..courtyard.rectangle(20_000, 20_000), items, imam: at(1000, 700), slide: 0 }
 }
+
+// The hall, with an aisle of this width.
+pub fn wide_hall(width: Int, more: [Item]) -> Courtyard {
+  bare_hall([exit(500, 600), aisle(500, 600, 500, 0, width), area(:men, 0, 0, 1000, 600)] + more)
+}
