@@ -1,0 +1,219 @@
+// Checks ways out against a walker who feels their way over the drawing in steps of 5 cm. It uses
+// the surveyor's arithmetic, and knows nothing of the middles of aisles or the corners of things.
+import ../geometry/plane { Point, Rect, Segment }
+import ./courtyard { Aisle, Courtyard, Item }
+import ./plan { Plan }
+import ./sketches { aisle, area, at, barrier, exit, pillar, square_pillar, wide_hall }
+import ./surveyor { Spot, distance, on_drawing, room_beside, spot }
+
+// These are centimetres, and a Shift is from the middle of the hall.
+type Shift = Int where -250 <= it <= 250
+type Width = Int where 80 <= it <= 400
+type Thickness = Int where 10 <= it <= 120
+
+type Solid =
+  | round(Shift, Shift, Thickness)
+  | square(Shift, Shift, Thickness)
+  | screen(Shift, Shift, Shift, Shift)
+
+data Clutter {
+  width: Width,
+  branches: [(Shift, Shift, Shift, Shift, Width); 2],
+  solids: [Solid; 3],
+  qibla: courtyard.Bearing,
+  slide: Thickness,
+}
+
+fn Clutter.drawn(self) -> Courtyard {
+  branches = @branches.map(((x1, y1, x2, y2, width)) => {
+    aisle(500 + x1, 300 + y1, 500 + 2 * x2, 300 + y2 * 3 / 2, width / 2 + 40)
+  })
+
+  solids = @solids.map(solid => match solid {
+    :round(x, y, width) => pillar(500 + x, 250 + y, width)
+    :square(x, y, width) => square_pillar(500 + x, 250 + y, width)
+    :screen(x1, y1, x2, y2) => barrier(500 + x1, 250 + y1, 500 + x2, 250 + y2)
+  })
+
+  items = (branches + solids).filter(item => wide_hall(120, [item]).problem() is none)
+  yard = Courtyard { ..wide_hall(@width, items), qibla: @qibla, slide: @slide * 10 }
+
+  // The imam stands well in front, so that the rows fill the hall.
+  ahead = on_drawing(Courtyard { ..yard, imam: at(500, 300) }, 0, -6000)
+  Courtyard { ..yard, imam: Point.nearest(ahead.x, ahead.y) }
+}
+
+const door = at(500, 600)
+const landing = Aisle { line: Segment(door, at(500, 530)), width: 1200 }
+
+// The walls, from one side of the door round to the other.
+const walls = [at(440, 600), at(0, 600), at(0, 0), at(1000, 0), at(1000, 600), at(560, 600)]
+
+fn lanes_in(yard: Courtyard) -> List<Item> {
+  yard.items.filter(item => item is :aisle(_)) + [:aisle(landing)]
+}
+
+fn room_among_solids(yard: Courtyard, from: Spot) -> F64 {
+  var least = F64.infinity()
+  for i in 1..walls.size { least = min(least, distance(from, walls[i - 1], walls[i])) }
+  for item in yard.items {
+    if item is not :aisle(_) { least = min(least, room_beside(item, from)) }
+  }
+
+  least
+}
+
+// Where the aisles and the landing give way to other floor, at points about 2 cm apart.
+fn verge_of(yard: Courtyard) -> List<Point> {
+  lanes = lanes_in(yard)
+  var points = List<Point>()
+  for item in lanes {
+    :aisle(lane) = item else panic("a lane is an aisle")
+    (line, half) = (lane.line, F64(lane.width) / 2.0)
+    for side in [-90.0, 90.0] {
+      for along in 0..line.length().to_int_clamped() by 20 {
+        middle = line.at(F64(along) / line.length())
+        points.push(middle.toward(line.angle() + side.to_radians(), half + 2.0))
+      }
+    }
+
+    for round in 0..lane.width * 22 / 7 by 20 {
+      for end in [line.from, line.to] { points.push(end.toward(F64(round) / half, half + 2.0)) }
+    }
+  }
+
+  points.filter(point => lanes.all(lane => room_beside(lane, spot(point)) > 0.0))
+}
+
+const step = 50
+
+// Half of 85 cm, and a little for the floor between one step and the next.
+const elbow_room = 427
+
+// Where a walker who needs 85 cm of aisle can get to from the door.
+fn reachable(yard: Courtyard) -> Set<Point> {
+  var by_the_verge = Set<Point>()
+  for point in verge_of(yard) {
+    for x in (point.x - elbow_room).floor_div(step) * step..=point.x + elbow_room by step {
+      for y in (point.y - elbow_room).floor_div(step) * step..=point.y + elbow_room by step {
+        if point.distance_to(Point(x, y)) < F64(elbow_room) { by_the_verge.add(Point(x, y)) }
+      }
+    }
+  }
+
+  var reached = Set<Point>(), waiting: List<Point> = [door]
+  while waiting.pop() is some(here) {
+    if here.y > door.y or reached.has(here) or by_the_verge.has(here) { continue }
+    if room_among_solids(yard, spot(here)) < F64(elbow_room) { continue }
+    reached.add(here)
+    for (x, y) in [(step, 0), (-step, 0), (0, step), (0, -step)] {
+      waiting.push(Point(here.x + x, here.y + y))
+    }
+  }
+
+  reached
+}
+
+fn drawn_point(yard: Courtyard, point: Point) -> Point {
+  found = on_drawing(yard, point.x, point.y)
+  Point.nearest(found.x, found.y)
+}
+
+// Whether the middle of the row leads from `start` to where the walker has been.
+fn leads_in(yard: Courtyard, start: Point, way: Int, taken: [Rect], reached: Set<Point>) -> Bool {
+  for along in 0..12_000 by 20 {
+    here = Point(start.x + way * along, start.y)
+    walker = drawn_point(yard, here)
+    if room_among_solids(yard, spot(walker)) < F64(elbow_room) { break }
+    if along > 0 and taken.any(rect => rect.covers(here)) { break }
+    nearest = [walker.x, walker.y].map(it => (it + step / 2).floor_div(step) * step)
+    if reached.has(Point(nearest[0], nearest[1])) { return true }
+  }
+
+  false
+}
+
+fn expect_every_passage_found(yard: Courtyard) {
+  plan = Plan.at(yard, yard.slide else 0)
+  floor = plan.seating.floor
+  expect plan.refused == 0
+  if not plan.ways.is_open(floor.exits[0]) { return }
+  reached = reachable(yard)
+  taken = plan.seating.stretches.map(it => it.rect) + plan.cut_off.map(it => it.rect)
+  for run in plan.cut_off {
+    y = run.rect.middle().y
+    expect not leads_in(yard, Point(run.rect.left, y), -1, taken, reached)
+    expect not leads_in(yard, Point(run.rect.right, y), 1, taken, reached)
+  }
+
+  for index, lane in floor.lanes {
+    for part in plan.ways.dead_ends(floor, index) {
+      line = Segment(drawn_point(yard, part.from), drawn_point(yard, part.to))
+      red = Item.barrier(courtyard.Barrier { line, width: lane.width })
+      for point in reached { expect room_beside(red, spot(point)) > 0.0 }
+    }
+  }
+}
+
+// Only the step from a row into an aisle may use floor that isn't aisle, and only in that row.
+fn expect_every_way_wide(yard: Courtyard) {
+  verge = verge_of(yard)
+  for stretch in Plan.at(yard, yard.slide else 0).seating.stretches {
+    y = stretch.rect.middle().y
+    row = Segment(drawn_point(yard, Point(-20_000, y)), drawn_point(yard, Point(20_000, y)))
+    past_the_row = verge.filter(point => distance(spot(point), row.from, row.to) > 602.0)
+    for index, leg in stretch.way_out {
+      (from, to) = (drawn_point(yard, leg.from), drawn_point(yard, leg.to))
+      for point in if index < 2 { past_the_row } else { verge } {
+        expect distance(spot(point), from, to) > 372.0
+      }
+
+      for share in 0..=50 {
+        expect room_among_solids(yard, spot(Segment(from, to).at(F64(share) / 50.0))) > 372.0
+      }
+    }
+  }
+}
+
+test "no stretch is left out, and no floor is red, that 85 cm of aisle leads from" (
+  clutter: Clutter,
+) {
+  set_time_limit(120s)
+  expect_every_passage_found(clutter.drawn())
+}
+
+test "every way out has 75 cm of aisle all along it" (clutter: Clutter) {
+  set_time_limit(120s)
+  expect_every_way_wide(clutter.drawn())
+}
+
+type Turn = Int where -300 <= it <= 300
+
+test "a passage beside an obstacle is found at 85 cm and not at 74, however the rows lie" (
+  width: Width,
+  thickness: Thickness,
+  turn: Turn,
+) {
+  set_time_limit(120s)
+  (gap, is_open) = each((85, true), (74, false))
+  half = 100 + width / 2
+  edge = 500 + half - gap
+  solid = each(
+    barrier(500 - half, 360, edge, 360),
+    pillar(edge - thickness, 320, 2 * thickness),
+    square_pillar(edge - thickness, 320, 2 * thickness),
+  )
+
+  // This shuts the other side. Rows are only laid at the front.
+  screen = barrier(0, 340, edge - 20, 340, 10)
+  items: List<Item> = [exit(500, 600), aisle(500, 600, 500, -300, 2 * half), solid, screen]
+  yard = Courtyard {
+    corners: [at(0, -500), at(1000, -500), at(1000, 600), at(0, 600)],
+    items: items + [area(:men, 0, -300, 1000, 100)],
+    imam: at(500, -900),
+    qibla: turn.floor_mod(3600),
+  }
+
+  plan = Plan.at(yard, 0)
+  expect plan.refused == 0 and (plan.seating.places() > 0) == is_open
+}
