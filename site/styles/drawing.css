@@ -9,7 +9,8 @@ svg text { font-size: 12px; text-anchor: middle; dominant-baseline: central; poi
 .zone { fill: color-mix(in srgb, var(--group) 14%, var(--paving)); stroke: var(--group); stroke-opacity: 0.55; stroke-dasharray: 2 4 }
 .lane { stroke: var(--lane); stroke-linecap: round }
 .lane-middle { stroke: var(--stone); stroke-opacity: 0.55; stroke-dasharray: 1 7; stroke-width: 2; stroke-linecap: round }
-.dead-end { stroke: var(--trouble); stroke-opacity: 0.3; stroke-linecap: round }
+.dead-end { stroke: var(--trouble); stroke-opacity: 0.3 }
+.dead-tip { fill: var(--trouble); fill-opacity: 0.3 }
 .carpet polygon { fill: var(--group); stroke: var(--paving); stroke-width: 1.5 }
 .carpet path { fill: #fff3d0; fill-opacity: 0.26 }
 .carpet.chairs path { fill-opacity: 0.65 }

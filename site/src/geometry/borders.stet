@@ -38,6 +38,18 @@ fn portions_outside(shapes: [Convex], line: Segment) -> List<Portion> {
   portions
 }
 
+// The parts of a shape's edges that aren't inside any of the others, in order.
+pub fn edges_outside(shape: Convex, others: [Convex]) -> List<Segment> {
+  near = others.filter(other => other != shape and are_near(other, shape))
+  shape.outline.edges.flat_map(edge => {
+    portions_outside(near, edge).map(portion => Segment(edge.at(portion.from), edge.at(portion.to)))
+  })
+}
+
+fn are_near(one: Convex, other: Convex) -> Bool {
+  one.outline.bounds.is_within(0, other.outline.bounds)
+}
+
 // The part of `line` that's within `bounds`, and `margin` on every side of that. Keeping the whole
 // line means that nothing is lost to rounding the part's ends.
 pub data Border { line: Segment, bounds: Rect, margin: Int }
@@ -60,7 +72,7 @@ pub fn of_areas(areas: [Outline]) -> List<Border> {
   tracks = areas.flat_map(area => area.edges.map(edge => track_round(edge)))
   var borders = List<Border>()
   for track in tracks {
-    near = tracks.filter(other => other.outline.bounds.is_within(0, track.outline.bounds))
+    near = tracks.filter(other => are_near(other, track))
     for line in track.outline.edges {
       for portion in portions_outside(near, line) {
         middle = line.at((portion.from + portion.to) / 2.0)

@@ -9,6 +9,9 @@ pub const quarter_turn = 90.0.to_radians()
 // A circle is stood in for by a polygon with twice this many sides, which encloses it.
 const half_circle_sides = 8
 
+// The corners of a closely rounded shape stand out from its circle by no more than this.
+pub const close_fit = 5
+
 pub type Outline { pub readonly edges: List<Segment>, pub readonly bounds: Rect }
   claim are_joined(@edges) and (@edges.is_empty() or @edges[@edges.size - 1].to == @edges[0].from)
   claim every edge in @edges { @bounds.covers(edge.from) and @bounds.covers(edge.to) }
@@ -139,21 +142,32 @@ pub fn Convex.strip(line: Segment, width: Int) -> Convex {
 }
 
 // A strip with round ends, which is a circle if the line has no length.
-pub fn Convex.rounded(line: Segment, width: Int) -> Convex {
-  step = 2.0 * quarter_turn / F64(half_circle_sides)
+pub fn Convex.rounded(line: Segment, width: Int, sides: Size = half_circle_sides) -> Convex {
+  step = 2.0 * quarter_turn / F64(sides)
   first = line.angle() - quarter_turn + step / 2.0
   to_corner = F64(width) / 2.0 / (step / 2.0).cos()
-  corners = List.filled_by(2 * half_circle_sides, i => {
-    end = if i < half_circle_sides { line.to } else { line.from }
+  corners = List.filled_by(2 * sides, i => {
+    end = if i < sides { line.to } else { line.from }
     end.toward(first + F64(i) * step, to_corner)
   })
 
   Convex { outline: Outline(corners) }
 }
 
+pub fn Convex.closely_rounded(line: Segment, width: Int) -> Convex {
+  half_step = (F64(width) / F64(width + 2 * close_fit)).acos()
+  sides = (quarter_turn / half_step).ceil().to_int_clamped(half_circle_sides, plane.reach)
+  Convex.rounded(line, width, sides: sides)
+}
+
 // Whether the point is inside or on the edge.
 pub fn Convex.covers(self, point: Point) -> Bool {
   @outline.bounds.covers(point) and @outline.edges.all(edge => edge.side(point) >= 0)
+}
+
+// Whether any of its edges is in the other, or touches it.
+pub fn Convex.overlaps(self, other: Convex) -> Bool {
+  @outline.edges.any(edge => other.covers(edge.from) or other.outline.meets(edge))
 }
 
 pub spec fn Convex.has(self, point: FinePoint) -> Bool {

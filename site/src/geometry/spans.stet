@@ -44,8 +44,8 @@ pub fn Band.middle(self) -> Coordinate { (@front + @back) / 2 }
 
 // The part of the row that a line passes through. A line that only touches its edge has none.
 pub fn Band.shadow(self, line: Segment) -> Span? {
+  if max(line.from.y, line.to.y) <= @front or min(line.from.y, line.to.y) >= @back { return none }
   bounds = line.bounds()
-  if bounds.bottom <= @front or bounds.top >= @back { return none }
   if bounds.top == bounds.bottom { return Span { from: bounds.left, to: bounds.right } }
   enters = crossing(line, max(bounds.top, @front))
   leaves = crossing(line, min(bounds.bottom, @back))

@@ -58,7 +58,7 @@ pub fn Advice.words(self, yard: Courtyard) -> Text {
     :no_area => "Draw an area for men, women or chairs, and rows will fill it."
     :no_room => "No row fits in an area behind the imam's line. Check the prayer direction, and where the imam stands."
     :blocked_exit(item) => "Something is too close in front of {wording.item_name(yard, item)}."
-    :dead_aisle(item) => "{wording.item_name(yard, item)} doesn't lead to an exit where it's red. It has to join a door or another aisle, with 75 cm clear down its middle."
+    :dead_aisle(item) => "{wording.item_name(yard, item)} doesn't lead to an exit where it's red. It has to join a door or another aisle, and be 75 cm wide past anything that stands in it."
     :empty_area(item) => "{wording.item_name(yard, item)} has no room for a stretch."
     :cut_off(places) => "{wording.places(places)} left out, with no aisle at either end."
     :refused => "Some places were left out because they failed the planner's own check. That's a fault in this page."

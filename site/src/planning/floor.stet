@@ -26,6 +26,8 @@ pub data Floor {
   // The parts of the outline that nobody can walk through.
   walls: List<Convex>,
   obstacles: List<Convex>,
+  // The same, with more sides to a large round pillar, whose corners could close a passage.
+  close_obstacles: List<Convex>,
   lanes: List<Lane>,
   exits: List<Exit>,
   // Where two groups' zones overlap, the earlier one has the floor.
@@ -59,6 +61,7 @@ pub fn Floor.of(yard: Courtyard) -> Floor {
     outline: turned(frame, yard.corners),
     walls: solid_walls(yard).map(wall => Convex.line(frame.turn(wall))),
     obstacles: [],
+    close_obstacles: yard.items.filter_map(item => close_shape(item, frame)),
     lanes: [],
     exits: [],
     zones: [],
@@ -106,6 +109,16 @@ fn Floor.add_item(edit self, yard: Courtyard, index: Size) {
     :aisle(aisle) => @add_lane(index, aisle.line, aisle.width)
     :area(area) =>
       @zones.push(Zone { item: index, group: area.group, outline: turned(@frame, area.corners) })
+  }
+}
+
+fn close_shape(item: Item, frame: Frame) -> Convex? {
+  match item {
+    :pillar(it) if it.is_round =>
+      Convex.closely_rounded(frame.turn(Segment(it.at, it.at)), it.width)
+    :pillar(it) => it.shape(frame)
+    :barrier(it) => Convex.strip(frame.turn(it.line), it.width)
+    else => none
   }
 }
 

@@ -2,11 +2,16 @@
 // pieces, and looks for a way out of each.
 import ../geometry/borders { patch_at }
 import ../geometry/plane { Coordinate, Point, Rect, Segment, reach }
+import ../geometry/shapes { any_comes_near }
 import ../geometry/spans { Band, Span }
 import ./courtyard { Group }
-import ./floor { Floor }
+import ./floor { Floor, Lane }
+import ./passages { clear_width }
 import ./seating { Stretch }
 import ./walkways { Joining, Walkways }
+
+// Someone who can't turn at the very edge of an aisle tries again after each step of this length.
+const entry_step = 50
 
 // A piece of a row that has room for a stretch. It's cut off if it has no `way`.
 pub data Run { group: Group, rect: Rect, places: Size, way: Joining? }
@@ -38,8 +43,8 @@ fn lay_row(floor: Floor, ways: Walkways, band: Band) -> List<Run> {
     span = gaps[i].span
     to_left = Span { from: if i > 0 { gaps[i - 1].span.to } else { -reach }, to: span.from }
     to_right = Span { from: span.to, to: gaps.get(i + 1)?.span.from else reach }
-    left = way_across(floor, ways, crossings, to_left, Point(span.from, band.middle()))
-    right = way_across(floor, ways, crossings, to_right, Point(span.to, band.middle()))
+    left = way_across(floor, ways, crossings, to_left, band, span.from)
+    right = way_across(floor, ways, crossings, to_right, band, span.to)
     fill(floor, gaps[i], band, left, right)
   })
 }
@@ -49,6 +54,7 @@ fn gaps_in(floor: Floor, band: Band) -> List<Gap> {
   free = free_spans(floor, band)
   var gaps = List<Gap>()
   for group in Group.all {
+    if floor.borders[Int(group)].is_empty() { continue }
     var cuts = floor.borders[Int(group)].filter_map(border => border.shadow(band))
     for zone in floor.zones {
       if Int(zone.group) < Int(group) { cuts.append(band.edge_shadows(zone.outline)) }
@@ -98,30 +104,94 @@ fn crossings_in(floor: Floor, band: Band) -> List<Crossing> {
   crossings
 }
 
-// The shortest way out from `start`, through any lane that crosses the empty part of the row.
+// The shortest way out from the end of a gap, through any lane that crosses the empty part of the
+// row.
 fn way_across(
   floor: Floor,
   ways: Walkways,
   crossings: [Crossing],
   empty: Span,
-  start: Point,
+  band: Band,
+  end: Coordinate,
 ) -> Joining? {
+  start = Point(end, band.middle())
   var best: Joining? = none
   for crossing in crossings {
     span = crossing.span
     if not empty.from <= span.middle() <= empty.to { continue }
-    step_in = min(span.length(), floor.lanes[crossing.lane].width) / 2
-    entry =
-      Point(if start.x <= span.from { span.from + step_in } else { span.to - step_in }, start.y)
-    joining = ways.join(floor, crossing.lane, entry) else continue
-    length = joining.length + start.distance_to(entry)
-    is_best = length < (best?.length else F64.infinity())
-    if is_best and walkways.is_walkable(floor, Segment(start, entry)) {
-      best = Joining { ..joining, length }
+    to_beat = best?.length else F64.infinity()
+    entry = entry_to(span, start, min(span.length(), floor.lanes[crossing.lane].width) / 2)
+    if ways.join(floor, crossing.lane, entry) is some(joining) {
+      length = joining.length + start.distance_to(entry)
+      if length >= to_beat { continue }
+      if walkways.is_walkable(floor, Segment(start, entry)) {
+        best = Joining { ..joining, length }
+        continue
+      }
     }
+
+    joining = way_at_side(floor, ways, crossing.lane, band, end) else continue
+    if joining.length < to_beat { best = joining }
   }
 
   best
+}
+
+// The point that's this far into a lane, for someone who comes along the row from `start`.
+fn entry_to(lane: Span, start: Point, depth: Int) -> Point {
+  Point(if start.x <= lane.from { lane.from + depth } else { lane.to - depth }, start.y)
+}
+
+// Something is between the row and the middle of the lane, so this turns as soon as it's inside.
+fn way_at_side(floor: Floor, ways: Walkways, lane: Size, band: Band, end: Coordinate) -> Joining? {
+  if way_along(floor, ways, lane, band, Point(end, band.middle())) is some(way) { return way }
+  for y in lines_past_obstacles(floor, floor.lanes[lane], band, end) {
+    if way_along(floor, ways, lane, band, Point(end, y)) is some(way) { return way }
+  }
+
+  none
+}
+
+fn way_along(floor: Floor, ways: Walkways, lane: Size, band: Band, start: Point) -> Joining? {
+  span = try Band { front: start.y, back: start.y + 1 }.shape_shadow(floor.lanes[lane].shape)
+  deepest = min(span.length() / 2, floor.lanes[lane].width)
+
+  // They may step off their line for an obstacle, though not for a wall. From any line but the
+  // row's middle, that could brush the next row's places.
+  may_step_aside = start.y == band.middle()
+    and not any_comes_near(
+      floor.walls,
+      Segment(start, entry_to(span, start, deepest)),
+      clear_width / 2,
+    )
+  for depth in 0..=deepest by entry_step {
+    entry = entry_to(span, start, depth)
+    if not walkways.is_walkable(floor, Segment(start, entry)) { break }
+    inside = ways.foothold(floor, lane, entry) else continue
+    if inside != entry and not may_step_aside { continue }
+    joining = try ways.join_at_side(floor, lane, entry, inside)
+    return Joining { ..joining, length: joining.length + start.distance_to(entry) }
+  }
+
+  none
+}
+
+// The lines along the row that just pass in front of or behind something that stands in the lane.
+// Only aisle counts as room to pass, so there are none if the row is obstructed short of the lane.
+fn lines_past_obstacles(floor: Floor, lane: Lane, band: Band, end: Coordinate) -> List<Coordinate> {
+  taken = band.shape_shadow(lane.shape) else return []
+  mouth = Rect { left: taken.from, top: band.front, right: taken.to, bottom: band.back }
+  edge = end.clamp(taken.from, taken.to)
+  approach = Rect { ..mouth, left: min(end, edge), right: max(end, edge) }
+  half = clear_width / 2
+  var lines = List<Coordinate>()
+  for obstacle in floor.obstacles {
+    if not obstacle.avoids(approach) { return [] }
+    if obstacle.avoids(mouth) or not obstacle.overlaps(lane.shape) { continue }
+    lines.extend([obstacle.outline.bounds.bottom + half, obstacle.outline.bounds.top - half])
+  }
+
+  lines.filter(y => band.front + half <= y <= band.back - half)
 }
 
 // What's left over goes at the closed end, so that the carpets line up along the aisle.

@@ -63,26 +63,29 @@ fn room_among_solids(yard: Courtyard, from: Spot) -> F64 {
   least
 }
 
-// Where the aisles and the landing give way to other floor, at points about 2 cm apart.
-fn verge_of(yard: Courtyard) -> List<Point> {
+// Points about 2 cm apart, this far outside where the aisles and the landing give way to other
+// floor.
+fn verge_of(yard: Courtyard, outside: F64) -> List<Point> {
   lanes = lanes_in(yard)
   var points = List<Point>()
   for item in lanes {
     :aisle(lane) = item else panic("a lane is an aisle")
     (line, half) = (lane.line, F64(lane.width) / 2.0)
     for side in [-90.0, 90.0] {
-      for along in 0..line.length().to_int_clamped() by 20 {
+      for along in 0..line.length().to_int_clamped() by 4 {
         middle = line.at(F64(along) / line.length())
-        points.push(middle.toward(line.angle() + side.to_radians(), half + 2.0))
+        points.push(middle.toward(line.angle() + side.to_radians(), half + outside))
       }
     }
 
-    for round in 0..lane.width * 22 / 7 by 20 {
-      for end in [line.from, line.to] { points.push(end.toward(F64(round) / half, half + 2.0)) }
+    for round in 0..lane.width * 22 / 7 by 4 {
+      for end in [line.from, line.to] { points.push(end.toward(F64(round) / half, half + outside)) }
     }
   }
 
-  points.filter(point => lanes.all(lane => room_beside(lane, spot(point)) > 0.0))
+  // Even a speck of other floor keeps a point.
+  points.retain(point => lanes.all(lane => room_beside(lane, spot(point)) > outside - 2.0))
+  Map.of(points, point => ((point.x / 20, point.y / 20), point)).values()
 }
 
 const step = 50
@@ -93,7 +96,7 @@ const elbow_room = 427
 // Where a walker who needs 85 cm of aisle can get to from the door.
 fn reachable(yard: Courtyard) -> Set<Point> {
   var by_the_verge = Set<Point>()
-  for point in verge_of(yard) {
+  for point in verge_of(yard, 2.0) {
     for x in (point.x - elbow_room).floor_div(step) * step..=point.x + elbow_room by step {
       for y in (point.y - elbow_room).floor_div(step) * step..=point.y + elbow_room by step {
         if point.distance_to(Point(x, y)) < F64(elbow_room) { by_the_verge.add(Point(x, y)) }
@@ -157,15 +160,16 @@ fn expect_every_passage_found(yard: Courtyard) {
 
 // Only the step from a row into an aisle may use floor that isn't aisle, and only in that row.
 fn expect_every_way_wide(yard: Courtyard) {
-  verge = verge_of(yard)
+  // Aisles with only a hairline between them count as touching.
+  verge = verge_of(yard, 9.0)
   for stretch in Plan.at(yard, yard.slide else 0).seating.stretches {
     y = stretch.rect.middle().y
     row = Segment(drawn_point(yard, Point(-20_000, y)), drawn_point(yard, Point(20_000, y)))
-    past_the_row = verge.filter(point => distance(spot(point), row.from, row.to) > 602.0)
+    past_the_row = verge.filter(point => distance(spot(point), row.from, row.to) > 611.0)
     for index, leg in stretch.way_out {
       (from, to) = (drawn_point(yard, leg.from), drawn_point(yard, leg.to))
       for point in if index < 2 { past_the_row } else { verge } {
-        expect distance(spot(point), from, to) > 372.0
+        expect distance(spot(point), from, to) > 372.0 + 9.0
       }
 
       for share in 0..=50 {
@@ -185,6 +189,16 @@ test "no stretch is left out, and no floor is red, that 85 cm of aisle leads fro
 test "every way out has 75 cm of aisle all along it" (clutter: Clutter) {
   set_time_limit(120s)
   expect_every_way_wide(clutter.drawn())
+}
+
+test "floor that can be reached from the side of an aisle isn't red, between two of its stops" {
+  solids: List<Item> = [square_pillar(394, 301, 101), square_pillar(508, 393, 99)]
+  expect_every_passage_found(wide_hall(366, solids + [aisle(490, 410, 334, 258, 89)]))
+}
+
+test "stepping into an aisle behind a pillar doesn't brush the next row" {
+  yard = wide_hall(80, [aisle(500, 308, 506, 300, 89), square_pillar(500, 256, 10)])
+  expect_every_way_wide(Courtyard { ..yard, imam: at(500, -300), slide: 360 })
 }
 
 type Turn = Int where -300 <= it <= 300

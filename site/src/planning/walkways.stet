@@ -1,26 +1,52 @@
 // Finds the shortest walk from each part of each aisle to an exit. A walk follows the middle of the
-// aisles, through stops that are set out along them.
+// aisles, through stops that are set out along them, and leaves it for waypoints to go round
+// whatever is in the way.
 import ../geometry/plane { Point, Segment }
 import ../geometry/shapes { any_comes_near }
-import ./floor { Floor }
+import ./courtyard
+import ./floor { Exit, Floor }
+import ./passages { Passages, clear_width, waypoint_spacing }
 
-// A walk keeps half of this from every wall and obstacle.
-pub const clear_width = 750
+part dead_ends
 
 const stop_spacing = 500.0
 
-// Fewer unreachable stops than this in a row are just the end of an aisle that meets a wall.
-const fewest_lost_stops = 4
+// A walk round an obstacle looks this many stops ahead.
+const detour_stops = 4
 
 // `next` is the stop to go to, and is none at the exit itself.
 data Walk { length: F64, next: Size?, exit: Size }
-data Stop { at: Point, lane: Size, walk: Walk? = none }
 
-// Lane i has the stops from `starts[i]` up to `starts[i + 1]`.
-pub type Walkways { stops: List<Stop>, starts: List<Size> }
+// A stop at a waypoint has no `lane`. One in the middle of a lane lists those that are `beside` it.
+// `walk` leads to an open exit. The middles of the aisles may also lead past whatever blocks
+// another.
+data Stop {
+  at: Point,
+  lane: Size?,
+  beside: List<Size> = [],
+  walk: Walk? = none,
+  walk_to_blocked: Walk? = none,
+}
+
+fn Stop.shortest_walk(self) -> Walk? {
+  to_blocked = @walk_to_blocked else return @walk
+  if @walk is some(walk) and walk.length < to_blocked.length { walk } else { to_blocked }
+}
+
+fn Stop.next_toward(self, exit: Size) -> Size? {
+  if @walk?.exit == exit { @walk?.next } else { @walk_to_blocked?.next }
+}
+
+// Lane i has the stops from `starts[i]` up to `starts[i + 1]`, and the waypoints' stops come last.
+pub type Walkways {
+  passages: Passages,
+  stops: List<Stop>,
+  starts: List<Size>,
+  open_exits: List<Exit> = [],
+}
 
 pub fn Walkways.of(floor: Floor) -> Walkways {
-  var ways = Walkways { stops: [], starts: [0] }
+  var ways = Walkways { passages: Passages.of(floor), stops: [], starts: [0] }
   for index, lane in floor.lanes {
     steps = (lane.line.length() / stop_spacing).ceil().to_int_clamped(1, plane.reach)
     for step in 0..=steps {
@@ -30,8 +56,41 @@ pub fn Walkways.of(floor: Floor) -> Walkways {
     ways.starts.push(ways.stops.size)
   }
 
-  ways.walk_in_from_exits(floor)
+  // An exit is open if someone can come in down the middle of its landing.
+  var links = ways.middle_links(floor)
+  ways.walk_in_from(floor.exits.filter(exit => has_room_to_stand(floor, exit.at)), floor, links, [])
+  open = floor.exits.filter(exit => ways.stops_in(exit.lane).all(stop => stop.walk is not none))
+  ways.open_exits = open
+
+  // Detours are only made to those.
+  for edit stop in ways.stops {
+    if stop.walk is some(walk) and not open.has(floor.exits[walk.exit]) {
+      stop.walk_to_blocked = stop.walk.take()
+    }
+  }
+
+  ways.add_waypoints(floor, edit links)
+  ways.walk_in_from(open, floor, links, [])
+
+  // Going straight to any stop in sight finds every other passage. It's kept for the stops that are
+  // left, since it's slow, and would take walks off the middle for no need.
+  var lost = List<Size>()
+  for index, stop in ways.stops {
+    if stop.walk is none and ways.passages.has_room_at(floor, stop.at) { lost.push(index) }
+  }
+
+  if not lost.is_empty() { ways.walk_in_from(open, floor, links, lost) }
   ways
+}
+
+fn Walkways.stops_in(self, lane: Size) -> [Stop] { @stops[@starts[lane]..@starts[lane + 1]] }
+
+fn Walkways.first_waypoint(self) -> Size { @starts[@starts.size - 1] }
+
+// A step toward the middle of a lane ends there, or at the waypoints round whatever is in the way.
+// So no walk needs a longer leg than this from one stop to the next.
+fn longest_leg(floor: Floor) -> F64 {
+  F64(floor.lanes.map(lane => lane.width).max() else 0) + 2.0 * waypoint_spacing
 }
 
 // This looks only at edges, so it's for a leg that has an end on open floor.
@@ -52,13 +111,14 @@ fn Walkways.nearest_stop(self, floor: Floor, lane: Size, point: Point) -> Size {
 }
 
 // A stop leads to the next in its own lane, and to the nearest in any other lane that it stands in.
-fn Walkways.links(self, floor: Floor) -> List<List<Size>> {
+fn Walkways.middle_links(self, floor: Floor) -> List<List<Size>> {
   var links = List.filled(@stops.size, List<Size>())
   for from, stop in @stops {
     for index, lane in floor.lanes {
       if not lane.shape.covers(stop.at) or from + 1 == @starts[index + 1] { continue }
       to = if index == stop.lane { from + 1 } else { @nearest_stop(floor, index, stop.at) }
-      if is_walkable(floor, Segment(stop.at, @stops[to].at)) {
+      leg = Segment(stop.at, @stops[to].at)
+      if is_walkable(floor, leg) and (index == stop.lane or @passages.keeps_to_lanes(leg)) {
         links[from].push(to)
         links[to].push(from)
       }
@@ -68,40 +128,100 @@ fn Walkways.links(self, floor: Floor) -> List<List<Size>> {
   links
 }
 
-data Visit { stop: Size, walk: Walk }
+// A waypoint is linked to the stops that are near it. The links only lead on from it where there's
+// an obstacle, so that other walks keep to the middle.
+fn Walkways.add_waypoints(edit self, floor: Floor, edit links: List<List<Size>>) {
+  waypoints = copy @passages.waypoints
+  for index, waypoint in waypoints {
+    here = @stops.size
+    @stops.push(Stop { at: waypoint.at, lane: none })
+    links.push([])
+    var near = @middles_near(floor, waypoint.at)
+    for middle in near { @stops[middle].beside.push(here) }
+    for other, earlier in waypoints[..index] {
+      if (earlier.is_by_obstacle or waypoint.is_by_obstacle)
+          and earlier.at.distance_to(waypoint.at) <= F64(detour_stops) * stop_spacing {
+        near.push(@first_waypoint() + other)
+      }
+    }
 
-fn is_shorter(first: Visit, second: Visit) -> Bool { first.walk.length < second.walk.length }
-
-// This is Dijkstra's search, from all the exits at once.
-fn Walkways.walk_in_from_exits(edit self, floor: Floor) {
-  links = @links(floor)
-  var waiting = Heap<Visit>()
-  for index, exit in floor.exits {
-    if not has_room_to_stand(floor, exit.at) { continue }
-    walk = Walk { length: 0.0, next: none, exit: index }
-    waiting.push(Visit { stop: @starts[exit.lane], walk }, is_shorter)
-  }
-
-  while waiting.pop(is_shorter) is some(visit) {
-    if @stops[visit.stop].walk is not none { continue }
-    @stops[visit.stop].walk = visit.walk
-    for other in links[visit.stop] {
-      length = visit.walk.length + @stops[visit.stop].at.distance_to(@stops[other].at)
-      walk = Walk { length, next: visit.stop, exit: visit.walk.exit }
-      waiting.push(Visit { stop: other, walk }, is_shorter)
+    for other in near {
+      if not @passages.is_clear(floor, Segment(waypoint.at, @stops[other].at)) { continue }
+      links[other].push(here)
+      if waypoint.is_by_obstacle or other >= @first_waypoint() { links[here].push(other) }
     }
   }
 }
 
-// How someone who stands at `from` in a lane joins its walk. `length` is all the way to the exit.
-pub data Joining { from: Point, stop: Size, length: F64, exit: Size }
+fn Walkways.middles_near(self, floor: Floor, point: Point) -> List<Size> {
+  var near = List<Size>()
+  for index, lane in floor.lanes {
+    if not lane.shape.covers(point) { continue }
+    nearest = @nearest_stop(floor, index, point)
+    for stop in nearest - detour_stops..=nearest + detour_stops {
+      if @starts[index] <= stop < @starts[index + 1] { near.push(stop) }
+    }
+  }
 
+  near
+}
+
+data Visit { stop: Size, walk: Walk }
+
+fn is_shorter(first: Visit, second: Visit) -> Bool { first.walk.length < second.walk.length }
+
+// This is Dijkstra's search, from all these exits at once. Besides its links, a stop leads to any
+// of the `lost` ones that's in sight.
+fn Walkways.walk_in_from(
+  edit self,
+  exits: [Exit],
+  floor: Floor,
+  links: [List<Size>],
+  lost: [Size],
+) {
+  var waiting = Heap<Visit>(), is_done = List.filled(@stops.size, false)
+  for index, exit in floor.exits {
+    if not exits.has(exit) { continue }
+    walk = Walk { length: 0.0, next: none, exit: index }
+    waiting.push(Visit { stop: @starts[exit.lane], walk }, is_shorter)
+  }
+
+  longest = longest_leg(floor)
+  while waiting.pop(is_shorter) is some(found) {
+    if is_done[found.stop] { continue }
+    is_done[found.stop] = true
+
+    // An earlier search's walk only gives way to a shorter one.
+    earlier = Visit { ..found, walk: @stops[found.stop].walk else found.walk }
+    visit = if is_shorter(found, earlier) { found } else { earlier }
+    @stops[visit.stop].walk = visit.walk
+    for other in links[visit.stop] { waiting.push(@onward(visit, other), is_shorter) }
+    from = @stops[visit.stop].at
+    for other in lost {
+      if is_done[other] or from.distance_to(@stops[other].at) > longest { continue }
+      if @passages.is_clear(floor, Segment(from, @stops[other].at)) {
+        waiting.push(@onward(visit, other), is_shorter)
+      }
+    }
+  }
+}
+
+fn Walkways.onward(self, visit: Visit, to: Size) -> Visit {
+  length = visit.walk.length + @stops[visit.stop].at.distance_to(@stops[to].at)
+  Visit { stop: to, walk: Walk { length, next: visit.stop, exit: visit.walk.exit } }
+}
+
+// How someone who stands at `from` in a lane joins a walk, perhaps by way of a point that's further
+// in. `length` is all the way to the exit.
+pub data Joining { from: Point, inside: Point? = none, stop: Size, length: F64, exit: Size }
+
+// This is for someone who has come as far as the middle of the lane.
 pub fn Walkways.join(self, floor: Floor, lane: Size, from: Point) -> Joining? {
   // The nearest stop may be too close to a wall, when the one beside it isn't.
   nearest = @nearest_stop(floor, lane, from)
   for index in [nearest, nearest - 1, nearest + 1] {
     if not @starts[lane] <= index < @starts[lane + 1] { continue }
-    walk = @stops[index].walk else continue
+    walk = @stops[index].shortest_walk() else continue
     leg = Segment(from, @stops[index].at)
     if is_walkable(floor, leg) {
       return Joining { from, stop: index, length: leg.length() + walk.length, exit: walk.exit }
@@ -111,13 +231,67 @@ pub fn Walkways.join(self, floor: Floor, lane: Size, from: Point) -> Joining? {
   none
 }
 
+// Where someone at the lane's side would be once they're wholly in it, if there's room there.
+pub fn Walkways.foothold(self, floor: Floor, lane: Size, from: Point) -> Point? {
+  inside = passages.step_inside(floor.lanes[lane], from)
+  has_room = passages.misses_solids(floor, Segment(from, inside))
+    and @passages.keeps_to_lanes(Segment(inside, inside))
+  if has_room { inside } else { none }
+}
+
+// This is for someone who goes from the lane's side to a foothold.
+pub fn Walkways.join_at_side(
+  self,
+  floor: Floor,
+  lane: Size,
+  from: Point,
+  inside: Point,
+) -> Joining? {
+  var stop = try @stop_in_sight(floor, lane, inside)
+
+  // The nearest waypoint may be behind them, but they needn't look far ahead.
+  for _ in 0..detour_stops {
+    next = @stops[stop].walk?.next else break
+    if not @passages.is_clear(floor, Segment(inside, @stops[next].at)) { break }
+    stop = next
+  }
+
+  walk = try @stops[stop].walk
+  length = from.distance_to(inside) + inside.distance_to(@stops[stop].at) + walk.length
+  Joining { from, inside, stop, length, exit: walk.exit }
+}
+
+// A stop that can be walked straight to. If it has no `walk`, then nor has `from`.
+fn Walkways.stop_in_sight(self, floor: Floor, lane: Size, from: Point) -> Size? {
+  if @open_exits.is_empty() { return none }
+  middle = @nearest_stop(floor, lane, from)
+  if @nearest_in_sight(floor, [middle], from) is some(stop) { return stop }
+  if @nearest_in_sight(floor, @stops[middle].beside, from) is some(stop) { return stop }
+  longest = longest_leg(floor)
+  var in_reach = List<Size>()
+  for index, stop in @stops {
+    if from.distance_to(stop.at) <= longest { in_reach.push(index) }
+  }
+
+  @nearest_in_sight(floor, in_reach, from)
+}
+
+fn Walkways.nearest_in_sight(self, floor: Floor, stops: [Size], from: Point) -> Size? {
+  stops
+    .sorted_by(stop => courtyard.millimetres(from.distance_to(@stops[stop].at)))
+    .first_where(stop => @passages.is_clear(floor, Segment(from, @stops[stop].at)))
+}
+
 // The points at which the walk starts, turns and ends.
 pub fn Walkways.turns(self, joining: Joining) -> List<Point> {
   var turns: List<Point> = [joining.from]
+  if joining.inside is some(inside) { turns.push(inside) }
   var previous_lane: Size? = none
-  var stop = @stops[joining.stop]
-  while stop.walk?.next is some(next) {
-    if previous_lane != stop.lane or @stops[next].lane != stop.lane { turns.push(stop.at) }
+  var stop: read Stop = @stops[joining.stop]
+  while stop.next_toward(joining.exit) is some(next) {
+    is_straight_on =
+      stop.lane is not none and previous_lane == stop.lane and @stops[next].lane == stop.lane
+    if not is_straight_on { turns.push(stop.at) }
     previous_lane = stop.lane
     stop = @stops[next]
   }
@@ -127,30 +301,8 @@ pub fn Walkways.turns(self, joining: Joining) -> List<Point> {
 
 // The points in the middle of the lanes from which an exit can be reached.
 pub fn Walkways.open_points(self) -> List<Point> {
-  @stops.filter(stop => stop.walk is not none).map(stop => stop.at)
+  @stops[..@first_waypoint()].filter(stop => stop.shortest_walk() is not none).map(stop => stop.at)
 }
 
 // Whether someone can come in by this exit, as far as the end of its landing.
-pub fn Walkways.is_open(self, exit: floor.Exit) -> Bool {
-  @stops[@starts[exit.lane]..@starts[exit.lane + 1]].all(stop => stop.walk is not none)
-}
-
-// The parts of a lane from which no exit can be reached.
-pub fn Walkways.dead_ends(self, floor: Floor, lane: Size) -> List<Segment> {
-  stops = @stops[@starts[lane]..@starts[lane + 1]]
-  if stops.all(stop => stop.walk is none) { return [floor.lanes[lane].line] }
-  var dead_ends = List<Segment>(), first = 0
-  for index in 0..=stops.size {
-    if stops.get(index) is some(stop) and stop.walk is none and floor.outline.encloses(stop.at) {
-      continue
-    }
-
-    if index - first >= fewest_lost_stops {
-      dead_ends.push(Segment(stops[first].at, stops[index - 1].at))
-    }
-
-    first = index + 1
-  }
-
-  dead_ends
-}
+pub fn Walkways.is_open(self, exit: Exit) -> Bool { @open_exits.has(exit) }

@@ -4,7 +4,7 @@ import ../geometry/frame { Frame }
 import ../geometry/plane { Point, Rect, Segment }
 import ../geometry/shapes { Convex, quarter_turn }
 import ../planning/courtyard { Courtyard, Door, Item }
-import ../planning/floor
+import ../planning/floor { Lane }
 import ../planning/plan { Plan }
 import ../planning/seating { Stretch }
 import ../planning/wording
@@ -48,15 +48,41 @@ view Ground(yard: Courtyard, plan: Plan) {
     class="imam-line"
     line={yard.frame().row_line(beside_imam, max(across.right, beside_imam), 0)}
   />
-  for lane in plan.seating.floor.lanes key lane.item {
-    <Line class="lane" line={on_plan(yard.frame(), lane.line)} stroke-width={lane.width}/>
+  <Lanes yard={yard} plan={plan}/>
+}
+
+// The lanes that have no red go on top, since an exit can be reached from all of their floor.
+view Lanes(yard: Courtyard, plan: Plan) {
+  live lanes = plan.seating.floor.lanes
+  live dead_ends = List.filled_by(@lanes.size, index => {
+    if yard.items[@lanes[index].item] is not :aisle(_) { return List<Segment>() }
+    plan.ways.dead_ends(plan.seating.floor, index)
+  })
+
+  for is_open in [false, true] {
+    for index, lane in @lanes key lane.item {
+      if @dead_ends[index].is_empty() != is_open { continue }
+      <Line class="lane" line={on_plan(yard.frame(), lane.line)} stroke-width={lane.width}/>
+      for i, part in @dead_ends[index] key i {
+        <DeadEnd frame={yard.frame()} lane={lane} part={part}/>
+      }
+    }
   }
-  for index, lane in plan.seating.floor.lanes key lane.item {
+  for lane in @lanes key lane.item {
     if yard.items[lane.item] is not :aisle(_) { continue }
     <Line class="lane-middle" line={on_plan(yard.frame(), lane.line)}/>
-    for i, part in plan.ways.dead_ends(plan.seating.floor, index) key i {
-      <Line class="dead-end" line={on_plan(yard.frame(), part)} stroke-width={lane.width}/>
-    }
+  }
+}
+
+// It's cut off square, except where it takes in one of the lane's round ends.
+view DeadEnd(frame: Frame, lane: Lane, part: Segment) {
+  <Line class="dead-end" line={on_plan(frame, part)} stroke-width={lane.width}/>
+  for i, outward in [lane.line, lane.line.reversed()] key i {
+    if outward.to != part.from and outward.to != part.to { continue }
+    side = Convex.strip(on_plan(frame, outward), lane.width).outline.edges[1]
+
+    // An arc that's too small for its ends is grown to a half circle.
+    <path class="dead-tip" d="M{point_list([side.from])}A1 1 0 0 1 {point_list([side.to])}z"/>
   }
 }
 

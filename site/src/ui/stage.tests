@@ -1,7 +1,8 @@
 import test_tabs { css }
+import ../geometry/plane { Point, Segment }
 import ../planning/courtyard { Courtyard }
-import ../planning/sketches { hall }
-import ../visits { drag_across, open_with, point_at }
+import ../planning/sketches { at, hall, pillar, wide_hall }
+import ../visits { drag_across, open_with, point_at, total }
 
 with test_tabs
 
@@ -14,6 +15,22 @@ test "pointing at a carpet shows its size and its way out" {
   expect way.starts_with("5600,3000 5000,3000") and way.ends_with("5000,6000")
   point_at(tab, 500, 300)
   expect tab.count(css(".way-out")) == 0
+}
+
+test "the way out that's shown goes round a pillar in the aisle" {
+  tab = open_with(wide_hall(400, [pillar(500, 420, 30)]))
+  expect total(tab) == "50 places" and tab.count(css(".note, .dead-end")) == 0
+  point_at(tab, 800, each(60, 420))
+  way = tab.attribute(css(".way-out polyline"), "points") else ""
+  turns = way.words().list().map(pair => {
+    [x, y] = pair.split(',').list().filter_map(it => it.to_int()) else panic("it's a point")
+    Point(x, y)
+  })
+
+  expect turns.last() == at(500, 600)
+  for i in 1..turns.size {
+    expect Segment(turns[i - 1], turns[i]).distance_to(at(500, 420)) >= 150.0 + 375.0
+  }
 }
 
 test "the plan can be zoomed and moved, and then fitted again" {

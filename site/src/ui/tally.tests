@@ -1,5 +1,5 @@
 import test_tabs { css, role, wait }
-import ../planning/sketches { aisle, area, bare_hall, exit, hall, pillar }
+import ../planning/sketches { aisle, area, bare_hall, barrier, exit, hall, pillar, wide_hall }
 import ../visits { open_with, saved, total }
 
 with test_tabs
@@ -23,6 +23,18 @@ test "an aisle that leads nowhere is marked, and can be selected from its note" 
   expect tab.attribute(css(".dead-end"), "x1") == "8000"
   tab.click("Select it")
   expect tab.value("Selected") == "Aisle 2"
+}
+
+test "only the part of an aisle that's cut off is red" {
+  tab = open_with(wide_hall(400, [barrier(300, 360, 630, 360)]))
+  expect tab.texts(css(".total, .note p"))[..2] == [
+    "20 places",
+    "Aisle 1 doesn't lead to an exit where it's red. It has to join a door or another aisle, "
+      + "and be 75 cm wide past anything that stands in it.",
+  ]
+
+  expect ["y1", "y2"].map(end => tab.attribute(css(".dead-end"), end) else "") == ["3500", "0"]
+  expect tab.attribute(css(".dead-tip"), "d") == "M3000,0A1 1 0 0 1 7000,0z"
 }
 
 test "each door is given the people who are nearest to it" {
