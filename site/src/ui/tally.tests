@@ -71,3 +71,29 @@ test "if no aisle would help, the page says so and adds none" {
   expect tab.is_visible("None of the aisles that were tried would gain a place.")
   expect saved(tab).items.size == 4
 }
+
+const chairs_note =
+  "Chairs get no places at this slide. A slide of 60 cm gives them 3, with 52 in all."
+
+test "chairs that the best slide misses are told of one that seats them" {
+  yard = hall([area(:chairs, 560, 50, 800, 180)])
+  tab = open_with(yard)
+  expect tab.texts(css(".total, .tally dd")) == ["62 places", "62", "0", "0"]
+  expect tab.is_visible(chairs_note) and not tab.has_text(css(".tally"), "no room")
+  tab.click("Marking sheet")
+  expect tab.texts(css(".sheet .note"))[0] == chairs_note
+  tab.click("Plan")
+  tab.click("Use that slide")
+  expect tab.texts(css(".total, .tally dd")) == ["52 places", "49", "0", "3"]
+  expect saved(tab).slide == 600
+    and tab.is_visible("Use the best")
+    and not tab.is_visible(chairs_note)
+  tab.click("Undo")
+  expect total(tab) == "62 places" and saved(tab) == yard
+}
+
+test "an area that no slide would help has no room" {
+  tab = open_with(hall([area(:chairs, 560, 50, 800, 150)]))
+  expect tab.is_visible("Area for chairs 1 has no room for a stretch.")
+  expect not tab.has_text(css(".tally"), "A slide of")
+}
