@@ -31,3 +31,48 @@ test "advice names the thing that's at fault" {
 test "an exit that's wholly under a platform is blocked" {
   expect advice_on(hall([exit(0, 300), barrier(0, 100, 0, 500, 240)])) == [:blocked_exit(3)]
 }
+
+type Along = Int where 0 <= it <= 450
+type Spare = Int where -20 <= it <= 60
+
+// Each area is about one row deep, so that only some slides fit it.
+test "a group with no places is told of its best slide, just if there is one" (
+  strips: [(Group, Along, Spare, Bool); 3],
+  by_hand: Along?,
+) {
+  set_time_limit(120s)
+  areas = strips.map(((group, top, spare, is_left)) => {
+    area(
+      group,
+      if is_left { 100 } else { 500 },
+      top,
+      if is_left { 500 } else { 900 },
+      top + 120 + spare,
+    )
+  })
+
+  drawn = bare_hall([exit(500, 600), aisle(500, 600, 500, 0)] + areas)
+  yard = Courtyard { ..drawn, slide: by_hand.map(it => it % 120 * 10) }
+  plan = Plan.of(yard)
+  notes = for_plan(yard, plan)
+  words = notes.map(note => note.words(yard))
+  seatings = List.filled_by(120, slide => Plan.at(yard, slide * 10).seating)
+  for group in Group.all {
+    var best: Int? = none
+    for slide, seating in seatings {
+      if seating.places_for(group) == 0 { continue }
+      if seating.places() > (best.map(it => seatings[it].places()) else 0) { best = slide }
+    }
+
+    offers = words.filter(it => it.starts_with("{group.label} get no places"))
+    if plan.seating.places_for(group) == 0 and best is some(slide) {
+      (theirs, all) = (seatings[slide].places_for(group), seatings[slide].places())
+      expect offers == [
+        "{group.label} get no places at this slide. A slide of {slide} cm gives them {theirs}, with {all} in all.",
+      ]
+      expect not notes.has(:no_room) and not words.any(it => it.starts_with(group.area_label))
+    } else {
+      expect offers.is_empty()
+    }
+  }
+}
