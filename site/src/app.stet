@@ -55,7 +55,7 @@ view Page() {
       <tabs.Panel id="modes" class="mode-{@mode.name}">
         match @mode {
           :plan => <Workspace/>
-          :sheet => <Sheet yard={document.yard} plan={document.plan}/>
+          :sheet => <Sheet yard={document.yard} plan={document.plan} notes={document.notes}/>
         }
       </tabs.Panel>
     </main>
@@ -99,11 +99,11 @@ view Workspace() {
   <Toolbar/>
   <Stage/>
   <aside class="side">
-    <Tally yard={document.yard} plan={document.plan}/>
+    <Tally yard={document.yard} plan={document.plan} notes={document.notes}/>
     <Inspector yard={document.yard}/>
     <Direction yard={document.yard}/>
     <Slide
-      counts={document.counts}
+      counts={document.totals_by_slide}
       slide={document.plan.slide}
       is_by_hand={document.yard.slide is not none}
     />

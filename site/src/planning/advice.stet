@@ -2,7 +2,7 @@
 import ../geometry/plane { Rect }
 import ./courtyard { Courtyard, Group }
 import ./floor { Zone }
-import ./plan { Plan }
+import ./plan { Count, Plan, best_step_for, slide_step }
 import ./wording
 
 // A Size here is a position in the courtyard's items.
@@ -13,12 +13,18 @@ pub type Advice =
   | blocked_exit(Size)
   | dead_aisle(Size)
   | empty_area(Size)
+  | other_slide(Offer)
   | cut_off(places: Int)
   | refused
 
-pub fn for_plan(yard: Courtyard, plan: Plan) -> List<Advice> {
+// A slide that has places for a group that has none now.
+pub data Offer { group: Group, slide: Int, places: Int, total: Int }
+
+// `counts` has the places at each slide.
+pub fn for_plan(yard: Courtyard, plan: Plan, counts: [Count]) -> List<Advice> {
   floor = plan.seating.floor
-  has_no_room = plan.seating.stretches.is_empty() and plan.cut_off.is_empty()
+  offers = Group.all.filter_map(group => offer_for(group, plan, counts))
+  has_no_room = plan.seating.stretches.is_empty() and plan.cut_off.is_empty() and offers.is_empty()
   var advice = List<Advice>()
   if floor.exits.is_empty() { advice.push(:no_exit) }
   if has_no_room {
@@ -38,7 +44,9 @@ pub fn for_plan(yard: Courtyard, plan: Plan) -> List<Advice> {
     }
   }
 
+  for offer in offers { advice.push(:other_slide(offer)) }
   for zone in floor.zones {
+    if offers.any(offer => offer.group == zone.group) { continue }
     is_used = plan.seating.stretches.any(it => lies_on(zone, it.group, it.rect))
       or plan.cut_off.any(it => lies_on(zone, it.group, it.rect))
     if not is_used { advice.push(:empty_area(zone.item)) }
@@ -46,6 +54,17 @@ pub fn for_plan(yard: Courtyard, plan: Plan) -> List<Advice> {
 
   if not plan.cut_off.is_empty() { advice.push(:cut_off(plan.cut_off_places())) }
   advice
+}
+
+fn offer_for(group: Group, plan: Plan, counts: [Count]) -> Offer? {
+  if plan.seating.places_for(group) > 0 { return none }
+  step = try best_step_for(group, counts)
+  Offer {
+    group,
+    slide: step * slide_step,
+    places: counts[step].of(group),
+    total: counts[step].total,
+  }
 }
 
 fn lies_on(zone: Zone, group: Group, rect: Rect) -> Bool {
@@ -60,6 +79,7 @@ pub fn Advice.words(self, yard: Courtyard) -> Text {
     :blocked_exit(item) => "Something is too close in front of {wording.item_name(yard, item)}."
     :dead_aisle(item) => "{wording.item_name(yard, item)} doesn't lead to an exit where it's red. It has to join a door or another aisle, and be 75 cm wide past anything that stands in it."
     :empty_area(item) => "{wording.item_name(yard, item)} has no room for a stretch."
+    :other_slide(offer) => "{offer.group.label} get no places at this slide. A slide of {offer.slide / 10} cm gives them {offer.places.with_commas()}, with {offer.total.with_commas()} in all."
     :cut_off(places) => "{wording.places(places)} left out, with no aisle at either end."
     :refused => "Some places were left out because they failed the planner's own check. That's a fault in this page."
   }

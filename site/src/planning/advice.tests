@@ -1,11 +1,15 @@
+import ./plan { places_by_slide }
 import ./sample
 import ./sketches { aisle, area, at, bare_hall, barrier, exit, hall, pillar }
 
-fn advice_on(yard: Courtyard) -> List<Advice> { for_plan(yard, Plan.at(yard, 0)) }
+fn advice_on(yard: Courtyard) -> List<Advice> {
+  for_plan(yard, Plan.at(yard, 0), places_by_slide(yard))
+}
 
 test "a good plan needs no advice, and the sample is one" {
   expect advice_on(hall()).is_empty()
-  expect for_plan(sample.ministry(), Plan.of(sample.ministry())).is_empty()
+  yard = sample.ministry()
+  expect for_plan(yard, Plan.of(yard), places_by_slide(yard)).is_empty()
 }
 
 test "a bare courtyard is led through its door, its area and its aisle" {
@@ -54,7 +58,7 @@ test "a group with no places is told of its best slide, just if there is one" (
   drawn = bare_hall([exit(500, 600), aisle(500, 600, 500, 0)] + areas)
   yard = Courtyard { ..drawn, slide: by_hand.map(it => it % 120 * 10) }
   plan = Plan.of(yard)
-  notes = for_plan(yard, plan)
+  notes = for_plan(yard, plan, places_by_slide(yard))
   words = notes.map(note => note.words(yard))
   seatings = List.filled_by(120, slide => Plan.at(yard, slide * 10).seating)
   for group in Group.all {

@@ -1,9 +1,9 @@
 // Turns a drawing into a plan, by sliding the rows to where they hold the most.
 import ../geometry/plane { Point }
-import ./courtyard { Courtyard }
+import ./courtyard { Courtyard, Group }
 import ./floor { Floor }
-import ./rows { Run, places_with_a_way }
-import ./seating { Seating, Stretch, places_in }
+import ./rows { Run, places_with_a_way, places_with_a_way_for }
+import ./seating { Seating, Stretch, places_in, places_of }
 import ./walkways { Walkways }
 
 // The rows are tried at every centimetre, which is as finely as anyone marks them out.
@@ -28,6 +28,10 @@ pub fn Plan.at(yard: Courtyard, slide: Int) -> Plan {
     seated <= places_with_a_way(runs) and (result.refused > 0 or seated == places_with_a_way(runs))
   }
 
+  claim if proposals(yard, slide) returns runs {
+    result.refused > 0 or seats_each_group(result.seating.stretches, runs)
+  }
+
   floor = Floor.of(yard)
   ways = Walkways.of(floor)
   var seating = Seating(floor), cut_off = List<Run>(), refused = 0
@@ -35,6 +39,7 @@ pub fn Plan.at(yard: Courtyard, slide: Int) -> Plan {
   for at, run in runs {
     invariant places_in(seating.stretches) <= places_with_a_way(runs[..at])
     invariant refused > 0 or places_in(seating.stretches) == places_with_a_way(runs[..at])
+    invariant refused > 0 or seats_each_group(seating.stretches, runs[..at])
 
     if run.stretch(ways) is some(stretch) {
       if not seating.admit(stretch) { refused += 1 }
@@ -44,6 +49,12 @@ pub fn Plan.at(yard: Courtyard, slide: Int) -> Plan {
   }
 
   Plan { seating, ways, slide, cut_off, refused }
+}
+
+spec fn seats_each_group(stretches: [Stretch], runs: [Run]) -> Bool {
+  places_of(:chairs, stretches) == places_with_a_way_for(:chairs, runs)
+    and places_of(:women, stretches) == places_with_a_way_for(:women, runs)
+    and places_of(:men, stretches) == places_with_a_way_for(:men, runs)
 }
 
 // What the search proposes at one slide.
@@ -60,18 +71,47 @@ pub fn Plan.stretch_at(self, point: Point) -> Stretch? {
   @seating.stretches.first_where(stretch => stretch.rect.covers(in_view))
 }
 
+// The places that one slide holds.
+pub data Count { total: Int, chairs: Int, women: Int, men: Int }
+
+pub fn Count.of(self, group: Group) -> Int {
+  match group {
+    :chairs => @chairs
+    :women => @women
+    :men => @men
+  }
+}
+
+fn count_of(runs: [Run]) -> Count {
+  claim is_count_of(result, runs)
+
+  Count {
+    total: rows.usable_places(runs),
+    chairs: rows.usable_places_for(:chairs, runs),
+    women: rows.usable_places_for(:women, runs),
+    men: rows.usable_places_for(:men, runs),
+  }
+}
+
+spec fn is_count_of(count: Count, runs: [Run]) -> Bool {
+  count.total == places_with_a_way(runs)
+    and every group: Group { count.of(group) == places_with_a_way_for(group, runs) }
+}
+
 // The number of places at each slide. Sliding by a whole row would only lose the front one.
-pub fn places_by_slide(yard: Courtyard) -> List<Int> {
+pub fn places_by_slide(yard: Courtyard) -> List<Count> {
   claim (result.size - 1) * slide_step < yard.sizes.row_depth <= result.size * slide_step
   claim every step, count in result {
-    if proposals(yard, step * slide_step) returns runs { count == places_with_a_way(runs) }
+    if proposals(yard, step * slide_step) returns runs { is_count_of(count, runs) }
   }
 
   floor = Floor.of(yard)
   ways = Walkways.of(floor)
   steps = floor.sizes.row_depth.ceil_div(slide_step)
-  List.filled_by(steps, step => rows.usable_places(rows.lay(floor, ways, step * slide_step)))
+  List.filled_by(steps, step => count_of(rows.lay(floor, ways, step * slide_step)))
 }
+
+pub fn totals(counts: [Count]) -> List<Int> { counts.map(count => count.total) }
 
 // The position of the highest count. Of equal ones, it's the one that's nearest to the imam.
 pub fn best_step(counts: [Int]) -> Size {
@@ -86,6 +126,32 @@ pub fn best_step(counts: [Int]) -> Size {
   }
 
   best
+}
+
+// The same, of the slides that give the group any places.
+pub fn best_step_for(group: Group, counts: [Count]) -> Size? {
+  claim (result is none) == every count in counts { count.of(group) <= 0 }
+  claim if result is some(best) { is_best_for(group, best, counts) }
+
+  var best: Size? = none
+  for step, count in counts {
+    invariant (best is none) == every done in counts[..step] { done.of(group) <= 0 }
+    invariant if best is some(it) { is_best_for(group, it, counts[..step]) }
+
+    if count.of(group) <= 0 { continue }
+    if best is some(it) and counts[it].total >= count.total { continue }
+    best = step
+  }
+
+  best
+}
+
+spec fn is_best_for(group: Group, best: Size, counts: [Count]) -> Bool {
+  best < counts.size and counts[best].of(group) > 0 and every step, count in counts {
+    count.of(group) <= 0
+      or count.total < counts[best].total
+      or (count.total == counts[best].total and step >= best)
+  }
 }
 
 // The slide that the organizer chose, or else the best.
@@ -105,8 +171,8 @@ pub fn slide_for(yard: Courtyard, counts: [Int]) -> Int {
 }
 
 // The page keeps the counts from one change to the next, for as long as the ground is the same.
-pub fn Plan.with_counts(yard: Courtyard, counts: [Int]) -> Plan {
-  Plan.at(yard, slide_for(yard, counts))
+pub fn Plan.with_counts(yard: Courtyard, counts: [Count]) -> Plan {
+  Plan.at(yard, slide_for(yard, totals(counts)))
 }
 
 pub fn Plan.of(yard: Courtyard) -> Plan { Plan.with_counts(yard, places_by_slide(yard.ground())) }
@@ -125,8 +191,22 @@ pub proof fn no_slide_seats_more(yard: Courtyard, step: Int) {
 pub proof fn count_is_the_total(yard: Courtyard) {
   claim if places_by_slide(yard.ground()) returns counts
       and Plan.with_counts(yard, counts) returns plan {
-    plan.refused > 0 or places_in(plan.seating.stretches) == counts[plan.slide / slide_step]
+    plan.refused > 0 or places_in(plan.seating.stretches) == counts[plan.slide / slide_step].total
   }
+}
+
+// Choosing a slide by hand seats as many of each group as were counted for it, with the same
+// proviso.
+pub proof fn count_is_what_a_slide_gives(yard: Courtyard, step: Size, group: Group) {
+  require yard.slide == step * slide_step
+  claim if places_by_slide(yard.ground()) returns counts
+      and step < counts.size
+      and Plan.with_counts(yard, counts) returns plan {
+    plan.slide == yard.slide
+      and (plan.refused > 0 or places_of(group, plan.seating.stretches) == counts[step].of(group))
+  }
+
+  ground_has_the_same_floor(yard)
 }
 
 proof fn ground_has_the_same_floor(yard: Courtyard) {

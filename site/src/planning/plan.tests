@@ -85,10 +85,10 @@ test "a piece that's shorter than the shortest stretch is left empty" {
 
 test "the rows slide back to clear a step along the front wall" {
   step = barrier(0, 15, 1000, 15, 30)
-  counts = places_by_slide(Courtyard {
+  counts = totals(places_by_slide(Courtyard {
     ..courtyard.rectangle(10_000, 6400),
     items: [exit(500, 640), aisle(500, 640, 500, 0), area(:men, 0, 0, 1000, 640), step],
-  })
+  }))
 
   expect [counts[0], counts[29], counts[30], counts[40], counts[41]] == [56, 56, 70, 70, 56]
   expect best_step(counts) == 30
@@ -123,7 +123,7 @@ test "two areas for one group hold as many as one, whichever was drawn first" {
   yard = each(hall_with([first, second]), hall_with([second, first]))
   plan = Plan.of(yard)
   expect laid(plan) == laid(Plan.of(hall())) and plan.seating.places() == 70
-  expect advice.for_plan(yard, plan).is_empty()
+  expect advice.for_plan(yard, plan, places_by_slide(yard)).is_empty()
 }
 
 test "a strip that no area covers isn't the group's floor, even if it's only a centimetre wide" {
@@ -150,7 +150,7 @@ test "people walk round a pillar or a barrier in a wide aisle" {
   yard = wide_hall(400, [each(pillar(500, 420, 30), barrier(300, 360, 600, 360))])
   plan = Plan.of(yard)
   expect (plan.seating.places(), plan.slide, plan.refused) == (50, 0, 0)
-  expect advice.for_plan(yard, plan).is_empty()
+  expect advice.for_plan(yard, plan, places_by_slide(yard)).is_empty()
 }
 
 test "85 cm of aisle beside an obstacle is a way out, and 70 cm isn't" {

@@ -211,7 +211,7 @@ fn fill(floor: Floor, gap: Gap, band: Band, left: Joining?, right: Joining?) -> 
 
 pub fn Run.stretch(self, ways: Walkways) -> Stretch? {
   claim if result is some(stretch) {
-    @way is not none and stretch.places == @places
+    @way is not none and stretch.places == @places and stretch.group == @group
   } else {
     @way is none
   }
@@ -231,4 +231,14 @@ pub fn usable_places(runs: [Run]) -> Int {
   claim result == places_with_a_way(runs)
 
   runs.sum(run => if run.way is none { 0 } else { run.places })
+}
+
+pub spec fn places_with_a_way_for(group: Group, runs: [Run]) -> Int {
+  runs.sum(run => if run.way is none or run.group != group { 0 } else { run.places })
+}
+
+pub fn usable_places_for(group: Group, runs: [Run]) -> Int {
+  claim result == places_with_a_way_for(group, runs)
+
+  runs.sum(run => if run.way is none or run.group != group { 0 } else { run.places })
 }

@@ -157,7 +157,13 @@ pub fn Seating.places(self) -> Int {
   @stretches.sum(stretch => stretch.places)
 }
 
+pub spec fn places_of(group: Group, stretches: [Stretch]) -> Int {
+  stretches.sum(stretch => if stretch.group == group { stretch.places } else { 0 })
+}
+
 pub fn Seating.places_for(self, group: Group) -> Int {
+  claim result == places_of(group, @stretches)
+
   @stretches.sum(stretch => if stretch.group == group { stretch.places } else { 0 })
 }
 

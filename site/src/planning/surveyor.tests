@@ -3,7 +3,7 @@
 import ../geometry/plane { Point, Rect, Segment }
 import ./advice
 import ./courtyard { Area, Courtyard, Door, Group, Item, Sizes }
-import ./plan { Plan, places_by_slide }
+import ./plan { Plan, places_by_slide, totals }
 import ./sketches { aisle, area, at, barrier, exit, pillar, square_pillar }
 
 type Across = Int where 0 <= it <= 1600
@@ -296,8 +296,8 @@ test "the best slide seats as many as were counted, and no fewer than another" (
   counts = places_by_slide(yard)
   best = Plan.with_counts(yard, counts)
   step = other % counts.size
-  expect best.refused == 0 and best.seating.places() == counts.max()
-  expect Plan.at(yard, step * 10).seating.places() == counts[step]
+  expect best.refused == 0 and best.seating.places() == totals(counts).max()
+  expect Plan.at(yard, step * 10).seating.places() == counts[step].total
 }
 
 test "every carpet is drawn square to the qibla, behind the imam's line" (
@@ -441,7 +441,7 @@ test "no stretch is left out that has a clear walk along its row into an open ai
   plan = Plan.at(yard, slide)
 
   // A row joins an aisle where it first meets it, so a red part may hide an open one further on.
-  if advice.for_plan(yard, plan).any(note => note is :dead_aisle(_)) { return }
+  if advice.for_plan(yard, plan, []).any(note => note is :dead_aisle(_)) { return }
   taken = plan.seating.stretches.map(it => it.rect) + plan.cut_off.map(it => it.rect)
   solid = solid_spots(yard)
   for run in plan.cut_off {
@@ -517,7 +517,7 @@ test "no area is said to have no room while a stretch of its group lies on it" (
   yard = sketch.drawn()
   if yard.problem() is not none { return }
   plan = Plan.at(yard, slide)
-  notes = advice.for_plan(yard, plan)
+  notes = advice.for_plan(yard, plan, [])
   for index, item in yard.items {
     :area(drawn) = item else continue
     is_used = plan.seating.stretches.any(stretch => {

@@ -3,8 +3,9 @@ import storage
 import extra/undo
 import widgets/toasts
 import ../editing/parts { Part }
+import ../planning/advice
 import ../planning/courtyard { Courtyard }
-import ../planning/plan { Plan, places_by_slide }
+import ../planning/plan { Plan, places_by_slide, totals }
 import ../planning/sample
 import ./editor
 
@@ -30,8 +31,13 @@ pub live yard = @draft else @saved
 
 // Trying every slide is the slow part, so it isn't redone for a new name, a slide or a drag.
 live ground = @saved.ground()
-pub live counts = places_by_slide(@ground)
+live counts = places_by_slide(@ground)
+pub live totals_by_slide = totals(@counts)
 pub live plan = Plan.with_counts(@yard, @counts)
+
+// During a drag the counts are those from before it, so their figures aren't quoted.
+pub live notes = advice.for_plan(@yard, @plan, @counts)
+  .filter(note => note is not :other_slide(_) or @yard == @saved)
 
 pub live can_undo = @history.can_undo()
 pub live can_redo = @history.can_redo()

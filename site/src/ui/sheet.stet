@@ -4,7 +4,7 @@ import extra/data_table { column }
 import ../marking/cutting
 import ../marking/lines { CarpetLine, RowLine }
 import ../marking/strings { RowString }
-import ../planning/advice
+import ../planning/advice { Advice }
 import ../planning/courtyard { Courtyard, Group }
 import ../planning/plan { Plan }
 import ../planning/seating { Seating }
@@ -14,14 +14,14 @@ import ./drawing { Drawing, Label }
 import ./settings { Compass }
 import ./tally { Exits }
 
-pub view Sheet(yard: Courtyard, plan: Plan) {
+pub view Sheet(yard: Courtyard, plan: Plan, notes: [Advice]) {
   live floor = plan.seating.floor
   live row_strings = strings.strings_for(plan.seating)
   live carpet_lines = @row_strings.flat_map(string => lines.carpet_lines(@floor, string))
 
   <article class="sheet light">
     <Heading yard={yard} plan={plan}/>
-    for i, note in advice.for_plan(yard, plan) key i { <p class="note">{note.words(yard)}</p> }
+    for i, note in notes key i { <p class="note">{note.words(yard)}</p> }
     if lines.warning(@carpet_lines) is some(warning) { <p class="note">{warning}</p> }
     <MarkedPlan yard={yard} plan={plan} row_strings={@row_strings}/>
     if not @row_strings.is_empty() {

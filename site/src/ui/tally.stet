@@ -13,7 +13,7 @@ import ./editor
 import ./files
 import ./pen
 
-pub view Tally(yard: Courtyard, plan: Plan) {
+pub view Tally(yard: Courtyard, plan: Plan, notes: [Advice]) {
   live places = plan.seating.places()
 
   <section class="tally" aria-label="Places">
@@ -48,7 +48,7 @@ pub view Tally(yard: Courtyard, plan: Plan) {
         </div>
       }
     </dl>
-    for i, note in advice.for_plan(yard, plan) key i { <Note yard={yard} note={note}/> }
+    for i, note in notes key i { <Note yard={yard} note={note}/> }
   </section>
 }
 
@@ -69,6 +69,10 @@ view Note(yard: Courtyard, note: Advice) {
       <button class="small" on.click={pen.pick_up(:door)}>"Add a door"</button>
     } else if note is :no_area {
       <button class="small" on.click={pen.pick_up(:men)}>"Draw an area"</button>
+    } else if note is :other_slide(offer) {
+      <button class="small" on.click={document.change(it => it.slide = offer.slide)}>
+        "Use that slide"
+      </button>
     } else if note is :cut_off(_) {
       <button class="small" aria-busy={suggest_aisle.running} on.click={suggest_aisle()}>
         "Suggest an aisle"

@@ -1,6 +1,6 @@
 import test_tabs { css, role, wait }
 import ../planning/sketches { aisle, area, bare_hall, barrier, exit, hall, pillar, wide_hall }
-import ../visits { open_with, saved, total }
+import ../visits { click_at, open_with, point_at, saved, total }
 
 with test_tabs
 
@@ -96,4 +96,16 @@ test "an area that no slide would help has no room" {
   tab = open_with(hall([area(:chairs, 560, 50, 800, 150)]))
   expect tab.is_visible("Area for chairs 1 has no room for a stretch.")
   expect not tab.has_text(css(".tally"), "A slide of")
+}
+
+test "a slide's figures aren't quoted while a drag makes them stale" {
+  tab = open_with(hall([area(:chairs, 560, 50, 800, 180)]))
+  click_at(tab, 700, 100)
+  point_at(tab, 800, 180)
+  tab.pointer_down()
+  point_at(tab, 900, 180)
+  expect not tab.has_text(css(".tally"), "A slide of")
+    and not tab.has_text(css(".tally"), "no room")
+  tab.pointer_up()
+  expect tab.has_text(css(".tally"), "A slide of") and saved(tab).items[3].points()[2].x == 9000
 }
