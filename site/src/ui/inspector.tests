@@ -126,3 +126,14 @@ test "each handle that adds a corner has a button that does the same" {
     }
   }
 }
+
+test "a click on a tick counts, though it makes a refused width complain" {
+  tab = open_with(hall())
+  tab.type("Selected", "Door 1")
+  tab.type("Width", "120")
+  tab.hover(css(".tick input"))
+  tab.pointer_down()
+  tab.pointer_up()
+  expect tab.is_visible("Enter 0.80 to 10.00 m.") and tab.value("Width") == "1.20"
+  expect not tab.is_checked(css(".tick input")) and total(tab) == "0 places"
+}
