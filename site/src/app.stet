@@ -11,6 +11,7 @@ import ./ui/files { FileMenu }
 import ./ui/help { HelpButton }
 import ./ui/inspector { Inspector }
 import ./ui/pen
+import ./ui/pressing
 import ./ui/settings { Direction, PlaceSizes }
 import ./ui/sheet { Sheet }
 import ./ui/slide { Slide }
@@ -98,8 +99,8 @@ view TopBar() {
 view Workspace() {
   <Toolbar/>
   <Stage/>
-  <aside class="side">
-    <Tally yard={document.yard} plan={document.plan} notes={document.notes}/>
+  <aside class="side" on.mount={pressing.watch(element)}>
+    <Tally yard={document.yard} plan={document.plan} notes={pressing.notes}/>
     <Inspector yard={document.yard}/>
     <Direction yard={document.yard}/>
     <Slide

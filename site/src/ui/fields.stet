@@ -2,6 +2,7 @@
 import icons { Icon }
 import ../planning/courtyard { Bearing }
 import ../planning/wording
+import ./pressing
 
 type Metres = Decimal(2)
 
@@ -52,10 +53,19 @@ pub view BearingField(label: Str, bearing: Bearing, on.change: Bearing) {
 }
 
 view Field(label: Str, unit: Str, complaint: Str, children: view()) {
+  var shown = ""
+
+  task show_complaint {
+    run while not pressing.is_down
+    restart on complaint
+
+    @shown = complaint
+  }
+
   <label>
     {label}
     <span class="input">children()<span aria-hidden="true">{unit}</span></span>
-    if not complaint.is_empty() { <small class="danger" role="alert">{complaint}</small> }
+    if not @shown.is_empty() { <small class="danger" role="alert">{@shown}</small> }
   </label>
 }
 

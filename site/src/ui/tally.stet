@@ -12,8 +12,9 @@ import ./document
 import ./editor
 import ./files
 import ./pen
+import ./pressing { Notes }
 
-pub view Tally(yard: Courtyard, plan: Plan, notes: [Advice]) {
+pub view Tally(yard: Courtyard, plan: Plan, notes: Notes) {
   live places = plan.seating.places()
 
   <section class="tally" aria-label="Places">
@@ -30,7 +31,7 @@ pub view Tally(yard: Courtyard, plan: Plan, notes: [Advice]) {
         "The plan that was saved in this browser couldn't be read, so this is the sample."
       </p>
     }
-    if yard == sample.ministry() {
+    if notes.yard == sample.ministry() {
       <p class="muted">
         "This is a sample to try things on. "
         <button class="link" on.click={files.start_new()}>"Start your own"</button>
@@ -48,7 +49,7 @@ pub view Tally(yard: Courtyard, plan: Plan, notes: [Advice]) {
         </div>
       }
     </dl>
-    for i, note in notes key i { <Note yard={yard} note={note}/> }
+    for i, note in notes.advice key i { <Note yard={notes.yard} note={note}/> }
   </section>
 }
 
