@@ -93,6 +93,12 @@ test "carpets that neither a string nor tapes can reach are named above the plan
   }
 }
 
+test "a row that has neither a clear string nor any tapes points to the note" {
+  tab = open_sheet(enclosure())
+  expect tab.texts(css(".rows tbody td:last-child"))
+    == ["1a, 1b (see the note)", "2a, 2b (see the note)"]
+}
+
 test "a sheet with no rows says why, and has no tables" {
   tab = open_sheet(bare_hall([]))
   expect tab.count(css(".sheet .note")) == 2 and tab.count(css("table")) == 0
