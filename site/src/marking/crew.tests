@@ -262,6 +262,10 @@ fn chalk(yard: Courtyard, mark: Str) -> Spot {
 const figure_slip = 5.0
 const mark_slip = figure_slip + 2.0
 
+fn has_tapes(carpet: CarpetLine) -> Bool {
+  carpet.left.contains(" · ") or carpet.right.contains(" · ")
+}
+
 // Lays a row's carpets by the printed words alone, and returns the stretches that they cover.
 fn lay_row(
   yard: Courtyard,
@@ -271,8 +275,14 @@ fn lay_row(
 ) -> List<Stretch> {
   (left, right) = (chalk(yard, row.left), chalk(yard, row.right))
   expect apart(left, right).is_near(read_length(row.length), 2.0 * mark_slip + figure_slip)
-  names = row.carpets.strip_suffix(" (use two tapes)") else row.carpets
-  if names == row.carpets { expect stays_by_open_floor(yard, left, right) }
+  (names, hint) = row.carpets.cut_text(" (")
+  in_row = carpets.filter(it => names.split_text(", ").list().has(it.name))
+  match hint {
+    none => expect stays_by_open_floor(yard, left, right)
+    some("use two tapes)") => expect in_row.any(it => has_tapes(it))
+    some("see the note)") => expect in_row.all(it => not has_tapes(it) and not it.can_be_marked)
+    else => panic("a row has one of two hints")
+  }
 
   var covered = List<Stretch>()
   for name in names.split_text(", ") {
