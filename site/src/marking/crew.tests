@@ -314,7 +314,8 @@ fn lay_by_the_strings(yard: Courtyard, carpets: [CarpetLine]) {
   seating = plan.seating
   var covered = List<Stretch>()
   for string in strings.strings_for(seating) {
-    covered.append(lay_row(yard, lines.row_line(seating.floor, string), carpets, seating.stretches))
+    row = lines.row_line(seating.floor, string, carpets)
+    covered.append(lay_row(yard, row, carpets, seating.stretches))
   }
 
   expect carpets.size == covered.size

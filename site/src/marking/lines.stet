@@ -18,20 +18,30 @@ pub data CarpetLine {
   along: Text,
   left: Text,
   right: Text,
+  has_any_tapes: Bool,
   can_be_marked: Bool,
 }
 
 pub CarpetLine is fields.Fields
 
-pub fn row_line(floor: Floor, string: RowString) -> RowLine {
-  names = string.carpets.map(carpet => carpet.name).join(", ")
+// `carpets` has the lines of this string's carpets, and may have others.
+pub fn row_line(floor: Floor, string: RowString, carpets: [CarpetLine]) -> RowLine {
+  names = string.carpets.map(carpet => carpet.name)
+  hint = if not string.is_obstructed(floor) {
+    ""
+  } else if carpets.any(it => it.has_any_tapes and names.has(it.name)) {
+    " (use two tapes)"
+  } else {
+    " (see the note)"
+  }
+
   RowLine {
     id: string.carpets[0].name,
     row: "{string.row}",
     left: wall_mark(floor, string.left),
     right: wall_mark(floor, string.right),
     length: metres(string.length()),
-    carpets: if string.is_obstructed(floor) { "{names} (use two tapes)" } else { names },
+    carpets: names.join(", ") + hint,
   }
 }
 
@@ -53,6 +63,7 @@ pub fn carpet_lines(floor: Floor, string: RowString) -> List<CarpetLine> {
       along: "{metres(carpet.start)} to {metres(carpet.end())}",
       left: two_tapes(left),
       right: two_tapes(right),
+      has_any_tapes: left is not none or right is not none,
       can_be_marked: has_clear_string or (left is not none and right is not none),
     }
   })

@@ -29,7 +29,7 @@ pub view Sheet(yard: Courtyard, plan: Plan, notes: [Advice]) {
         <Cuts seating={plan.seating}/>
         <Exits yard={yard} seating={plan.seating}/>
       </div>
-      <Rows row_lines={@row_strings.map(string => lines.row_line(@floor, string))}/>
+      <Rows row_lines={@row_strings.map(string => lines.row_line(@floor, string, @carpet_lines))}/>
       <Carpets carpet_lines={@carpet_lines}/>
     }
   </article>
