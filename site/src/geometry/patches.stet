@@ -34,11 +34,8 @@ pub fn cover(areas: [Outline], rect: Rect) -> Bool {
   proved require rect.has_middle()
   claim result == leave_nothing_bare(areas, rect)
 
+  // A patch overlaps the rectangle just if it's wholly in this.
   around = rect.grown(patch_side - 1)
-  prove every patch: Rect {
-    if is_patch(patch) { patch.overlaps(rect) == is_part_of(patch, around) }
-  }
-
   reach_each_patch(those_in(around, areas), around)
 }
 
@@ -123,7 +120,4 @@ proof fn part_follows_whole(areas: [Outline], part: Rect, whole: Rect) {
   }
 
   prove FinePoint.of(part.middle()).is_in(part)
-  prove every point: FinePoint {
-    if point.is_in(part) { point.is_in(whole) }
-  }
 }

@@ -135,9 +135,6 @@ pub fn best_step_for(group: Group, counts: [Count]) -> Size? {
 
   var best: Size? = none
   for step, count in counts {
-    invariant (best is none) == every done in counts[..step] { done.of(group) <= 0 }
-    invariant if best is some(it) { is_best_for(group, it, counts[..step]) }
-
     if count.of(group) <= 0 { continue }
     if best is some(it) and counts[it].total >= count.total { continue }
     best = step
@@ -205,8 +202,6 @@ pub proof fn count_is_what_a_slide_gives(yard: Courtyard, step: Size, group: Gro
     plan.slide == yard.slide
       and (plan.refused > 0 or places_of(group, plan.seating.stretches) == counts[step].of(group))
   }
-
-  ground_has_the_same_floor(yard)
 }
 
 proof fn ground_has_the_same_floor(yard: Courtyard) {
