@@ -128,8 +128,8 @@ fn Walkways.middle_links(self, floor: Floor) -> List<List<Size>> {
   links
 }
 
-// A waypoint is linked to the stops that are near it. The links only lead on from it where there's
-// an obstacle, so that other walks keep to the middle.
+// A waypoint by an obstacle is linked to the stops that are near it. Any other is only led to from
+// the nearest, so that walks with no obstacle keep to the middle.
 fn Walkways.add_waypoints(edit self, floor: Floor, edit links: List<List<Size>>) {
   waypoints = copy @passages.waypoints
   for index, waypoint in waypoints {
@@ -138,6 +138,11 @@ fn Walkways.add_waypoints(edit self, floor: Floor, edit links: List<List<Size>>)
     links.push([])
     var near = @middles_near(floor, waypoint.at)
     for middle in near { @stops[middle].beside.push(here) }
+    if not waypoint.is_by_obstacle {
+      if @nearest_in_sight(floor, near, waypoint.at) is some(middle) { links[middle].push(here) }
+      near.clear()
+    }
+
     for other, earlier in waypoints[..index] {
       if (earlier.is_by_obstacle or waypoint.is_by_obstacle)
           and earlier.at.distance_to(waypoint.at) <= F64(detour_stops) * stop_spacing {
@@ -148,7 +153,7 @@ fn Walkways.add_waypoints(edit self, floor: Floor, edit links: List<List<Size>>)
     for other in near {
       if not @passages.is_clear(floor, Segment(waypoint.at, @stops[other].at)) { continue }
       links[other].push(here)
-      if waypoint.is_by_obstacle or other >= @first_waypoint() { links[here].push(other) }
+      links[here].push(other)
     }
   }
 }
