@@ -23,6 +23,7 @@ pub type RowDepth = Int where 900 <= it <= 2000
 pub type PassageWidth = Int where 800 <= it <= 10_000
 pub type Thickness = Int where 100 <= it <= 20_000
 pub type FewestPlaces = Int where 1 <= it <= 10
+pub type PeoplePerMetre = Int where 10 <= it <= 500
 
 // Where areas overlap, the floor goes to the group that's first in this table.
 pub table Group | label: Str | area_label: Str {
@@ -31,8 +32,44 @@ pub table Group | label: Str | area_label: Str {
   men           | "Men"      | "Men's area"
 }
 
+// Who leaves by an exit.
+pub data Ticks { men: Bool = true, women: Bool = true, chairs: Bool = true }
+  where men or women or chairs
+
+pub fn Ticks.has(self, group: Group) -> Bool {
+  claim result
+    == (group == :men and @men or group == :women and @women or group == :chairs and @chairs)
+
+  match group {
+    :chairs => @chairs
+    :women => @women
+    :men => @men
+  }
+}
+
+pub fn Ticks.is_for_all(self) -> Bool { @men and @women and @chairs }
+
+// This is none for the last tick, which has to stay.
+pub fn Ticks.toggled(self, group: Group) -> Ticks? {
+  claim (result is none) == every other: Group { @has(other) == (other == group) }
+  claim if result is some(next) {
+    every other: Group { (next.has(other) != @has(other)) == (other == group) }
+  }
+
+  men = @men != (group == :men)
+  women = @women != (group == :women)
+  chairs = @chairs != (group == :chairs)
+  if men or women or chairs { Ticks { men, women, chairs } } else { none }
+}
+
 // A door is in whichever wall is nearest to `at`. One that isn't an exit is still kept clear.
-pub data Door { at: Point, width: PassageWidth = 1600, is_exit: Bool = true }
+pub data Door {
+  at: Point,
+  width: PassageWidth = 1600,
+  is_exit: Bool = true,
+  ticks: Ticks = Ticks {},
+}
+
 pub data Pillar { at: Point, width: Thickness = 500, is_round: Bool = true }
 pub data Barrier { line: Segment, width: Thickness = 200 }
 pub data Aisle { line: Segment, width: PassageWidth = 1200 }
@@ -63,6 +100,8 @@ pub data Courtyard is Json {
   sizes: Sizes = Sizes {},
   // How far the rows are slid back from the imam's line, if that's been chosen by hand.
   slide: Int? = none,
+  // The most people for each metre of an exit's width, if there's a limit.
+  people_per_metre: PeoplePerMetre? = none,
 }
 
 // All that the number of places at each slide depends on.
@@ -110,6 +149,16 @@ pub fn Courtyard.doorway(self, door: Door) -> Doorway {
   middle = millimetres(wall.share_nearest(door.at) * wall.length())
   start = (middle - width / 2).clamp(0, length - width)
   Doorway { wall: index, start, width, line: part_of(wall, start, start + width) }
+}
+
+// How many people a door takes, if there's a limit.
+pub fn Courtyard.capacity(self, door: Door) -> Int? {
+  claim (result is none) == (@people_per_metre is none)
+  claim if result is some(most) and @people_per_metre is some(figure) {
+    most * 1000 <= figure * @doorway(door).width < (most + 1) * 1000
+  }
+
+  (try @people_per_metre * @doorway(door).width).floor_div(1000)
 }
 
 pub fn part_of(wall: Segment, from: Int, to: Int) -> Segment {

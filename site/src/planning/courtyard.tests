@@ -1,3 +1,7 @@
+import ./sample
+
+const sample_before_limits: [u8] = embed "golden/sample_before_limits.json"
+
 test "the prayer direction is measured from north, whichever way the plan faces" {
   expect Courtyard { ..rectangle(6000, 4000), qibla: 1190, plan_top: 900 }.facing() == 29.0
   expect Courtyard { ..rectangle(6000, 4000), qibla: 105, plan_top: 900 }.facing() == 280.5
@@ -36,4 +40,30 @@ test "a saved plan reads back, and a damaged one doesn't" {
   expect read(text.replace(`"row_depth":1200`, `"row_depth":0`)) is none
   expect read(json.encode(Courtyard { ..yard, corners: [] })) is none
   expect read("a shopping list") is none
+}
+
+test "a door takes the figure times its gap, rounded down" {
+  yard = Courtyard { ..rectangle(6000, 4000), people_per_metre: 48 }
+  door = Door { at: Point(0, 2000), width: 1200 }
+  expect yard.capacity(door) == 57 and rectangle(6000, 4000).capacity(door) is none
+
+  // The wall is only 4 m long.
+  expect yard.capacity(Door { ..door, width: 9000 }) == 192
+}
+
+test "a plan from before there were limits has none, and its doors are for all" {
+  yard = read(sample_before_limits.utf8_lossy()) else panic("it still opens")
+  expect yard == sample.ministry() and yard.people_per_metre is none
+  expect yard.items.all(
+    item => item is not :door(_) or (item is :door(it) and it.ticks.is_for_all())
+  )
+}
+
+test "the figure and the ticks read back, unless the page wouldn't have allowed them" {
+  door = Door { at: Point(0, 900), ticks: Ticks { men: false, chairs: false } }
+  yard = Courtyard { ..rectangle(6000, 4000), items: [:door(door)], people_per_metre: 45 }
+  text = json.encode(yard)
+  expect read(text) == yard
+  expect read(text.replace(`"women":true`, `"women":false`)) is none
+  expect read(text.replace(`metre":45`, each(`metre":9`, `metre":501`, `metre":60.5`))) is none
 }

@@ -4,7 +4,7 @@ import ../geometry/frame { Frame }
 import ../geometry/plane { Point, Segment }
 import ../geometry/shapes { Convex, Outline, quarter_turn }
 import ../geometry/spans { Span }
-import ./courtyard { Courtyard, Door, Group, Item, Sizes }
+import ./courtyard { Courtyard, Door, Group, Item, Sizes, Ticks }
 
 part floor_rules
 
@@ -15,7 +15,7 @@ const landing_length = 700.0
 pub data Lane { item: Size, line: Segment, width: Int, shape: Convex }
 
 // An exit is the start of its landing. `item` is the door's place in the courtyard's items.
-pub data Exit { item: Size, lane: Size, at: Point }
+pub data Exit { item: Size, lane: Size, at: Point, ticks: Ticks, capacity: Int? }
 
 pub data Zone { item: Size, group: Group, outline: Outline }
 
@@ -103,7 +103,7 @@ fn Floor.add_item(edit self, yard: Courtyard, index: Size) {
   claim if (old self).has_only_what_is_drawn(yard) { @has_only_what_is_drawn(yard) }
 
   match yard.items[index] {
-    :door(door) => @add_door(index, door, landing(yard, door), yard.doorway(door).width)
+    :door(door) => @add_door(index, door, yard)
     :pillar(pillar) => @obstacles.push(pillar.shape(@frame))
     :barrier(barrier) => @obstacles.push(Convex.strip(@frame.turn(barrier.line), barrier.width))
     :aisle(aisle) => @add_lane(index, aisle.line, aisle.width)
@@ -134,10 +134,14 @@ fn Floor.add_lane(edit self, item: Size, on_plan: Segment, width: Int) {
   @lanes.push(Lane { item, line, width, shape: Convex.rounded(line, width) })
 }
 
-fn Floor.add_door(edit self, item: Size, door: Door, landing_line: Segment, width: Int) {
-  at = @frame.from_plan(landing_line.from)
-  if door.is_exit { @exits.push(Exit { item, lane: @lanes.size, at }) }
-  @add_lane(item, landing_line, width)
+fn Floor.add_door(edit self, item: Size, door: Door, yard: Courtyard) {
+  line = landing(yard, door)
+  if door.is_exit {
+    (at, capacity) = (@frame.from_plan(line.from), yard.capacity(door))
+    @exits.push(Exit { item, lane: @lanes.size, at, ticks: door.ticks, capacity })
+  }
+
+  @add_lane(item, line, yard.doorway(door).width)
 }
 
 // The line on the plan from the middle of a door into the courtyard.

@@ -48,6 +48,8 @@ spec fn is_drawn_exit(exit: Exit, yard: Courtyard) -> Bool {
   yard.items.get(exit.item) is some(:door(door))
     and door.is_exit
     and exit.at == door_middle(door, yard)
+    and exit.ticks == door.ticks
+    and exit.capacity == yard.capacity(door)
 }
 
 spec fn is_drawn_zone(zone: Zone, yard: Courtyard) -> Bool {
