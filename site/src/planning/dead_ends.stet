@@ -11,8 +11,10 @@ const probe_spacing = 10
 // Each runs down the middle of the lane, and takes in its whole width.
 pub fn Walkways.dead_ends(self, floor: Floor, lane: Size) -> List<Segment> {
   stops = @stops_in(lane)
-  is_live =
-    stops.map(stop => stop.shortest_walk() is not none or @has_walk_beside(floor, lane, stop.at))
+  is_live = List.filled_by(stops.size, i => {
+    @any_exit.is_reached_from(@starts[lane] + i) or @has_walk_beside(floor, lane, stops[i].at)
+  })
+
   if not is_live.has(true) { return [floor.lanes[lane].line] }
   var dead_ends = List<Segment>(), first = 0
   for index in 0..=stops.size {
@@ -43,7 +45,7 @@ fn red_starts(floor: Floor, stops: [Stop], is_live: [Bool], end: Size, onward: I
 // Someone who's between two stops is either level with one, or came in at the side.
 fn Walkways.has_walk_beside(self, floor: Floor, lane: Size, middle: Point) -> Bool {
   (heading, half) = (floor.lanes[lane].line.angle(), F64(floor.lanes[lane].width) / 2.0)
-  sides = [half, -half].map(offset => middle.toward(heading + shapes.quarter_turn, offset))
+  sides = [half, -half].map(offset => middle.toward(heading + quarter_turn, offset))
   across = Segment(sides[0], sides[1])
 
   // With nothing solid near, they could walk to the stop.
@@ -65,7 +67,7 @@ fn Walkways.has_walk_from(self, floor: Floor, lane: Size, line: Segment) -> Bool
     probe = line.at(F64(along) / line.length())
     has_room = @passages.has_room_at(floor, probe)
     if has_room and not had_room and @stop_in_sight(floor, lane, probe) is some(stop) {
-      if @stops[stop].walk is not none { return true }
+      if @any_exit.walks[stop] is not none { return true }
     }
 
     had_room = has_room

@@ -91,6 +91,11 @@ pub fn Floor.areas_for(self, group: Group) -> List<Outline> {
   @zones.filter(zone => zone.group == group).map(zone => zone.outline)
 }
 
+// Whether a stretch may have to go further than its nearest exit.
+pub fn Floor.shares_exits(self) -> Bool {
+  @exits.any(exit => exit.capacity is not none or not exit.ticks.is_for_all())
+}
+
 pub fn Floor.has_several_areas_for(self, group: Group) -> Bool {
   @zones.any(one => {
     one.group == group and @zones.any(other => other.group == group and other.item != one.item)

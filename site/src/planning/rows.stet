@@ -13,8 +13,12 @@ import ./walkways { Joining, Walkways }
 // Someone who can't turn at the very edge of an aisle tries again after each step of this length.
 const entry_step = 50
 
-// A piece of a row that has room for a stretch. It's cut off if it has no `way`.
-pub data Run { group: Group, rect: Rect, places: Size, way: Joining? }
+// A piece of a row that has room for a stretch. It has the shortest way to each goal that it can
+// reach, and is cut off if there's none.
+pub data Run { group: Group, rect: Rect, places: Size, ways: List<Joining> }
+
+// The best way that's known to each goal. It's empty if none has been found.
+type Found = List<Joining?>
 
 // The free floor in one row of one group.
 data Gap { group: Group, span: Span }
@@ -43,8 +47,8 @@ fn lay_row(floor: Floor, ways: Walkways, band: Band) -> List<Run> {
     span = gaps[i].span
     to_left = Span { from: if i > 0 { gaps[i - 1].span.to } else { -reach }, to: span.from }
     to_right = Span { from: span.to, to: gaps.get(i + 1)?.span.from else reach }
-    left = way_across(floor, ways, crossings, to_left, band, span.from)
-    right = way_across(floor, ways, crossings, to_right, band, span.to)
+    left = ways_across(floor, ways, crossings, to_left, band, span.from)
+    right = ways_across(floor, ways, crossings, to_right, band, span.to)
     fill(floor, gaps[i], band, left, right)
   })
 }
@@ -104,37 +108,58 @@ fn crossings_in(floor: Floor, band: Band) -> List<Crossing> {
   crossings
 }
 
-// The shortest way out from the end of a gap, through any lane that crosses the empty part of the
+// The shortest ways out from the end of a gap, through any lane that crosses the empty part of the
 // row.
-fn way_across(
+fn ways_across(
   floor: Floor,
   ways: Walkways,
   crossings: [Crossing],
   empty: Span,
   band: Band,
   end: Coordinate,
-) -> Joining? {
+) -> Found {
   start = Point(end, band.middle())
-  var best: Joining? = none
+  var best: Found = []
   for crossing in crossings {
     span = crossing.span
     if not empty.from <= span.middle() <= empty.to { continue }
-    to_beat = best?.length else F64.infinity()
     entry = entry_to(span, start, min(span.length(), floor.lanes[crossing.lane].width) / 2)
-    if ways.join(floor, crossing.lane, entry) is some(joining) {
-      length = joining.length + start.distance_to(entry)
-      if length >= to_beat { continue }
-      if walkways.is_walkable(floor, Segment(start, entry)) {
-        best = Joining { ..joining, length }
+    by_middle = ways.join(floor, crossing.lane, entry, start.distance_to(entry))
+    if not by_middle.is_empty() {
+      if not has_shorter(by_middle, best) { continue }
+      if can_go_along_row(floor, ways, Segment(start, entry)) {
+        keep_shorter(edit best, by_middle)
         continue
       }
     }
 
-    joining = way_at_side(floor, ways, crossing.lane, band, end) else continue
-    if joining.length < to_beat { best = joining }
+    keep_shorter(edit best, ways_at_side(floor, ways, crossing.lane, band, end))
   }
 
   best
+}
+
+fn can_go_along_row(floor: Floor, ways: Walkways, leg: Segment) -> Bool {
+  walkways.is_walkable(floor, leg) and ways.stays_inside(leg)
+}
+
+fn beats(way: Joining, best: Found) -> Bool {
+  best.is_empty() or way.length < (best[way.goal]?.length else F64.infinity())
+}
+
+fn has_shorter(found: Found, best: Found) -> Bool {
+  found.any(it => it is some(way) and beats(way, best))
+}
+
+fn keep_shorter(edit best: Found, take found: Found) {
+  if best.is_empty() {
+    if has_shorter(found, best) { best = found }
+    return
+  }
+
+  for it in take found {
+    if it is some(way) and beats(way, best) { best[way.goal] = way }
+  }
 }
 
 // The point that's this far into a lane, for someone who comes along the row from `start`.
@@ -143,17 +168,24 @@ fn entry_to(lane: Span, start: Point, depth: Int) -> Point {
 }
 
 // Something is between the row and the middle of the lane, so this turns as soon as it's inside.
-fn way_at_side(floor: Floor, ways: Walkways, lane: Size, band: Band, end: Coordinate) -> Joining? {
-  if way_along(floor, ways, lane, band, Point(end, band.middle())) is some(way) { return way }
+fn ways_at_side(floor: Floor, ways: Walkways, lane: Size, band: Band, end: Coordinate) -> Found {
+  var found = ways_along(floor, ways, lane, band, Point(end, band.middle()))
+  if is_complete(found) { return found }
+
+  // The two sides of a barrier may lead to different exits.
   for y in lines_past_obstacles(floor, floor.lanes[lane], band, end) {
-    if way_along(floor, ways, lane, band, Point(end, y)) is some(way) { return way }
+    keep_shorter(edit found, ways_along(floor, ways, lane, band, Point(end, y)))
+    if is_complete(found) { break }
   }
 
-  none
+  found
 }
 
-fn way_along(floor: Floor, ways: Walkways, lane: Size, band: Band, start: Point) -> Joining? {
-  span = try Band { front: start.y, back: start.y + 1 }.shape_shadow(floor.lanes[lane].shape)
+fn is_complete(found: Found) -> Bool { not found.is_empty() and found.all(way => way is not none) }
+
+fn ways_along(floor: Floor, ways: Walkways, lane: Size, band: Band, start: Point) -> Found {
+  line = Band { front: start.y, back: start.y + 1 }
+  span = line.shape_shadow(floor.lanes[lane].shape) else return []
   deepest = min(span.length() / 2, floor.lanes[lane].width)
 
   // They may step off their line for an obstacle, though not for a wall. From any line but the
@@ -166,14 +198,13 @@ fn way_along(floor: Floor, ways: Walkways, lane: Size, band: Band, start: Point)
     )
   for depth in 0..=deepest by entry_step {
     entry = entry_to(span, start, depth)
-    if not walkways.is_walkable(floor, Segment(start, entry)) { break }
+    if not can_go_along_row(floor, ways, Segment(start, entry)) { break }
     inside = ways.foothold(floor, lane, entry) else continue
     if inside != entry and not may_step_aside { continue }
-    joining = try ways.join_at_side(floor, lane, entry, inside)
-    return Joining { ..joining, length: joining.length + start.distance_to(entry) }
+    return ways.join_at_side(floor, lane, entry, inside, start.distance_to(entry))
   }
 
-  none
+  []
 }
 
 // The lines along the row that just pass in front of or behind something that stands in the lane.
@@ -195,28 +226,24 @@ fn lines_past_obstacles(floor: Floor, lane: Lane, band: Band, end: Coordinate) -
 }
 
 // What's left over goes at the closed end, so that the carpets line up along the aisle.
-fn fill(floor: Floor, gap: Gap, band: Band, left: Joining?, right: Joining?) -> Run {
+fn fill(floor: Floor, gap: Gap, band: Band, take left: Found, take right: Found) -> Run {
   width = floor.sizes.width_for(gap.group)
   (places, spare) = (gap.span.length() / width, gap.span.length() % width)
-  (margin, way) = match (left, right) {
-    (some(a), some(b)) => (spare / 2, if a.length <= b.length { left } else { right })
-    (some(_), none) => (0, left)
-    (none, _) => (spare, right)
-  }
-
+  margin = if left.is_empty() { spare } else if right.is_empty() { 0 } else { spare / 2 }
   from: Coordinate = gap.span.from + margin
   rect = Rect { left: from, top: band.front, right: from + places * width, bottom: band.back }
-  Run { group: gap.group, rect, places, way }
+  keep_shorter(edit left, right)
+  Run { group: gap.group, rect, places, ways: left.filter_map(way => way) }
 }
 
 pub fn Run.stretch(self, ways: Walkways) -> Stretch? {
   claim if result is some(stretch) {
-    @way is not none and stretch.places == @places and stretch.group == @group
+    not @ways.is_empty() and stretch.places == @places and stretch.group == @group
   } else {
-    @way is none
+    @ways.is_empty()
   }
 
-  way = try @way
+  way = try @ways.min_by(it => courtyard.millimetres(it.length))
   start = Point(if way.from.x <= @rect.left { @rect.left } else { @rect.right }, way.from.y)
   turns = [start] + ways.turns(way)
   way_out = List.filled_by(turns.size - 1, i => Segment(turns[i], turns[i + 1]))
@@ -224,21 +251,21 @@ pub fn Run.stretch(self, ways: Walkways) -> Stretch? {
 }
 
 pub spec fn places_with_a_way(runs: [Run]) -> Int {
-  runs.sum(run => if run.way is none { 0 } else { run.places })
+  runs.sum(run => if run.ways.is_empty() { 0 } else { run.places })
 }
 
 pub fn usable_places(runs: [Run]) -> Int {
   claim result == places_with_a_way(runs)
 
-  runs.sum(run => if run.way is none { 0 } else { run.places })
+  runs.sum(run => if run.ways.is_empty() { 0 } else { run.places })
 }
 
 pub spec fn places_with_a_way_for(group: Group, runs: [Run]) -> Int {
-  runs.sum(run => if run.way is none or run.group != group { 0 } else { run.places })
+  runs.sum(run => if run.ways.is_empty() or run.group != group { 0 } else { run.places })
 }
 
 pub fn usable_places_for(group: Group, runs: [Run]) -> Int {
   claim result == places_with_a_way_for(group, runs)
 
-  runs.sum(run => if run.way is none or run.group != group { 0 } else { run.places })
+  runs.sum(run => if run.ways.is_empty() or run.group != group { 0 } else { run.places })
 }

@@ -20,7 +20,7 @@ pub fn best_aisle(yard: Courtyard, slide: Int) -> Aisle? {
   var most = rows.usable_places(runs)
 
   // Of two aisles that gain the same, the shorter wins.
-  lines = candidates(floor, ways, runs.filter(run => run.way is none))
+  lines = candidates(floor, ways, runs.filter(run => run.ways.is_empty()))
   for line in lines.sorted_by(line => courtyard.millimetres(line.length())) {
     aisle = Aisle { line: Segment(floor.frame.to_plan(line.from), floor.frame.to_plan(line.to)) }
     trial = with_aisle(yard, aisle)

@@ -2,40 +2,20 @@
 // aisles, through stops that are set out along them, and leaves it for waypoints to go round
 // whatever is in the way.
 import ../geometry/plane { Point, Segment }
-import ../geometry/shapes { any_comes_near }
+import ../geometry/shapes { Convex, any_comes_near, quarter_turn }
 import ./courtyard
-import ./floor { Exit, Floor }
+import ./floor { Exit, Floor, Lane }
 import ./passages { Passages, clear_width, waypoint_spacing }
 
-part dead_ends
+part dead_ends, goals
 
 const stop_spacing = 500.0
 
 // A walk round an obstacle looks this many stops ahead.
 const detour_stops = 4
 
-// `next` is the stop to go to, and is none at the exit itself.
-data Walk { length: F64, next: Size?, exit: Size }
-
 // A stop at a waypoint has no `lane`. One in the middle of a lane lists those that are `beside` it.
-// `walk` leads to an open exit. The middles of the aisles may also lead past whatever blocks
-// another.
-data Stop {
-  at: Point,
-  lane: Size?,
-  beside: List<Size> = [],
-  walk: Walk? = none,
-  walk_to_blocked: Walk? = none,
-}
-
-fn Stop.shortest_walk(self) -> Walk? {
-  to_blocked = @walk_to_blocked else return @walk
-  if @walk is some(walk) and walk.length < to_blocked.length { walk } else { to_blocked }
-}
-
-fn Stop.next_toward(self, exit: Size) -> Size? {
-  if @walk?.exit == exit { @walk?.next } else { @walk_to_blocked?.next }
-}
+data Stop { at: Point, lane: Size?, beside: List<Size> = [] }
 
 // Lane i has the stops from `starts[i]` up to `starts[i + 1]`, and the waypoints' stops come last.
 pub type Walkways {
@@ -43,6 +23,11 @@ pub type Walkways {
   stops: List<Stop>,
   starts: List<Size>,
   open_exits: List<Exit> = [],
+  any_exit: Goal = Goal {},
+  // Where a stretch may head for: each exit if they're shared out, and otherwise just `any_exit`.
+  goals: List<Goal> = [],
+  // Someone who crossed one of these on the way to their goal would have left by another exit.
+  thresholds: List<Convex> = [],
 }
 
 pub fn Walkways.of(floor: Floor) -> Walkways {
@@ -56,32 +41,14 @@ pub fn Walkways.of(floor: Floor) -> Walkways {
     ways.starts.push(ways.stops.size)
   }
 
-  // An exit is open if someone can come in down the middle of its landing.
-  var links = ways.middle_links(floor)
-  ways.walk_in_from(floor.exits.filter(exit => has_room_to_stand(floor, exit.at)), floor, links, [])
-  open = floor.exits.filter(exit => ways.stops_in(exit.lane).all(stop => stop.walk is not none))
-  ways.open_exits = open
-
-  // Detours are only made to those.
-  for edit stop in ways.stops {
-    if stop.walk is some(walk) and not open.has(floor.exits[walk.exit]) {
-      stop.walk_to_blocked = stop.walk.take()
-    }
-  }
-
+  middles = ways.middle_links(floor)
+  var links = copy middles
   ways.add_waypoints(floor, edit links)
-  ways.walk_in_from(open, floor, links, [])
-
-  // Going straight to any stop in sight finds every other passage. It's kept for the stops that are
-  // left, since it's slow, and would take walks off the middle for no need.
-  var lost = List<Size>()
-  for index, stop in ways.stops {
-    if stop.walk is none and ways.passages.has_room_at(floor, stop.at) { lost.push(index) }
-  }
-
-  if not lost.is_empty() { ways.walk_in_from(open, floor, links, lost) }
+  ways.find_goals(floor, middles, links)
   ways
 }
+
+pub fn Walkways.stays_inside(self, leg: Segment) -> Bool { not any_comes_near(@thresholds, leg, 1) }
 
 fn Walkways.stops_in(self, lane: Size) -> [Stop] { @stops[@starts[lane]..@starts[lane + 1]] }
 
@@ -171,69 +138,34 @@ fn Walkways.middles_near(self, floor: Floor, point: Point) -> List<Size> {
   near
 }
 
-data Visit { stop: Size, walk: Walk }
-
-fn is_shorter(first: Visit, second: Visit) -> Bool { first.walk.length < second.walk.length }
-
-// This is Dijkstra's search, from all these exits at once. Besides its links, a stop leads to any
-// of the `lost` ones that's in sight.
-fn Walkways.walk_in_from(
-  edit self,
-  exits: [Exit],
-  floor: Floor,
-  links: [List<Size>],
-  lost: [Size],
-) {
-  var waiting = Heap<Visit>(), is_done = List.filled(@stops.size, false)
-  for index, exit in floor.exits {
-    if not exits.has(exit) { continue }
-    walk = Walk { length: 0.0, next: none, exit: index }
-    waiting.push(Visit { stop: @starts[exit.lane], walk }, is_shorter)
-  }
-
-  longest = longest_leg(floor)
-  while waiting.pop(is_shorter) is some(found) {
-    if is_done[found.stop] { continue }
-    is_done[found.stop] = true
-
-    // An earlier search's walk only gives way to a shorter one.
-    earlier = Visit { ..found, walk: @stops[found.stop].walk else found.walk }
-    visit = if is_shorter(found, earlier) { found } else { earlier }
-    @stops[visit.stop].walk = visit.walk
-    for other in links[visit.stop] { waiting.push(@onward(visit, other), is_shorter) }
-    from = @stops[visit.stop].at
-    for other in lost {
-      if is_done[other] or from.distance_to(@stops[other].at) > longest { continue }
-      if @passages.is_clear(floor, Segment(from, @stops[other].at)) {
-        waiting.push(@onward(visit, other), is_shorter)
-      }
-    }
-  }
-}
-
-fn Walkways.onward(self, visit: Visit, to: Size) -> Visit {
-  length = visit.walk.length + @stops[visit.stop].at.distance_to(@stops[to].at)
-  Visit { stop: to, walk: Walk { length, next: visit.stop, exit: visit.walk.exit } }
-}
-
 // How someone who stands at `from` in a lane joins a walk, perhaps by way of a point that's further
-// in. `length` is all the way to the exit.
-pub data Joining { from: Point, inside: Point? = none, stop: Size, length: F64, exit: Size }
+// in. `length` is all the way to the exit, with what they had `walked` before.
+pub data Joining {
+  from: Point,
+  inside: Point? = none,
+  stop: Size,
+  length: F64,
+  goal: Size,
+  exit: Size,
+}
 
-// This is for someone who has come as far as the middle of the lane.
-pub fn Walkways.join(self, floor: Floor, lane: Size, from: Point) -> Joining? {
+// This is for someone who has come as far as the middle of the lane. It has an answer for each
+// goal, unless there's no way to any.
+pub fn Walkways.join(self, floor: Floor, lane: Size, from: Point, walked: F64) -> List<Joining?> {
   // The nearest stop may be too close to a wall, when the one beside it isn't.
   nearest = @nearest_stop(floor, lane, from)
-  for index in [nearest, nearest - 1, nearest + 1] {
-    if not @starts[lane] <= index < @starts[lane + 1] { continue }
-    walk = @stops[index].shortest_walk() else continue
-    leg = Segment(from, @stops[index].at)
-    if is_walkable(floor, leg) {
-      return Joining { from, stop: index, length: leg.length() + walk.length, exit: walk.exit }
-    }
+  for stop in [nearest, nearest - 1, nearest + 1] {
+    if not @starts[lane] <= stop < @starts[lane + 1] { continue }
+    leg = Segment(from, @stops[stop].at)
+    if not (@goals.any(goal => goal.is_reached_from(stop)) and is_walkable(floor, leg)) { continue }
+    to_stop = leg.length()
+    return List.filled_by(@goals.size, goal => {
+      walk = try @goals[goal].shortest_walk(stop)
+      some(Joining { from, stop, length: to_stop + walk.length + walked, goal, exit: walk.exit })
+    })
   }
 
-  none
+  []
 }
 
 // Where someone at the lane's side would be once they're wholly in it, if there's room there.
@@ -244,29 +176,38 @@ pub fn Walkways.foothold(self, floor: Floor, lane: Size, from: Point) -> Point? 
   if has_room { inside } else { none }
 }
 
-// This is for someone who goes from the lane's side to a foothold.
+// The same as `join`, for someone who goes from the lane's side to a foothold.
 pub fn Walkways.join_at_side(
   self,
   floor: Floor,
   lane: Size,
   from: Point,
   inside: Point,
-) -> Joining? {
-  var stop = try @stop_in_sight(floor, lane, inside)
+  walked: F64,
+) -> List<Joining?> {
+  first = @stop_in_sight(floor, lane, inside) else return []
+  var joinings = List<Joining?>(), is_clear = Answers {}
+  for index, goal in @goals {
+    // The nearest waypoint may be behind them, but they needn't look far ahead.
+    var stop = first
+    for _ in 0..detour_stops {
+      next = goal.walks[stop]?.next else break
+      leg = Segment(inside, @stops[next].at)
+      if not is_clear.ask(next, () => @passages.is_clear(floor, leg)) { break }
+      stop = next
+    }
 
-  // The nearest waypoint may be behind them, but they needn't look far ahead.
-  for _ in 0..detour_stops {
-    next = @stops[stop].walk?.next else break
-    if not @passages.is_clear(floor, Segment(inside, @stops[next].at)) { break }
-    stop = next
+    to_stop = from.distance_to(inside) + inside.distance_to(@stops[stop].at)
+    joinings.push(goal.walks[stop].map(walk => {
+      length = to_stop + walk.length + walked
+      Joining { from, inside, stop, length, goal: index, exit: walk.exit }
+    }))
   }
 
-  walk = try @stops[stop].walk
-  length = from.distance_to(inside) + inside.distance_to(@stops[stop].at) + walk.length
-  Joining { from, inside, stop, length, exit: walk.exit }
+  joinings
 }
 
-// A stop that can be walked straight to. If it has no `walk`, then nor has `from`.
+// A stop that can be walked straight to. If it has no walk, then nor has `from`.
 fn Walkways.stop_in_sight(self, floor: Floor, lane: Size, from: Point) -> Size? {
   if @open_exits.is_empty() { return none }
   middle = @nearest_stop(floor, lane, from)
@@ -292,21 +233,27 @@ pub fn Walkways.turns(self, joining: Joining) -> List<Point> {
   var turns: List<Point> = [joining.from]
   if joining.inside is some(inside) { turns.push(inside) }
   var previous_lane: Size? = none
-  var stop: read Stop = @stops[joining.stop]
-  while stop.next_toward(joining.exit) is some(next) {
+  var here = joining.stop
+  while @goals[joining.goal].next_toward(here, joining.exit) is some(next) {
+    stop = @stops[here]
     is_straight_on =
       stop.lane is not none and previous_lane == stop.lane and @stops[next].lane == stop.lane
     if not is_straight_on { turns.push(stop.at) }
     previous_lane = stop.lane
-    stop = @stops[next]
+    here = next
   }
 
-  turns + [stop.at]
+  turns + [@stops[here].at]
 }
 
 // The points in the middle of the lanes from which an exit can be reached.
 pub fn Walkways.open_points(self) -> List<Point> {
-  @stops[..@first_waypoint()].filter(stop => stop.shortest_walk() is not none).map(stop => stop.at)
+  var points = List<Point>()
+  for index, stop in @stops[..@first_waypoint()] {
+    if @any_exit.is_reached_from(index) { points.push(stop.at) }
+  }
+
+  points
 }
 
 // Whether someone can come in by this exit, as far as the end of its landing.

@@ -6,7 +6,7 @@ import ./sketches { aisle, at, bare_hall, barrier, exit, hall, pillar, wide_hall
 fn walk_from(yard: courtyard.Courtyard, lane: Size, point: Point) -> (List<Point>, F64)? {
   floor = Floor.of(yard)
   ways = Walkways.of(floor)
-  joining = try ways.join(floor, lane, point)
+  joining = try try ways.join(floor, lane, point, 0.0).first()
   (ways.turns(joining), joining.length)
 }
 

@@ -1,0 +1,59 @@
+import ./courtyard { Courtyard, Item, Sizes }
+import ./sketches { aisle, area, at, bare_hall, barrier, exit, hall, pillar, wide_hall }
+
+// Each run's exits, with the walk to each in centimetres.
+fn walks_in(yard: Courtyard) -> List<List<(Int, Int)>> {
+  floor = Floor.of(yard)
+  lay(floor, Walkways.of(floor), 0).map(run => {
+    run.ways.map(way => (Int(way.exit), courtyard.millimetres(way.length) / 10))
+  })
+}
+
+fn exits_in(yard: Courtyard) -> List<List<Int>> {
+  walks_in(yard).map(walks => walks.map(it => it.0))
+}
+
+fn limited(yard: Courtyard) -> Courtyard { Courtyard { ..yard, people_per_metre: 500 } }
+
+// The front row is 60 cm from the aisle's middle, and joins it 60 cm from the front wall.
+test "a run has a way to every exit if they're shared out, and otherwise to the nearest" {
+  yard = hall([exit(500, 0)])
+  expect walks_in(yard)[0] == [(1, 120)]
+  expect walks_in(limited(yard))[0] == [(0, 600), (1, 120)]
+}
+
+test "each end of a run may lead to an exit of its own" {
+  yard = limited(hall([exit(960, 600, 80), aisle(960, 600, 960, 0, 80)]))
+  expect exits_in(yard)[..2] == [[0], [0, 1]]
+}
+
+test "a barrier across the aisle parts the exits, and a row that's level with it may use both" {
+  drawn = hall([exit(500, 0), barrier(440, 300, 560, 300, 10)])
+  yard = limited(Courtyard { ..drawn, sizes: Sizes { row_depth: 2000 } })
+  expect exits_in(yard) == [[1], [1], [0, 1], [0, 1], [0], [0]]
+}
+
+test "the way to a further exit goes round a pillar, but not round one that blocks that exit" {
+  expect exits_in(limited(wide_hall(200, [exit(500, 0), pillar(500, 360, 30)])))[0] == [0, 1]
+  expect exits_in(limited(wide_hall(400, [exit(500, 0, 300), pillar(500, 90)]))).last() == [0]
+}
+
+test "nobody goes out by one exit and round the outside to another" {
+  outside: List<Item> = [
+    aisle(200, 0, 200, 700), aisle(200, 700, 800, 700), aisle(800, 700, 800, 500),
+  ]
+
+  yard = bare_hall([exit(200, 600), exit(800, 600), area(:men, 0, 0, 1000, 120)] + outside)
+  expect exits_in(limited(yard)) == [[0], [0]]
+}
+
+test "nor along their row, out of one wing and into the next" {
+  corners = [(0, 0), (400, 0), (400, 400), (600, 400), (600, 0), (1000, 0), (1000, 600), (0, 600)]
+  yard = Courtyard {
+    corners: corners.map(((x, y)) => at(x, y)),
+    items: [exit(400, 180), exit(600, 180), area(:men, 0, 120, 400, 240)],
+    imam: at(500, 0),
+  }
+
+  expect exits_in(limited(yard)) == [[0]]
+}
