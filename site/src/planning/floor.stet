@@ -15,7 +15,7 @@ const landing_length = 700.0
 pub data Lane { item: Size, line: Segment, width: Int, shape: Convex }
 
 // An exit is the start of its landing. `item` is the door's place in the courtyard's items.
-pub data Exit { item: Size, lane: Size, at: Point, ticks: Ticks, capacity: Int? }
+pub data Exit { item: Size, lane: Size, at: Point, ticks: Ticks, capacity: Size? }
 
 pub data Zone { item: Size, group: Group, outline: Outline }
 

@@ -2,8 +2,9 @@
 import ../geometry/plane { Point }
 import ./courtyard { Courtyard, Group }
 import ./floor { Floor }
-import ./rows { Run, places_with_a_way, places_with_a_way_for }
+import ./rows
 import ./seating { Seating, Stretch, places_in, places_of }
+import ./sharing { Piece, places_with_a_way, places_with_a_way_for }
 import ./walkways { Walkways }
 
 // The rows are tried at every centimetre, which is as finely as anyone marks them out.
@@ -14,7 +15,9 @@ pub data Plan {
   ways: Walkways,
   slide: Int,
   // These would have been stretches, if they had a way out.
-  cut_off: List<Run>,
+  cut_off: List<Piece>,
+  // These have a way out, but no exit that takes them.
+  turned_away: List<Piece>,
   // How many stretches were proposed that broke a rule. Only a bug can make this more than 0.
   refused: Int,
 }
@@ -23,47 +26,54 @@ pub fn Plan.at(yard: Courtyard, slide: Int) -> Plan {
   claim result.seating.floor == Floor.of(yard) and result.slide == slide
 
   // It seats as many as were counted for this slide, or else it says that some were refused.
-  claim if proposals(yard, slide) returns runs {
+  claim if proposals(yard, slide) returns pieces {
     seated = places_in(result.seating.stretches)
-    seated <= places_with_a_way(runs) and (result.refused > 0 or seated == places_with_a_way(runs))
+    seated <= places_with_a_way(pieces)
+      and (result.refused > 0 or seated == places_with_a_way(pieces))
   }
 
-  claim if proposals(yard, slide) returns runs {
-    result.refused > 0 or seats_each_group(result.seating.stretches, runs)
+  claim if proposals(yard, slide) returns pieces {
+    result.refused > 0 or seats_each_group(result.seating.stretches, pieces)
   }
 
   floor = Floor.of(yard)
   ways = Walkways.of(floor)
-  var seating = Seating(floor), cut_off = List<Run>(), refused = 0
-  runs = rows.lay(floor, ways, slide)
-  for at, run in runs {
-    invariant places_in(seating.stretches) <= places_with_a_way(runs[..at])
-    invariant refused > 0 or places_in(seating.stretches) == places_with_a_way(runs[..at])
-    invariant refused > 0 or seats_each_group(seating.stretches, runs[..at])
+  var seating = Seating(floor), cut_off = List<Piece>(), turned_away = List<Piece>(), refused = 0
+  pieces = pieces_at(floor, ways, slide)
+  for at, piece in pieces {
+    invariant places_in(seating.stretches) <= places_with_a_way(pieces[..at])
+    invariant refused > 0 or places_in(seating.stretches) == places_with_a_way(pieces[..at])
+    invariant refused > 0 or seats_each_group(seating.stretches, pieces[..at])
 
-    if run.stretch(ways) is some(stretch) {
+    if piece.stretch(ways) is some(stretch) {
       if not seating.admit(stretch) { refused += 1 }
+    } else if piece.fate is :cut_off {
+      cut_off.push(piece)
     } else {
-      cut_off.push(run)
+      turned_away.push(piece)
     }
   }
 
-  Plan { seating, ways, slide, cut_off, refused }
+  Plan { seating, ways, slide, cut_off, turned_away, refused }
 }
 
-spec fn seats_each_group(stretches: [Stretch], runs: [Run]) -> Bool {
-  places_of(:chairs, stretches) == places_with_a_way_for(:chairs, runs)
-    and places_of(:women, stretches) == places_with_a_way_for(:women, runs)
-    and places_of(:men, stretches) == places_with_a_way_for(:men, runs)
+spec fn seats_each_group(stretches: [Stretch], pieces: [Piece]) -> Bool {
+  places_of(:chairs, stretches) == places_with_a_way_for(:chairs, pieces)
+    and places_of(:women, stretches) == places_with_a_way_for(:women, pieces)
+    and places_of(:men, stretches) == places_with_a_way_for(:men, pieces)
 }
 
 // What the search proposes at one slide.
-pub fn proposals(yard: Courtyard, slide: Int) -> List<Run> {
+pub fn proposals(yard: Courtyard, slide: Int) -> List<Piece> {
   floor = Floor.of(yard)
-  rows.lay(floor, Walkways.of(floor), slide)
+  pieces_at(floor, Walkways.of(floor), slide)
 }
 
-pub fn Plan.cut_off_places(self) -> Int { @cut_off.sum(run => run.places) }
+pub fn pieces_at(floor: Floor, ways: Walkways, slide: Int) -> List<Piece> {
+  sharing.share_out(floor, rows.lay(floor, ways, slide))
+}
+
+pub fn Plan.cut_off_places(self) -> Int { @cut_off.sum(piece => piece.places) }
 
 // The stretch that's at a point of the drawing.
 pub fn Plan.stretch_at(self, point: Point) -> Stretch? {
@@ -82,33 +92,33 @@ pub fn Count.of(self, group: Group) -> Int {
   }
 }
 
-fn count_of(runs: [Run]) -> Count {
-  claim is_count_of(result, runs)
+fn count_of(pieces: [Piece]) -> Count {
+  claim is_count_of(result, pieces)
 
   Count {
-    total: rows.usable_places(runs),
-    chairs: rows.usable_places_for(:chairs, runs),
-    women: rows.usable_places_for(:women, runs),
-    men: rows.usable_places_for(:men, runs),
+    total: sharing.usable_places(pieces),
+    chairs: sharing.usable_places_for(:chairs, pieces),
+    women: sharing.usable_places_for(:women, pieces),
+    men: sharing.usable_places_for(:men, pieces),
   }
 }
 
-spec fn is_count_of(count: Count, runs: [Run]) -> Bool {
-  count.total == places_with_a_way(runs)
-    and every group: Group { count.of(group) == places_with_a_way_for(group, runs) }
+spec fn is_count_of(count: Count, pieces: [Piece]) -> Bool {
+  count.total == places_with_a_way(pieces)
+    and every group: Group { count.of(group) == places_with_a_way_for(group, pieces) }
 }
 
 // The number of places at each slide. Sliding by a whole row would only lose the front one.
 pub fn places_by_slide(yard: Courtyard) -> List<Count> {
   claim (result.size - 1) * slide_step < yard.sizes.row_depth <= result.size * slide_step
   claim every step, count in result {
-    if proposals(yard, step * slide_step) returns runs { is_count_of(count, runs) }
+    if proposals(yard, step * slide_step) returns pieces { is_count_of(count, pieces) }
   }
 
   floor = Floor.of(yard)
   ways = Walkways.of(floor)
   steps = floor.sizes.row_depth.ceil_div(slide_step)
-  List.filled_by(steps, step => count_of(rows.lay(floor, ways, step * slide_step)))
+  List.filled_by(steps, step => count_of(pieces_at(floor, ways, step * slide_step)))
 }
 
 pub fn totals(counts: [Count]) -> List<Int> { counts.map(count => count.total) }

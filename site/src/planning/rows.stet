@@ -7,7 +7,6 @@ import ../geometry/spans { Band, Span }
 import ./courtyard { Group }
 import ./floor { Floor, Lane }
 import ./passages { clear_width }
-import ./seating { Stretch }
 import ./walkways { Joining, Walkways }
 
 // Someone who can't turn at the very edge of an aisle tries again after each step of this length.
@@ -234,38 +233,4 @@ fn fill(floor: Floor, gap: Gap, band: Band, take left: Found, take right: Found)
   rect = Rect { left: from, top: band.front, right: from + places * width, bottom: band.back }
   keep_shorter(edit left, right)
   Run { group: gap.group, rect, places, ways: left.filter_map(way => way) }
-}
-
-pub fn Run.stretch(self, ways: Walkways) -> Stretch? {
-  claim if result is some(stretch) {
-    not @ways.is_empty() and stretch.places == @places and stretch.group == @group
-  } else {
-    @ways.is_empty()
-  }
-
-  way = try @ways.min_by(it => courtyard.millimetres(it.length))
-  start = Point(if way.from.x <= @rect.left { @rect.left } else { @rect.right }, way.from.y)
-  turns = [start] + ways.turns(way)
-  way_out = List.filled_by(turns.size - 1, i => Segment(turns[i], turns[i + 1]))
-  Stretch { group: @group, rect: @rect, places: @places, way_out, exit: way.exit }
-}
-
-pub spec fn places_with_a_way(runs: [Run]) -> Int {
-  runs.sum(run => if run.ways.is_empty() { 0 } else { run.places })
-}
-
-pub fn usable_places(runs: [Run]) -> Int {
-  claim result == places_with_a_way(runs)
-
-  runs.sum(run => if run.ways.is_empty() { 0 } else { run.places })
-}
-
-pub spec fn places_with_a_way_for(group: Group, runs: [Run]) -> Int {
-  runs.sum(run => if run.ways.is_empty() or run.group != group { 0 } else { run.places })
-}
-
-pub fn usable_places_for(group: Group, runs: [Run]) -> Int {
-  claim result == places_with_a_way_for(group, runs)
-
-  runs.sum(run => if run.ways.is_empty() or run.group != group { 0 } else { run.places })
 }

@@ -56,6 +56,20 @@ pub type Seating { pub readonly floor: Floor, pub readonly stretches: List<Stret
   // No way out crosses or touches a wall, or the edge of an obstacle.
   claim every stretch in @stretches { is_unblocked(stretch, @floor) }
 
+  // No exit is given anyone that it isn't ticked for, or more people than it takes.
+  claim every stretch in @stretches { may_use_its_exit(stretch, @floor) }
+  claim every index, exit in @floor.exits {
+    if exit.capacity is some(most) { leaving_by(index, @stretches) <= most }
+  }
+
+spec fn may_use_its_exit(stretch: Stretch, floor: Floor) -> Bool {
+  floor.exits.get(stretch.exit) is some(exit) and exit.ticks.has(stretch.group)
+}
+
+pub spec fn leaving_by(exit: Int, stretches: [Stretch]) -> Int {
+  stretches.sum(stretch => if stretch.exit == exit { stretch.places } else { 0 })
+}
+
 spec fn is_unblocked(stretch: Stretch, floor: Floor) -> Bool {
   every leg in stretch.way_out {
     touches_none(leg, floor.walls) and touches_none(leg, floor.obstacles)
@@ -122,6 +136,10 @@ pub spec fn Seating.has_room_for(self, stretch: Stretch) -> Bool {
     and owns_its_floor(stretch, @floor)
     and reaches_exit(stretch, @floor)
     and is_unblocked(stretch, @floor)
+    and may_use_its_exit(stretch, @floor)
+    and (if @floor.exits[stretch.exit].capacity is some(most) {
+      leaving_by(stretch.exit, @stretches) + stretch.places <= most
+    })
     and keeps_off(stretch, stretch)
     and every other in @stretches {
       are_apart(other.rect, stretch.rect)
@@ -143,6 +161,7 @@ pub fn Seating.admit(edit self, take stretch: Stretch) -> Bool {
     and is_on_free_floor(stretch.rect, @floor)
     and is_on_its_own_floor(stretch, @floor)
     and leads_out(stretch, @floor)
+    and @exit_takes(stretch)
     and way_avoids(stretch, stretch)
     and @stretches.all(other => can_share_floor(other, stretch))
   if is_allowed { @stretches.push(stretch) }
@@ -172,9 +191,17 @@ pub proof fn groups_add_up_to_the_total(seating: Seating) {
     == seating.places()
 }
 
-// How many people have this exit as their nearest.
 pub fn Seating.places_leaving_by(self, exit: Size) -> Int {
+  claim result == leaving_by(exit, @stretches)
+
   @stretches.sum(stretch => if stretch.exit == exit { stretch.places } else { 0 })
+}
+
+fn Seating.exit_takes(self, stretch: Stretch) -> Bool {
+  exit = @floor.exits[stretch.exit]
+  if not exit.ticks.has(stretch.group) { return false }
+  most = exit.capacity else return true
+  @places_leaving_by(stretch.exit) + stretch.places <= most
 }
 
 fn has_whole_places(stretch: Stretch, floor: Floor) -> Bool {

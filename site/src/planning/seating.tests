@@ -1,5 +1,5 @@
 import ./courtyard { Courtyard, Item }
-import ./sketches { area, at, barrier, hall, pillar }
+import ./sketches { area, at, barrier, exit_for, hall, pillar }
 
 fn walk(points: [Point]) -> List<Segment> {
   List.filled_by(points.size - 1, i => Segment(points[i], points[i + 1]))
@@ -100,5 +100,22 @@ test "nobody is placed on a way out, and no way out goes through somebody's plac
     var seating = Seating(Floor.of(hall()))
     expect seating.admit(first)
     expect not seating.admit(second)
+  }
+}
+
+test "an exit is filled to the last person, and no further" {
+  for (figure, has_room) in [(12, true), (11, false)] {
+    var seating = Seating(Floor.of(Courtyard { ..hall(), people_per_metre: some(figure) }))
+    expect seating.admit(stretch_at(0))
+    expect seating.admit(stretch_at(120)) == has_room
+  }
+}
+
+test "an exit takes nobody that it isn't ticked for" {
+  for group in Group.all {
+    var yard = hall()
+    yard.items[0] = exit_for([group], 500, 600)
+    var seating = Seating(Floor.of(yard))
+    expect seating.admit(stretch_at()) == (group == :men)
   }
 }

@@ -1,11 +1,16 @@
 // Short ways for tests to draw a courtyard, in centimetres.
 import ../geometry/plane { Point, Segment }
-import ./courtyard { Aisle, Area, Barrier, Courtyard, Door, Group, Item, Pillar }
+import ./courtyard { Aisle, Area, Barrier, Courtyard, Door, Group, Item, Pillar, Ticks }
 
 pub fn at(x: Int, y: Int) -> Point { Point(x * 10, y * 10) }
 
 pub fn exit(x: Int, y: Int, width: Int = 120) -> Item {
   :door(Door { at: at(x, y), width: width * 10 })
+}
+
+pub fn exit_for(groups: [Group], x: Int, y: Int, width: Int = 120) -> Item {
+  ticks = Ticks { men: groups.has(:men), women: groups.has(:women), chairs: groups.has(:chairs) }
+  :door(Door { at: at(x, y), width: width * 10, ticks })
 }
 
 pub fn pillar(x: Int, y: Int, width: Int = 50) -> Item {
@@ -84,3 +89,27 @@ pub fn enclosure() -> Courtyard {
 pub fn wide_hall(width: Int, more: [Item]) -> Courtyard {
   bare_hall([exit(500, 600), aisle(500, 600, 500, 0, width), area(:men, 0, 0, 1000, 600)] + more)
 }
+
+// Like the hall, but 7.2 m long, which gives twelve carpets of 7. Its exit is for these groups.
+pub fn long_hall(
+  figure: courtyard.PeoplePerMetre?,
+  more: [Item] = [],
+  groups: [Group] = Group.all,
+) -> Courtyard {
+  items: List<Item> = [
+    exit_for(groups, 500, 720),
+    aisle(500, 720, 500, 0),
+    area(:men, 0, 0, 1000, 720),
+  ]
+  Courtyard {
+    ..courtyard.rectangle(10_000, 7200),
+    items: items + more,
+    imam: at(200, 0),
+    people_per_metre: figure,
+  }
+}
+
+// These go in the long hall.
+pub fn back_rows_for_women() -> Item { area(:women, 0, 480, 1000, 720) }
+
+pub fn front_door(groups: [Group] = Group.all) -> Item { exit_for(groups, 500, 0, 80) }

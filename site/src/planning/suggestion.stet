@@ -3,7 +3,8 @@
 import ../geometry/plane { Point, Segment }
 import ./courtyard { Aisle, Courtyard }
 import ./floor { Floor }
-import ./rows { Run }
+import ./plan { pieces_at, proposals }
+import ./sharing { Piece, usable_places }
 import ./walkways { Walkways }
 
 const most_starts = 24
@@ -15,17 +16,17 @@ const stride = 300.0
 pub fn best_aisle(yard: Courtyard, slide: Int) -> Aisle? {
   floor = Floor.of(yard)
   ways = Walkways.of(floor)
-  runs = rows.lay(floor, ways, slide)
+  pieces = pieces_at(floor, ways, slide)
   var best: Aisle? = none
-  var most = rows.usable_places(runs)
+  var most = usable_places(pieces)
 
   // Of two aisles that gain the same, the shorter wins.
-  lines = candidates(floor, ways, runs.filter(run => run.ways.is_empty()))
+  lines = candidates(floor, ways, pieces.filter(piece => piece.fate is :cut_off))
   for line in lines.sorted_by(line => courtyard.millimetres(line.length())) {
     aisle = Aisle { line: Segment(floor.frame.to_plan(line.from), floor.frame.to_plan(line.to)) }
     trial = with_aisle(yard, aisle)
     if trial.problem() is not none { continue }
-    places = places_at(trial, slide)
+    places = usable_places(proposals(trial, slide))
     if places > most { (best, most) = (aisle, places) }
   }
 
@@ -36,15 +37,10 @@ pub fn with_aisle(yard: Courtyard, aisle: Aisle) -> Courtyard {
   Courtyard { ..yard, items: yard.items + [:aisle(aisle)] }
 }
 
-fn places_at(yard: Courtyard, slide: Int) -> Int {
-  floor = Floor.of(yard)
-  rows.usable_places(rows.lay(floor, Walkways.of(floor), slide))
-}
-
 // Each starts where there's already a way out. It runs straight through the rows, or else heads for
 // the end of a stretch that's cut off.
-fn candidates(floor: Floor, ways: Walkways, cut_off: [Run]) -> List<Segment> {
-  targets = spread(cut_off, most_targets).flat_map(run => ends_of(run))
+fn candidates(floor: Floor, ways: Walkways, cut_off: [Piece]) -> List<Segment> {
+  targets = spread(cut_off, most_targets).flat_map(piece => ends_of(piece))
   front = targets.map(target => target.y).min() else return []
   back = targets.map(target => target.y).max() else return []
   starts = ways.open_points()
@@ -65,10 +61,10 @@ fn candidates(floor: Floor, ways: Walkways, cut_off: [Run]) -> List<Segment> {
   lines
 }
 
-// These are in the middle of the run's first and last places.
-fn ends_of(run: Run) -> List<Point> {
-  (inset, y) = ((run.rect.right - run.rect.left) / run.places / 2, run.rect.middle().y)
-  [Point(run.rect.left + inset, y), Point(run.rect.right - inset, y)]
+// These are in the middle of the piece's first and last places.
+fn ends_of(piece: Piece) -> List<Point> {
+  (inset, y) = ((piece.rect.right - piece.rect.left) / piece.places / 2, piece.rect.middle().y)
+  [Point(piece.rect.left + inset, y), Point(piece.rect.right - inset, y)]
 }
 
 // How far someone can walk in a straight line toward `goal`.

@@ -1,0 +1,128 @@
+// Shares out the exits among the runs, and shortens or leaves out those that there's no room for.
+import ../geometry/plane { Point, Rect, Segment }
+import ./courtyard { Group, millimetres }
+import ./floor { Floor }
+import ./rows { Run }
+import ./seating { Stretch }
+import ./walkways { Joining, Walkways }
+
+// Places are left out if they reach no exit, or only those of other groups, or only full ones.
+pub type Fate = seated(Joining) | cut_off | no_exit_for_group | exits_full
+
+// A run, or either part of one that was shortened.
+pub data Piece { group: Group, rect: Rect, places: Size, fate: Fate }
+
+// A way out, and how many of a run's places its exit has room for.
+data Share { way: Joining, places: Size }
+
+// The runs are in order from front to back and from left to right, and the pieces keep that order.
+pub fn share_out(floor: Floor, runs: [Run]) -> List<Piece> {
+  var room = floor.exits.map(exit => exit.capacity)
+  var shares: List<Share?> = List.filled(runs.size, none)
+  for group in Group.all {
+    for index, run in runs {
+      if run.group != group { continue }
+      share = best_share(floor, run, room) else continue
+      if share.places < floor.sizes.fewest_places { continue }
+      if edit room[share.way.exit] is some(left) { left -= share.places }
+      shares[index] = share
+    }
+  }
+
+  var pieces = List<Piece>()
+  for index, run in runs { add_pieces(edit pieces, floor, run, shares[index]) }
+  pieces
+}
+
+// Every exit that has room for the whole run seats the same number, so the nearest of those wins.
+fn best_share(floor: Floor, run: Run, room: [Size?]) -> Share? {
+  var best: Share? = none
+  for way in run.ways {
+    if not floor.exits[way.exit].ticks.has(run.group) { continue }
+    places = min(run.places, room[way.exit] else run.places)
+    if best is some(other) and not is_better(places, way, other) { continue }
+    best = Share { way, places }
+  }
+
+  best
+}
+
+// Two walks are equally long if they're the same to the millimetre.
+fn is_better(places: Int, way: Joining, other: Share) -> Bool {
+  if places != other.places { return places > other.places }
+  (length, other_length) = (millimetres(way.length), millimetres(other.way.length))
+  if length != other_length { length < other_length } else { way.exit < other.way.exit }
+}
+
+fn add_pieces(edit pieces: List<Piece>, floor: Floor, run: Run, given: Share?) {
+  (group, rect) = (run.group, run.rect)
+  share = given else return pieces.push(Piece {
+    group,
+    rect,
+    places: run.places,
+    fate: why_left_out(floor, run),
+  })
+
+  // The end that people leave by stays where it is.
+  length = share.places * floor.sizes.width_for(group)
+  (kept, rest) = if is_to_the_left(share.way, rect) {
+    (Rect { ..rect, right: rect.left + length }, Rect { ..rect, left: rect.left + length })
+  } else {
+    (Rect { ..rect, left: rect.right - length }, Rect { ..rect, right: rect.right - length })
+  }
+
+  pieces.push(Piece { group, rect: kept, places: share.places, fate: :seated(share.way) })
+  if share.places < run.places {
+    pieces.push(Piece { group, rect: rest, places: run.places - share.places, fate: :exits_full })
+  }
+}
+
+fn why_left_out(floor: Floor, run: Run) -> Fate {
+  if run.ways.is_empty() { return :cut_off }
+  has_its_exit = run.ways.any(way => floor.exits[way.exit].ticks.has(run.group))
+  if has_its_exit { :exits_full } else { :no_exit_for_group }
+}
+
+fn is_to_the_left(way: Joining, rect: Rect) -> Bool { way.from.x <= rect.left }
+
+pub fn Piece.stretch(self, ways: Walkways) -> Stretch? {
+  claim if result is some(stretch) {
+    @fate is :seated(_) and stretch.places == @places and stretch.group == @group
+  } else {
+    @fate is not :seated(_)
+  }
+
+  :seated(way) = @fate else return none
+  start = Point(if is_to_the_left(way, @rect) { @rect.left } else { @rect.right }, way.from.y)
+  turns = [start] + ways.turns(way)
+  way_out = List.filled_by(turns.size - 1, i => Segment(turns[i], turns[i + 1]))
+  Stretch { group: @group, rect: @rect, places: @places, way_out, exit: way.exit }
+}
+
+pub spec fn places_with_a_way(pieces: [Piece]) -> Int {
+  pieces.sum(piece => if piece.fate is :seated(_) { piece.places } else { 0 })
+}
+
+pub fn usable_places(pieces: [Piece]) -> Int {
+  claim result == places_with_a_way(pieces)
+
+  pieces.sum(piece => if piece.fate is :seated(_) { piece.places } else { 0 })
+}
+
+pub spec fn places_with_a_way_for(group: Group, pieces: [Piece]) -> Int {
+  pieces.sum(piece => if piece.fate is :seated(_) and piece.group == group {
+    piece.places
+  } else {
+    0
+  })
+}
+
+pub fn usable_places_for(group: Group, pieces: [Piece]) -> Int {
+  claim result == places_with_a_way_for(group, pieces)
+
+  pieces.sum(piece => if piece.fate is :seated(_) and piece.group == group {
+    piece.places
+  } else {
+    0
+  })
+}
