@@ -229,6 +229,8 @@ fn gap_for(yard: Courtyard, door: Door) -> Gap {
   }
 }
 
+pub fn gap_width(yard: Courtyard, door: Door) -> F64 { gap_for(yard, door).width }
+
 fn gaps_in(yard: Courtyard, is_wanted: fn(Door) -> Bool) -> List<Gap> {
   yard.items.filter_map(item => if item is :door(door) and is_wanted(door) {
     some(gap_for(yard, door))
@@ -319,7 +321,10 @@ test "every carpet is drawn square to the qibla, behind the imam's line" (
 test "every way out has room to walk, and ends in the middle of an exit" (sketch: Sketch) {
   set_time_limit(120s)
   yard = sketch.drawn()
-  if yard.problem() is not none { return }
+  if yard.problem() is none { expect_room_to_walk(yard) }
+}
+
+pub fn expect_room_to_walk(yard: Courtyard) {
   seating = Plan.at(yard, 0).seating
   solid = solid_spots(yard)
   for stretch in seating.stretches {
@@ -379,7 +384,10 @@ const polygon_slack = 25.0
 test "every way out goes along its own row, and then keeps to the aisles" (sketch: Sketch) {
   set_time_limit(120s)
   yard = sketch.drawn()
-  if yard.problem() is not none { return }
+  if yard.problem() is none { expect_ways_in_aisles(yard) }
+}
+
+pub fn expect_ways_in_aisles(yard: Courtyard) {
   doors = gaps_in(yard, _ => true)
   aisles = yard.items.filter(item => item is :aisle(_))
   for stretch in Plan.at(yard, 0).seating.stretches {

@@ -3,7 +3,7 @@
 import ../geometry/plane { Point, Rect, Segment }
 import ./courtyard { Aisle, Courtyard, Item }
 import ./plan { Plan }
-import ./sketches { aisle, area, at, barrier, exit, pillar, square_pillar, wide_hall }
+import ./sketches { aisle, area, at, barrier, exit, exit_for, pillar, square_pillar, wide_hall }
 import ./surveyor { Spot, distance, on_drawing, room_beside, spot }
 
 // These are centimetres, and a Shift is from the middle of the hall.
@@ -46,16 +46,33 @@ fn Clutter.drawn(self) -> Courtyard {
 const door = at(500, 600)
 const landing = Aisle { line: Segment(door, at(500, 530)), width: 1200 }
 
+// The men in the hall can't use this, so they have to walk on to the door at the back.
+const side_door = exit_for([:women], 1000, 150)
+const side_landing = Aisle { line: Segment(at(1000, 150), at(930, 150)), width: 1200 }
+
+fn with_side_door(yard: Courtyard) -> Courtyard {
+  Courtyard { ..yard, items: yard.items + [side_door, aisle(500, 150, 1000, 150)] }
+}
+
 // The walls, from one side of the door round to the other.
-const walls = [at(440, 600), at(0, 600), at(0, 0), at(1000, 0), at(1000, 600), at(560, 600)]
+const walls = [
+  at(440, 600), at(0, 600), at(0, 0), at(1000, 0), at(1000, 90), at(1000, 210), at(1000, 600),
+  at(560, 600),
+]
 
 fn lanes_in(yard: Courtyard) -> List<Item> {
-  yard.items.filter(item => item is :aisle(_)) + [:aisle(landing)]
+  var lanes = yard.items.filter(item => item is :aisle(_)) + [:aisle(landing)]
+  if yard.items.has(side_door) { lanes.push(:aisle(side_landing)) }
+  lanes
 }
 
 fn room_among_solids(yard: Courtyard, from: Spot) -> F64 {
   var least = F64.infinity()
-  for i in 1..walls.size { least = min(least, distance(from, walls[i - 1], walls[i])) }
+  for i in 1..walls.size {
+    if walls[i] == at(1000, 210) and yard.items.has(side_door) { continue }
+    least = min(least, distance(from, walls[i - 1], walls[i]))
+  }
+
   for item in yard.items {
     if item is not :aisle(_) { least = min(least, room_beside(item, from)) }
   }
@@ -106,7 +123,10 @@ fn reachable(yard: Courtyard) -> Set<Point> {
 
   var reached = Set<Point>(), waiting: List<Point> = [door]
   while waiting.pop() is some(here) {
-    if here.y > door.y or reached.has(here) or by_the_verge.has(here) { continue }
+    if here.y > door.y or here.x > 10_000 or reached.has(here) or by_the_verge.has(here) {
+      continue
+    }
+
     if room_among_solids(yard, spot(here)) < F64(elbow_room) { continue }
     reached.add(here)
     for (x, y) in [(step, 0), (-step, 0), (0, step), (0, -step)] {
@@ -142,8 +162,9 @@ fn expect_every_passage_found(yard: Courtyard) {
   expect plan.refused == 0
   if not plan.ways.is_open(floor.exits[0]) { return }
   reached = reachable(yard)
-  taken = plan.seating.stretches.map(it => it.rect) + plan.cut_off.map(it => it.rect)
-  for run in plan.cut_off {
+  left_out = plan.cut_off + plan.turned_away
+  taken = plan.seating.stretches.map(it => it.rect) + left_out.map(it => it.rect)
+  for run in left_out {
     y = run.rect.middle().y
     expect not leads_in(yard, Point(run.rect.left, y), -1, taken, reached)
     expect not leads_in(yard, Point(run.rect.right, y), 1, taken, reached)
@@ -189,6 +210,13 @@ test "no stretch is left out, and no floor is red, that 85 cm of aisle leads fro
 test "every way out has 75 cm of aisle all along it" (clutter: Clutter) {
   set_time_limit(120s)
   expect_every_way_wide(clutter.drawn())
+}
+
+test "both hold for the way to a stretch's own exit, when another is nearer" (clutter: Clutter) {
+  set_time_limit(180s)
+  yard = with_side_door(clutter.drawn())
+  expect_every_passage_found(yard)
+  expect_every_way_wide(yard)
 }
 
 test "floor that can be reached from the side of an aisle isn't red, between two of its stops" {
