@@ -1,5 +1,5 @@
 /* A drawing's units are millimetres, so its thin lines are told to keep their width on screen. */
-.drawing :is(.zone, .cut-off, .obstacle, .lane-middle, .imam-line, .wall, .doorway, .carpet polygon) {
+.drawing :is(.zone, .cut-off, .exits-full, .obstacle, .lane-middle, .imam-line, .wall, .doorway, .carpet polygon) {
   vector-effect: non-scaling-stroke;
 }
 
@@ -15,6 +15,7 @@ svg text { font-size: 12px; text-anchor: middle; dominant-baseline: central; poi
 .carpet path { fill: #fff3d0; fill-opacity: 0.26 }
 .carpet.chairs path { fill-opacity: 0.65 }
 .cut-off { fill: color-mix(in srgb, var(--trouble) 16%, var(--background)); stroke: var(--trouble); stroke-dasharray: 4 3 }
+.exits-full { fill: light-dark(#d2d2d2, #4b4b4b); stroke: light-dark(#777, #999); stroke-dasharray: 4 3 }
 .obstacle { fill: var(--stone); stroke: var(--ink); stroke-width: 1.5; stroke-linejoin: round }
 .wall { fill: none; stroke: var(--ink); stroke-width: 4; stroke-linejoin: round }
 .doorway { stroke: var(--stone); stroke-width: 7 }

@@ -15,6 +15,8 @@ pub type Advice =
   | empty_area(Size)
   | other_slide(Offer)
   | cut_off(places: Int)
+  | no_exit_for(group: Group, places: Int)
+  | exits_full(places: Int)
   | refused
 
 // A slide that has places for a group that has none now.
@@ -24,7 +26,11 @@ pub data Offer { group: Group, slide: Int, places: Int, total: Int }
 pub fn for_plan(yard: Courtyard, plan: Plan, counts: [Count]) -> List<Advice> {
   floor = plan.seating.floor
   offers = Group.all.filter_map(group => offer_for(group, plan, counts))
-  has_no_room = plan.seating.stretches.is_empty() and plan.cut_off.is_empty() and offers.is_empty()
+  left_out = plan.cut_off + plan.turned_away
+  fit_elsewhere = offers.map(offer => offer.group)
+    + Group.all.filter(group => is_turned_away_elsewhere(group, plan, counts))
+  has_no_room =
+    plan.seating.stretches.is_empty() and left_out.is_empty() and fit_elsewhere.is_empty()
   var advice = List<Advice>()
   if floor.exits.is_empty() { advice.push(:no_exit) }
   if has_no_room {
@@ -46,14 +52,27 @@ pub fn for_plan(yard: Courtyard, plan: Plan, counts: [Count]) -> List<Advice> {
 
   for offer in offers { advice.push(:other_slide(offer)) }
   for zone in floor.zones {
-    if offers.any(offer => offer.group == zone.group) { continue }
+    if fit_elsewhere.has(zone.group) { continue }
     is_used = plan.seating.stretches.any(it => lies_on(zone, it.group, it.rect))
-      or plan.cut_off.any(it => lies_on(zone, it.group, it.rect))
+      or left_out.any(it => lies_on(zone, it.group, it.rect))
     if not is_used { advice.push(:empty_area(zone.item)) }
   }
 
   if not plan.cut_off.is_empty() { advice.push(:cut_off(plan.cut_off_places())) }
+  for group in Group.all {
+    places = plan.places_with_no_exit_for(group)
+    if places > 0 { advice.push(:no_exit_for(group, places)) }
+  }
+
+  if plan.places_with_full_exits() > 0 { advice.push(:exits_full(plan.places_with_full_exits())) }
   advice
+}
+
+// Whether the group would have been offered another slide, if an exit had taken it there.
+fn is_turned_away_elsewhere(group: Group, plan: Plan, counts: [Count]) -> Bool {
+  plan.seating.places_for(group) == 0
+    and not plan.turned_away.any(piece => piece.group == group)
+    and counts.any(count => count.turned_away.has(group))
 }
 
 fn offer_for(group: Group, plan: Plan, counts: [Count]) -> Offer? {
@@ -81,6 +100,9 @@ pub fn Advice.words(self, yard: Courtyard) -> Text {
     :empty_area(item) => "{wording.item_name(yard, item)} has no room for a stretch."
     :other_slide(offer) => "{offer.group.label} get no places at this slide. A slide of {offer.slide / 10} cm gives them {offer.places.with_commas()}, with {offer.total.with_commas()} in all."
     :cut_off(places) => "{wording.places(places)} left out, with no aisle at either end."
+    :no_exit_for(group, places) =>
+      "{wording.places(places)} left out, with no way to an exit for {group.name}."
+    :exits_full(places) => "{wording.places(places)} left out, because the exits are full."
     :refused => "Some places were left out because they failed the planner's own check. That's a fault in this page."
   }
 }

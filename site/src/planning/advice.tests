@@ -1,6 +1,10 @@
+import ./courtyard { Item, Sizes }
 import ./plan { places_by_slide }
 import ./sample
-import ./sketches { aisle, area, at, bare_hall, barrier, exit, hall, pillar }
+import ./sketches {
+  aisle, area, at, back_rows_for_women, bare_hall, barrier, exit, exit_for, hall, long_hall, pillar,
+}
+import ./usher { Evening, with_no_rules }
 
 fn advice_on(yard: Courtyard) -> List<Advice> {
   for_plan(yard, Plan.at(yard, 0), places_by_slide(yard))
@@ -79,4 +83,55 @@ test "a group with no places is told of its best slide, just if there is one" (
       expect offers.is_empty()
     }
   }
+}
+
+test "each place that's left out is in the one note that says why" {
+  more: List<Item> = [back_rows_for_women(), area(:chairs, 0, 0, 500, 120), pillar(775, 60)]
+  expect advice_on(long_hall(25, more, [:men]))
+    == [:cut_off(3), :no_exit_for(:chairs, 5), :no_exit_for(:women, 28), :exits_full(15)]
+}
+
+test "places that no exit takes don't make it say that there's no room" {
+  expect advice_on(long_hall(none, [], [:women])) == [:no_exit_for(:men, 84)]
+  expect advice_on(long_hall(11, [back_rows_for_women()])) == [:exits_full(71)]
+
+  // The door takes 8, and the shortest stretch is 9.
+  narrow = bare_hall([exit(60, 600, 80), aisle(60, 600, 60, 0), area(:men, 0, 0, 1000, 120)])
+  expect advice_on(Courtyard { ..narrow, people_per_metre: 10, sizes: Sizes { fewest_places: 9 } })
+    == [:exits_full(14)]
+}
+
+test "nor do they if they only fit at another slide" {
+  chairs = area(:chairs, 560, 50, 800, 180)
+  expect advice_on(long_hall(none, [chairs], [:men])).is_empty()
+  expect advice_on(bare_hall([exit_for([:men], 500, 600), aisle(500, 600, 500, 0), chairs]))
+    .is_empty()
+}
+
+test "an area that's too small is still said to be, beside one whose places no exit takes" {
+  yard = long_hall(none, [back_rows_for_women(), area(:women, 0, 0, 15, 50)], [:men])
+  expect advice_on(yard) == [:empty_area(4), :no_exit_for(:women, 28)]
+}
+
+fn places_left_out(notes: [Advice]) -> Int {
+  notes.sum(note => match note {
+    :cut_off(places) | :no_exit_for(_, places) | :exits_full(places) => places
+    else => 0
+  })
+}
+
+test "a limit and ticks add no note but their own, and those count what was lost" (
+  evening: Evening,
+) {
+  set_time_limit(180s)
+  yard = evening.drawn()
+  if yard.problem() is not none { return }
+  free = with_no_rules(yard)
+  (notes, free_notes) = (advice_on(yard), advice_on(free))
+  for note in notes {
+    expect free_notes.has(note) or note is :other_slide(_) | :no_exit_for(_, _) | :exits_full(_)
+  }
+
+  expect Plan.at(yard, 0).seating.places() + places_left_out(notes)
+    == Plan.at(free, 0).seating.places() + places_left_out(free_notes)
 }

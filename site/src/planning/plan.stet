@@ -47,10 +47,10 @@ pub fn Plan.at(yard: Courtyard, slide: Int) -> Plan {
 
     if piece.stretch(ways) is some(stretch) {
       if not seating.admit(stretch) { refused += 1 }
-    } else if piece.fate is :cut_off {
-      cut_off.push(piece)
-    } else {
+    } else if piece.is_turned_away() {
       turned_away.push(piece)
+    } else {
+      cut_off.push(piece)
     }
   }
 
@@ -75,14 +75,22 @@ pub fn pieces_at(floor: Floor, ways: Walkways, slide: Int) -> List<Piece> {
 
 pub fn Plan.cut_off_places(self) -> Int { @cut_off.sum(piece => piece.places) }
 
+pub fn Plan.places_with_no_exit_for(self, group: Group) -> Int {
+  @turned_away.sum(it => if it.fate is :no_exit_for_group and it.group == group { it.places } else { 0 })
+}
+
+pub fn Plan.places_with_full_exits(self) -> Int {
+  @turned_away.sum(it => if it.fate is :exits_full { it.places } else { 0 })
+}
+
 // The stretch that's at a point of the drawing.
 pub fn Plan.stretch_at(self, point: Point) -> Stretch? {
   in_view = @seating.floor.frame.from_plan(point)
   @seating.stretches.first_where(stretch => stretch.rect.covers(in_view))
 }
 
-// The places that one slide holds.
-pub data Count { total: Int, chairs: Int, women: Int, men: Int }
+// The places that one slide holds, and the groups that have some there which no exit takes.
+pub data Count { total: Int, chairs: Int, women: Int, men: Int, turned_away: List<Group> }
 
 pub fn Count.of(self, group: Group) -> Int {
   match group {
@@ -100,6 +108,7 @@ fn count_of(pieces: [Piece]) -> Count {
     chairs: sharing.usable_places_for(:chairs, pieces),
     women: sharing.usable_places_for(:women, pieces),
     men: sharing.usable_places_for(:men, pieces),
+    turned_away: Group.all.filter(group => pieces.any(it => it.group == group and it.is_turned_away())),
   }
 }
 

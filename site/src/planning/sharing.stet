@@ -85,6 +85,8 @@ fn why_left_out(floor: Floor, run: Run) -> Fate {
 
 fn is_to_the_left(way: Joining, rect: Rect) -> Bool { way.from.x <= rect.left }
 
+pub fn Piece.is_turned_away(self) -> Bool { @fate is :no_exit_for_group | :exits_full }
+
 pub fn Piece.stretch(self, ways: Walkways) -> Stretch? {
   claim if result is some(stretch) {
     @fate is :seated(_) and stretch.places == @places and stretch.group == @group

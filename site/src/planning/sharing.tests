@@ -16,11 +16,8 @@ fn whole(count: Int, door: Int) -> List<(Int, Int)> { List.filled(count, (7, doo
 
 // The places that are left out because the exits are full, and because none is for their group.
 fn turned_away(yard: Courtyard) -> (Int, Int) {
-  pieces = Plan.of(yard).turned_away
-  (
-    pieces.filter(it => it.fate is :exits_full).sum(it => it.places),
-    pieces.filter(it => it.fate is :no_exit_for_group).sum(it => it.places),
-  )
+  plan = Plan.of(yard)
+  (plan.places_with_full_exits(), Group.all.sum(group => plan.places_with_no_exit_for(group)))
 }
 
 test "the front rows are served first, and the last to be served is shortened" {

@@ -18,8 +18,11 @@ pub view Drawing(id: Literal, yard: Courtyard, plan: Plan, pixel: F64) {
     <g clip-path="url(#{id})">
       <Ground yard={yard} plan={plan}/>
     </g>
-    for i, run in plan.cut_off key i {
-      <polygon class="cut-off" points={corners_of(yard.frame(), run.rect)}/>
+    for i, piece in plan.cut_off + plan.turned_away key i {
+      <polygon
+        class={if piece.fate is :exits_full { "exits-full" } else { "cut-off" }}
+        points={corners_of(yard.frame(), piece.rect)}
+      />
     }
     for i, stretch in plan.seating.stretches key i {
       <Carpet stretch={stretch} frame={yard.frame()} facing={yard.facing()}/>

@@ -74,7 +74,7 @@ view Note(yard: Courtyard, note: Advice) {
       <button class="small" on.click={document.change(it => it.slide = offer.slide)}>
         "Use that slide"
       </button>
-    } else if note is :cut_off(_) {
+    } else if note is :cut_off(_) | :no_exit_for(_, _) {
       <button class="small" aria-busy={suggest_aisle.running} on.click={suggest_aisle()}>
         "Suggest an aisle"
       </button>

@@ -1,5 +1,7 @@
 import test_tabs { css, role, wait }
-import ../planning/sketches { aisle, area, bare_hall, barrier, exit, hall, pillar, wide_hall }
+import ../planning/sketches {
+  aisle, area, back_rows_for_women, bare_hall, barrier, exit, hall, long_hall, pillar, wide_hall,
+}
 import ../visits { click_at, open_with, point_at, saved, total }
 
 with test_tabs
@@ -108,4 +110,45 @@ test "a slide's figures aren't quoted while a drag makes them stale" {
     and not tab.has_text(css(".tally"), "no room")
   tab.pointer_up()
   expect tab.has_text(css(".tally"), "A slide of") and saved(tab).items[3].points()[2].x == 9000
+}
+
+test "places that the exits have no room for are grey, with those cut from a stretch" {
+  tab = open_with(long_hall(50))
+  expect tab.texts(css(".total, .note p"))
+    == ["60 places", "24 places left out, because the exits are full."]
+  expect tab.count(css(".exits-full")) == 4 and tab.count(css(".cut-off, .note button")) == 0
+  expect tab.attribute(css(":nth-child(1 of .exits-full)"), "points")
+    == "200,4800 2000,4800 2000,6000 200,6000"
+}
+
+test "men who are left out for the women aren't said to have no room" {
+  tab = open_with(long_hall(40, [back_rows_for_women()]))
+  expect tab.texts(css(".tally dd, .note p"))
+    == ["20", "28", "0", "36 places left out, because the exits are full."]
+}
+
+test "places that only reach another group's exit are red, but their aisle isn't" {
+  tab = open_with(long_hall(none, [back_rows_for_women()], [:men, :chairs]))
+  expect tab.texts(css(".tally dd, .note p"))
+    == ["56", "0", "0", "28 places left out, with no way to an exit for women."]
+  expect tab.count(css(".cut-off")) == 4 and tab.count(css(".exits-full, .dead-end")) == 0
+  expect tab.is_visible("Suggest an aisle")
+}
+
+test "the note about another slide counts what the exits take" {
+  chairs = area(:chairs, 560, 50, 800, 180)
+  expect open_with(long_hall(none, [chairs])).texts(css(".total, .note p")) == [
+    "76 places",
+    "Chairs get no places at this slide. A slide of 60 cm gives them 3, with 66 in all.",
+  ]
+
+  tab = open_with(long_hall(50, [chairs]))
+  expect tab.texts(css(".total, .note p")) == [
+    "60 places",
+    "Chairs get no places at this slide. A slide of 50 cm gives them 3, with 60 in all.",
+    "16 places left out, because the exits are full.",
+  ]
+
+  tab.click("Use that slide")
+  expect tab.texts(css(".tally dd")) == ["57", "0", "3"]
 }
