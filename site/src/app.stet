@@ -12,7 +12,7 @@ import ./ui/help { HelpButton }
 import ./ui/inspector { Inspector }
 import ./ui/pen
 import ./ui/pressing
-import ./ui/settings { Direction, PlaceSizes }
+import ./ui/settings { Direction, Limit, PlaceSizes }
 import ./ui/sheet { Sheet }
 import ./ui/slide { Slide }
 import ./ui/stage { Stage }
@@ -108,6 +108,7 @@ view Workspace() {
       slide={document.plan.slide}
       is_by_hand={document.yard.slide is not none}
     />
+    <Limit yard={document.yard}/>
     <Exits yard={document.yard} seating={document.plan.seating}/>
     <PlaceSizes sizes={document.yard.sizes}/>
   </aside>

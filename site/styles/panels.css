@@ -36,6 +36,9 @@
 .inspector > .row { flex-wrap: nowrap }
 .inspector > .row select { flex: 1; min-width: 0 }
 .side label.tick { align-self: end; align-items: center; gap: 0.5rem; min-height: 2.2rem }
+.side .ticks { display: flex; flex-flow: row wrap; gap: 0.25rem 1.25rem; margin: 0; padding: 0; border: 0 }
+.side .ticks legend { margin-bottom: 0.3rem; padding: 0; font-size: 0.85rem; font-weight: 500 }
+.side .ticks label { align-items: center; gap: 0.5rem; margin: 0 }
 .inspector .corner { display: grid; grid-template-columns: 1fr 1fr auto auto; gap: 0.25rem; align-items: end }
 
 .note {

@@ -1,6 +1,7 @@
 // Small controls. A field passes on its value only once it has been entered, and if it is allowed.
 import icons { Icon }
-import ../planning/courtyard { Bearing }
+import unicode
+import ../planning/courtyard { Bearing, PeoplePerMetre }
 import ../planning/wording
 import ./pressing
 
@@ -50,6 +51,36 @@ pub view BearingField(label: Str, bearing: Bearing, on.change: Bearing) {
       on.change={enter(value)}
     />
   </Field>
+}
+
+// It's read as text, so that whatever is wrong with it gets the same complaint.
+pub view LimitField(label: Str, figure: PeoplePerMetre?, on.change: PeoplePerMetre?) {
+  var complaint = ""
+
+  fn enter(typed: Str) {
+    entered = read_figure(typed)
+    is_allowed = entered is not none or typed.is_blank()
+    @complaint = if is_allowed { "" } else { "Enter a whole number from 10 to 500." }
+    if is_allowed { on.change(entered) }
+  }
+
+  <Field label={label} unit="per m" complaint={@complaint}>
+    <input
+      aria-label={label}
+      inputmode="numeric"
+      placeholder="No limit"
+      value={figure.map(it => "{it}") else ""}
+      on.focus={@complaint = ""}
+      on.change={enter(value)}
+    />
+  </Field>
+}
+
+// Like the other fields, it takes the digits of the organizer's own script.
+fn read_figure(typed: Str) -> PeoplePerMetre? {
+  var digits = ""
+  for letter in unicode.trim(typed).chars { digits.add("{try unicode.digit_value(letter)}") }
+  PeoplePerMetre.of(try digits.to_int())
 }
 
 view Field(label: Str, unit: Str, complaint: Str, children: view()) {

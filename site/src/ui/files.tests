@@ -1,4 +1,4 @@
-import test_tabs { BrowserTab, css, open_blank_tab, role, wait }
+import test_tabs { BrowserTab, css, open_blank_tab, open_tab, role, wait }
 import ../planning/sketches { at, hall }
 import ../visits { enter, open_with, saved, total }
 
@@ -128,4 +128,23 @@ test "the last five that were replaced are offered, apart from the sample and th
   tab.click("Courtyard")
   expect tab.texts(role(:menuitem))[4..]
     == ["Bring back F", "Bring back E", "Bring back C", "Bring back B"]
+}
+
+test "a reload, and a file that's saved and opened, keep the limit and the ticks" {
+  set_time_limit(120s)
+  tab = open_tab("/")
+  expect total(tab) == "492 places" and tab.value("People per metre of exit") == ""
+  enter(tab, "People per metre of exit", "60")
+  tab.type("Selected", "Door 2")
+  tab.click(role(:checkbox, "Women"))
+  (changed, places) = (saved(tab), total(tab))
+  expect changed.people_per_metre == 60 and changed.items[4] is :door(door) and not door.ticks.women
+  tab.reload()
+  expect tab.value("People per metre of exit") == "60" and total(tab) == places
+  choose(tab, "Save to a file")
+  choose(tab, "Show the sample")
+  expect tab.value("People per metre of exit") == ""
+  choose(tab, "Open a file…")
+  open_file(tab, tab.downloads()[0].text())
+  expect saved(tab) == changed and total(tab) == places
 }

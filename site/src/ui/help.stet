@@ -23,6 +23,9 @@ pub view HelpButton() {
         <li>
           "Draw aisles from the doors. People leave along their row, so a stretch is only counted if one of its ends opens onto an aisle that leads out."
         </li>
+        <li>
+          "If you have a limit, enter how many people a metre of exit takes. Select an exit to tick who leaves by it. Chairs are served first, then women, then men, each from the front."
+        </li>
         <li>"Print the marking sheet, and take a tape and some string."</li>
       </ol>
       <p class="muted">

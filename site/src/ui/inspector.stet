@@ -4,7 +4,7 @@ import ../editing/parts { Part }
 import ../geometry/plane { Point }
 import ../geometry/shapes { Outline }
 import ../planning/courtyard {
-  Aisle, Area, Barrier, Courtyard, Door, Group, Item, Pillar, extent, millimetres,
+  Aisle, Area, Barrier, Courtyard, Door, Group, Item, Pillar, Ticks, extent, millimetres,
 }
 import ../planning/wording
 import ./document
@@ -173,6 +173,26 @@ view DoorFields(yard: Courtyard, door: Door, on.change: Door) {
     />
     "People can leave by this door"
   </label>
+  if door.is_exit {
+    <TickFields ticks={door.ticks} on.change={on.change(Door { ..door, ticks: value })}/>
+  }
+}
+
+view TickFields(ticks: Ticks, on.change: Ticks) {
+  <fieldset class="ticks both">
+    <legend>"Who leaves by it"</legend>
+    for group in Group.all.reversed() {
+      <label>
+        <input
+          type="checkbox"
+          checked={ticks.has(group)}
+          disabled={ticks.toggled(group) is none}
+          on.change={if ticks.toggled(group) is some(next) { on.change(next) }}
+        />
+        {group.label}
+      </label>
+    }
+  </fieldset>
 }
 
 view AreaFields(yard: Courtyard, index: Size, area: Area, on.change: Area) {

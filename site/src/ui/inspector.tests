@@ -1,7 +1,7 @@
-import test_tabs { css }
+import test_tabs { css, role }
 import ../editing/grips
 import ../editing/parts
-import ../planning/sketches { at, hall, pillar }
+import ../planning/sketches { at, back_rows_for_women, hall, long_hall, pillar }
 import ../visits { click_at, enter, open_with, saved, total }
 
 with test_tabs
@@ -136,4 +136,30 @@ test "a click on a tick counts, though it makes a refused width complain" {
   tab.pointer_up()
   expect tab.is_visible("Enter 0.80 to 10.00 m.") and tab.value("Width") == "1.20"
   expect not tab.is_checked(css(".tick input")) and total(tab) == "0 places"
+}
+
+test "a group can be unticked at an exit, but not the last one" {
+  tab = open_with(long_hall(none, [back_rows_for_women()]))
+  tab.type("Selected", "Door 1")
+  expect tab.texts(css(".ticks :is(legend, label)"))
+    == ["Who leaves by it", "Men", "Women", "Chairs"]
+  expect tab.count(css(".ticks input:checked")) == 3
+  tab.click(role(:checkbox, "Women"))
+  expect total(tab) == "56 places" and not tab.is_disabled(role(:checkbox, "Men"))
+  tab.click(role(:checkbox, "Chairs"))
+  expect tab.is_disabled(role(:checkbox, "Men")) and tab.is_checked(role(:checkbox, "Men"))
+  expect saved(tab) == long_hall(none, [back_rows_for_women()], [:men])
+  tab.click("Undo")
+  tab.click("Undo")
+  expect total(tab) == "84 places"
+}
+
+test "a door keeps its ticks when it's changed, and only shows them while it's an exit" {
+  tab = open_with(long_hall(none, [], [:women]))
+  tab.type("Selected", "Door 1")
+  tab.click("People can leave by this door")
+  expect tab.count(css(".ticks")) == 0
+  enter(tab, "Width", "1.6")
+  tab.click("People can leave by this door")
+  expect tab.texts(css(".ticks label:has(:checked)")) == ["Women"]
 }

@@ -1,9 +1,9 @@
-// The panels for the prayer direction and the size of a place.
+// The panels for the prayer direction, the limit on the exits and the size of a place.
 import ../planning/courtyard { Courtyard, FewestPlaces, Sizes }
 import ../planning/qibla
 import ../planning/wording
 import ./document
-import ./fields { BearingField, LengthField }
+import ./fields { BearingField, LengthField, LimitField }
 
 pub view Direction(yard: Courtyard) {
   <section aria-label="Prayer direction">
@@ -72,6 +72,17 @@ view PlaceForm() {
     <small>"This is from true north, so measure the plan's top from true north too."</small>
     <button>"Set the qibla"</button>
   </form>
+}
+
+pub view Limit(yard: Courtyard) {
+  <section aria-label="Limit on the exits">
+    <h2>"Limit on the exits"</h2>
+    <LimitField
+      label="People per metre of exit"
+      figure={yard.people_per_metre}
+      on.change={document.change(it => it.people_per_metre = value)}
+    />
+  </section>
 }
 
 pub view PlaceSizes(sizes: Sizes) {

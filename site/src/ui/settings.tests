@@ -1,6 +1,6 @@
 import test_tabs { css, open_tab }
 import ../planning/courtyard { Item }
-import ../planning/sketches { aisle, area, at, bare_hall, exit, hall }
+import ../planning/sketches { aisle, area, at, bare_hall, exit, hall, long_hall }
 import ../visits { enter, open_with, saved, total }
 
 with test_tabs
@@ -107,4 +107,45 @@ test "the imam's line and the arches face the prayer direction" {
   first = ".carpet:nth-child(1 of .carpet)"
   expect tab.attribute(css("{first} polygon"), "points") == "10000,0 10000,2400 8800,2400 8800,0"
   expect tab.attribute(css("{first} path"), "transform") == "translate(10000 0) rotate(90)"
+}
+
+const limit = "People per metre of exit"
+
+test "a limit on the exits can be entered, undone and cleared" {
+  tab = open_with(long_hall(none))
+  expect tab.value(limit) == "" and total(tab) == "84 places"
+  for (figure, places) in [
+    ("50", 60), (" 48 ", 56), ("٥٠", 60), ("10", 12), ("500", 84), ("70", 84),
+  ] {
+    enter(tab, limit, figure)
+    expect total(tab) == "{places} places" and tab.count(css(".side [role=alert]")) == 0
+  }
+
+  expect tab.count(css(".note")) == 0
+  enter(tab, limit, "")
+  expect saved(tab) == long_hall(none)
+  tab.click("Undo")
+  expect tab.value(limit) == "70" and saved(tab) == long_hall(70)
+}
+
+test "a limit that isn't a whole number from 10 to 500 changes nothing" {
+  tab = open_with(long_hall(50))
+  for figure in ["9", "501", "60.5", "-60", "sixty", "99999999999999999999"] {
+    enter(tab, limit, figure)
+    expect tab.is_visible("Enter a whole number from 10 to 500.") and tab.value(limit) == "50"
+    expect saved(tab) == long_hall(50) and tab.is_disabled("Undo")
+  }
+}
+
+test "the slide and its chart count what the exits take" {
+  drawn = long_hall(none)
+  tab = open_with(Courtyard { ..drawn, items: drawn.items[..2] + [area(:men, 0, 50, 1000, 650)] })
+  for (figure, slide, range) in [
+    ("", "50", "56 to 70"), ("50", "50", "56 to 60"), ("45", "0", "54 to 54"),
+  ] {
+    enter(tab, limit, figure)
+    expect tab.value("Slide in centimetres") == slide
+    expect tab.attribute(css(".slide svg"), "aria-label")
+      == "From {range} places, depending on the slide"
+  }
 }
