@@ -64,5 +64,5 @@
 
   /* Paper can't scroll, so the ends' tapes get all the room there is, and wrap if they need more. */
   .sheet .carpets :is(th, td) { padding-inline: 0.45rem }
-  .sheet .carpets td:nth-last-child(-n + 2) { white-space: normal }
+  .sheet .carpets td:is(:nth-child(6), :nth-child(7)) { white-space: normal }
 }

@@ -92,7 +92,7 @@ fn carpets_in(yard: Courtyard) -> List<Carpet> {
   seating = Plan.at(yard, yard.slide else 0).seating
   var carpets = List<Carpet>()
   for string in strings.strings_for(seating) {
-    for i, printed in lines.carpet_lines(seating.floor, string) {
+    for i, printed in lines.carpet_lines(yard, seating.floor, string) {
       rect = string.carpets[i].stretch.rect
       carpets.push(Carpet {
         left: on_drawing(yard, rect.left, rect.top),

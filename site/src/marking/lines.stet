@@ -1,8 +1,9 @@
 // The lines of the marking sheet's tables, as they're printed.
 import fields
 import ../geometry/plane { Point }
+import ../planning/courtyard { Courtyard }
 import ../planning/floor { Floor }
-import ../planning/wording { letters, metres }
+import ../planning/wording { item_name, letters, metres }
 import ./strings { RowString, WallMark }
 import ./tapes { Tape }
 
@@ -18,6 +19,7 @@ pub data CarpetLine {
   along: Text,
   left: Text,
   right: Text,
+  exit: Text,
   has_any_tapes: Bool,
   can_be_marked: Bool,
 }
@@ -50,7 +52,7 @@ fn wall_mark(floor: Floor, mark: WallMark) -> Text {
   "{letters(mark.wall)}→{letters(next)} {metres(mark.along)}"
 }
 
-pub fn carpet_lines(floor: Floor, string: RowString) -> List<CarpetLine> {
+pub fn carpet_lines(yard: Courtyard, floor: Floor, string: RowString) -> List<CarpetLine> {
   has_clear_string = not string.is_obstructed(floor)
   string.carpets.map(carpet => {
     left = tapes.tapes_to(floor, Point(carpet.stretch.rect.left, string.behind))
@@ -63,6 +65,7 @@ pub fn carpet_lines(floor: Floor, string: RowString) -> List<CarpetLine> {
       along: "{metres(carpet.start)} to {metres(carpet.end())}",
       left: two_tapes(left),
       right: two_tapes(right),
+      exit: item_name(yard, floor.exits[carpet.stretch.exit].item),
       has_any_tapes: left is not none or right is not none,
       can_be_marked: has_clear_string or (left is not none and right is not none),
     }

@@ -7,7 +7,7 @@ const sample_tapes: [u8] = embed "golden/sample_tapes.txt"
 
 fn printed(yard: Courtyard) -> List<CarpetLine> {
   seating = Plan.of(yard).seating
-  strings.strings_for(seating).flat_map(string => carpet_lines(seating.floor, string))
+  strings.strings_for(seating).flat_map(string => carpet_lines(yard, seating.floor, string))
 }
 
 fn ends(carpets: [CarpetLine]) -> List<Text> { carpets.flat_map(it => [it.left, it.right].list()) }

@@ -1,5 +1,5 @@
 // How lengths, corners and things are written, the same on the page and on paper.
-import ./courtyard { Courtyard, Item, millimetres }
+import ./courtyard { Courtyard, Group, Item, millimetres }
 
 // A length in metres, to the nearest centimetre, such as "4.20".
 pub fn metres(length: Int) -> Text {
@@ -34,6 +34,15 @@ fn kind(item: Item) -> Str {
 pub fn item_name(yard: Courtyard, index: Size) -> Text {
   name = kind(yard.items[index])
   "{name} {yard.items[..index].count(item => kind(item) == name) + 1}"
+}
+
+// An exit that isn't for all has its groups, as in "Door 2 (women and chairs)".
+pub fn door_label(yard: Courtyard, index: Size) -> Text {
+  name = item_name(yard, index)
+  :door(door) = yard.items[index] else panic("it's a door")
+  if not door.is_exit or door.ticks.is_for_all() { return name }
+  groups = Group.all.reversed().filter(group => door.ticks.has(group))
+  "{name} ({groups.map(group => group.name).join(" and ")})"
 }
 
 expect [metres(4200), metres(1234), metres(995), metres(-50), metres(-4)]

@@ -136,7 +136,7 @@ view Walls(yard: Courtyard, pixel: F64) {
   <polygon class="wall" points={point_list(yard.corners)}/>
   for index, item in yard.items key index {
     if item is :door(door) {
-      <Doorway yard={yard} door={door} name={wording.item_name(yard, index)} pixel={pixel}/>
+      <Doorway yard={yard} door={door} name={wording.door_label(yard, index)} pixel={pixel}/>
     }
   }
 

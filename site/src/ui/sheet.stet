@@ -17,7 +17,7 @@ import ./tally { Exits }
 pub view Sheet(yard: Courtyard, plan: Plan, notes: [Advice]) {
   live floor = plan.seating.floor
   live row_strings = strings.strings_for(plan.seating)
-  live carpet_lines = @row_strings.flat_map(string => lines.carpet_lines(@floor, string))
+  live carpet_lines = @row_strings.flat_map(string => lines.carpet_lines(yard, @floor, string))
 
   <article class="sheet light">
     <Heading yard={yard} plan={plan}/>
@@ -52,6 +52,9 @@ view Heading(yard: Courtyard, plan: Plan) {
       <p class="basis">
         "Qibla {wording.degrees(yard.qibla)} from north. Rows are {metres(sizes.row_depth)} m deep, "
         "places {metres(sizes.place_width)} m wide and chairs {metres(sizes.chair_width)} m. "
+        if yard.people_per_metre is some(figure) {
+          "The limit is {figure} people per metre of exit. "
+        }
         if plan.seating.stretches.map(it => it.rect.top).min() is some(behind) {
           "Row 1 starts {metres(behind)} m behind the imam's line."
         }
@@ -141,6 +144,7 @@ view Carpets(carpet_lines: List<CarpetLine>) {
     column("along", "Along the string", sortable: false),
     column("left", "Left end", sortable: false),
     column("right", "Right end", sortable: false),
+    column("exit", "Leaves by", sortable: false),
   ]
   live table = data_table.table(carpet_lines, line => line.name, @columns, is_paged: false)
 

@@ -1,7 +1,8 @@
 import test_tabs { BrowserTab, css }
 import ../planning/sample
 import ../planning/sketches {
-  aisle, area, at, bare_hall, colonnade, enclosure, exit, four_pillars, hall, pillar,
+  aisle, area, at, bare_hall, colonnade, enclosure, exit, four_pillars, front_door, hall, long_hall,
+  pillar,
 }
 import ../visits { open_with, saved }
 
@@ -33,8 +34,8 @@ test "the sheet gives both ends of each row and each carpet" {
   // 2a's left end is at (0.2, 1.2) and its right end at (4.4, 1.2). 4b's are at y = 3.6.
   carpets = tab.texts(css(".carpets tbody tr"))
   expect carpets.size == 10
-  expect carpets[2] == "2a Men 7 4.20 0.20 to 4.40 A 1.22 · B 9.87 A 4.56 · D 6.51"
-  expect carpets[7] == "4b Men 7 4.20 5.60 to 9.80 B 5.69 · C 5.01 C 2.41 · D 10.09"
+  expect carpets[2] == "2a Men 7 4.20 0.20 to 4.40 A 1.22 · B 9.87 A 4.56 · D 6.51 Door 1"
+  expect carpets[7] == "4b Men 7 4.20 5.60 to 9.80 B 5.69 · C 5.01 C 2.41 · D 10.09 Door 1"
   expect tab.texts(css(".carpet-name"))[..3] == ["1a", "1b", "2a"]
 }
 
@@ -66,7 +67,7 @@ test "a row whose string would meet a pillar says to use two tapes" {
 test "a tape from a point on a wall is listed, and the sheet says how to read it" {
   tab = open_sheet(four_pillars())
   expect tab.texts(css(".carpets tbody tr")).first_where(it => it.starts_with("2a "))
-    == "2a Men 5 3.00 2.40 to 5.40 B 9.68 · C 11.76 A+4 1.84 · A+6 1.34"
+    == "2a Men 5 3.00 2.40 to 5.40 B 9.68 · C 11.76 A+4 1.84 · A+6 1.34 Door 1"
   expect not tab.has_text(css(".sheet"), "can't fix")
   expect tab.has_text(css(".carpets > p"), "“A+4 1.84” is 1.84 m from the point that's 4 m from A")
 }
@@ -149,4 +150,25 @@ test "whatever is being typed counts as entered, however the sheet is reached" {
     tab.type("Selected", "Aisle 1")
     expect tab.value(field) == text
   }
+}
+
+test "the sheet states the limit, and lays and cuts a shortened carpet at its new length" {
+  tab = open_sheet(long_hall(50))
+  expect tab.has_text(css(".basis"), "The limit is 50 people per metre of exit. Row 1")
+  expect tab.texts(css(".sheet .note")) == ["24 places left out, because the exits are full."]
+  expect tab.texts(css(".cuts li, .exits li")) == ["8 × 4.20", "1 × 2.40", "Door 1 60 of 60"]
+  carpets = tab.texts(css(".carpets tbody tr"))
+  expect carpets.size == 9 and carpets[8].starts_with("5a Men 4 2.40 2.00 to 4.40 ")
+  expect tab.count(css(".rows tbody tr")) == 5 and tab.count(css(".marked .exits-full")) == 4
+}
+
+test "each carpet's line says which door it leaves by" {
+  tab = open_sheet(long_hall(45, [front_door()]))
+  expect tab.texts(css(".carpets th")).last() == "Leaves by"
+  expect tab.texts(css(".carpets td:is(:first-child, :last-child)"))[8..12]
+    == ["3a", "Door 2", "3b", "Door 1"]
+
+  carpets = open_sheet(long_hall(40, [front_door()])).texts(css(".carpets tbody tr"))
+  expect carpets[10].starts_with("6a Men 6 3.60 0.80 to 4.40 ") and carpets[10].ends_with("Door 1")
+  expect carpets[11].starts_with("6b Men 4 2.40 5.60 to 8.00 ") and carpets[11].ends_with("Door 2")
 }

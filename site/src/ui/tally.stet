@@ -112,14 +112,25 @@ pub view Exits(yard: Courtyard, seating: Seating) {
       for index, exit in seating.floor.exits key exit.item {
         people = seating.places_leaving_by(index)
         <li>
-          <span>{wording.item_name(yard, exit.item)}</span>
+          <span>{wording.door_label(yard, exit.item)}</span>
           <span class="bar" style.width="{100 * people / seating.places()}%"></span>
-          <span class="number">{people.with_noun("person", "people")}</span>
+          <span class="number">
+            if exit.capacity is some(most) {
+              "{people.with_commas()} of {most.with_commas()}"
+            } else {
+              {people.with_noun("person", "people")}
+            }
+          </span>
         </li>
       }
     </ul>
     <p class="muted">
-      "Each stretch takes its nearest exit, which is at most {longest} m from its end."
+      if seating.floor.shares_exits() {
+        "Each stretch takes the exit that it's given, which is at most {longest} m from its end."
+      } else {
+        "Each stretch takes its nearest exit, which is at most {longest} m from its end."
+      }
     </p>
+    if yard.people_per_metre is none { <p class="muted">"No limit is set for the exits."</p> }
   </section>
 }

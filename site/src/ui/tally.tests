@@ -1,8 +1,10 @@
 import test_tabs { css, role, wait }
+import ../planning/courtyard { Item }
 import ../planning/sketches {
-  aisle, area, back_rows_for_women, bare_hall, barrier, exit, hall, long_hall, pillar, wide_hall,
+  aisle, area, back_rows_for_women, bare_hall, barrier, exit, front_door, hall, long_hall, pillar,
+  wide_hall,
 }
-import ../visits { click_at, open_with, point_at, saved, total }
+import ../visits { click_at, enter, open_with, point_at, saved, total }
 
 with test_tabs
 
@@ -151,4 +153,44 @@ test "the note about another slide counts what the exits take" {
 
   tab.click("Use that slide")
   expect tab.texts(css(".tally dd")) == ["57", "0", "3"]
+}
+
+test "each exit's people are shown against what it takes, or else that there's no limit" {
+  tab = open_with(long_hall(none, [front_door()]))
+  expect tab.texts(css(".exits :is(.number, p)")) == [
+    "42 people",
+    "42 people",
+    "Each stretch takes its nearest exit, which is at most 4 m from its end.",
+    "No limit is set for the exits.",
+  ]
+
+  enter(tab, "People per metre of exit", "45")
+  expect tab.texts(css(".exits .number")) == ["49 of 54", "35 of 36"]
+  enter(tab, "People per metre of exit", "40")
+  expect tab.texts(css(".exits :is(.number, p)")) == [
+    "48 of 48",
+    "32 of 32",
+    "Each stretch takes the exit that it's given, which is at most 8 m from its end.",
+  ]
+
+  // Carpet 6b is beside Door 1.
+  point_at(tab, 650, 660)
+  expect tab.texts(css(".hint"))
+    == ["Men: 4 places on 2.40 m of carpet. The way out is 8 m, to Door 2."]
+  points = tab.attribute(css(".way-out polyline"), "points") else ""
+  expect points.starts_with("5600,6600 ") and points.ends_with(" 5000,0")
+}
+
+test "an exit that isn't for all is labelled with its groups" {
+  more: List<Item> = [back_rows_for_women(), front_door([:men])]
+  tab = open_with(long_hall(none, more, [:women, :chairs]))
+  labels: List<Text> = ["Door 1 (women and chairs)", "Door 2 (men)"]
+  expect tab.texts(css(".door-name")) == labels
+    and tab.texts(css(".exits li > :first-child")) == labels
+  expect tab.texts(css(".exits .number")) == ["28 people", "56 people"]
+  expect tab.is_visible("No limit is set for the exits.")
+    and not tab.has_text(css(".exits"), "nearest")
+  enter(tab, "People per metre of exit", "45")
+  expect tab.texts(css(".exits .number")) == ["28 of 54", "35 of 36"]
+  expect tab.texts(css(".note p")) == ["21 places left out, because the exits are full."]
 }
