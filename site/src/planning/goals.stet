@@ -54,10 +54,11 @@ fn Walkways.find_goals(edit self, floor: Floor, middles: [List<Size>], links: [L
   }
 
   @thresholds = floor.exits.map(exit => threshold(floor.lanes[exit.lane]))
-  (middles_inside, links_inside) = (@only_inside(middles), @only_inside(links))
-  for exit in floor.exits {
-    to_this_exit = @walks_by_middles([exit], floor, middles_inside)
-    @goals.push(@goal([exit], to_this_exit, floor, links_inside, edit survey))
+  (middles_out, links_out) = (@stops_that_lead_out(middles), @stops_that_lead_out(links))
+  for index, exit in floor.exits {
+    to_this_exit = @walks_by_middles([exit], floor, @links_for(index, copy middles, middles_out))
+    allowed = @links_for(index, copy links, links_out)
+    @goals.push(@goal([exit], to_this_exit, floor, allowed, edit survey))
   }
 }
 
@@ -68,10 +69,37 @@ fn threshold(landing: Lane) -> Convex {
   Convex.line(Segment(ends[0], ends[1]))
 }
 
-fn Walkways.only_inside(self, links: [List<Size>]) -> List<List<Size>> {
-  List.filled_by(links.size, from => {
-    links[from].filter(to => @stays_inside(Segment(@stops[from].at, @stops[to].at)))
-  })
+// Someone who's heading for one exit mustn't go out by another.
+pub fn Walkways.leaves_by_another(self, exit: Size, leg: Segment) -> Bool {
+  @leads_out(leg)
+    and (any_comes_near(@thresholds[..exit], leg, 1)
+      or any_comes_near(@thresholds[exit + 1..], leg, 1))
+}
+
+pub fn Walkways.leads_out(self, leg: Segment) -> Bool { any_comes_near(@thresholds, leg, 1) }
+
+fn Walkways.leg(self, from: Size, to: Size) -> Segment { Segment(@stops[from].at, @stops[to].at) }
+
+fn Walkways.stops_that_lead_out(self, links: [List<Size>]) -> List<Size> {
+  var stops = List<Size>()
+  for from, onward in links {
+    if onward.any(to => @leads_out(@leg(from, to))) { stops.push(from) }
+  }
+
+  stops
+}
+
+fn Walkways.links_for(
+  self,
+  exit: Size,
+  take links: List<List<Size>>,
+  leading_out: [Size],
+) -> List<List<Size>> {
+  for from in leading_out {
+    links[from].retain(to => not @leaves_by_another(exit, @leg(from, to)))
+  }
+
+  links
 }
 
 fn Walkways.walks_by_middles(
@@ -160,7 +188,8 @@ fn Walkways.walk_in_from(
     for other in lost {
       if is_done[other] or from.distance_to(@stops[other].at) > longest { continue }
       (leg, pair) = (Segment(from, @stops[other].at), visit.stop * @stops.size + other)
-      if survey.is_clear.ask(pair, () => @passages.is_clear(floor, leg)) and @stays_inside(leg) {
+      if survey.is_clear.ask(pair, () => @passages.is_clear(floor, leg))
+          and not @leaves_by_another(visit.walk.exit, leg) {
         waiting.push(@onward(visit, other), is_shorter)
       }
     }

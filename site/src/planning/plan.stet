@@ -76,7 +76,11 @@ pub fn pieces_at(floor: Floor, ways: Walkways, slide: Int) -> List<Piece> {
 pub fn Plan.cut_off_places(self) -> Int { @cut_off.sum(piece => piece.places) }
 
 pub fn Plan.places_with_no_exit_for(self, group: Group) -> Int {
-  @turned_away.sum(it => if it.fate is :no_exit_for_group and it.group == group { it.places } else { 0 })
+  @turned_away.sum(it => if it.fate is :no_exit_for_group and it.group == group {
+    it.places
+  } else {
+    0
+  })
 }
 
 pub fn Plan.places_with_full_exits(self) -> Int {
@@ -108,7 +112,9 @@ fn count_of(pieces: [Piece]) -> Count {
     chairs: sharing.usable_places_for(:chairs, pieces),
     women: sharing.usable_places_for(:women, pieces),
     men: sharing.usable_places_for(:men, pieces),
-    turned_away: Group.all.filter(group => pieces.any(it => it.group == group and it.is_turned_away())),
+    turned_away: Group.all.filter(
+      group => pieces.any(it => it.group == group and it.is_turned_away())
+    ),
   }
 }
 

@@ -126,8 +126,8 @@ fn ways_across(
     by_middle = ways.join(floor, crossing.lane, entry, start.distance_to(entry))
     if not by_middle.is_empty() {
       if not has_shorter(by_middle, best) { continue }
-      if can_go_along_row(floor, ways, Segment(start, entry)) {
-        keep_shorter(edit best, by_middle)
+      if walkways.is_walkable(floor, Segment(start, entry)) {
+        keep_shorter(edit best, still_open(ways, by_middle, Segment(start, entry)))
         continue
       }
     }
@@ -138,8 +138,10 @@ fn ways_across(
   best
 }
 
-fn can_go_along_row(floor: Floor, ways: Walkways, leg: Segment) -> Bool {
-  walkways.is_walkable(floor, leg) and ways.stays_inside(leg)
+// The ways that are left for someone who has come along this leg, which may go through an exit.
+fn still_open(ways: Walkways, take found: Found, leg: Segment) -> Found {
+  if not ways.leads_out(leg) { return found }
+  found.map(it => if it is some(way) and ways.leaves_by_another(way.exit, leg) { none } else { it })
 }
 
 fn beats(way: Joining, best: Found) -> Bool {
@@ -197,10 +199,11 @@ fn ways_along(floor: Floor, ways: Walkways, lane: Size, band: Band, start: Point
     )
   for depth in 0..=deepest by entry_step {
     entry = entry_to(span, start, depth)
-    if not can_go_along_row(floor, ways, Segment(start, entry)) { break }
+    if not walkways.is_walkable(floor, Segment(start, entry)) { break }
     inside = ways.foothold(floor, lane, entry) else continue
     if inside != entry and not may_step_aside { continue }
-    return ways.join_at_side(floor, lane, entry, inside, start.distance_to(entry))
+    found = ways.join_at_side(floor, lane, entry, inside, start.distance_to(entry))
+    return still_open(ways, found, Segment(start, entry))
   }
 
   []

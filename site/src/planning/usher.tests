@@ -5,7 +5,7 @@ import ./floor { Floor }
 import ./plan { Plan, places_by_slide, totals }
 import ./rows { Run }
 import ./sketches { area, exit }
-import ./surveyor { Sketch, expect_room_to_walk, expect_ways_in_aisles, gap_width }
+import ./surveyor { Addition, Sketch, expect_room_to_walk, expect_ways_in_aisles, gap_width }
 import ./walkways { Walkways }
 
 // A higher figure would leave these courtyards' exits with room for everyone.
@@ -136,7 +136,7 @@ test "no door is given more than its gap takes, or anyone that it isn't ticked f
   }
 }
 
-// The pieces, with those that meet end to end in a run put back together.
+// Whether the pieces that lie on it fill it exactly.
 fn is_made_of(whole: Rect, pieces: [Rect]) -> Bool {
   inside = pieces.filter(it => it.overlaps(whole))
   Rect.around(inside.flat_map(it => it.corners())) == whole
@@ -149,7 +149,32 @@ test "a limit and ticks move no place, and lose none without saying so" (
 ) {
   set_time_limit(120s)
   yard = evening.drawn()
-  if yard.problem() is not none { return }
+  if yard.problem() is none { expect_nothing_moved(yard, slide) }
+}
+
+test "nor a stretch whose way steps out through its own exit, and back to the middle of it" {
+  additions: [Addition; 6] = [
+    :area(:chairs, 0, 0), :three_cornered_area(:chairs, 0, 0, 0), :locked_door(0, 0, 80),
+    :barrier(1389, 732, 0, 0), :three_cornered_area(:chairs, 0, 0, 0), :aisle(0, 0, 0, 0, 80),
+  ]
+
+  sketch = Sketch {
+    shifts: [0, 0, -267, 0, -223, 61, 0, 0],
+    has_notch: false,
+    is_anticlockwise: false,
+    imam: (0, 0),
+    qibla: 1826,
+    plan_top: 3421,
+    sizes: (450, 900),
+    chair_width: 450,
+    fewest_places: 1,
+    additions,
+  }
+
+  expect_nothing_moved(Evening { sketch, figure: none, mixes: [1, 1, 1, 1] }.drawn(), 0)
+}
+
+fn expect_nothing_moved(yard: Courtyard, slide: Int) {
   (plan, free) = (Plan.at(yard, slide), Plan.at(with_no_rules(yard), slide))
   pieces = plan.seating.stretches.map(it => it.rect) + plan.turned_away.map(it => it.rect)
   expect free.seating.stretches.all(it => is_made_of(it.rect, pieces))

@@ -26,7 +26,7 @@ pub type Walkways {
   any_exit: Goal = Goal {},
   // Where a stretch may head for: each exit if they're shared out, and otherwise just `any_exit`.
   goals: List<Goal> = [],
-  // Someone who crossed one of these on the way to their goal would have left by another exit.
+  // The line across each exit, if they're shared out.
   thresholds: List<Convex> = [],
 }
 
@@ -47,8 +47,6 @@ pub fn Walkways.of(floor: Floor) -> Walkways {
   ways.find_goals(floor, middles, links)
   ways
 }
-
-pub fn Walkways.stays_inside(self, leg: Segment) -> Bool { not any_comes_near(@thresholds, leg, 1) }
 
 fn Walkways.stops_in(self, lane: Size) -> [Stop] { @stops[@starts[lane]..@starts[lane + 1]] }
 
