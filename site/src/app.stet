@@ -109,7 +109,7 @@ view Workspace() {
       is_by_hand={document.yard.slide is not none}
     />
     <Limit yard={document.yard}/>
-    <Exits yard={document.yard} seating={document.plan.seating}/>
+    <Exits yard={pressing.notes.yard} seating={pressing.notes.seating}/>
     <PlaceSizes sizes={document.yard.sizes}/>
   </aside>
 }

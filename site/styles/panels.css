@@ -32,6 +32,9 @@
 .slide rect.current { fill: var(--ink) }
 .slide input { display: block; width: 100%; margin: 0 }
 
+/* This takes one line or two, and mustn't move the fields below it during a press. */
+.slide > p { min-height: 2lh }
+
 .inspector.active { background: color-mix(in srgb, var(--chosen) 7%, var(--background)) }
 .inspector > .row { flex-wrap: nowrap }
 .inspector > .row select { flex: 1; min-width: 0 }
@@ -51,10 +54,10 @@
   font-size: 0.87rem;
 }
 
-.exits ul { display: grid; grid-template-columns: auto 1fr auto; gap: 0.25rem 0.75rem; margin: 0; padding: 0; font-size: 0.87rem }
+.exits ul { display: grid; grid-template-columns: auto minmax(3rem, 1fr) auto; gap: 0.25rem 0.75rem; margin: 0; padding: 0; font-size: 0.87rem }
 .exits li { display: grid; grid-column: 1 / -1; grid-template-columns: subgrid; align-items: center; margin: 0 }
 .exits .bar { height: 0.55rem; border-radius: 1rem; background: var(--exit); print-color-adjust: exact }
-.exits .number { text-align: right }
+.exits .number { text-align: right; white-space: nowrap }
 
 .tally .name { margin: -0.4rem -0.4rem -0.3rem; padding-inline: 0.4rem; background: none; font-weight: 600; box-shadow: none }
 .tally .name:not(:hover, :focus) { border-color: transparent }

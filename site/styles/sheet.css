@@ -59,6 +59,7 @@
   .top, .sheet button { display: none }
   .sheet { display: block; max-width: none; margin: 0; padding: 0; box-shadow: none }
   .sheet > * + * { margin-top: 1rem }
+  .sheet > .note { margin-top: 0.3rem }
   .sheet tr { break-inside: avoid }
   .sheet :is(th, td) { padding-block: 0.1rem }
 

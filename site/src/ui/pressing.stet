@@ -3,14 +3,18 @@
 import browser
 import ../planning/advice { Advice }
 import ../planning/courtyard { Courtyard }
+import ../planning/seating { Seating }
 import ./document
 
-pub data Notes { yard: Courtyard, advice: List<Advice> }
+// The ways out are listed from the seating, and take more lines with some limits than with others.
+pub data Notes { yard: Courtyard, advice: List<Advice>, seating: Seating }
 
 var held: Notes? = none
 
 pub live is_down = @held is not none
-pub live notes = @held else Notes { yard: document.yard, advice: document.notes }
+
+pub live notes = @held
+  else Notes { yard: document.yard, advice: document.notes, seating: document.plan.seating }
 
 // A finger's tap sends these mouse events too, and only then moves the focus.
 pub fn watch(panel: HTMLElement) {

@@ -1,7 +1,7 @@
 import test_tabs { BrowserTab, css }
 import ../planning/courtyard
 import ../planning/sample
-import ../planning/sketches { hall, pillar }
+import ../planning/sketches { hall, long_hall, pillar }
 import ../visits { enter, open_with, saved }
 
 with test_tabs
@@ -64,6 +64,16 @@ test "nor when a figure that's allowed changes the notes above" {
   press_steadily(tab, css(".tick input"))
   expect saved(tab).items[3] is :door(door) and door.width == 2200 and not door.is_exit
   expect not tab.is_visible("Start your own")
+}
+
+test "nor when a limit changes what's said about the slide and the ways out" {
+  set_time_limit(120s)
+  tab = open_tall(long_hall(none))
+  for (figure, people) in [("10", "12 of 12"), ("9", "12 of 12"), ("", "84 people")] {
+    tab.type("People per metre of exit", figure)
+    press_steadily(tab, "Place width")
+    expect tab.texts(css(".exits .number")) == [people]
+  }
 }
 
 test "nor in a form" {
