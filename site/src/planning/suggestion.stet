@@ -1,7 +1,7 @@
 // Looks for the one new aisle that would gain the most places. It tries a few hundred likely ones,
 // so a better one may exist.
 import ../geometry/plane { Point, Segment }
-import ./courtyard { Aisle, Courtyard }
+import ./courtyard { Aisle, Courtyard, Group }
 import ./floor { Floor }
 import ./plan { pieces_at, proposals }
 import ./sharing { Piece, usable_places }
@@ -21,7 +21,7 @@ pub fn best_aisle(yard: Courtyard, slide: Int) -> Aisle? {
   var most = usable_places(pieces)
 
   // Of two aisles that gain the same, the shorter wins.
-  lines = candidates(floor, ways, pieces.filter(piece => piece.fate is :cut_off))
+  lines = candidates(floor, ways, pieces)
   for line in lines.sorted_by(line => courtyard.millimetres(line.length())) {
     aisle = Aisle { line: Segment(floor.frame.to_plan(line.from), floor.frame.to_plan(line.to)) }
     trial = with_aisle(yard, aisle)
@@ -38,9 +38,10 @@ pub fn with_aisle(yard: Courtyard, aisle: Aisle) -> Courtyard {
 }
 
 // Each starts where there's already a way out. It runs straight through the rows, or else heads for
-// the end of a stretch that's cut off.
-fn candidates(floor: Floor, ways: Walkways, cut_off: [Piece]) -> List<Segment> {
-  targets = spread(cut_off, most_targets).flat_map(piece => ends_of(piece))
+// the end of a stretch that has no way to an exit for its group.
+fn candidates(floor: Floor, ways: Walkways, pieces: [Piece]) -> List<Segment> {
+  stranded = spread(pieces.filter(it => it.fate is :cut_off | :no_exit_for_group), most_targets)
+  targets = stranded.flat_map(piece => ends_of(piece))
   front = targets.map(target => target.y).min() else return []
   back = targets.map(target => target.y).max() else return []
   starts = ways.open_points()
@@ -51,14 +52,33 @@ fn candidates(floor: Floor, ways: Walkways, cut_off: [Piece]) -> List<Segment> {
     lines.extend([Segment(start, forward), Segment(start, backward), Segment(backward, forward)])
   }
 
-  for target in targets {
-    nearest = starts.min_by(start => courtyard.millimetres(start.distance_to(target))) else break
-    for start in [nearest] + spread(starts, 4) {
-      lines.push(Segment(start, furthest(floor, start, target)))
+  for piece in stranded {
+    // The nearest way out may only lead to exits that wouldn't take these people.
+    useful = ways.points_leading_to(exits_with_room(floor, pieces, piece.group))
+    for target in ends_of(piece) {
+      lines.append(lines_toward(floor, starts, target))
+      if useful != starts { lines.append(lines_toward(floor, useful, target)) }
     }
   }
 
   lines
+}
+
+fn lines_toward(floor: Floor, starts: [Point], target: Point) -> List<Segment> {
+  nearest = starts.min_by(start => courtyard.millimetres(start.distance_to(target))) else return []
+  ([nearest] + spread(starts, 4)).map(start => Segment(start, furthest(floor, start, target)))
+}
+
+// The exits that would take another stretch of this group.
+fn exits_with_room(floor: Floor, pieces: [Piece], group: Group) -> List<Size> {
+  var exits = List<Size>()
+  for index, exit in floor.exits {
+    given = pieces.filter(it => it.fate is :seated(way) and way.exit == index).sum(it => it.places)
+    is_full = exit.capacity is some(most) and most - given < floor.sizes.fewest_places
+    if exit.ticks.has(group) and not is_full { exits.push(index) }
+  }
+
+  exits
 }
 
 // These are in the middle of the piece's first and last places.

@@ -1,6 +1,8 @@
+import ./courtyard { Item }
 import ./plan { Plan }
-import ./sketches { area, bare_hall, exit, hall }
+import ./sketches { area, back_rows_for_women, bare_hall, exit, exit_for, hall, long_hall }
 import ./surveyor { Sketch }
+import ./usher { Evening }
 
 test "a hall with only a door is given an aisle that reaches every row" {
   yard = bare_hall([exit(500, 600), area(:men, 0, 0, 1000, 600)])
@@ -17,6 +19,31 @@ test "a suggested aisle always gains places" (sketch: Sketch) {
   set_time_limit(120s)
   yard = sketch.drawn()
   if yard.problem() is not none { return }
-  aisle = best_aisle(yard, 0) else return
-  expect Plan.at(with_aisle(yard, aisle), 0).seating.places() > Plan.at(yard, 0).seating.places()
+  found = best_aisle(yard, 0) else return
+  expect Plan.at(with_aisle(yard, found), 0).seating.places() > Plan.at(yard, 0).seating.places()
+}
+
+fn with_suggestion(yard: Courtyard) -> Plan {
+  Plan.at(with_aisle(yard, best_aisle(yard, 0) else panic("an aisle helps")), 0)
+}
+
+test "women who only reach the men's door are given an aisle to their own" {
+  more: List<Item> = [exit_for([:women], 0, 120), back_rows_for_women()]
+  yard = long_hall(none, more, [:men])
+  expect Plan.at(yard, 0).seating.places_for(:women) == 0
+  expect with_suggestion(yard).places_with_no_exit_for(:women) == 0
+}
+
+test "an aisle that only reaches places that the exits have no room for isn't suggested" {
+  yard = bare_hall([exit(500, 600), area(:men, 0, 0, 1000, 600)])
+  expect best_aisle(Courtyard { ..yard, people_per_metre: 10 }, 0) is none
+  expect with_suggestion(Courtyard { ..yard, people_per_metre: 25 }).seating.places() == 30
+}
+
+test "it gains places once the exits are shared out, too" (evening: Evening) {
+  set_time_limit(300s)
+  yard = evening.drawn()
+  if yard.problem() is not none { return }
+  found = best_aisle(yard, 0) else return
+  expect Plan.at(with_aisle(yard, found), 0).seating.places() > Plan.at(yard, 0).seating.places()
 }

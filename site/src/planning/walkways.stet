@@ -246,9 +246,17 @@ pub fn Walkways.turns(self, joining: Joining) -> List<Point> {
 
 // The points in the middle of the lanes from which an exit can be reached.
 pub fn Walkways.open_points(self) -> List<Point> {
+  @middles_where(stop => @any_exit.is_reached_from(stop))
+}
+
+pub fn Walkways.points_leading_to(self, exits: [Size]) -> List<Point> {
+  @middles_where(stop => @goals.any(goal => goal.shortest_walk(stop) is some(walk) and exits.has(walk.exit)))
+}
+
+fn Walkways.middles_where(self, is_wanted: fn(Size) -> Bool) -> List<Point> {
   var points = List<Point>()
   for index, stop in @stops[..@first_waypoint()] {
-    if @any_exit.is_reached_from(index) { points.push(stop.at) }
+    if is_wanted(index) { points.push(stop.at) }
   }
 
   points
