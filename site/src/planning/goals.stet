@@ -54,11 +54,13 @@ fn Walkways.find_goals(edit self, floor: Floor, middles: [List<Size>], links: [L
   }
 
   @thresholds = floor.exits.map(exit => threshold(floor.lanes[exit.lane]))
-  (middles_out, links_out) = (@stops_that_lead_out(middles), @stops_that_lead_out(links))
-  for index, exit in floor.exits {
-    to_this_exit = @walks_by_middles([exit], floor, @links_for(index, copy middles, middles_out))
-    allowed = @links_for(index, copy links, links_out)
-    @goals.push(@goal([exit], to_this_exit, floor, allowed, edit survey))
+  for from, onward in links {
+    @stops[from].has_link_out = onward.any(to => @leads_out(@leg(from, to)))
+  }
+
+  for exit in floor.exits {
+    to_this_exit = @walks_by_middles([exit], floor, middles)
+    @goals.push(@goal([exit], to_this_exit, floor, links, edit survey))
   }
 }
 
@@ -79,28 +81,6 @@ pub fn Walkways.leaves_by_another(self, exit: Size, leg: Segment) -> Bool {
 pub fn Walkways.leads_out(self, leg: Segment) -> Bool { any_comes_near(@thresholds, leg, 1) }
 
 fn Walkways.leg(self, from: Size, to: Size) -> Segment { Segment(@stops[from].at, @stops[to].at) }
-
-fn Walkways.stops_that_lead_out(self, links: [List<Size>]) -> List<Size> {
-  var stops = List<Size>()
-  for from, onward in links {
-    if onward.any(to => @leads_out(@leg(from, to))) { stops.push(from) }
-  }
-
-  stops
-}
-
-fn Walkways.links_for(
-  self,
-  exit: Size,
-  take links: List<List<Size>>,
-  leading_out: [Size],
-) -> List<List<Size>> {
-  for from in leading_out {
-    links[from].retain(to => not @leaves_by_another(exit, @leg(from, to)))
-  }
-
-  links
-}
 
 fn Walkways.walks_by_middles(
   self,
@@ -183,7 +163,14 @@ fn Walkways.walk_in_from(
     earlier = Visit { ..found, walk: walks[found.stop] else found.walk }
     visit = if is_shorter(found, earlier) { found } else { earlier }
     walks[visit.stop] = visit.walk
-    for other in links[visit.stop] { waiting.push(@onward(visit, other), is_shorter) }
+    for other in links[visit.stop] {
+      if @stops[visit.stop].has_link_out and @leaves_by_another(visit.walk.exit, @leg(visit.stop, other)) {
+        continue
+      }
+
+      waiting.push(@onward(visit, other), is_shorter)
+    }
+
     from = @stops[visit.stop].at
     for other in lost {
       if is_done[other] or from.distance_to(@stops[other].at) > longest { continue }

@@ -15,7 +15,8 @@ const stop_spacing = 500.0
 const detour_stops = 4
 
 // A stop at a waypoint has no `lane`. One in the middle of a lane lists those that are `beside` it.
-data Stop { at: Point, lane: Size?, beside: List<Size> = [] }
+// A link out is one that crosses a threshold.
+data Stop { at: Point, lane: Size?, beside: List<Size> = [], has_link_out: Bool = false }
 
 // Lane i has the stops from `starts[i]` up to `starts[i + 1]`, and the waypoints' stops come last.
 pub type Walkways {
