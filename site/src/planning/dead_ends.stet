@@ -66,12 +66,18 @@ fn Walkways.has_walk_from(self, floor: Floor, lane: Size, line: Segment) -> Bool
   for along in 0..=courtyard.millimetres(line.length()) by probe_spacing {
     probe = line.at(F64(along) / line.length())
     has_room = @passages.has_room_at(floor, probe)
-    if has_room and not had_room and @stop_in_sight(floor, lane, probe) is some(stop) {
-      if @any_exit.walks[stop] is not none { return true }
-    }
-
+    if has_room and not had_room and @sees_a_walk(floor, lane, probe) { return true }
     had_room = has_room
   }
 
   false
+}
+
+fn Walkways.sees_a_walk(self, floor: Floor, lane: Size, from: Point) -> Bool {
+  stop = @stop_in_sight(floor, lane, from) else return false
+  if @any_exit.walks[stop] is not none { return true }
+
+  // A stop that's seen through a doorway may have no walk only because it's outside the walls.
+  not floor.outline.encloses(@stops[stop].at)
+    and @open_exits.any(exit => @passages.is_clear(floor, Segment(from, exit.at)))
 }

@@ -164,7 +164,8 @@ fn Walkways.walk_in_from(
     visit = if is_shorter(found, earlier) { found } else { earlier }
     walks[visit.stop] = visit.walk
     for other in links[visit.stop] {
-      if @stops[visit.stop].has_link_out and @leaves_by_another(visit.walk.exit, @leg(visit.stop, other)) {
+      if @stops[visit.stop].has_link_out
+          and @leaves_by_another(visit.walk.exit, @leg(visit.stop, other)) {
         continue
       }
 

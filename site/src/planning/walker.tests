@@ -224,6 +224,10 @@ test "floor that can be reached from the side of an aisle isn't red, between two
   expect_every_passage_found(wide_hall(366, solids + [aisle(490, 410, 334, 258, 89)]))
 }
 
+test "nor is floor in a doorway, where an aisle runs out through the wall beside it" {
+  expect_every_passage_found(wide_hall(80, [aisle(712, 536, 522, 664, 125)]))
+}
+
 test "stepping into an aisle behind a pillar doesn't brush the next row" {
   yard = wide_hall(80, [aisle(500, 308, 506, 300, 89), square_pillar(500, 256, 10)])
   expect_every_way_wide(Courtyard { ..yard, imam: at(500, -300), slide: 360 })

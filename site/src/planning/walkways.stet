@@ -251,7 +251,9 @@ pub fn Walkways.open_points(self) -> List<Point> {
 }
 
 pub fn Walkways.points_leading_to(self, exits: [Size]) -> List<Point> {
-  @middles_where(stop => @goals.any(goal => goal.shortest_walk(stop) is some(walk) and exits.has(walk.exit)))
+  @middles_where(
+    stop => @goals.any(goal => goal.shortest_walk(stop) is some(walk) and exits.has(walk.exit))
+  )
 }
 
 fn Walkways.middles_where(self, is_wanted: fn(Size) -> Bool) -> List<Point> {
