@@ -5,6 +5,9 @@ part of walkways
 // A threshold is this far outside its doorway, so that rounding can't put the exit beyond it.
 const threshold_gap = 10.0
 
+// A square is at least 3 m wide, so no plan has this many in a line.
+const squares_across = 10_000
+
 // `next` is the stop to go to, and is none at the exit itself.
 data Walk { length: F64, next: Size?, exit: Size }
 
@@ -155,6 +158,7 @@ fn Walkways.walk_in_from(
   }
 
   longest = longest_leg(floor)
+  lost_near = @by_square(lost, longest)
   while waiting.pop(is_shorter) is some(found) {
     if is_done[found.stop] { continue }
     is_done[found.stop] = true
@@ -173,7 +177,8 @@ fn Walkways.walk_in_from(
     }
 
     from = @stops[visit.stop].at
-    for other in lost {
+    nearby = lost_near.get(square_at(from, longest)) else continue
+    for other in nearby {
       if is_done[other] or from.distance_to(@stops[other].at) > longest { continue }
       (leg, pair) = (Segment(from, @stops[other].at), visit.stop * @stops.size + other)
       if survey.is_clear.ask(pair, () => @passages.is_clear(floor, leg))
@@ -182,6 +187,27 @@ fn Walkways.walk_in_from(
       }
     }
   }
+}
+
+// Lists each stop under the square that it's in, and the eight around that. With one exit as the
+// goal most stops may be lost, and trying them all from every other would take seconds.
+fn Walkways.by_square(self, stops: [Size], side: F64) -> Map<Int, List<Size>> {
+  var squares = Map<Int, List<Size>>()
+  for stop in stops {
+    middle = square_at(@stops[stop].at, side)
+    for down in -1..=1 {
+      for across in -1..=1 {
+        squares.get_or_insert(middle + down * squares_across + across, []).push(stop)
+      }
+    }
+  }
+
+  squares
+}
+
+fn square_at(point: Point, side: F64) -> Int {
+  length = courtyard.millimetres(side)
+  point.y.floor_div(length) * squares_across + point.x.floor_div(length)
 }
 
 fn Walkways.onward(self, visit: Visit, to: Size) -> Visit {
