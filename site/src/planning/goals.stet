@@ -81,7 +81,9 @@ pub fn Walkways.leaves_by_another(self, exit: Size, leg: Segment) -> Bool {
       or any_comes_near(@thresholds[exit + 1..], leg, 1))
 }
 
-pub fn Walkways.leads_out(self, leg: Segment) -> Bool { any_comes_near(@thresholds, leg, 1) }
+pub fn Walkways.leads_out(self, leg: Segment) -> Bool {
+  not @thresholds.is_empty() and any_comes_near(@thresholds, leg, 1)
+}
 
 fn Walkways.leg(self, from: Size, to: Size) -> Segment { Segment(@stops[from].at, @stops[to].at) }
 

@@ -63,6 +63,11 @@ fn add_pieces(edit pieces: List<Piece>, floor: Floor, run: Run, given: Share?) {
     fate: why_left_out(floor, run),
   })
 
+  fate = Fate.seated(share.way)
+  if share.places == run.places {
+    return pieces.push(Piece { group, rect, places: run.places, fate })
+  }
+
   // The end that people leave by stays where it is.
   length = share.places * floor.sizes.width_for(group)
   (kept, rest) = if is_to_the_left(share.way, rect) {
@@ -71,10 +76,8 @@ fn add_pieces(edit pieces: List<Piece>, floor: Floor, run: Run, given: Share?) {
     (Rect { ..rect, left: rect.right - length }, Rect { ..rect, right: rect.right - length })
   }
 
-  pieces.push(Piece { group, rect: kept, places: share.places, fate: :seated(share.way) })
-  if share.places < run.places {
-    pieces.push(Piece { group, rect: rest, places: run.places - share.places, fate: :exits_full })
-  }
+  pieces.push(Piece { group, rect: kept, places: share.places, fate })
+  pieces.push(Piece { group, rect: rest, places: run.places - share.places, fate: :exits_full })
 }
 
 fn why_left_out(floor: Floor, run: Run) -> Fate {
