@@ -1,6 +1,6 @@
 import ./courtyard { Item }
 import ./plan { Plan }
-import ./sketches { area, back_rows_for_women, bare_hall, exit, exit_for, hall, long_hall }
+import ./sketches { aisle, area, bare_hall, exit, exit_for, hall }
 import ./surveyor { Sketch }
 import ./usher { Evening }
 
@@ -28,8 +28,13 @@ fn with_suggestion(yard: Courtyard) -> Plan {
 }
 
 test "women who only reach the men's door are given an aisle to their own" {
-  more: List<Item> = [exit_for([:women], 0, 120), back_rows_for_women()]
-  yard = long_hall(none, more, [:men])
+  // Their door has only its landing, which an even spread of the aisles' points would miss.
+  items: List<Item> = [
+    exit_for([:men], 1000, 3000), aisle(1000, 3000, 1000, 0), exit_for([:women], 0, 300),
+    aisle(1000, 1500, 2000, 1500), aisle(1000, 2900, 2000, 2900), area(:women, 0, 2400, 2000, 2640),
+  ]
+
+  yard = Courtyard { ..courtyard.rectangle(20_000, 30_000), items }
   expect Plan.at(yard, 0).seating.places_for(:women) == 0
   expect with_suggestion(yard).places_with_no_exit_for(:women) == 0
 }
