@@ -153,13 +153,16 @@ pub fn Courtyard.doorway(self, door: Door) -> Doorway {
 
 // How many people a door takes, if there's a limit.
 pub fn Courtyard.capacity(self, door: Door) -> Size? {
-  claim (result is none) == (@people_per_metre is none)
-  claim if result is some(most) and @people_per_metre is some(per_metre) {
-    most * 1000 <= per_metre * @doorway(door).width < (most + 1) * 1000
-  }
+  claim @is_capacity_of(door, result)
 
   figure = try @people_per_metre
-  figure * @doorway(door).width / 1000
+  (figure * @doorway(door).width).floor_div(1000)
+}
+
+// It's the figure times the width of the door's gap in metres, rounded down.
+pub spec fn Courtyard.is_capacity_of(self, door: Door, capacity: Size?) -> Bool {
+  figure = @people_per_metre else return capacity is none
+  capacity is some(most) and most * 1000 <= figure * @doorway(door).width < (most + 1) * 1000
 }
 
 pub fn part_of(wall: Segment, from: Int, to: Int) -> Segment {

@@ -47,6 +47,9 @@ pub fn Floor.of(yard: Courtyard) -> Floor {
   // Every lane, obstacle, exit and zone is one that's drawn.
   claim result.has_only_what_is_drawn(yard)
 
+  // The exits are in the order of their doors' numbers, and no door is there twice.
+  claim are_in_order(result.exits)
+
   // A zone never comes before one whose group has the first call on the floor.
   claim every later in 0..result.zones.size {
     every earlier in 0..later {
@@ -72,6 +75,7 @@ pub fn Floor.of(yard: Courtyard) -> Floor {
   for index in 0..yard.items.size {
     invariant floor.adds_to(bare) and floor.has_only_what_is_drawn(yard)
     invariant every done in yard.items[..index] { floor.has(done, yard) }
+    invariant are_in_order(floor.exits) and every exit in floor.exits { exit.item < index }
 
     floor.add_item(yard, index)
   }
@@ -106,6 +110,8 @@ fn Floor.add_item(edit self, yard: Courtyard, index: Size) {
   proved require index < yard.items.size and @frame == yard.frame()
   claim @has(yard.items[index], yard) and @adds_to(old self)
   claim if (old self).has_only_what_is_drawn(yard) { @has_only_what_is_drawn(yard) }
+  claim @exits == old @exits
+    or (@exits.size == old @exits.size + 1 and @exits[@exits.size - 1].item == index)
 
   match yard.items[index] {
     :door(door) => @add_door(index, door, yard)

@@ -49,7 +49,13 @@ spec fn is_drawn_exit(exit: Exit, yard: Courtyard) -> Bool {
     and door.is_exit
     and exit.at == door_middle(door, yard)
     and exit.ticks == door.ticks
-    and exit.capacity == yard.capacity(door)
+    and yard.is_capacity_of(door, exit.capacity)
+}
+
+pub spec fn are_in_order(exits: [Exit]) -> Bool {
+  every later in 0..exits.size {
+    every earlier in 0..later { exits[earlier].item < exits[later].item }
+  }
 }
 
 spec fn is_drawn_zone(zone: Zone, yard: Courtyard) -> Bool {

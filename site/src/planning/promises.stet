@@ -4,8 +4,8 @@ import ../geometry/fine { touch }
 import ../geometry/patches { is_patch }
 import ../geometry/plane { Rect, Segment }
 import ./courtyard { Area, Courtyard, Group }
-import ./floor { Floor, door_middle, shape_of, solid_walls, turned }
-import ./seating { Seating, Stretch, stays_off }
+import ./floor { Floor, are_in_order, door_middle, shape_of, solid_walls, turned }
+import ./seating { Seating, Stretch, leaving_by, stays_off }
 
 pub proof fn rows_face_the_qibla(seating: Seating, yard: Courtyard) {
   require is_for(seating, yard)
@@ -33,6 +33,20 @@ pub proof fn groups_keep_to_their_areas(seating: Seating, yard: Courtyard) {
 pub proof fn everyone_can_leave(seating: Seating, yard: Courtyard) {
   require is_for(seating, yard)
   claim every stretch in seating.stretches { can_be_left(stretch, yard) }
+}
+
+pub proof fn everyone_leaves_by_a_door_for_their_group(seating: Seating, yard: Courtyard) {
+  require is_for(seating, yard)
+  claim every stretch in seating.stretches { leaves_by_its_own_door(stretch, seating.floor, yard) }
+}
+
+// Each door is just one of the exits, so nobody who leaves by it is left out of its sum.
+pub proof fn no_door_is_given_too_many(seating: Seating, yard: Courtyard) {
+  require is_for(seating, yard)
+  claim are_in_order(seating.floor.exits)
+  claim every index, exit in seating.floor.exits {
+    is_within_the_limit(leaving_by(index, seating.stretches), exit.item, yard)
+  }
 }
 
 pub proof fn ways_out_miss_the_walls(seating: Seating, yard: Courtyard) {
@@ -134,6 +148,26 @@ spec fn can_be_left(stretch: Stretch, yard: Courtyard) -> Bool {
   legs.size > 0 and any item in yard.items {
     item is :door(door) and door.is_exit and legs[legs.size - 1].to == door_middle(door, yard)
   }
+}
+
+// The door that it's counted at is the one where its way out ends, and is ticked for its group.
+spec fn leaves_by_its_own_door(stretch: Stretch, floor: Floor, yard: Courtyard) -> Bool {
+  floor.exits.get(stretch.exit) is some(exit)
+    and yard.items.get(exit.item) is some(:door(door))
+    and door.is_exit
+    and stretch.way_out.last()?.to == door_middle(door, yard)
+    and match stretch.group {
+      :men => door.ticks.men
+      :women => door.ticks.women
+      :chairs => door.ticks.chairs
+    }
+}
+
+spec fn is_within_the_limit(people: Int, item: Size, yard: Courtyard) -> Bool {
+  yard.items.get(item) is some(:door(door))
+    and if yard.people_per_metre is some(figure) {
+      people * 1000 <= figure * yard.doorway(door).width
+    }
 }
 
 spec fn is_missed(line: Segment, seating: Seating) -> Bool {

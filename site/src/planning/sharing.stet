@@ -17,6 +17,9 @@ data Share { way: Joining, places: Size }
 
 // The runs are in order from front to back and from left to right, and the pieces keep that order.
 pub fn share_out(floor: Floor, runs: [Run]) -> List<Piece> {
+  // Each place is in one piece, so it's either seated or left out for one reason.
+  claim result.sum(piece => piece.places) == runs.sum(run => run.places)
+
   var room = floor.exits.map(exit => exit.capacity)
   var shares: List<Share?> = List.filled(runs.size, none)
   for group in Group.all {
@@ -36,6 +39,19 @@ pub fn share_out(floor: Floor, runs: [Run]) -> List<Piece> {
 
 // Every exit that has room for the whole run seats the same number, so the nearest of those wins.
 fn best_share(floor: Floor, run: Run, room: [Size?]) -> Share? {
+  claim (result is none) == every way in run.ways { not is_ticked(way, run, floor) }
+  claim if result is some(share) {
+    (any way in run.ways { identical(way, share.way) })
+      and is_ticked(share.way, run, floor)
+      and share.places == seats(share.way, run, room)
+  }
+
+  claim if result is some(share) {
+    every other in run.ways {
+      if is_ticked(other, run, floor) { is_as_good(share.way, other, run, room) }
+    }
+  }
+
   var best: Share? = none
   for way in run.ways {
     if not floor.exits[way.exit].ticks.has(run.group) { continue }
@@ -45,6 +61,22 @@ fn best_share(floor: Floor, run: Run, room: [Size?]) -> Share? {
   }
 
   best
+}
+
+spec fn is_ticked(way: Joining, run: Run, floor: Floor) -> Bool {
+  floor.exits[way.exit].ticks.has(run.group)
+}
+
+spec fn seats(way: Joining, run: Run, room: [Size?]) -> Int {
+  if room[way.exit] is some(left) and left < run.places { left } else { run.places }
+}
+
+// It seats more, or as many and is nearer, or is as near too and its door's number is no higher.
+spec fn is_as_good(way: Joining, other: Joining, run: Run, room: [Size?]) -> Bool {
+  (mine, theirs) = (seats(way, run, room), seats(other, run, room))
+  (walk, other_walk) = (millimetres(way.length), millimetres(other.length))
+  mine > theirs
+    or (mine == theirs and (walk < other_walk or (walk == other_walk and way.exit <= other.exit)))
 }
 
 // Two walks are equally long if they're the same to the millimetre.
