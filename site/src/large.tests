@@ -2,7 +2,7 @@
 import test_tabs { css }
 import ./planning/courtyard { Courtyard, Item }
 import ./planning/plan { Plan }
-import ./planning/sketches { aisle, area, at, exit, pillar }
+import ./planning/sketches { aisle, area, at, exit, exit_for, pillar }
 import ./visits { drag_across, enter, open_with, total }
 
 // It's 100 m by 80 m, with 10 aisles and 80 pillars.
@@ -30,4 +30,23 @@ test "a court for thousands is planned, changed and listed" with test_tabs {
   expect tab.count(css(".carpets tbody tr"), showing: " to ") == carpets
   expect tab.count(css(".carpets tbody tr"), showing: "Out of sight") == 0
   expect tab.count(css(".carpets tbody tr"), showing: "+") > 0
+}
+
+test "its ten exits are shared out, and its sheet still fits the paper" with test_tabs {
+  set_time_limit(180s)
+  var yard = grand_court()
+  yard.items[2] = exit_for([:women, :chairs], 500, 8000)
+  yard.items.push(aisle(100, 7700, 9900, 7700))
+  tab = open_with(yard)
+  enter(tab, "People per metre of exit", "500")
+
+  // The men fill their nine doors, but for one place, which is less than the shortest stretch. The
+  // women's door is only given those who are nearest to it.
+  given = [181, 600, 600, 600, 600, 600, 600, 600, 599, 600]
+  expect tab.texts(css(".exits .number")) == given.map(people => "{people} of 600")
+  expect total(tab) == "5,580 places"
+  tab.resize(688, 1000)
+  tab.set_printing(true)
+  expect tab.count(css(".carpets tbody tr"), showing: "Door 10") > 0
+  expect not tab.overflows_horizontally(css("html, .exits, .carpets, .data-table"))
 }

@@ -1,7 +1,7 @@
-import ../planning/courtyard { Courtyard }
+import ../planning/courtyard { Courtyard, Door }
 import ../planning/plan { Plan }
 import ../planning/sample
-import ../planning/sketches { colonnade, enclosure, four_pillars, small_court, square_pillar }
+import ../planning/sketches { at, colonnade, enclosure, four_pillars, small_court, square_pillar }
 
 const sample_tapes: [u8] = embed "golden/sample_tapes.txt"
 
@@ -46,4 +46,10 @@ test "the sample's ends keep their figures from the corners, and 15b is reached 
 test "the warning names a carpet by itself, and leaves out those that can be marked" {
   carpets = printed(enclosure()).map(it => CarpetLine { ..it, can_be_marked: it.name != "2a" })
   expect (warning(carpets) else "").starts_with("This sheet can't fix the position of carpet 2a. ")
+}
+
+test "a carpet's exit has its door's own number, when an earlier door isn't an exit" {
+  var yard = small_court(0, [])
+  yard.items.insert(0, :door(Door { at: at(0, 400), is_exit: false }))
+  expect printed(yard).size > 0 and printed(yard).all(it => it.exit == "Door 2")
 }
