@@ -206,6 +206,7 @@ pub proof fn no_slide_seats_more(yard: Courtyard, step: Int) {
     chosen.refused > 0 or places_in(other.seating.stretches) <= places_in(chosen.seating.stretches)
   }
 
+  // The slides are counted on the ground, which has the same floor and the same exits.
   ground_has_the_same_floor(yard)
 }
 
