@@ -3,7 +3,7 @@
 part of walkways
 
 // A threshold is this far outside its doorway, so that rounding can't put the exit beyond it.
-const threshold_gap = 10.0
+const threshold_gap = 10
 
 // A square is at least 3 m wide, so no plan has this many in a line.
 const squares_across = 10_000
@@ -69,20 +69,22 @@ fn Walkways.find_goals(edit self, floor: Floor, middles: [List<Size>], links: [L
 
 fn threshold(landing: Lane) -> Convex {
   (inward, half) = (landing.line.angle(), F64(landing.width) / 2.0)
-  middle = landing.line.from.toward(inward, -threshold_gap)
+  middle = landing.line.from.toward(inward, -F64(threshold_gap))
   ends = [half, -half].map(offset => middle.toward(inward + quarter_turn, offset))
   Convex.line(Segment(ends[0], ends[1]))
 }
 
-// Someone who's heading for one exit mustn't go out by another.
+// Someone who's heading for one exit mustn't go out by another, except where the two overlap.
 pub fn Walkways.leaves_by_another(self, exit: Size, leg: Segment) -> Bool {
-  @leads_out(leg)
-    and (any_comes_near(@thresholds[..exit], leg, 1)
-      or any_comes_near(@thresholds[exit + 1..], leg, 1))
+  if not @leads_out(leg) { return false }
+  own = @thresholds[exit]
+  not own.outline.meets(leg) or @thresholds.any(other => {
+    other.outline.meets(leg) and not any_comes_near([other], own.outline.edges[0], threshold_gap)
+  })
 }
 
 pub fn Walkways.leads_out(self, leg: Segment) -> Bool {
-  not @thresholds.is_empty() and any_comes_near(@thresholds, leg, 1)
+  @thresholds.any(it => it.outline.meets(leg))
 }
 
 fn Walkways.leg(self, from: Size, to: Size) -> Segment { Segment(@stops[from].at, @stops[to].at) }

@@ -174,6 +174,26 @@ test "nor a stretch whose way steps out through its own exit, and back to the mi
   expect_nothing_moved(Evening { sketch, figure: none, mixes: [1, 1, 1, 1] }.drawn(), 0)
 }
 
+test "nor one that steps out where two doors overlap" {
+  sketch = Sketch {
+    shifts: [0; 8],
+    has_notch: false,
+    is_anticlockwise: false,
+    imam: (0, 0),
+    qibla: 0,
+    plan_top: 2995,
+    sizes: (450, 900),
+    chair_width: 450,
+    fewest_places: 1,
+    additions: [
+      :exit(0, 0, 80), :exit(0, 0, 80), :exit(0, 0, 80), :exit(0, 0, 80), :exit(0, 116, 181),
+      :exit(0, 192, 186),
+    ],
+  }
+
+  expect_nothing_moved(Evening { sketch, figure: none, mixes: [1, 1, 1, 1] }.drawn(), 0)
+}
+
 fn expect_nothing_moved(yard: Courtyard, slide: Int) {
   (plan, free) = (Plan.at(yard, slide), Plan.at(with_no_rules(yard), slide))
   pieces = plan.seating.stretches.map(it => it.rect) + plan.turned_away.map(it => it.rect)
