@@ -75,12 +75,17 @@ fn threshold(landing: Lane) -> Convex {
 }
 
 // Someone who's heading for one exit mustn't go out by another, except where the two overlap.
-pub fn Walkways.leaves_by_another(self, exit: Size, leg: Segment) -> Bool {
+fn Walkways.leaves_by_another(self, exit: Size, leg: Segment) -> Bool {
   if not @leads_out(leg) { return false }
   own = @thresholds[exit]
   not own.outline.meets(leg) or @thresholds.any(other => {
     other.outline.meets(leg) and not any_comes_near([other], own.outline.edges[0], threshold_gap)
   })
+}
+
+// The same for the leg along a row. It may step over a threshold and back, to a stop on this side.
+pub fn Walkways.has_left_before(self, floor: Floor, way: Joining, leg: Segment) -> Bool {
+  @leaves_by_another(way.exit, leg) and floor.outline.meets(Segment(leg.from, @stops[way.stop].at))
 }
 
 pub fn Walkways.leads_out(self, leg: Segment) -> Bool {

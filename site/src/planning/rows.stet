@@ -127,7 +127,7 @@ fn ways_across(
     if not by_middle.is_empty() {
       if not has_shorter(by_middle, best) { continue }
       if walkways.is_walkable(floor, Segment(start, entry)) {
-        keep_shorter(edit best, still_open(ways, by_middle, Segment(start, entry)))
+        keep_shorter(edit best, still_open(floor, ways, by_middle, Segment(start, entry)))
         continue
       }
     }
@@ -139,9 +139,9 @@ fn ways_across(
 }
 
 // The ways that are left for someone who has come along this leg, which may go through an exit.
-fn still_open(ways: Walkways, take found: Found, leg: Segment) -> Found {
+fn still_open(floor: Floor, ways: Walkways, take found: Found, leg: Segment) -> Found {
   if not ways.leads_out(leg) { return found }
-  found.map(it => if it is some(way) and ways.leaves_by_another(way.exit, leg) { none } else { it })
+  found.map(it => if it is some(way) and ways.has_left_before(floor, way, leg) { none } else { it })
 }
 
 fn beats(way: Joining, best: Found) -> Bool {
@@ -203,7 +203,7 @@ fn ways_along(floor: Floor, ways: Walkways, lane: Size, band: Band, start: Point
     inside = ways.foothold(floor, lane, entry) else continue
     if inside != entry and not may_step_aside { continue }
     found = ways.join_at_side(floor, lane, entry, inside, start.distance_to(entry))
-    return still_open(ways, found, Segment(start, entry))
+    return still_open(floor, ways, found, Segment(start, entry))
   }
 
   []

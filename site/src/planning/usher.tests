@@ -194,6 +194,23 @@ test "nor one that steps out where two doors overlap" {
   expect_nothing_moved(Evening { sketch, figure: none, mixes: [1, 1, 1, 1] }.drawn(), 0)
 }
 
+test "nor one whose other end steps over a threshold and back, to get past a pillar" {
+  sketch = Sketch {
+    shifts: [0; 8],
+    has_notch: false,
+    is_anticlockwise: false,
+    imam: (-87, -9),
+    qibla: 10,
+    plan_top: 2091,
+    sizes: (450, 922),
+    chair_width: 450,
+    fewest_places: 1,
+    additions: [:pillar(0, 870, 80); 6],
+  }
+
+  expect_nothing_moved(Evening { sketch, figure: none, mixes: [1, 1, 1, 1] }.drawn(), 468)
+}
+
 fn expect_nothing_moved(yard: Courtyard, slide: Int) {
   (plan, free) = (Plan.at(yard, slide), Plan.at(with_no_rules(yard), slide))
   pieces = plan.seating.stretches.map(it => it.rect) + plan.turned_away.map(it => it.rect)
