@@ -102,10 +102,14 @@ pub data Courtyard is Json {
   slide: Int? = none,
   // The most people for each metre of an exit's width, if there's a limit.
   people_per_metre: PeoplePerMetre? = none,
+  // Whether each carpet is moved along its row, to start on a 10 cm mark of the tape.
+  starts_on_marks: Bool = false,
 }
 
 // All that the number of places at each slide depends on.
-pub fn Courtyard.ground(self) -> Courtyard { Courtyard { ..self, name: "", slide: none } }
+pub fn Courtyard.ground(self) -> Courtyard {
+  Courtyard { ..self, name: "", slide: none, starts_on_marks: false }
+}
 
 // The prayer direction in degrees, clockwise from the top of the plan.
 pub fn Courtyard.facing(self) -> F64 { F64(@frame().facing) / 10.0 }

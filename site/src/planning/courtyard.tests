@@ -1,6 +1,8 @@
 import ./sample
+import ./sketches { odd_hall, ticked }
 
 const sample_before_limits: [u8] = embed "golden/sample_before_limits.json"
+const hall_before_marks: [u8] = embed "golden/hall_before_marks.json"
 
 test "the prayer direction is measured from north, whichever way the plan faces" {
   expect Courtyard { ..rectangle(6000, 4000), qibla: 1190, plan_top: 900 }.facing() == 29.0
@@ -66,4 +68,15 @@ test "the figure and the ticks read back, unless the page wouldn't have allowed 
   expect read(text) == yard
   expect read(text.replace(`"women":true`, `"women":false`)) is none
   expect read(text.replace(`metre":45`, each(`metre":9`, `metre":501`, `metre":60.5`))) is none
+}
+
+test "carpets don't start on marks in an old plan, a new one or the sample" {
+  yard = read(hall_before_marks.utf8_lossy()) else panic("it still opens")
+  expect yard == odd_hall()
+  expect [yard, rectangle(6000, 4000), sample.ministry()].all(it => not it.starts_on_marks)
+}
+
+test "the tick for marks reads back, and is no reason to count the slides again" {
+  yard = ticked(odd_hall())
+  expect read(json.encode(yard)) == yard and yard.ground() == odd_hall().ground()
 }

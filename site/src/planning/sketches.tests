@@ -113,3 +113,12 @@ pub fn long_hall(
 pub fn back_rows_for_women() -> Item { area(:women, 0, 480, 1000, 720) }
 
 pub fn front_door(groups: [Group] = Group.all) -> Item { exit_for(groups, 500, 0, 80) }
+
+// The long hall, slid by hand. At first its aisle's edges are at 4.33 m and 5.67 m.
+pub fn odd_hall(more: [Item] = [], aisle_width: Int = 134) -> Courtyard {
+  var yard = Courtyard { ..long_hall(none, more), slide: 0 }
+  yard.items[1] = aisle(500, 720, 500, 0, aisle_width)
+  yard
+}
+
+pub fn ticked(yard: Courtyard) -> Courtyard { Courtyard { ..yard, starts_on_marks: true } }
