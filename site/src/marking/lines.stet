@@ -3,8 +3,9 @@ import fields
 import ../geometry/plane { Point }
 import ../planning/courtyard { Courtyard }
 import ../planning/floor { Floor }
+import ../planning/wall_marks { WallMark }
 import ../planning/wording { item_name, letters, metres }
-import ./strings { RowString, WallMark }
+import ./strings { RowString }
 import ./tapes { Tape }
 
 // `id` is the name of the string's first carpet.

@@ -1,14 +1,10 @@
 // Setting out with a string. Each row's front edge is carried on to the wall at both ends, a mark
 // is measured along each of those walls, and the carpets are measured along a string between them.
 import ../geometry/plane { Coordinate, Point, Segment }
-import ../geometry/spans { Band }
-import ../planning/courtyard { millimetres }
 import ../planning/floor { Floor }
 import ../planning/seating { Seating, Stretch }
+import ../planning/wall_marks { WallMark, marks_beside }
 import ../planning/wording
-
-// `along` is the distance from the wall's first corner, and `x` is the mark's place in its row.
-pub data WallMark { wall: Size, along: Int, x: Coordinate }
 
 // `start` is the distance along the string from its left mark.
 pub data Carpet { name: Text, stretch: Stretch, start: Int }
@@ -40,7 +36,7 @@ pub fn strings_for(seating: Seating) -> List<RowString> {
 
     behind = stretch.rect.top
     if strings.last()?.behind != behind { (row, in_row) = (row + 1, 0) }
-    (left, right) = marks_beside(seating.floor, stretch)
+    (left, right) = marks_beside(seating.floor, stretch.rect)
     if in_row == 0 or strings.last()?.left != left {
       strings.push(RowString { row, behind, left, right, carpets: [] })
     }
@@ -73,29 +69,6 @@ spec fn is_measured_from_its_mark(string: RowString) -> Bool {
     string.behind == carpet.stretch.rect.top
       and string.left.x + carpet.start == carpet.stretch.rect.left
   }
-}
-
-// Looking just behind the front edge passes over a wall that the edge lies along.
-fn marks_beside(floor: Floor, stretch: Stretch) -> (WallMark, WallMark) {
-  y = stretch.rect.top
-  var marks = List<WallMark>()
-  for index, wall in floor.outline.edges {
-    if Band { front: y, back: y + 1 }.shadow(wall) is none { continue }
-    share = F64(y - wall.from.y) / F64(wall.to.y - wall.from.y)
-    marks.push(WallMark {
-      wall: index,
-      along: millimetres(share * wall.length()),
-      x: wall.at(share).x,
-    })
-  }
-
-  middle = stretch.rect.middle().x
-  left = marks.filter(mark => mark.x < middle).max_by(mark => mark.x)
-  right = marks.filter(mark => mark.x > middle).min_by(mark => mark.x)
-  (
-    left else panic("a stretch is inside the walls"),
-    right else panic("a stretch is inside the walls"),
-  )
 }
 
 pub fn RowString.length(self) -> Int { @right.x - @left.x }
