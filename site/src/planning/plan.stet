@@ -2,6 +2,7 @@
 import ../geometry/plane { Point }
 import ./courtyard { Courtyard, Group }
 import ./floor { Floor }
+import ./rounding
 import ./rows
 import ./seating { Seating, Stretch, places_in, places_of }
 import ./sharing { Piece, places_with_a_way, places_with_a_way_for }
@@ -45,7 +46,8 @@ pub fn Plan.at(yard: Courtyard, slide: Int) -> Plan {
     invariant refused > 0 or places_in(seating.stretches) == places_with_a_way(pieces[..at])
     invariant refused > 0 or seats_each_group(seating.stretches, pieces[..at])
 
-    if piece.stretch(ways) is some(stretch) {
+    placed = if yard.starts_on_marks { rounding.on_a_mark(floor, piece) } else { piece }
+    if placed.stretch(ways) is some(stretch) {
       if not seating.admit(stretch) { refused += 1 }
     } else if piece.is_turned_away() {
       turned_away.push(piece)

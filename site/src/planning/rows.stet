@@ -13,8 +13,8 @@ import ./walkways { Joining, Walkways }
 const entry_step = 50
 
 // A piece of a row that has room for a stretch. It has the shortest way to each goal that it can
-// reach, and is cut off if there's none.
-pub data Run { group: Group, rect: Rect, places: Size, ways: List<Joining> }
+// reach, and is cut off if there's none. `gap` is the free floor that it was laid in.
+pub data Run { group: Group, rect: Rect, gap: Span, places: Size, ways: List<Joining> }
 
 // The best way that's known to each goal. It's empty if none has been found.
 type Found = List<Joining?>
@@ -235,5 +235,5 @@ fn fill(floor: Floor, gap: Gap, band: Band, take left: Found, take right: Found)
   from: Coordinate = gap.span.from + margin
   rect = Rect { left: from, top: band.front, right: from + places * width, bottom: band.back }
   keep_shorter(edit left, right)
-  Run { group: gap.group, rect, places, ways: left.filter_map(way => way) }
+  Run { group: gap.group, rect, gap: gap.span, places, ways: left.filter_map(way => way) }
 }

@@ -1,5 +1,6 @@
 // Shares out the exits among the runs, and shortens or leaves out those that there's no room for.
 import ../geometry/plane { Point, Rect, Segment }
+import ../geometry/spans { Span }
 import ./courtyard { Group, millimetres }
 import ./floor { Floor }
 import ./rows { Run }
@@ -10,7 +11,7 @@ import ./walkways { Joining, Walkways }
 pub type Fate = seated(Joining) | cut_off | no_exit_for_group | exits_full
 
 // A run, or either part of one that was shortened.
-pub data Piece { group: Group, rect: Rect, places: Size, fate: Fate }
+pub data Piece { group: Group, rect: Rect, gap: Span, places: Size, fate: Fate }
 
 // A way out, and how many of a run's places its exit has room for.
 data Share { way: Joining, places: Size }
@@ -87,17 +88,18 @@ fn is_better(places: Int, way: Joining, other: Share) -> Bool {
 }
 
 fn add_pieces(edit pieces: List<Piece>, floor: Floor, run: Run, given: Share?) {
-  (group, rect) = (run.group, run.rect)
+  (group, rect, gap) = (run.group, run.rect, run.gap)
   share = given else return pieces.push(Piece {
     group,
     rect,
+    gap,
     places: run.places,
     fate: why_left_out(floor, run),
   })
 
   fate = Fate.seated(share.way)
   if share.places == run.places {
-    return pieces.push(Piece { group, rect, places: run.places, fate })
+    return pieces.push(Piece { group, rect, gap, places: run.places, fate })
   }
 
   // The end that people leave by stays where it is.
@@ -108,8 +110,14 @@ fn add_pieces(edit pieces: List<Piece>, floor: Floor, run: Run, given: Share?) {
     (Rect { ..rect, left: rect.right - length }, Rect { ..rect, right: rect.right - length })
   }
 
-  pieces.push(Piece { group, rect: kept, places: share.places, fate })
-  pieces.push(Piece { group, rect: rest, places: run.places - share.places, fate: :exits_full })
+  pieces.push(Piece { group, rect: kept, gap, places: share.places, fate })
+  pieces.push(Piece {
+    group,
+    rect: rest,
+    gap,
+    places: run.places - share.places,
+    fate: :exits_full,
+  })
 }
 
 fn why_left_out(floor: Floor, run: Run) -> Fate {

@@ -1,0 +1,104 @@
+import ../marking/lines
+import ../marking/strings
+import ./courtyard { Courtyard, Item }
+import ./plan { Plan }
+import ./sketches { aisle, area, barrier, exit, odd_hall, square_pillar, ticked }
+
+test step_to_a_mark {
+  1400, -500, 500 => 0
+  1449, -500, 500 => -49
+  1450, -500, 500 => 50
+  1430, -30, 0    => -30
+  1430, -29, 70   => 70
+  1430, -29, 69   => 0
+  1470, -70, 29   => -70
+}
+
+fn sheet_of(yard: Courtyard) -> List<lines.CarpetLine> {
+  plan = Plan.of(yard)
+  expect plan.refused == 0
+  strings.strings_for(plan.seating).flat_map(it => lines.carpet_lines(yard, plan.seating.floor, it))
+}
+
+// A carpet's figures along the string, with the tick off and then on.
+fn figures(yard: Courtyard, name: Str) -> List<Text> {
+  [yard, ticked(yard)]
+    .flat_map(it => sheet_of(it).filter(line => line.name == name))
+    .map(it => it.along)
+}
+
+test "each carpet moves to its nearest mark, and its tapes follow" {
+  (off, on) = (sheet_of(odd_hall()), sheet_of(ticked(odd_hall())))
+  for sheet in [off, on] {
+    expect sheet.map(it => (it.places, it.length[..])) == List.filled(12, (7, "4.20"))
+  }
+
+  expect off.chunks(2).all(row => row.map(it => it.along) == ["0.13 to 4.33", "5.67 to 9.87"])
+  expect on.chunks(2).all(row => row.map(it => it.along) == ["0.10 to 4.30", "5.70 to 9.90"])
+  expect [off[0].left, off[0].right] == ["A 0.13 · D 7.20", "A 4.33 · D 8.40"]
+  expect [on[0].left, on[0].right] == ["A 0.10 · D 7.20", "A 4.30 · D 8.39"]
+}
+
+test "a carpet that's on a mark stays there" {
+  yard = odd_hall(aisle_width: 120)
+  expect sheet_of(yard)[..2].map(it => it.along) == ["0.20 to 4.40", "5.60 to 9.80"]
+  expect sheet_of(ticked(yard)) == sheet_of(yard)
+}
+
+test "chairs move too, and their right end needn't be round" {
+  yard = odd_hall([area(:chairs, 500, 0, 1000, 120)])
+  seating = Plan.of(each(yard, ticked(yard))).seating
+  expect (seating.places_for(:men), seating.places_for(:chairs)) == (77, 5)
+  expect figures(yard, "1b") == ["5.67 to 9.42", "5.70 to 9.45"]
+}
+
+test "a shortened carpet moves, and the grey floor beside it doesn't" {
+  yard = Courtyard { ..odd_hall(), people_per_metre: 50 }
+  plan = Plan.of(ticked(yard))
+  expect (plan.seating.places_leaving_by(0), plan.places_with_full_exits()) == (60, 24)
+  expect plan.turned_away == Plan.of(yard).turned_away
+  expect figures(yard, "5a") == ["1.93 to 4.33", "1.90 to 4.30"]
+}
+
+test "half way goes to the higher figure, and changes nobody's door" {
+  items: List<Item> = [
+    exit(60, 720), exit(950, 720), aisle(60, 720, 60, 0), aisle(950, 720, 950, 0),
+    area(:men, 0, 0, 1010, 720),
+  ]
+
+  yard = Courtyard { ..odd_hall(), corners: courtyard.rectangle(10_100, 7200).corners, items }
+  (off, on) = (sheet_of(yard), sheet_of(ticked(yard)))
+  expect off.map(it => (it.places, it.along[..])) == List.filled(6, (12, "1.45 to 8.65"))
+  expect on.map(it => (it.places, it.along[..])) == List.filled(6, (12, "1.50 to 8.70"))
+  expect on.map(it => it.exit) == off.map(it => it.exit)
+}
+
+test "a slanting row's carpets are measured from its own left mark, which stays" {
+  var yard = Courtyard { ..odd_hall(aisle_width: 120), qibla: 140 }
+  yard.items[2] = area(:men, 100, 200, 900, 550)
+  expect figures(yard, each("1a", "2b")) == ["6.07 to 9.07", "6.10 to 9.10"]
+  expect figures(yard, each("2a", "3a")) == ["1.54 to 4.54", "1.50 to 4.50"]
+  seating = Plan.of(each(yard, ticked(yard))).seating
+  row = lines.row_line(seating.floor, strings.strings_for(seating)[1], [])
+  expect (seating.places(), row.left, row.right) == (20, "D→A 5.23", "B→C 4.47")
+}
+
+test "a carpet whose nearest mark is in the aisle goes to the other" {
+  expect figures(odd_hall(aisle_width: 126), "1a") == ["0.17 to 4.37", "0.10 to 4.30"]
+  expect figures(odd_hall(aisle_width: 126), "1b") == ["5.63 to 9.83", "5.70 to 9.90"]
+}
+
+test "a carpet that has no room at either mark stays, and the others still move" {
+  // Each of these ends at 11 cm from the left wall, or keeps the men off the floor up to there.
+  yard =
+    odd_hall([each(barrier(1, 0, 1, 120), square_pillar(1, 60, 20), area(:women, 0, 0, 11, 120))])
+
+  expect figures(yard, "1a") == ["0.13 to 4.33", "0.13 to 4.33"]
+  expect figures(yard, "2a") == ["0.13 to 4.33", "0.10 to 4.30"]
+}
+
+test "a carpet may move right up to a wall, but not into it" {
+  expect figures(odd_hall(aisle_width: 154), "1a") == ["0.03 to 4.23", "0.00 to 4.20"]
+  narrower = Courtyard { ..odd_hall(), corners: courtyard.rectangle(9890, 7200).corners }
+  expect figures(narrower, "1b") == ["5.67 to 9.87", "5.67 to 9.87"]
+}
