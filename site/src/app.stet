@@ -110,6 +110,6 @@ view Workspace() {
     />
     <Limit yard={document.yard}/>
     <Exits yard={pressing.notes.yard} seating={pressing.notes.seating}/>
-    <PlaceSizes sizes={document.yard.sizes}/>
+    <PlaceSizes sizes={document.yard.sizes} starts_on_marks={document.yard.starts_on_marks}/>
   </aside>
 }

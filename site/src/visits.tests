@@ -3,6 +3,8 @@ import json
 import test_tabs { BrowserTab, css, open_blank_tab }
 import ./planning/courtyard { Courtyard }
 
+pub const marks_tick = "Start carpets on 10 cm marks"
+
 // Opens the page as someone who drew this courtyard last time.
 pub fn open_with(yard: Courtyard) -> BrowserTab {
   tab = open_blank_tab()

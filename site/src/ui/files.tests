@@ -1,8 +1,10 @@
 import test_tabs { BrowserTab, css, open_blank_tab, open_tab, role, wait }
-import ../planning/sketches { at, hall }
-import ../visits { enter, open_with, saved, total }
+import ../planning/sketches { at, hall, odd_hall, ticked }
+import ../visits { enter, marks_tick, open_with, saved, total }
 
 with test_tabs
+
+const hall_before_marks: [u8] = embed "../planning/golden/hall_before_marks.json"
 
 fn choose(tab: BrowserTab, item: Str) {
   tab.click("Courtyard")
@@ -147,4 +149,16 @@ test "a reload, and a file that's saved and opened, keep the limit and the ticks
   choose(tab, "Open a file…")
   open_file(tab, tab.downloads()[0].text())
   expect saved(tab) == changed and total(tab) == places
+}
+
+test "a file keeps the tick for marks, and one from before there was a tick opens with it off" {
+  set_time_limit(120s)
+  tab = open_with(ticked(odd_hall()))
+  choose(tab, "Save to a file")
+  choose(tab, "Open a file…")
+  open_file(tab, hall_before_marks.utf8_lossy())
+  expect not tab.is_checked(marks_tick) and saved(tab) == odd_hall()
+  choose(tab, "Open a file…")
+  open_file(tab, tab.downloads()[0].text())
+  expect tab.is_checked(marks_tick) and saved(tab) == ticked(odd_hall())
 }

@@ -85,7 +85,7 @@ pub view Limit(yard: Courtyard) {
   </section>
 }
 
-pub view PlaceSizes(sizes: Sizes) {
+pub view PlaceSizes(sizes: Sizes, starts_on_marks: Bool) {
   <section aria-label="Size of a place">
     <h2>"Size of a place"</h2>
     <div class="pairs">
@@ -119,6 +119,16 @@ pub view PlaceSizes(sizes: Sizes) {
           for count in 1..=10 { <option value={count}>{wording.places(count)}</option> }
         </select>
       </label>
+      <label class="tick both">
+        <input
+          type="checkbox"
+          aria-describedby="marks-hint"
+          checked={starts_on_marks}
+          on.change={document.change(it => it.starts_on_marks = checked)}
+        />
+        "Start carpets on 10 cm marks"
+      </label>
+      <p id="marks-hint" class="muted">"A carpet that has no room to move stays where it is."</p>
     </div>
   </section>
 }

@@ -1,7 +1,7 @@
-import test_tabs { css, open_tab }
+import test_tabs { BrowserTab, css, open_tab }
 import ../planning/courtyard { Item }
-import ../planning/sketches { aisle, area, at, bare_hall, exit, hall, long_hall }
-import ../visits { enter, open_with, saved, total }
+import ../planning/sketches { aisle, area, at, bare_hall, exit, hall, long_hall, odd_hall, ticked }
+import ../visits { enter, marks_tick, open_with, point_at, saved, total }
 
 with test_tabs
 
@@ -148,4 +148,33 @@ test "the slide and its chart count what the exits take" {
     expect tab.attribute(css(".slide svg"), "aria-label")
       == "From {range} places, depending on the slide"
   }
+}
+
+fn first_carpet(tab: BrowserTab) -> Text? {
+  tab.attribute(css(".carpet:nth-child(1 of .carpet) polygon"), "points")
+}
+
+test "the tick for marks moves the carpets, and is undone, redone and kept" {
+  (off, on) = ("130,0 4330,0 4330,1200 130,1200", "100,0 4300,0 4300,1200 100,1200")
+  tab = open_with(odd_hall())
+  expect not tab.is_checked(marks_tick) and first_carpet(tab) == off
+  tab.click(marks_tick)
+  expect first_carpet(tab) == on and total(tab) == "84 places"
+  tab.click("Undo")
+  expect not tab.is_checked(marks_tick) and first_carpet(tab) == off and tab.is_disabled("Undo")
+  tab.click("Redo")
+  expect tab.is_checked(marks_tick) and first_carpet(tab) == on
+  tab.reload()
+  expect tab.is_checked(marks_tick) and first_carpet(tab) == on
+  tab.click(marks_tick)
+  expect saved(tab) == odd_hall() and first_carpet(tab) == off
+}
+
+test "a moved carpet's way out starts at its new end" {
+  tab = open_with(ticked(odd_hall()))
+  point_at(tab, 200, 60)
+  expect tab.attribute(css(".way-out polygon"), "points") == first_carpet(tab)
+  expect (tab.attribute(css(".way-out polyline"), "points") else "").starts_with(
+    "4300,600 5000,600"
+  )
 }

@@ -2,7 +2,7 @@ import test_tabs { BrowserTab, css }
 import ../planning/sample
 import ../planning/sketches {
   aisle, area, at, bare_hall, colonnade, enclosure, exit, four_pillars, front_door, hall, long_hall,
-  pillar,
+  odd_hall, pillar, ticked,
 }
 import ../visits { open_with, saved }
 
@@ -171,4 +171,23 @@ test "each carpet's line says which door it leaves by" {
   carpets = open_sheet(long_hall(40, [front_door()])).texts(css(".carpets tbody tr"))
   expect carpets[10].starts_with("6a Men 6 3.60 0.80 to 4.40 ") and carpets[10].ends_with("Door 1")
   expect carpets[11].starts_with("6b Men 4 2.40 5.60 to 8.00 ") and carpets[11].ends_with("Door 2")
+}
+
+test "with carpets on marks, the sheet's plan and figures move, and its rows and cuts don't" {
+  yard = Courtyard { ..odd_hall(), people_per_metre: 50 }
+  (unmoved, grey) = (
+    css(".rows tbody tr, .cuts li, .exits li, .note"),
+    css(".exits-full:nth-child(1 of .exits-full)"),
+  )
+  before = open_sheet(yard)
+  (words, floor) = (before.texts(unmoved), before.attribute(grey, "points"))
+  expect words.has("Door 1 60 of 60") and floor == "130,4800 1930,4800 1930,6000 130,6000"
+
+  tab = open_sheet(ticked(yard))
+  expect tab.texts(unmoved) == words and tab.attribute(grey, "points") == floor
+  carpets = tab.texts(css(".carpets tbody tr"))
+  expect carpets[0] == "1a Men 7 4.20 0.10 to 4.30 A 0.10 · D 7.20 A 4.30 · D 8.39 Door 1"
+  expect carpets[8].starts_with("5a Men 4 2.40 1.90 to 4.30 ")
+  expect tab.attribute(css(".marked .carpet:nth-child(9 of .carpet) polygon"), "points")
+    == "1900,4800 4300,4800 4300,6000 1900,6000"
 }
