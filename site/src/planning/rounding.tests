@@ -1,8 +1,12 @@
 import ../marking/lines
 import ../marking/strings
-import ./courtyard { Courtyard, Item }
+import ./courtyard { Courtyard, Item, Sizes }
 import ./plan { Plan }
-import ./sketches { aisle, area, barrier, exit, odd_hall, square_pillar, ticked }
+import ./sample
+import ./seating { Seating, Stretch }
+import ./sketches { aisle, area, at, barrier, exit, odd_hall, square_pillar, ticked }
+import ./surveyor { expect_free_floor, expect_room_to_walk, expect_ways_in_aisles }
+import ./usher { Evening, Slide }
 
 test step_to_a_mark {
   1400, -500, 500 => 0
@@ -101,4 +105,90 @@ test "a carpet may move right up to a wall, but not into it" {
   expect figures(odd_hall(aisle_width: 154), "1a") == ["0.03 to 4.23", "0.00 to 4.20"]
   narrower = Courtyard { ..odd_hall(), corners: courtyard.rectangle(9890, 7200).corners }
   expect figures(narrower, "1b") == ["5.67 to 9.87", "5.67 to 9.87"]
+}
+
+test "five of the sample's 60 carpets have no room to start on a mark" {
+  seating = Plan.of(ticked(sample.ministry())).seating
+  carpets = strings.strings_for(seating).flat_map(it => it.carpets)
+  expect (seating.places(), carpets.size) == (492, 60)
+  expect carpets.filter(it => it.start % 100 != 0).map(it => it.name)
+    == ["5e", "8d", "11b", "12d", "16c"]
+}
+
+fn moved(stretch: Stretch, step: Int) -> Stretch {
+  var result = copy stretch
+  result.rect.left += step
+  result.rect.right += step
+  result.way_out[0].from.x += step
+  result
+}
+
+// Tries the marks from the nearest outward, and asks the Seating, which knows nothing of gaps. Its
+// allowance for cracks between areas also lets a corner hang a millimetre over their outer edge. So
+// a mark that needs that allowance only counts if it was `taken`, and the surveyor checks joins.
+fn on_nearest_free_mark(floor: Floor, carpet: strings.Carpet, taken: Rect) -> Stretch {
+  areas = floor.areas_for(carpet.stretch.group)
+  for distance in 0..100 {
+    for step in [distance, -distance] {
+      if (carpet.start + step) % 100 != 0 { continue }
+      there = moved(carpet.stretch, step)
+      is_in_one_area = areas.any(it => it.placement(there.rect) == :inside)
+      var empty = Seating(floor)
+      if empty.admit(there) and (is_in_one_area or there.rect == taken) { return there }
+    }
+  }
+
+  carpet.stretch
+}
+
+test "each carpet takes the nearest mark that the rules allow, and nothing else changes" (
+  evening: Evening,
+  slide: Slide,
+) {
+  set_time_limit(120s)
+  yard = each(evening.drawn(), evening.sketch.drawn())
+  if yard.problem() is not none { return }
+  (off, on) = (Plan.at(yard, slide), Plan.at(ticked(yard), slide))
+  (before, after) = (strings.strings_for(off.seating), strings.strings_for(on.seating))
+  expect on.refused == 0 and on.cut_off == off.cut_off and on.turned_away == off.turned_away
+  expect after.map(it => (it.row, it.behind, it.left, it.right, it.carpets.size))
+    == before.map(it => (it.row, it.behind, it.left, it.right, it.carpets.size))
+  for row, string in after {
+    for i, carpet in string.carpets {
+      laid = before[row].carpets[i]
+      expect carpet.name == laid.name
+      expect carpet.stretch == on_nearest_free_mark(off.seating.floor, laid, carpet.stretch.rect)
+    }
+  }
+}
+
+test "a carpet doesn't move over the slanting edge of its area, though its group has another" {
+  items: List<Item> = [
+    exit(0, 800, 200), aisle(800, 1600, 800, 0), exit(800, 1600), exit(1600, 800, 160),
+    aisle(0, 800, 1600, 800), area(:women, -300, 1000, 1900, 1900),
+  ]
+
+  yard = Courtyard {
+    ..courtyard.rectangle(16_000, 16_000),
+    items: items + each([], [area(:women, 0, 0, 100, 100)]),
+    imam: at(863, 806),
+    qibla: 19,
+    sizes: Sizes { place_width: 450, row_depth: 900 },
+  }
+
+  // The nearest mark is 3 cm to the left, where the carpet's corner would be 1 mm off its floor.
+  // The other is 7 cm to the right, and it has less than 3 cm to spare there.
+  expect Plan.at(each(yard, ticked(yard)), 0).seating.stretches[0].rect.left == 4255
+}
+
+test "a moved carpet is on free floor of its own group, and has room to walk out" (
+  evening: Evening,
+  slide: Slide,
+) {
+  set_time_limit(120s)
+  yard = ticked(evening.drawn())
+  if yard.problem() is not none { return }
+  expect_free_floor(yard, slide)
+  expect_room_to_walk(yard)
+  expect_ways_in_aisles(yard)
 }

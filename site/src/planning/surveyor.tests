@@ -4,7 +4,7 @@ import ../geometry/plane { Point, Rect, Segment }
 import ./advice
 import ./courtyard { Area, Courtyard, Door, Group, Item, Sizes }
 import ./plan { Plan, places_by_slide, totals }
-import ./sketches { aisle, area, at, barrier, exit, pillar, square_pillar }
+import ./sketches { aisle, area, at, barrier, exit, pillar, square_pillar, ticked }
 
 type Across = Int where 0 <= it <= 1600
 type Shift = Int where -300 <= it <= 300
@@ -273,7 +273,10 @@ test "every place is on free floor of its own group, and no proposal is refused"
 ) {
   set_time_limit(120s)
   yard = sketch.drawn()
-  if yard.problem() is not none { return }
+  if yard.problem() is none { expect_free_floor(yard, slide) }
+}
+
+pub fn expect_free_floor(yard: Courtyard, slide: Int) {
   plan = Plan.at(yard, slide)
   expect plan.refused == 0
   doors = gaps_in(yard, _ => true)
@@ -515,6 +518,8 @@ test "however a group's floor is cut into areas, it holds the same stretches" (
   expect plan.refused == 0
   expect plan.seating.stretches.map(it => it.rect) == expected.seating.stretches.map(it => it.rect)
   expect plan.cut_off.map(it => it.rect) == expected.cut_off.map(it => it.rect)
+  expect Plan.at(ticked(yard), slide).seating.stretches.map(it => it.rect)
+    == Plan.at(ticked(whole), slide).seating.stretches.map(it => it.rect)
 }
 
 test "no area is said to have no room while a stretch of its group lies on it" (

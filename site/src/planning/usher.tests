@@ -11,7 +11,7 @@ import ./walkways { Walkways }
 // A higher figure would leave these courtyards' exits with room for everyone.
 type Figure = Int where 10 <= it <= 120
 type Mix = Int where 1 <= it <= 10
-type Slide = Int where 0 <= it < 900
+pub type Slide = Int where 0 <= it < 900
 
 pub data Evening { sketch: Sketch, figure: Figure?, mixes: [Mix; 4] }
 
