@@ -1,5 +1,5 @@
 // Turns a drawing into a plan, by sliding the rows to where they hold the most.
-import ../geometry/plane { Point }
+import ../geometry/plane { Point, Rect }
 import ./courtyard { Courtyard, Group }
 import ./floor { Floor }
 import ./rounding
@@ -37,6 +37,15 @@ pub fn Plan.at(yard: Courtyard, slide: Int) -> Plan {
     result.refused > 0 or seats_each_group(result.seating.stretches, pieces)
   }
 
+  // Each carpet is as it was shared out, but for where it lies in its row.
+  claim if proposals(yard, slide) returns pieces {
+    result.refused > 0 or terms_of(result.seating.stretches) == terms_given(pieces)
+  }
+
+  claim if proposals(yard, slide) returns pieces {
+    leaves_out(result.cut_off, result.turned_away, pieces)
+  }
+
   floor = Floor.of(yard)
   ways = Walkways.of(floor)
   var seating = Seating(floor), cut_off = List<Piece>(), turned_away = List<Piece>(), refused = 0
@@ -45,6 +54,8 @@ pub fn Plan.at(yard: Courtyard, slide: Int) -> Plan {
     invariant places_in(seating.stretches) <= places_with_a_way(pieces[..at])
     invariant refused > 0 or places_in(seating.stretches) == places_with_a_way(pieces[..at])
     invariant refused > 0 or seats_each_group(seating.stretches, pieces[..at])
+    invariant refused > 0 or terms_of(seating.stretches) == terms_given(pieces[..at])
+    invariant leaves_out(cut_off, turned_away, pieces[..at])
 
     placed = if yard.starts_on_marks { rounding.on_a_mark(floor, piece) } else { piece }
     if placed.stretch(ways) is some(stretch) {
@@ -63,6 +74,30 @@ spec fn seats_each_group(stretches: [Stretch], pieces: [Piece]) -> Bool {
   places_of(:chairs, stretches) == places_with_a_way_for(:chairs, pieces)
     and places_of(:women, stretches) == places_with_a_way_for(:women, pieces)
     and places_of(:men, stretches) == places_with_a_way_for(:men, pieces)
+}
+
+// What a carpet has been given, wherever it lies in its row.
+spec data Terms { group: Group, places: Int, length: Int, behind: Int, exit: Int }
+
+spec fn terms(group: Group, places: Int, rect: Rect, exit: Int) -> Terms {
+  Terms { group, places, length: rect.right - rect.left, behind: rect.top, exit }
+}
+
+spec fn terms_of(stretches: [Stretch]) -> [Terms] {
+  stretches.map(it => terms(it.group, it.places, it.rect, it.exit))
+}
+
+spec fn terms_given(pieces: [Piece]) -> [Terms] {
+  pieces.flat_map(it => if it.fate is :seated(way) {
+    [terms(it.group, it.places, it.rect, way.exit)]
+  } else {
+    []
+  })
+}
+
+spec fn leaves_out(cut_off: [Piece], turned_away: [Piece], pieces: [Piece]) -> Bool {
+  identical(cut_off, pieces.filter(it => it.fate is :cut_off))
+    and identical(turned_away, pieces.filter(it => it.is_turned_away()))
 }
 
 // What the search proposes at one slide.
@@ -229,6 +264,20 @@ pub proof fn count_is_what_a_slide_gives(yard: Courtyard, step: Size, group: Gro
       and Plan.with_counts(yard, counts) returns plan {
     plan.slide == yard.slide
       and (plan.refused > 0 or places_of(group, plan.seating.stretches) == counts[step].of(group))
+  }
+}
+
+// Starting carpets on marks changes no slide, and no floor that's left out. With the same proviso,
+// it changes no count, and no carpet's length, row or exit.
+pub proof fn marks_only_move_carpets(yard: Courtyard) {
+  claim if Plan.of(Courtyard { ..yard, starts_on_marks: true }) returns on
+      and Plan.of(Courtyard { ..yard, starts_on_marks: false }) returns off {
+    on.slide == off.slide
+      and identical(on.cut_off, off.cut_off)
+      and identical(on.turned_away, off.turned_away)
+      and (on.refused > 0
+        or off.refused > 0
+        or terms_of(on.seating.stretches) == terms_of(off.seating.stretches))
   }
 }
 

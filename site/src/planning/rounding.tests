@@ -10,6 +10,7 @@ import ./usher { Evening, Slide }
 
 test step_to_a_mark {
   1400, -500, 500 => 0
+  1400, 1, 500    => 0
   1449, -500, 500 => -49
   1450, -500, 500 => 50
   1430, -30, 0    => -30

@@ -132,7 +132,9 @@ pub fn Piece.is_turned_away(self) -> Bool { @fate is :no_exit_for_group | :exits
 
 pub fn Piece.stretch(self, ways: Walkways) -> Stretch? {
   claim if result is some(stretch) {
-    @fate is :seated(_) and stretch.places == @places and stretch.group == @group
+    @fate is :seated(given)
+      and (stretch.places, stretch.group, stretch.rect, stretch.exit)
+        == (@places, @group, @rect, given.exit)
   } else {
     @fate is not :seated(_)
   }
