@@ -3,7 +3,7 @@ import test_tabs { css }
 import ./planning/courtyard { Courtyard, Item }
 import ./planning/plan { Plan }
 import ./planning/sketches { aisle, area, at, exit, exit_for, pillar }
-import ./visits { drag_across, enter, open_with, total }
+import ./visits { drag_across, enter, marks_tick, open_with, total }
 
 // It's 100 m by 80 m, with 10 aisles and 80 pillars.
 fn grand_court() -> Courtyard {
@@ -49,4 +49,21 @@ test "its ten exits are shared out, and its sheet still fits the paper" with tes
   tab.set_printing(true)
   expect tab.count(css(".carpets tbody tr"), showing: "Door 10") > 0
   expect not tab.overflows_horizontally(css("html, .exits, .carpets, .data-table"))
+}
+
+test "its carpets move to marks with no place lost, and its sheet still fits the paper"
+    with test_tabs {
+  set_time_limit(180s)
+  tab = open_with(grand_court())
+  (places, carpets) = (total(tab), tab.count(css(".carpet")))
+  tab.click(marks_tick)
+  expect total(tab) == places and tab.count(css(".carpet")) == carpets
+  tab.click("Marking sheet")
+  tab.resize(688, 1000)
+  tab.set_printing(true)
+  along = tab.texts(css(".carpets tbody td:nth-child(5)"))
+
+  // With the tick off, 89 figures are round.
+  expect (along.size, along.count(it => it.contains("0 to "))) == (carpets, 708)
+  expect not tab.overflows_horizontally(css("html, .carpets, .data-table"))
 }
