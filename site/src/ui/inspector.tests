@@ -131,19 +131,19 @@ test "a click on a tick counts, though it makes a refused width complain" {
   tab = open_with(hall())
   tab.type("Selected", "Door 1")
   tab.type("Width", "120")
-  tab.hover(css(".tick input"))
+  tab.hover(css(".inspector .tick input"))
   tab.pointer_down()
   tab.pointer_up()
   expect tab.is_visible("Enter 0.80 to 10.00 m.") and tab.value("Width") == "1.20"
-  expect not tab.is_checked(css(".tick input")) and total(tab) == "0 places"
+  expect not tab.is_checked(css(".inspector .tick input")) and total(tab) == "0 places"
 }
 
 test "a group can be unticked at an exit, but not the last one" {
   tab = open_with(long_hall(none, [back_rows_for_women()]))
   tab.type("Selected", "Door 1")
-  expect tab.texts(css(".ticks :is(legend, label)"))
+  expect tab.texts(css(".inspector .ticks :is(legend, label)"))
     == ["Who leaves by it", "Men", "Women", "Chairs"]
-  expect tab.count(css(".ticks input:checked")) == 3
+  expect tab.count(css(".inspector .ticks input:checked")) == 3
   tab.click(role(:checkbox, "Women"))
   expect total(tab) == "56 places" and not tab.is_disabled(role(:checkbox, "Men"))
   tab.click(role(:checkbox, "Chairs"))
@@ -158,8 +158,8 @@ test "a door keeps its ticks when it's changed, and only shows them while it's a
   tab = open_with(long_hall(none, [], [:women]))
   tab.type("Selected", "Door 1")
   tab.click("People can leave by this door")
-  expect tab.count(css(".ticks")) == 0
+  expect tab.count(css(".inspector .ticks")) == 0
   enter(tab, "Width", "1.6")
   tab.click("People can leave by this door")
-  expect tab.texts(css(".ticks label:has(:checked)")) == ["Women"]
+  expect tab.texts(css(".inspector .ticks label:has(:checked)")) == ["Women"]
 }

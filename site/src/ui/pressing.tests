@@ -61,7 +61,7 @@ test "nor when a figure that's allowed changes the notes above" {
   tab = open_tall(sample.ministry())
   tab.type("Selected", "Door 1")
   tab.type("Width", "2.2")
-  press_steadily(tab, css(".tick input"))
+  press_steadily(tab, css(".inspector .tick input"))
   expect saved(tab).items[3] is :door(door) and door.width == 2200 and not door.is_exit
   expect not tab.is_visible("Start your own")
 }
@@ -90,6 +90,7 @@ test "a finger's tap counts too" {
   tab = open_tall(hall())
   tab.type("Selected", "Door 1")
   tab.type("Width", "120")
-  tab.tap(css(".tick input"))
-  expect tab.is_visible("Enter 0.80 to 10.00 m.") and not tab.is_checked(css(".tick input"))
+  tab.tap(css(".inspector .tick input"))
+  expect tab.is_visible("Enter 0.80 to 10.00 m.")
+    and not tab.is_checked(css(".inspector .tick input"))
 }
