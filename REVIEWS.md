@@ -81,3 +81,75 @@ These are gaps that README.md or a claim leaves, and each could put too many peo
 - Delete, Undo, Escape and Print during a drag, two tabs, a file saved and opened, a file cut short,
   and numbers typed in Indonesian, German and Arabic.
 - A court of 200 by 160 opens in 6 s. **Suggest an aisle** took 15 s at most, in large courts.
+
+## 2027-01-09, second review, of commit 52769b8
+
+I looked where the review above didn't: at the ways out, and at whether the search finds every
+place. I found two more bugs, and saw both in the built page, in Chromium. Neither breaks a proved
+rule. The hall is as above. Exits and aisles are 1.2 m wide, and pillars are the usual round 0.5 m,
+unless a size is given.
+
+### Bugs, worst first
+
+**1. People beside an open exit are sent to a far one, which the sheet calls their nearest.**
+
+- Input: a court of 10 by 36, all for men, with qibla 0 and the imam at (2, 0). Door 1 is an exit at
+  (5, 36), and Door 2 is one at (5, 0). Draw an aisle from (5, 36) to (5, 1.4). Its end overlaps
+  Door 2's landing, and the passage between them is 97 cm wide.
+- Right: 210 people by each door, and carpet 2a has 3 m to go, to Door 2. The sheet says that "each
+  stretch takes its nearest exit", and README.md says that a passage of 85 cm is found. The page
+  gives just those figures once a limit of 500 is entered, though neither exit fills.
+- Seen: 406 people by Door 1 and 14 by Door 2, with no note and nothing red. Carpet 2a is sent 35 m
+  to Door 1, and the sheet prints that under "Leaves by". With the aisle's end at (5, 1.3), it's
+  210 each.
+- An aisle that passes a side door does it too. In the same court, use 1.6 m exits at (1.6, 36) and
+  (0, 3), and an aisle from (1.6, 36) to (1.6, 0). They get 375 and 13, but 208 and 180 with a limit.
+- A limit doesn't always mend it. To the first input, add a limit of 500, and aisles through
+  (5, 0.6), (9.4, 0.6), (9.4, 35.4) and (5, 35.4). Carpet 2a goes 35 m again, with Door 2 at
+  "67 of 600". README.md says that it takes the nearest exit that has room.
+- In 54 of 3,000 generated courtyards, some stretch went over 3 m further than to its nearest exit.
+
+**2. A pillar on an aisle's edge cuts off whole rows that have 95 cm to walk past it.**
+
+- Input: in the hall, slide the rows 0 cm by hand, and click the Pillar tool at (5.5, 1.2). The
+  pillar stands in the aisle, and 15 cm over its edge. It takes 25 cm of the depth of rows 1 and 2,
+  and leaves 85 cm of aisle.
+- Right: still 84. README.md says that a row that's level with something in the aisle needs "75 cm
+  of its own depth clear of it", and that open floor counts within the stretch's own row. Each of
+  these rows has 95 cm.
+- Seen: 70, and "14 places left out, with no aisle at either end", though the aisle is at their end.
+- Sliding doesn't always get round it. Pillars at (5.6, 1.2), (5.6, 3.6) and (5.6, 6) should leave
+  78 places at a slide of 0. The page gives 42 there, and 49 at its best slide.
+- One centimetre decides it. With a 2 m aisle and a slide of 0, a square pillar at (5.75, 1.2) gives
+  72. At (5.76, 1.2), where it leaves more of the aisle free, it gives 60.
+
+### For the owner to decide
+
+- **With no limit, should people be counted who go out through a blocked exit?** In place of the
+  hall's door and aisle, draw a 3 m exit at (5, 7.2), with a pillar at (5, 6.9), and an exit at
+  (9, 7.2). Draw aisles through (4, 0), (4, 9), (9, 9) and (9, 7.2), which go outside the walls and
+  aren't shown there. The page says that something is too close in front of Door 1, but seats 72 and
+  counts them all at Door 2. Of those, 69 go out through Door 1. With any limit they're left out.
+- **Should the longest way out count the walk along the carpet?** Take a men's hall of 40 by 7.2,
+  with an exit at (0.6, 7.2) and an aisle from there to (0.6, 0). Each row has 64 places and one open
+  end. The sheet's only distance is "at most 8 m from its end", but the furthest person has 45 m to
+  go. Nothing limits a stretch's length, or notes it.
+- **Should chairs need a wider way than 75 cm?** With the hall all for chairs, and its exit and
+  aisle 0.8 m wide, 72 are seated with no note. That matters if some are wheelchairs.
+
+### Tried, and nothing else found
+
+The generated courtyards went through a native build of the page's planning code.
+
+- The ways out of about 53,000 stretches, in 3,000 courtyards, measured with arithmetic of my own.
+  Each kept 75 cm clear to within a few millimetres, and kept to the aisles once it was in one.
+- 1,000 courtyards, searched on a grid for free floor with no stretch, and for stretches that were
+  wrongly cut off. Only bug 2's kind turned up, where the way is off the middle of the row.
+- Reversing the order of the things, the corners and each aisle's ends changed no total by more than
+  three places. Each of 378 suggested aisles gained places, and none was red.
+- About 8,400 extreme drawings, with slivers, 60 corners, the largest and smallest sizes, and the
+  imam hundreds of metres away. None panicked, and no stretch was refused.
+- In the page: a half-typed field and then a tap on a phone, keys behind a dialog, full storage, an
+  unreadable saved plan, the qibla from a map position, and the print styles in dark mode. With 30
+  exits, a limit and 324 pillars, a change took 4 s.
+- Too slight to list above: a suggested aisle throws away a shape that was begun during its search.
