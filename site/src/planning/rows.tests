@@ -1,5 +1,9 @@
 import ./courtyard { Courtyard, Item, Sizes }
-import ./sketches { aisle, area, at, bare_hall, barrier, exit, hall, pillar, wide_hall }
+import ./plan { Plan }
+import ./sketches {
+  aisle, area, at, bare_hall, barrier, exit, hall, long_hall, odd_hall, pillar, square_pillar,
+  wide_hall,
+}
 
 // Each run's exits, with the walk to each in centimetres.
 fn walks_in(yard: Courtyard) -> List<List<(Int, Int)>> {
@@ -56,4 +60,55 @@ test "nor along their row, out of one wing and into the next" {
   }
 
   expect exits_in(limited(yard)) == [[0]]
+}
+
+// The places on each carpet, from front to back and from left to right, and those with no aisle.
+fn places_in(yard: Courtyard) -> (List<Int>, Int) {
+  plan = Plan.of(yard)
+  expect plan.refused == 0
+  (plan.seating.stretches.map(it => Int(it.places)), plan.cut_off_places())
+}
+
+test "rows walk past a pillar on the aisle's edge with 95 cm, and not with 69" {
+  expect places_in(odd_hall([pillar(550, 120)], 120)) == (List.filled(12, 7), 0)
+  expect places_in(odd_hall([pillar(560, 94)], 120)) == (List.filled(11, 7), 6)
+}
+
+test "the best slide puts a line of such pillars between the rows" {
+  yard = long_hall(none, [120, 360, 600].map(y => pillar(560, y)))
+  expect Plan.of(yard).slide == 0
+  expect places_in(yard) == ([7, 6, 7, 6, 7, 6, 7, 6, 7, 6, 7, 6], 0)
+}
+
+test "it makes no difference whether a pillar stands a centimetre over the aisle's edge" {
+  expect places_in(odd_hall([square_pillar(each(575, 576), 120, 50)], 200))
+    == (List.filled(12, 6), 0)
+}
+
+test "rows walk past a pillar to a landing, and to the very end of an aisle" {
+  by_the_door: List<Item> = [exit(500, 600, 300), area(:men, 650, 480, 1000, 600), pillar(675, 480)]
+  expect places_in(Courtyard { ..bare_hall(by_the_door), slide: 0 }) == ([5], 0)
+
+  // The aisle's round end takes in the back 70 cm of the row.
+  at_the_end: List<Item> = [
+    exit(500, 600), aisle(500, 600, 500, 230), area(:men, 500, 120, 1000, 240), pillar(575, 120),
+  ]
+  expect places_in(Courtyard { ..bare_hall(at_the_end), slide: 0 }) == ([6], 0)
+}
+
+test "a row walks past the corner of a wall" {
+  corners = [(0, 0), (570, 0), (570, 30), (600, 30), (600, 0), (1000, 0), (1000, 600), (0, 600)]
+  yard = Courtyard { ..hall(), corners: corners.map(((x, y)) => at(x, y)), slide: 0 }
+  expect places_in(yard) == ([7, 6] + List.filled(8, 7), 0)
+}
+
+test "a deep row is seated if an aisle ends 85 cm into it, short of its middle" {
+  (overlap, places) = each((85, 14), (70, 0))
+  items: List<Item> = [
+    exit(500, 600),
+    aisle(500, 600, 500, 260 - overlap),
+    area(:men, 0, 0, 1000, 200),
+  ]
+  yard = Courtyard { ..bare_hall(items), sizes: Sizes { row_depth: 2000 }, slide: 0 }
+  expect places_in(yard).0.sum() == places
 }

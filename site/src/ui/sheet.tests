@@ -191,3 +191,14 @@ test "with carpets on marks, the sheet's plan and figures move, and its rows and
   expect tab.attribute(css(".marked .carpet:nth-child(9 of .carpet) polygon"), "points")
     == "1900,4800 4300,4800 4300,6000 1900,6000"
 }
+
+test "rows that walk past a pillar on the aisle's edge are on the sheet, with nothing red" {
+  tab = open_sheet(odd_hall([pillar(550, 120)], 120))
+  expect tab.texts(css(".summary strong, .cuts li, .sheet .note")) == ["84 places", "12 × 4.20"]
+  expect tab.count(css(".cut-off, .dead-end")) == 0
+
+  tab_69 = open_sheet(odd_hall([pillar(560, 94)], 120))
+  expect tab_69.texts(css(".summary strong, .sheet .note"))
+    == ["77 places", "6 places left out, with no aisle at either end."]
+  expect tab_69.count(css(".cut-off, .dead-end")) == 1
+}
