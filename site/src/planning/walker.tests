@@ -22,6 +22,7 @@ data Clutter {
   solids: [Solid; 3],
   qibla: courtyard.Bearing,
   slide: Thickness,
+  row_depth: courtyard.RowDepth,
 }
 
 fn Clutter.drawn(self) -> Courtyard {
@@ -36,7 +37,8 @@ fn Clutter.drawn(self) -> Courtyard {
   })
 
   items = (branches + solids).filter(item => wide_hall(120, [item]).problem() is none)
-  yard = Courtyard { ..wide_hall(@width, items), qibla: @qibla, slide: @slide * 10 }
+  sizes = courtyard.Sizes { row_depth: @row_depth }
+  yard = Courtyard { ..wide_hall(@width, items), qibla: @qibla, slide: @slide * 10, sizes }
 
   // The imam stands well in front, so that the rows fill the hall.
   ahead = on_drawing(Courtyard { ..yard, imam: at(500, 300) }, 0, -6000)
@@ -142,18 +144,36 @@ fn drawn_point(yard: Courtyard, point: Point) -> Point {
   Point.nearest(found.x, found.y)
 }
 
-// Whether the middle of the row leads from `start` to where the walker has been.
-fn leads_in(yard: Courtyard, start: Point, way: Int, taken: [Rect], reached: Set<Point>) -> Bool {
+// Whether a walk along the row leads from `start` to where the walker has been, and `counts`.
+fn leads_in(
+  yard: Courtyard,
+  start: Point,
+  way: Int,
+  taken: [Rect],
+  reached: Set<Point>,
+  counts: fn(Point) -> Bool,
+) -> Bool {
   for along in 0..12_000 by 20 {
     here = Point(start.x + way * along, start.y)
     walker = drawn_point(yard, here)
     if room_among_solids(yard, spot(walker)) < F64(elbow_room) { break }
     if along > 0 and taken.any(rect => rect.covers(here)) { break }
     nearest = [walker.x, walker.y].map(it => (it + step / 2).floor_div(step) * step)
-    if reached.has(Point(nearest[0], nearest[1])) { return true }
+    if reached.has(Point(nearest[0], nearest[1])) and counts(walker) { return true }
   }
 
   false
+}
+
+// The middle of each strip of the row that's 85 cm deep, a centimetre apart, and of the row itself.
+fn lines_in(row: Rect) -> List<Int> {
+  var lines: List<Int> = [row.middle().y]
+  for y in row.top + elbow_room..=row.bottom - elbow_room by 10 { lines.push(y) }
+  lines
+}
+
+fn is_in_a_landing(yard: Courtyard, walker: Point) -> Bool {
+  lanes_in(yard).any(lane => not yard.items.has(lane) and room_beside(lane, spot(walker)) < 0.0)
 }
 
 fn expect_every_passage_found(yard: Courtyard) {
@@ -165,9 +185,14 @@ fn expect_every_passage_found(yard: Courtyard) {
   left_out = plan.cut_off + plan.turned_away
   taken = plan.seating.stretches.map(it => it.rect) + left_out.map(it => it.rect)
   for run in left_out {
-    y = run.rect.middle().y
-    expect not leads_in(yard, Point(run.rect.left, y), -1, taken, reached)
-    expect not leads_in(yard, Point(run.rect.right, y), 1, taken, reached)
+    for (end, way) in [(run.rect.left, -1), (run.rect.right, 1)] {
+      for y in lines_in(run.rect) {
+        // Only the middle of a row has to lead past a door's post, so the rest must find an aisle.
+        expect not leads_in(yard, Point(end, y), way, taken, reached, walker => {
+          y == run.rect.middle().y or not is_in_a_landing(yard, walker)
+        })
+      }
+    }
   }
 
   for index, lane in floor.lanes {
@@ -186,7 +211,10 @@ fn expect_every_way_wide(yard: Courtyard) {
   for stretch in Plan.at(yard, yard.slide else 0).seating.stretches {
     y = stretch.rect.middle().y
     row = Segment(drawn_point(yard, Point(-20_000, y)), drawn_point(yard, Point(20_000, y)))
-    past_the_row = verge.filter(point => distance(spot(point), row.from, row.to) > 611.0)
+    past_the_row = verge.filter(point => {
+      distance(spot(point), row.from, row.to) > F64(yard.sizes.row_depth) / 2.0 + 11.0
+    })
+
     for index, leg in stretch.way_out {
       (from, to) = (drawn_point(yard, leg.from), drawn_point(yard, leg.to))
       for point in if index < 2 { past_the_row } else { verge } {
@@ -234,6 +262,40 @@ test "stepping into an aisle behind a pillar doesn't brush the next row" {
 }
 
 type Turn = Int where -300 <= it <= 300
+type Share = Int where 0 <= it <= 100
+
+test "a row gets past what's on an aisle's edge with 85 cm of its depth and not 74, wherever that is" (
+  row_depth: courtyard.RowDepth,
+  thickness: Thickness,
+  share: Share,
+  overhang: Share,
+) {
+  set_time_limit(120s)
+  (gap, is_open) = each((85, true), (74, false))
+  depth = row_depth / 10
+  front = 200 + (depth - gap) * share / 100
+
+  // One stands on each side of the gap, and a screen shuts off the rest of the row's depth.
+  (x, half) = (600 + overhang - 20, thickness / 2)
+  solids = each(
+    [pillar(x, front - half, 2 * half), pillar(x, front + gap + half, 2 * half)],
+    [square_pillar(x, front - half, 2 * half), square_pillar(x, front + gap + half, 2 * half)],
+  )
+
+  screens: List<Item> = [
+    barrier(x, 100, x, front - half, 10),
+    barrier(x, front + gap + half, x, 500, 10),
+  ]
+  items: List<Item> = [exit(450, 600), aisle(450, 600, 450, 0, 300), area(:men, 760, 0, 1000, 600)]
+  yard = Courtyard {
+    ..sketches.bare_hall(items + solids + screens),
+    imam: at(500, 200),
+    sizes: courtyard.Sizes { row_depth: depth * 10 },
+  }
+
+  plan = Plan.at(yard, 0)
+  expect plan.refused == 0 and plan.seating.stretches.any(it => it.rect.top == 0) == is_open
+}
 
 test "a passage beside an obstacle is found at 85 cm and not at 74, however the rows lie" (
   width: Width,
