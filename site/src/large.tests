@@ -40,11 +40,10 @@ test "its ten exits are shared out, and its sheet still fits the paper" with tes
   tab = open_with(yard)
   enter(tab, "People per metre of exit", "500")
 
-  // The men fill their nine doors, but for one place, which is less than the shortest stretch. The
-  // women's door is only given those who are nearest to it.
-  given = [181, 600, 600, 600, 600, 600, 600, 600, 599, 600]
+  // The men fill their nine doors. The women's door is only given those who are nearest to it.
+  given = [181, 600, 600, 600, 600, 600, 600, 600, 600, 600]
   expect tab.texts(css(".exits .number")) == given.map(people => "{people} of 600")
-  expect total(tab) == "5,580 places"
+  expect total(tab) == "5,581 places"
   tab.resize(688, 1000)
   tab.set_printing(true)
   expect tab.count(css(".carpets tbody tr"), showing: "Door 10") > 0

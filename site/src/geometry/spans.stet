@@ -60,6 +60,23 @@ fn crossing(line: Segment, y: Coordinate) -> Span {
   Span { from: line.from.x + above.floor_div(below), to: line.from.x + above.ceil_div(below) }
 }
 
+// The parts of a line that are in front of the row, and behind it.
+pub fn Band.parts_outside(self, line: Segment) -> List<Segment> {
+  (first, last) = if line.from.y <= line.to.y { (line.from, line.to) } else { (line.to, line.from) }
+  var parts = List<Segment>()
+  if first.y < @front {
+    parts.push(Segment(first, if last.y <= @front { last } else { point_at(line, @front) }))
+  }
+
+  if last.y > @back {
+    parts.push(Segment(if first.y >= @back { first } else { point_at(line, @back) }, last))
+  }
+
+  parts
+}
+
+fn point_at(line: Segment, y: Coordinate) -> Point { Point(crossing(line, y).from, y) }
+
 pub fn Band.edge_shadows(self, outline: Outline) -> List<Span> {
   if outline.bounds.bottom <= @front or outline.bounds.top >= @back { return [] }
   outline.edges.filter_map(edge => @shadow(edge))

@@ -30,6 +30,15 @@ test "a slanting wall takes all of the row that it passes through" {
   expect band.shadow(Segment(Point(900, 1001), Point(0, 1001))) == span(0, 900)
 }
 
+test "a line is cut where it goes into the row, and where it comes out" {
+  band = Band { front: 1000, back: 2000 }
+  expect band.parts_outside(Segment(Point(900, 3000), Point(0, 0)))
+    == [Segment(Point(0, 0), Point(300, 1000)), Segment(Point(600, 2000), Point(900, 3000))]
+  expect band.parts_outside(Segment(Point(0, 0), Point(900, 0)))
+    == [Segment(Point(0, 0), Point(900, 0))]
+  expect band.parts_outside(Segment(Point(0, 1000), Point(900, 2000))).is_empty()
+}
+
 test "a shape's shadow is as short as it can be, while the shape avoids the rest" (at: [Near; 4]) {
   shape = Convex.rounded(Segment(Point(at[0], at[1]), Point(at[2], at[3])), 500)
   row = Rect { left: -9000, top: 0, right: 9000, bottom: 1200 }

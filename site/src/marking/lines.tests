@@ -31,7 +31,7 @@ test "no tape starts at a corner that's inside a pillar" {
 test "every end inside a colonnade has two tapes" {
   set_time_limit(120s)
   carpets = printed(colonnade())
-  expect carpets.sum(it => it.places) == 649 and carpets.size == 39
+  expect carpets.sum(it => it.places) == 670 and carpets.size == 48
   expect ends(carpets).count(it => it == "Out of sight") == 0
 }
 

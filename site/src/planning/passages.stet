@@ -3,6 +3,7 @@
 import ../geometry/borders
 import ../geometry/plane { Point, Rect, Segment }
 import ../geometry/shapes { Convex, any_comes_near, close_fit, quarter_turn }
+import ../geometry/spans { Band }
 import ./floor { Floor, Lane }
 
 // A walk keeps half of this from every wall and obstacle, and from the floor beside the aisles.
@@ -91,6 +92,21 @@ pub fn Passages.keeps_to_lanes(self, leg: Segment) -> Bool {
   not @verges.any(verge => {
     around.is_within(verge_gap, verge.bounds) and any_comes_near(verge.pieces, leg, verge_gap)
   })
+}
+
+// The same, for someone who may use the floor of their own row as well.
+pub fn Passages.keeps_to_lanes_or(self, row: Band, leg: Segment) -> Bool {
+  around = leg.bounds()
+  for verge in @verges {
+    if not around.is_within(verge_gap, verge.bounds) { continue }
+    for piece in verge.pieces {
+      if not around.is_within(verge_gap, piece.outline.bounds) { continue }
+      outside = row.parts_outside(piece.outline.edges[0])
+      if outside.any(part => part.gap_to(leg) < F64(clear_width / 2)) { return false }
+    }
+  }
+
+  true
 }
 
 pub fn Passages.is_clear(self, floor: Floor, leg: Segment) -> Bool {

@@ -2,12 +2,14 @@
 // pieces, and looks for a way out of each.
 import ../geometry/borders { patch_at }
 import ../geometry/plane { Coordinate, Point, Rect, Segment, reach }
-import ../geometry/shapes { any_comes_near }
+import ../geometry/shapes { Convex, any_comes_near }
 import ../geometry/spans { Band, Span }
 import ./courtyard { Group }
 import ./floor { Floor, Lane }
 import ./passages { clear_width }
 import ./walkways { Joining, Walkways }
+
+part row_lines
 
 // Someone who can't turn at the very edge of an aisle tries again after each step of this length.
 const entry_step = 50
@@ -22,8 +24,8 @@ type Found = List<Joining?>
 // The free floor in one row of one group.
 data Gap { group: Group, span: Span }
 
-// Where the middle of a row passes through a lane.
-data Crossing { lane: Size, span: Span }
+// Where a row passes through a lane. A deep row may only do that at its front or its back.
+data Crossing { lane: Size, span: Span, is_at_middle: Bool }
 
 // The first row that could be laid begins `slide` behind the imam's line.
 pub fn lay(floor: Floor, ways: Walkways, slide: Int) -> List<Run> {
@@ -96,16 +98,23 @@ fn group_at(floor: Floor, point: Point) -> Group? {
 }
 
 fn crossings_in(floor: Floor, band: Band) -> List<Crossing> {
-  middle = Band { front: band.middle(), back: band.middle() + 1 }
+  middle = line_at(band.middle())
+
+  // A lane that gets this far in takes enough of a deep row's depth to walk into.
+  core = Band { front: band.front + clear_width, back: band.back - clear_width }
   var crossings = List<Crossing>()
   for index, lane in floor.lanes {
     if middle.shape_shadow(lane.shape) is some(span) {
-      crossings.push(Crossing { lane: index, span })
+      crossings.push(Crossing { lane: index, span, is_at_middle: true })
+    } else if core.front < core.back and core.shape_shadow(lane.shape) is some(span) {
+      crossings.push(Crossing { lane: index, span, is_at_middle: false })
     }
   }
 
   crossings
 }
+
+fn line_at(y: Coordinate) -> Band { Band { front: y, back: y + 1 } }
 
 // The shortest ways out from the end of a gap, through any lane that crosses the empty part of the
 // row.
@@ -120,19 +129,34 @@ fn ways_across(
   start = Point(end, band.middle())
   var best: Found = []
   for crossing in crossings {
-    span = crossing.span
+    (lane, span) = (crossing.lane, crossing.span)
     if not empty.from <= span.middle() <= empty.to { continue }
-    entry = entry_to(span, start, min(span.length(), floor.lanes[crossing.lane].width) / 2)
-    by_middle = ways.join(floor, crossing.lane, entry, start.distance_to(entry))
+    entry = entry_to(span, start, min(span.length(), floor.lanes[lane].width) / 2)
+    leg = Segment(start, entry)
+    by_middle = if crossing.is_at_middle { ways.join(floor, lane, entry, leg.length()) } else { [] }
     if not by_middle.is_empty() {
       if not has_shorter(by_middle, best) { continue }
-      if walkways.is_walkable(floor, Segment(start, entry)) {
-        keep_shorter(edit best, still_open(floor, ways, by_middle, Segment(start, entry)))
+      if walkways.is_walkable(floor, leg) {
+        keep_shorter(edit best, still_open(floor, ways, by_middle, leg))
         continue
       }
     }
 
-    keep_shorter(edit best, ways_at_side(floor, ways, crossing.lane, band, end))
+    through = Segment(Point(span.from, start.y), Point(span.to, start.y))
+    if not ways.has_walk_near(floor, lane, through) { continue }
+    at_side = ways_at_side(floor, ways, lane, band, end)
+    is_by_wall = any_comes_near(floor.walls, leg, clear_width / 2)
+    is_by_post = is_by_wall and floor.exits.any(exit => exit.lane == lane)
+    if at_side.is_empty() and not is_by_post {
+      keep_shorter(edit best, ways_on_any_line(floor, ways, Approach {
+        lane,
+        band,
+        end,
+        is_by_wall,
+      }))
+    }
+
+    keep_shorter(edit best, at_side)
   }
 
   best
@@ -185,8 +209,7 @@ fn ways_at_side(floor: Floor, ways: Walkways, lane: Size, band: Band, end: Coord
 fn is_complete(found: Found) -> Bool { not found.is_empty() and found.all(way => way is not none) }
 
 fn ways_along(floor: Floor, ways: Walkways, lane: Size, band: Band, start: Point) -> Found {
-  line = Band { front: start.y, back: start.y + 1 }
-  span = line.shape_shadow(floor.lanes[lane].shape) else return []
+  span = line_at(start.y).shape_shadow(floor.lanes[lane].shape) else return []
   deepest = min(span.length() / 2, floor.lanes[lane].width)
 
   // They may step off their line for an obstacle, though not for a wall. From any line but the
@@ -210,7 +233,7 @@ fn ways_along(floor: Floor, ways: Walkways, lane: Size, band: Band, start: Point
 }
 
 // The lines along the row that just pass in front of or behind something that stands in the lane.
-// Only aisle counts as room to pass, so there are none if the row is obstructed short of the lane.
+// There are none if the row is obstructed short of the lane, which is left to row_lines.stet.
 fn lines_past_obstacles(floor: Floor, lane: Lane, band: Band, end: Coordinate) -> List<Coordinate> {
   taken = band.shape_shadow(lane.shape) else return []
   mouth = Rect { left: taken.from, top: band.front, right: taken.to, bottom: band.back }

@@ -3,6 +3,7 @@
 // whatever is in the way.
 import ../geometry/plane { Point, Segment }
 import ../geometry/shapes { Convex, any_comes_near, quarter_turn }
+import ../geometry/spans { Band }
 import ./courtyard
 import ./floor { Exit, Floor, Lane }
 import ./passages { Passages, clear_width, waypoint_spacing }
@@ -13,6 +14,9 @@ const stop_spacing = 500.0
 
 // A walk round an obstacle looks this many stops ahead.
 const detour_stops = 4
+
+// No row reaches further than this from its middle, along a lane that crosses it.
+const stops_in_half_a_row = 2
 
 // A stop at a waypoint has no `lane`. One in the middle of a lane lists those that are `beside` it.
 // A link out is one that crosses a threshold.
@@ -173,6 +177,28 @@ pub fn Walkways.foothold(self, floor: Floor, lane: Size, from: Point) -> Point? 
   has_room = passages.misses_solids(floor, Segment(from, inside))
     and @passages.keeps_to_lanes(Segment(inside, inside))
   if has_room { inside } else { none }
+}
+
+// The same, if the step there takes no floor but the lanes' and their own row's.
+pub fn Walkways.foothold_from(self, row: Band, floor: Floor, lane: Size, from: Point) -> Point? {
+  inside = try @foothold(floor, lane, from)
+  if @passages.keeps_to_lanes_or(row, Segment(from, inside)) { inside } else { none }
+}
+
+// Whether any walk passes near this part of a row that's in the lane. It's a quick way to rule out
+// floor that's cut off.
+pub fn Walkways.has_walk_near(self, floor: Floor, lane: Size, part: Segment) -> Bool {
+  (one, other) = (@nearest_stop(floor, lane, part.from), @nearest_stop(floor, lane, part.to))
+  first = max(min(one, other) - stops_in_half_a_row, @starts[lane])
+  last = min(max(one, other) + stops_in_half_a_row, @starts[lane + 1] - 1)
+  walks = @any_exit.walks[..]
+  for middle in first..=last {
+    if walks[middle] is not none or @stops[middle].beside.any(it => walks[it] is not none) {
+      return true
+    }
+  }
+
+  false
 }
 
 // The same as `join`, for someone who goes from the lane's side to a foothold.

@@ -77,7 +77,7 @@ test "tapes from points on the walls fit across the paper" {
   tab = open_sheet(colonnade())
   tab.resize(688, 1000)
   tab.set_printing(true)
-  expect tab.count(css(".carpets tbody tr")) == 39
+  expect tab.count(css(".carpets tbody tr")) == 48
   expect not tab.overflows_horizontally(css("html, .carpets, .data-table, td, th"))
 }
 

@@ -1,0 +1,78 @@
+// Looks for a way along a row on any line of its depth, for when its middle is obstructed.
+part of rows
+
+// Someone who has 85 cm can choose their line within 10 cm, so one of these always suits.
+const line_spacing = 90
+
+// The part of a row from the `end` of a gap to a lane. `is_by_wall` is about the row's middle.
+data Approach { lane: Size, band: Band, end: Coordinate, is_by_wall: Bool }
+
+fn ways_on_any_line(floor: Floor, ways: Walkways, approach: Approach) -> Found {
+  solids = solids_by(floor, approach)
+  for y in lines_across(approach.band) {
+    found = ways_on_line(floor, ways, approach, solids, y)
+    if not found.is_empty() { return found }
+  }
+
+  []
+}
+
+// These go from the middle of the row out to its back and its front.
+fn lines_across(band: Band) -> List<Coordinate> {
+  leeway = (band.back - band.front - clear_width) / 2
+  steps = leeway.ceil_div(line_spacing)
+  var lines: List<Coordinate> = [band.middle()]
+  for step in 1..=steps {
+    lines.extend([band.middle() + leeway * step / steps, band.middle() - leeway * step / steps])
+  }
+
+  lines
+}
+
+// The few walls and obstacles that any of the lines could come near.
+fn solids_by(floor: Floor, approach: Approach) -> List<Convex> {
+  (band, end) = (approach.band, approach.end)
+  taken = band.shape_shadow(floor.lanes[approach.lane].shape) else return []
+  around = Rect {
+    left: min(end, taken.from),
+    top: band.front,
+    right: max(end, taken.to),
+    bottom: band.back,
+  }
+
+  floor.walls.filter(it => around.is_within(clear_width / 2, it.outline.bounds))
+    + floor.close_obstacles.filter(it => around.is_within(clear_width / 2, it.outline.bounds))
+}
+
+// This goes on for as long as the line is clear, past any part of the lane that's cut off.
+fn ways_on_line(
+  floor: Floor,
+  ways: Walkways,
+  approach: Approach,
+  solids: [Convex],
+  y: Coordinate,
+) -> Found {
+  (lane, start) = (approach.lane, Point(approach.end, y))
+  span = line_at(y).shape_shadow(floor.lanes[lane].shape) else return []
+
+  // Footholds that follow one another all lead the same way, so only the first is tried.
+  var was_tried = false
+  for depth in 0..=span.length() by entry_step {
+    entry = entry_to(span, start, depth)
+    leg = Segment(start, entry)
+    if any_comes_near(solids, leg, clear_width / 2) { break }
+    if not ways.has_walk_near(floor, lane, Segment(entry, entry)) { continue }
+    inside = ways.foothold_from(approach.band, floor, lane, entry) else {
+      was_tried = false
+      continue
+    }
+
+    // As on the row's middle, they may step off their line for an obstacle, though not for a wall.
+    if was_tried or (inside != entry and approach.is_by_wall) { continue }
+    found = ways.join_at_side(floor, lane, entry, inside, leg.length())
+    if found.any(way => way is not none) { return still_open(floor, ways, found, leg) }
+    was_tried = true
+  }
+
+  []
+}
