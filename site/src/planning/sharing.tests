@@ -2,7 +2,8 @@ import ./courtyard { Courtyard, Item, Sizes }
 import ./plan { Plan, places_by_slide, totals }
 import ./sample
 import ./sketches {
-  aisle, area, back_rows_for_women, exit, exit_for, front_door, hall, long_hall, pillar,
+  aisle, aisle_short_of_a_door, area, back_rows_for_women, barrier, exit, exit_for, front_door,
+  hall, long_court, long_hall, pillar,
 }
 
 // Each stretch's places and door number, from front to back and left to right.
@@ -121,4 +122,43 @@ test "the sample's doors are given no more than they take, and its women and cha
   for index, most in [120, 96, 96, 84] { expect seating.places_leaving_by(index) <= most }
   expect (seating.places_for(:women), seating.places_for(:chairs)) == (124, 24)
   expect seating.places() + plan.turned_away.sum(it => it.places) == 492
+}
+
+fn people_by_door(yard: Courtyard) -> List<Int> {
+  stretches = given(yard)
+  [1, 2].map(door => stretches.filter(it => it.1 == door).sum(it => it.0))
+}
+
+test "an aisle that only just opens onto a landing leads to that door, even if there's a way round" {
+  figure: courtyard.PeoplePerMetre? = each(none, 500)
+  expect people_by_door(long_court(figure, aisle_short_of_a_door())) == [210, 210]
+  way_round: List<Item> = [
+    aisle(500, 60, 940, 60), aisle(940, 60, 940, 3540), aisle(940, 3540, 500, 3540),
+  ]
+  expect people_by_door(long_court(figure, aisle_short_of_a_door() + way_round)) == [175, 175]
+}
+
+test "so does one that passes a side door" {
+  items: List<Item> = [exit(160, 3600, 160), exit(0, 300, 160), aisle(160, 3600, 160, 0)]
+  expect people_by_door(long_court(each(none, 500), items)) == [180, 208]
+}
+
+test "a row that's level with a barrier takes the side of it that leads to the nearer exit" {
+  items: List<Item> = [
+    exit(500, 3600), exit(500, 0), aisle(500, 3600, 500, 0), barrier(440, 300, 560, 300, 10),
+  ]
+  yard = Courtyard {
+    ..long_court(each(none, 500), items),
+    sizes: Sizes { row_depth: 2000 },
+    slide: 0,
+  }
+
+  expect given(yard)[..6] == whole(4, 2) + whole(2, 1)
+}
+
+// The stretch's middle is too near the wall, but 90 cm of its depth is clear of Door 2's post.
+test "a stretch that has another way out takes a nearer one past a door's post" {
+  seating = Plan.at(sample.ministry(), 1120).seating
+  stretch = seating.stretches.first_where(it => it.rect.top == 3520) else panic("it's seated")
+  expect (stretch.places, stretch.exit, stretch.walk_in_metres()) == (14, 1, 2)
 }

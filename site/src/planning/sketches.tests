@@ -122,3 +122,18 @@ pub fn odd_hall(more: [Item] = [], aisle_width: Int = 134) -> Courtyard {
 }
 
 pub fn ticked(yard: Courtyard) -> Courtyard { Courtyard { ..yard, starts_on_marks: true } }
+
+// It's 10 m by 36 m, all for men, and has only these things in it.
+pub fn long_court(figure: courtyard.PeoplePerMetre?, items: [Item]) -> Courtyard {
+  Courtyard {
+    ..courtyard.rectangle(10_000, 36_000),
+    items: items + [area(:men, 0, 0, 1000, 3600)],
+    imam: at(200, 0),
+    people_per_metre: figure,
+  }
+}
+
+// These go in the long court. 97 cm of the aisle's end opens onto the second door's landing.
+pub fn aisle_short_of_a_door() -> List<Item> {
+  [exit(500, 3600), exit(500, 0), aisle(500, 3600, 500, 140)]
+}

@@ -1,8 +1,8 @@
 import test_tabs { BrowserTab, css }
 import ../planning/sample
 import ../planning/sketches {
-  aisle, area, at, bare_hall, colonnade, enclosure, exit, four_pillars, front_door, hall, long_hall,
-  odd_hall, pillar, ticked,
+  aisle, aisle_short_of_a_door, area, at, bare_hall, colonnade, enclosure, exit, four_pillars,
+  front_door, hall, long_court, long_hall, odd_hall, pillar, ticked,
 }
 import ../visits { open_with, saved }
 
@@ -201,4 +201,11 @@ test "rows that walk past a pillar on the aisle's edge are on the sheet, with no
   expect tab_69.texts(css(".summary strong, .sheet .note"))
     == ["77 places", "6 places left out, with no aisle at either end."]
   expect tab_69.count(css(".cut-off, .dead-end")) == 1
+}
+
+test "the sheet sends a carpet to the door that's beside it, through a passage of 97 cm" {
+  tab = open_sheet(long_court(each(none, 500), aisle_short_of_a_door()))
+  expect tab.texts(css(".exits .number")).all(it => it.starts_with("210 "))
+  expect tab.has_text(css(".exits"), "at most 18 m")
+  expect tab.texts(css(".carpets td:is(:first-child, :last-child)"))[4..6] == ["2a", "Door 2"]
 }
