@@ -46,33 +46,45 @@ fn Clutter.drawn(self) -> Courtyard {
 }
 
 const door = at(500, 600)
-const landing = Aisle { line: Segment(door, at(500, 530)), width: 1200 }
 
 // The men in the hall can't use this, so they have to walk on to the door at the back.
 const side_door = exit_for([:women], 1000, 150)
-const side_landing = Aisle { line: Segment(at(1000, 150), at(930, 150)), width: 1200 }
 
 fn with_side_door(yard: Courtyard) -> Courtyard {
   Courtyard { ..yard, items: yard.items + [side_door, aisle(500, 150, 1000, 150)] }
 }
 
-// The walls, from one side of the door round to the other.
-const walls = [
-  at(440, 600), at(0, 600), at(0, 0), at(1000, 0), at(1000, 90), at(1000, 210), at(1000, 600),
-  at(560, 600),
-]
-
+// The corners go clockwise, and each door is drawn on its wall.
 fn lanes_in(yard: Courtyard) -> List<Item> {
-  var lanes = yard.items.filter(item => item is :aisle(_)) + [:aisle(landing)]
-  if yard.items.has(side_door) { lanes.push(:aisle(side_landing)) }
+  var lanes = yard.items.filter(item => item is :aisle(_))
+  for item in yard.items {
+    :door(it) = item else continue
+    wall = yard.walls().first_where(wall => wall.covers(it.at)) else panic("it's on a wall")
+    inside = it.at.toward(wall.angle() + 90.0.to_radians(), 700.0)
+    lanes.push(:aisle(Aisle { line: Segment(it.at, inside), width: it.width }))
+  }
+
   lanes
+}
+
+// For someone who's level with a doorway, the wall's nearest point is the door's post.
+fn room_beside_wall(yard: Courtyard, wall: Segment, from: Spot) -> F64 {
+  away = distance(from, wall.from, wall.to)
+  for item in yard.items {
+    :door(it) = item else continue
+    if not wall.covers(it.at) { continue }
+    along = max(0.0, distance(from, it.at, it.at).pow(2.0) - away * away).sqrt()
+    if along < F64(it.width) / 2.0 { return away.hypot(F64(it.width) / 2.0 - along) }
+  }
+
+  away
 }
 
 fn room_among_solids(yard: Courtyard, from: Spot) -> F64 {
   var least = F64.infinity()
-  for i in 1..walls.size {
-    if walls[i] == at(1000, 210) and yard.items.has(side_door) { continue }
-    least = min(least, distance(from, walls[i - 1], walls[i]))
+  for i, corner in yard.corners {
+    wall = Segment(corner, yard.corners[(i + 1) % yard.corners.size])
+    least = min(least, room_beside_wall(yard, wall, from))
   }
 
   for item in yard.items {
@@ -112,8 +124,8 @@ const step = 50
 // Half of 85 cm, and a little for the floor between one step and the next.
 const elbow_room = 427
 
-// Where a walker who needs 85 cm of aisle can get to from the door.
-fn reachable(yard: Courtyard) -> Set<Point> {
+// Where a walker who needs 85 cm of aisle can get to from these doors, and how far that is.
+pub fn reachable(yard: Courtyard, doors: [Point]) -> Map<Point, Int> {
   var by_the_verge = Set<Point>()
   for point in verge_of(yard, 2.0) {
     for x in (point.x - elbow_room).floor_div(step) * step..=point.x + elbow_room by step {
@@ -123,16 +135,15 @@ fn reachable(yard: Courtyard) -> Set<Point> {
     }
   }
 
-  var reached = Set<Point>(), waiting: List<Point> = [door]
-  while waiting.pop() is some(here) {
-    if here.y > door.y or here.x > 10_000 or reached.has(here) or by_the_verge.has(here) {
-      continue
-    }
-
+  var reached = Map<Point, Int>(), waiting = Deque<(Point, Int)>()
+  for start in doors { waiting.push_back((start, 0)) }
+  court = Rect.around(yard.corners)
+  while waiting.pop_front() is some((here, walked)) {
+    if not court.covers(here) or reached.has(here) or by_the_verge.has(here) { continue }
     if room_among_solids(yard, spot(here)) < F64(elbow_room) { continue }
-    reached.add(here)
+    reached[here] = walked
     for (x, y) in [(step, 0), (-step, 0), (0, step), (0, -step)] {
-      waiting.push(Point(here.x + x, here.y + y))
+      waiting.push_back((Point(here.x + x, here.y + y), walked + step))
     }
   }
 
@@ -144,29 +155,32 @@ fn drawn_point(yard: Courtyard, point: Point) -> Point {
   Point.nearest(found.x, found.y)
 }
 
-// Whether a walk along the row leads from `start` to where the walker has been, and `counts`.
-fn leads_in(
+// How far it is to a door, if a walk along the row leads from `start` to where the walker has been,
+// and that `counts`.
+pub fn walk_from(
   yard: Courtyard,
   start: Point,
   way: Int,
   taken: [Rect],
-  reached: Set<Point>,
+  reached: Map<Point, Int>,
   counts: fn(Point) -> Bool,
-) -> Bool {
+) -> Int? {
   for along in 0..12_000 by 20 {
     here = Point(start.x + way * along, start.y)
     walker = drawn_point(yard, here)
     if room_among_solids(yard, spot(walker)) < F64(elbow_room) { break }
     if along > 0 and taken.any(rect => rect.covers(here)) { break }
     nearest = [walker.x, walker.y].map(it => (it + step / 2).floor_div(step) * step)
-    if reached.has(Point(nearest[0], nearest[1])) and counts(walker) { return true }
+    if reached.get(Point(nearest[0], nearest[1])) is some(rest) and counts(walker) {
+      return along + rest
+    }
   }
 
-  false
+  none
 }
 
 // The middle of each strip of the row that's 85 cm deep, a centimetre apart, and of the row itself.
-fn lines_in(row: Rect) -> List<Int> {
+pub fn lines_in(row: Rect) -> List<Int> {
   var lines: List<Int> = [row.middle().y]
   for y in row.top + elbow_room..=row.bottom - elbow_room by 10 { lines.push(y) }
   lines
@@ -181,16 +195,16 @@ fn expect_every_passage_found(yard: Courtyard) {
   floor = plan.seating.floor
   expect plan.refused == 0
   if not plan.ways.is_open(floor.exits[0]) { return }
-  reached = reachable(yard)
+  reached = reachable(yard, [door])
   left_out = plan.cut_off + plan.turned_away
   taken = plan.seating.stretches.map(it => it.rect) + left_out.map(it => it.rect)
   for run in left_out {
     for (end, way) in [(run.rect.left, -1), (run.rect.right, 1)] {
       for y in lines_in(run.rect) {
         // Only the middle of a row has to lead past a door's post, so the rest must find an aisle.
-        expect not leads_in(yard, Point(end, y), way, taken, reached, walker => {
+        expect walk_from(yard, Point(end, y), way, taken, reached, walker => {
           y == run.rect.middle().y or not is_in_a_landing(yard, walker)
-        })
+        }) is none
       }
     }
   }
@@ -199,13 +213,13 @@ fn expect_every_passage_found(yard: Courtyard) {
     for part in plan.ways.dead_ends(floor, index) {
       line = Segment(drawn_point(yard, part.from), drawn_point(yard, part.to))
       red = Item.barrier(courtyard.Barrier { line, width: lane.width })
-      for point in reached { expect room_beside(red, spot(point)) > 0.0 }
+      for point, _ in reached { expect room_beside(red, spot(point)) > 0.0 }
     }
   }
 }
 
 // Only the step from a row into an aisle may use floor that isn't aisle, and only in that row.
-fn expect_every_way_wide(yard: Courtyard) {
+pub fn expect_every_way_wide(yard: Courtyard) {
   // Aisles with only a hairline between them count as touching.
   verge = verge_of(yard, 9.0)
   for stretch in Plan.at(yard, yard.slide else 0).seating.stretches {
