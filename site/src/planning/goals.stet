@@ -52,7 +52,7 @@ fn Walkways.find_goals(edit self, floor: Floor, middles: [List<Size>], links: [L
   var survey = Survey {}
   @any_exit = @goal(floor.exits, by_middles, floor, links, edit survey)
   if not floor.shares_exits() {
-    @goals = [@any_exit]
+    @goals = @with_shortcuts([@any_exit], floor, links, edit survey)
     return
   }
 
@@ -61,10 +61,11 @@ fn Walkways.find_goals(edit self, floor: Floor, middles: [List<Size>], links: [L
     @stops[from].has_link_out = onward.any(to => @leads_out(@leg(from, to)))
   }
 
-  for exit in floor.exits {
-    to_this_exit = @walks_by_middles([exit], floor, middles)
-    @goals.push(@goal([exit], to_this_exit, floor, links, edit survey))
-  }
+  goals = floor.exits.map(exit => {
+    @goal([exit], @walks_by_middles([exit], floor, middles), floor, links, edit survey)
+  })
+
+  @goals = @with_shortcuts(goals, floor, links, edit survey)
 }
 
 fn threshold(landing: Lane) -> Convex {
@@ -127,8 +128,8 @@ fn Walkways.goal(
 
   @walk_in_from(open, floor, links, [], edit survey, edit goal.walks)
 
-  // Going straight to any stop in sight finds every other passage. It's kept for the stops that are
-  // left, since it's slow, and would take walks off the middle for no need.
+  // Going straight to any stop in sight finds every other passage. Here it's kept for the stops
+  // that are left, since it's slow, and would take walks off the middle for no need.
   var lost = List<Size>()
   for index, stop in @stops {
     if goal.walks[index] is none
@@ -177,25 +178,35 @@ fn Walkways.walk_in_from(
     visit = if is_shorter(found, earlier) { found } else { earlier }
     walks[visit.stop] = visit.walk
     for other in links[visit.stop] {
-      if @stops[visit.stop].has_link_out
-          and @leaves_by_another(visit.walk.exit, @leg(visit.stop, other)) {
-        continue
-      }
-
-      waiting.push(@onward(visit, other), is_shorter)
+      if @can_follow_link(visit, other) { waiting.push(@onward(visit, other), is_shorter) }
     }
 
     from = @stops[visit.stop].at
     nearby = lost_near.get(square_at(from, longest)) else continue
     for other in nearby {
       if is_done[other] or from.distance_to(@stops[other].at) > longest { continue }
-      (leg, pair) = (Segment(from, @stops[other].at), visit.stop * @stops.size + other)
-      if survey.is_clear.ask(pair, () => @passages.is_clear(floor, leg))
-          and not @leaves_by_another(visit.walk.exit, leg) {
+      if @can_go_straight(floor, visit, other, edit survey) {
         waiting.push(@onward(visit, other), is_shorter)
       }
     }
   }
+}
+
+fn Walkways.can_follow_link(self, visit: Visit, to: Size) -> Bool {
+  not @stops[visit.stop].has_link_out
+    or not @leaves_by_another(visit.walk.exit, @leg(visit.stop, to))
+}
+
+fn Walkways.can_go_straight(
+  self,
+  floor: Floor,
+  visit: Visit,
+  to: Size,
+  edit survey: Survey,
+) -> Bool {
+  (leg, pair) = (@leg(visit.stop, to), visit.stop * @stops.size + to)
+  survey.is_clear.ask(pair, () => @passages.is_clear(floor, leg))
+    and not @leaves_by_another(visit.walk.exit, leg)
 }
 
 // Lists each stop under the square that it's in, and the eight around that. With one exit as the

@@ -7,14 +7,24 @@ const line_spacing = 90
 // The part of a row from the `end` of a gap to a lane. `is_by_wall` is about the row's middle.
 data Approach { lane: Size, band: Band, end: Coordinate, is_by_wall: Bool }
 
-fn ways_on_any_line(floor: Floor, ways: Walkways, approach: Approach) -> Found {
+// The two sides of a barrier may lead to different exits, so each is tried. A line that's too near
+// a way that's `known` to have anything between them is left out.
+fn ways_on_other_lines(floor: Floor, ways: Walkways, approach: Approach, known: Found) -> Found {
+  var lines = lines_across(approach.band)
+  lines.retain(y => not passes_near(known, y))
+  if lines.is_empty() { return [] }
   solids = solids_by(floor, approach)
-  for y in lines_across(approach.band) {
-    found = ways_on_line(floor, ways, approach, solids, y)
-    if not found.is_empty() { return found }
+  var found: Found = []
+  for y in lines {
+    if passes_near(found, y) { continue }
+    keep_shorter(edit found, ways_on_line(floor, ways, approach, solids, y))
   }
 
-  []
+  found
+}
+
+fn passes_near(found: Found, y: Coordinate) -> Bool {
+  found.any(it => it is some(way) and (way.from.y - y).abs() < clear_width)
 }
 
 // These go from the middle of the row out to its back and its front.

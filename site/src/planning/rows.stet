@@ -48,9 +48,10 @@ fn lay_row(floor: Floor, ways: Walkways, band: Band) -> List<Run> {
     span = gaps[i].span
     to_left = Span { from: if i > 0 { gaps[i - 1].span.to } else { -reach }, to: span.from }
     to_right = Span { from: span.to, to: gaps.get(i + 1)?.span.from else reach }
-    left = ways_across(floor, ways, crossings, to_left, band, span.from)
-    right = ways_across(floor, ways, crossings, to_right, band, span.to)
-    fill(floor, gaps[i], band, left, right)
+    var by_posts: Found = []
+    left = ways_across(floor, ways, crossings, to_left, band, span.from, edit by_posts)
+    right = ways_across(floor, ways, crossings, to_right, band, span.to, edit by_posts)
+    fill(floor, gaps[i], band, left, right, by_posts)
   })
 }
 
@@ -117,7 +118,8 @@ fn crossings_in(floor: Floor, band: Band) -> List<Crossing> {
 fn line_at(y: Coordinate) -> Band { Band { front: y, back: y + 1 } }
 
 // The shortest ways out from the end of a gap, through any lane that crosses the empty part of the
-// row.
+// row. Those that slant into an exit's landing, with its wall in the way of the row's middle, go in
+// `by_posts` instead.
 fn ways_across(
   floor: Floor,
   ways: Walkways,
@@ -125,6 +127,7 @@ fn ways_across(
   empty: Span,
   band: Band,
   end: Coordinate,
+  edit by_posts: Found,
 ) -> Found {
   start = Point(end, band.middle())
   var best: Found = []
@@ -134,29 +137,23 @@ fn ways_across(
     entry = entry_to(span, start, min(span.length(), floor.lanes[lane].width) / 2)
     leg = Segment(start, entry)
     by_middle = if crossing.is_at_middle { ways.join(floor, lane, entry, leg.length()) } else { [] }
-    if not by_middle.is_empty() {
-      if not has_shorter(by_middle, best) { continue }
-      if walkways.is_walkable(floor, leg) {
-        keep_shorter(edit best, still_open(floor, ways, by_middle, leg))
-        continue
-      }
+    if not by_middle.is_empty() and walkways.is_walkable(floor, leg) {
+      keep_shorter(edit best, still_open(floor, ways, by_middle, leg))
+      continue
     }
 
     through = Segment(Point(span.from, start.y), Point(span.to, start.y))
     if not ways.has_walk_near(floor, lane, through) { continue }
     at_side = ways_at_side(floor, ways, lane, band, end)
     is_by_wall = any_comes_near(floor.walls, leg, clear_width / 2)
-    is_by_post = is_by_wall and floor.exits.any(exit => exit.lane == lane)
-    if at_side.is_empty() and not is_by_post {
-      keep_shorter(edit best, ways_on_any_line(floor, ways, Approach {
-        lane,
-        band,
-        end,
-        is_by_wall,
-      }))
-    }
-
+    approach = Approach { lane, band, end, is_by_wall }
+    others = ways_on_other_lines(floor, ways, approach, at_side)
     keep_shorter(edit best, at_side)
+    if is_by_wall and floor.exits.any(exit => exit.lane == lane) {
+      keep_shorter(edit by_posts, others)
+    } else {
+      keep_shorter(edit best, others)
+    }
   }
 
   best
@@ -251,12 +248,32 @@ fn lines_past_obstacles(floor: Floor, lane: Lane, band: Band, end: Coordinate) -
 }
 
 // What's left over goes at the closed end, so that the carpets line up along the aisle.
-fn fill(floor: Floor, gap: Gap, band: Band, take left: Found, take right: Found) -> Run {
+fn fill(
+  floor: Floor,
+  gap: Gap,
+  band: Band,
+  take left: Found,
+  take right: Found,
+  take by_posts: Found,
+) -> Run {
   width = floor.sizes.width_for(gap.group)
   (places, spare) = (gap.span.length() / width, gap.span.length() % width)
   margin = if left.is_empty() { spare } else if right.is_empty() { 0 } else { spare / 2 }
   from: Coordinate = gap.span.from + margin
   rect = Rect { left: from, top: band.front, right: from + places * width, bottom: band.back }
   keep_shorter(edit left, right)
+
+  // A way past a door's post seats nobody and moves no carpet, but it may be the nearest. It's
+  // measured from the carpet, since all of the spare length may be at its end.
+  if not left.is_empty() {
+    for edit found in by_posts {
+      if edit found is some(way) {
+        way.length += F64(if way.from.x <= from { margin } else { spare - margin })
+      }
+    }
+
+    keep_shorter(edit left, by_posts)
+  }
+
   Run { group: gap.group, rect, gap: gap.span, places, ways: left.filter_map(way => way) }
 }

@@ -8,7 +8,7 @@ import ./courtyard
 import ./floor { Exit, Floor, Lane }
 import ./passages { Passages, clear_width, waypoint_spacing }
 
-part dead_ends, goals
+part dead_ends, goals, shortcuts
 
 const stop_spacing = 500.0
 
@@ -19,8 +19,15 @@ const detour_stops = 4
 const stops_in_half_a_row = 2
 
 // A stop at a waypoint has no `lane`. One in the middle of a lane lists those that are `beside` it.
-// A link out is one that crosses a threshold.
-data Stop { at: Point, lane: Size?, beside: List<Size> = [], has_link_out: Bool = false }
+// A link out is one that crosses a threshold. `step_out` is for a waypoint that's only led to from
+// one stop in the middle, and is how far it is from that.
+data Stop {
+  at: Point,
+  lane: Size?,
+  beside: List<Size> = [],
+  has_link_out: Bool = false,
+  step_out: F64 = 0.0,
+}
 
 // Lane i has the stops from `starts[i]` up to `starts[i + 1]`, and the waypoints' stops come last.
 pub type Walkways {
@@ -109,7 +116,11 @@ fn Walkways.add_waypoints(edit self, floor: Floor, edit links: List<List<Size>>)
     var near = @middles_near(floor, waypoint.at)
     for middle in near { @stops[middle].beside.push(here) }
     if not waypoint.is_by_obstacle {
-      if @nearest_in_sight(floor, near, waypoint.at) is some(middle) { links[middle].push(here) }
+      if @nearest_in_sight(floor, near, waypoint.at) is some(middle) {
+        links[middle].push(here)
+        @stops[here].step_out = @leg(middle, here).length()
+      }
+
       near.clear()
     }
 
