@@ -1,4 +1,5 @@
 import test_tabs { BrowserTab, css }
+import ../planning/courtyard { Item }
 import ../planning/sample
 import ../planning/sketches {
   aisle, aisle_short_of_a_door, area, at, bare_hall, colonnade, enclosure, exit, four_pillars,
@@ -116,6 +117,15 @@ test "printing from the plan gives the sheet, with every carpet and no buttons" 
   expect not tab.overflows_horizontally(css("html, td, th"))
   expect tab.texts(css(".carpets tbody tr")).size == carpets
   expect not tab.is_visible("Print") and not tab.is_visible("Undo")
+}
+
+test "the first Print from the plan has all 42 rows and 84 carpets of a long hall" {
+  items: List<Item> = [exit(500, 5040), aisle(500, 5040, 500, 0), area(:men, 0, 0, 1000, 5040)]
+  tab = open_with(Courtyard { ..courtyard.rectangle(10_000, 50_400), items, imam: at(200, 0) })
+  tab.set_printing(true)
+  expect tab.texts(css(".summary strong")) == ["588 places"]
+  expect tab.count(css(".rows tbody tr"), showing: "→") == 42
+  expect tab.count(css(".carpets tbody tr"), showing: " to ") == 84
 }
 
 test "a qibla that's typed just before printing is the one that's printed" {
