@@ -1,9 +1,10 @@
 // Tries the page on a courtyard that's far larger than the sample.
-import test_tabs { css }
+import test_tabs { BrowserTab, css }
+import ./marking/strings
 import ./planning/courtyard { Courtyard, Item }
 import ./planning/plan { Plan }
 import ./planning/sketches { aisle, area, at, exit, exit_for, pillar }
-import ./visits { drag_across, enter, marks_tick, open_with, total }
+import ./visits { drag_across, enter, marks_tick, open_with, saved, total }
 
 // It's 100 m by 80 m, with 10 aisles and 80 pillars.
 fn grand_court() -> Courtyard {
@@ -65,4 +66,39 @@ test "its carpets move to marks with no place lost, and its sheet still fits the
   // With the tick off, 89 figures are round.
   expect (along.size, along.count(it => it.contains("0 to "))) == (carpets, 708)
   expect not tab.overflows_horizontally(css("html, .carpets, .data-table"))
+}
+
+// Each row and each carpet of the plan that's saved has its line, in order.
+fn expect_whole_sheet_printed(tab: BrowserTab) {
+  tab.set_printing(true)
+  rows = strings.strings_for(Plan.of(saved(tab)).seating)
+  expect tab.texts(css(".rows tbody td:first-child")) == List.filled_by(rows.size, i => "{i + 1}")
+  expect tab.texts(css(".carpets tbody td:first-child"))
+    == rows.flat_map(row => row.carpets.map(carpet => carpet.name))
+  tab.set_printing(false)
+}
+
+test "every row and carpet reaches the paper, from either tab and at any length" with test_tabs {
+  set_time_limit(300s)
+  length = each(400, 6000, 20_000)
+  is_from_the_sheet = each(false, true)
+  items: List<Item> = [
+    exit(500, length),
+    aisle(500, length, 500, 0),
+    area(:men, 0, 0, 1000, length),
+  ]
+  tab = open_with(Courtyard { ..courtyard.rectangle(10_000, 10 * length), items })
+  tab.type("Row depth", "0.9")
+  if is_from_the_sheet { tab.click("Marking sheet") }
+  expect_whole_sheet_printed(tab)
+  expect saved(tab).sizes.row_depth == 900
+
+  // The sheet is still open, and now has other rows.
+  tab.click("Undo")
+  expect_whole_sheet_printed(tab)
+}
+
+test "so do those of the court for thousands, at the first Print from the plan" with test_tabs {
+  set_time_limit(180s)
+  expect_whole_sheet_printed(open_with(grand_court()))
 }
