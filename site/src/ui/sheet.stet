@@ -1,4 +1,5 @@
 // The marking sheet, which is what goes out to the courtyard on paper.
+import fields { Fields }
 import icons { Icon }
 import extra/data_table { column }
 import ../marking/cutting
@@ -131,7 +132,7 @@ view Rows(row_lines: List<RowLine>) {
       "corner A along the wall toward B. A string between a row's two marks lies on its front edge. "
       "Check the string's length before you chalk the line."
     </p>
-    <data_table.Table table={@table} label="Row marks"/>
+    <WholeTable table={@table} label="Row marks"/>
   </section>
 }
 
@@ -156,6 +157,18 @@ view Carpets(carpet_lines: List<CarpetLine>) {
       "7.20 m from corner D. “A+4 1.84” is 1.84 m from the point that's 4 m from A, along the wall "
       "toward the next corner, B. If the tapes can meet in two places, the plan shows which is meant."
     </p>
-    <data_table.Table table={@table} label="Carpets"/>
+    <WholeTable table={@table} label="Carpets"/>
   </section>
+}
+
+// By itself, a long table only draws the lines that are in view, and Print doesn't wait for the
+// rest.
+view WholeTable<T: Fields + Owned + Copy>(table: data_table.table<T>, label: Str) {
+  <data_table.Table table={table} label={label}>
+    view body() {
+      for index, row in table.page key row.id {
+        <data_table.TableRow table={table} index={index} row={row}/>
+      }
+    }
+  </data_table.Table>
 }
