@@ -132,6 +132,48 @@ test "the last five that were replaced are offered, apart from the sample and th
     == ["Bring back F", "Bring back E", "Bring back C", "Bring back B"]
 }
 
+fn start_each(tab: BrowserTab, names: [Str]) {
+  for name in names {
+    choose(tab, "Start a new one…")
+    tab.type("Name of the courtyard", name)
+    tab.type("Qibla in degrees", "0")
+    tab.click("Start drawing")
+  }
+}
+
+// The names of those that the menu offers to bring back.
+fn offered(tab: BrowserTab) -> List<Text> {
+  tab.click("Courtyard")
+  items = tab.texts(role(:menuitem))
+  tab.press("escape")
+  items.filter_map(item => item.strip_prefix("Bring back ").map(name => "{name}"))
+}
+
+test "bringing back one of five loses none, and nor does undoing or redoing that" {
+  set_time_limit(120s)
+  (presses, on_show, other) = each((0, "E", "F"), (1, "F", "E"), (2, "E", "F"))
+  tab = open_tab("/")
+  start_each(tab, ["A", "B", "C", "D", "E", "F"])
+  choose(tab, "Bring back E")
+  for press in ["Undo", "Redo"][..presses] { tab.click(press) }
+  tab.reload()
+  expect tab.value("Name") == on_show and offered(tab) == [other, "D", "C", "B", "A"]
+}
+
+test "switching between two, and changing each, loses none of the others" {
+  set_time_limit(120s)
+  tab = open_tab("/")
+  start_each(tab, ["A", "B", "C"])
+  for (name, qibla) in [("B", "1"), ("C", "2"), ("B", "3"), ("C", "4")] {
+    choose(tab, css("[role=menuitem]:nth-child(5 of [role=menuitem])", text: "Bring back {name}"))
+    enter(tab, "Qibla, from north", qibla)
+  }
+
+  expect offered(tab) == ["B", "A"]
+  choose(tab, "Bring back B")
+  expect tab.value("Qibla, from north") == "3"
+}
+
 test "a reload, and a file that's saved and opened, keep the limit and the ticks" {
   set_time_limit(120s)
   tab = open_tab("/")
