@@ -1,3 +1,4 @@
+import random
 import test_tabs { BrowserTab, css, open_blank_tab, open_tab, role, wait }
 import ../planning/sketches { at, hall, odd_hall, ticked }
 import ../visits { enter, marks_tick, open_with, saved, total }
@@ -172,6 +173,75 @@ test "switching between two, and changing each, loses none of the others" {
   expect offered(tab) == ["B", "A"]
   choose(tab, "Bring back B")
   expect tab.value("Qibla, from north") == "3"
+}
+
+// A courtyard's name and its qibla. The first is on show, and the rest were left in turn before it.
+type InReach = List<(Text, Int)>
+
+// What an organizer would expect to have, after each step that Undo and Redo can go to.
+data Memory { versions: List<InReach>, now: Size = 0 }
+
+fn Memory.add(edit self, take next: InReach) {
+  @versions.truncate(@now + 1)
+  @versions.push(next)
+  @now += 1
+}
+
+type Step = start | bring_back | change | undo | redo | reload
+
+fn take_step(tab: BrowserTab, step: Step, number: Int, which: Int, edit memory: Memory) {
+  var in_reach = copy memory.versions[memory.now]
+  match step {
+    :start => {
+      start_each(tab, ["N{number}"])
+      in_reach.insert(0, ("N{number}", 0))
+      in_reach.truncate(6)
+      memory.add(in_reach)
+    }
+    :bring_back => {
+      chosen = in_reach.remove(1 + which % (in_reach.size - 1))
+      choose(tab, "Bring back {chosen.0}")
+      memory.add([chosen] + in_reach)
+    }
+    :change => {
+      enter(tab, "Qibla, from north", "{number}")
+      in_reach[0].1 = number
+      memory.add(in_reach)
+    }
+    :undo => if memory.now > 0 {
+      tab.click("Undo")
+      memory.now -= 1
+    }
+    :redo => if memory.now + 1 < memory.versions.size {
+      tab.click("Redo")
+      memory.now += 1
+    }
+    :reload => {
+      tab.reload()
+      memory = Memory { versions: [in_reach] }
+    }
+  }
+}
+
+test "only a new courtyard pushes another out, and each comes back as it was last left" {
+  set_time_limit(300s)
+  var dice = random.new(each(1, 2, 3))
+  tab = open_with(Courtyard { ..hall(), name: "Hall" })
+  start_each(tab, ["A", "B", "C", "D"])
+  tab.reload()
+  var memory = Memory { versions: [["D", "C", "B", "A", "Hall"].map(name => ("{name}", 0))] }
+  steps: List<Step> = Step.all + [:bring_back, :bring_back, :change, :undo, :undo]
+  for number in 1..=25 {
+    take_step(tab, steps[dice.below(steps.size)], number, dice.below(60), edit memory)
+    names = memory.versions[memory.now].map(it => it.0)
+    expect tab.value("Name") == names[0] and offered(tab).sorted() == names[1..].sorted()
+  }
+
+  tab.reload()
+  for (name, qibla) in memory.versions[memory.now] {
+    if tab.value("Name") != name { choose(tab, "Bring back {name}") }
+    expect tab.value("Qibla, from north") == "{qibla}"
+  }
 }
 
 test "a reload, and a file that's saved and opened, keep the limit and the ticks" {
