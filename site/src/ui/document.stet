@@ -1,8 +1,10 @@
-// The courtyard that's being planned, its history, and the plan that follows from it.
+// The courtyard that's being planned, those that are set aside, their history, and the plan that
+// follows.
 import storage
 import extra/undo
 import widgets/toasts
 import ../editing/parts { Part }
+import ../editing/set_aside
 import ../planning/advice
 import ../planning/courtyard { Courtyard }
 import ../planning/plan { Plan, places_by_slide, totals }
@@ -12,7 +14,10 @@ import ./editor
 // Changes that come in a stream, and that one Undo takes back together.
 pub type Burst = slide | nudge(Part)
 
-var history = undo.History<Courtyard>.new(200)
+// Undo restores both, so that taking back a switch of courtyards loses neither.
+data Version { saved: Courtyard, aside: Frozen<List<Courtyard>> }
+
+var history = undo.History<Version>.new(200)
 var last_burst: Burst? = none
 
 // What the courtyard would be if the drag that's under way ended now.
@@ -25,6 +30,10 @@ live slot = storage.slot(
   on.outside_change: forget_history(),
 )
 
+// Undo doesn't outlast a reload, so the courtyards that were replaced are kept too.
+live aside_slot = storage.slot("set aside", List<Courtyard>(), on.outside_change: forget_history())
+
+pub live aside = Frozen.of(@aside_slot.value)
 pub live saved = @slot.value
 pub live is_unreadable = @slot.is_unreadable
 pub live yard = @draft else @saved
@@ -51,7 +60,7 @@ pub fn commit(next: Courtyard, burst: Burst? = none) -> ignorable Bool {
   }
 
   if next == @saved { return true }
-  if burst is none or burst != @last_burst { @history.record(@saved) }
+  if burst is none or burst != @last_burst { @history.record(version()) }
   @last_burst = burst
   @slot.set(next)
   true
@@ -63,6 +72,21 @@ pub fn change(make_change: fn(edit Courtyard)) {
   commit(next)
 }
 
+// Shows a new courtyard, a file's or the sample, and sets aside the one that was on show.
+pub fn replace(next: Courtyard) -> Bool {
+  leaving = copy @saved
+  if not commit(next) { return false }
+  @aside_slot.change(kept => kept = set_aside.after_replacing(kept, leaving))
+  true
+}
+
+pub fn bring_back(back: Courtyard) -> Bool {
+  leaving = copy @saved
+  if not commit(back) { return false }
+  @aside_slot.change(kept => kept = set_aside.after_bringing_back(kept, leaving, back))
+  true
+}
+
 // Shows a courtyard without saving it. One that has a problem leaves the last good one showing.
 pub fn preview(next: Courtyard) {
   if next.problem() is none { @draft = next }
@@ -71,19 +95,22 @@ pub fn preview(next: Courtyard) {
 pub fn drop_preview() { @draft = none }
 
 pub fn step_back() {
-  var restored = copy @saved
+  var restored = version()
   if @history.undo(edit restored) { restore(restored) }
 }
 
 pub fn step_forward() {
-  var restored = copy @saved
+  var restored = version()
   if @history.redo(edit restored) { restore(restored) }
 }
 
-fn restore(restored: Courtyard) {
+fn version() -> Version { Version { saved: @saved, aside: @aside } }
+
+fn restore(restored: Version) {
   @last_burst = none
   editor.start_afresh()
-  @slot.set(restored)
+  @slot.set(restored.saved)
+  if restored.aside != @aside { @aside_slot.set(restored.aside.value) }
 }
 
 // Another tab has saved, and an Undo here would erase its work.

@@ -2,7 +2,6 @@
 import browser
 import icons { Icon }
 import json
-import storage
 import uploads
 import widgets/dialog
 import widgets/menus
@@ -22,11 +21,6 @@ type Degrees = F64 where 0.0 <= it <= 360.0, "Enter 0 to 360 degrees."
 // No plan that can be drawn comes near this many bytes.
 const largest_file = 2_000_000
 
-const most_set_aside = 5
-
-// Undo doesn't outlast a reload, so the courtyards that were replaced are kept too, latest first.
-live set_aside = storage.slot("set aside", List<Courtyard>())
-
 var is_starting = false
 
 pub fn start_new() { @is_starting = true }
@@ -43,32 +37,25 @@ pub view FileMenu() {
     <menus.MenuItem on.click={@is_opening = true}>"Open a file…"</menus.MenuItem>
     <menus.MenuItem on.click={download()}>"Save to a file"</menus.MenuItem>
     <menus.MenuItem on.click={replace_with(sample.ministry())}>"Show the sample"</menus.MenuItem>
-    for i, yard in @set_aside.value key i {
+    for i, yard in document.aside key i {
       if yard == document.saved { continue }
-      <menus.MenuItem on.click={replace_with(yard)}>"Bring back {title(yard)}"</menus.MenuItem>
+      <menus.MenuItem on.click={bring_back(yard)}>"Bring back {title(yard)}"</menus.MenuItem>
     }
   </menus.Menu>
   if @is_starting { <NewDialog on.close={@is_starting = false}/> }
   if @is_opening { <OpenDialog on.close={@is_opening = false}/> }
 }
 
-fn replace_with(yard: Courtyard) {
+fn replace_with(yard: Courtyard) { switch_to(yard, () => document.replace(yard)) }
+
+fn bring_back(yard: Courtyard) { switch_to(yard, () => document.bring_back(yard)) }
+
+fn switch_to(yard: Courtyard, show_it: fn() -> Bool) {
   pen.pick_up(none)
   viewport.fit()
-  if yard == document.saved { return }
-  keep_aside(document.saved)
-  if document.commit(yard) {
+  if yard != document.saved and show_it() {
     toasts.show("Undo brings back the courtyard that was here before.")
   }
-}
-
-fn keep_aside(leaving: Courtyard) {
-  if leaving == sample.ministry() { return }
-  @set_aside.change(kept => {
-    kept.retain(other => other != leaving)
-    kept.insert(0, leaving)
-    kept.truncate(most_set_aside)
-  })
 }
 
 fn title(yard: Courtyard) -> Text {

@@ -175,6 +175,19 @@ test "switching between two, and changing each, loses none of the others" {
   expect tab.value("Qibla, from north") == "3"
 }
 
+test "two tabs that switch in turn lose none, and neither can undo the other's switch" {
+  set_time_limit(120s)
+  tab = open_tab("/")
+  start_each(tab, ["A", "B", "C"])
+  other = open_tab("/")
+  choose(other, "Bring back A")
+  expect tab.is_disabled("Undo")
+  choose(tab, "Bring back B")
+  expect other.is_disabled("Undo") and offered(other) == ["A", "C"]
+  tab.click("Undo")
+  expect other.value("Name") == "A" and offered(other) == ["C", "B"]
+}
+
 // A courtyard's name and its qibla. The first is on show, and the rest were left in turn before it.
 type InReach = List<(Text, Int)>
 
