@@ -1,5 +1,5 @@
 import test_tabs { BrowserTab, css, wait }
-import ../planning/sketches { long_hall }
+import ../planning/sketches { barrier, long_hall, pillar }
 import ../visits { enter, open_with, saved }
 
 with test_tabs
@@ -46,4 +46,96 @@ test "one that's allowed is used without Enter, and has no notice" {
   tab.type(limit, "42")
   go_to_the_sheet(tab, route)
   expect tab.texts(css(".summary strong")) == ["49 places"] and tab.count(css("[role=alert]")) == 0
+}
+
+// The fields are found on the page, so one that's added later is tried too.
+fn expect_a_notice_from_each(tab: BrowserTab, part: Str, within: Literal) {
+  before = saved(tab)
+  fields = "{within} label:has(input:not([type=checkbox]))"
+  open_fields(tab, part)
+  for label in tab.texts(css(fields)) {
+    field = css(fields, text: label)
+    for (text, route) in [("-99999", Route.click), ("-99999", Route.print), ("5°", Route.print)] {
+      tab.click(field)
+      name = tab.name_of(css("input:focus"))
+      tab.type(css("input:focus"), text)
+      go_to_the_sheet(tab, route)
+      expect has_notice(tab, "{name}: Enter ") and saved(tab) == before
+      tab.click("Plan")
+      open_fields(tab, part)
+    }
+  }
+}
+
+fn open_fields(tab: BrowserTab, part: Str) {
+  tab.type("Selected", part)
+  tab.click(css("summary"))
+}
+
+test "every field that takes a figure is named, whether that's out of range or can't be read" {
+  set_time_limit(400s)
+  tab = open_with(long_hall(none, [pillar(200, 300), barrier(700, 300, 900, 300)]))
+  expect_a_notice_from_each(tab, "Imam", ".side")
+  for part in ["Wall A–B", "Door 1", "Pillar 1", "Barrier 1", "Aisle 1", "Men's area 1"] {
+    expect_a_notice_from_each(tab, part, ".inspector")
+  }
+}
+
+test "so is one whose figure would spoil the drawing" {
+  tab = open_with(long_hall(none))
+  tab.type("Selected", "Corner A")
+  tab.type("Across", "12")
+  go_to_the_sheet(tab, each(Route.click, Route.print))
+  expect saved(tab) == long_hall(none)
+    and has_notice(tab, "Across: The walls have to go round the courtyard without crossing")
+}
+
+test "and one that goes because something else is clicked or tapped" {
+  tab = open_with(long_hall(none))
+  tab.type("Selected", "Aisle 1")
+  tab.type("Width", each("120", "1.2 m"))
+  if each(false, true) {
+    tab.finger_down(css(".plan"), 2000.0, 3000.0)
+    tab.finger_up()
+  } else {
+    visits.click_at(tab, 200, 300)
+  }
+
+  expect tab.value("Selected") == "Men's area 1" and tab.is_visible("Width: Enter 0.80 to 10.00 m.")
+}
+
+test "a notice comes even if the field had the focus again, and goes on the way back to the plan" {
+  tab = open_with(long_hall(none))
+  tab.type(qibla, "-65")
+  tab.press("tab")
+  tab.focus(qibla)
+  go_to_the_sheet(tab, :print)
+  expect has_notice(tab, "Qibla, from north: Enter 0 to 360 degrees.")
+  tab.click("Plan")
+  expect not has_notice(tab, qibla)
+  tab.click("Marking sheet")
+  expect not has_notice(tab, qibla)
+}
+
+test "there's none once the old figure is typed again, or another is set from the map" {
+  tab = open_with(long_hall(none))
+  enter(tab, "Row depth", "120")
+  tab.type("Row depth", "1.20")
+  enter(tab, qibla, "-65")
+  tab.click(css("summary"))
+  tab.type("Latitude", "-6.1754")
+  enter(tab, "Longitude", "106.8272")
+  tab.click("Marking sheet")
+  expect saved(tab).qibla == 2951 and tab.count(css("[role=alert]")) == 0
+}
+
+test "no notice is printed over the sheet" {
+  tab = open_with(long_hall(none))
+  tab.type("Selected", "Corner A")
+  enter(tab, "Down", "9")
+  tab.type(qibla, "295°")
+  tab.click("Marking sheet")
+  expect has_notice(tab, "Qibla, from north") and tab.screen().contains("The walls have to")
+  tab.set_printing(true)
+  expect not tab.screen().contains("Qibla, from north") and not tab.screen().contains("The walls")
 }
