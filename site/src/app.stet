@@ -12,6 +12,7 @@ import ./ui/help { HelpButton }
 import ./ui/inspector { Inspector }
 import ./ui/pen
 import ./ui/pressing
+import ./ui/refusals
 import ./ui/settings { Direction, Limit, PlaceSizes }
 import ./ui/sheet { Sheet }
 import ./ui/slide { Slide }
@@ -28,6 +29,7 @@ var mode = Mode.plan
 
 fn show(next: Mode) {
   pen.pick_up(none)
+  if next == :plan { refusals.forget() }
   @mode = next
 }
 
@@ -56,7 +58,10 @@ view Page() {
       <tabs.Panel id="modes" class="mode-{@mode.name}">
         match @mode {
           :plan => <Workspace/>
-          :sheet => <Sheet yard={document.yard} plan={document.plan} notes={document.notes}/>
+          :sheet => {
+            <refusals.Notes/>
+            <Sheet yard={document.yard} plan={document.plan} notes={document.notes}/>
+          }
         }
       </tabs.Panel>
     </main>
@@ -97,6 +102,7 @@ view TopBar() {
 }
 
 view Workspace() {
+  <refusals.Toasts/>
   <Toolbar/>
   <Stage/>
   <aside class="side" on.mount={pressing.watch(element)}>

@@ -11,6 +11,8 @@
   print-color-adjust: exact;
 }
 
+.refusal { max-width: 58rem; margin: 1.5rem auto 0; font-size: 1rem }
+
 .sheet > header { display: flex; align-items: center; gap: 1.25rem }
 .sheet > header .compass { flex: none; width: 6.5rem }
 .sheet hgroup { flex: 1; margin: 0 }
@@ -46,6 +48,7 @@
 
 @media screen and (max-width: 48rem) {
   .sheet { margin: 0; padding: 1rem }
+  .refusal { margin: 0.5rem }
   .sheet > header { flex-wrap: wrap; gap: 0.6rem }
   .sheet > header .compass { display: none }
   .sheet hgroup { flex-basis: 100% }
@@ -56,7 +59,7 @@
   @page { margin: 14mm }
 
   .app, .app [role="tabpanel"] { display: block; height: auto; overflow: visible; background: none }
-  .top, .sheet button { display: none }
+  .top, .sheet button, .refusal { display: none }
   .sheet { display: block; max-width: none; margin: 0; padding: 0; box-shadow: none }
   .sheet > * + * { margin-top: 1rem }
   .sheet > .note { margin-top: 0.3rem }

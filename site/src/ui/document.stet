@@ -6,7 +6,7 @@ import widgets/toasts
 import ../editing/parts { Part }
 import ../editing/set_aside
 import ../planning/advice
-import ../planning/courtyard { Courtyard }
+import ../planning/courtyard { Courtyard, Problem }
 import ../planning/plan { Plan, places_by_slide, totals }
 import ../planning/sample
 import ./editor
@@ -22,6 +22,9 @@ var last_burst: Burst? = none
 
 // What the courtyard would be if the drag that's under way ended now.
 var draft: Courtyard? = none
+
+// Why the latest change was refused, if it was.
+pub var last_problem: Problem? = none
 
 live slot = storage.slot(
   "courtyard",
@@ -54,7 +57,8 @@ pub live can_redo = @history.can_redo()
 // Saves a changed courtyard. If it has a problem, this says what and returns false instead.
 pub fn commit(next: Courtyard, burst: Burst? = none) -> ignorable Bool {
   @draft = none
-  if next.problem() is some(problem) {
+  @last_problem = next.problem()
+  if @last_problem is some(problem) {
     toasts.show(problem.message, kind: :warning)
     return false
   }

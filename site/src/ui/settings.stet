@@ -4,6 +4,7 @@ import ../planning/qibla
 import ../planning/wording
 import ./document
 import ./fields { BearingField, LengthField, LimitField }
+import ./refusals
 
 pub view Direction(yard: Courtyard) {
   <section aria-label="Prayer direction">
@@ -54,6 +55,8 @@ view PlaceForm() {
   var latitude: F64? = none
   var longitude: F64? = none
   var is_refused = false
+  live latitude_check = refusals.check("Latitude", "Enter a latitude between -90 and 90.", none)
+  live longitude_check = refusals.check("Longitude", "Enter a longitude from -180 to 180.", none)
 
   fn use_place() {
     found = qibla.from_place(@latitude else F64.nan(), @longitude else F64.nan())
@@ -62,8 +65,26 @@ view PlaceForm() {
   }
 
   <form class="pairs" on.submit={use_place()}>
-    <label>"Latitude" <input placeholder="-6.1754" value={edit @latitude}/></label>
-    <label>"Longitude" <input placeholder="106.8272" value={edit @longitude}/></label>
+    <label>
+      "Latitude"
+      <input
+        placeholder="-6.1754"
+        value={edit @latitude}
+        on.input={@latitude_check.judge(
+          value.is_blank() or qibla.is_on_the_map(@latitude else F64.nan(), 0.0)
+        )}
+      />
+    </label>
+    <label>
+      "Longitude"
+      <input
+        placeholder="106.8272"
+        value={edit @longitude}
+        on.input={@longitude_check.judge(
+          value.is_blank() or qibla.is_on_the_map(0.0, @longitude else F64.nan())
+        )}
+      />
+    </label>
     if @is_refused {
       <small class="danger" role="alert">
         "Enter a latitude between -90 and 90 and a longitude from -180 to 180, away from the Kaaba itself."
