@@ -39,7 +39,8 @@ fn lines_across(band: Band) -> List<Coordinate> {
   lines
 }
 
-// The few walls and obstacles that any of the lines could come near.
+// The few walls and obstacles that any of the lines could come near, or a step from one into the
+// lane, which is shorter than `clear_width`.
 fn solids_by(floor: Floor, approach: Approach) -> List<Convex> {
   (band, end) = (approach.band, approach.end)
   taken = band.shape_shadow(floor.lanes[approach.lane].shape) else return []
@@ -50,8 +51,9 @@ fn solids_by(floor: Floor, approach: Approach) -> List<Convex> {
     bottom: band.back,
   }
 
-  floor.walls.filter(it => around.is_within(clear_width / 2, it.outline.bounds))
-    + floor.close_obstacles.filter(it => around.is_within(clear_width / 2, it.outline.bounds))
+  margin = clear_width + clear_width / 2
+  floor.walls.filter(it => around.is_within(margin, it.outline.bounds))
+    + floor.close_obstacles.filter(it => around.is_within(margin, it.outline.bounds))
 }
 
 // This goes on for as long as the line is clear, past any part of the lane that's cut off.
@@ -72,7 +74,7 @@ fn ways_on_line(
     leg = Segment(start, entry)
     if any_comes_near(solids, leg, clear_width / 2) { break }
     if not ways.has_walk_near(floor, lane, Segment(entry, entry)) { continue }
-    inside = ways.foothold_from(approach.band, floor, lane, entry) else {
+    inside = ways.foothold_from(approach.band, solids, floor.lanes[lane], entry) else {
       was_tried = false
       continue
     }
