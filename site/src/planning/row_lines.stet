@@ -67,21 +67,23 @@ fn ways_on_line(
   (lane, start) = (approach.lane, Point(approach.end, y))
   span = line_at(y).shape_shadow(floor.lanes[lane].shape) else return []
 
-  // Footholds that follow one another all lead the same way, so only the first is tried.
+  // Steps into the lane all lead the same way until something comes between, so one is enough.
   var was_tried = false
   for depth in 0..=span.length() by entry_step {
     entry = entry_to(span, start, depth)
     leg = Segment(start, entry)
     if any_comes_near(solids, leg, clear_width / 2) { break }
     if not ways.has_walk_near(floor, lane, Segment(entry, entry)) { continue }
-    inside = ways.foothold_from(approach.band, solids, floor.lanes[lane], entry) else {
+    step = Segment(entry, passages.step_inside(floor.lanes[lane], entry))
+    if any_comes_near(solids, step, clear_width / 2) {
       was_tried = false
       continue
     }
 
     // As on the row's middle, they may step off their line for an obstacle, though not for a wall.
-    if was_tried or (inside != entry and approach.is_by_wall) { continue }
-    found = ways.join_at_side(floor, lane, entry, inside, leg.length())
+    if was_tried or (step.to != entry and approach.is_by_wall) { continue }
+    if not ways.has_floor_for(step, approach.band) { continue }
+    found = ways.join_at_side(floor, lane, entry, step.to, leg.length())
     if found.any(way => way is not none) { return still_open(floor, ways, found, leg) }
     was_tried = true
   }

@@ -190,20 +190,9 @@ pub fn Walkways.foothold(self, floor: Floor, lane: Size, from: Point) -> Point? 
   if has_room { inside } else { none }
 }
 
-// The same, among just these solids, if the step there takes no floor but the lanes' and their
-// row's.
-pub fn Walkways.foothold_from(
-  self,
-  row: Band,
-  solids: [Convex],
-  lane: Lane,
-  from: Point,
-) -> Point? {
-  step = Segment(from, passages.step_inside(lane, from))
-  has_room = not any_comes_near(solids, step, clear_width / 2)
-    and @passages.keeps_to_lanes(Segment(step.to, step.to))
-    and @passages.keeps_to_lanes_or(row, step)
-  if has_room { step.to } else { none }
+// Whether a step ends wholly in the lanes, and takes no other floor than the row's on the way.
+pub fn Walkways.has_floor_for(self, step: Segment, row: Band) -> Bool {
+  @passages.keeps_to_lanes(Segment(step.to, step.to)) and @passages.keeps_to_lanes_or(row, step)
 }
 
 // Whether any walk passes near this part of a row that's in the lane. It's a quick way to rule out
