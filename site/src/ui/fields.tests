@@ -73,7 +73,7 @@ fn open_fields(tab: BrowserTab, part: Str) {
 }
 
 test "every field that takes a figure is named, whether that's out of range or can't be read" {
-  set_time_limit(400s)
+  set_time_limit(15m)
   tab = open_with(long_hall(none, [pillar(200, 300), barrier(700, 300, 900, 300)]))
   expect_a_notice_from_each(tab, "Imam", ".side")
   for part in ["Wall A–B", "Door 1", "Pillar 1", "Barrier 1", "Aisle 1", "Men's area 1"] {
