@@ -50,6 +50,13 @@ test "a courtyard that's saved to a file opens again" {
   expect saved(tab) == Courtyard { ..hall(), name: "East court" } and tab.count(css("dialog")) == 0
 }
 
+test "a file's name has no slash or space, and a courtyard with no name still gets one" {
+  (name, file_name) = each(("North / east yard", "North-east-yard.json"), ("", "courtyard.json"))
+  tab = open_with(Courtyard { ..hall(), name })
+  choose(tab, "Save to a file")
+  expect tab.downloads().map(file => file.name) == [file_name]
+}
+
 test "a file that isn't a sound courtyard changes nothing" {
   tab = open_with(hall())
   choose(tab, "Open a file…")
@@ -159,6 +166,19 @@ test "bringing back one of five loses none, and nor does undoing or redoing that
   for press in ["Undo", "Redo"][..presses] { tab.click(press) }
   tab.reload()
   expect tab.value("Name") == on_show and offered(tab) == [other, "D", "C", "B", "A"]
+}
+
+test "the sample pushes the oldest courtyard out, and Undo puts the menu back as it was" {
+  set_time_limit(120s)
+  tab = open_tab("/")
+  start_each(tab, ["A", "B", "C", "D", "E", "F"])
+  choose(tab, "Show the sample")
+  expect offered(tab) == ["F", "E", "D", "C", "B"]
+  tab.click("Undo")
+  expect offered(tab) == ["E", "D", "C", "B", "A"]
+  tab.click("Redo")
+  choose(tab, "Bring back B")
+  expect offered(tab) == ["F", "E", "D", "C"]
 }
 
 test "switching between two, and changing each, loses none of the others" {

@@ -163,3 +163,12 @@ test "a door keeps its ticks when it's changed, and only shows them while it's a
   tab.click("People can leave by this door")
   expect tab.texts(css(".inspector .ticks label:has(:checked)")) == ["Women"]
 }
+
+test "an aisle may be 80 cm wide, but not 79" {
+  tab = open_with(long_hall(none))
+  tab.type("Selected", "Aisle 1")
+  enter(tab, "Width", "0.79")
+  expect tab.is_visible("Enter 0.80 to 10.00 m.") and saved(tab) == long_hall(none)
+  enter(tab, "Width", "0.80")
+  expect saved(tab).items[1] is :aisle(it) and it.width == 800 and total(tab) == "84 places"
+}

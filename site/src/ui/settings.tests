@@ -178,3 +178,49 @@ test "a moved carpet's way out starts at its new end" {
     "4300,600 5000,600"
   )
 }
+
+test "a place's width and a row's depth may be at their bounds, but not a centimetre past them" {
+  (field, refused, complaint, allowed) = each(
+    ("Place width", ["0.44", "1.21"], "Enter 0.45 to 1.20 m.", [("0.45", 108), ("1.20", 36)]),
+    ("Row depth", ["0.89", "2.01"], "Enter 0.90 to 2.00 m.", [("0.90", 112), ("2.00", 42)]),
+  )
+
+  tab = open_with(long_hall(none))
+  for figure in refused {
+    enter(tab, field, figure)
+    expect tab.is_visible(complaint) and total(tab) == "84 places"
+  }
+
+  for (figure, places) in allowed {
+    enter(tab, field, figure)
+    expect not tab.is_visible(complaint) and total(tab) == "{places} places"
+  }
+}
+
+fn open_with_a_map_position(latitude: Str, longitude: Str) -> BrowserTab {
+  tab = open_with(long_hall(none))
+  tab.click("Find the qibla from a map position")
+  tab.type("Latitude", latitude)
+  tab.type("Longitude", longitude)
+  tab
+}
+
+test "a map position isn't used until the qibla is set, and only one that's off the map has a notice" {
+  tab = open_with_a_map_position("51.5074", "-0.1278")
+  tab.click("Marking sheet")
+  expect tab.has_text(css(".basis"), "Qibla 0.0° ") and tab.count(css("[role=alert]")) == 0
+
+  at_the_pole = open_with_a_map_position("90", "0")
+  at_the_pole.click("Marking sheet")
+  expect at_the_pole.texts(css("[role=alert] strong"))
+    == ["Latitude: Enter a latitude between -90 and 90."]
+}
+
+test "the Kaaba's own position gets a complaint, and sets no qibla" {
+  tab = open_with_a_map_position("21.4225", "39.8262")
+  tab.click("Set the qibla")
+  expect tab.texts(css("form [role=alert]")) == [
+    "Enter a latitude between -90 and 90 and a longitude from -180 to 180, away from the Kaaba itself.",
+  ]
+  expect total(tab) == "84 places" and saved(tab) == long_hall(none)
+}

@@ -1,8 +1,9 @@
-import test_tabs { css, role, wait }
+import test_tabs { BrowserTab, css, role, wait }
 import ../planning/courtyard { Item }
+import ../planning/sample
 import ../planning/sketches {
-  aisle, area, back_rows_for_women, bare_hall, barrier, exit, front_door, hall, long_hall, pillar,
-  wide_hall,
+  aisle, area, back_rows_for_women, bare_hall, barrier, exit, exit_for, front_door, hall, long_hall,
+  pillar, wide_hall,
 }
 import ../visits { click_at, enter, open_with, point_at, saved, total }
 
@@ -193,4 +194,68 @@ test "an exit that isn't for all is labelled with its groups" {
   enter(tab, "People per metre of exit", "45")
   expect tab.texts(css(".exits .number")) == ["28 of 54", "35 of 36"]
   expect tab.texts(css(".note p")) == ["21 places left out, because the exits are full."]
+}
+
+// The total, the notes, and then the people at each exit.
+fn figures(tab: BrowserTab) -> List<Text> { tab.texts(css(".total, .note p, .exits .number")) }
+
+test "rows that are level with a pillar between two exits are shared out like any others" {
+  more: List<Item> = [exit(500, 0), pillar(550, 240)]
+  tab = open_with(Courtyard { ..long_hall(none, more), slide: 0 })
+  expect figures(tab) == ["84 places", "42 people", "42 people"]
+  enter(tab, "People per metre of exit", "45")
+  expect figures(tab) == ["84 places", "42 of 54", "42 of 54"]
+}
+
+test "rows walk past a pillar to their own exit, when the nearer one is for women" {
+  more: List<Item> = [exit_for([:women], 500, 0), pillar(550, 240)]
+  tab = open_with(Courtyard { ..long_hall(none, more), slide: 0 })
+  expect figures(tab) == ["84 places", "84 people", "0 people"]
+  enter(tab, "People per metre of exit", "45")
+  expect figures(tab)
+    == ["54 places", "30 places left out, because the exits are full.", "54 of 54", "0 of 54"]
+}
+
+test "a row of the sample whose only way is past a door's post isn't seated" {
+  tab = open_with(Courtyard { ..sample.ministry(), slide: 630 })
+  expect figures(tab) == [
+    "483 places",
+    "10 places left out, with no aisle at either end.",
+    "146 people",
+    "130 people",
+    "175 people",
+    "32 people",
+  ]
+  tab.click("Use the best")
+  expect total(tab) == "492 places" and tab.value("Slide in centimetres") == "61"
+}
+
+test "an aisle outside the walls only leads through a blocked exit to another if there's no limit" {
+  items: List<Item> = [
+    exit(500, 720, 300), pillar(500, 690), exit(900, 720), aisle(400, 0, 400, 900),
+    aisle(400, 900, 900, 900), aisle(900, 900, 900, 720), area(:men, 0, 0, 1000, 720),
+  ]
+
+  blocked = "Something is too close in front of Door 1."
+  tab = open_with(Courtyard { ..long_hall(none), items })
+  expect figures(tab) == ["72 places", blocked, "0 people", "72 people"]
+  enter(tab, "People per metre of exit", "500")
+  expect figures(tab) == [
+    "3 places",
+    blocked,
+    "69 places left out, with no aisle at either end.",
+    "0 of 1,500",
+    "3 of 600",
+  ]
+}
+
+test "two exits that overlap each count at their whole width" {
+  tab = open_with(long_hall(20, [exit(500, 720, 160)]))
+  expect tab.texts(css(".total, .exits .number")) == ["56 places", "24 of 24", "32 of 32"]
+}
+
+test "an exit that's mostly barred counts at its whole width" {
+  var yard = long_hall(20, [barrier(300, 710, 460, 710), barrier(540, 710, 700, 710)])
+  yard.items[0] = exit(500, 720, 400)
+  expect open_with(yard).texts(css(".total, .exits .number")) == ["74 places", "74 of 80"]
 }
