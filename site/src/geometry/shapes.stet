@@ -9,8 +9,8 @@ pub const quarter_turn = 90.0.to_radians()
 // A circle is stood in for by a polygon with twice this many sides, which encloses it.
 const half_circle_sides = 8
 
-// The corners of a closely rounded shape stand out from its circle by no more than this.
-pub const close_fit = 5
+// The corners of a snugly rounded shape stand out from its circle by no more than this.
+pub const snug_fit = 5
 
 pub type Outline { pub readonly edges: List<Segment>, pub readonly bounds: Rect }
   claim are_joined(@edges) and (@edges.is_empty() or @edges[@edges.size - 1].to == @edges[0].from)
@@ -154,8 +154,8 @@ pub fn Convex.rounded(line: Segment, width: Int, sides: Size = half_circle_sides
   Convex { outline: Outline(corners) }
 }
 
-pub fn Convex.closely_rounded(line: Segment, width: Int) -> Convex {
-  half_step = (F64(width) / F64(width + 2 * close_fit)).acos()
+pub fn Convex.snugly_rounded(line: Segment, width: Int) -> Convex {
+  half_step = (F64(width) / F64(width + 2 * snug_fit)).acos()
   sides = (quarter_turn / half_step).ceil().to_int_clamped(half_circle_sides, plane.reach)
   Convex.rounded(line, width, sides: sides)
 }

@@ -196,6 +196,11 @@ pub fn Pillar.shape(self, frame: Frame) -> Convex {
   Convex.strip(frame.turn(@line()), @width)
 }
 
+// The polygon that fits a round pillar to within a few millimetres, however large it is.
+pub fn Pillar.snug_circle(self, frame: Frame) -> Convex? {
+  if @is_round { Convex.snugly_rounded(frame.turn(Segment(@at, @at)), @width) } else { none }
+}
+
 pub table Problem | message: Str {
   too_large       | "Keep the drawing within 200 m of where it started."
   too_many        | "A plan can hold 400 things, and a shape can have 60 corners."

@@ -49,7 +49,7 @@ fn Walkways.has_walk_beside(self, floor: Floor, lane: Size, middle: Point) -> Bo
   across = Segment(sides[0], sides[1])
 
   // With nothing solid near, they could walk to the stop.
-  near = (clear_width + courtyard.millimetres(stop_spacing)) / 2
+  near = side_room + courtyard.millimetres(stop_spacing) / 2
   if not (any_comes_near(floor.walls, across, near)
       or any_comes_near(floor.obstacles, across, near)) {
     return false
@@ -65,7 +65,7 @@ fn Walkways.has_walk_from(self, floor: Floor, lane: Size, line: Segment) -> Bool
   var had_room = false
   for along in 0..=courtyard.millimetres(line.length()) by probe_spacing {
     probe = line.at(F64(along) / line.length())
-    has_room = @passages.has_room_at(floor, probe)
+    has_room = @passages.is_clear_at(floor, probe)
     if has_room and not had_room and @sees_a_walk(floor, lane, probe) { return true }
     had_room = has_room
   }

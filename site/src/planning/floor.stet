@@ -25,9 +25,10 @@ pub data Floor {
   outline: Outline,
   // The parts of the outline that nobody can walk through.
   walls: List<Convex>,
+  // The pillars and barriers, as the carpets, the tapes and the claims see them.
   obstacles: List<Convex>,
   // The same, with more sides to a large round pillar, whose corners could close a passage.
-  close_obstacles: List<Convex>,
+  obstacles_to_squeeze_past: List<Convex>,
   lanes: List<Lane>,
   exits: List<Exit>,
   // Where two groups' zones overlap, the earlier one has the floor.
@@ -64,7 +65,7 @@ pub fn Floor.of(yard: Courtyard) -> Floor {
     outline: turned(frame, yard.corners),
     walls: solid_walls(yard).map(wall => Convex.line(frame.turn(wall))),
     obstacles: [],
-    close_obstacles: yard.items.filter_map(item => close_shape(item, frame)),
+    obstacles_to_squeeze_past: [],
     lanes: [],
     exits: [],
     zones: [],
@@ -115,21 +116,11 @@ fn Floor.add_item(edit self, yard: Courtyard, index: Size) {
 
   match yard.items[index] {
     :door(door) => @add_door(index, door, yard)
-    :pillar(pillar) => @obstacles.push(pillar.shape(@frame))
-    :barrier(barrier) => @obstacles.push(Convex.strip(@frame.turn(barrier.line), barrier.width))
+    :pillar(pillar) => @add_obstacle(pillar.shape(@frame), snug: pillar.snug_circle(@frame))
+    :barrier(barrier) => @add_obstacle(Convex.strip(@frame.turn(barrier.line), barrier.width))
     :aisle(aisle) => @add_lane(index, aisle.line, aisle.width)
     :area(area) =>
       @zones.push(Zone { item: index, group: area.group, outline: turned(@frame, area.corners) })
-  }
-}
-
-fn close_shape(item: Item, frame: Frame) -> Convex? {
-  match item {
-    :pillar(it) if it.is_round =>
-      Convex.closely_rounded(frame.turn(Segment(it.at, it.at)), it.width)
-    :pillar(it) => it.shape(frame)
-    :barrier(it) => Convex.strip(frame.turn(it.line), it.width)
-    else => none
   }
 }
 
@@ -138,6 +129,12 @@ pub fn turned(frame: Frame, corners: [Point]) -> Outline {
   claim every i, corner in corners { result.edges[i].from == frame.from_plan(corner) }
 
   Outline(corners.map(corner => frame.from_plan(corner)))
+}
+
+// A shape with straight sides is snug already.
+fn Floor.add_obstacle(edit self, shape: Convex, snug: Convex? = none) {
+  @obstacles.push(shape)
+  @obstacles_to_squeeze_past.push(snug else shape)
 }
 
 fn Floor.add_lane(edit self, item: Size, on_plan: Segment, width: Int) {

@@ -102,7 +102,7 @@ fn Walkways.walks_by_middles(
   middles: [List<Size>],
 ) -> List<Walk?> {
   var walks: List<Walk?> = List.filled(@stops.size, none)
-  starts = exits.filter(exit => has_room_to_stand(floor, exit.at))
+  starts = exits.filter(exit => has_room_to_stand(floor, exit.at, :straight_on))
   var unused = Survey {}
   @walk_in_from(starts, floor, middles, [], edit unused, edit walks)
   walks
@@ -133,7 +133,7 @@ fn Walkways.goal(
   var lost = List<Size>()
   for index, stop in @stops {
     if goal.walks[index] is none
-        and survey.has_room.ask(index, () => @passages.has_room_at(floor, stop.at)) {
+        and survey.has_room.ask(index, () => @passages.is_clear_at(floor, stop.at)) {
       lost.push(index)
     }
   }

@@ -2,18 +2,16 @@
 // walk round something may turn at.
 import ../geometry/borders
 import ../geometry/plane { Point, Rect, Segment }
-import ../geometry/shapes { Convex, any_comes_near, close_fit, quarter_turn }
+import ../geometry/shapes { Convex, any_comes_near, snug_fit, quarter_turn }
 import ../geometry/spans { Band }
+import ./clearance { has_room_to_stand, has_room_to_walk, side_room }
 import ./floor { Floor, Lane }
-
-// A walk keeps half of this from every wall and obstacle, and from the floor beside the aisles.
-pub const clear_width = 750
 
 // Lanes are taken to be this much wider on each side, so that rounding can't part two that touch.
 const overlap = 2
 
 // That makes the verge stand a little outside the lanes, and so do the corners of their round ends.
-const verge_gap = clear_width / 2 + overlap + close_fit
+const verge_gap = side_room + overlap + snug_fit
 
 // A walk goes round things this far from them, turning by at most this angle at a time. That takes
 // it out to 40 cm, so it finds any passage of 79 cm.
@@ -33,7 +31,7 @@ pub type Passages { verges: List<Verge>, pub readonly waypoints: List<Waypoint> 
 pub data Waypoint { at: Point, is_by_obstacle: Bool }
 
 pub fn Passages.of(floor: Floor) -> Passages {
-  lanes = floor.lanes.map(lane => Convex.closely_rounded(lane.line, lane.width + 2 * overlap))
+  lanes = floor.lanes.map(lane => Convex.snugly_rounded(lane.line, lane.width + 2 * overlap))
   var passages = Passages { verges: [], waypoints: [] }
   var by_the_sides = floor.walls.flat_map(wall => points_round(wall))
   for lane in lanes {
@@ -47,9 +45,9 @@ pub fn Passages.of(floor: Floor) -> Passages {
     }
   }
 
-  by_obstacles = floor.close_obstacles.flat_map(obstacle => points_round(obstacle))
+  by_obstacles = floor.obstacles_to_squeeze_past.flat_map(obstacle => points_round(obstacle))
   for index, at in by_obstacles + by_the_sides {
-    if not passages.has_room_at(floor, at) { continue }
+    if not passages.is_clear_at(floor, at) { continue }
     passages.waypoints.push(Waypoint { at, is_by_obstacle: index < by_obstacles.size })
   }
 
@@ -81,12 +79,7 @@ fn arc_round(corner: Point, from: F64, turn: F64) -> List<Point> {
   List.filled_by(steps, i => corner.toward(from + (F64(i) + 0.5) * step, radius))
 }
 
-// These look only at edges, so they're for a leg that has an end where there's room.
-pub fn misses_solids(floor: Floor, leg: Segment) -> Bool {
-  not any_comes_near(floor.walls, leg, clear_width / 2)
-    and not any_comes_near(floor.close_obstacles, leg, clear_width / 2)
-}
-
+// This looks only at the verges, so it's for a leg that has an end in a lane.
 pub fn Passages.keeps_to_lanes(self, leg: Segment) -> Bool {
   around = leg.bounds()
   not @verges.any(verge => {
@@ -102,22 +95,24 @@ pub fn Passages.keeps_to_lanes_or(self, row: Band, leg: Segment) -> Bool {
     for piece in verge.pieces {
       if not around.is_within(verge_gap, piece.outline.bounds) { continue }
       outside = row.parts_outside(piece.outline.edges[0])
-      if outside.any(part => part.gap_to(leg) < F64(clear_width / 2)) { return false }
+      if outside.any(part => part.gap_to(leg) < F64(side_room)) { return false }
     }
   }
 
   true
 }
 
+// Whether there's room to walk, and it's all in the lanes.
 pub fn Passages.is_clear(self, floor: Floor, leg: Segment) -> Bool {
-  misses_solids(floor, leg) and @keeps_to_lanes(leg)
+  has_room_to_walk(floor, leg, :squeezing_past) and @keeps_to_lanes(leg)
 }
 
-pub fn Passages.has_room_at(self, floor: Floor, point: Point) -> Bool {
+// The same for someone who stands still, which also has to be inside the walls.
+pub fn Passages.is_clear_at(self, floor: Floor, point: Point) -> Bool {
   floor.lanes.any(lane => lane.shape.covers(point))
     and floor.outline.encloses(point)
-    and not floor.close_obstacles.any(obstacle => obstacle.covers(point))
-    and @is_clear(floor, Segment(point, point))
+    and has_room_to_stand(floor, point, :squeezing_past)
+    and @keeps_to_lanes(Segment(point, point))
 }
 
 // The nearest point to `from` at which someone is wholly in the lane.

@@ -51,9 +51,9 @@ fn solids_by(floor: Floor, approach: Approach) -> List<Convex> {
     bottom: band.back,
   }
 
-  margin = clear_width + clear_width / 2
+  margin = clear_width + side_room
   floor.walls.filter(it => around.is_within(margin, it.outline.bounds))
-    + floor.close_obstacles.filter(it => around.is_within(margin, it.outline.bounds))
+    + floor.obstacles_to_squeeze_past.filter(it => around.is_within(margin, it.outline.bounds))
 }
 
 // This goes on for as long as the line is clear, past any part of the lane that's cut off.
@@ -72,10 +72,10 @@ fn ways_on_line(
   for depth in 0..=span.length() by entry_step {
     entry = entry_to(span, start, depth)
     leg = Segment(start, entry)
-    if any_comes_near(solids, leg, clear_width / 2) { break }
+    if is_in_the_way(solids, leg) { break }
     if not ways.has_walk_near(floor, lane, Segment(entry, entry)) { continue }
     step = Segment(entry, passages.step_inside(floor.lanes[lane], entry))
-    if any_comes_near(solids, step, clear_width / 2) {
+    if is_in_the_way(solids, step) {
       was_tried = false
       continue
     }

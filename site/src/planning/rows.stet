@@ -2,11 +2,12 @@
 // pieces, and looks for a way out of each.
 import ../geometry/borders { patch_at }
 import ../geometry/plane { Coordinate, Point, Rect, Segment, reach }
-import ../geometry/shapes { Convex, any_comes_near }
+import ../geometry/shapes { Convex }
 import ../geometry/spans { Band, Span }
+import ./clearance { clear_width, has_room_to_walk, is_in_the_way, side_room }
 import ./courtyard { Group }
 import ./floor { Floor, Lane }
-import ./passages { clear_width }
+import ./passages
 import ./walkways { Joining, Walkways }
 
 part row_lines
@@ -137,7 +138,7 @@ fn ways_across(
     entry = entry_to(span, start, min(span.length(), floor.lanes[lane].width) / 2)
     leg = Segment(start, entry)
     by_middle = if crossing.is_at_middle { ways.join(floor, lane, entry, leg.length()) } else { [] }
-    if not by_middle.is_empty() and walkways.is_walkable(floor, leg) {
+    if not by_middle.is_empty() and has_room_to_walk(floor, leg, :straight_on) {
       keep_shorter(edit best, still_open(floor, ways, by_middle, leg))
       continue
     }
@@ -145,7 +146,7 @@ fn ways_across(
     through = Segment(Point(span.from, start.y), Point(span.to, start.y))
     if not ways.has_walk_near(floor, lane, through) { continue }
     at_side = ways_at_side(floor, ways, lane, band, end)
-    is_by_wall = any_comes_near(floor.walls, leg, clear_width / 2)
+    is_by_wall = is_in_the_way(floor.walls, leg)
     approach = Approach { lane, band, end, is_by_wall }
     others = ways_on_other_lines(floor, ways, approach, at_side)
     keep_shorter(edit best, at_side)
@@ -212,14 +213,10 @@ fn ways_along(floor: Floor, ways: Walkways, lane: Size, band: Band, start: Point
   // They may step off their line for an obstacle, though not for a wall. From any line but the
   // row's middle, that could brush the next row's places.
   may_step_aside = start.y == band.middle()
-    and not any_comes_near(
-      floor.walls,
-      Segment(start, entry_to(span, start, deepest)),
-      clear_width / 2,
-    )
+    and not is_in_the_way(floor.walls, Segment(start, entry_to(span, start, deepest)))
   for depth in 0..=deepest by entry_step {
     entry = entry_to(span, start, depth)
-    if not walkways.is_walkable(floor, Segment(start, entry)) { break }
+    if not has_room_to_walk(floor, Segment(start, entry), :straight_on) { break }
     inside = ways.foothold(floor, lane, entry) else continue
     if inside != entry and not may_step_aside { continue }
     found = ways.join_at_side(floor, lane, entry, inside, start.distance_to(entry))
@@ -236,15 +233,17 @@ fn lines_past_obstacles(floor: Floor, lane: Lane, band: Band, end: Coordinate) -
   mouth = Rect { left: taken.from, top: band.front, right: taken.to, bottom: band.back }
   edge = end.clamp(taken.from, taken.to)
   approach = Rect { ..mouth, left: min(end, edge), right: max(end, edge) }
-  half = clear_width / 2
   var lines = List<Coordinate>()
   for obstacle in floor.obstacles {
     if not obstacle.avoids(approach) { return [] }
     if obstacle.avoids(mouth) or not obstacle.overlaps(lane.shape) { continue }
-    lines.extend([obstacle.outline.bounds.bottom + half, obstacle.outline.bounds.top - half])
+    lines.extend([
+      obstacle.outline.bounds.bottom + side_room,
+      obstacle.outline.bounds.top - side_room,
+    ])
   }
 
-  lines.filter(y => band.front + half <= y <= band.back - half)
+  lines.filter(y => band.front + side_room <= y <= band.back - side_room)
 }
 
 // What's left over goes at the closed end, so that the carpets line up along the aisle.

@@ -76,7 +76,7 @@ fn Walkways.take_shortcuts(
       if so_far + round_a_corner < by_links[other]
           and so_far + straight + least_saving < lengths[other]
           and straight <= chart.longest_leg
-          and survey.has_room.ask(other, () => @passages.has_room_at(floor, to.at))
+          and survey.has_room.ask(other, () => @passages.is_clear_at(floor, to.at))
           and @can_go_straight(floor, visit, other, edit survey) {
         lengths[other] = so_far + straight
         waiting.push(@onward(visit, other), is_shorter)

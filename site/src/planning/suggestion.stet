@@ -1,6 +1,7 @@
 // Looks for the one new aisle that would gain the most places. It tries a few hundred likely ones,
 // so a better one may exist.
 import ../geometry/plane { Point, Segment }
+import ./clearance { has_room_to_walk }
 import ./courtyard { Aisle, Courtyard, Group }
 import ./floor { Floor }
 import ./plan { pieces_at, proposals }
@@ -94,10 +95,8 @@ fn furthest(floor: Floor, start: Point, goal: Point) -> Point {
   var reached = start
   for step in 1..=steps {
     next = line.at(F64(step) / F64(steps))
-    if not walkways.is_walkable(floor, Segment(reached, next)) or not floor.outline.encloses(next) {
-      break
-    }
-
+    has_room = has_room_to_walk(floor, Segment(reached, next), :straight_on)
+    if not has_room or not floor.outline.encloses(next) { break }
     reached = next
   }
 

@@ -4,9 +4,10 @@
 import ../geometry/plane { Point, Segment }
 import ../geometry/shapes { Convex, any_comes_near, quarter_turn }
 import ../geometry/spans { Band }
+import ./clearance { has_room_to_stand, has_room_to_walk, side_room }
 import ./courtyard
 import ./floor { Exit, Floor, Lane }
-import ./passages { Passages, clear_width, waypoint_spacing }
+import ./passages { Passages, waypoint_spacing }
 
 part dead_ends, goals, shortcuts
 
@@ -70,17 +71,6 @@ fn longest_leg(floor: Floor) -> F64 {
   F64(floor.lanes.map(lane => lane.width).max() else 0) + 2.0 * waypoint_spacing
 }
 
-// This looks only at edges, so it's for a leg that has an end on open floor.
-pub fn is_walkable(floor: Floor, leg: Segment) -> Bool {
-  not any_comes_near(floor.walls, leg, clear_width / 2)
-    and not any_comes_near(floor.obstacles, leg, clear_width / 2)
-}
-
-fn has_room_to_stand(floor: Floor, point: Point) -> Bool {
-  is_walkable(floor, Segment(point, point))
-    and not floor.obstacles.any(obstacle => obstacle.covers(point))
-}
-
 fn Walkways.nearest_stop(self, floor: Floor, lane: Size, point: Point) -> Size {
   steps = @starts[lane + 1] - @starts[lane] - 1
   share = floor.lanes[lane].line.share_nearest(point)
@@ -95,7 +85,8 @@ fn Walkways.middle_links(self, floor: Floor) -> List<List<Size>> {
       if not lane.shape.covers(stop.at) or from + 1 == @starts[index + 1] { continue }
       to = if index == stop.lane { from + 1 } else { @nearest_stop(floor, index, stop.at) }
       leg = Segment(stop.at, @stops[to].at)
-      if is_walkable(floor, leg) and (index == stop.lane or @passages.keeps_to_lanes(leg)) {
+      if has_room_to_walk(floor, leg, :straight_on)
+          and (index == stop.lane or @passages.keeps_to_lanes(leg)) {
         links[from].push(to)
         links[to].push(from)
       }
@@ -170,8 +161,9 @@ pub fn Walkways.join(self, floor: Floor, lane: Size, from: Point, walked: F64) -
   nearest = @nearest_stop(floor, lane, from)
   for stop in [nearest, nearest - 1, nearest + 1] {
     if not @starts[lane] <= stop < @starts[lane + 1] { continue }
+    if not @goals.any(goal => goal.is_reached_from(stop)) { continue }
     leg = Segment(from, @stops[stop].at)
-    if not (@goals.any(goal => goal.is_reached_from(stop)) and is_walkable(floor, leg)) { continue }
+    if not has_room_to_walk(floor, leg, :straight_on) { continue }
     to_stop = leg.length()
     return List.filled_by(@goals.size, goal => {
       walk = try @goals[goal].shortest_walk(stop)
@@ -185,7 +177,7 @@ pub fn Walkways.join(self, floor: Floor, lane: Size, from: Point, walked: F64) -
 // Where someone at the lane's side would be once they're wholly in it, if there's room there.
 pub fn Walkways.foothold(self, floor: Floor, lane: Size, from: Point) -> Point? {
   inside = passages.step_inside(floor.lanes[lane], from)
-  has_room = passages.misses_solids(floor, Segment(from, inside))
+  has_room = has_room_to_walk(floor, Segment(from, inside), :squeezing_past)
     and @passages.keeps_to_lanes(Segment(inside, inside))
   if has_room { inside } else { none }
 }
