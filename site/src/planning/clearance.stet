@@ -1,5 +1,5 @@
 // Whether the walls and obstacles leave room to walk.
-import ../geometry/plane { Point, Segment }
+import ../geometry/plane { Point, Rect, Segment }
 import ../geometry/shapes { Convex, any_comes_near }
 import ./floor { Floor }
 
@@ -18,6 +18,17 @@ fn obstacles_for(floor: Floor, going: Going) -> [Convex] {
     :straight_on => floor.obstacles
     :squeezing_past => floor.obstacles_to_squeeze_past
   }
+}
+
+// The walls and obstacles that may be within `margin` of the rectangle, for trying many legs in it.
+pub fn solids_near(
+  floor: Floor,
+  rect: Rect,
+  margin: plane.Coordinate,
+  going: Going,
+) -> List<Convex> {
+  floor.walls.filter(it => rect.is_within(margin, it.outline.bounds))
+    + obstacles_for(floor, going).filter(it => rect.is_within(margin, it.outline.bounds))
 }
 
 // This looks only at edges, so it's for a leg that has an end where there's room.

@@ -3,7 +3,6 @@
 // whatever is in the way.
 import ../geometry/plane { Point, Segment }
 import ../geometry/shapes { Convex, any_comes_near, quarter_turn }
-import ../geometry/spans { Band }
 import ./clearance { has_room_to_stand, has_room_to_walk, side_room }
 import ./courtyard
 import ./floor { Exit, Floor, Lane }
@@ -32,7 +31,7 @@ data Stop {
 
 // Lane i has the stops from `starts[i]` up to `starts[i + 1]`, and the waypoints' stops come last.
 pub type Walkways {
-  passages: Passages,
+  pub readonly passages: Passages,
   stops: List<Stop>,
   starts: List<Size>,
   open_exits: List<Exit> = [],
@@ -172,19 +171,6 @@ pub fn Walkways.join(self, floor: Floor, lane: Size, from: Point, walked: F64) -
   }
 
   []
-}
-
-// Where someone at the lane's side would be once they're wholly in it, if there's room there.
-pub fn Walkways.foothold(self, floor: Floor, lane: Size, from: Point) -> Point? {
-  inside = passages.step_inside(floor.lanes[lane], from)
-  has_room = has_room_to_walk(floor, Segment(from, inside), :squeezing_past)
-    and @passages.keeps_to_lanes(Segment(inside, inside))
-  if has_room { inside } else { none }
-}
-
-// Whether a step ends wholly in the lanes, and takes no other floor than the row's on the way.
-pub fn Walkways.has_floor_for(self, step: Segment, row: Band) -> Bool {
-  @passages.keeps_to_lanes(Segment(step.to, step.to)) and @passages.keeps_to_lanes_or(row, step)
 }
 
 // Whether any walk passes near this part of a row that's in the lane. It's a quick way to rule out
