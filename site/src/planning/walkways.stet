@@ -1,6 +1,6 @@
 // Finds the shortest walk from each part of each aisle to an exit. A walk follows the middle of the
 // aisles, through stops that are set out along them, and leaves it for waypoints to go round
-// whatever is in the way.
+// whatever is in the way. goals.stet says how the walks are searched for.
 import ../geometry/plane { Point, Segment }
 import ../geometry/shapes { Convex, any_comes_near, quarter_turn }
 import ./clearance { has_room_to_stand, has_room_to_walk, side_room }
@@ -8,7 +8,7 @@ import ./courtyard
 import ./floor { Exit, Floor, Lane }
 import ./passages { Passages, waypoint_spacing }
 
-part dead_ends, goals, shortcuts
+part dead_ends, goals, search, shortcuts, thresholds
 
 const stop_spacing = 500.0
 
@@ -35,8 +35,10 @@ pub type Walkways {
   stops: List<Stop>,
   starts: List<Size>,
   open_exits: List<Exit> = [],
+  // This only says which stops lead out at all. It has no shortcuts, so nobody follows its walks.
   any_exit: Goal = Goal {},
-  // Where a stretch may head for: each exit if they're shared out, and otherwise just `any_exit`.
+  // Where a stretch may head for, with the shortcuts. There's a goal for each exit if they're
+  // shared out, and otherwise just one, for whichever is nearest.
   goals: List<Goal> = [],
   // The line across each exit, if they're shared out.
   thresholds: List<Convex> = [],
