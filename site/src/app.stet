@@ -59,7 +59,7 @@ view Page() {
         match @mode {
           :plan => <Workspace/>
           :sheet => {
-            <refusals.Notes/>
+            <refusals.NoticesAboveTheSheet/>
             <Sheet yard={document.yard} plan={document.plan} notes={document.notes}/>
           }
         }
@@ -102,7 +102,7 @@ view TopBar() {
 }
 
 view Workspace() {
-  <refusals.Toasts/>
+  <refusals.NoticesAsToasts/>
   <Toolbar/>
   <Stage/>
   <aside class="side" on.mount={pressing.watch(element)}>

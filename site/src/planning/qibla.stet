@@ -4,15 +4,23 @@ import ./courtyard { Bearing }
 const kaaba_latitude = 21.4225
 const kaaba_longitude = 39.8262
 
-pub fn is_on_the_map(latitude: F64, longitude: F64) -> Bool {
-  latitude.abs() < 90.0 and longitude.abs() <= 180.0
+pub table Axis | label: Str  | allowed: Str {
+  latitude     | "Latitude"  | "a latitude between -90 and 90"
+  longitude    | "Longitude" | "a longitude from -180 to 180"
+}
+
+pub fn Axis.allows(self, degrees: F64) -> Bool {
+  match self {
+    :latitude => degrees.abs() < 90.0
+    :longitude => degrees.abs() <= 180.0
+  }
 }
 
 // The bearing from true north of the shortest way to the Kaaba. It's none for a place that isn't on
 // the map, and where no one way is the shortest: at a pole, the Kaaba, or the far side of the
 // Earth.
 pub fn from_place(latitude: F64, longitude: F64) -> Bearing? {
-  if not is_on_the_map(latitude, longitude) { return none }
+  if not (Axis.latitude.allows(latitude) and Axis.longitude.allows(longitude)) { return none }
   (here, there) = (latitude.to_radians(), kaaba_latitude.to_radians())
   apart = (kaaba_longitude - longitude).to_radians()
   east = apart.sin() * there.cos()

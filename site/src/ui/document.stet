@@ -14,6 +14,8 @@ import ./editor
 // Changes that come in a stream, and that one Undo takes back together.
 pub type Burst = slide | nudge(Part)
 
+pub type Outcome = saved | refused(Problem)
+
 // Undo restores both, so that taking back a switch of courtyards loses neither.
 data Version { saved: Courtyard, aside: Frozen<List<Courtyard>> }
 
@@ -22,9 +24,6 @@ var last_burst: Burst? = none
 
 // What the courtyard would be if the drag that's under way ended now.
 var draft: Courtyard? = none
-
-// Why the latest change was refused, if it was.
-pub var last_problem: Problem? = none
 
 live slot = storage.slot(
   "courtyard",
@@ -54,23 +53,22 @@ pub live notes = advice.for_plan(@yard, @plan, @counts)
 pub live can_undo = @history.can_undo()
 pub live can_redo = @history.can_redo()
 
-// Saves a changed courtyard. If it has a problem, this says what and returns false instead.
-pub fn commit(next: Courtyard, burst: Burst? = none) -> ignorable Bool {
+// Saves a changed courtyard. If it has a problem, this says what instead.
+pub fn commit(next: Courtyard, burst: Burst? = none) -> ignorable Outcome {
   @draft = none
-  @last_problem = next.problem()
-  if @last_problem is some(problem) {
+  if next.problem() is some(problem) {
     toasts.show(problem.message, kind: :warning)
-    return false
+    return :refused(problem)
   }
 
-  if next == @saved { return true }
+  if next == @saved { return :saved }
   if burst is none or burst != @last_burst { @history.record(version()) }
   @last_burst = burst
   @slot.set(next)
-  true
+  :saved
 }
 
-pub fn change(make_change: fn(edit Courtyard)) {
+pub fn change(make_change: fn(edit Courtyard)) -> ignorable Outcome {
   var next = copy @saved
   make_change(edit next)
   commit(next)
@@ -79,14 +77,14 @@ pub fn change(make_change: fn(edit Courtyard)) {
 // Shows a new courtyard, a file's or the sample, and sets aside the one that was on show.
 pub fn replace(next: Courtyard) -> Bool {
   leaving = copy @saved
-  if not commit(next) { return false }
+  if commit(next) != :saved { return false }
   @aside_slot.change(kept => kept = set_aside.after_replacing(kept, leaving))
   true
 }
 
 pub fn bring_back(back: Courtyard) -> Bool {
   leaving = copy @saved
-  if not commit(back) { return false }
+  if commit(back) != :saved { return false }
   @aside_slot.change(kept => kept = set_aside.after_bringing_back(kept, leaving, back))
   true
 }

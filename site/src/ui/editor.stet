@@ -64,5 +64,6 @@ pub fn nudge(right: Int, down: Int) {
 
 pub fn remove_selected() {
   part = @selected else return
-  if document.commit(parts.without(document.saved, part) else return) { start_afresh() }
+  rest = parts.without(document.saved, part) else return
+  if document.commit(rest) == :saved { start_afresh() }
 }

@@ -4,8 +4,8 @@ import ../visits { enter, open_with, saved }
 
 with test_tabs
 
-const limit = "People per metre of exit"
-const qibla = "Qibla, from north"
+const limit_field = "People per metre of exit"
+const qibla_field = "Qibla, from north"
 
 type Route = click | print
 
@@ -24,9 +24,9 @@ test "a figure that's refused on the way to the sheet gets a notice, which stays
   set_time_limit(180s)
   route = each(Route.click, Route.print)
   for (field, text, notice) in [
-    (limit, "42.5", "People per metre of exit: Enter a whole number from 10 to 500."),
-    (qibla, "-65", "Qibla, from north: Enter 0 to 360 degrees."),
-    (qibla, "295°", "Qibla, from north: "),
+    (limit_field, "42.5", "People per metre of exit: Enter a whole number from 10 to 500."),
+    (qibla_field, "-65", "Qibla, from north: Enter 0 to 360 degrees."),
+    (qibla_field, "295°", "Qibla, from north: "),
   ] {
     tab = open_with(long_hall(none))
     tab.set_frame_rate(1)
@@ -42,8 +42,8 @@ test "a figure that's refused on the way to the sheet gets a notice, which stays
 test "one that's allowed is used without Enter, and has no notice" {
   route = each(Route.click, Route.print)
   tab = open_with(long_hall(none))
-  enter(tab, limit, "42.5")
-  tab.type(limit, "42")
+  enter(tab, limit_field, "42.5")
+  tab.type(limit_field, "42")
   go_to_the_sheet(tab, route)
   expect tab.texts(css(".summary strong")) == ["49 places"] and tab.count(css("[role=alert]")) == 0
 }
@@ -106,22 +106,22 @@ test "and one that goes because something else is clicked or tapped" {
 
 test "a notice comes even if the field had the focus again, and goes on the way back to the plan" {
   tab = open_with(long_hall(none))
-  tab.type(qibla, "-65")
+  tab.type(qibla_field, "-65")
   tab.press("tab")
-  tab.focus(qibla)
+  tab.focus(qibla_field)
   go_to_the_sheet(tab, :print)
   expect has_notice(tab, "Qibla, from north: Enter 0 to 360 degrees.")
   tab.click("Plan")
-  expect not has_notice(tab, qibla)
+  expect not has_notice(tab, qibla_field)
   tab.click("Marking sheet")
-  expect not has_notice(tab, qibla)
+  expect not has_notice(tab, qibla_field)
 }
 
 test "there's none once the old figure is typed again, or another is set from the map" {
   tab = open_with(long_hall(none))
   enter(tab, "Row depth", "120")
   tab.type("Row depth", "1.20")
-  enter(tab, qibla, "-65")
+  enter(tab, qibla_field, "-65")
   tab.click(css("summary"))
   tab.type("Latitude", "-6.1754")
   enter(tab, "Longitude", "106.8272")
@@ -133,9 +133,28 @@ test "no notice is printed over the sheet" {
   tab = open_with(long_hall(none))
   tab.type("Selected", "Corner A")
   enter(tab, "Down", "9")
-  tab.type(qibla, "295°")
+  tab.type(qibla_field, "295°")
   tab.click("Marking sheet")
   expect has_notice(tab, "Qibla, from north") and tab.screen().contains("The walls have to")
   tab.set_printing(true)
   expect not tab.screen().contains("Qibla, from north") and not tab.screen().contains("The walls")
+}
+
+test "a notice gives the complaint that was made, though the field's bounds have changed since" {
+  tab = open_with(long_hall(none))
+  tab.type("Selected", "Door 1")
+  enter(tab, "From corner C", "9")
+  enter(tab, "Width", "2")
+  tab.click("Marking sheet")
+  expect has_notice(tab, "From corner C: Enter 0.00 to 8.80 m.")
+}
+
+test "a complaint stays while the next figure is typed, and text that isn't a number gets none" {
+  tab = open_with(long_hall(none))
+  complaints = css(".side label [role=alert]")
+  enter(tab, "Row depth", "deep")
+  expect tab.count(complaints) == 0
+  enter(tab, "Row depth", "120")
+  tab.press("backspace")
+  expect tab.texts(complaints) == ["Enter 0.90 to 2.00 m."]
 }

@@ -7,7 +7,7 @@ import ../planning/courtyard {
   Aisle, Area, Barrier, Courtyard, Door, Group, Item, Pillar, Ticks, extent, millimetres,
 }
 import ../planning/wording
-import ./document
+import ./document { Outcome }
 import ./editor
 import ./fields { IconButton, LengthField }
 
@@ -63,7 +63,7 @@ view Measurements(yard: Courtyard, part: Part) {
 view WallFields(yard: Courtyard, index: Size) {
   fn add_corner() {
     middle = yard.walls()[index].at(0.5)
-    if document.commit(parts.with_new_corner(document.saved, :wall(index), 0, middle)) {
+    if document.commit(parts.with_new_corner(document.saved, :wall(index), 0, middle)) == :saved {
       editor.select(:corner(index + 1))
       Window.focus("selected")
     }
@@ -74,7 +74,7 @@ view WallFields(yard: Courtyard, index: Size) {
     length={millimetres(yard.walls()[index].length())}
     least={100}
     most={extent}
-    on.change={document.commit(parts.with_wall_length(document.saved, index, value))}
+    use_it={length => document.commit(parts.with_wall_length(document.saved, index, length))}
   />
   <small>
     "A new length moves the wall's second corner. Drag the dot in its middle to add a corner."
@@ -82,11 +82,13 @@ view WallFields(yard: Courtyard, index: Size) {
   <button on.click={add_corner()}>"Add a corner"</button>
 }
 
-view ItemFields(yard: Courtyard, index: Size) {
-  fn set(item: Item) { document.change(it => it.items[index] = item) }
+fn set_item(index: Size, item: Item) -> ignorable Outcome {
+  document.change(it => it.items[index] = item)
+}
 
+view ItemFields(yard: Courtyard, index: Size) {
   match yard.items[index] {
-    :door(door) => <DoorFields yard={yard} door={door} on.change={set(:door(value))}/>
+    :door(door) => <DoorFields yard={yard} index={index} door={door}/>
     :pillar(pillar) => {
       <Position yard={yard} part={:item(index)} index={0}/>
       <LengthField
@@ -94,13 +96,13 @@ view ItemFields(yard: Courtyard, index: Size) {
         length={pillar.width}
         least={100}
         most={20_000}
-        on.change={set(:pillar(Pillar { ..pillar, width: value }))}
+        use_it={width => set_item(index, :pillar(Pillar { ..pillar, width }))}
       />
       <label class="tick">
         <input
           type="checkbox"
           checked={pillar.is_round}
-          on.change={set(:pillar(Pillar { ..pillar, is_round: checked }))}
+          on.change={set_item(index, :pillar(Pillar { ..pillar, is_round: checked }))}
         />
         "Round"
       </label>
@@ -112,7 +114,7 @@ view ItemFields(yard: Courtyard, index: Size) {
         length={barrier.width}
         least={100}
         most={20_000}
-        on.change={set(:barrier(Barrier { ..barrier, width: value }))}
+        use_it={width => set_item(index, :barrier(Barrier { ..barrier, width }))}
       />
     }
     :aisle(aisle) => {
@@ -122,32 +124,34 @@ view ItemFields(yard: Courtyard, index: Size) {
         length={aisle.width}
         least={800}
         most={10_000}
-        on.change={set(:aisle(Aisle { ..aisle, width: value }))}
+        use_it={width => set_item(index, :aisle(Aisle { ..aisle, width }))}
       />
     }
-    :area(area) => <AreaFields yard={yard} index={index} area={area} on.change={set(:area(value))}/>
+    :area(area) => <AreaFields yard={yard} index={index} area={area}/>
   }
 }
 
-view DoorFields(yard: Courtyard, door: Door, on.change: Door) {
+view DoorFields(yard: Courtyard, index: Size, door: Door) {
   live doorway = yard.doorway(door)
   live wall = yard.walls()[@doorway.wall]
 
-  fn place(start: Int, width: Int) {
+  fn set(next: Door) -> ignorable Outcome { set_item(index, :door(next)) }
+
+  fn place(start: Int, width: Int) -> Outcome {
     at = parts.door_point(yard, @wall, F64(start + width / 2), width)
-    on.change(Door { ..door, width, at })
+    set(Door { ..door, width, at })
   }
 
-  fn move_to(index: Size) {
-    other = yard.walls()[index]
-    on.change(Door { ..door, at: parts.door_point(yard, other, other.length() / 2.0, door.width) })
+  fn move_to(wall_index: Size) {
+    other = yard.walls()[wall_index]
+    set(Door { ..door, at: parts.door_point(yard, other, other.length() / 2.0, door.width) })
   }
 
   <label class="both">
     "In"
     <select value={@doorway.wall} on.change={move_to(value)}>
-      for index in 0..yard.corners.size {
-        <option value={index}>{Part.wall(index).name_in(yard)}</option>
+      for other in 0..yard.corners.size {
+        <option value={other}>{Part.wall(other).name_in(yard)}</option>
       }
     </select>
   </label>
@@ -156,25 +160,25 @@ view DoorFields(yard: Courtyard, door: Door, on.change: Door) {
     length={@doorway.start}
     least={0}
     most={millimetres(@wall.length()) - @doorway.width}
-    on.change={place(value, door.width)}
+    use_it={start => place(start, door.width)}
   />
   <LengthField
     label="Width"
     length={door.width}
     least={800}
     most={10_000}
-    on.change={place(@doorway.start, value)}
+    use_it={width => place(@doorway.start, width)}
   />
   <label class="tick both">
     <input
       type="checkbox"
       checked={door.is_exit}
-      on.change={on.change(Door { ..door, is_exit: checked })}
+      on.change={set(Door { ..door, is_exit: checked })}
     />
     "People can leave by this door"
   </label>
   if door.is_exit {
-    <TickFields ticks={door.ticks} on.change={on.change(Door { ..door, ticks: value })}/>
+    <TickFields ticks={door.ticks} on.change={set(Door { ..door, ticks: value })}/>
   }
 }
 
@@ -195,7 +199,9 @@ view TickFields(ticks: Ticks, on.change: Ticks) {
   </fieldset>
 }
 
-view AreaFields(yard: Courtyard, index: Size, area: Area, on.change: Area) {
+view AreaFields(yard: Courtyard, index: Size, area: Area) {
+  fn set(next: Area) { set_item(index, :area(next)) }
+
   fn add_corner_after(corner: Size) {
     middle = Outline(area.corners).edges[corner].at(0.5)
     document.commit(parts.with_new_corner(document.saved, :item(index), corner, middle))
@@ -203,7 +209,7 @@ view AreaFields(yard: Courtyard, index: Size, area: Area, on.change: Area) {
 
   <label class="both">
     "For"
-    <select value={area.group} on.change={on.change(Area { ..area, group: value })}>
+    <select value={area.group} on.change={set(Area { ..area, group: value })}>
       for group in Group.all.reversed() { <option value={group.name}>{group.label}</option> }
     </select>
   </label>
@@ -219,7 +225,7 @@ view AreaFields(yard: Courtyard, index: Size, area: Area, on.change: Area) {
         label="Remove corner {corner + 1}"
         icon={icons.x}
         disabled={area.corners.size <= 3}
-        on.click={on.change(Area {
+        on.click={set(Area {
           ..area,
           corners: area.corners[..corner] + area.corners[corner + 1..],
         })}
@@ -235,7 +241,7 @@ view Ends(yard: Courtyard, part: Part) {
 
 // One of the part's points, measured from the small cross on the plan.
 view Position(yard: Courtyard, part: Part, index: Size, name: Str = "") {
-  fn move_to(point: Point) {
+  fn move_to(point: Point) -> Outcome {
     document.commit(parts.with_point(document.saved, part, index, point))
   }
 
@@ -251,13 +257,13 @@ view Position(yard: Courtyard, part: Part, index: Size, name: Str = "") {
     length={point.x}
     least={-extent}
     most={extent}
-    on.change={move_to(Point(value, point.y))}
+    use_it={x => move_to(Point(x, point.y))}
   />
   <LengthField
     label={down}
     length={point.y}
     least={-extent}
     most={extent}
-    on.change={move_to(Point(point.x, value))}
+    use_it={y => move_to(Point(point.x, y))}
   />
 }

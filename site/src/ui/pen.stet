@@ -103,7 +103,7 @@ pub fn draw_unaided() {
 fn draw(take points: List<Point>) {
   held = @tool else return
   count = document.saved.items.size
-  is_drawn = document.commit(held.drawn(document.saved, points))
+  is_drawn = document.commit(held.drawn(document.saved, points)) == :saved
 
   // An outline that's refused keeps its corners, so that the wrong one can be taken back.
   if is_drawn or held.stroke != :outline { clear() }

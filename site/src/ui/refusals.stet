@@ -1,57 +1,49 @@
 // A field's complaint goes when the field does, so a figure that it hasn't taken leaves a notice.
 import widgets/toasts
-import ./document
+import ./document { Outcome }
 
 // Each names a field that has gone, and gives its complaint.
 var dropped = List<Text>()
 
 pub fn forget() { @dropped.clear() }
 
-// `figure` is the one that's in use, and `rule` is the complaint about one that isn't allowed.
-pub helper check(label: Str, rule: Str, figure: Int?) {
-  // This is shown beside the field, until that next has the focus.
-  pub var complaint = ""
+// What has become of the last thing that was typed in a field, and the `rule` that it broke.
+pub type Entry =
+  | settled
+  | being_typed
+  | unreadable(rule: Text)
+  | out_of_bounds(rule: Text)
+  | passed_on(Outcome)
 
-  // This lasts until something else is typed, since just coming back to the window gives the focus.
-  var unheeded = ""
-  var is_typing = false
+// Leaves a notice if the field goes while its entry stands refused. `figure` is the one that's in
+// use.
+pub helper watch(label: Str, figure: Int?) {
+  pub var entry = Entry.settled
+
+  pub fn set(next: Entry) { @entry = next }
 
   task follow_the_figure {
     restart on figure
 
-    @unheeded = ""
+    @entry = :settled
   }
 
   task leave_a_notice {
-    on_exit(() => if not @unheeded.is_empty() { @dropped.push("{label}: {@unheeded}") })
+    on_exit(() => if why_refused(@entry) is some(why) { @dropped.push("{label}: {why}") })
     await until false
   }
+}
 
-  pub fn hide_complaint() { @complaint = "" }
-
-  pub fn start_typing() { (@is_typing, @unheeded) = (true, "") }
-
-  // This comes after `enter`, which a field never calls for text that isn't a number.
-  pub fn stop_typing() {
-    if @is_typing { judge(false) }
-  }
-
-  pub fn judge(is_allowed: Bool) {
-    @is_typing = false
-    @unheeded = if is_allowed { "" } else { rule }
-  }
-
-  pub fn enter(is_allowed: Bool, use_it: fn()) {
-    judge(is_allowed)
-    @complaint = @unheeded
-    if not is_allowed { return }
-    use_it()
-    if document.last_problem is some(problem) { @unheeded = problem.message }
+fn why_refused(entry: Entry) -> Text? {
+  match entry {
+    :unreadable(rule) | :out_of_bounds(rule) => rule
+    :passed_on(:refused(problem)) => "{problem.message}"
+    :settled | :being_typed | :passed_on(:saved) => none
   }
 }
 
 // On the plan, a field goes when something else is selected.
-pub view Toasts() {
+pub view NoticesAsToasts() {
   task announce {
     restart on @dropped
 
@@ -60,8 +52,8 @@ pub view Toasts() {
   }
 }
 
-// These stay above the sheet, since a toast could be over before the Print dialog is closed.
-pub view Notes() {
+// These stay until the sheet goes, since a toast could be over before the Print dialog is closed.
+pub view NoticesAboveTheSheet() {
   for i, notice in @dropped key i {
     <div class="note refusal" role="alert">
       <strong>{notice}</strong>

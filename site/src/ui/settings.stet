@@ -1,10 +1,9 @@
 // The panels for the prayer direction, the limit on the exits and the size of a place.
 import ../planning/courtyard { Courtyard, FewestPlaces, Sizes }
-import ../planning/qibla
+import ../planning/qibla { Axis }
 import ../planning/wording
 import ./document
-import ./fields { BearingField, LengthField, LimitField }
-import ./refusals
+import ./fields { AxisField, BearingField, Complaint, LengthField, LimitField }
 
 pub view Direction(yard: Courtyard) {
   <section aria-label="Prayer direction">
@@ -14,12 +13,12 @@ pub view Direction(yard: Courtyard) {
       <BearingField
         label="Qibla, from north"
         bearing={yard.qibla}
-        on.change={document.change(it => it.qibla = value)}
+        use_it={bearing => document.change(it => it.qibla = bearing)}
       />
       <BearingField
         label="Top of the plan faces"
         bearing={yard.plan_top}
-        on.change={document.change(it => it.plan_top = value)}
+        use_it={bearing => document.change(it => it.plan_top = bearing)}
       />
     </div>
     <details>
@@ -54,42 +53,23 @@ pub view Compass(yard: Courtyard) {
 view PlaceForm() {
   var latitude: F64? = none
   var longitude: F64? = none
-  var is_refused = false
-  live latitude_check = refusals.check("Latitude", "Enter a latitude between -90 and 90.", none)
-  live longitude_check = refusals.check("Longitude", "Enter a longitude from -180 to 180.", none)
+  var complaint = ""
 
   fn use_place() {
-    found = qibla.from_place(@latitude else F64.nan(), @longitude else F64.nan())
-    @is_refused = found is none
-    if found is some(bearing) { document.change(it => it.qibla = bearing) }
+    if (@latitude, @longitude) is (some(north), some(east))
+        and qibla.from_place(north, east) is some(bearing) {
+      @complaint = ""
+      document.change(it => it.qibla = bearing)
+    } else {
+      @complaint =
+        "Enter {Axis.latitude.allowed} and {Axis.longitude.allowed}, away from the Kaaba itself."
+    }
   }
 
   <form class="pairs" on.submit={use_place()}>
-    <label>
-      "Latitude"
-      <input
-        placeholder="-6.1754"
-        value={edit @latitude}
-        on.input={@latitude_check.judge(
-          value.is_blank() or qibla.is_on_the_map(@latitude else F64.nan(), 0.0)
-        )}
-      />
-    </label>
-    <label>
-      "Longitude"
-      <input
-        placeholder="106.8272"
-        value={edit @longitude}
-        on.input={@longitude_check.judge(
-          value.is_blank() or qibla.is_on_the_map(0.0, @longitude else F64.nan())
-        )}
-      />
-    </label>
-    if @is_refused {
-      <small class="danger" role="alert">
-        "Enter a latitude between -90 and 90 and a longitude from -180 to 180, away from the Kaaba itself."
-      </small>
-    }
+    <AxisField axis={:latitude} degrees={edit @latitude} placeholder="-6.1754"/>
+    <AxisField axis={:longitude} degrees={edit @longitude} placeholder="106.8272"/>
+    <Complaint words={@complaint}/>
     <small>"This is from true north, so measure the plan's top from true north too."</small>
     <button>"Set the qibla"</button>
   </form>
@@ -101,7 +81,7 @@ pub view Limit(yard: Courtyard) {
     <LimitField
       label="People per metre of exit"
       figure={yard.people_per_metre}
-      on.change={document.change(it => it.people_per_metre = value)}
+      use_it={figure => document.change(it => it.people_per_metre = figure)}
     />
   </section>
 }
@@ -115,21 +95,21 @@ pub view PlaceSizes(sizes: Sizes, starts_on_marks: Bool) {
         length={sizes.place_width}
         least={450}
         most={1200}
-        on.change={document.change(it => it.sizes.place_width = value)}
+        use_it={width => document.change(it => it.sizes.place_width = width)}
       />
       <LengthField
         label="Row depth"
         length={sizes.row_depth}
         least={900}
         most={2000}
-        on.change={document.change(it => it.sizes.row_depth = value)}
+        use_it={depth => document.change(it => it.sizes.row_depth = depth)}
       />
       <LengthField
         label="Chair width"
         length={sizes.chair_width}
         least={450}
         most={1200}
-        on.change={document.change(it => it.sizes.chair_width = value)}
+        use_it={width => document.change(it => it.sizes.chair_width = width)}
       />
       <label>
         "Shortest stretch"
