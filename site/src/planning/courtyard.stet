@@ -17,13 +17,32 @@ pub fn bearing(degrees: F64) -> Bearing {
   (degrees * 10.0).round().to_int_clamped().floor_mod(3600)
 }
 
-// Lengths are in millimetres.
-pub type PlaceWidth = Int where 450 <= it <= 1200
-pub type RowDepth = Int where 900 <= it <= 2000
-pub type PassageWidth = Int where 800 <= it <= 10_000
-pub type Thickness = Int where 100 <= it <= 20_000
-pub type FewestPlaces = Int where 1 <= it <= 10
-pub type PeoplePerMetre = Int where 10 <= it <= 500
+// The page's fields take their bounds from here too. Lengths are in millimetres.
+pub const min_place_width = 450
+pub const max_place_width = 1200
+pub type PlaceWidth = Int where min_place_width <= it <= max_place_width
+
+pub const min_row_depth = 900
+pub const max_row_depth = 2000
+pub type RowDepth = Int where min_row_depth <= it <= max_row_depth
+
+pub const min_passage_width = 800
+pub const max_passage_width = 10_000
+pub type PassageWidth = Int where min_passage_width <= it <= max_passage_width
+
+pub const min_thickness = 100
+pub const max_thickness = 20_000
+pub type Thickness = Int where min_thickness <= it <= max_thickness
+
+pub const max_fewest_places = 10
+pub type FewestPlaces = Int where 1 <= it <= max_fewest_places
+
+pub const min_people_per_metre = 10
+pub const max_people_per_metre = 500
+pub type PeoplePerMetre = Int where min_people_per_metre <= it <= max_people_per_metre
+
+// No wall, aisle or barrier is shorter than this.
+pub const min_length = 100
 
 // Where areas overlap, the floor goes to the group that's first in this table.
 pub table Group | label: Str | area_label: Str {
@@ -229,7 +248,7 @@ fn Item.problem(self) -> Problem? {
   }
 }
 
-fn is_too_short(line: Segment) -> Bool { line.length() < 100.0 }
+fn is_too_short(line: Segment) -> Bool { line.length() < F64(min_length) }
 
 // Reads a saved plan. It's none for anything that the page wouldn't have let someone draw.
 pub fn read(text: Str) -> Courtyard? {

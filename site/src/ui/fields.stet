@@ -2,7 +2,7 @@
 // allowed.
 import icons { Icon }
 import unicode
-import ../planning/courtyard { Bearing, PeoplePerMetre }
+import ../planning/courtyard { Bearing, PeoplePerMetre, max_people_per_metre, min_people_per_metre }
 import ../planning/qibla { Axis }
 import ../planning/wording
 import ./document { Outcome }
@@ -63,7 +63,7 @@ pub view BearingField(
   </Field>
 }
 
-const limit_rule = "Enter a whole number from 10 to 500."
+const limit_rule = "Enter a whole number from {min_people_per_metre} to {max_people_per_metre}."
 
 // It's read as text, so that whatever is wrong with it gets the same complaint.
 pub view LimitField(

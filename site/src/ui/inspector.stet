@@ -72,7 +72,7 @@ view WallFields(yard: Courtyard, index: Size) {
   <LengthField
     label="Length"
     length={millimetres(yard.walls()[index].length())}
-    least={100}
+    least={courtyard.min_length}
     most={extent}
     use_it={length => document.commit(parts.with_wall_length(document.saved, index, length))}
   />
@@ -94,8 +94,8 @@ view ItemFields(yard: Courtyard, index: Size) {
       <LengthField
         label="Width"
         length={pillar.width}
-        least={100}
-        most={20_000}
+        least={courtyard.min_thickness}
+        most={courtyard.max_thickness}
         use_it={width => set_item(index, :pillar(Pillar { ..pillar, width }))}
       />
       <label class="tick">
@@ -112,8 +112,8 @@ view ItemFields(yard: Courtyard, index: Size) {
       <LengthField
         label="Width"
         length={barrier.width}
-        least={100}
-        most={20_000}
+        least={courtyard.min_thickness}
+        most={courtyard.max_thickness}
         use_it={width => set_item(index, :barrier(Barrier { ..barrier, width }))}
       />
     }
@@ -122,8 +122,8 @@ view ItemFields(yard: Courtyard, index: Size) {
       <LengthField
         label="Width"
         length={aisle.width}
-        least={800}
-        most={10_000}
+        least={courtyard.min_passage_width}
+        most={courtyard.max_passage_width}
         use_it={width => set_item(index, :aisle(Aisle { ..aisle, width }))}
       />
     }
@@ -165,8 +165,8 @@ view DoorFields(yard: Courtyard, index: Size, door: Door) {
   <LengthField
     label="Width"
     length={door.width}
-    least={800}
-    most={10_000}
+    least={courtyard.min_passage_width}
+    most={courtyard.max_passage_width}
     use_it={width => place(@doorway.start, width)}
   />
   <label class="tick both">

@@ -93,22 +93,22 @@ pub view PlaceSizes(sizes: Sizes, starts_on_marks: Bool) {
       <LengthField
         label="Place width"
         length={sizes.place_width}
-        least={450}
-        most={1200}
+        least={courtyard.min_place_width}
+        most={courtyard.max_place_width}
         use_it={width => document.change(it => it.sizes.place_width = width)}
       />
       <LengthField
         label="Row depth"
         length={sizes.row_depth}
-        least={900}
-        most={2000}
+        least={courtyard.min_row_depth}
+        most={courtyard.max_row_depth}
         use_it={depth => document.change(it => it.sizes.row_depth = depth)}
       />
       <LengthField
         label="Chair width"
         length={sizes.chair_width}
-        least={450}
-        most={1200}
+        least={courtyard.min_place_width}
+        most={courtyard.max_place_width}
         use_it={width => document.change(it => it.sizes.chair_width = width)}
       />
       <label>
@@ -117,7 +117,9 @@ pub view PlaceSizes(sizes: Sizes, starts_on_marks: Bool) {
           value={sizes.fewest_places}
           on.change={document.change(it => it.sizes.fewest_places = value)}
         >
-          for count in 1..=10 { <option value={count}>{wording.places(count)}</option> }
+          for count in 1..=courtyard.max_fewest_places {
+            <option value={count}>{wording.places(count)}</option>
+          }
         </select>
       </label>
       <label class="tick both">
