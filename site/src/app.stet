@@ -106,7 +106,7 @@ view Workspace() {
   <Toolbar/>
   <Stage/>
   <aside class="side" on.mount={pressing.watch(element)}>
-    <Tally yard={document.yard} plan={document.plan} notes={pressing.notes}/>
+    <Tally yard={document.yard} plan={document.plan} steady={pressing.steady}/>
     <Inspector yard={document.yard}/>
     <Direction yard={document.yard}/>
     <Slide
@@ -115,7 +115,7 @@ view Workspace() {
       is_by_hand={document.yard.slide is not none}
     />
     <Limit yard={document.yard}/>
-    <Exits yard={pressing.notes.yard} seating={pressing.notes.seating}/>
+    <Exits yard={pressing.steady.yard} seating={pressing.steady.seating}/>
     <PlaceSizes sizes={document.yard.sizes} starts_on_marks={document.yard.starts_on_marks}/>
   </aside>
 }

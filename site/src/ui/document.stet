@@ -74,18 +74,18 @@ pub fn change(make_change: fn(edit Courtyard)) -> ignorable Outcome {
   commit(next)
 }
 
-// Shows a new courtyard, a file's or the sample, and sets aside the one that was on show.
-pub fn replace(next: Courtyard) -> Bool {
-  leaving = copy @saved
-  if commit(next) != :saved { return false }
-  @aside_slot.change(kept => kept = set_aside.after_replacing(kept, leaving))
-  true
-}
+// A courtyard that's shown is one of those set aside, or else a new one, a file's or the sample.
+pub type Source = set_aside | elsewhere
 
-pub fn bring_back(back: Courtyard) -> Bool {
+// Shows another courtyard, and sets aside the one that was on show. Returns false if it didn't.
+pub fn switch_to(next: Courtyard, from: Source) -> Bool {
   leaving = copy @saved
-  if commit(back) != :saved { return false }
-  @aside_slot.change(kept => kept = set_aside.after_bringing_back(kept, leaving, back))
+  if next == leaving or commit(next) != :saved { return false }
+  @aside_slot.change(kept => kept = match from {
+    :set_aside => set_aside.after_bringing_back(kept, leaving, next)
+    :elsewhere => set_aside.after_replacing(kept, leaving)
+  })
+
   true
 }
 

@@ -36,24 +36,22 @@ pub view FileMenu() {
     <menus.MenuItem on.click={start_new()}>"Start a new one…"</menus.MenuItem>
     <menus.MenuItem on.click={@is_opening = true}>"Open a file…"</menus.MenuItem>
     <menus.MenuItem on.click={download()}>"Save to a file"</menus.MenuItem>
-    <menus.MenuItem on.click={replace_with(sample.ministry())}>"Show the sample"</menus.MenuItem>
+    <menus.MenuItem on.click={show(sample.ministry())}>"Show the sample"</menus.MenuItem>
     for i, yard in document.aside key i {
       if yard == document.saved { continue }
-      <menus.MenuItem on.click={bring_back(yard)}>"Bring back {title(yard)}"</menus.MenuItem>
+      <menus.MenuItem on.click={show(yard, from: :set_aside)}>
+        "Bring back {title(yard)}"
+      </menus.MenuItem>
     }
   </menus.Menu>
   if @is_starting { <NewDialog on.close={@is_starting = false}/> }
   if @is_opening { <OpenDialog on.close={@is_opening = false}/> }
 }
 
-fn replace_with(yard: Courtyard) { switch_to(yard, () => document.replace(yard)) }
-
-fn bring_back(yard: Courtyard) { switch_to(yard, () => document.bring_back(yard)) }
-
-fn switch_to(yard: Courtyard, show_it: fn() -> Bool) {
+fn show(yard: Courtyard, from: document.Source = :elsewhere) {
   pen.pick_up(none)
   viewport.fit()
-  if yard != document.saved and show_it() {
+  if document.switch_to(yard, from) {
     toasts.show("Undo brings back the courtyard that was here before.")
   }
 }
@@ -83,7 +81,7 @@ view NewDialog(on.close) {
       courtyard.millimetres(down * 1000.0),
     )
     yard = Courtyard { ..walls, name: @name.trim(), qibla: courtyard.bearing(degrees) }
-    replace_with(parts.with_imam_in_front(yard))
+    show(parts.with_imam_in_front(yard))
     on.close()
   }
 
@@ -128,7 +126,7 @@ view OpenDialog(on.close) {
     text = if Files.size(file) <= largest_file { await Files.read_text(file) } else { none }
     found = courtyard.read(text else "")
     @is_refused = found is none
-    replace_with(found else return)
+    show(found else return)
     await on.close()
   }
 

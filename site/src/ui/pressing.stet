@@ -6,19 +6,21 @@ import ../planning/courtyard { Courtyard }
 import ../planning/seating { Seating }
 import ./document
 
-// The ways out are listed from the seating, and take more lines with some limits than with others.
-pub data Notes { yard: Courtyard, advice: List<Advice>, seating: Seating }
+// What the panel's notes and lists are drawn from. The ways out are listed from the seating, and
+// take more lines with some limits than with others.
+pub data Snapshot { yard: Courtyard, notes: List<Advice>, seating: Seating }
 
-var held: Notes? = none
+var held: Snapshot? = none
 
 pub live is_down = @held is not none
 
-pub live notes = @held
-  else Notes { yard: document.yard, advice: document.notes, seating: document.plan.seating }
+// This follows the plan, except during a press.
+pub live steady = @held
+  else Snapshot { yard: document.yard, notes: document.notes, seating: document.plan.seating }
 
 // A finger's tap sends these mouse events too, and only then moves the focus.
 pub fn watch(panel: HTMLElement) {
-  panel.on_mousedown(_ => @held = @notes)
+  panel.on_mousedown(_ => @held = @steady)
   window.on_click(_ => @held = none)
 
   // A slider's notes follow it, and a press on a list may end with no click.

@@ -12,9 +12,9 @@ import ./document
 import ./editor
 import ./files
 import ./pen
-import ./pressing { Notes }
+import ./pressing { Snapshot }
 
-pub view Tally(yard: Courtyard, plan: Plan, notes: Notes) {
+pub view Tally(yard: Courtyard, plan: Plan, steady: Snapshot) {
   live places = plan.seating.places()
 
   <section class="tally" aria-label="Places">
@@ -31,7 +31,7 @@ pub view Tally(yard: Courtyard, plan: Plan, notes: Notes) {
         "The plan that was saved in this browser couldn't be read, so this is the sample."
       </p>
     }
-    if notes.yard == sample.ministry() {
+    if steady.yard == sample.ministry() {
       <p class="muted">
         "This is a sample to try things on. "
         <button class="link" on.click={files.start_new()}>"Start your own"</button>
@@ -49,7 +49,7 @@ pub view Tally(yard: Courtyard, plan: Plan, notes: Notes) {
         </div>
       }
     </dl>
-    for i, note in notes.advice key i { <Note yard={notes.yard} note={note}/> }
+    for i, note in steady.notes key i { <Note yard={steady.yard} note={note}/> }
   </section>
 }
 
