@@ -3,8 +3,8 @@ import test_tabs { BrowserTab, css }
 import ./marking/strings
 import ./planning/courtyard { Courtyard, Item }
 import ./planning/plan { Plan }
-import ./planning/sketches { aisle, area, at, exit, exit_for, pillar }
-import ./visits { drag_across, enter, marks_tick, open_with, saved, total }
+import ./planning/sketches { aisle, area, at, exit, exit_for, hall_of_length, pillar }
+import ./visits { drag_across, enter, marks_tick, open_with, print_on_a4, saved, total }
 
 // It's 100 m by 80 m, with 10 aisles and 80 pillars.
 fn grand_court() -> Courtyard {
@@ -45,8 +45,7 @@ test "its ten exits are shared out, and its sheet still fits the paper" with tes
   given = [181, 600, 600, 600, 600, 600, 600, 600, 600, 600]
   expect tab.texts(css(".exits .number")) == given.map(people => "{people} of 600")
   expect total(tab) == "5,581 places"
-  tab.resize(688, 1000)
-  tab.set_printing(true)
+  print_on_a4(tab)
   expect tab.count(css(".carpets tbody tr"), showing: "Door 10") > 0
   expect not tab.overflows_horizontally(css("html, .exits, .carpets, .data-table"))
 }
@@ -59,8 +58,7 @@ test "its carpets move to marks with no place lost, and its sheet still fits the
   tab.click(marks_tick)
   expect total(tab) == places and tab.count(css(".carpet")) == carpets
   tab.click("Marking sheet")
-  tab.resize(688, 1000)
-  tab.set_printing(true)
+  print_on_a4(tab)
   along = tab.texts(css(".carpets tbody td:nth-child(5)"))
 
   // With the tick off, 89 figures are round.
@@ -82,12 +80,7 @@ test "every row and carpet reaches the paper, from either tab and at any length"
   set_time_limit(300s)
   length = each(400, 6000, 20_000)
   is_from_the_sheet = each(false, true)
-  items: List<Item> = [
-    exit(500, length),
-    aisle(500, length, 500, 0),
-    area(:men, 0, 0, 1000, length),
-  ]
-  tab = open_with(Courtyard { ..courtyard.rectangle(10_000, 10 * length), items })
+  tab = open_with(hall_of_length(length))
   tab.type("Row depth", "0.9")
   if is_from_the_sheet { tab.click("Marking sheet") }
   expect_whole_sheet_printed(tab)

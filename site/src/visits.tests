@@ -25,6 +25,12 @@ pub fn saved(tab: BrowserTab) -> Courtyard {
   courtyard.read(text) else panic("what's saved can be read")
 }
 
+// 688 pixels is the width of A4, inside its margins.
+pub fn print_on_a4(tab: BrowserTab) {
+  tab.resize(688, 1000)
+  tab.set_printing(true)
+}
+
 // These take centimetres on the plan.
 pub fn point_at(tab: BrowserTab, x: Int, y: Int) {
   tab.point_at(css(".plan"), F64(x * 10), F64(y * 10))

@@ -5,7 +5,7 @@ import ../planning/courtyard { Courtyard, Item, Pillar, Sizes }
 import ../planning/plan { Plan }
 import ../planning/sample
 import ../planning/seating { Stretch }
-import ../planning/sketches { aisle, area, at, barrier, exit, pillar, square_pillar, ticked }
+import ../planning/sketches { aisle, area, at, barrier, exit, on_marks, pillar, square_pillar }
 import ../planning/surveyor { Sketch, Spot, distance, is_within, on_drawing, room_beside, spot }
 import ../planning/wording { letters }
 import ./lines { CarpetLine, RowLine }
@@ -342,7 +342,7 @@ fn follow_the_sheet(yard: Courtyard) {
 
 test "a crew can follow the sheet of the sample" {
   set_time_limit(120s)
-  follow_the_sheet(each(sample.ministry(), ticked(sample.ministry())))
+  follow_the_sheet(each(sample.ministry(), on_marks(sample.ministry())))
 }
 
 test "a crew can follow the sheet of a crooked courtyard" (sketch: Sketch) {
@@ -357,7 +357,7 @@ test "a crew can follow the sheet of a courtyard where things line up" (grid: Gr
 
 test "a crew can follow the sheet when carpets start on marks" (sketch: Sketch) {
   set_time_limit(120s)
-  follow_the_sheet(ticked(sketch.drawn()))
+  follow_the_sheet(on_marks(sketch.drawn()))
 }
 
 test "a crew can follow the sheet where a corner is just behind the end of a barrier" {

@@ -5,9 +5,11 @@ import ../planning/sketches { at, colonnade, enclosure, four_pillars, small_cour
 
 const sample_tapes: [u8] = embed "golden/sample_tapes.txt"
 
-fn printed(yard: Courtyard) -> List<CarpetLine> {
-  seating = Plan.of(yard).seating
-  strings.strings_for(seating).flat_map(string => carpet_lines(yard, seating.floor, string))
+// Each carpet's line on the courtyard's sheet.
+pub fn printed(yard: Courtyard) -> List<CarpetLine> {
+  plan = Plan.of(yard)
+  expect plan.refused == 0
+  strings.strings_for(plan.seating).flat_map(it => carpet_lines(yard, plan.seating.floor, it))
 }
 
 fn ends(carpets: [CarpetLine]) -> List<Text> { carpets.flat_map(it => [it.left, it.right].list()) }

@@ -2,7 +2,8 @@ import ./courtyard { Item, Sizes }
 import ./plan { places_by_slide }
 import ./sample
 import ./sketches {
-  aisle, area, at, back_rows_for_women, bare_hall, barrier, exit, exit_for, hall, long_hall, pillar,
+  aisle, area, at, back_rows_for_women, bare_hall, barrier, exit, exit_for, hall, pillar,
+  six_row_hall,
 }
 import ./usher { Evening, with_no_rules }
 
@@ -87,13 +88,13 @@ test "a group with no places is told of its best slide, just if there is one" (
 
 test "each place that's left out is in the one note that says why" {
   more: List<Item> = [back_rows_for_women(), area(:chairs, 0, 0, 500, 120), pillar(775, 60)]
-  expect advice_on(long_hall(25, more, [:men]))
+  expect advice_on(six_row_hall(25, more, [:men]))
     == [:cut_off(3), :no_exit_for(:chairs, 5), :no_exit_for(:women, 28), :exits_full(15)]
 }
 
 test "places that no exit takes don't make it say that there's no room" {
-  expect advice_on(long_hall(none, [], [:women])) == [:no_exit_for(:men, 84)]
-  expect advice_on(long_hall(11, [back_rows_for_women()])) == [:exits_full(71)]
+  expect advice_on(six_row_hall(none, [], [:women])) == [:no_exit_for(:men, 84)]
+  expect advice_on(six_row_hall(11, [back_rows_for_women()])) == [:exits_full(71)]
 
   // The door takes 8, and the shortest stretch is 9.
   narrow = bare_hall([exit(60, 600, 80), aisle(60, 600, 60, 0), area(:men, 0, 0, 1000, 120)])
@@ -103,13 +104,13 @@ test "places that no exit takes don't make it say that there's no room" {
 
 test "nor do they if they only fit at another slide" {
   chairs = area(:chairs, 560, 50, 800, 180)
-  expect advice_on(long_hall(none, [chairs], [:men])).is_empty()
+  expect advice_on(six_row_hall(none, [chairs], [:men])).is_empty()
   expect advice_on(bare_hall([exit_for([:men], 500, 600), aisle(500, 600, 500, 0), chairs]))
     .is_empty()
 }
 
 test "an area that's too small is still said to be, beside one whose places no exit takes" {
-  yard = long_hall(none, [back_rows_for_women(), area(:women, 0, 0, 15, 50)], [:men])
+  yard = six_row_hall(none, [back_rows_for_women(), area(:women, 0, 0, 15, 50)], [:men])
   expect advice_on(yard) == [:empty_area(4), :no_exit_for(:women, 28)]
 }
 

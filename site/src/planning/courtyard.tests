@@ -1,5 +1,5 @@
 import ./sample
-import ./sketches { odd_hall, ticked }
+import ./sketches { off_mark_hall, on_marks }
 
 const sample_before_limits: [u8] = embed "golden/sample_before_limits.json"
 const hall_before_marks: [u8] = embed "golden/hall_before_marks.json"
@@ -72,11 +72,11 @@ test "the figure and the ticks read back, unless the page wouldn't have allowed 
 
 test "carpets don't start on marks in an old plan, a new one or the sample" {
   yard = read(hall_before_marks.utf8_lossy()) else panic("it still opens")
-  expect yard == odd_hall()
+  expect yard == off_mark_hall()
   expect [yard, rectangle(6000, 4000), sample.ministry()].all(it => not it.starts_on_marks)
 }
 
 test "the tick for marks reads back, and is no reason to count the slides again" {
-  yard = ticked(odd_hall())
-  expect read(json.encode(yard)) == yard and yard.ground() == odd_hall().ground()
+  yard = on_marks(off_mark_hall())
+  expect read(json.encode(yard)) == yard and yard.ground() == off_mark_hall().ground()
 }

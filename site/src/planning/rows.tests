@@ -1,8 +1,8 @@
 import ./courtyard { Courtyard, Item, Sizes }
 import ./plan { Plan }
 import ./sketches {
-  aisle, area, at, bare_hall, barrier, exit, hall, long_hall, odd_hall, pillar, square_pillar,
-  wide_hall,
+  aisle, area, at, bare_hall, barrier, exit, hall, hand_slid_hall, pillar, six_row_hall,
+  square_pillar, wide_hall,
 }
 
 // Each run's exits, with the walk to each in centimetres.
@@ -70,18 +70,18 @@ fn places_in(yard: Courtyard) -> (List<Int>, Int) {
 }
 
 test "rows walk past a pillar on the aisle's edge with 95 cm, and not with 69" {
-  expect places_in(odd_hall([pillar(550, 120)], 120)) == (List.filled(12, 7), 0)
-  expect places_in(odd_hall([pillar(560, 94)], 120)) == (List.filled(11, 7), 6)
+  expect places_in(hand_slid_hall([pillar(550, 120)])) == (List.filled(12, 7), 0)
+  expect places_in(hand_slid_hall([pillar(560, 94)])) == (List.filled(11, 7), 6)
 }
 
 test "the best slide puts a line of such pillars between the rows" {
-  yard = long_hall(none, [120, 360, 600].map(y => pillar(560, y)))
+  yard = six_row_hall(none, [120, 360, 600].map(y => pillar(560, y)))
   expect Plan.of(yard).slide == 0
   expect places_in(yard) == ([7, 6, 7, 6, 7, 6, 7, 6, 7, 6, 7, 6], 0)
 }
 
 test "it makes no difference whether a pillar stands a centimetre over the aisle's edge" {
-  expect places_in(odd_hall([square_pillar(each(575, 576), 120, 50)], 200))
+  expect places_in(hand_slid_hall([square_pillar(each(575, 576), 120, 50)], aisle_width: 200))
     == (List.filled(12, 6), 0)
 }
 

@@ -3,7 +3,7 @@ import ./plan { Plan, places_by_slide, totals }
 import ./sample
 import ./sketches {
   aisle, aisle_short_of_a_door, area, back_rows_for_women, barrier, exit, exit_for, front_door,
-  hall, long_court, long_hall, pillar,
+  hall, long_court, six_row_hall,
 }
 
 // Each stretch's places and door number, from front to back and left to right.
@@ -22,36 +22,38 @@ fn turned_away(yard: Courtyard) -> (Int, Int) {
 }
 
 test "the front rows are served first, and the last to be served is shortened" {
-  expect given(long_hall(50)) == whole(8, 1) + [(4, 1)] and turned_away(long_hall(50)) == (24, 0)
-  expect given(long_hall(each(70, 500))) == whole(12, 1) and turned_away(long_hall(70)) == (0, 0)
+  expect given(six_row_hall(50)) == whole(8, 1) + [(4, 1)]
+    and turned_away(six_row_hall(50)) == (24, 0)
+  expect given(six_row_hall(each(70, 500))) == whole(12, 1)
+    and turned_away(six_row_hall(70)) == (0, 0)
 
   // The imam is 2 m from the left wall, and the aisle's edge is at 4.4 m.
-  plan = Plan.of(long_hall(50))
+  plan = Plan.of(six_row_hall(50))
   expect plan.seating.stretches[8].rect == Rect { left: 0, top: 4800, right: 2400, bottom: 6000 }
   expect plan.turned_away[0].rect == Rect { left: -1800, top: 4800, right: 0, bottom: 6000 }
 }
 
 test "a stretch isn't shortened to less than the shortest" {
-  expect given(long_hall(48)) == whole(8, 1) and turned_away(long_hall(48)) == (28, 0)
-  singles = Courtyard { ..long_hall(48), sizes: Sizes { fewest_places: 1 } }
+  expect given(six_row_hall(48)) == whole(8, 1) and turned_away(six_row_hall(48)) == (28, 0)
+  singles = Courtyard { ..six_row_hall(48), sizes: Sizes { fewest_places: 1 } }
   expect given(singles) == whole(8, 1) + [(1, 1)]
 }
 
 test "chairs are served before women, and women before men, however far back they are" {
-  yard = long_hall(40, [back_rows_for_women()])
+  yard = six_row_hall(40, [back_rows_for_women()])
   expect given(yard) == whole(2, 1) + [(6, 1)] + whole(4, 1) and turned_away(yard) == (36, 0)
   seating =
-    Plan.of(long_hall(10, [back_rows_for_women(), area(:chairs, 500, 600, 1000, 720)])).seating
+    Plan.of(six_row_hall(10, [back_rows_for_women(), area(:chairs, 500, 600, 1000, 720)])).seating
   expect Group.all.map(group => seating.places_for(group)) == [5, 7, 0]
 }
 
 test "a stretch goes on to a further exit that has room for it all" {
-  expect given(long_hall(none, [front_door()])) == whole(6, 2) + whole(6, 1)
-  expect given(long_hall(45, [front_door()])) == whole(5, 2) + whole(7, 1)
+  expect given(six_row_hall(none, [front_door()])) == whole(6, 2) + whole(6, 1)
+  expect given(six_row_hall(45, [front_door()])) == whole(5, 2) + whole(7, 1)
 }
 
 test "if no exit has, it takes the one with the most room" {
-  yard = long_hall(40, [front_door()])
+  yard = six_row_hall(40, [front_door()])
   expect given(yard) == whole(4, 2) + whole(6, 1) + [(6, 1), (4, 2)]
   expect turned_away(yard) == (4, 0)
   last = Plan.of(yard).seating.stretches[11]
@@ -65,7 +67,7 @@ test "of equally near exits it takes the lower number, and of equally roomy ones
     == whole(4, 2) + whole(6, 1)
 
   // Each door takes 12, so both have 5 left for the second row.
-  expect given(long_hall(10, [exit(500, 0)])) == [(7, 2), (7, 1), (5, 2), (5, 1)]
+  expect given(six_row_hall(10, [exit(500, 0)])) == [(7, 2), (7, 1), (5, 2), (5, 1)]
 }
 
 test "with no limit and all ticks, equally near exits are taken as they always were" {
@@ -74,13 +76,13 @@ test "with no limit and all ticks, equally near exits are taken as they always w
 
 test "each group keeps to its own doors, though another is nearer" {
   more: List<Item> = [back_rows_for_women(), front_door([:men])]
-  expect given(long_hall(none, more, [:women, :chairs])) == whole(8, 2) + whole(4, 1)
-  limited = long_hall(45, more, [:women, :chairs])
+  expect given(six_row_hall(none, more, [:women, :chairs])) == whole(8, 2) + whole(4, 1)
+  limited = six_row_hall(45, more, [:women, :chairs])
   expect given(limited) == whole(5, 2) + whole(4, 1) and turned_away(limited) == (21, 0)
 }
 
 test "a group that no exit is ticked for is left out" {
-  yard = long_hall(none, [back_rows_for_women()], [:men, :chairs])
+  yard = six_row_hall(none, [back_rows_for_women()], [:men, :chairs])
   expect given(yard) == whole(8, 1) and turned_away(yard) == (0, 28)
 }
 
@@ -92,14 +94,15 @@ test "a stretch that's open at both ends keeps the end that leads to its own exi
     aisle(960, 720, 960, 0, 80),
   ]
 
-  women = Plan.at(long_hall(10, more, [:men]), 0).seating.stretches.filter(it => it.group == :women)
+  women =
+    Plan.at(six_row_hall(10, more, [:men]), 0).seating.stretches.filter(it => it.group == :women)
   expect women.map(it => (it.rect.left, it.rect.right, it.way_out[0].from.x))
     == [(3600, 7200, 7200), (6000, 7200, 7200)]
 }
 
 test "floor that's given up opens no way out for the stretch behind it" {
   // The men between the women and the aisle have no exit, and the women's floor stays cut off.
-  plan = Plan.at(long_hall(none, [area(:women, 800, 0, 1000, 720)], [:women]), 0)
+  plan = Plan.at(six_row_hall(none, [area(:women, 800, 0, 1000, 720)], [:women]), 0)
   expect (plan.seating.places(), plan.cut_off_places()) == (0, 18)
 }
 
@@ -107,7 +110,7 @@ test "the best slide is the best once the exits are shared out" {
   for (figure, slide, places, full) in [
     (none, 500, 70, 0), (some(50), 500, 60, 10), (some(45), 0, 54, 2),
   ] {
-    drawn = long_hall(figure.map(it => it))
+    drawn = six_row_hall(figure.map(it => it))
     yard = Courtyard { ..drawn, items: drawn.items[..2] + [area(:men, 0, 50, 1000, 650)] }
     expect (Plan.of(yard).slide, Plan.of(yard).seating.places()) == (slide, places)
     expect totals(places_by_slide(yard)).max() == places and turned_away(yard) == (full, 0)

@@ -90,38 +90,44 @@ pub fn wide_hall(width: Int, more: [Item]) -> Courtyard {
   bare_hall([exit(500, 600), aisle(500, 600, 500, 0, width), area(:men, 0, 0, 1000, 600)] + more)
 }
 
-// Like the hall, but 7.2 m long, which gives twelve carpets of 7. Its exit is for these groups.
-pub fn long_hall(
+// Like the hall, but of any length, and with the imam 2 m from the left wall.
+pub fn hall_of_length(length: Int) -> Courtyard {
+  items: List<Item> = [
+    exit(500, length),
+    aisle(500, length, 500, 0),
+    area(:men, 0, 0, 1000, length),
+  ]
+  Courtyard { ..courtyard.rectangle(10_000, 10 * length), items, imam: at(200, 0) }
+}
+
+// It's 7.2 m long, which gives twelve carpets of 7. Its exit is for these groups.
+pub fn six_row_hall(
   figure: courtyard.PeoplePerMetre?,
   more: [Item] = [],
   groups: [Group] = Group.all,
 ) -> Courtyard {
-  items: List<Item> = [
-    exit_for(groups, 500, 720),
-    aisle(500, 720, 500, 0),
-    area(:men, 0, 0, 1000, 720),
-  ]
-  Courtyard {
-    ..courtyard.rectangle(10_000, 7200),
-    items: items + more,
-    imam: at(200, 0),
-    people_per_metre: figure,
-  }
+  var yard = Courtyard { ..hall_of_length(720), people_per_metre: figure }
+  yard.items[0] = exit_for(groups, 500, 720)
+  yard.items.extend(more)
+  yard
 }
 
-// These go in the long hall.
+// These go in the six-row hall.
 pub fn back_rows_for_women() -> Item { area(:women, 0, 480, 1000, 720) }
 
 pub fn front_door(groups: [Group] = Group.all) -> Item { exit_for(groups, 500, 0, 80) }
 
-// The long hall, slid by hand. At first its aisle's edges are at 4.33 m and 5.67 m.
-pub fn odd_hall(more: [Item] = [], aisle_width: Int = 134) -> Courtyard {
-  var yard = Courtyard { ..long_hall(none, more), slide: 0 }
+// The six-row hall with no limit, and its rows slid 0 cm by hand.
+pub fn hand_slid_hall(more: [Item] = [], aisle_width: Int = 120) -> Courtyard {
+  var yard = Courtyard { ..six_row_hall(none, more), slide: 0 }
   yard.items[1] = aisle(500, 720, 500, 0, aisle_width)
   yard
 }
 
-pub fn ticked(yard: Courtyard) -> Courtyard { Courtyard { ..yard, starts_on_marks: true } }
+// Its aisle's edges are at 4.33 m and 5.67 m, so no carpet is laid on a 10 cm mark.
+pub fn off_mark_hall(more: [Item] = []) -> Courtyard { hand_slid_hall(more, aisle_width: 134) }
+
+pub fn on_marks(yard: Courtyard) -> Courtyard { Courtyard { ..yard, starts_on_marks: true } }
 
 // It's 10 m by 36 m, all for men, and has only these things in it.
 pub fn long_court(figure: courtyard.PeoplePerMetre?, items: [Item]) -> Courtyard {

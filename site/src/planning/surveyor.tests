@@ -4,7 +4,7 @@ import ../geometry/plane { Point, Rect, Segment }
 import ./advice
 import ./courtyard { Area, Courtyard, Door, Group, Item, Sizes }
 import ./plan { Plan, places_by_slide, totals }
-import ./sketches { aisle, area, at, barrier, exit, pillar, square_pillar, ticked }
+import ./sketches { aisle, area, at, barrier, exit, on_marks, pillar, square_pillar }
 
 type Across = Int where 0 <= it <= 1600
 type Shift = Int where -300 <= it <= 300
@@ -518,8 +518,8 @@ test "however a group's floor is cut into areas, it holds the same stretches" (
   expect plan.refused == 0
   expect plan.seating.stretches.map(it => it.rect) == expected.seating.stretches.map(it => it.rect)
   expect plan.cut_off.map(it => it.rect) == expected.cut_off.map(it => it.rect)
-  expect Plan.at(ticked(yard), slide).seating.stretches.map(it => it.rect)
-    == Plan.at(ticked(whole), slide).seating.stretches.map(it => it.rect)
+  expect Plan.at(on_marks(yard), slide).seating.stretches.map(it => it.rect)
+    == Plan.at(on_marks(whole), slide).seating.stretches.map(it => it.rect)
 }
 
 test "no area is said to have no room while a stretch of its group lies on it" (

@@ -1,5 +1,5 @@
 import test_tabs { BrowserTab, css, wait }
-import ../planning/sketches { barrier, long_hall, pillar }
+import ../planning/sketches { barrier, pillar, six_row_hall }
 import ../visits { enter, open_with, saved }
 
 with test_tabs
@@ -28,12 +28,12 @@ test "a figure that's refused on the way to the sheet gets a notice, which stays
     (qibla_field, "-65", "Qibla, from north: Enter 0 to 360 degrees."),
     (qibla_field, "295°", "Qibla, from north: "),
   ] {
-    tab = open_with(long_hall(none))
+    tab = open_with(six_row_hall(none))
     tab.set_frame_rate(1)
     tab.type(field, text)
     go_to_the_sheet(tab, route)
     wait(1m)
-    expect tab.texts(css(".summary strong")) == ["84 places"] and saved(tab) == long_hall(none)
+    expect tab.texts(css(".summary strong")) == ["84 places"] and saved(tab) == six_row_hall(none)
     expect has_notice(tab, notice)
     tab.close()
   }
@@ -41,7 +41,7 @@ test "a figure that's refused on the way to the sheet gets a notice, which stays
 
 test "one that's allowed is used without Enter, and has no notice" {
   route = each(Route.click, Route.print)
-  tab = open_with(long_hall(none))
+  tab = open_with(six_row_hall(none))
   enter(tab, limit_field, "42.5")
   tab.type(limit_field, "42")
   go_to_the_sheet(tab, route)
@@ -74,7 +74,7 @@ fn open_fields(tab: BrowserTab, part: Str) {
 
 test "every field that takes a figure is named, whether that's out of range or can't be read" {
   set_time_limit(15m)
-  tab = open_with(long_hall(none, [pillar(200, 300), barrier(700, 300, 900, 300)]))
+  tab = open_with(six_row_hall(none, [pillar(200, 300), barrier(700, 300, 900, 300)]))
   expect_a_notice_from_each(tab, "Imam", ".side")
   for part in ["Wall A–B", "Door 1", "Pillar 1", "Barrier 1", "Aisle 1", "Men's area 1"] {
     expect_a_notice_from_each(tab, part, ".inspector")
@@ -82,16 +82,16 @@ test "every field that takes a figure is named, whether that's out of range or c
 }
 
 test "so is one whose figure would spoil the drawing" {
-  tab = open_with(long_hall(none))
+  tab = open_with(six_row_hall(none))
   tab.type("Selected", "Corner A")
   tab.type("Across", "12")
   go_to_the_sheet(tab, each(Route.click, Route.print))
-  expect saved(tab) == long_hall(none)
+  expect saved(tab) == six_row_hall(none)
     and has_notice(tab, "Across: The walls have to go round the courtyard without crossing")
 }
 
 test "and one that goes because something else is clicked or tapped" {
-  tab = open_with(long_hall(none))
+  tab = open_with(six_row_hall(none))
   tab.type("Selected", "Aisle 1")
   tab.type("Width", each("120", "1.2 m"))
   if each(false, true) {
@@ -105,7 +105,7 @@ test "and one that goes because something else is clicked or tapped" {
 }
 
 test "a notice comes even if the field had the focus again, and goes on the way back to the plan" {
-  tab = open_with(long_hall(none))
+  tab = open_with(six_row_hall(none))
   tab.type(qibla_field, "-65")
   tab.press("tab")
   tab.focus(qibla_field)
@@ -118,7 +118,7 @@ test "a notice comes even if the field had the focus again, and goes on the way 
 }
 
 test "there's none once the old figure is typed again, or another is set from the map" {
-  tab = open_with(long_hall(none))
+  tab = open_with(six_row_hall(none))
   enter(tab, "Row depth", "120")
   tab.type("Row depth", "1.20")
   enter(tab, qibla_field, "-65")
@@ -130,7 +130,7 @@ test "there's none once the old figure is typed again, or another is set from th
 }
 
 test "no notice is printed over the sheet" {
-  tab = open_with(long_hall(none))
+  tab = open_with(six_row_hall(none))
   tab.type("Selected", "Corner A")
   enter(tab, "Down", "9")
   tab.type(qibla_field, "295°")
@@ -141,7 +141,7 @@ test "no notice is printed over the sheet" {
 }
 
 test "a notice gives the complaint that was made, though the field's bounds have changed since" {
-  tab = open_with(long_hall(none))
+  tab = open_with(six_row_hall(none))
   tab.type("Selected", "Door 1")
   enter(tab, "From corner C", "9")
   enter(tab, "Width", "2")
@@ -150,7 +150,7 @@ test "a notice gives the complaint that was made, though the field's bounds have
 }
 
 test "a complaint stays while the next figure is typed, and text that isn't a number gets none" {
-  tab = open_with(long_hall(none))
+  tab = open_with(six_row_hall(none))
   complaints = css(".side label [role=alert]")
   enter(tab, "Row depth", "deep")
   expect tab.count(complaints) == 0

@@ -1,6 +1,6 @@
 import random
 import test_tabs { BrowserTab, css, open_blank_tab, open_tab, role, wait }
-import ../planning/sketches { at, hall, odd_hall, ticked }
+import ../planning/sketches { at, hall, off_mark_hall, on_marks }
 import ../visits { enter, marks_tick, open_with, saved, total }
 
 with test_tabs
@@ -298,12 +298,12 @@ test "a reload, and a file that's saved and opened, keep the limit and the ticks
 
 test "a file keeps the tick for marks, and one from before there was a tick opens with it off" {
   set_time_limit(120s)
-  tab = open_with(ticked(odd_hall()))
+  tab = open_with(on_marks(off_mark_hall()))
   choose(tab, "Save to a file")
   choose(tab, "Open a file…")
   open_file(tab, hall_before_marks.utf8_lossy())
-  expect not tab.is_checked(marks_tick) and saved(tab) == odd_hall()
+  expect not tab.is_checked(marks_tick) and saved(tab) == off_mark_hall()
   choose(tab, "Open a file…")
   open_file(tab, tab.downloads()[0].text())
-  expect tab.is_checked(marks_tick) and saved(tab) == ticked(odd_hall())
+  expect tab.is_checked(marks_tick) and saved(tab) == on_marks(off_mark_hall())
 }

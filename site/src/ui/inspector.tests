@@ -1,7 +1,7 @@
 import test_tabs { css, role }
 import ../editing/grips
 import ../editing/parts
-import ../planning/sketches { at, back_rows_for_women, hall, long_hall, pillar }
+import ../planning/sketches { at, back_rows_for_women, hall, pillar, six_row_hall }
 import ../visits { click_at, enter, open_with, saved, total }
 
 with test_tabs
@@ -139,7 +139,7 @@ test "a click on a tick counts, though it makes a refused width complain" {
 }
 
 test "a group can be unticked at an exit, but not the last one" {
-  tab = open_with(long_hall(none, [back_rows_for_women()]))
+  tab = open_with(six_row_hall(none, [back_rows_for_women()]))
   tab.type("Selected", "Door 1")
   expect tab.texts(css(".inspector .ticks :is(legend, label)"))
     == ["Who leaves by it", "Men", "Women", "Chairs"]
@@ -148,14 +148,14 @@ test "a group can be unticked at an exit, but not the last one" {
   expect total(tab) == "56 places" and not tab.is_disabled(role(:checkbox, "Men"))
   tab.click(role(:checkbox, "Chairs"))
   expect tab.is_disabled(role(:checkbox, "Men")) and tab.is_checked(role(:checkbox, "Men"))
-  expect saved(tab) == long_hall(none, [back_rows_for_women()], [:men])
+  expect saved(tab) == six_row_hall(none, [back_rows_for_women()], [:men])
   tab.click("Undo")
   tab.click("Undo")
   expect total(tab) == "84 places"
 }
 
 test "a door keeps its ticks when it's changed, and only shows them while it's an exit" {
-  tab = open_with(long_hall(none, [], [:women]))
+  tab = open_with(six_row_hall(none, [], [:women]))
   tab.type("Selected", "Door 1")
   tab.click("People can leave by this door")
   expect tab.count(css(".inspector .ticks")) == 0
@@ -165,10 +165,10 @@ test "a door keeps its ticks when it's changed, and only shows them while it's a
 }
 
 test "an aisle may be 80 cm wide, but not 79" {
-  tab = open_with(long_hall(none))
+  tab = open_with(six_row_hall(none))
   tab.type("Selected", "Aisle 1")
   enter(tab, "Width", "0.79")
-  expect tab.is_visible("Enter 0.80 to 10.00 m.") and saved(tab) == long_hall(none)
+  expect tab.is_visible("Enter 0.80 to 10.00 m.") and saved(tab) == six_row_hall(none)
   enter(tab, "Width", "0.80")
   expect saved(tab).items[1] is :aisle(it) and it.width == 800 and total(tab) == "84 places"
 }

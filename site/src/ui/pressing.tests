@@ -1,7 +1,7 @@
 import test_tabs { BrowserTab, css }
 import ../planning/courtyard
 import ../planning/sample
-import ../planning/sketches { hall, long_hall, pillar }
+import ../planning/sketches { hall, pillar, six_row_hall }
 import ../visits { enter, open_with, saved }
 
 with test_tabs
@@ -68,7 +68,7 @@ test "nor when a figure that's allowed changes the notes above" {
 
 test "nor when a limit changes what's said about the slide and the ways out" {
   set_time_limit(120s)
-  tab = open_tall(long_hall(none))
+  tab = open_tall(six_row_hall(none))
   for (figure, people) in [("10", "12 of 12"), ("9", "12 of 12"), ("", "84 people")] {
     tab.type("People per metre of exit", figure)
     press_steadily(tab, "Place width")

@@ -1,6 +1,8 @@
 import test_tabs { BrowserTab, css, open_tab }
 import ../planning/courtyard { Item }
-import ../planning/sketches { aisle, area, at, bare_hall, exit, hall, long_hall, odd_hall, ticked }
+import ../planning/sketches {
+  aisle, area, at, bare_hall, exit, hall, off_mark_hall, on_marks, six_row_hall,
+}
 import ../visits { enter, marks_tick, open_with, point_at, saved, total }
 
 with test_tabs
@@ -112,7 +114,7 @@ test "the imam's line and the arches face the prayer direction" {
 const limit = "People per metre of exit"
 
 test "a limit on the exits can be entered, undone and cleared" {
-  tab = open_with(long_hall(none))
+  tab = open_with(six_row_hall(none))
   expect tab.value(limit) == "" and total(tab) == "84 places"
   for (figure, places) in [
     ("50", 60), (" 48 ", 56), ("٥٠", 60), ("10", 12), ("500", 84), ("70", 84),
@@ -123,22 +125,22 @@ test "a limit on the exits can be entered, undone and cleared" {
 
   expect tab.count(css(".note")) == 0
   enter(tab, limit, "")
-  expect saved(tab) == long_hall(none)
+  expect saved(tab) == six_row_hall(none)
   tab.click("Undo")
-  expect tab.value(limit) == "70" and saved(tab) == long_hall(70)
+  expect tab.value(limit) == "70" and saved(tab) == six_row_hall(70)
 }
 
 test "a limit that isn't a whole number from 10 to 500 changes nothing" {
-  tab = open_with(long_hall(50))
+  tab = open_with(six_row_hall(50))
   for figure in ["9", "501", "60.5", "-60", "sixty", "99999999999999999999"] {
     enter(tab, limit, figure)
     expect tab.is_visible("Enter a whole number from 10 to 500.") and tab.value(limit) == "50"
-    expect saved(tab) == long_hall(50) and tab.is_disabled("Undo")
+    expect saved(tab) == six_row_hall(50) and tab.is_disabled("Undo")
   }
 }
 
 test "the slide and its chart count what the exits take" {
-  drawn = long_hall(none)
+  drawn = six_row_hall(none)
   tab = open_with(Courtyard { ..drawn, items: drawn.items[..2] + [area(:men, 0, 50, 1000, 650)] })
   for (figure, slide, range) in [
     ("", "50", "56 to 70"), ("50", "50", "56 to 60"), ("45", "0", "54 to 54"),
@@ -156,7 +158,7 @@ fn first_carpet(tab: BrowserTab) -> Text? {
 
 test "the tick for marks moves the carpets, and is undone, redone and kept" {
   (off, on) = ("130,0 4330,0 4330,1200 130,1200", "100,0 4300,0 4300,1200 100,1200")
-  tab = open_with(odd_hall())
+  tab = open_with(off_mark_hall())
   expect not tab.is_checked(marks_tick) and first_carpet(tab) == off
   tab.click(marks_tick)
   expect first_carpet(tab) == on and total(tab) == "84 places"
@@ -167,11 +169,11 @@ test "the tick for marks moves the carpets, and is undone, redone and kept" {
   tab.reload()
   expect tab.is_checked(marks_tick) and first_carpet(tab) == on
   tab.click(marks_tick)
-  expect saved(tab) == odd_hall() and first_carpet(tab) == off
+  expect saved(tab) == off_mark_hall() and first_carpet(tab) == off
 }
 
 test "a moved carpet's way out starts at its new end" {
-  tab = open_with(ticked(odd_hall()))
+  tab = open_with(on_marks(off_mark_hall()))
   point_at(tab, 200, 60)
   expect tab.attribute(css(".way-out polygon"), "points") == first_carpet(tab)
   expect (tab.attribute(css(".way-out polyline"), "points") else "").starts_with(
@@ -185,7 +187,7 @@ test "a place's width and a row's depth may be at their bounds, but not a centim
     ("Row depth", ["0.89", "2.01"], "Enter 0.90 to 2.00 m.", [("0.90", 112), ("2.00", 42)]),
   )
 
-  tab = open_with(long_hall(none))
+  tab = open_with(six_row_hall(none))
   for figure in refused {
     enter(tab, field, figure)
     expect tab.is_visible(complaint) and total(tab) == "84 places"
@@ -198,7 +200,7 @@ test "a place's width and a row's depth may be at their bounds, but not a centim
 }
 
 fn open_with_a_map_position(latitude: Str, longitude: Str) -> BrowserTab {
-  tab = open_with(long_hall(none))
+  tab = open_with(six_row_hall(none))
   tab.click("Find the qibla from a map position")
   tab.type("Latitude", latitude)
   tab.type("Longitude", longitude)
@@ -222,5 +224,5 @@ test "the Kaaba's own position gets a complaint, and sets no qibla" {
   expect tab.texts(css("form [role=alert]")) == [
     "Enter a latitude between -90 and 90 and a longitude from -180 to 180, away from the Kaaba itself.",
   ]
-  expect total(tab) == "84 places" and saved(tab) == long_hall(none)
+  expect total(tab) == "84 places" and saved(tab) == six_row_hall(none)
 }

@@ -3,9 +3,10 @@ import ../planning/courtyard { Item }
 import ../planning/sample
 import ../planning/sketches {
   aisle, aisle_short_of_a_door, area, at, bare_hall, colonnade, enclosure, exit, four_pillars,
-  front_door, hall, long_court, long_hall, odd_hall, pillar, ticked,
+  front_door, hall, hall_of_length, hand_slid_hall, long_court, off_mark_hall, on_marks, pillar,
+  six_row_hall,
 }
-import ../visits { open_with, saved }
+import ../visits { open_with, print_on_a4, saved }
 
 with test_tabs
 
@@ -76,8 +77,7 @@ test "a tape from a point on a wall is listed, and the sheet says how to read it
 test "tapes from points on the walls fit across the paper" {
   set_time_limit(120s)
   tab = open_sheet(colonnade())
-  tab.resize(688, 1000)
-  tab.set_printing(true)
+  print_on_a4(tab)
   expect tab.count(css(".carpets tbody tr")) == 48
   expect not tab.overflows_horizontally(css("html, .carpets, .data-table, td, th"))
 }
@@ -110,18 +110,14 @@ test "printing from the plan gives the sheet, with every carpet and no buttons" 
   tab = open_with(sample.ministry())
   carpets = tab.count(css(".carpet"))
   expect tab.is_visible("Undo")
-
-  // This is the width of A4, inside its margins.
-  tab.resize(688, 1000)
-  tab.set_printing(true)
+  print_on_a4(tab)
   expect not tab.overflows_horizontally(css("html, td, th"))
   expect tab.texts(css(".carpets tbody tr")).size == carpets
   expect not tab.is_visible("Print") and not tab.is_visible("Undo")
 }
 
 test "the first Print from the plan has all 42 rows and 84 carpets of a long hall" {
-  items: List<Item> = [exit(500, 5040), aisle(500, 5040, 500, 0), area(:men, 0, 0, 1000, 5040)]
-  tab = open_with(Courtyard { ..courtyard.rectangle(10_000, 50_400), items, imam: at(200, 0) })
+  tab = open_with(hall_of_length(5040))
   tab.set_printing(true)
   expect tab.texts(css(".summary strong")) == ["588 places"]
   expect tab.count(css(".rows tbody tr"), showing: "→") == 42
@@ -163,7 +159,7 @@ test "whatever is being typed counts as entered, however the sheet is reached" {
 }
 
 test "the sheet states the limit, and lays and cuts a shortened carpet at its new length" {
-  tab = open_sheet(long_hall(50))
+  tab = open_sheet(six_row_hall(50))
   expect tab.has_text(css(".basis"), "The limit is 50 people per metre of exit. Row 1")
   expect tab.texts(css(".sheet .note")) == ["24 places left out, because the exits are full."]
   expect tab.texts(css(".cuts li, .exits li")) == ["8 × 4.20", "1 × 2.40", "Door 1 60 of 60"]
@@ -173,18 +169,18 @@ test "the sheet states the limit, and lays and cuts a shortened carpet at its ne
 }
 
 test "each carpet's line says which door it leaves by" {
-  tab = open_sheet(long_hall(45, [front_door()]))
+  tab = open_sheet(six_row_hall(45, [front_door()]))
   expect tab.texts(css(".carpets th")).last() == "Leaves by"
   expect tab.texts(css(".carpets td:is(:first-child, :last-child)"))[8..12]
     == ["3a", "Door 2", "3b", "Door 1"]
 
-  carpets = open_sheet(long_hall(40, [front_door()])).texts(css(".carpets tbody tr"))
+  carpets = open_sheet(six_row_hall(40, [front_door()])).texts(css(".carpets tbody tr"))
   expect carpets[10].starts_with("6a Men 6 3.60 0.80 to 4.40 ") and carpets[10].ends_with("Door 1")
   expect carpets[11].starts_with("6b Men 4 2.40 5.60 to 8.00 ") and carpets[11].ends_with("Door 2")
 }
 
 test "with carpets on marks, the sheet's plan and figures move, and its rows and cuts don't" {
-  yard = Courtyard { ..odd_hall(), people_per_metre: 50 }
+  yard = Courtyard { ..off_mark_hall(), people_per_metre: 50 }
   (unmoved, grey) = (
     css(".rows tbody tr, .cuts li, .exits li, .note"),
     css(".exits-full:nth-child(1 of .exits-full)"),
@@ -193,7 +189,7 @@ test "with carpets on marks, the sheet's plan and figures move, and its rows and
   (words, floor) = (before.texts(unmoved), before.attribute(grey, "points"))
   expect words.has("Door 1 60 of 60") and floor == "130,4800 1930,4800 1930,6000 130,6000"
 
-  tab = open_sheet(ticked(yard))
+  tab = open_sheet(on_marks(yard))
   expect tab.texts(unmoved) == words and tab.attribute(grey, "points") == floor
   carpets = tab.texts(css(".carpets tbody tr"))
   expect carpets[0] == "1a Men 7 4.20 0.10 to 4.30 A 0.10 · D 7.20 A 4.30 · D 8.39 Door 1"
@@ -203,11 +199,11 @@ test "with carpets on marks, the sheet's plan and figures move, and its rows and
 }
 
 test "rows that walk past a pillar on the aisle's edge are on the sheet, with nothing red" {
-  tab = open_sheet(odd_hall([pillar(550, 120)], 120))
+  tab = open_sheet(hand_slid_hall([pillar(550, 120)]))
   expect tab.texts(css(".summary strong, .cuts li, .sheet .note")) == ["84 places", "12 × 4.20"]
   expect tab.count(css(".cut-off, .dead-end")) == 0
 
-  tab_69 = open_sheet(odd_hall([pillar(560, 94)], 120))
+  tab_69 = open_sheet(hand_slid_hall([pillar(560, 94)]))
   expect tab_69.texts(css(".summary strong, .sheet .note"))
     == ["77 places", "6 places left out, with no aisle at either end."]
   expect tab_69.count(css(".cut-off, .dead-end")) == 1

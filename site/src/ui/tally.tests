@@ -2,8 +2,8 @@ import test_tabs { BrowserTab, css, role, wait }
 import ../planning/courtyard { Item }
 import ../planning/sample
 import ../planning/sketches {
-  aisle, area, back_rows_for_women, bare_hall, barrier, exit, exit_for, front_door, hall, long_hall,
-  pillar, wide_hall,
+  aisle, area, back_rows_for_women, bare_hall, barrier, exit, exit_for, front_door, hall,
+  hand_slid_hall, pillar, six_row_hall, wide_hall,
 }
 import ../visits { click_at, enter, open_with, point_at, saved, total }
 
@@ -116,7 +116,7 @@ test "a slide's figures aren't quoted while a drag makes them stale" {
 }
 
 test "places that the exits have no room for are grey, with those cut from a stretch" {
-  tab = open_with(long_hall(50))
+  tab = open_with(six_row_hall(50))
   expect tab.texts(css(".total, .note p"))
     == ["60 places", "24 places left out, because the exits are full."]
   expect tab.count(css(".exits-full")) == 4 and tab.count(css(".cut-off, .note button")) == 0
@@ -125,13 +125,13 @@ test "places that the exits have no room for are grey, with those cut from a str
 }
 
 test "men who are left out for the women aren't said to have no room" {
-  tab = open_with(long_hall(40, [back_rows_for_women()]))
+  tab = open_with(six_row_hall(40, [back_rows_for_women()]))
   expect tab.texts(css(".tally dd, .note p"))
     == ["20", "28", "0", "36 places left out, because the exits are full."]
 }
 
 test "places that only reach another group's exit are red, but their aisle isn't" {
-  tab = open_with(long_hall(none, [back_rows_for_women()], [:men, :chairs]))
+  tab = open_with(six_row_hall(none, [back_rows_for_women()], [:men, :chairs]))
   expect tab.texts(css(".tally dd, .note p"))
     == ["56", "0", "0", "28 places left out, with no way to an exit for women."]
   expect tab.count(css(".cut-off")) == 4 and tab.count(css(".exits-full, .dead-end")) == 0
@@ -140,12 +140,12 @@ test "places that only reach another group's exit are red, but their aisle isn't
 
 test "the note about another slide counts what the exits take" {
   chairs = area(:chairs, 560, 50, 800, 180)
-  expect open_with(long_hall(none, [chairs])).texts(css(".total, .note p")) == [
+  expect open_with(six_row_hall(none, [chairs])).texts(css(".total, .note p")) == [
     "76 places",
     "Chairs get no places at this slide. A slide of 60 cm gives them 3, with 66 in all.",
   ]
 
-  tab = open_with(long_hall(50, [chairs]))
+  tab = open_with(six_row_hall(50, [chairs]))
   expect tab.texts(css(".total, .note p")) == [
     "60 places",
     "Chairs get no places at this slide. A slide of 50 cm gives them 3, with 60 in all.",
@@ -157,7 +157,7 @@ test "the note about another slide counts what the exits take" {
 }
 
 test "each exit's people are shown against what it takes, or else that there's no limit" {
-  tab = open_with(long_hall(none, [front_door()]))
+  tab = open_with(six_row_hall(none, [front_door()]))
   expect tab.texts(css(".exits :is(.number, p)")) == [
     "42 people",
     "42 people",
@@ -184,7 +184,7 @@ test "each exit's people are shown against what it takes, or else that there's n
 
 test "an exit that isn't for all is labelled with its groups" {
   more: List<Item> = [back_rows_for_women(), front_door([:men])]
-  tab = open_with(long_hall(none, more, [:women, :chairs]))
+  tab = open_with(six_row_hall(none, more, [:women, :chairs]))
   labels: List<Text> = ["Door 1 (women and chairs)", "Door 2 (men)"]
   expect tab.texts(css(".door-name")) == labels
     and tab.texts(css(".exits li > :first-child")) == labels
@@ -201,7 +201,7 @@ fn figures(tab: BrowserTab) -> List<Text> { tab.texts(css(".total, .note p, .exi
 
 test "rows that are level with a pillar between two exits are shared out like any others" {
   more: List<Item> = [exit(500, 0), pillar(550, 240)]
-  tab = open_with(Courtyard { ..long_hall(none, more), slide: 0 })
+  tab = open_with(hand_slid_hall(more))
   expect figures(tab) == ["84 places", "42 people", "42 people"]
   enter(tab, "People per metre of exit", "45")
   expect figures(tab) == ["84 places", "42 of 54", "42 of 54"]
@@ -209,7 +209,7 @@ test "rows that are level with a pillar between two exits are shared out like an
 
 test "rows walk past a pillar to their own exit, when the nearer one is for women" {
   more: List<Item> = [exit_for([:women], 500, 0), pillar(550, 240)]
-  tab = open_with(Courtyard { ..long_hall(none, more), slide: 0 })
+  tab = open_with(hand_slid_hall(more))
   expect figures(tab) == ["84 places", "84 people", "0 people"]
   enter(tab, "People per metre of exit", "45")
   expect figures(tab)
@@ -237,7 +237,7 @@ test "an aisle outside the walls only leads through a blocked exit to another if
   ]
 
   blocked = "Something is too close in front of Door 1."
-  tab = open_with(Courtyard { ..long_hall(none), items })
+  tab = open_with(Courtyard { ..six_row_hall(none), items })
   expect figures(tab) == ["72 places", blocked, "0 people", "72 people"]
   enter(tab, "People per metre of exit", "500")
   expect figures(tab) == [
@@ -250,12 +250,12 @@ test "an aisle outside the walls only leads through a blocked exit to another if
 }
 
 test "two exits that overlap each count at their whole width" {
-  tab = open_with(long_hall(20, [exit(500, 720, 160)]))
+  tab = open_with(six_row_hall(20, [exit(500, 720, 160)]))
   expect tab.texts(css(".total, .exits .number")) == ["56 places", "24 of 24", "32 of 32"]
 }
 
 test "an exit that's mostly barred counts at its whole width" {
-  var yard = long_hall(20, [barrier(300, 710, 460, 710), barrier(540, 710, 700, 710)])
+  var yard = six_row_hall(20, [barrier(300, 710, 460, 710), barrier(540, 710, 700, 710)])
   yard.items[0] = exit(500, 720, 400)
   expect open_with(yard).texts(css(".total, .exits .number")) == ["74 places", "74 of 80"]
 }
