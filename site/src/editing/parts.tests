@@ -1,6 +1,6 @@
 import ../planning/courtyard { Doorway }
+import ../planning/crooked_courts { Sketch }
 import ../planning/sketches { area, hall, pillar }
-import ../planning/surveyor { Sketch }
 import ./tools { Tool }
 
 fn cm(x: Int, y: Int) -> Point { sketches.at(x, y) }

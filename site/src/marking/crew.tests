@@ -1,12 +1,13 @@
 // Follows the printed sheets of made-up courtyards as a crew would, on the drawing itself. It uses
-// the surveyor's arithmetic, so that it doesn't share the sheet's mistakes.
+// arithmetic.tests, so that it doesn't share the sheet's mistakes.
 import ../geometry/plane { Point }
+import ../planning/arithmetic { Spot, distance, is_within, on_drawing, room_beside, spot }
 import ../planning/courtyard { Courtyard, Item, Pillar, Sizes }
+import ../planning/crooked_courts { Sketch }
 import ../planning/plan { Plan }
 import ../planning/sample
 import ../planning/seating { Stretch }
 import ../planning/sketches { aisle, area, at, barrier, exit, on_marks, pillar, square_pillar }
-import ../planning/surveyor { Sketch, Spot, distance, is_within, on_drawing, room_beside, spot }
 import ../planning/wording { letters }
 import ./lines { CarpetLine, RowLine }
 import ./strings

@@ -1,7 +1,7 @@
 import ../planning/courtyard { Courtyard }
+import ../planning/crooked_courts { Sketch }
 import ../planning/plan { Plan }
 import ../planning/sketches { aisle, area, at, exit, hall, pillar }
-import ../planning/surveyor { Sketch }
 
 test "a row's marks are measured from each wall's first corner" {
   strings = strings_for(Plan.at(hall(), 0).seating)

@@ -1,11 +1,11 @@
 import ./courtyard { Item, Sizes }
+import ./crooked_courts { Evening, with_no_rules }
 import ./plan { places_by_slide }
 import ./sample
 import ./sketches {
   aisle, area, at, back_rows_for_women, bare_hall, barrier, exit, exit_for, hall, pillar,
   six_row_hall,
 }
-import ./usher { Evening, with_no_rules }
 
 fn advice_on(yard: Courtyard) -> List<Advice> {
   for_plan(yard, Plan.at(yard, 0), places_by_slide(yard))

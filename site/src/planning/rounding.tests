@@ -1,6 +1,7 @@
 import ../marking/lines { printed }
 import ../marking/strings
 import ./courtyard { Courtyard, Item, Sizes }
+import ./crooked_courts { Evening, Slide }
 import ./plan { Plan }
 import ./sample
 import ./seating { Seating, Stretch }
@@ -8,7 +9,6 @@ import ./sketches {
   aisle, area, at, barrier, exit, hand_slid_hall, off_mark_hall, on_marks, square_pillar,
 }
 import ./surveyor { expect_free_floor, expect_room_to_walk, expect_ways_in_aisles }
-import ./usher { Evening, Slide }
 
 test step_to_a_mark {
   1400, -500, 500 => 0

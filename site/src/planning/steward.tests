@@ -4,7 +4,7 @@ import ../geometry/plane { Point }
 import ./courtyard { Courtyard, Item, Sizes }
 import ./plan { Plan }
 import ./sketches { aisle, area, at, barrier, exit, pillar }
-import ./surveyor { on_drawing }
+import ./arithmetic { on_drawing }
 import ./walker { expect_every_way_wide, lines_in, reachable, walk_from }
 
 // These are centimetres.

@@ -1,8 +1,7 @@
 import ./courtyard { Item }
+import ./crooked_courts { Evening, Sketch }
 import ./plan { Plan }
 import ./sketches { aisle, area, bare_hall, exit, exit_for, hall }
-import ./surveyor { Sketch }
-import ./usher { Evening }
 
 test "a hall with only a door is given an aisle that reaches every row" {
   yard = bare_hall([exit(500, 600), area(:men, 0, 0, 1000, 600)])

@@ -1,53 +1,13 @@
 // Shares out the exits of made-up courtyards as an usher would, one slow step after another.
 import ../geometry/plane { Rect }
-import ./courtyard { Courtyard, Door, Group, Item, Ticks }
+import ./arithmetic { gap_width }
+import ./courtyard { Courtyard, Door, Group }
+import ./crooked_courts { Addition, Evening, Sketch, Slide, with_no_rules }
 import ./floor { Floor }
 import ./plan { Plan, places_by_slide, totals }
 import ./rows { Run }
-import ./sketches { area, exit }
-import ./surveyor { Addition, Sketch, expect_room_to_walk, expect_ways_in_aisles, gap_width }
+import ./surveyor { expect_room_to_walk, expect_ways_in_aisles }
 import ./walkways { Walkways }
-
-// A higher figure would leave these courtyards' exits with room for everyone.
-type Figure = Int where 10 <= it <= 120
-type Mix = Int where 1 <= it <= 10
-pub type Slide = Int where 0 <= it < 900
-
-pub data Evening { sketch: Sketch, figure: Figure?, mixes: [Mix; 4] }
-
-// The sketch has every group, and more exits at the ends of its cross of aisles.
-pub fn Evening.drawn(self) -> Courtyard {
-  drawn = @sketch.drawn()
-  more: List<Item> = [
-    exit(0, 800, 200), exit(1600, 800, 160), area(:women, -300, 1000, 1900, 1900),
-    area(:chairs, 800, 300, 1300, 800),
-  ]
-
-  var yard = Courtyard {
-    ..drawn,
-    items: drawn.items + more,
-    people_per_metre: @figure.map(it => it),
-  }
-
-  var doors = 0
-  for edit item in yard.items {
-    if edit item is :door(door) {
-      mix = min(@mixes[doors % @mixes.size], 7)
-      door.ticks = Ticks { men: mix & 1 > 0, women: mix & 2 > 0, chairs: mix & 4 > 0 }
-      doors += 1
-    }
-  }
-
-  yard
-}
-
-pub fn with_no_rules(yard: Courtyard) -> Courtyard {
-  items = yard.items.map(item => {
-    if item is :door(door) { Item.door(Door { ..door, ticks: Ticks {} }) } else { item }
-  })
-
-  Courtyard { ..yard, items, people_per_metre: none }
-}
 
 fn exits_of(yard: Courtyard) -> List<Door> {
   yard.items.filter_map(item => if item is :door(it) and it.is_exit { some(it) } else { none })

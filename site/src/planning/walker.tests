@@ -4,7 +4,7 @@ import ../geometry/plane { Point, Rect, Segment }
 import ./courtyard { Aisle, Courtyard, Item }
 import ./plan { Plan }
 import ./sketches { aisle, area, at, barrier, exit, exit_for, pillar, square_pillar, wide_hall }
-import ./surveyor { Spot, distance, on_drawing, room_beside, spot }
+import ./arithmetic { Spot, distance, on_drawing, room_beside, spot }
 
 // These are centimetres, and a Shift is from the middle of the hall.
 type Shift = Int where -250 <= it <= 250
