@@ -26,6 +26,11 @@ pub fn on_drawing(yard: Courtyard, right: Int, behind: Int) -> Spot {
   }
 }
 
+pub fn drawn_point(yard: Courtyard, point: Point) -> Point {
+  found = on_drawing(yard, point.x, point.y)
+  Point.nearest(found.x, found.y)
+}
+
 test "on a drawing whose top faces east, north is to the left" {
   yard = Courtyard { ..courtyard.rectangle(6000, 4000), qibla: 0, plan_top: 900 }
   found = on_drawing(yard, 200, 1000)

@@ -1,5 +1,6 @@
 // Short ways for tests to draw a courtyard, in centimetres.
 import ../geometry/plane { Point, Segment }
+import ./arithmetic { drawn_point }
 import ./courtyard { Aisle, Area, Barrier, Courtyard, Door, Group, Item, Pillar, Ticks }
 
 pub fn at(x: Int, y: Int) -> Point { Point(x * 10, y * 10) }
@@ -128,6 +129,11 @@ pub fn hand_slid_hall(more: [Item] = [], aisle_width: Int = 120) -> Courtyard {
 pub fn off_mark_hall(more: [Item] = []) -> Courtyard { hand_slid_hall(more, aisle_width: 134) }
 
 pub fn on_marks(yard: Courtyard) -> Courtyard { Courtyard { ..yard, starts_on_marks: true } }
+
+// The imam stands this far toward the qibla from the court's middle, so that the rows can fill it.
+pub fn with_imam_ahead_of(yard: Courtyard, middle: Point, distance: Int) -> Courtyard {
+  Courtyard { ..yard, imam: drawn_point(Courtyard { ..yard, imam: middle }, at(0, -distance)) }
+}
 
 // It's 10 m by 36 m, all for men, and has only these things in it.
 pub fn long_court(figure: courtyard.PeoplePerMetre?, items: [Item]) -> Courtyard {

@@ -2,10 +2,10 @@
 // courts whose aisles and landings may only just open onto each other.
 import ../geometry/plane { Point }
 import ./courtyard { Courtyard, Item, Sizes }
+import ./pacing { lines_in, reachable, walk_from }
 import ./plan { Plan }
-import ./sketches { aisle, area, at, barrier, exit, pillar }
-import ./arithmetic { on_drawing }
-import ./walker { expect_every_way_wide, lines_in, reachable, walk_from }
+import ./sketches { aisle, area, at, barrier, exit, pillar, with_imam_ahead_of }
+import ./walker { expect_every_way_wide }
 
 // These are centimetres.
 type Across = Int where 0 <= it <= 150
@@ -61,15 +61,12 @@ fn Court.drawn(self) -> Courtyard {
   yard = Courtyard {
     ..courtyard.rectangle(8000, 18_000),
     items,
-    imam: at(400, 900),
     qibla: @qibla else 0,
     sizes: Sizes { row_depth: @row_depth },
     slide: @slide * 10,
   }
 
-  // The imam stands well in front, so that the rows fill the court.
-  ahead = on_drawing(yard, 0, -12_000)
-  Courtyard { ..yard, imam: Point.nearest(ahead.x, ahead.y) }
+  with_imam_ahead_of(yard, at(400, 900), 1200)
 }
 
 // A way out keeps to the middle of its aisles, where the walker hugs the corners.
