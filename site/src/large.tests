@@ -33,7 +33,7 @@ test "a court for thousands is planned, changed and listed" with test_tabs {
   expect tab.count(css(".carpets tbody tr"), showing: "+") > 0
 }
 
-test "its ten exits are shared out, and its sheet still fits the paper" with test_tabs {
+test "a court for thousands shares out ten exits, and its sheet fits the paper" with test_tabs {
   set_time_limit(180s)
   var yard = grand_court()
   yard.items[2] = exit_for([:women, :chairs], 500, 8000)
@@ -50,7 +50,7 @@ test "its ten exits are shared out, and its sheet still fits the paper" with tes
   expect not tab.overflows_horizontally(css("html, .exits, .carpets, .data-table"))
 }
 
-test "its carpets move to marks with no place lost, and its sheet still fits the paper"
+test "a court for thousands loses no place to 10 cm marks, and its sheet fits the paper"
     with test_tabs {
   set_time_limit(180s)
   tab = open_with(grand_court())
@@ -91,7 +91,7 @@ test "every row and carpet reaches the paper, from either tab and at any length"
   expect_whole_sheet_printed(tab)
 }
 
-test "so do those of the court for thousands, at the first Print from the plan" with test_tabs {
+test "the first Print from the plan has every line of a court for thousands" with test_tabs {
   set_time_limit(180s)
   expect_whole_sheet_printed(open_with(grand_court()))
 }

@@ -37,7 +37,7 @@ test "every end inside a colonnade has two tapes" {
   expect ends(carpets).count(it => it == "Out of sight") == 0
 }
 
-test "the sample's ends keep their figures from the corners, and 15b is reached from a wall" {
+test "the sample's carpets have the tapes that are recorded for them, and none is out of sight" {
   set_time_limit(120s)
   carpets = printed(sample.ministry())
   expect carpets.sum(it => it.places) == 492

@@ -102,7 +102,7 @@ test "places that no exit takes don't make it say that there's no room" {
     == [:exits_full(14)]
 }
 
-test "nor do they if they only fit at another slide" {
+test "a group that only fits at another slide, where no exit takes it, isn't said to have no room" {
   chairs = area(:chairs, 560, 50, 800, 180)
   expect advice_on(six_row_hall(none, [chairs], [:men])).is_empty()
   expect advice_on(bare_hall([exit_for([:men], 500, 600), aisle(500, 600, 500, 0), chairs]))

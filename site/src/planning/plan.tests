@@ -159,7 +159,7 @@ test "85 cm of aisle beside an obstacle is a way out, and 70 cm isn't" {
   expect Plan.of(wide_hall(400, [barrier(300, 360, 630, 360)])).seating.places() == 20
 }
 
-test "the same goes for a row that enters the aisle level with a pillar" {
+test "a row that's level with a pillar gets past it with 85 cm of aisle, and not with 70" {
   level = each(square_pillar(500, 420, 30), pillar(500, 420, 30))
   expect Plan.at(wide_hall(200, [level]), 0).seating.places() == 60
   expect Plan.at(wide_hall(170, [level]), 0).seating.places() == 12

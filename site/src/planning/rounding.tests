@@ -46,7 +46,7 @@ test "a carpet that's on a mark stays there" {
   expect printed(on_marks(yard)) == printed(yard)
 }
 
-test "chairs move too, and their right end needn't be round" {
+test "a carpet for chairs moves to a mark, and its right end needn't be round" {
   yard = off_mark_hall([area(:chairs, 500, 0, 1000, 120)])
   seating = Plan.of(each(yard, on_marks(yard))).seating
   expect (seating.places_for(:men), seating.places_for(:chairs)) == (77, 5)
@@ -61,7 +61,7 @@ test "a shortened carpet moves, and the grey floor beside it doesn't" {
   expect figures(yard, "5a") == ["1.93 to 4.33", "1.90 to 4.30"]
 }
 
-test "half way goes to the higher figure, and changes nobody's door" {
+test "a carpet that's half way between two marks goes to the higher, and keeps its door" {
   items: List<Item> = [
     exit(60, 720), exit(950, 720), aisle(60, 720, 60, 0), aisle(950, 720, 950, 0),
     area(:men, 0, 0, 1010, 720),

@@ -51,7 +51,7 @@ test "nobody goes out by one exit and round the outside to another" {
   expect exits_in(limited(yard)) == [[0], [0]]
 }
 
-test "nor along their row, out of one wing and into the next" {
+test "nobody follows their row out of one wing's exit and in at the next wing's" {
   corners = [(0, 0), (400, 0), (400, 400), (600, 400), (600, 0), (1000, 0), (1000, 600), (0, 600)]
   yard = Courtyard {
     corners: corners.map(((x, y)) => at(x, y)),
@@ -74,7 +74,7 @@ test "rows walk past a pillar on the aisle's edge with 95 cm, and not with 69" {
   expect places_in(hand_slid_hall([pillar(560, 94)])) == (List.filled(11, 7), 6)
 }
 
-test "the best slide puts a line of such pillars between the rows" {
+test "the best slide puts a line of pillars on the aisle's edge between the rows" {
   yard = six_row_hall(none, [120, 360, 600].map(y => pillar(560, y)))
   expect Plan.of(yard).slide == 0
   expect places_in(yard) == ([7, 6, 7, 6, 7, 6, 7, 6, 7, 6, 7, 6], 0)

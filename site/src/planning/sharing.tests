@@ -52,7 +52,7 @@ test "a stretch goes on to a further exit that has room for it all" {
   expect given(six_row_hall(45, [front_door()])) == whole(5, 2) + whole(7, 1)
 }
 
-test "if no exit has, it takes the one with the most room" {
+test "a stretch that no exit has room for takes the one with the most, and is shortened" {
   yard = six_row_hall(40, [front_door()])
   expect given(yard) == whole(4, 2) + whole(6, 1) + [(6, 1), (4, 2)]
   expect turned_away(yard) == (4, 0)
@@ -61,7 +61,7 @@ test "if no exit has, it takes the one with the most room" {
   expect last.way_out.last()?.to == Point(3000, 0)
 }
 
-test "of equally near exits it takes the lower number, and of equally roomy ones the nearer" {
+test "a stretch takes the lower number of equally near exits, and the nearer of equally roomy ones" {
   // The third row is half way between the doors.
   expect given(Courtyard { ..hall([exit(500, 0)]), people_per_metre: 500 })
     == whole(4, 2) + whole(6, 1)
@@ -70,7 +70,7 @@ test "of equally near exits it takes the lower number, and of equally roomy ones
   expect given(six_row_hall(10, [exit(500, 0)])) == [(7, 2), (7, 1), (5, 2), (5, 1)]
 }
 
-test "with no limit and all ticks, equally near exits are taken as they always were" {
+test "with no limit and all ticks, a row half way between two exits may take the higher number" {
   expect given(hall([exit(500, 0)])) == whole(6, 2) + whole(4, 1)
 }
 
@@ -141,7 +141,7 @@ test "an aisle that only just opens onto a landing leads to that door, even if t
   expect people_by_door(long_court(figure, aisle_short_of_a_door() + way_round)) == [175, 175]
 }
 
-test "so does one that passes a side door" {
+test "an aisle that only just opens onto a side door's landing leads to that door" {
   items: List<Item> = [exit(160, 3600, 160), exit(0, 300, 160), aisle(160, 3600, 160, 0)]
   expect people_by_door(long_court(each(none, 500), items)) == [180, 208]
 }

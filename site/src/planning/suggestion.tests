@@ -44,7 +44,7 @@ test "an aisle that only reaches places that the exits have no room for isn't su
   expect with_suggestion(Courtyard { ..yard, people_per_metre: 25 }).seating.places() == 30
 }
 
-test "it gains places once the exits are shared out, too" (evening: Evening) {
+test "a suggested aisle gains places when the exits are shared out" (evening: Evening) {
   set_time_limit(300s)
   yard = evening.drawn()
   if yard.problem() is not none { return }

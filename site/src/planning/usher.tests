@@ -112,7 +112,7 @@ test "a limit and ticks move no place, and lose none without saying so" (
   if yard.problem() is none { expect_nothing_moved(yard, slide) }
 }
 
-test "nor a stretch whose way steps out through its own exit, and back to the middle of it" {
+test "ticks lose no stretch whose way steps out through its own exit, and back to its middle" {
   additions: [Addition; 6] = [
     :area(:chairs, 0, 0), :three_cornered_area(:chairs, 0, 0, 0), :locked_door(0, 0, 80),
     :barrier(1389, 732, 0, 0), :three_cornered_area(:chairs, 0, 0, 0), :aisle(0, 0, 0, 0, 80),
@@ -134,7 +134,7 @@ test "nor a stretch whose way steps out through its own exit, and back to the mi
   expect_nothing_moved(Evening { sketch, figure: none, mixes: [1, 1, 1, 1] }.drawn(), 0)
 }
 
-test "nor one that steps out where two doors overlap" {
+test "ticks lose no stretch whose way steps out where two doors overlap" {
   sketch = Sketch {
     shifts: [0; 8],
     has_notch: false,
@@ -154,7 +154,7 @@ test "nor one that steps out where two doors overlap" {
   expect_nothing_moved(Evening { sketch, figure: none, mixes: [1, 1, 1, 1] }.drawn(), 0)
 }
 
-test "nor one whose other end steps over a threshold and back, to get past a pillar" {
+test "ticks move no stretch whose other end steps over a threshold and back, past a pillar" {
   sketch = Sketch {
     shifts: [0; 8],
     has_notch: false,

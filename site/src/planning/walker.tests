@@ -71,7 +71,9 @@ test "every way out has 75 cm of aisle all along it" (clutter: Clutter) {
   expect_every_way_wide(clutter.drawn())
 }
 
-test "both hold for the way to a stretch's own exit, when another is nearer" (clutter: Clutter) {
+test "the way to a stretch's own exit is found and is wide enough, when another is nearer" (
+  clutter: Clutter,
+) {
   set_time_limit(180s)
   yard = with_side_door(clutter.drawn())
   expect_every_passage_found(yard)
@@ -83,7 +85,7 @@ test "floor that can be reached from the side of an aisle isn't red, between two
   expect_every_passage_found(wide_hall(366, solids + [aisle(490, 410, 334, 258, 89)]))
 }
 
-test "nor is floor in a doorway, where an aisle runs out through the wall beside it" {
+test "floor in a doorway isn't red, where an aisle runs out through the wall beside it" {
   expect_every_passage_found(wide_hall(80, [aisle(712, 536, 522, 664, 125)]))
 }
 

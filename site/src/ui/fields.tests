@@ -39,7 +39,7 @@ test "a figure that's refused on the way to the sheet gets a notice, which stays
   }
 }
 
-test "one that's allowed is used without Enter, and has no notice" {
+test "an allowed figure is used on the way to the sheet without Enter, and has no notice" {
   route = each(Route.click, Route.print)
   tab = open_with(six_row_hall(none))
   enter(tab, limit_field, "42.5")
@@ -72,7 +72,7 @@ fn open_fields(tab: BrowserTab, part: Str) {
   tab.click(css("summary"))
 }
 
-test "every field that takes a figure is named, whether that's out of range or can't be read" {
+test "every field gets a notice that names it, for a figure that's out of range or can't be read" {
   set_time_limit(15m)
   tab = open_with(six_row_hall(none, [pillar(200, 300), barrier(700, 300, 900, 300)]))
   expect_a_notice_from_each(tab, "Imam", ".side")
@@ -81,7 +81,7 @@ test "every field that takes a figure is named, whether that's out of range or c
   }
 }
 
-test "so is one whose figure would spoil the drawing" {
+test "a figure that would spoil the drawing gets a notice on the way to the sheet" {
   tab = open_with(six_row_hall(none))
   tab.type("Selected", "Corner A")
   tab.type("Across", "12")
@@ -90,7 +90,7 @@ test "so is one whose figure would spoil the drawing" {
     and has_notice(tab, "Across: The walls have to go round the courtyard without crossing")
 }
 
-test "and one that goes because something else is clicked or tapped" {
+test "a refused figure gets a notice when its field goes because something else is selected" {
   tab = open_with(six_row_hall(none))
   tab.type("Selected", "Aisle 1")
   tab.type("Width", each("120", "1.2 m"))
@@ -117,7 +117,7 @@ test "a notice comes even if the field had the focus again, and goes on the way 
   expect not has_notice(tab, qibla_field)
 }
 
-test "there's none once the old figure is typed again, or another is set from the map" {
+test "a refused figure has no notice once the old one is typed again, or one is set from the map" {
   tab = open_with(six_row_hall(none))
   enter(tab, "Row depth", "120")
   tab.type("Row depth", "1.20")

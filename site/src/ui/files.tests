@@ -121,7 +121,7 @@ test "however a courtyard is replaced, and replaced again, it can be brought bac
   expect saved(tab) == hall()
 }
 
-test "the last five that were replaced are offered, apart from the sample and the one on show" {
+test "the last five courtyards that were replaced are offered, apart from the sample and the one on show" {
   set_time_limit(120s)
   tab = open_with(hall())
   for name in ["A", "B", "C", "D", "E", "F"] {
@@ -157,7 +157,7 @@ fn offered(tab: BrowserTab) -> List<Text> {
   items.filter_map(item => item.strip_prefix("Bring back ").map(name => "{name}"))
 }
 
-test "bringing back one of five loses none, and nor does undoing or redoing that" {
+test "bringing back one of five courtyards loses none, and nor does undoing or redoing that" {
   set_time_limit(120s)
   (presses, on_show, other) = each((0, "E", "F"), (1, "F", "E"), (2, "E", "F"))
   tab = open_tab("/")
@@ -181,7 +181,7 @@ test "the sample pushes the oldest courtyard out, and Undo puts the menu back as
   expect offered(tab) == ["F", "E", "D", "C"]
 }
 
-test "switching between two, and changing each, loses none of the others" {
+test "switching between two courtyards, and changing each, loses no other" {
   set_time_limit(120s)
   tab = open_tab("/")
   start_each(tab, ["A", "B", "C"])
@@ -195,7 +195,7 @@ test "switching between two, and changing each, loses none of the others" {
   expect tab.value("Qibla, from north") == "3"
 }
 
-test "two tabs that switch in turn lose none, and neither can undo the other's switch" {
+test "two tabs that switch courtyards in turn lose none, and neither can undo the other's switch" {
   set_time_limit(120s)
   tab = open_tab("/")
   start_each(tab, ["A", "B", "C"])

@@ -57,7 +57,7 @@ test "nothing moves under a press, whichever field's complaint comes or goes" {
   }
 }
 
-test "nor when a figure that's allowed changes the notes above" {
+test "nothing moves under a press when an allowed figure changes the notes above" {
   tab = open_tall(sample.ministry())
   tab.type("Selected", "Door 1")
   tab.type("Width", "2.2")
@@ -66,7 +66,7 @@ test "nor when a figure that's allowed changes the notes above" {
   expect not tab.is_visible("Start your own")
 }
 
-test "nor when a limit changes what's said about the slide and the ways out" {
+test "nothing moves under a press when a limit changes what's said about the slide and the exits" {
   set_time_limit(120s)
   tab = open_tall(six_row_hall(none))
   for (figure, people) in [("10", "12 of 12"), ("9", "12 of 12"), ("", "84 people")] {
@@ -76,7 +76,7 @@ test "nor when a limit changes what's said about the slide and the ways out" {
   }
 }
 
-test "nor in a form" {
+test "nothing moves under a press that leaves a bad figure in a form" {
   tab = open_tall(sample.ministry())
   tab.click(css("summary"))
   tab.type("Latitude", "north")
@@ -86,7 +86,7 @@ test "nor in a form" {
   expect tab.count(css("dialog")) == 0
 }
 
-test "a finger's tap counts too" {
+test "a finger's tap on a tick counts, though it makes a refused width complain" {
   tab = open_tall(hall())
   tab.type("Selected", "Door 1")
   tab.type("Width", "120")
