@@ -88,36 +88,21 @@ fn is_better(places: Int, way: Joining, other: Share) -> Bool {
 }
 
 fn add_pieces(edit pieces: List<Piece>, floor: Floor, run: Run, given: Share?) {
-  (group, rect, gap) = (run.group, run.rect, run.gap)
-  share = given else return pieces.push(Piece {
-    group,
-    rect,
-    gap,
-    places: run.places,
-    fate: why_left_out(floor, run),
-  })
-
-  fate = Fate.seated(share.way)
-  if share.places == run.places {
-    return pieces.push(Piece { group, rect, gap, places: run.places, fate })
-  }
+  fate = if given is some(share) { Fate.seated(share.way) } else { why_left_out(floor, run) }
+  whole = Piece { group: run.group, rect: run.rect, gap: run.gap, places: run.places, fate }
+  share = given else return pieces.push(whole)
+  if share.places == run.places { return pieces.push(whole) }
 
   // The end that people leave by stays where it is.
-  length = share.places * floor.sizes.width_for(group)
+  (rect, length) = (run.rect, share.places * floor.sizes.width_for(run.group))
   (kept, rest) = if is_to_the_left(share.way, rect) {
     (Rect { ..rect, right: rect.left + length }, Rect { ..rect, left: rect.left + length })
   } else {
     (Rect { ..rect, left: rect.right - length }, Rect { ..rect, right: rect.right - length })
   }
 
-  pieces.push(Piece { group, rect: kept, gap, places: share.places, fate })
-  pieces.push(Piece {
-    group,
-    rect: rest,
-    gap,
-    places: run.places - share.places,
-    fate: :exits_full,
-  })
+  pieces.push(Piece { ..whole, rect: kept, places: share.places })
+  pieces.push(Piece { ..whole, rect: rest, places: run.places - share.places, fate: :exits_full })
 }
 
 fn why_left_out(floor: Floor, run: Run) -> Fate {
