@@ -30,11 +30,6 @@ pub proof fn groups_keep_to_their_areas(seating: Seating, yard: Courtyard) {
   }
 }
 
-pub proof fn everyone_can_leave(seating: Seating, yard: Courtyard) {
-  require is_for(seating, yard)
-  claim every stretch in seating.stretches { can_be_left(stretch, yard) }
-}
-
 pub proof fn everyone_leaves_by_a_door_for_their_group(seating: Seating, yard: Courtyard) {
   require is_for(seating, yard)
   claim every stretch in seating.stretches { leaves_by_its_own_door(stretch, seating.floor, yard) }
@@ -142,15 +137,7 @@ spec fn comes_first(area: Area, stretch: Stretch) -> Bool {
   (area.group, stretch.group) is (:chairs, :women) | (:chairs, :men) | (:women, :men)
 }
 
-// Its way out ends in the middle of a door that people may leave by.
-spec fn can_be_left(stretch: Stretch, yard: Courtyard) -> Bool {
-  legs = stretch.way_out
-  legs.size > 0 and any item in yard.items {
-    item is :door(door) and door.is_exit and legs[legs.size - 1].to == door_middle(door, yard)
-  }
-}
-
-// The door that it's counted at is the one where its way out ends, and is ticked for its group.
+// Its way out ends in the middle of the door that it's counted at, which is an exit for its group.
 spec fn leaves_by_its_own_door(stretch: Stretch, floor: Floor, yard: Courtyard) -> Bool {
   floor.exits.get(stretch.exit) is some(exit)
     and yard.items.get(exit.item) is some(:door(door))
