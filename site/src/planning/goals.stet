@@ -39,13 +39,12 @@ fn Walkways.find_goals(edit self, floor: Floor, middles: [List<Size>], links: [L
   // This comes before any thresholds, so that a limit and ticks turn no aisle red.
   var survey = Survey {}
   @any_exit = @goal_for(floor.exits, by_middles, floor, links, edit survey)
-  if floor.shares_exits() { @add_thresholds(floor, links) }
-  var goals: List<Goal> = if floor.shares_exits() {
-    floor.exits.map(exit => {
+  var goals: List<Goal> = [@any_exit]
+  if floor.shares_exits() {
+    @add_thresholds(floor, links)
+    goals = floor.exits.map(exit => {
       @goal_for([exit], @walks_by_middles([exit], floor, middles), floor, links, edit survey)
     })
-  } else {
-    [@any_exit]
   }
 
   chart = @chart(floor, links)
